@@ -1,0 +1,18 @@
+# Notes
+
+## Open questions
+- **Must a frame be the best possible one?** SPEC.md asks that each choice is weighed by its squared
+  error, and that a slot is used only when it helps. It doesn't ask for the optimum, and the search
+  doesn't promise it: speed came first.
+- **Is a spike one sample or a pair?** A pair here, since interference hits I and Q together.
+- **Does a value that rounds to zero "change sign"?** Not here, for a quiet sample. The extreme
+  values never become zero either.
+
+## What must always hold
+1. Every frame is exactly the size that I configured, whatever the signal does.
+2. A frame decodes alone. Losing or damaging one costs me no other, and no bytes crash my receiver.
+3. A spike slot or a split is used only when it lowers the frame's squared error. Take any one away,
+   choose the exponents afresh, and the frame is worse.
+4. A pair in a spike slot comes back exactly, and doesn't drown the quiet samples around it.
+5. No sample wraps around or comes back with the opposite sign, not even -32768 or 32767.
+6. Packing and unpacking keep up with tens of millions of samples a second, in integer arithmetic.

@@ -1,0 +1,3 @@
+// Packs a software radio's 16-bit I/Q samples into frames of a fixed size.
+
+pub module
