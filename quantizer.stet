@@ -1,0 +1,66 @@
+// Turns one sample into a narrow integer, its mantissa, and back. A mantissa stands for itself
+// times 2 to the power of an exponent.
+
+must not panic
+
+pub const sample_bits = 16
+
+// The bits in a mantissa. With only one, a positive sample would have no positive value to take.
+pub const min_width = 2
+pub type Width = Int where min_width <= it <= sample_bits
+
+pub const max_exponent = sample_bits - min_width
+pub type Exponent = Int where 0 <= it <= max_exponent
+
+// At this exponent the mantissas span all samples. At a higher one, some would stand for numbers
+// that aren't samples.
+pub fn top_exponent(width: Width) -> Exponent { sample_bits - width }
+
+// Returns the mantissa whose value is nearest to the sample. A tie goes away from zero, since
+// always rounding up would put a spur at 0 Hz.
+pub inline fn mantissa_of(sample: i16, width: Width, exponent: Exponent) -> i16 {
+  claim fits(result, width) by bits
+
+  limit = 1 << (width - 1)
+  rounded = (2 * Int(sample) + (1 << exponent) - Int(sample < 0)) >> (exponent + 1)
+  i16(min(max(rounded, -limit), limit - 1))
+}
+
+// Returns what a sample comes back as.
+pub inline fn restored(sample: i16, width: Width, exponent: Exponent) -> Int {
+  Int(mantissa_of(sample, width, exponent)) << exponent
+}
+
+// Returns the lowest exponent at which all of a sample's high bits fit in a mantissa.
+pub inline fn fitting_exponent(sample: i16, width: Width) -> Exponent {
+  claim result <= top_exponent(width)
+  claim fits(sample >> result, width) by bits
+  claim result == 0 or not fits(sample >> (result - 1), width) by bits
+
+  max(u64(sample ^ (sample >> 15)).bit_width() + 1 - width, 0)
+}
+
+spec fn fits(mantissa: Int, width: Width) -> Bool {
+  -(1 << (width - 1)) <= mantissa < 1 << (width - 1)
+}
+
+pub proof fn never_wraps_or_changes_sign(sample: i16, width: Width, exponent: Exponent) {
+  require exponent <= top_exponent(width)
+
+  spec back = restored(sample, width, exponent)
+  claim -32768 <= back <= 32767 by bits
+  claim if sample >= 0 { back >= 0 } by bits
+  claim if sample <= 0 { back <= 0 } by bits
+
+  // The loudest samples don't fade to zero either.
+  claim if sample >= 8192 { back > 0 } by bits
+  claim if sample <= -8192 { back < 0 } by bits
+}
+
+pub proof fn no_mantissa_is_nearer(sample: i16, width: Width, exponent: Exponent, other: i16) {
+  require fits(other, width)
+
+  spec error = restored(sample, width, exponent) - sample
+  spec other_error = (Int(other) << exponent) - sample
+  claim max(error, -error) <= max(other_error, -other_error) by bits
+}
