@@ -7,6 +7,8 @@ pub type FieldBits = Int where 0 <= it <= 32
 pub type Writer { stored: Size = 0, pending: u64 = 0, pending_bits: Int = 0 }
   where 0 <= pending_bits < 32
 
+pub fn Writer.new() -> Writer { Writer {} }
+
 // Appends the low `bits` bits of a value, which is its two's complement if it's negative.
 pub inline fn Writer.put(edit self, edit bytes: [u8], value: Int, bits: FieldBits) {
   pending = @pending | (u64(value & ((1 << bits) - 1)) << @pending_bits)
@@ -31,7 +33,9 @@ pub fn Writer.finish(self, edit bytes: [u8]) {
 }
 
 // Past the end of the bytes it reads zeros, so a decoder need only ask `has_overrun` now and then.
-pub type Reader { position: Int = 0 } where position >= 0
+pub type Reader { pub readonly position: Int = 0 } where position >= 0
+
+pub fn Reader.new() -> Reader { Reader {} }
 
 pub inline fn Reader.next(edit self, bytes: [u8], bits: FieldBits) -> u32 {
   claim Int(result) < 1 << bits

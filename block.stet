@@ -1,0 +1,134 @@
+// How a block of up to 16 pairs is stored. Its fields are written lowest bit first:
+//
+//   4 bits     the exponent of its first run of pairs
+//   for each split, in order of position:
+//     1 bit    1
+//     5 bits   the position of the pair that starts a new run, from 1 to 15
+//     4 bits   that run's exponent
+//   for each spike, in order of position:
+//     1 bit    1
+//     5 bits   16 plus the position of the pair
+//   1 bit      0
+//   for each pair, I and then Q, in two's complement: a spike's 16-bit samples, or else mantissas
+
+import ./bit_stream { Reader, Writer, signed }
+import ./quantizer { Exponent, Width, mantissa_of, sample_bits, top_exponent }
+
+pub const block_pairs = 16
+pub const block_samples = 2 * block_pairs
+
+const exponent_bits = 4
+const mark_bits = 5
+
+// What a block takes besides its mantissas, if it has no split and no spike.
+pub const header_bits = exponent_bits + 1
+
+// What a split adds to a block.
+pub const split_bits = 1 + mark_bits + exponent_bits
+
+// What a spike adds to a block, given that its samples take the place of two mantissas.
+pub fn spike_bits(width: Width) -> Int { 1 + mark_bits + 2 * (sample_bits - width) }
+
+// Bit i of each mask is about pair i. A run's exponent is at the position of its first pair.
+pub data Layout {
+  splits: u16 = 0,
+  spikes: u16 = 0,
+  exponents: [Exponent; block_pairs] = [0; block_pairs],
+}
+
+pub inline fn write(
+  samples: [i16],
+  layout: Layout,
+  width: Width,
+  edit writer: Writer,
+  edit frame: [u8],
+) {
+  require samples.size <= block_samples
+
+  write_header(layout, edit writer, edit frame)
+  var exponent = layout.exponents[0]
+  for pair in 0..samples.size / 2 {
+    if has_bit(layout.splits, pair) { exponent = layout.exponents[pair] }
+    (i, q) = (samples[2 * pair], samples[2 * pair + 1])
+    if has_bit(layout.spikes, pair) {
+      writer.put(edit frame, joined(i, q, sample_bits), 2 * sample_bits)
+    } else {
+      field = joined(mantissa_of(i, width, exponent), mantissa_of(q, width, exponent), width)
+      writer.put(edit frame, field, 2 * width)
+    }
+  }
+}
+
+inline fn write_header(layout: Layout, edit writer: Writer, edit frame: [u8]) {
+  writer.put(edit frame, layout.exponents[0], exponent_bits)
+  var marks = u32(layout.splits) | (u32(layout.spikes) << block_pairs)
+  while marks != 0 {
+    mark = marks.trailing_zeros()
+    writer.put(edit frame, 1 | (mark << 1), 1 + mark_bits)
+    if mark < block_pairs {
+      writer.put(edit frame, layout.exponents[mark], exponent_bits)
+    }
+
+    marks &= marks - 1
+  }
+
+  writer.put(edit frame, 0, 1)
+}
+
+// Fills `samples` from the next block. Returns false if its header is impossible.
+pub inline fn read(frame: [u8], width: Width, edit reader: Reader, edit samples: [i16]) -> Bool {
+  require samples.size <= block_samples
+
+  layout = read_header(frame, samples.size / 2, width, edit reader) else return false
+  var exponent = layout.exponents[0]
+  for pair in 0..samples.size / 2 {
+    if has_bit(layout.splits, pair) { exponent = layout.exponents[pair] }
+    if has_bit(layout.spikes, pair) {
+      field = reader.next(frame, 2 * sample_bits)
+      samples[2 * pair] = i16(signed(field, sample_bits))
+      samples[2 * pair + 1] = i16(signed(field >> sample_bits, sample_bits))
+    } else {
+      field = reader.next(frame, 2 * width)
+      samples[2 * pair] = i16(signed(field, width) << exponent)
+      samples[2 * pair + 1] = i16(signed(field >> width, width) << exponent)
+    }
+  }
+
+  true
+}
+
+inline fn read_header(frame: [u8], pairs: Size, width: Width, edit reader: Reader) -> Layout? {
+  var layout = Layout {}, previous = 0
+  layout.exponents[0] = try read_exponent(frame, width, edit reader)
+  while reader.next(frame, 1) == 1 {
+    mark = Int(reader.next(frame, mark_bits))
+    pair = mark % block_pairs
+    if mark <= previous or pair >= pairs { return none }
+    if mark < block_pairs {
+      layout.splits |= u16(1) << pair
+      layout.exponents[pair] = try read_exponent(frame, width, edit reader)
+    } else {
+      layout.spikes |= u16(1) << pair
+    }
+
+    previous = mark
+  }
+
+  layout
+}
+
+// An exponent above the top one is refused, since it could make a sample wrap around.
+inline fn read_exponent(frame: [u8], width: Width, edit reader: Reader) -> Exponent? {
+  exponent = Int(reader.next(frame, exponent_bits))
+  if exponent <= top_exponent(width) { exponent } else { none }
+}
+
+inline fn joined(i: i16, q: i16, bits: Width) -> Int {
+  (Int(i) & ((1 << bits) - 1)) | (Int(q) << bits)
+}
+
+inline fn has_bit(mask: u16, pair: Int) -> Bool {
+  require 0 <= pair < block_pairs
+
+  (mask >> pair) & 1 == 1
+}
