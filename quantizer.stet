@@ -40,6 +40,15 @@ pub inline fn fitting_exponent(sample: i16, width: Width) -> Exponent {
   max(u64(sample ^ (sample >> 15)).bit_width() + 1 - width, 0)
 }
 
+// Returns the highest exponent that's of use to samples from `-peak - 1` to `peak`. That's one more
+// than the fitting exponent if the peak would round up to a mantissa that doesn't fit.
+pub inline fn highest_useful_exponent(peak: i16, width: Width) -> Exponent {
+  require peak >= 0
+
+  half_step = (1 << fitting_exponent(peak, width)) >> 1
+  fitting_exponent(i16(min(Int(peak) + half_step, 32767)), width)
+}
+
 spec fn fits(mantissa: Int, width: Width) -> Bool {
   -(1 << (width - 1)) <= mantissa < 1 << (width - 1)
 }
@@ -63,4 +72,13 @@ pub proof fn no_mantissa_is_nearer(sample: i16, width: Width, exponent: Exponent
   spec error = restored(sample, width, exponent) - sample
   spec other_error = (Int(other) << exponent) - sample
   claim max(error, -error) <= max(other_error, -other_error) by bits
+}
+
+// A higher exponent's values are all multiples of this one's step, so none of them can be nearer.
+pub proof fn nothing_is_clipped(sample: i16, peak: i16, width: Width) {
+  require peak >= 0, -Int(peak) - 1 <= sample <= peak
+
+  spec exponent = highest_useful_exponent(peak, width)
+  spec error = restored(sample, width, exponent) - sample
+  claim exponent == top_exponent(width) or 2 * max(error, -error) <= 1 << exponent by bits
 }
