@@ -1,3 +1,159 @@
 // Packs a software radio's 16-bit I/Q samples into frames of a fixed size.
+//
+// Samples are interleaved, as radios deliver them: I, Q, I, Q and so on. A frame is its blocks, one
+// after another, and then zero bits up to its size. Each block has 16 pairs, except that the last
+// may have fewer. block.stet has a block's fields.
 
 pub module
+
+import ./bit_stream { Reader, Writer }
+import ./block { Layout, block_pairs, block_samples, header_bits }
+import ./errors { Errors }
+import ./quantizer { min_width, sample_bits }
+
+pub type Width = quantizer.Width
+
+// What both ends of a link have to agree on, since a frame doesn't say.
+pub type Format {
+  pub readonly frame_bytes: Size,
+  pub readonly pairs: Size,
+  pub readonly width: Width,
+} where pairs > 0 and plain_bits(pairs, width) <= 8 * frame_bytes
+
+// `too_small` has the fewest bytes that would do.
+pub type BadFormat = bad_frame_bytes(Int) | bad_pairs(Int) | bad_width(Int) | too_small(Int)
+
+BadFormat is Shown {
+  fn text(self) -> Text {
+    match self {
+      :bad_frame_bytes(bytes) => "a frame can't have {bytes} bytes"
+      :bad_pairs(pairs) => "a frame can't have {pairs} pairs"
+      :bad_width(width) => "a sample can have {min_width} to {sample_bits} bits, and not {width}"
+      :too_small(needed) => "those pairs need a frame of at least {needed} bytes"
+    }
+  }
+}
+
+// The samples don't fill a whole number of frames. This many are left over.
+pub data PartialFrame { samples: Size }
+
+PartialFrame is Shown {
+  fn text(self) -> Text {
+    "{@samples} samples are left over after the last whole frame"
+  }
+}
+
+// There's no checksum, so other damage gives wrong samples and no failure.
+pub type BadFrame = wrong_size(Size) | damaged
+
+BadFrame is Shown {
+  fn text(self) -> Text {
+    match self {
+      :wrong_size(bytes) => "a frame of {bytes} bytes isn't the format's size"
+      :damaged => "a frame is damaged, or is of another format"
+    }
+  }
+}
+
+// Each frame has `frame_bytes` bytes and holds `pairs` pairs, with `width` bits for each sample.
+// The bits that remain pay for splits and spike slots.
+pub fn Format.new(frame_bytes: Int, pairs: Int, width: Int) -> Format fails BadFormat {
+  size = Size.of(frame_bytes) else fail :bad_frame_bytes(frame_bytes)
+  count = Size.of(pairs) else fail :bad_pairs(pairs)
+  if count == 0 { fail :bad_pairs(pairs) }
+  bits = Width.of(width) else fail :bad_width(width)
+
+  needed = plain_bits(count, bits).ceil_div(8)
+  if size < needed { fail :too_small(needed) }
+  Format { frame_bytes: size, pairs: count, width: bits }
+}
+
+// How many samples a frame holds, which is two for each pair.
+pub fn Format.frame_samples(self) -> Int { 2 * @pairs }
+
+// How many bits each frame has for splits and spike slots.
+pub fn Format.spare_bits(self) -> Int { 8 * @frame_bytes - plain_bits(@pairs, @width) }
+
+// The bits in a frame that has no split and no spike.
+fn plain_bits(pairs: Size, width: Width) -> Int {
+  2 * pairs * width + pairs.ceil_div(block_pairs) * header_bits
+}
+
+// Packs samples into frames, and returns those end to end.
+pub fn Format.pack(self, samples: [i16]) -> List<u8> fails PartialFrame {
+  frame_samples = @frame_samples()
+  left_over = samples.size % frame_samples
+  if left_over != 0 { fail PartialFrame { samples: left_over } }
+  if samples.is_empty() { return [] }
+
+  count = samples.size / frame_samples
+  var frames = List.filled(count * @frame_bytes, u8(0)), packer = Packer(self)
+  for n in 0..count {
+    packer.pack_frame(
+      samples[n * frame_samples..(n + 1) * frame_samples],
+      edit frames[n * @frame_bytes..(n + 1) * @frame_bytes],
+    )
+  }
+
+  frames
+}
+
+// Unpacks frames that are end to end. To carry on after a bad one, use `unpack_frame`.
+pub fn Format.unpack(self, frames: [u8]) -> List<i16> fails BadFrame {
+  left_over = frames.size % @frame_bytes
+  if left_over != 0 { fail :wrong_size(left_over) }
+
+  count = frames.size / @frame_bytes
+  frame_samples = @frame_samples()
+  var samples = List.filled(count * frame_samples, i16(0))
+  for n in 0..count {
+    @unpack_frame(
+      frames[n * @frame_bytes..(n + 1) * @frame_bytes],
+      edit samples[n * frame_samples..(n + 1) * frame_samples],
+    )
+  }
+
+  samples
+}
+
+// Fills `samples` from one frame. If that's damaged, some of them may have been overwritten.
+pub fn Format.unpack_frame(self, frame: [u8], edit samples: [i16]) fails BadFrame {
+  require samples.size == @frame_samples()
+
+  claim never allocates
+
+  if frame.size != @frame_bytes { fail :wrong_size(frame.size) }
+
+  var reader = Reader()
+  for start in 0..samples.size by block_samples {
+    end = min(start + block_samples, samples.size)
+    if not block.read(frame, @width, edit reader, edit samples[start..end]) { fail :damaged }
+    if reader.has_overrun(frame) { fail :damaged }
+  }
+
+  // If bits are left over, the blocks were probably read from the wrong places.
+  if not reader.has_only_zeros_left(frame) { fail :damaged }
+}
+
+// Packs a frame at a time into the caller's buffer. It keeps only scratch space between frames.
+pub type Packer { pub readonly format: Format, errors: Errors }
+
+pub fn Packer.new(format: Format) -> Packer { Packer { format, errors: Errors() } }
+
+// Overwrites all of `frame`.
+pub fn Packer.pack_frame(edit self, samples: [i16], edit frame: [u8]) {
+  require samples.size == @format.frame_samples(), frame.size == @format.frame_bytes
+
+  claim never allocates
+
+  var writer = Writer()
+  for start in 0..samples.size by block_samples {
+    part = samples[start..min(start + block_samples, samples.size)]
+    @errors.measure(part, @format.width)
+    var layout = Layout {}
+    layout.exponents[0] = @errors.best_shared().0
+    block.write(part, layout, @format.width, edit writer, edit frame)
+  }
+
+  writer.finish(edit frame)
+}

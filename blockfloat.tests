@@ -1,0 +1,103 @@
+import ./signals { Shape, signal }
+
+// Formats of up to five blocks, with up to 100 spare bytes.
+data Setup { pairs: Int, width: Width, spare_bytes: Int }
+  where 1 <= pairs <= 80 and 0 <= spare_bytes <= 100
+
+fn Setup.format(self) -> Format {
+  needed = (2 * @pairs * @width + 5 * @pairs.ceil_div(16)).ceil_div(8)
+  Format(needed + @spare_bytes, @pairs, @width) catch _ { panic("the frame is large enough") }
+}
+
+test "a frame, worked by hand" {
+  // The exponent 2, a bit that ends the header, and the mantissas 5, -2, 0 and 7.
+  format = Format(frame_bytes: 3, pairs: 2, width: 4)
+  frame = format.pack([20, -8, 1, 27])
+  expect frame == [0b101_0_0010, 0b000_1110_0, 0b000_0111_0]
+  expect format.unpack(frame) == [20, -8, 0, 28]
+}
+
+test "a format that can't work is refused" {
+  expect Format(394, 256, 6).spare_bits() == 0
+  expect Format(393, 256, 6) fails :too_small(394)
+  expect Format(0, 1, 2) fails :too_small(2)
+  expect Format(-1, 256, 6) fails :bad_frame_bytes(-1)
+  expect Format(400, 0, 6) fails :bad_pairs(0)
+  expect Format(400, Int.max_value(), 6) fails :bad_pairs(_)
+  expect Format(400, 16, 1) fails :bad_width(1)
+  expect Format(400, 16, 17) fails :bad_width(17)
+}
+
+test "only whole frames are packed or unpacked" {
+  format = Format(3, 2, 4)
+  expect format.pack([]) == [] and format.unpack([]) == []
+  expect format.pack([1, 2, 3, 4, 5]) fails PartialFrame { samples: 1 }
+  expect format.unpack([0, 0, 0, 0, 0]) fails :wrong_size(2)
+
+  var samples = [i16(0); 4]
+  expect format.unpack_frame([0, 0, 0, 0], edit samples) fails :wrong_size(4)
+}
+
+test "each frame has the configured size, and is packed and unpacked alone" (
+  setup: Setup,
+  shapes: [Shape; 3],
+  seed: Int,
+) {
+  format = setup.format()
+  parts = shapes.map(shape => signal(shape, setup.pairs, seed))
+  frames = parts.map(part => format.pack(part))
+  expect frames.all(frame => frame.size == format.frame_bytes)
+  expect format.pack(parts.flat_map(part => part)) == frames.flat_map(frame => frame)
+  expect format.unpack(frames.flat_map(frame => frame)) == frames.flat_map(f => format.unpack(f))
+}
+
+test "what was in the caller's buffer makes no difference" (setup: Setup, shape: Shape, seed: Int) {
+  format = setup.format()
+  samples = signal(shape, setup.pairs, seed)
+  var frame = List.filled(format.frame_bytes, u8(0xff)), packer = Packer(format)
+  packer.pack_frame(samples, edit frame)
+  expect frame == format.pack(samples)
+}
+
+test "no sample changes sign, and the extremes stay loud" (setup: Setup, shape: Shape, seed: Int) {
+  format = setup.format()
+  samples = signal(shape, setup.pairs, seed)
+  for at, back in format.unpack(format.pack(samples)) {
+    expect back == 0 or back.sign() == samples[at].sign()
+    if samples[at].abs() >= 32767 { expect back.abs() >= 4096 }
+  }
+}
+
+test "a frame of one extreme value keeps its full scale" {
+  width = each(2..=16)
+  format = Setup { pairs: 20, width, spare_bytes: 0 }.format()
+  lowest = List.filled(40, i16(-32768))
+  expect format.unpack(format.pack(lowest)) == lowest
+
+  highest = format.unpack(format.pack(List.filled(40, i16(32767))))
+  expect highest.all(sample => sample >= 32768 - (1 << (16 - width)))
+}
+
+test "a frame that overruns, has a stray bit or could wrap a sample is refused" {
+  format = Format(3, 2, 4)
+  expect format.unpack([12, 0, 0]) == [0, 0, 0, 0]
+  expect format.unpack([13, 0, 0]) fails :damaged
+  expect format.unpack([0, 0, 0b0010_0000]) fails :damaged
+  expect format.unpack([0b000_1_0000, 0b10, 0]) fails :damaged  // A spike, with no room for it.
+  expect Format(4, 2, 4).unpack([0, 0, 0, 1]) fails :damaged
+}
+
+test "no flipped bit crashes the receiver" (
+  setup: Setup,
+  shape: Shape,
+  seed: Int,
+  flips: [u16; 3],
+) {
+  format = setup.format()
+  var frame = format.pack(signal(shape, setup.pairs, seed))
+  for flip in flips {
+    frame[(flip / 8) % frame.size] ^= u8(1) << (flip % 8)
+    samples = format.unpack(frame) catch :damaged { continue }
+    expect samples.size == 2 * setup.pairs
+  }
+}
