@@ -31,3 +31,22 @@ pub fn squared_distance(a: [i16], b: [i16]) -> Int {
   for at, sample in a { total += (Int(sample) - b[at]).pow(2) }
   total
 }
+
+// Returns the least error of a block with just these splits and spikes, over all exponents.
+pub fn error_with(samples: [i16], width: Int, splits: u16, spikes: u16) -> Int {
+  var total = 0, run = List<i16>()
+  for pair in 0..samples.size / 2 {
+    if (splits >> pair) & 1 == 1 {
+      total += shared_error(run, width)
+      run.clear()
+    }
+
+    if (spikes >> pair) & 1 == 0 { run.extend(samples[2 * pair..2 * pair + 2]) }
+  }
+
+  total + shared_error(run, width)
+}
+
+pub fn slot_bits(width: Int, splits: Int, spikes: Int) -> Int {
+  10 * splits + (38 - 2 * width) * spikes
+}

@@ -1,0 +1,103 @@
+import ./model
+import ./signals { Shape, signal }
+
+fn measured(samples: [i16], width: Width) -> Errors {
+  var errors = Errors()
+  errors.measure(samples, width)
+  errors
+}
+
+fn layout_at(samples: [i16], width: Width, price: Price) -> Layout {
+  errors = measured(samples, width)
+  layout_of(errors, width, best_at(errors, width, price))
+}
+
+// A quiet block that's exact at exponent 0, with some loud pairs.
+fn quiet_with_loud(pairs: [Int]) -> List<i16> {
+  List.filled_by(32, at => if pairs.has(at / 2) { i16(20_001) } else { i16(at % 7 + 20) })
+}
+
+test "a lone spike gets a slot" {
+  layout = layout_at(quiet_with_loud([5]), 6, 1600)
+  expect layout.spikes == 1 << 5 and layout.splits == 0 and layout.exponents[0] == 0
+}
+
+test "two spikes both get slots, though neither would help much alone" {
+  layout = layout_at(quiet_with_loud([3, 12]), 6, 1600)
+  expect layout.spikes == (1 << 3) | (1 << 12) and layout.splits == 0
+}
+
+test "a burst is split off at both ends" {
+  var samples = quiet_with_loud([])
+  samples[10..22].fill(20_480)
+  layout = layout_at(samples, 6, 1600)
+  expect layout.splits == (1 << 5) | (1 << 11) and layout.spikes == 0
+  expect layout.exponents[0] == 0 and layout.exponents[5] == 10 and layout.exponents[11] == 0
+}
+
+test "an exact block takes no bits, even if they're free" {
+  expect best_at(measured(quiet_with_loud([]), 6), 6, 0) == Choice { price: 0 }
+}
+
+test "the worst blocks fit a path's word at every price" {
+  width = each(2, 3, 16)
+  sample = each(i16(32767), -32768, 8192)
+  quiet = each(0, 2, 30)
+  samples = List.filled_by(32, at => if at < quiet { i16(1) } else { sample })
+  errors = measured(samples, width)
+  expect best_at(errors, width, prohibitive) == plain(errors)
+  for shift in 0..=33 {
+    expect best_at(errors, width, prohibitive >> shift).error >= 0
+  }
+}
+
+type Scale = Int where 0 <= it <= 14
+
+// A price at which this block is likely to buy something.
+fn tempting_price(errors: Errors, scale: Scale) -> Price { plain(errors).error >> (2 * scale + 1) }
+
+test "no other choice for a short block is better" (
+  shape: Shape,
+  seed: Int,
+  width: Width,
+  scale: Scale,
+) {
+  samples = signal(shape, 4, seed)
+  errors = measured(samples, width)
+  price = tempting_price(errors, scale)
+
+  var least = (Int.max_value(), 0)
+  for splits in 0..16 by 2 {
+    for spikes in 0..16 {
+      bits = model.slot_bits(width, splits.count_ones(), spikes.count_ones())
+      cost = (8 * model.error_with(samples, width, u16(splits), u16(spikes)) + price * bits, bits)
+      if cost < least { least = cost }
+    }
+  }
+
+  choice = best_at(errors, width, price)
+  expect (8 * choice.error + price * choice.bits, choice.bits) == least
+}
+
+test "a choice's layout has its bits and its error" (
+  shape: Shape,
+  seed: Int,
+  width: Width,
+  scale: Scale,
+) {
+  samples = signal(shape, block_pairs, seed)
+  errors = measured(samples, width)
+  choice = best_at(errors, width, tempting_price(errors, scale))
+  Layout { splits, spikes, exponents } = layout_of(errors, width, choice)
+  expect model.slot_bits(width, splits.count_ones(), spikes.count_ones()) == choice.bits
+
+  var error = 0, run = 0
+  for pair in 0..block_pairs {
+    if (splits >> pair) & 1 == 1 { run = pair }
+    if (spikes >> pair) & 1 == 0 {
+      error += model.pair_error(samples, pair, width, exponents[run])
+    }
+  }
+
+  expect error == choice.error
+}
