@@ -7,8 +7,8 @@
 pub module
 
 import ./bit_stream { Reader, Writer }
-import ./block { Layout, block_pairs, block_samples, header_bits }
-import ./errors { Errors }
+import ./block { block_pairs, block_samples, header_bits }
+import ./planner { Planner }
 import ./quantizer { min_width, sample_bits }
 
 pub type Width = quantizer.Width
@@ -136,9 +136,11 @@ pub fn Format.unpack_frame(self, frame: [u8], edit samples: [i16]) fails BadFram
 }
 
 // Packs a frame at a time into the caller's buffer. It keeps only scratch space between frames.
-pub type Packer { pub readonly format: Format, errors: Errors }
+pub type Packer { pub readonly format: Format, planner: Planner }
 
-pub fn Packer.new(format: Format) -> Packer { Packer { format, errors: Errors() } }
+pub fn Packer.new(format: Format) -> Packer {
+  Packer { format, planner: Planner(format.pairs, format.width) }
+}
 
 // Overwrites all of `frame`.
 pub fn Packer.pack_frame(edit self, samples: [i16], edit frame: [u8]) {
@@ -146,12 +148,12 @@ pub fn Packer.pack_frame(edit self, samples: [i16], edit frame: [u8]) {
 
   claim never allocates
 
+  @planner.plan(samples, @format.spare_bits())
+
   var writer = Writer()
   for start in 0..samples.size by block_samples {
     part = samples[start..min(start + block_samples, samples.size)]
-    @errors.measure(part, @format.width)
-    var layout = Layout {}
-    layout.exponents[0] = @errors.best_shared().0
+    layout = @planner.layout(start / block_samples)
     block.write(part, layout, @format.width, edit writer, edit frame)
   }
 

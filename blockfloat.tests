@@ -1,3 +1,4 @@
+import ./model
 import ./signals { Shape, signal }
 
 // Formats of up to five blocks, with up to 100 spare bytes.
@@ -100,4 +101,81 @@ test "no flipped bit crashes the receiver" (
     samples = format.unpack(frame) catch :damaged { continue }
     expect samples.size == 2 * setup.pairs
   }
+}
+
+test "a plain reader gets the same samples" (setup: Setup, shape: Shape, seed: Int) {
+  format = setup.format()
+  frame = format.pack(signal(shape, setup.pairs, seed))
+  blocks = model.read_frame(frame, setup.pairs, setup.width)
+  expect format.unpack(frame) == blocks.flat_map(block => block.samples)
+}
+
+test "without any one of its splits or spikes, a frame would have more error" (
+  setup: Setup,
+  shape: Shape,
+  seed: Int,
+) {
+  samples = signal(shape, setup.pairs, seed)
+  width = setup.width
+  for n, stored in model.read_frame(setup.format().pack(samples), setup.pairs, width) {
+    part = samples[32 * n..32 * n + stored.samples.size]
+    error = model.squared_distance(part, stored.samples)
+    expect error == model.error_with(part, width, stored.splits, stored.spikes)
+    expect error <= model.shared_error(part, width)
+
+    for pair in 0..16 {
+      bit = u16(1) << pair
+      if stored.splits & bit != 0 {
+        expect model.error_with(part, width, stored.splits ^ bit, stored.spikes) > error
+      }
+
+      if stored.spikes & bit != 0 {
+        expect model.error_with(part, width, stored.splits, stored.spikes ^ bit) > error
+        expect stored.samples[2 * pair..2 * pair + 2] == part[2 * pair..2 * pair + 2]
+      }
+    }
+  }
+}
+
+// 64 pairs that are exact at 6 bits, apart from the given ones.
+fn quiet_with(spikes: [(Int, i16)]) -> List<i16> {
+  var samples = List.filled_by(128, at => i16(at * 7 % 61 - 30))
+  for (pair, level) in spikes { samples[2 * pair..2 * pair + 2].copy_from([level, ~level]) }
+  samples
+}
+
+fn round_trip(samples: [i16], spare_bytes: Int) -> List<i16> {
+  format = Setup { pairs: samples.size / 2, width: 6, spare_bytes }.format()
+  format.unpack(format.pack(samples))
+}
+
+test "spikes at full scale cost the quiet signal nothing, wherever they fall" {
+  first = each(0..64)
+  samples = quiet_with([(first, 32767), ((first + 3) % 64, -32768), ((first + 40) % 64, 9001)])
+  expect round_trip(samples, 0) != samples
+  expect round_trip(samples, 10) == samples
+}
+
+test "the only slot goes to the spike that does the most harm" {
+  samples = quiet_with([(5, 101), (40, 32767), (60, 203)])
+  expect round_trip(samples, 3)[64..96] == samples[64..96]
+}
+
+test "when blocks tie, as many of them are served as there's room for" {
+  var samples = List<i16>()
+  for _ in 0..4 { samples.extend(quiet_with([(0, 20_480)])[..32]) }
+
+  // Each block wants 10 bits, to split its loud pair off, and there are 20.
+  frame = Setup { pairs: 64, width: 6, spare_bytes: 2 }.format().pack(samples)
+  expect model.read_frame(frame, 64, 6).count(stored => stored.splits == 0b10) == 2
+}
+
+test "with room for every pair to be a spike, nothing is lost" (
+  shape: Shape,
+  seed: Int,
+  width: Width,
+) {
+  samples = signal(shape, 20, seed)
+  format = Setup { pairs: 20, width, spare_bytes: 85 }.format()
+  expect format.unpack(format.pack(samples)) == samples
 }

@@ -50,3 +50,45 @@ pub fn error_with(samples: [i16], width: Int, splits: u16, spikes: u16) -> Int {
 pub fn slot_bits(width: Int, splits: Int, spikes: Int) -> Int {
   10 * splits + (38 - 2 * width) * spikes
 }
+
+pub data Block { samples: List<i16>, splits: u16, spikes: u16 }
+
+// Reads a frame a bit at a time, by the description at the top of block.stet.
+pub fn read_frame(frame: [u8], pairs: Int, width: Int) -> List<Block> {
+  var blocks = List<Block>(), at = 0
+  for first in 0..pairs by 16 {
+    var block = Block { samples: [], splits: 0, spikes: 0 }
+    var exponents = [field(frame, edit at, 4); 16]
+    while field(frame, edit at, 1) == 1 {
+      mark = field(frame, edit at, 5)
+      if mark >= 16 {
+        block.spikes += 1 << (mark - 16)
+      } else {
+        block.splits += 1 << mark
+        exponents[mark..].fill(field(frame, edit at, 4))
+      }
+    }
+
+    for sample in 0..2 * min(16, pairs - first) {
+      is_spike = (block.spikes >> (sample / 2)) & 1 == 1
+      (bits, exponent) = if is_spike { (16, 0) } else { (width, exponents[sample / 2]) }
+      number = field(frame, edit at, bits)
+      mantissa = if number >= 1 << (bits - 1) { number - (1 << bits) } else { number }
+      block.samples.push(i16(mantissa * (1 << exponent)))
+    }
+
+    blocks.push(block)
+  }
+
+  blocks
+}
+
+fn field(frame: [u8], edit at: Int, bits: Int) -> Int {
+  var value = 0
+  for bit in 0..bits {
+    value += Int((frame[at / 8] >> (at % 8)) & 1) << bit
+    at += 1
+  }
+
+  value
+}

@@ -17,6 +17,16 @@ pub type Price = Int where 0 <= it <= prohibitive
 // `bits` is what the splits and spikes take. `layout_of` finds the spikes again from `price`.
 pub data Choice { error: Int = 0, bits: Int = 0, splits: u16 = 0, price: Price = prohibitive }
 
+// Returns the lowest price at which `bits` aren't worth taking to save this much error.
+pub fn price_of(error: Int, bits: Int) -> Price {
+  min((error << price_fraction_bits).ceil_div(bits), prohibitive)
+}
+
+// Returns the lowest price at which the smaller choice is as good as the larger.
+pub fn break_even(smaller: Choice, larger: Choice) -> Price {
+  price_of(smaller.error - larger.error, larger.bits - smaller.bits)
+}
+
 // A path through the block is one word, so that one addition extends it and one `min` picks the
 // better of two. From the top, it has `error + price * bits`, then the bits, and then a mask of the
 // splits at pairs 1 to 15. The first stays under 2^35, since a path can always split from the best.
