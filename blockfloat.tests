@@ -179,3 +179,19 @@ test "with room for every pair to be a spike, nothing is lost" (
   format = Setup { pairs: 20, width, spare_bytes: 85 }.format()
   expect format.unpack(format.pack(samples)) == samples
 }
+
+test "on average, frames are within a quarter of a decibel of the best possible" {
+  shape = each(Shape.noise, :spiky, :bursty, :jumpy)
+  format = Format(frame_bytes: 208, pairs: 128, width: 6)
+
+  var decibels = List<F64>()
+  for seed in 0..100 {
+    samples = signal(shape, 128, seed)
+    error = model.squared_distance(samples, format.unpack(format.pack(samples)))
+    least = model.best_frame_error(samples, 6, format.spare_bits())
+    expect error >= least
+    decibels.push(10.0 * (F64(error + 1) / F64(least + 1)).log10())
+  }
+
+  expect decibels.sum() / 100.0 < 0.25
+}

@@ -92,3 +92,28 @@ fn field(frame: [u8], edit at: Int, bits: Int) -> Int {
 
   value
 }
+
+// Returns the least error of any frame whose splits and spikes take at most `spare` bits.
+pub fn best_frame_error(samples: [i16], width: Int, spare: Int) -> Int {
+  // least[exponent][bits] is for the pairs so far, with at most that many bits spent.
+  var least = List.filled(17 - width, List.filled(spare + 1, 0)), best = List.filled(spare + 1, 0)
+  for pair in 0..samples.size / 2 {
+    restart_bits = if pair % 16 == 0 { 0 } else { slot_bits(width, 1, 0) }
+    spike_bits = slot_bits(width, 0, 1)
+    var next_best = List.filled(spare + 1, Int.max_value())
+    for exponent, edit row in least {
+      for bits in restart_bits..=spare { row[bits] = min(row[bits], best[bits - restart_bits]) }
+
+      error = pair_error(samples, pair, width, exponent)
+      for bits in reverse 0..=spare {
+        row[bits] += error
+        if bits >= spike_bits { row[bits] = min(row[bits], row[bits - spike_bits]) }
+        next_best[bits] = min(next_best[bits], row[bits])
+      }
+    }
+
+    best = next_best
+  }
+
+  best[spare]
+}
