@@ -36,7 +36,29 @@ pub data Layout {
   exponents: [Exponent; block_pairs] = [0; block_pairs],
 }
 
-pub inline fn write(
+// A block's I and Q samples, side by side. A short block is padded with zeros.
+pub data Pairs { i: [i16; block_pairs], q: [i16; block_pairs] }
+
+pub inline fn Pairs.of(samples: [i16]) -> Pairs {
+  require samples.size <= block_samples
+
+  var padded = [i16(0); block_samples]
+  if samples.size == block_samples {
+    padded.copy_from(samples)  // A copy of a known size needs no call.
+  } else {
+    padded[..samples.size].copy_from(samples)
+  }
+
+  var pairs = Pairs { i: [0; block_pairs], q: [0; block_pairs] }
+  for pair in 0..block_pairs {
+    pairs.i[pair] = padded[2 * pair]
+    pairs.q[pair] = padded[2 * pair + 1]
+  }
+
+  pairs
+}
+
+pub simd fn write(
   samples: [i16],
   layout: Layout,
   width: Width,
@@ -46,15 +68,27 @@ pub inline fn write(
   require samples.size <= block_samples
 
   write_header(layout, edit writer, edit frame)
-  var exponent = layout.exponents[0]
+  pairs = Pairs.of(samples)
+
+  // Each run is rounded as if it went on to the end, since a loop of fixed length is the faster.
+  var fields = [u32(0); block_pairs], starts = layout.splits | 1
+  while starts != 0 {
+    start = starts.trailing_zeros()
+    exponent = layout.exponents[start]
+    for pair in 0..block_pairs {
+      i = mantissa_of(pairs.i[pair], width, exponent)
+      q = mantissa_of(pairs.q[pair], width, exponent)
+      fields[pair] = if i32(pair) >= i32(start) { joined(i, q, width) } else { fields[pair] }
+    }
+
+    starts &= starts - 1
+  }
+
   for pair in 0..samples.size / 2 {
-    if has_bit(layout.splits, pair) { exponent = layout.exponents[pair] }
-    (i, q) = (samples[2 * pair], samples[2 * pair + 1])
     if has_bit(layout.spikes, pair) {
-      writer.put(edit frame, joined(i, q, sample_bits), 2 * sample_bits)
+      writer.put(edit frame, joined(pairs.i[pair], pairs.q[pair], sample_bits), 2 * sample_bits)
     } else {
-      field = joined(mantissa_of(i, width, exponent), mantissa_of(q, width, exponent), width)
-      writer.put(edit frame, field, 2 * width)
+      writer.put(edit frame, fields[pair], 2 * width)
     }
   }
 }
@@ -123,8 +157,8 @@ inline fn read_exponent(frame: [u8], width: Width, edit reader: Reader) -> Expon
   if exponent <= top_exponent(width) { exponent } else { none }
 }
 
-inline fn joined(i: i16, q: i16, bits: Width) -> Int {
-  (Int(i) & ((1 << bits) - 1)) | (Int(q) << bits)
+inline fn joined(i: i16, q: i16, bits: Width) -> u32 {
+  (u32.wrap(i) & ((u32(1) << bits) - 1)) | (u32.wrap(q) <<% bits)
 }
 
 inline fn has_bit(mask: u16, pair: Int) -> Bool {

@@ -1,8 +1,8 @@
 // Measures the squared error of each pair in a block, at each exponent that could suit it.
 
-import ./block { block_pairs, block_samples }
+import ./block { Pairs, block_pairs, block_samples }
 import ./quantizer {
-  Exponent, Width, fitting_exponent, highest_useful_exponent, max_exponent, restored,
+  Exponent, Width, fitting_exponent, highest_useful_exponent, max_exponent, squared_error,
 }
 
 // Any run of the block's pairs has its least error at an exponent from `lowest` to `highest`, and
@@ -16,15 +16,13 @@ pub type Errors {
 pub fn Errors.new() -> Errors { Errors {} }
 
 // A short block is measured as if it were padded with zeros, which have no error.
-pub fn Errors.measure(edit self, samples: [i16], width: Width) {
+pub simd fn Errors.measure(edit self, samples: [i16], width: Width) {
   require samples.size <= block_samples
 
-  var padded = [i16(0); block_samples]
-  padded[..samples.size].copy_from(samples)
-
+  pairs = Pairs.of(samples)
   var quietest = i16.max_value(), loudest = i16(0)
   for pair in 0..block_pairs {
-    (i, q) = (padded[2 * pair], padded[2 * pair + 1])
+    (i, q) = (pairs.i[pair], pairs.q[pair])
     peak = max(i ^ (i >> 15), q ^ (q >> 15))
     loudest = max(loudest, peak)
     quietest = min(quietest, if i | q == 0 { i16.max_value() } else { peak })
@@ -36,8 +34,8 @@ pub fn Errors.measure(edit self, samples: [i16], width: Width) {
   @highest = highest_useful_exponent(loudest, width)
   for exponent in @lowest..=@highest {
     for pair in 0..block_pairs {
-      @rows[exponent][pair] = squared_error(padded[2 * pair], width, exponent)
-        + squared_error(padded[2 * pair + 1], width, exponent)
+      @rows[exponent][pair] = squared_error(pairs.i[pair], width, exponent)
+        + squared_error(pairs.q[pair], width, exponent)
     }
   }
 }
@@ -52,9 +50,4 @@ pub fn Errors.best_shared(self) -> (Exponent, Int) {
   }
 
   (best, least)
-}
-
-inline fn squared_error(sample: i16, width: Width, exponent: Exponent) -> u32 {
-  difference = restored(sample, width, exponent) - sample
-  u32(difference * difference)
 }

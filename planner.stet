@@ -10,6 +10,10 @@ import ./errors { Errors }
 import ./quantizer { Width }
 import ./search { Choice, Price }
 
+// A block sits out a round unless its error is this many times what one split has to save. One
+// split seldom removes most of an error, so this skips many searches, and costs under 0.1 dB.
+const bid_margin = 3
+
 // A block leaves the auction when the next thing that it wants doesn't fit.
 type Bidder { errors: Errors, choice: Choice = Choice {}, has_left: Bool = false }
 
@@ -37,15 +41,15 @@ pub fn Planner.plan(edit self, samples: [i16], spare_bits: Int) {
     bidder.has_left = false
   }
 
-  cheapest = min(split_bits, spike_bits(@width))
   var spare = spare_bits, price = search.prohibitive
-  while spare >= cheapest and price > 0 {
+  while spare >= cheapest_bits(@width) and price > 0 {
     var highest = 0
-    for bidder in @bidders { highest = max(highest, bidder.ceiling(cheapest)) }
+    for bidder in @bidders { highest = max(highest, bidder.stake()) }
     if highest == 0 { break }
 
-    price = min(price, highest) / 2
-    spare -= @hold_round(price, cheapest, spare)
+    // Prices at which nobody would bid are skipped.
+    price = min(price, search.price_of(highest, bid_margin * cheapest_bits(@width))) / 2
+    spare -= @hold_round(price, spare)
   }
 }
 
@@ -54,12 +58,13 @@ pub fn Planner.layout(self, block: Size) -> Layout {
 }
 
 // Returns the bits that were sold.
-fn Planner.hold_round(edit self, price: Price, cheapest: Int, spare: Int) -> Int {
+fn Planner.hold_round(edit self, price: Price, spare: Int) -> Int {
   claim result <= spare or spare < 0
 
+  least_stake = search.saving_needed(bid_margin * cheapest_bits(@width), price)
   var count = 0, wanted = 0
   for n, bidder in @bidders {
-    if bidder.ceiling(cheapest) <= price { continue }
+    if bidder.stake() <= least_stake { continue }
     choice = search.best_at(bidder.errors, @width, price)
     if choice.bits == bidder.choice.bits { continue }
 
@@ -80,9 +85,11 @@ fn Planner.hold_round(edit self, price: Price, cheapest: Int, spare: Int) -> Int
   sold
 }
 
-// Returns the price at which one more split or spike couldn't pay, even if it left no error.
-fn Bidder.ceiling(self, cheapest: Int) -> Int {
-  if @has_left { 0 } else { search.price_of(@choice.error, cheapest) }
+fn cheapest_bits(width: Width) -> Int { min(split_bits, spike_bits(width)) }
+
+// Returns the most error that the block could still be rid of.
+fn Bidder.stake(self) -> Int {
+  if @has_left { 0 } else { @choice.error }
 }
 
 // Takes the wanted choice, or else the largest one on the way to it that fits in `spare`. Returns
@@ -97,7 +104,9 @@ fn Bidder.buy(edit self, wanted: Choice, width: Width, spare: Int) -> Int {
   // If any choice between two others is ever the best, one is at the price where those two tie.
   @has_left = true
   var too_large = wanted
-  while @choice.bits - held < spare {
+  while spare - (@choice.bits - held) >= cheapest_bits(width) {
+    decreases too_large.bits - @choice.bits
+
     between = search.best_at(@errors, width, search.break_even(@choice, too_large))
     if not (@choice.bits < between.bits < too_large.bits) { break }
     if between.bits - held <= spare { @choice = between } else { too_large = between }

@@ -19,16 +19,37 @@ pub fn top_exponent(width: Width) -> Exponent { sample_bits - width }
 // Returns the mantissa whose value is nearest to the sample. A tie goes away from zero, since
 // always rounding up would put a spur at 0 Hz.
 pub inline fn mantissa_of(sample: i16, width: Width, exponent: Exponent) -> i16 {
-  claim fits(result, width) by bits
+  claim if exponent <= top_exponent(width) { fits(result, width) } by bits
 
-  limit = 1 << (width - 1)
-  rounded = (2 * Int(sample) + (1 << exponent) - Int(sample < 0)) >> (exponent + 1)
-  i16(min(max(rounded, -limit), limit - 1))
+  // The magnitude can be 32768, which only fits once it's negated.
+  magnitude = rounded_magnitude(sample, width, exponent) >> exponent
+  i16.wrap(if sample < 0 { 0 -% magnitude } else { magnitude })
 }
 
 // Returns what a sample comes back as.
 pub inline fn restored(sample: i16, width: Width, exponent: Exponent) -> Int {
   Int(mantissa_of(sample, width, exponent)) << exponent
+}
+
+// Returns the square of how far a sample moves.
+pub inline fn squared_error(sample: i16, width: Width, exponent: Exponent) -> u32 {
+  claim result <= 1 << 30
+
+  lost = i32(magnitude_lost(sample, width, exponent))
+  u32(lost * lost)
+}
+
+inline fn magnitude_lost(sample: i16, width: Width, exponent: Exponent) -> i16 {
+  i16.wrap(sample.abs() -% rounded_magnitude(sample, width, exponent))
+}
+
+// This keeps to 16 bits, so that a loop over samples can do many at once. The lemmas below show
+// that nothing is lost by that, up to the top exponent.
+inline fn rounded_magnitude(sample: i16, width: Width, exponent: Exponent) -> u16 {
+  step = u16(1) << exponent
+  limit = u16.wrap(1 << (width - 1 + exponent))
+  nearest = (sample.abs() + (step >> 1)) & ~(step - 1)
+  min(nearest, if sample < 0 { limit } else { limit -% step })
 }
 
 // Returns the lowest exponent at which all of a sample's high bits fit in a mantissa.
@@ -67,11 +88,18 @@ pub proof fn never_wraps_or_changes_sign(sample: i16, width: Width, exponent: Ex
 }
 
 pub proof fn no_mantissa_is_nearer(sample: i16, width: Width, exponent: Exponent, other: i16) {
-  require fits(other, width)
+  require exponent <= top_exponent(width), fits(other, width)
 
   spec error = restored(sample, width, exponent) - sample
   spec other_error = (Int(other) << exponent) - sample
   claim max(error, -error) <= max(other_error, -other_error) by bits
+}
+
+pub proof fn the_measured_error_is_the_real_one(sample: i16, width: Width, exponent: Exponent) {
+  require exponent <= top_exponent(width)
+
+  spec error = sample - restored(sample, width, exponent)
+  claim magnitude_lost(sample, width, exponent) == if sample < 0 { -error } else { error } by bits
 }
 
 // A higher exponent's values are all multiples of this one's step, so none of them can be nearer.

@@ -3,6 +3,7 @@
 // The best choice is the one with the least `error + price * bits`, and of those, the fewest bits.
 // So it never has a split or a spike that doesn't lower its error: dropping that would be better.
 
+import masks
 import ./block { Layout, block_pairs, spike_bits, split_bits }
 import ./errors { Errors }
 import ./quantizer { Width, max_exponent }
@@ -21,6 +22,9 @@ pub data Choice { error: Int = 0, bits: Int = 0, splits: u16 = 0, price: Price =
 pub fn price_of(error: Int, bits: Int) -> Price {
   min((error << price_fraction_bits).ceil_div(bits), prohibitive)
 }
+
+// Returns the error that `bits` have to save, to be worth taking at this price.
+pub fn saving_needed(bits: Int, price: Price) -> Int { (price * bits) >> price_fraction_bits }
 
 // Returns the lowest price at which the smaller choice is as good as the larger.
 pub fn break_even(smaller: Choice, larger: Choice) -> Price {
@@ -66,8 +70,9 @@ pub fn best_at(errors: Errors, width: Width, price: Price) -> Choice {
 }
 
 // Works out the exponents and spikes of a choice, which the search didn't keep.
-pub fn layout_of(errors: Errors, width: Width, choice: Choice) -> Layout {
+pub simd fn layout_of(errors: Errors, width: Width, choice: Choice) -> Layout {
   spike = bits_cost(spike_bits(width), choice.price)
+  spike_above = u32(min(spike >> error_shift, u32.max_value()))
 
   var layout = Layout { splits: choice.splits }, start = 0
   var ends = u32(choice.splits) | (1 << block_pairs)
@@ -75,16 +80,19 @@ pub fn layout_of(errors: Errors, width: Width, choice: Choice) -> Layout {
     end = ends.trailing_zeros()
     var best = errors.lowest, least = Int.max_value()
     for exponent in errors.lowest..=errors.highest {
+      // A pair's error is under 2^31, so the costs of 16 can't wrap.
       var cost = 0
-      for error in errors.rows[exponent][start..end] { cost += min(error_cost(error), spike) }
+      for pair in 0..block_pairs {
+        pair_cost = min(error_cost(errors.rows[exponent][pair]), spike)
+        cost = cost +% if start <= pair < end { pair_cost } else { 0 }
+      }
+
       if cost < least { (best, least) = (exponent, cost) }
     }
 
+    spikes = masks.bitmask_x16(pair => errors.rows[best][pair] > spike_above)
+    layout.spikes |= spikes & u16((1 << end) - (1 << start))
     layout.exponents[start] = best
-    for pair in start..end {
-      layout.spikes |= u16(spike < error_cost(errors.rows[best][pair])) << pair
-    }
-
     start = end
     ends &= ends - 1
   }
