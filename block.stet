@@ -116,6 +116,8 @@ pub inline fn read(frame: [u8], width: Width, edit reader: Reader, edit samples:
   layout = read_header(frame, samples.size / 2, width, edit reader) else return false
   var exponent = layout.exponents[0]
   for pair in 0..samples.size / 2 {
+    invariant exponent <= 16 - width and reader.position <= old reader.position + 512 + 32 * pair
+
     if has_bit(layout.splits, pair) { exponent = layout.exponents[pair] }
     if has_bit(layout.spikes, pair) {
       field = reader.next(frame, 2 * sample_bits)
@@ -123,18 +125,35 @@ pub inline fn read(frame: [u8], width: Width, edit reader: Reader, edit samples:
       samples[2 * pair + 1] = i16(signed(field >> sample_bits, sample_bits))
     } else {
       field = reader.next(frame, 2 * width)
-      samples[2 * pair] = i16(signed(field, width) << exponent)
-      samples[2 * pair + 1] = i16(signed(field >> width, width) << exponent)
+      samples[2 * pair] = sample_of(field, width, exponent)
+      samples[2 * pair + 1] = sample_of(field >> width, width, exponent)
     }
   }
 
   true
 }
 
+inline fn sample_of(field: u32, width: Width, exponent: Exponent) -> i16 {
+  require exponent <= top_exponent(width)
+
+  claim never panics
+
+  i16(signed(field, width) << exponent)
+}
+
 inline fn read_header(frame: [u8], pairs: Size, width: Width, edit reader: Reader) -> Layout? {
+  claim if result is some(found) {
+    every exponent in found.exponents { exponent <= 16 - width }
+  }
+
+  claim reader.position <= old reader.position + 512
+
   var layout = Layout {}, previous = 0
   layout.exponents[0] = try read_exponent(frame, width, edit reader)
   while reader.next(frame, 1) == 1 {
+    invariant 0 <= previous < 32 and reader.position <= old reader.position + 5 + 10 * previous
+    invariant every exponent in layout.exponents { exponent <= 16 - width }
+
     mark = Int(reader.next(frame, mark_bits))
     pair = mark % block_pairs
     if mark <= previous or pair >= pairs { return none }

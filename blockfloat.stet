@@ -58,6 +58,14 @@ BadFrame is Shown {
 // Each frame has `frame_bytes` bytes and holds `pairs` pairs, with `width` bits for each sample.
 // The bits that remain pay for splits and spike slots.
 pub fn Format.new(frame_bytes: Int, pairs: Int, width: Int) -> Format fails BadFormat {
+  spec has_room = 2 * pairs * width + 5 * ((pairs + 15) / 16) <= 8 * frame_bytes
+  spec are_sizes = 1 <= pairs <= 1 << 56 and frame_bytes <= 1 << 56
+
+  claim succeeds == (are_sizes and 2 <= width <= 16 and has_room)
+  claim if succeeds {
+    result.frame_bytes == frame_bytes and result.pairs == pairs and result.width == width
+  }
+
   size = Size.of(frame_bytes) else fail :bad_frame_bytes(frame_bytes)
   count = Size.of(pairs) else fail :bad_pairs(pairs)
   if count == 0 { fail :bad_pairs(pairs) }
@@ -81,6 +89,9 @@ fn plain_bits(pairs: Size, width: Width) -> Int {
 
 // Packs samples into frames, and returns those end to end.
 pub fn Format.pack(self, samples: [i16]) -> List<u8> fails PartialFrame {
+  claim fails == (samples.size % (2 * @pairs) != 0)
+  claim if succeeds { result.size == samples.size / (2 * @pairs) * @frame_bytes }
+
   frame_samples = @frame_samples()
   left_over = samples.size % frame_samples
   if left_over != 0 { fail PartialFrame { samples: left_over } }
@@ -100,6 +111,8 @@ pub fn Format.pack(self, samples: [i16]) -> List<u8> fails PartialFrame {
 
 // Unpacks frames that are end to end. To carry on after a bad one, use `unpack_frame`.
 pub fn Format.unpack(self, frames: [u8]) -> List<i16> fails BadFrame {
+  claim if succeeds { result.size == frames.size / @frame_bytes * (2 * @pairs) }
+
   left_over = frames.size % @frame_bytes
   if left_over != 0 { fail :wrong_size(left_over) }
 
@@ -120,12 +133,16 @@ pub fn Format.unpack(self, frames: [u8]) -> List<i16> fails BadFrame {
 pub fn Format.unpack_frame(self, frame: [u8], edit samples: [i16]) fails BadFrame {
   require samples.size == @frame_samples()
 
+  claim never panics
   claim never allocates
+  claim terminates
 
   if frame.size != @frame_bytes { fail :wrong_size(frame.size) }
 
   var reader = Reader()
   for start in 0..samples.size by block_samples {
+    invariant not reader.has_overrun(frame)
+
     end = min(start + block_samples, samples.size)
     if not block.read(frame, @width, edit reader, edit samples[start..end]) { fail :damaged }
     if reader.has_overrun(frame) { fail :damaged }
