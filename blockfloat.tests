@@ -182,7 +182,7 @@ test "with room for every pair to be a spike, nothing is lost" (
 
 test "on average, frames are within a quarter of a decibel of the best possible" {
   shape = each(Shape.noise, :spiky, :bursty, :jumpy)
-  format = Format(frame_bytes: 208, pairs: 128, width: 6)
+  format = Format(frame_bytes: each(208, 280), pairs: 128, width: 6)
 
   var decibels = List<F64>()
   for seed in 0..100 {

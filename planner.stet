@@ -14,6 +14,9 @@ import ./search { Choice, Price }
 // split seldom removes most of an error, so this skips many searches, and costs under 0.1 dB.
 const bid_margin = 3
 
+// A round seldom sells more than this many bits for each block.
+const plentiful_bits = 32
+
 // A block leaves the auction when the next thing that it wants doesn't fit.
 type Bidder { errors: Errors, choice: Choice = Choice {}, has_left: Bool = false }
 
@@ -41,15 +44,24 @@ pub fn Planner.plan(edit self, samples: [i16], spare_bits: Int) {
     bidder.has_left = false
   }
 
-  var spare = spare_bits, price = search.prohibitive
+  var spare = spare_bits, price = search.prohibitive, max_halvings = 8
   while spare >= cheapest_bits(@width) and price > 0 {
     var highest = 0
     for bidder in @bidders { highest = max(highest, bidder.stake()) }
     if highest == 0 { break }
 
     // Prices at which nobody would bid are skipped.
-    price = min(price, search.price_of(highest, bid_margin * cheapest_bits(@width))) / 2
-    spare -= @hold_round(price, spare)
+    price = min(price, search.price_of(highest, bid_margin * cheapest_bits(@width)))
+
+    // While bits are plentiful, several rounds are held as one. That's called off if not every bid
+    // could be met, since such large bids would share out the last bits badly.
+    halvings = min(1 + spare / (plentiful_bits * @bidders.size), max_halvings)
+    if @hold_round(price >> halvings, spare, must_meet_all: halvings > 1) is some(sold) {
+      price >>= halvings
+      spare -= sold
+    } else {
+      max_halvings = halvings / 2
+    }
   }
 }
 
@@ -57,9 +69,9 @@ pub fn Planner.layout(self, block: Size) -> Layout {
   search.layout_of(@bidders[block].errors, @width, @bidders[block].choice)
 }
 
-// Returns the bits that were sold.
-fn Planner.hold_round(edit self, price: Price, spare: Int) -> Int {
-  claim result <= spare or spare < 0
+// Returns the bits that were sold, or none if the round was called off.
+fn Planner.hold_round(edit self, price: Price, spare: Int, must_meet_all: Bool) -> Int? {
+  claim if result is some(bits) and spare >= 0 { bits <= spare }
 
   least_stake = search.saving_needed(bid_margin * cheapest_bits(@width), price)
   var count = 0, wanted = 0
@@ -71,6 +83,7 @@ fn Planner.hold_round(edit self, price: Price, spare: Int) -> Int {
     @bids[count] = Bid { bidder: n, choice, worth: search.break_even(bidder.choice, choice) }
     count += 1
     wanted += choice.bits - bidder.choice.bits
+    if must_meet_all and wanted > spare { return none }
   }
 
   if wanted > spare {

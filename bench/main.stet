@@ -44,6 +44,7 @@ fn main() {
     Format(frame_bytes: 416, pairs: 256, width: 6),
     Format(frame_bytes: 1472, pairs: 1024, width: 4),
     Format(frame_bytes: 160, pairs: 64, width: 9),
+    Format(frame_bytes: 768, pairs: 256, width: 6),
   ]
 
   Console.print("Millions of samples a second, and the error of a sample")
