@@ -3,7 +3,7 @@
 import blockfloat { Format }
 import ../demo/radio
 
-type Failed { why: Text }
+data Failed { why: Text }
 
 // Returns the squared error of a round trip.
 fn round_trip(format: Format, sent: [i16]) -> Int {
