@@ -4,6 +4,8 @@
 - **Must a frame be the best possible one?** SPEC.md asks that each choice is weighed by its squared
   error, and that a slot is used only when it helps. It doesn't ask for the optimum, and the search
   doesn't promise it: speed came first.
+- **Is "tens of millions of samples" counted in pairs?** Here it's counted in 16-bit samples, two to
+  a pair. README.md has the rates, which fall to about 17 million when half of a frame is spare.
 - **Is a spike one sample or a pair?** A pair here, since interference hits I and Q together.
 - **Does a value that rounds to zero "change sign"?** Not here, for a quiet sample. The extreme
   values never become zero either.
@@ -16,3 +18,12 @@
 4. A pair in a spike slot comes back exactly, and doesn't drown the quiet samples around it.
 5. No sample wraps around or comes back with the opposite sign, not even -32768 or 32767.
 6. Packing and unpacking keep up with tens of millions of samples a second, in integer arithmetic.
+
+## Other rules
+- A sample that's halfway between two values rounds away from zero, so rounding adds no offset.
+- A block's peak is clipped, with its sign kept, if that lowers the block's squared error.
+- A spike slot goes to whichever pair saves the most error, which needn't be a loud one.
+- Spare bits that no split or spike uses are zero.
+- A frame is refused as damaged if an exponent is too high for the width, if a split or spike is out
+  of order or outside its block, if its blocks overrun it, or if an unused bit is set.
+- When `unpack_frame` refuses a damaged frame, it may already have overwritten some of the samples.

@@ -1,2 +1,65 @@
 # blockfloat
-Packs a software radio's 16-bit I/Q samples into frames of a fixed size. SPEC.md says what it's for.
+Packs a software radio's 16-bit I/Q samples into frames of a fixed size, for a link that can't carry them raw. Each block of 16 pairs shares an exponent, and each sample keeps a few bits. A frame's spare bits go wherever they remove the most squared error: on *splitting* a block, so that each part has its own exponent, or on a *spike slot*, which holds one pair exactly and keeps it from raising its neighbors' exponent.
+
+Add it to a program with `stet add PATH radio/blockfloat`.
+
+```stet
+import radio/blockfloat { Format }
+
+fn main() {
+  // 256 pairs, which are 1,024 bytes raw, go in 416. Both ends of the link use the same format.
+  format = Format(frame_bytes: 416, pairs: 256, width: 6)
+
+  // Samples are interleaved: I, Q, I, Q and so on. This is a quiet signal with one spike.
+  var samples = List.filled_by(format.frame_samples(), n => i16(n % 41 - 20))
+  samples[100] = -32768
+  samples[101] = 32767
+
+  frames = format.pack(samples)
+  received = format.unpack(frames)
+  Console.print("{frames.size} bytes, exact: {received == samples}")  // 416 bytes, exact: true
+}
+```
+
+| Call | What it does |
+|-|-|
+| `Format(frame_bytes, pairs, width)` | Describes a frame. `width` is the bits for each sample, from 2 to 16. If the frame is too small, the failure says what size would do. |
+| `format.pack(samples)` | Returns frames, end to end. It fails if the samples don't fill whole frames, so hold the rest back or pad it with zeros. |
+| `format.unpack(frames)` | Returns the samples, and fails at the first bad frame. |
+| `Packer(format)`, `packer.pack_frame(samples, edit frame)` | Packs one frame into your buffer, with no allocation. |
+| `format.unpack_frame(frame, edit samples)` | Unpacks one frame into your buffer, with no allocation. Use it to carry on after a bad frame. |
+
+Passing one of the last two a buffer of your own that's the wrong size is a panic. A frame has no checksum, sequence number or description of its format, so those are left to the link. Its bits are described at the top of blockfloat.stet and block.stet.
+
+## Choosing a format
+A frame needs `2 * width` bits for each pair and 5 for each block, and `format.spare_bits()` is what remains. A split takes 10 of those, and a spike slot `38 - 2 * width`. About 10 spare bits for each block is a good start. demo/main.stet prints what they're worth, as the signal-to-noise ratio of the quiet samples:
+
+| 256 pairs | 6 bits in 394 bytes, none spare | 6 bits in 416 bytes | 7 bits in 458 bytes, none spare |
+|-|-|-|-|
+| No interference | 30.6 dB | 33.6 dB | 36.2 dB |
+| Ignition spikes | 7.1 dB | 29.0 dB | 8.3 dB |
+| Radar bursts | 14.2 dB | 27.9 dB | 18.4 dB |
+
+## Speed
+The package uses only integers of up to 64 bits, and no intrinsics, though the compiler vectorizes some of its loops. bench/main.stet (build it with `stet build bench/main.stet`) gave these on one core of a Xeon with AVX2, in millions of 16-bit samples a second. Each range covers four kinds of signal, of 33 million samples each.
+
+| Format | Pack | Unpack |
+|-|-|-|
+| 256 pairs of 6 bits in 416 bytes | 49 to 68 | 300 to 390 |
+| 64 pairs of 9 bits in 160 bytes | 37 to 110 | 240 to 340 |
+| 1,024 pairs of 4 bits in 1,472 bytes | 25 to 40 | 220 to 320 |
+| 256 pairs of 6 bits in 768 bytes | 17 to 20 | 130 to 170 |
+
+Packing slows as the spare bits grow. The last format is half spare, and would do better with wider samples.
+
+## What's proved
+- Rounding a sample, at any width and any exponent that a frame can have, never wraps it around or gives it the opposite sign, and one of at least a quarter of full scale never becomes zero. It gives the nearest value that the exponent allows. That those values reach the right bits of a frame, and come back, is only tested.
+- `pack` refuses only a partial frame, and whatever it returns is exactly `frame_bytes` for each frame. That the blocks fit in those bytes is tested, and checked at run time.
+- No bytes can make `unpack_frame` panic or loop forever. Neither it nor `pack_frame` allocates.
+- A format is accepted exactly when its numbers are in range and its samples fit.
+
+## What's only tested
+- Taking any one split or spike slot out of a frame, and choosing the exponents afresh, would raise its error. This is compared with a slow model, on generated signals and formats.
+- A pair in a spike slot comes back exactly.
+- A frame is the same whatever was packed before it, and unpacks the same alone, by a separate reader too.
+- On average, the test signals' frames are within 0.25 dB of the least error that their format allows. The sharing of bits among blocks is greedy, so a single frame that's short of slots can be several decibels from its best.
