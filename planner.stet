@@ -46,6 +46,9 @@ pub fn Planner.plan(edit self, samples: [i16], spare_bits: Int) {
 
   var spare = spare_bits, price = search.prohibitive, max_halvings = 8
   while spare >= cheapest_bits(@width) and price > 0 {
+    invariant 1 <= max_halvings <= 8
+    decreases price + max_halvings
+
     var highest = 0
     for bidder in @bidders { highest = max(highest, bidder.stake()) }
     if highest == 0 { break }
@@ -72,6 +75,7 @@ pub fn Planner.layout(self, block: Size) -> Layout {
 // Returns the bits that were sold, or none if the round was called off.
 fn Planner.hold_round(edit self, price: Price, spare: Int, must_meet_all: Bool) -> Int? {
   claim if result is some(bits) and spare >= 0 { bits <= spare }
+  claim must_meet_all or result is not none
 
   least_stake = search.saving_needed(bid_margin * cheapest_bits(@width), price)
   var count = 0, wanted = 0
