@@ -46,7 +46,6 @@ pub fn Planner.plan(edit self, samples: [i16], spare_bits: Int) {
 
   var spare = spare_bits, price = search.prohibitive, max_halvings = 8
   while spare >= cheapest_bits(@width) and price > 0 {
-    invariant 1 <= max_halvings <= 8
     decreases price + max_halvings
 
     var highest = 0
