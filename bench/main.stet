@@ -1,59 +1,103 @@
-// Times packing and unpacking on one core, a frame at a time.
+// Times the packing and unpacking of a long recording, a frame at a time and as a stream.
+//
+// Its argument is the millions of pairs in the recording, which is 100 if it's left out. The times
+// go to standard error. Standard output has a checksum of every answer, to compare builds by.
 
 import blockfloat { Format, Packer }
-import ../demo/radio { Interference }
+import io
+import ./recording { Part }
 
-// This is 33 million samples.
-const pairs = 1 << 24
+const buffer_pairs = 1 << 16
 
-fn rate(samples: Size, time: Duration) -> Text {
-  (F64(samples) / time.float_seconds() / 1e6).to_fixed(0).pad_start(5)
-}
+// The time taken to pack and to unpack a frame at a time, and then by the stream calls.
+type Times = [Duration; 4]
 
-fn measure(format: Format, sent: [i16]) -> Text {
-  count = sent.size / format.frame_samples()
+fn mixed(checksum: u64, value: u64) -> u64 { (checksum *% 0x100_0000_01b3) +% value }
+
+// Sends a buffer through the link both ways, and returns a checksum of what came out.
+fn send(sent: [i16], edit link: Link, edit times: Times) -> u64 {
+  format = link.packer.format
   (frame_samples, frame_bytes) = (format.frame_samples(), format.frame_bytes)
-  var frames = List.filled(count * frame_bytes, u8(1)), received = List.filled(sent.size, i16(1))
-  var packer = Packer(format)
+  count = sent.size / frame_samples
 
   start = Clock.monotonic()
   for n in 0..count {
-    packer.pack_frame(
+    link.packer.pack_frame(
       sent[n * frame_samples..(n + 1) * frame_samples],
-      edit frames[n * frame_bytes..(n + 1) * frame_bytes],
+      edit link.frames[n * frame_bytes..(n + 1) * frame_bytes],
     )
   }
 
   packed = Clock.monotonic()
   for n in 0..count {
     format.unpack_frame(
-      frames[n * frame_bytes..(n + 1) * frame_bytes],
-      edit received[n * frame_samples..(n + 1) * frame_samples],
+      link.frames[n * frame_bytes..(n + 1) * frame_bytes],
+      edit link.received[n * frame_samples..(n + 1) * frame_samples],
     )
   }
 
   unpacked = Clock.monotonic()
-  var error = 0.0
-  for at, sample in sent { error += F64(Int(received[at]) - sample).powi(2) }
-  rms = (error / F64(sent.size)).sqrt().to_fixed(3).pad_start(9)
-  "pack {rate(sent.size, packed - start)}   unpack {rate(sent.size, unpacked - packed)}   rms {rms}"
+  frames = format.pack(sent[..count * frame_samples])
+  streamed = Clock.monotonic()
+  received = format.unpack(frames)
+  for call, time in [
+    packed - start,
+    unpacked - packed,
+    streamed - unpacked,
+    Clock.monotonic() - streamed,
+  ] {
+    times[call] += time
+  }
+
+  if frames != link.frames[..frames.size] or received != link.received[..received.size] {
+    panic("the stream calls and the frame calls disagree")
+  }
+
+  var checksum = u64(0)
+  for at in 0..frames.size by 8 { checksum = mixed(checksum, frames[at..].load_le64_padded()) }
+
+  var error = 0
+  for at, sample in received { error += (Int(sample) - sent[at]).pow(2) }
+  mixed(checksum, u64(error))
+}
+
+// The caller's buffers, for the calls that take a frame at a time.
+type Link { packer: Packer, frames: List<u8>, received: List<i16> }
+
+fn print_row(title: Str, cells: [Text]) {
+  io.print_error("{title.pad_end(38)}{cells.map(cell => cell.pad_start(13)).join("")}")
 }
 
 fn main() {
-  formats = [
-    Format(frame_bytes: 416, pairs: 256, width: 6),
-    Format(frame_bytes: 1472, pairs: 1024, width: 4),
-    Format(frame_bytes: 160, pairs: 64, width: 9),
-    Format(frame_bytes: 768, pairs: 256, width: 6),
-  ]
+  millions = Env.args().first()?.to_int() else 100
+  part_pairs = millions * 1_000_000 / Part.all.size
+  formats = [Format(416, 256, 6), Format(1472, 1024, 4), Format(160, 64, 9)]
 
-  Console.print("Millions of samples a second, and the error of a sample")
-  for interference in Interference.all {
-    Console.print(interference.description)
-    sent = radio.listen(interference, pairs)
+  print_row("Nanoseconds for each pair", ["pack_frame", "unpack_frame", "pack", "unpack"])
+  var totals: Times = [0s; 4]
+  for part in Part.all {
+    sent = recording.listen(part, part_pairs)
     for format in formats {
-      title = "{format.pairs} pairs of {format.width} bits in {format.frame_bytes} bytes"
-      Console.print("  {title.pad_end(37)}{measure(format, sent)}")
+      var times: Times = [0s; 4], checksum = u64(0)
+      var link = Link {
+        packer: Packer(format),
+        frames: List.filled(buffer_pairs / format.pairs * format.frame_bytes, u8(0)),
+        received: List.filled(2 * buffer_pairs, i16(0)),
+      }
+
+      for buffer in sent.chunks(2 * buffer_pairs) {
+        checksum = mixed(checksum, send(buffer, edit link, edit times))
+      }
+
+      title = "{part.description}, {format.pairs} pairs of {format.width} bits"
+      Console.print("{title}: {checksum.hex(16)}")
+      print_row(
+        title,
+        times.map(time => (1e9 * time.float_seconds() / F64(part_pairs)).to_fixed(2)),
+      )
+      for call, time in times { totals[call] += time }
     }
   }
+
+  print_row("Seconds in all", totals.map(time => time.float_seconds().to_fixed(2)))
 }
