@@ -1,0 +1,125 @@
+// Shares a frame's spare bits among its blocks.
+//
+// It holds an auction in which the price of a bit falls by half in each round. Every block that
+// could gain bids for its best choice at that price, and the bids that save the most error for each
+// bit are met first. So a block always ends with its best choice at some price.
+
+import sorted
+import ./block { Layout, block_pairs, block_samples, spike_bits, split_bits }
+import ./errors { Errors }
+import ./quantizer { Width }
+import ./search { Choice, Price }
+
+// A block sits out a round unless its error is this many times what one split has to save. One
+// split seldom removes most of an error, so this skips many searches, and costs under 0.1 dB.
+const bid_margin = 3
+
+// A round seldom sells more than this many bits for each block.
+const plentiful_bits = 32
+
+// A block leaves the auction when the next thing that it wants doesn't fit.
+type Bidder { errors: Errors, choice: Choice = Choice {}, has_left: Bool = false }
+
+// `worth` is the price from which the bidder would rather keep what it has.
+data Bid { bidder: Size = 0, choice: Choice = Choice {}, worth: Price = 0 }
+
+// Both lists have an item for each block, and are reused so that planning doesn't allocate.
+pub type Planner { width: Width, bidders: List<Bidder>, bids: List<Bid> }
+
+pub fn Planner.new(pairs: Size, width: Width) -> Planner {
+  blocks = pairs.ceil_div(block_pairs)
+  Planner {
+    width,
+    bidders: List.filled(blocks, Bidder { errors: Errors() }),
+    bids: List.filled(blocks, Bid {}),
+  }
+}
+
+// Chooses the splits and spikes of a frame, which take at most `spare_bits`.
+pub fn Planner.plan(edit self, samples: [i16], spare_bits: Int) {
+  for n, edit bidder in @bidders {
+    start = n * block_samples
+    bidder.errors.measure(samples[start..min(start + block_samples, samples.size)], @width)
+    bidder.choice = search.plain(bidder.errors)
+    bidder.has_left = false
+  }
+
+  var spare = spare_bits, price = search.prohibitive, max_halvings = 8
+  while spare >= cheapest_bits(@width) and price > 0 {
+    var highest = 0
+    for bidder in @bidders { highest = max(highest, bidder.stake()) }
+    if highest == 0 { break }
+
+    // Prices at which nobody would bid are skipped.
+    price = min(price, search.price_of(highest, bid_margin * cheapest_bits(@width)))
+
+    // While bits are plentiful, several rounds are held as one. That's called off if not every bid
+    // could be met, since such large bids would share out the last bits badly.
+    halvings = min(1 + spare / (plentiful_bits * @bidders.size), max_halvings)
+    if @hold_round(price >> halvings, spare, must_meet_all: halvings > 1) is some(sold) {
+      price >>= halvings
+      spare -= sold
+    } else {
+      max_halvings = halvings / 2
+    }
+  }
+}
+
+pub fn Planner.layout(self, block: Size) -> Layout {
+  search.layout_of(@bidders[block].errors, @width, @bidders[block].choice)
+}
+
+// Returns the bits that were sold, or none if the round was called off.
+fn Planner.hold_round(edit self, price: Price, spare: Int, must_meet_all: Bool) -> Int? {
+  least_stake = search.saving_needed(bid_margin * cheapest_bits(@width), price)
+  var count = 0, wanted = 0
+  for n, bidder in @bidders {
+    if bidder.stake() <= least_stake { continue }
+    choice = search.best_at(bidder.errors, @width, price)
+    if choice.bits == bidder.choice.bits { continue }
+
+    @bids[count] = Bid { bidder: n, choice, worth: search.break_even(bidder.choice, choice) }
+    count += 1
+    wanted += choice.bits - bidder.choice.bits
+    if must_meet_all and wanted > spare { return none }
+  }
+
+  if wanted > spare {
+    sorted.sort_unstable(edit @bids[..count], (a, b) => a.worth > b.worth)
+  }
+
+  var sold = 0
+  for bid in @bids[..count] {
+    sold += @bidders[bid.bidder].buy(bid.choice, @width, spare - sold)
+  }
+
+  sold
+}
+
+fn cheapest_bits(width: Width) -> Int { min(split_bits, spike_bits(width)) }
+
+// Returns the most error that the block could still be rid of.
+fn Bidder.stake(self) -> Int {
+  if @has_left { 0 } else { @choice.error }
+}
+
+// Takes the wanted choice, or else the largest one on the way to it that fits in `spare`. Returns
+// the bits that this adds.
+fn Bidder.buy(edit self, wanted: Choice, width: Width, spare: Int) -> Int {
+  held = @choice.bits
+  if wanted.bits - held <= spare {
+    @choice = wanted
+    return wanted.bits - held
+  }
+
+  // If any choice between two others is ever the best, one is at the price where those two tie.
+  @has_left = true
+  var too_large = wanted
+  while spare - (@choice.bits - held) >= cheapest_bits(width) {
+    between = search.best_at(@errors, width, search.break_even(@choice, too_large))
+    if not (@choice.bits < between.bits < too_large.bits) { break }
+    if between.bits - held <= spare { @choice = between } else { too_large = between }
+  }
+
+  @choice.bits - held
+}

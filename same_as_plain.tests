@@ -1,0 +1,97 @@
+// Compares the package with its plain version, byte for byte.
+
+import random
+import ./bench/recording { Part }
+import ./blockfloat { Format, Packer, Width }
+import ./plain/frames as plain
+import ./signals { Shape, signal }
+
+fn format_with(pairs: Int, width: Width, spare_bytes: Int) -> Format {
+  needed = (2 * pairs * width + 5 * pairs.ceil_div(16)).ceil_div(8)
+  Format(needed + spare_bytes, pairs, width) catch _ { panic("the frame is large enough") }
+}
+
+// One packer does all of the frames, so that what it keeps between them is tested too.
+fn expect_same_frames(format: Format, samples: [i16]) {
+  var packer = Packer(format), frame = List.filled(format.frame_bytes, u8(0xff))
+  for part in samples.chunks(format.frame_samples()) {
+    packer.pack_frame(part, edit frame)
+    expect frame == plain.pack_frame(part, format.width, format.frame_bytes)
+    expect_same_samples(format, frame)
+  }
+}
+
+fn expect_same_samples(format: Format, frame: [u8]) {
+  expected = plain.unpack_frame(frame, format.width, format.pairs)
+  if expected is some(samples) {
+    expect format.unpack(frame) == samples
+  } else {
+    expect format.unpack(frame) fails :damaged
+  }
+}
+
+// Returns a format of up to this many pairs, with anything from no spare bits to more than enough.
+fn any_format(edit rng: random.Rng, max_pairs: Int) -> Format {
+  pairs = 1 + rng.below(max_pairs)
+  format_with(pairs, 2 + rng.below(15), rng.below(2 + ((6 * pairs) >> rng.below(6))))
+}
+
+// Returns pieces of several shapes, end to end.
+fn any_signal(edit rng: random.Rng, pairs: Size) -> List<i16> {
+  var samples = List<i16>()
+  while samples.size < 2 * pairs {
+    shape = Shape.all[rng.below(Shape.all.size)]
+    samples.extend(signal(shape, 1 + rng.below(pairs), rng.below(1 << 30)))
+  }
+
+  samples[..2 * pairs]
+}
+
+test "a recording packs as it does in the plain version" {
+  format = each(Format(416, 256, 6), Format(1472, 1024, 4), Format(160, 64, 9))
+  samples = recording.listen(each(Part.all), 2048)
+  for gain in [1, 6, 40] {
+    expect_same_frames(
+      format,
+      samples.map(sample => i16((Int(sample) * gain).clamp(-32768, 32767))),
+    )
+  }
+}
+
+test "any small frame packs as it does in the plain version" (seed: Int) {
+  var rng = random.new(seed)
+  format = any_format(edit rng, 150)
+  expect_same_frames(format, any_signal(edit rng, 3 * format.pairs))
+}
+
+test "any large frame packs as it does in the plain version" (seed: Int) {
+  var rng = random.new(seed)
+  format = any_format(edit rng, 2500)
+  expect_same_frames(format, any_signal(edit rng, format.pairs))
+}
+
+// Only a few blocks differ, so many bids are worth the same.
+test "ties between blocks are settled as they are in the plain version" (seed: Int) {
+  var rng = random.new(seed)
+  format = any_format(edit rng, 1500)
+  blocks = any_signal(edit rng, 16 * (1 + rng.below(6))).chunks(32).map(block => copy block)
+  samples =
+    List.filled_by(format.pairs.ceil_div(16), _ => rng.below(blocks.size)).flat_map(n => blocks[n])
+  expect_same_frames(format, samples[..format.frame_samples()])
+}
+
+test "a damaged frame unpacks as it does in the plain version" (seed: Int) {
+  var rng = random.new(seed)
+  format = any_format(edit rng, 80)
+  frame = format.pack(any_signal(edit rng, format.pairs))
+  for _ in 0..20 {
+    var damaged = copy frame
+    for _ in 0..=rng.below(3) {
+      // Headers are where damage shows, and the first is at the start.
+      at = rng.below(if rng.chance(0.5) { min(frame.size, 12) } else { frame.size })
+      damaged[at] ^= u8(1) << rng.below(8)
+    }
+
+    expect_same_samples(format, damaged)
+  }
+}
