@@ -1,5 +1,5 @@
 // Writes and reads fields of up to 32 bits, lowest bit first. The caller passes the bytes to each
-// call, so that a writer or a reader is only a few words, and stays in registers.
+// call, so that a writer is only a few words, and stays in registers.
 
 pub type FieldBits = Int where 0 <= it <= 32
 
@@ -32,40 +32,17 @@ pub fn Writer.finish(self, edit bytes: [u8]) {
   bytes[@stored + size..].fill(0)
 }
 
-// Past the end of the bytes it reads zeros, so a decoder need only ask `has_overrun` now and then.
-pub type Reader { pub readonly position: Int = 0 } where position >= 0
+// Returns at least 57 bits, from this position on.
+pub inline fn bits_at(bytes: [u8], position: Int) -> u64 {
+  require 0 <= position, (position >> 3) + 8 <= bytes.size
 
-pub fn Reader.new() -> Reader { Reader {} }
-
-pub inline fn Reader.next(edit self, bytes: [u8], bits: FieldBits) -> u32 {
-  claim Int(result) < 1 << bits
-
-  at = @position >> 3
-  word = if at <= bytes.size - 8 {
-    bytes.load_le64(at)
-  } else {
-    bytes[min(at, bytes.size)..].load_le64_padded()
-  }
-
-  value = (word >> (@position & 7)) & ((u64(1) << bits) - 1)
-  @position += bits
-  u32(value)
+  bytes.load_le64(position >> 3) >> (position & 7)
 }
 
-pub fn Reader.has_overrun(self, bytes: [u8]) -> Bool { @position > 8 * bytes.size }
+// Whether every bit from this position on is zero.
+pub fn has_only_zeros_from(bytes: [u8], position: Int) -> Bool {
+  require position >= 0
 
-// Whether every bit that's still unread is zero.
-pub fn Reader.has_only_zeros_left(self, bytes: [u8]) -> Bool {
-  at = @position >> 3
-  at >= bytes.size or (bytes[at] >> (@position & 7) == 0 and bytes[at + 1..].all(byte => byte == 0))
-}
-
-// Reads the low `bits` bits of a field as a number in two's complement.
-pub inline fn signed(field: u32, bits: FieldBits) -> Int {
-  require bits > 0
-
-  claim -(1 << (bits - 1)) <= result < 1 << (bits - 1) by bits
-  claim (result - field) & ((1 << bits) - 1) == 0 by bits
-
-  (Int(field) <<% (64 - bits)) >> (64 - bits)
+  at = position >> 3
+  at >= bytes.size or (bytes[at] >> (position & 7) == 0 and bytes[at + 1..].all(byte => byte == 0))
 }

@@ -17,23 +17,21 @@ test "fields fill the fewest bytes, bit for bit, and read back" (fields: List<(u
   writer.finish(edit bytes)
   for bit, is_set in expected { expect ((bytes[bit / 8] >> (bit % 8)) & 1 == 1) == is_set }
 
-  var reader = Reader()
-  for (value, bits) in fields { expect reader.next(bytes, bits) == Int(value) % (1 << bits) }
-  expect not reader.has_overrun(bytes) and reader.has_only_zeros_left(bytes)
+  var position = 0
+  padded = concat([bytes, [u8(0); 8]])
+  for (value, bits) in fields {
+    expect bits_at(padded, position) % (u64(1) << bits) == Int(value) % (1 << bits)
+    position += bits
+  }
+
+  expect has_only_zeros_from(bytes, position)
 }
 
-test "a reader gets zeros past the end, and says that it overran" {
-  bytes = [u8(0xff)]
-  var reader = Reader()
-  expect reader.next(bytes, 7) == 0x7f and not reader.has_only_zeros_left(bytes)
-  expect reader.next(bytes, 1) == 1 and not reader.has_overrun(bytes)
-  expect reader.next(bytes, 1) == 0 and reader.has_overrun(bytes)
-  expect reader.next(bytes, 32) == 0 and reader.next(bytes, 32) == 0
-}
+test "only the bits from a position on have to be zero" (bytes: List<u8>, position: u8) {
+  var is_clear = true
+  for bit in Int(position)..8 * bytes.size {
+    if (bytes[bit / 8] >> (bit % 8)) & 1 == 1 { is_clear = false }
+  }
 
-test signed {
-  0b011, 3  => 3
-  0b100, 3  => -4
-  0b1111, 3 => -1
-  32768, 16 => -32768
+  expect has_only_zeros_from(bytes, position) == is_clear
 }

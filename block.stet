@@ -11,14 +11,14 @@
 //   1 bit      0
 //   for each pair, I and then Q, in two's complement: a spike's 16-bit samples, or else mantissas
 
-import ./bit_stream { Reader, Writer, signed }
-import ./quantizer { Exponent, Width, mantissa_of, sample_bits, top_exponent }
+import ./bit_stream { Writer }
+import ./quantizer { Exponent, Width, mantissa_of, sample_bits }
 
 pub const block_pairs = 16
 pub const block_samples = 2 * block_pairs
 
-const exponent_bits = 4
-const mark_bits = 5
+pub const exponent_bits = 4
+pub const mark_bits = 5
 
 // What a block takes besides its mantissas, if it has no split and no spike.
 pub const header_bits = exponent_bits + 1
@@ -107,73 +107,6 @@ inline fn write_header(layout: Layout, edit writer: Writer, edit frame: [u8]) {
   }
 
   writer.put(edit frame, 0, 1)
-}
-
-// Fills `samples` from the next block. Returns false if its header is impossible.
-pub inline fn read(frame: [u8], width: Width, edit reader: Reader, edit samples: [i16]) -> Bool {
-  require samples.size <= block_samples
-
-  layout = read_header(frame, samples.size / 2, width, edit reader) else return false
-  var exponent = layout.exponents[0]
-  for pair in 0..samples.size / 2 {
-    invariant exponent <= 16 - width and reader.position <= old reader.position + 512 + 32 * pair
-
-    if has_bit(layout.splits, pair) { exponent = layout.exponents[pair] }
-    if has_bit(layout.spikes, pair) {
-      field = reader.next(frame, 2 * sample_bits)
-      samples[2 * pair] = i16(signed(field, sample_bits))
-      samples[2 * pair + 1] = i16(signed(field >> sample_bits, sample_bits))
-    } else {
-      field = reader.next(frame, 2 * width)
-      samples[2 * pair] = sample_of(field, width, exponent)
-      samples[2 * pair + 1] = sample_of(field >> width, width, exponent)
-    }
-  }
-
-  true
-}
-
-inline fn sample_of(field: u32, width: Width, exponent: Exponent) -> i16 {
-  require exponent <= top_exponent(width)
-
-  claim never panics
-
-  i16(signed(field, width) << exponent)
-}
-
-inline fn read_header(frame: [u8], pairs: Size, width: Width, edit reader: Reader) -> Layout? {
-  claim if result is some(found) {
-    every exponent in found.exponents { exponent <= 16 - width }
-  }
-
-  claim reader.position <= old reader.position + 512
-
-  var layout = Layout {}, previous = 0
-  layout.exponents[0] = try read_exponent(frame, width, edit reader)
-  while reader.next(frame, 1) == 1 {
-    invariant 0 <= previous < 32 and reader.position <= old reader.position + 5 + 10 * previous
-    invariant every exponent in layout.exponents { exponent <= 16 - width }
-
-    mark = Int(reader.next(frame, mark_bits))
-    pair = mark % block_pairs
-    if mark <= previous or pair >= pairs { return none }
-    if mark < block_pairs {
-      layout.splits |= u16(1) << pair
-      layout.exponents[pair] = try read_exponent(frame, width, edit reader)
-    } else {
-      layout.spikes |= u16(1) << pair
-    }
-
-    previous = mark
-  }
-
-  layout
-}
-
-// An exponent above the top one is refused, since it could make a sample wrap around.
-inline fn read_exponent(frame: [u8], width: Width, edit reader: Reader) -> Exponent? {
-  exponent = Int(reader.next(frame, exponent_bits))
-  if exponent <= top_exponent(width) { exponent } else { none }
 }
 
 inline fn joined(i: i16, q: i16, bits: Width) -> u32 {

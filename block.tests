@@ -1,5 +1,6 @@
 import ./bit_stream { FieldBits }
 import ./quantizer { restored }
+import ./reader { read_blocks }
 
 fn written(samples: [i16], layout: Layout, width: Width, size: Size) -> List<u8> {
   var bytes = List.filled(size, u8(0xff)), writer = Writer()
@@ -19,8 +20,8 @@ test "a block with a split and a spike, worked by hand" {
   expect bytes.load_le64(0) == u64(header) | (u64(0x7ff_1234_73e1) << 21)
   expect bytes[8] == 0b11111
 
-  var samples = [i16(0); 6], reader = Reader()
-  expect read(bytes, 4, edit reader, edit samples)
+  var samples = [i16(0); 6]
+  expect read_blocks(bytes, 4, edit samples) == 69
   expect samples == [2, -4, 24, 56, 0x1234, -1]
 }
 
@@ -37,9 +38,8 @@ test "any layout reads back, and takes the bits that the search is charged" (
     + layout.spikes.count_ones() * spike_bits(width)
   bytes = written(samples, layout, width, bits.ceil_div(8))
 
-  var back = [i16(0); block_samples], reader = Reader()
-  expect read(bytes, width, edit reader, edit back)
-  expect reader.position == bits
+  var back = [i16(0); block_samples]
+  expect read_blocks(bytes, width, edit back) == bits
 
   var run = 0
   for at, sample in samples {
@@ -56,8 +56,8 @@ fn accepts(fields: [(Int, FieldBits)]) -> Bool {
   for (value, bits) in fields { writer.put(edit bytes, value, bits) }
   writer.finish(edit bytes)
 
-  var samples = [i16(0); 16], reader = Reader()
-  read(bytes, 6, edit reader, edit samples)
+  var samples = [i16(0); 16]
+  read_blocks(bytes, 6, edit samples) is not none
 }
 
 test "an exponent that could wrap a sample is refused" {
@@ -73,4 +73,11 @@ test "a mark that's outside the block, repeated or out of order is refused" {
   expect accepts([(0, 4), (1, 1), (18, 5), (1, 1), (19, 5)])
   expect not accepts([(0, 4), (1, 1), (18, 5), (1, 1), (18, 5)])
   expect not accepts([(0, 4), (1, 1), (18, 5), (1, 1), (3, 5)])
+}
+
+test "a block that needs a bit past the end of the frame is refused" {
+  // These two blocks take 2 * (5 + 32 * 16) bits, which is 129 bytes and 2 bits.
+  var samples = [i16(0); 64]
+  expect read_blocks([u8(0); 130], 16, edit samples) == 1034
+  expect read_blocks(List.filled(each(0, 1, 64, 65, 128, 129), u8(0)), 16, edit samples) is none
 }

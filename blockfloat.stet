@@ -6,10 +6,11 @@
 
 pub module
 
-import ./bit_stream { Reader, Writer }
+import ./bit_stream { Writer, has_only_zeros_from }
 import ./block { block_pairs, block_samples, header_bits }
 import ./planner { Planner }
 import ./quantizer { min_width, sample_bits }
+import ./reader
 
 pub type Width = quantizer.Width
 
@@ -139,17 +140,10 @@ pub fn Format.unpack_frame(self, frame: [u8], edit samples: [i16]) fails BadFram
 
   if frame.size != @frame_bytes { fail :wrong_size(frame.size) }
 
-  var reader = Reader()
-  for start in 0..samples.size by block_samples {
-    invariant not reader.has_overrun(frame)
-
-    end = min(start + block_samples, samples.size)
-    if not block.read(frame, @width, edit reader, edit samples[start..end]) { fail :damaged }
-    if reader.has_overrun(frame) { fail :damaged }
-  }
+  end = reader.read_blocks(frame, @width, edit samples) else fail :damaged
 
   // If bits are left over, the blocks were probably read from the wrong places.
-  if not reader.has_only_zeros_left(frame) { fail :damaged }
+  if not has_only_zeros_from(frame, end) { fail :damaged }
 }
 
 // Packs a frame at a time into the caller's buffer. It keeps only scratch space between frames.
