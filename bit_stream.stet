@@ -1,35 +1,57 @@
-// Writes and reads fields of up to 32 bits, lowest bit first. The caller passes the bytes to each
-// call, so that a writer is only a few words, and stays in registers.
+// Writes and reads fields of a few bits, lowest bit first, by loading and storing whole words.
 
-pub type FieldBits = Int where 0 <= it <= 32
+// A field has to fit in one word with the bits before it in its first byte.
+pub type FieldBits = Int where 0 <= it <= 56
 
-// `pending` holds the bits that come after the first `stored` bytes.
-pub type Writer { stored: Size = 0, pending: u64 = 0, pending_bits: Int = 0 }
-  where 0 <= pending_bits < 32
+// Writes within 256 bytes, and may change the 8 bytes after the last field. `pending` has the bits
+// before `position` in its byte. The caller passes the bytes to each call, so that a writer stays
+// in registers.
+pub data Writer { position: Int = 0, pending: u64 = 0 } where position >= 0
 
-pub fn Writer.new() -> Writer { Writer {} }
-
-// Appends the low `bits` bits of a value, which is its two's complement if it's negative.
-pub inline fn Writer.put(edit self, edit bytes: [u8], value: Int, bits: FieldBits) {
-  pending = @pending | (u64(value & ((1 << bits) - 1)) << @pending_bits)
-  total = @pending_bits + bits
-  if total < 32 {
-    @pending = pending
-    @pending_bits = total
-    return
-  }
-
-  bytes.store_le32(@stored, u32.wrap(pending))
-  @stored += 4
-  @pending = pending >> 32
-  @pending_bits = total - 32
+// Appends a value, which has no more than `bits` bits.
+pub inline fn Writer.put(edit self, edit bytes: [u8], value: u64, bits: FieldBits) {
+  word = @pending | (value <<% (@position & 7))
+  bytes.store_le64(@position >> 3, word)
+  @pending = word >> (((@position & 7) + bits) & ~7)
+  @position += bits
 }
 
-// Stores the last bits, and fills the rest of the bytes with zeros.
-pub fn Writer.finish(self, edit bytes: [u8]) {
-  size = @pending_bits.ceil_div(8)
-  bytes[@stored..@stored + size].copy_from(@pending.le_bytes()[..size])
-  bytes[@stored + size..].fill(0)
+// Appends the first `count` of eight values, which have 8 to 64 bits each and `total` bits in all.
+// Each shares a byte with only the one before it, so all eight words can be worked out at once.
+pub inline fn Writer.put_eight(
+  edit self,
+  edit bytes: [u8],
+  values: [u64; 8],
+  sizes: [u64; 8],
+  count: Int,
+  total: Int,
+) {
+  require 1 <= count <= 8
+
+  var ends = sizes
+  for step in 0..3 {
+    before = ends
+    for k in 0..8 {
+      ends[k] = before[k] +% if k >= 1 << step { before[(k - (1 << step)) & 7] } else { 0 }
+    }
+  }
+
+  var words = [u64(0); 8], spills = [u64(0); 8], places = [u64(0); 8]
+  for k in 0..8 {
+    end = ends[k] +% u64(@position)
+    start = end -% sizes[k]
+    words[k] = values[k] <<% Int(start & 7)
+    spills[k] = (values[k] >> 1) >> Int((sizes[k] -% (end & 7) -% 1) & 63)
+    places[k] = start >> 3
+  }
+
+  for k in 0..8 {
+    words[k] |= if k == 0 { @pending } else { spills[(k - 1) & 7] }
+  }
+
+  for k in 0..count { bytes.store_le64(u8.wrap(places[k]), words[k]) }
+  @pending = spills[count - 1]
+  @position += total
 }
 
 // Returns at least 57 bits, from this position on.

@@ -11,8 +11,8 @@
 //   1 bit      0
 //   for each pair, I and then Q, in two's complement: a spike's 16-bit samples, or else mantissas
 
-import ./bit_stream { Writer }
-import ./quantizer { Exponent, Width, mantissa_of, sample_bits }
+import hint
+import ./quantizer { Exponent, Width, sample_bits }
 
 pub const block_pairs = 16
 pub const block_samples = 2 * block_pairs
@@ -29,11 +29,37 @@ pub const split_bits = 1 + mark_bits + exponent_bits
 // What a spike adds to a block, given that its samples take the place of two mantissas.
 pub fn spike_bits(width: Width) -> Int { 1 + mark_bits + 2 * (sample_bits - width) }
 
-// Bit i of each mask is about pair i. A run's exponent is at the position of its first pair.
-pub data Layout {
-  splits: u16 = 0,
-  spikes: u16 = 0,
-  exponents: [Exponent; block_pairs] = [0; block_pairs],
+// This many splits fit in one word with the first exponent.
+pub const opening_splits = 5
+
+// How to write a block. Bit i of `splits` is about pair i, and so are the ith four bits of
+// `exponents`. `opening` is the start of the header, up to the end of its first five splits. A pair
+// is a spike if rounding it would give a squared error above `spike_above`.
+pub data Layout { exponents: u64, splits: u16, opening: u64, spike_above: u32 }
+
+// A run's exponent is at the position of its first pair.
+pub fn Layout.new(splits: u16, run_exponents: [Exponent; block_pairs], spike_above: u32) -> Layout {
+  var exponents = u64(run_exponents[0]) * 0x1111_1111_1111_1111, opening = u64(run_exponents[0])
+  var later = splits, count = 0
+  while later != 0 {
+    pair = later.trailing_zeros()
+    exponent = u64(run_exponents[pair])
+    exponents &= (u64(1) << (4 * pair)) - 1
+    exponents |= (exponent * 0x1111_1111_1111_1111) <<% (4 * pair)
+    if count < opening_splits {
+      opening |= split_field(u64(pair), exponent) << (exponent_bits + split_bits * count)
+    }
+
+    later &= later - 1
+    count += 1
+  }
+
+  Layout { exponents, splits, opening, spike_above }
+}
+
+// Returns a split's part of the header.
+pub inline fn split_field(pair: u64, exponent: u64) -> u64 {
+  1 | (pair <<% 1) | (exponent <<% (1 + mark_bits))
 }
 
 // A block's I and Q samples, side by side. A short block is padded with zeros.
@@ -58,63 +84,54 @@ pub inline fn Pairs.of(samples: [i16]) -> Pairs {
   pairs
 }
 
-pub simd fn write(
-  samples: [i16],
-  layout: Layout,
-  width: Width,
-  edit writer: Writer,
-  edit frame: [u8],
-) {
-  require samples.size <= block_samples
-
-  write_header(layout, edit writer, edit frame)
-  pairs = Pairs.of(samples)
-
-  // Each run is rounded as if it went on to the end, since a loop of fixed length is the faster.
-  var fields = [u32(0); block_pairs], starts = layout.splits | 1
-  while starts != 0 {
-    start = starts.trailing_zeros()
-    exponent = layout.exponents[start]
-    for pair in 0..block_pairs {
-      i = mantissa_of(pairs.i[pair], width, exponent)
-      q = mantissa_of(pairs.q[pair], width, exponent)
-      fields[pair] = if i32(pair) >= i32(start) { joined(i, q, width) } else { fields[pair] }
-    }
-
-    starts &= starts - 1
+// Returns block number `n` of a frame. A short block is padded with zeros.
+pub inline fn whole_block(samples: [i16], n: Size) -> [i16; block_samples] {
+  start = n * block_samples
+  var whole = [i16(0); block_samples]
+  if start + block_samples <= samples.size {
+    whole.copy_from(samples[start..start + block_samples])
+  } else {
+    whole = padded(samples[start..])
   }
 
-  for pair in 0..samples.size / 2 {
-    if has_bit(layout.spikes, pair) {
-      writer.put(edit frame, joined(pairs.i[pair], pairs.q[pair], sample_bits), 2 * sample_bits)
-    } else {
-      writer.put(edit frame, fields[pair], 2 * width)
-    }
-  }
+  whole
 }
 
-inline fn write_header(layout: Layout, edit writer: Writer, edit frame: [u8]) {
-  writer.put(edit frame, layout.exponents[0], exponent_bits)
-  var marks = u32(layout.splits) | (u32(layout.spikes) << block_pairs)
-  while marks != 0 {
-    mark = marks.trailing_zeros()
-    writer.put(edit frame, 1 | (mark << 1), 1 + mark_bits)
-    if mark < block_pairs {
-      writer.put(edit frame, layout.exponents[mark], exponent_bits)
-    }
+fn padded(samples: [i16]) -> [i16; block_samples] {
+  hint.no_inline()
 
-    marks &= marks - 1
+  var whole = [i16(0); block_samples]
+  whole[..samples.size].copy_from(samples)
+  whole
+}
+
+// Returns each pair's squared error, given how far each of its samples moves.
+pub inline fn pair_errors(lost: [i16; block_samples]) -> [u32; block_pairs] {
+  var errors = [u32(0); block_pairs]
+  for pair in 0..block_pairs {
+    (i, q) = (i32(lost[2 * pair]), i32(lost[2 * pair + 1]))
+    errors[pair] = u32.wrap(i * i +% q * q)
   }
 
-  writer.put(edit frame, 0, 1)
+  errors
 }
 
-inline fn joined(i: i16, q: i16, bits: Width) -> u32 {
-  (u32.wrap(i) & ((u32(1) << bits) - 1)) | (u32.wrap(q) <<% bits)
+// Returns each pair as one word, with I in its low half. This and `halves` cost no instructions.
+pub inline fn joined(samples: [i16; block_samples]) -> [u32; block_pairs] {
+  var words = [u32(0); block_pairs]
+  for k in 0..block_pairs {
+    words[k] = u32(u16.wrap(samples[2 * k])) | (u32(u16.wrap(samples[2 * k + 1])) << 16)
+  }
+
+  words
 }
 
-inline fn has_bit(mask: u16, pair: Int) -> Bool {
-  require 0 <= pair < block_pairs
+pub inline fn halves(words: [u32; block_pairs]) -> [i16; block_samples] {
+  var out = [i16(0); block_samples]
+  for k in 0..block_pairs {
+    out[2 * k] = i16.wrap(words[k])
+    out[2 * k + 1] = i16.wrap(words[k] >> 16)
+  }
 
-  (mask >> pair) & 1 == 1
+  out
 }

@@ -1,24 +1,23 @@
-import ./bit_stream { FieldBits }
+import ./bit_stream { FieldBits, Writer }
 import ./quantizer { restored }
 import ./reader { read_blocks }
+import ./writer { room_for, write_blocks }
 
-fn written(samples: [i16], layout: Layout, width: Width, size: Size) -> List<u8> {
-  var bytes = List.filled(size, u8(0xff)), writer = Writer()
-  write(samples, layout, width, edit writer, edit bytes)
-  writer.finish(edit bytes)
-  bytes
+fn written(samples: [i16], layout: Layout, width: Width) -> List<u8> {
+  var bytes = List.filled(room_for(block_pairs, 1000), u8(0xff))
+  size = write_blocks(samples, width, _ => layout, edit bytes)
+  bytes[..size]
 }
 
 test "a block with a split and a spike, worked by hand" {
-  var layout = Layout { splits: 0b010, spikes: 0b100 }
-  layout.exponents[0] = 1
-  layout.exponents[1] = 3
-  bytes = written([2, -4, 25, 56, 0x1234, -1], layout, 4, 9)
+  var exponents: [Exponent; block_pairs] = [0; block_pairs]
+  (exponents[0], exponents[1]) = (1, 3)
+  bytes = written([2, -4, 25, 56, 0x1234, -1], Layout(0b010, exponents, spike_above: 1), 4)
 
   // After the header's 21 bits come the mantissas 1, -2, 3 and 7, and then the spike.
   header = 0b0_10010_1_0011_00001_1_0001
   expect bytes.load_le64(0) == u64(header) | (u64(0x7ff_1234_73e1) << 21)
-  expect bytes[8] == 0b11111
+  expect bytes[8..] == [0b11111]
 
   var samples = [i16(0); 6]
   expect read_blocks(bytes, 4, edit samples) == 69
@@ -27,34 +26,34 @@ test "a block with a split and a spike, worked by hand" {
 
 test "any layout reads back, and takes the bits that the search is charged" (
   samples: [i16; block_samples],
-  wanted: Layout,
+  splits: u16,
+  wanted: [Exponent; block_pairs],
+  spike_above: u32,
   width: Width,
 ) {
-  var layout = Layout { splits: wanted.splits & ~1, spikes: wanted.spikes }
-  for pair, exponent in wanted.exponents { layout.exponents[pair] = exponent % (17 - width) }
-  bits = header_bits
-    + block_samples * width
-    + layout.splits.count_ones() * split_bits
-    + layout.spikes.count_ones() * spike_bits(width)
-  bytes = written(samples, layout, width, bits.ceil_div(8))
+  var exponents = wanted
+  for edit exponent in exponents { exponent %= 17 - width }
 
-  var back = [i16(0); block_samples]
-  expect read_blocks(bytes, width, edit back) == bits
-
-  var run = 0
-  for at, sample in samples {
-    if (layout.splits >> (at / 2)) & 1 == 1 { run = at / 2 }
-    is_spike = (layout.spikes >> (at / 2)) & 1 == 1
-    expect back[at]
-      == if is_spike { sample } else { restored(sample, width, layout.exponents[run]) }
+  var expected = List<Int>(), run = 0
+  var bits = header_bits + block_samples * width + (splits & ~1).count_ones() * split_bits
+  for pair, sent in samples.chunks(2) {
+    if (splits >> pair) & 1 == 1 { run = pair }
+    (i, q) = (restored(sent[0], width, exponents[run]), restored(sent[1], width, exponents[run]))
+    is_spike = (i - sent[0]).pow(2) + (q - sent[1]).pow(2) > spike_above
+    expected.extend(if is_spike { [Int(sent[0]), Int(sent[1])] } else { [i, q] })
+    if is_spike { bits += spike_bits(width) }
   }
+
+  bytes = written(samples, Layout(splits & ~1, exponents, spike_above), width)
+  var back = [i16(0); block_samples]
+  expect bytes.size == bits.ceil_div(8) and read_blocks(bytes, width, edit back) == bits
+  expect back.map(sample => Int(sample)) == expected
 }
 
 // Whether a block of 8 pairs, with mantissas of 6 bits, can begin with these fields.
 fn accepts(fields: [(Int, FieldBits)]) -> Bool {
-  var bytes = [u8(0); 64], writer = Writer()
-  for (value, bits) in fields { writer.put(edit bytes, value, bits) }
-  writer.finish(edit bytes)
+  var bytes = [u8(0); 64], header = Writer {}
+  for (value, bits) in fields { header.put(edit bytes, u64(value), bits) }
 
   var samples = [i16(0); 16]
   read_blocks(bytes, 6, edit samples) is not none

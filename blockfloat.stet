@@ -6,11 +6,12 @@
 
 pub module
 
-import ./bit_stream { Writer, has_only_zeros_from }
+import ./bit_stream { has_only_zeros_from }
 import ./block { block_pairs, block_samples, header_bits }
 import ./planner { Planner }
 import ./quantizer { min_width, sample_bits }
 import ./reader
+import ./writer
 
 pub type Width = quantizer.Width
 
@@ -147,10 +148,14 @@ pub fn Format.unpack_frame(self, frame: [u8], edit samples: [i16]) fails BadFram
 }
 
 // Packs a frame at a time into the caller's buffer. It keeps only scratch space between frames.
-pub type Packer { pub readonly format: Format, planner: Planner }
+pub type Packer { pub readonly format: Format, planner: Planner, bytes: List<u8> }
 
 pub fn Packer.new(format: Format) -> Packer {
-  Packer { format, planner: Planner(format.pairs, format.width) }
+  Packer {
+    format,
+    planner: Planner(format.pairs, format.width),
+    bytes: List.filled(writer.room_for(format.pairs, format.frame_bytes), u8(0)),
+  }
 }
 
 // Overwrites all of `frame`.
@@ -161,12 +166,7 @@ pub fn Packer.pack_frame(edit self, samples: [i16], edit frame: [u8]) {
 
   @planner.plan(samples, @format.spare_bits())
 
-  var writer = Writer()
-  for start in 0..samples.size by block_samples {
-    part = samples[start..min(start + block_samples, samples.size)]
-    layout = @planner.layout(start / block_samples)
-    block.write(part, layout, @format.width, edit writer, edit frame)
-  }
-
-  writer.finish(edit frame)
+  size = writer.write_blocks(samples, @format.width, n => @planner.layout(n), edit @bytes)
+  frame[..size].copy_from(@bytes[..size])
+  frame[size..].fill(0)
 }

@@ -10,7 +10,9 @@ pub const min_width = 2
 pub type Width = Int where min_width <= it <= sample_bits
 
 pub const max_exponent = sample_bits - min_width
-pub type Exponent = Int where 0 <= it <= max_exponent
+
+// This is all that an exponent's four bits can hold.
+pub type Exponent = Int where 0 <= it <= 15
 
 // At this exponent the mantissas span all samples. At a higher one, some would stand for numbers
 // that aren't samples.
@@ -21,9 +23,11 @@ pub fn top_exponent(width: Width) -> Exponent { sample_bits - width }
 pub inline fn mantissa_of(sample: i16, width: Width, exponent: Exponent) -> i16 {
   claim if exponent <= top_exponent(width) { fits(result, width) } by bits
 
-  // The magnitude can be 32768, which only fits once it's negated.
-  magnitude = rounded_magnitude(sample, width, exponent) >> exponent
-  i16.wrap(if sample < 0 { 0 -% magnitude } else { magnitude })
+  // This keeps to 16 bits, so that a loop over samples can do many at once. A sum that saturates
+  // would have been clipped anyway.
+  half_step = i16.wrap(((u16(1) << exponent) +% u16.wrap(sample >> 15)) >> 1)
+  highest = i16((1 << (width - 1)) - 1)
+  max(min(sample.saturating_add(half_step) >> exponent, highest), ~highest)
 }
 
 // Returns what a sample comes back as.
@@ -47,7 +51,7 @@ inline fn magnitude_lost(sample: i16, width: Width, exponent: Exponent) -> i16 {
 // that nothing is lost by that, up to the top exponent.
 inline fn rounded_magnitude(sample: i16, width: Width, exponent: Exponent) -> u16 {
   step = u16(1) << exponent
-  limit = u16.wrap(1 << (width - 1 + exponent))
+  limit = step <<% (width - 1)
   nearest = (sample.abs() + (step >> 1)) & ~(step - 1)
   min(nearest, if sample < 0 { limit } else { limit -% step })
 }

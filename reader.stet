@@ -2,7 +2,7 @@
 // read at once, one in each lane of a vector.
 
 import ./bit_stream { bits_at }
-import ./block { block_pairs, block_samples, exponent_bits, mark_bits, split_bits }
+import ./block { block_pairs, block_samples, exponent_bits, halves, mark_bits, split_bits }
 import ./quantizer { Width, sample_bits, top_exponent }
 
 // Reading a block looks no further than this many bytes from its start.
@@ -137,14 +137,4 @@ inline fn decode(
 
   (values, shifts) = (halves(raised), halves(drops))
   for k in 0..block_samples { decoded[k] = values[k] >> Int(shifts[k] & 15) }
-}
-
-inline fn halves(words: [u32; block_pairs]) -> [i16; block_samples] {
-  var out = [i16(0); block_samples]
-  for k in 0..block_pairs {
-    out[2 * k] = i16.wrap(words[k])
-    out[2 * k + 1] = i16.wrap(words[k] >> 16)
-  }
-
-  out
 }

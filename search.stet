@@ -3,10 +3,9 @@
 // The best choice is the one with the least `error + price * bits`, and of those, the fewest bits.
 // So it never has a split or a spike that doesn't lower its error: dropping that would be better.
 
-import masks
 import ./block { Layout, block_pairs, spike_bits, split_bits }
 import ./errors { Errors }
-import ./quantizer { Width, max_exponent }
+import ./quantizer { Exponent, Width, max_exponent }
 
 // A price is the squared error that one bit has to save, in eighths.
 const price_fraction_bits = 3
@@ -69,12 +68,12 @@ pub fn best_at(errors: Errors, width: Width, price: Price) -> Choice {
   Choice { error, bits, splits: u16((best & ((1 << mask_bits) - 1)) << 1), price }
 }
 
-// Works out the exponents and spikes of a choice, which the search didn't keep.
+// Works out the exponents of a choice, which the search didn't keep.
 pub simd fn layout_of(errors: Errors, width: Width, choice: Choice) -> Layout {
   spike = bits_cost(spike_bits(width), choice.price)
   spike_above = u32(min(spike >> error_shift, u32.max_value()))
 
-  var layout = Layout { splits: choice.splits }, start = 0
+  var exponents: [Exponent; block_pairs] = [0; block_pairs], start = 0
   var ends = u32(choice.splits) | (1 << block_pairs)
   while ends != 0 {
     end = ends.trailing_zeros()
@@ -90,12 +89,10 @@ pub simd fn layout_of(errors: Errors, width: Width, choice: Choice) -> Layout {
       if cost < least { (best, least) = (exponent, cost) }
     }
 
-    spikes = masks.bitmask_x16(pair => errors.rows[best][pair] > spike_above)
-    layout.spikes |= spikes & u16((1 << end) - (1 << start))
-    layout.exponents[start] = best
+    exponents[start] = best
     start = end
     ends &= ends - 1
   }
 
-  layout
+  Layout(choice.splits, exponents, spike_above)
 }

@@ -7,9 +7,22 @@ fn measured(samples: [i16], width: Width) -> Errors {
   errors
 }
 
-fn layout_at(samples: [i16], width: Width, price: Price) -> Layout {
+// What a layout says about each pair.
+data Marks { splits: u16, spikes: u16, exponents: List<Int> }
+
+fn marks_of(samples: [i16], width: Width, layout: Layout) -> Marks {
+  exponents = List.filled_by(block_pairs, pair => Int((layout.exponents >> (4 * pair)) & 15))
+  var spikes = u16(0)
+  for pair, exponent in exponents {
+    if model.pair_error(samples, pair, width, exponent) > layout.spike_above { spikes |= 1 << pair }
+  }
+
+  Marks { splits: layout.splits, spikes, exponents }
+}
+
+fn layout_at(samples: [i16], width: Width, price: Price) -> Marks {
   errors = measured(samples, width)
-  layout_of(errors, width, best_at(errors, width, price))
+  marks_of(samples, width, layout_of(errors, width, best_at(errors, width, price)))
 }
 
 // A quiet block that's exact at exponent 0, with some loud pairs.
@@ -88,7 +101,7 @@ test "a choice's layout has its bits and its error" (
   samples = signal(shape, block_pairs, seed)
   errors = measured(samples, width)
   choice = best_at(errors, width, tempting_price(errors, scale))
-  Layout { splits, spikes, exponents } = layout_of(errors, width, choice)
+  Marks { splits, spikes, exponents } = marks_of(samples, width, layout_of(errors, width, choice))
   expect model.slot_bits(width, splits.count_ones(), spikes.count_ones()) == choice.bits
 
   var error = 0, run = 0

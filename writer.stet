@@ -1,0 +1,136 @@
+// Writes a frame's blocks. All of a block's pairs are rounded at once, one in each lane of a
+// vector, and are then stored two at a time.
+
+import masks
+import ./bit_stream { Writer }
+import ./block {
+  Layout, block_pairs, block_samples, exponent_bits, joined, pair_errors, mark_bits, opening_splits,
+  split_bits, split_field, whole_block,
+}
+import ./quantizer { Width, mantissa_of, sample_bits }
+
+// A block takes at most this many bytes, with every pair both a split and a spike.
+const max_block_bytes = 96
+
+// Writing a block may change this many bytes from its start.
+const reach = 256 + 8
+
+// Returns the bytes that `write_blocks` needs for a frame.
+pub fn room_for(pairs: Size, frame_bytes: Size) -> Int {
+  min(frame_bytes, pairs.ceil_div(block_pairs) * max_block_bytes) + reach
+}
+
+// Returns the bytes that the blocks take. What comes after those isn't cleared.
+pub simd fn write_blocks(
+  samples: [i16],
+  width: Width,
+  layout_of: fn(Size) -> Layout,
+  edit bytes: [u8],
+) -> Int {
+  var position = 0, pending = u64(0)
+  for n in 0..samples.size.ceil_div(block_samples) {
+    at = position >> 3
+    count = min(samples.size - n * block_samples, block_samples).ceil_div(4)
+    var writer = Writer { position: position & 7, pending }
+    write_block(
+      whole_block(samples, n),
+      count,
+      layout_of(n),
+      width,
+      edit writer,
+      edit bytes[at..at + reach],
+    )
+    (position, pending) = (8 * at + writer.position, writer.pending)
+  }
+
+  // An odd pair at the end was written with a pair of zeros, which doesn't count.
+  bytes[position >> 3] = u8.wrap(pending)
+  (position - samples.size % 4 * width).ceil_div(8)
+}
+
+// Writes the header, and the first `2 * count` pairs.
+inline fn write_block(
+  samples: [i16; block_samples],
+  count: Int,
+  layout: Layout,
+  width: Width,
+  edit writer: Writer,
+  edit bytes: [u8],
+) {
+  require bytes.size == reach, writer.position < 8
+
+  exponents = spread(layout.exponents)
+  var mantissas = [i16(0); block_samples], lost = [i16(0); block_samples]
+  for k in 0..block_samples {
+    exponent = Int(exponents[k] & 15)
+    mantissas[k] = mantissa_of(samples[k], width, exponent)
+    lost[k] = samples[k] -% (mantissas[k] <<% exponent)
+  }
+
+  errors = pair_errors(lost)
+  spikes = masks.bitmask_x16(pair => errors[pair] > layout.spike_above)
+  write_header(layout, spikes, edit writer, edit bytes)
+
+  (exact, rounded) = (joined(samples), joined(mantissas))
+  i_mask = (u32(1) << width) - 1
+  q_mask = i_mask <<% width
+  var fields = [u32(0); block_pairs], lengths = [u32(0); block_pairs]
+  for pair in 0..block_pairs {
+    narrow = (rounded[pair] & i_mask) | ((rounded[pair] >> (sample_bits - width)) & q_mask)
+    is_spike = errors[pair] > layout.spike_above
+    fields[pair] = if is_spike { exact[pair] } else { narrow }
+    lengths[pair] = if is_spike { 2 * sample_bits } else { u32(2 * width) }
+  }
+
+  var values = [u64(0); 8], sizes = [u64(0); 8]
+  for k in 0..8 {
+    values[k] = u64(fields[2 * k]) | (u64(fields[2 * k + 1]) <<% Int(lengths[2 * k] & 63))
+    sizes[k] = u64(lengths[2 * k] & 63) + u64(lengths[2 * k + 1])
+  }
+
+  size = 4 * count * width + spikes.count_ones() * 2 * (sample_bits - width)
+  writer.put_eight(edit bytes, values, sizes, count, size)
+}
+
+// Returns a lane for each sample, whose lowest four bits are its pair's exponent.
+inline fn spread(exponents: u64) -> [u16; block_samples] {
+  var lanes = [u16(0); block_samples]
+  for k in 0..block_samples { lanes[k] = u16.wrap(exponents >> (16 * (k / 8))) }
+  for k in 0..block_samples { lanes[k] >>= 4 * (k / 2 % 4) }
+  lanes
+}
+
+inline fn write_header(layout: Layout, spikes: u16, edit writer: Writer, edit bytes: [u8]) {
+  splits = layout.splits.count_ones()
+  writer.put(edit bytes, layout.opening, exponent_bits + split_bits * min(splits, opening_splits))
+  if splits > opening_splits {
+    var later = layout.splits
+    for _ in 0..opening_splits { later &= later -% 1 }
+    while later != 0 {
+      pair = later.trailing_zeros()
+      writer.put(
+        edit bytes,
+        split_field(u64(pair), (layout.exponents >> (4 * pair)) & 15),
+        split_bits,
+      )
+      later &= later - 1
+    }
+  }
+
+  (early, late) = (u8.wrap(spikes), u8(spikes >> 8))
+  writer.put(edit bytes, spike_marks[0][early], (1 + mark_bits) * early.count_ones())
+  writer.put(edit bytes, spike_marks[1][late], (1 + mark_bits) * late.count_ones() + 1)
+}
+
+// The marks for each mask of spikes in a block's first eight pairs, and in its last eight.
+const spike_marks = [marks_from(0), marks_from(8)]
+
+fn marks_from(first_pair: Int) -> [u64; 256] {
+  var marks = [u64(0); 256]
+  for mask in 1..256 {
+    mark = block_pairs + first_pair + mask.trailing_zeros()
+    marks[mask] = u64(1 | (mark << 1)) | (marks[mask & (mask - 1)] << (1 + mark_bits))
+  }
+
+  marks
+}
