@@ -12,7 +12,7 @@
 //   for each pair, I and then Q, in two's complement: a spike's 16-bit samples, or else mantissas
 
 import hint
-import ./quantizer { Exponent, Width, sample_bits }
+import ./quantizer { Width, sample_bits }
 
 pub const block_pairs = 16
 pub const block_samples = 2 * block_pairs
@@ -37,51 +37,9 @@ pub const opening_splits = 5
 // is a spike if rounding it would give a squared error above `spike_above`.
 pub data Layout { exponents: u64, splits: u16, opening: u64, spike_above: u32 }
 
-// A run's exponent is at the position of its first pair.
-pub fn Layout.new(splits: u16, run_exponents: [Exponent; block_pairs], spike_above: u32) -> Layout {
-  var exponents = u64(run_exponents[0]) * 0x1111_1111_1111_1111, opening = u64(run_exponents[0])
-  var later = splits, count = 0
-  while later != 0 {
-    pair = later.trailing_zeros()
-    exponent = u64(run_exponents[pair])
-    exponents &= (u64(1) << (4 * pair)) - 1
-    exponents |= (exponent * 0x1111_1111_1111_1111) <<% (4 * pair)
-    if count < opening_splits {
-      opening |= split_field(u64(pair), exponent) << (exponent_bits + split_bits * count)
-    }
-
-    later &= later - 1
-    count += 1
-  }
-
-  Layout { exponents, splits, opening, spike_above }
-}
-
 // Returns a split's part of the header.
 pub inline fn split_field(pair: u64, exponent: u64) -> u64 {
   1 | (pair <<% 1) | (exponent <<% (1 + mark_bits))
-}
-
-// A block's I and Q samples, side by side. A short block is padded with zeros.
-pub data Pairs { i: [i16; block_pairs], q: [i16; block_pairs] }
-
-pub inline fn Pairs.of(samples: [i16]) -> Pairs {
-  require samples.size <= block_samples
-
-  var padded = [i16(0); block_samples]
-  if samples.size == block_samples {
-    padded.copy_from(samples)  // A copy of a known size needs no call.
-  } else {
-    padded[..samples.size].copy_from(samples)
-  }
-
-  var pairs = Pairs { i: [0; block_pairs], q: [0; block_pairs] }
-  for pair in 0..block_pairs {
-    pairs.i[pair] = padded[2 * pair]
-    pairs.q[pair] = padded[2 * pair + 1]
-  }
-
-  pairs
 }
 
 // Returns block number `n` of a frame. A short block is padded with zeros.

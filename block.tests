@@ -1,7 +1,27 @@
 import ./bit_stream { FieldBits, Writer }
-import ./quantizer { restored }
+import ./quantizer { Exponent, restored }
 import ./reader { read_blocks }
 import ./writer { room_for, write_blocks }
+
+// A run's exponent is at the position of its first pair.
+fn Layout.new(splits: u16, run_exponents: [Exponent; block_pairs], spike_above: u32) -> Layout {
+  var exponents = u64(run_exponents[0]) * 0x1111_1111_1111_1111, opening = u64(run_exponents[0])
+  var later = splits, count = 0
+  while later != 0 {
+    pair = later.trailing_zeros()
+    exponent = u64(run_exponents[pair])
+    exponents &= (u64(1) << (4 * pair)) - 1
+    exponents |= (exponent * 0x1111_1111_1111_1111) <<% (4 * pair)
+    if count < opening_splits {
+      opening |= split_field(u64(pair), exponent) << (exponent_bits + split_bits * count)
+    }
+
+    later &= later - 1
+    count += 1
+  }
+
+  Layout { exponents, splits, opening, spike_above }
+}
 
 fn written(samples: [i16], layout: Layout, width: Width) -> List<u8> {
   var bytes = List.filled(room_for(block_pairs, 1000), u8(0xff))

@@ -1,33 +1,59 @@
 import ./model
 import ./signals { Shape, signal }
 
-test "no exponent that's left out is better for any pair" (shape: Shape, seed: Int, width: Width) {
+pub type Lane = Int where 0 <= it < group_blocks
+
+// One block of a measured group.
+pub data Measured { errors: Errors, strips: List<Strip>, lane: Lane, width: Width }
+
+// Measures a block in one lane of a group. The others are silent, unless they're given.
+pub fn measured(samples: [i16], width: Width, lane: Lane = 0, others: [i16] = []) -> Measured {
+  var blocks = [[i16(0); block_samples]; group_blocks]
+  for n, other in others.chunks(block_samples) { blocks[n] = block.whole_block(other, 0) }
+  blocks[lane] = block.whole_block(samples, 0)
+
+  var strips = List.filled(max_strips(width), [u32(0); block_pairs])
+  errors = measure(blocks, width, edit strips)
+  Measured { errors, strips: strips[..errors.rows * row_strips], lane, width }
+}
+
+// Returns the exponent that gives the whole block its least error, and that error.
+fn Measured.best_shared(self) -> (Int, Int) {
+  (@errors.lowest[@lane] + @errors.shared_row[@lane], @errors.shared_error[@lane])
+}
+
+test "no exponent that's left out is better for any pair" (
+  shape: Shape,
+  seed: Int,
+  width: Width,
+  lane: Lane,
+  has_others: Bool,
+) {
   samples = signal(shape, block_pairs, seed)
-  var errors = Errors()
-  errors.measure(samples, width)
+  others = signal(shape, if has_others { group_blocks * block_pairs } else { 0 }, ~seed)
+  Measured { errors, strips, .. } = measured(samples, width, lane, others)
   for exponent in 0..=16 - width {
-    nearest = exponent.clamp(errors.lowest, errors.highest)
+    row = (exponent - errors.lowest[lane]).clamp(0, errors.rows - 1)
     for pair in 0..block_pairs {
-      expect errors.rows[nearest][pair] == model.pair_error(samples, pair, width, nearest)
-      expect errors.rows[nearest][pair] <= model.pair_error(samples, pair, width, exponent)
+      error = strips[row * row_strips + pair / 2][2 * lane + pair % 2]
+      expect error == model.pair_error(samples, pair, width, errors.lowest[lane] + row)
+      expect error <= model.pair_error(samples, pair, width, exponent)
     }
   }
 }
 
-test "the shared exponent is the best of all" (samples: [i16; block_samples], width: Width) {
-  var errors = Errors()
-  errors.measure(samples, width)
-  expect errors.best_shared().1 == model.shared_error(samples, width)
+test "the shared exponent is the best of all" (
+  samples: [i16; block_samples],
+  width: Width,
+  lane: Lane,
+) {
+  expect measured(samples, width, lane).best_shared().1 == model.shared_error(samples, width)
 }
 
 test "a peak is clipped a little if that spares the rest of the block" {
-  var errors = Errors()
-  errors.measure([32, 1, 3, 5], 6)
-  expect errors.best_shared() == (0, 1)
+  expect measured([32, 1, 3, 5], 6).best_shared() == (0, 1)
 }
 
 test "a peak just below a power of two may be best at the exponent above its own" {
-  var errors = Errors()
-  errors.measure([13, 0], 2)
-  expect errors.best_shared() == (4, 9)
+  expect measured([13, 0], 2).best_shared() == (4, 9)
 }

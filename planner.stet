@@ -4,11 +4,13 @@
 // could gain bids for its best choice at that price, and the bids that save the most error for each
 // bit are met first. So a block always ends with its best choice at some price.
 
+import hint
 import sorted
-import ./block { Layout, block_pairs, block_samples, spike_bits, split_bits }
-import ./errors { Errors }
+import ./block { Layout, block_pairs, block_samples, spike_bits, split_bits, whole_block }
+import ./errors { Strip, row_strips }
+import ./lanes { Lanes, group_blocks, has_lane, lanes_where, largest }
 import ./quantizer { Width }
-import ./search { Choice, Price }
+import ./search { Choices, Layouts, Price }
 
 // A block sits out a round unless its error is this many times what one split has to save. One
 // split seldom removes most of an error, so this skips many searches, and costs under 0.1 dB.
@@ -17,39 +19,47 @@ const bid_margin = 3
 // A round seldom sells more than this many bits for each block.
 const plentiful_bits = 32
 
-// A block leaves the auction when the next thing that it wants doesn't fit.
-type Bidder { errors: Errors, choice: Choice = Choice {}, has_left: Bool = false }
+// A group's rows of errors are the planner's strips from `start` to `end`. Each block has `held`,
+// and those in `bidders` would rather have `wanted`. A block leaves the auction when the next thing
+// that it wants doesn't fit.
+type Group {
+  held: Choices = Choices {},
+  wanted: Choices = Choices {},
+  layouts: Layouts = Layouts {},
+  lowest: Lanes = [0; group_blocks],
+  start: Size = 0,
+  end: Size = 0,
+  bidders: u8 = 0,
+  winners: u8 = 0,
+  have_left: u8 = 0,
+}
 
-// `worth` is the price from which the bidder would rather keep what it has.
-data Bid { bidder: Size = 0, choice: Choice = Choice {}, worth: Price = 0 }
+// `worth` is the price from which the block would rather keep what it has.
+data Bid { block: Size = 0, worth: Price = 0 }
 
-// Both lists have an item for each block, and are reused so that planning doesn't allocate.
-pub type Planner { width: Width, bidders: List<Bidder>, bids: List<Bid> }
+// The lists are reused so that planning doesn't allocate.
+pub type Planner { width: Width, groups: List<Group>, strips: List<Strip>, bids: List<Bid> }
 
 pub fn Planner.new(pairs: Size, width: Width) -> Planner {
   blocks = pairs.ceil_div(block_pairs)
+  groups = blocks.ceil_div(group_blocks)
   Planner {
     width,
-    bidders: List.filled(blocks, Bidder { errors: Errors() }),
+    groups: List.filled(groups, Group {}),
+    strips: List.filled(groups * errors.max_strips(width), [0; 2 * group_blocks]),
     bids: List.filled(blocks, Bid {}),
   }
 }
 
 // Chooses the splits and spikes of a frame, which take at most `spare_bits`.
-pub fn Planner.plan(edit self, samples: [i16], spare_bits: Int) {
-  for n, edit bidder in @bidders {
-    start = n * block_samples
-    bidder.errors.measure(samples[start..min(start + block_samples, samples.size)], @width)
-    bidder.choice = search.plain(bidder.errors)
-    bidder.has_left = false
-  }
+pub simd fn Planner.plan(edit self, samples: [i16], spare_bits: Int) {
+  @measure(samples)
 
   var spare = spare_bits, price = search.prohibitive, max_halvings = 8
   while spare >= cheapest_bits(@width) and price > 0 {
     decreases price + max_halvings
 
-    var highest = 0
-    for bidder in @bidders { highest = max(highest, bidder.stake()) }
+    highest = @highest_stake()
     if highest == 0 { break }
 
     // Prices at which nobody would bid are skipped.
@@ -57,7 +67,7 @@ pub fn Planner.plan(edit self, samples: [i16], spare_bits: Int) {
 
     // While bits are plentiful, several rounds are held as one. That's called off if not every bid
     // could be met, since such large bids would share out the last bits badly.
-    halvings = min(1 + spare / (plentiful_bits * @bidders.size), max_halvings)
+    halvings = min(1 + spare / (plentiful_bits * @bids.size), max_halvings)
     if @hold_round(price >> halvings, spare, must_meet_all: halvings > 1) is some(sold) {
       price >>= halvings
       spare -= sold
@@ -65,68 +75,146 @@ pub fn Planner.plan(edit self, samples: [i16], spare_bits: Int) {
       max_halvings = halvings / 2
     }
   }
+
+  for edit group in @groups { group.layouts = search.layouts_of(group.held, group.lowest) }
 }
 
-pub fn Planner.layout(self, block: Size) -> Layout {
-  search.layout_of(@bidders[block].errors, @width, @bidders[block].choice)
+pub inline fn Planner.layout(self, block: Size) -> Layout {
+  @groups[block / group_blocks].layouts.in_lane(block % group_blocks)
+}
+
+simd fn Planner.measure(edit self, samples: [i16]) {
+  hint.no_inline()
+
+  var start = 0
+  for n, edit group in @groups {
+    var blocks = [[i16(0); block_samples]; group_blocks]
+    for lane in 0..group_blocks {
+      block = n * group_blocks + lane
+      if block < @bids.size { blocks[lane] = whole_block(samples, block) }
+    }
+
+    measured = errors.measure(blocks, @width, edit @strips[start..])
+    group.held = search.plain(measured)
+    group.lowest = measured.lowest
+    group.start = start
+    start += measured.rows * row_strips
+    group.end = start
+    group.have_left = 0
+  }
+}
+
+// Returns the most error that any block could still be rid of.
+inline fn Planner.highest_stake(self) -> Int {
+  var highest = [0; group_blocks]
+  for group in @groups {
+    for lane in 0..group_blocks {
+      stake = if has_lane(group.have_left, lane) { 0 } else { group.held.error[lane] }
+      highest[lane] = max(highest[lane], stake)
+    }
+  }
+
+  largest(highest)
 }
 
 // Returns the bits that were sold, or none if the round was called off.
-fn Planner.hold_round(edit self, price: Price, spare: Int, must_meet_all: Bool) -> Int? {
-  claim if result is some(bits) and spare >= 0 { bits <= spare }
-  claim must_meet_all or result is not none
+inline fn Planner.hold_round(edit self, price: Price, spare: Int, must_meet_all: Bool) -> Int? {
+  tested claim if result is some(bits) and spare >= 0 { bits <= spare }
+  tested claim must_meet_all or result is not none
 
   least_stake = search.saving_needed(bid_margin * cheapest_bits(@width), price)
-  var count = 0, wanted = 0
-  for n, bidder in @bidders {
-    if bidder.stake() <= least_stake { continue }
-    choice = search.best_at(bidder.errors, @width, price)
-    if choice.bits == bidder.choice.bits { continue }
+  var wanted = 0
+  for edit group in @groups {
+    group.bidders = lanes_where(lane => group.held.error[lane] > least_stake) & ~group.have_left
+    if group.bidders == 0 { continue }
 
-    @bids[count] = Bid { bidder: n, choice, worth: search.break_even(bidder.choice, choice) }
-    count += 1
-    wanted += choice.bits - bidder.choice.bits
+    search.find_best(@strips[group.start..group.end], @width, price, edit group.wanted)
+    group.bidders &= lanes_where(lane => group.wanted.bits[lane] != group.held.bits[lane])
+    var extra = 0
+    for lane in 0..group_blocks {
+      more = group.wanted.bits[lane] -% group.held.bits[lane]
+      extra = extra +% if has_lane(group.bidders, lane) { more } else { 0 }
+    }
+
+    wanted += extra
     if must_meet_all and wanted > spare { return none }
   }
 
-  if wanted > spare {
-    sorted.sort_unstable(edit @bids[..count], (a, b) => a.worth > b.worth)
+  if wanted > spare { return @ration(spare) }
+
+  for edit group in @groups { group.held.adopt(group.wanted, group.bidders) }
+  wanted
+}
+
+// Meets bids in order of worth, when there isn't room for all of them. Returns the bits sold.
+simd fn Planner.ration(edit self, spare: Int) -> Int {
+  hint.no_inline()
+
+  var count = 0
+  for n, edit group in @groups {
+    var bidders = group.bidders
+    while bidders != 0 {
+      lane = bidders.trailing_zeros()
+      saving = group.held.error[lane] - group.wanted.error[lane]
+      worth = search.price_of(saving, group.wanted.bits[lane] - group.held.bits[lane])
+      @bids[count] = Bid { block: n * group_blocks + lane, worth }
+      count += 1
+      bidders &= bidders - 1
+    }
+
+    group.winners = 0
   }
 
-  var sold = 0
+  sorted.sort_unstable(edit @bids[..count], (a, b) => a.worth > b.worth)
+
+  var left = spare
   for bid in @bids[..count] {
-    sold += @bidders[bid.bidder].buy(bid.choice, @width, spare - sold)
+    edit group = @groups[bid.block / group_blocks]
+    lane = bid.block % group_blocks
+    extra = group.wanted.bits[lane] - group.held.bits[lane]
+    if extra <= left {
+      group.winners |= u8(1) << lane
+      left -= extra
+    } else if left >= cheapest_bits(@width) {
+      left -= group.haggle(lane, @strips[group.start..group.end], @width, left)
+    }
   }
 
-  sold
+  for edit group in @groups {
+    group.held.adopt(group.wanted, group.winners)
+    group.have_left |= group.bidders & ~group.winners
+  }
+
+  spare - left
 }
 
 fn cheapest_bits(width: Width) -> Int { min(split_bits, spike_bits(width)) }
 
-// Returns the most error that the block could still be rid of.
-fn Bidder.stake(self) -> Int {
-  if @has_left { 0 } else { @choice.error }
-}
-
-// Takes the wanted choice, or else the largest one on the way to it that fits in `spare`. Returns
-// the bits that this adds.
-fn Bidder.buy(edit self, wanted: Choice, width: Width, spare: Int) -> Int {
-  held = @choice.bits
-  if wanted.bits - held <= spare {
-    @choice = wanted
-    return wanted.bits - held
-  }
+// Gives a block the largest choice on the way to the one that it wants that fits in `spare`.
+// Returns the bits that this adds.
+inline fn Group.haggle(edit self, lane: Int, strips: [Strip], width: Width, spare: Int) -> Int {
+  before = @held.bits[lane]
+  var bits = before, error = @held.error[lane]
+  var too_many = @wanted.bits[lane], its_error = @wanted.error[lane], between = Choices {}
 
   // If any choice between two others is ever the best, one is at the price where those two tie.
-  @has_left = true
-  var too_large = wanted
-  while spare - (@choice.bits - held) >= cheapest_bits(width) {
-    decreases too_large.bits - @choice.bits
+  while spare - (bits - before) >= cheapest_bits(width) {
+    decreases too_many - bits
 
-    between = search.best_at(@errors, width, search.break_even(@choice, too_large))
-    if not (@choice.bits < between.bits < too_large.bits) { break }
-    if between.bits - held <= spare { @choice = between } else { too_large = between }
+    search.find_best(
+      strips,
+      width,
+      search.price_of(error - its_error, too_many - bits),
+      edit between,
+    )
+    if not (bits < between.bits[lane] < too_many) { break }
+    if between.bits[lane] - before <= spare {
+      (bits, error) = (between.bits[lane], between.error[lane])
+      @held.adopt(between, u8(1) << lane)
+    } else {
+      (too_many, its_error) = (between.bits[lane], between.error[lane])
+    }
   }
 
-  @choice.bits - held
+  bits - before
 }

@@ -43,7 +43,7 @@ pub inline fn squared_error(sample: i16, width: Width, exponent: Exponent) -> u3
   u32(lost * lost)
 }
 
-inline fn magnitude_lost(sample: i16, width: Width, exponent: Exponent) -> i16 {
+pub inline fn magnitude_lost(sample: i16, width: Width, exponent: Exponent) -> i16 {
   i16.wrap(sample.abs() -% rounded_magnitude(sample, width, exponent))
 }
 

@@ -1,28 +1,37 @@
+import ./errors { Lane, Measured, measured }
 import ./model
 import ./signals { Shape, signal }
 
-fn measured(samples: [i16], width: Width) -> Errors {
-  var errors = Errors()
-  errors.measure(samples, width)
-  errors
+fn choices_at(block: Measured, price: Price) -> Choices {
+  var best = Choices {}
+  find_best(block.strips, block.width, price, edit best)
+  best
+}
+
+// Returns the error and the bits of a block's best choice.
+fn best_at(block: Measured, price: Price) -> (Int, Int) {
+  best = choices_at(block, price)
+  (best.error[block.lane], best.bits[block.lane])
 }
 
 // What a layout says about each pair.
 data Marks { splits: u16, spikes: u16, exponents: List<Int> }
 
-fn marks_of(samples: [i16], width: Width, layout: Layout) -> Marks {
+fn marks_at(samples: [i16], block: Measured, price: Price) -> Marks {
+  layout = layouts_of(choices_at(block, price), block.errors.lowest).in_lane(block.lane)
   exponents = List.filled_by(block_pairs, pair => Int((layout.exponents >> (4 * pair)) & 15))
   var spikes = u16(0)
   for pair, exponent in exponents {
-    if model.pair_error(samples, pair, width, exponent) > layout.spike_above { spikes |= 1 << pair }
+    if model.pair_error(samples, pair, block.width, exponent) > layout.spike_above {
+      spikes |= 1 << pair
+    }
   }
 
   Marks { splits: layout.splits, spikes, exponents }
 }
 
 fn layout_at(samples: [i16], width: Width, price: Price) -> Marks {
-  errors = measured(samples, width)
-  marks_of(samples, width, layout_of(errors, width, best_at(errors, width, price)))
+  marks_at(samples, measured(samples, width), price)
 }
 
 // A quiet block that's exact at exponent 0, with some loud pairs.
@@ -49,7 +58,7 @@ test "a burst is split off at both ends" {
 }
 
 test "an exact block takes no bits, even if they're free" {
-  expect best_at(measured(quiet_with_loud([]), 6), 6, 0) == Choice { price: 0 }
+  expect best_at(measured(quiet_with_loud([]), 6), 0) == (0, 0)
 }
 
 test "the worst blocks fit a path's word at every price" {
@@ -57,27 +66,28 @@ test "the worst blocks fit a path's word at every price" {
   sample = each(i16(32767), -32768, 8192)
   quiet = each(0, 2, 30)
   samples = List.filled_by(32, at => if at < quiet { i16(1) } else { sample })
-  errors = measured(samples, width)
-  expect best_at(errors, width, prohibitive) == plain(errors)
-  for shift in 0..=33 {
-    expect best_at(errors, width, prohibitive >> shift).error >= 0
-  }
+  block = measured(samples, width)
+  expect best_at(block, prohibitive) == (block.errors.shared_error[0], 0)
+  for shift in 0..=33 { expect best_at(block, prohibitive >> shift).0 >= 0 }
 }
 
 type Scale = Int where 0 <= it <= 14
 
 // A price at which this block is likely to buy something.
-fn tempting_price(errors: Errors, scale: Scale) -> Price { plain(errors).error >> (2 * scale + 1) }
+fn tempting_price(block: Measured, scale: Scale) -> Price {
+  block.errors.shared_error[block.lane] >> (2 * scale + 1)
+}
 
 test "no other choice for a short block is better" (
   shape: Shape,
   seed: Int,
   width: Width,
   scale: Scale,
+  lane: Lane,
 ) {
   samples = signal(shape, 4, seed)
-  errors = measured(samples, width)
-  price = tempting_price(errors, scale)
+  block = measured(samples, width, lane, signal(shape, group_blocks * block_pairs, ~seed))
+  price = tempting_price(block, scale)
 
   var least = (Int.max_value(), 0)
   for splits in 0..16 by 2 {
@@ -88,8 +98,8 @@ test "no other choice for a short block is better" (
     }
   }
 
-  choice = best_at(errors, width, price)
-  expect (8 * choice.error + price * choice.bits, choice.bits) == least
+  (error, bits) = best_at(block, price)
+  expect (8 * error + price * bits, bits) == least
 }
 
 test "a choice's layout has its bits and its error" (
@@ -97,12 +107,14 @@ test "a choice's layout has its bits and its error" (
   seed: Int,
   width: Width,
   scale: Scale,
+  lane: Lane,
 ) {
   samples = signal(shape, block_pairs, seed)
-  errors = measured(samples, width)
-  choice = best_at(errors, width, tempting_price(errors, scale))
-  Marks { splits, spikes, exponents } = marks_of(samples, width, layout_of(errors, width, choice))
-  expect model.slot_bits(width, splits.count_ones(), spikes.count_ones()) == choice.bits
+  block = measured(samples, width, lane, signal(shape, group_blocks * block_pairs, ~seed))
+  price = tempting_price(block, scale)
+  (expected_error, bits) = best_at(block, price)
+  Marks { splits, spikes, exponents } = marks_at(samples, block, price)
+  expect model.slot_bits(width, splits.count_ones(), spikes.count_ones()) == bits
 
   var error = 0, run = 0
   for pair in 0..block_pairs {
@@ -112,5 +124,5 @@ test "a choice's layout has its bits and its error" (
     }
   }
 
-  expect error == choice.error
+  expect error == expected_error
 }

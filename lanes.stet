@@ -1,0 +1,24 @@
+// The packer works on eight blocks side by side, one in each lane of a vector. Those are a group.
+
+pub const group_blocks = 8
+
+// A number for each block of a group.
+pub type Lanes = [Int; group_blocks]
+
+// Returns a mask with a bit for each lane.
+pub inline fn lanes_where(is_set: fn(Int) -> Bool) -> u8 {
+  var mask = u8(0)
+  for lane in 0..group_blocks {
+    mask |= if is_set(lane) { u8(1) << lane } else { 0 }
+  }
+
+  mask
+}
+
+pub inline fn has_lane(mask: u8, lane: Int) -> Bool { mask & (u8(1) << lane) != 0 }
+
+pub inline fn largest(numbers: Lanes) -> Int {
+  var most = Int.min_value()
+  for lane in 0..group_blocks { most = max(most, numbers[lane]) }
+  most
+}
