@@ -1,7 +1,7 @@
 // Measures the squared error of each pair in a group of blocks, at each exponent that could suit
 // it.
 
-import ./block { block_pairs, block_samples, halves, joined, pair_errors }
+import ./block { block_pairs, block_samples, halves, joined, pair_errors, spike_bits }
 import ./lanes { Lanes, group_blocks, largest }
 import ./quantizer {
   Width, fitting_exponent, highest_useful_exponent, magnitude_lost, top_exponent,
@@ -12,23 +12,31 @@ import ./quantizer {
 pub type Strip = [u32; 2 * group_blocks]
 pub const row_strips = block_pairs / 2
 
-// Any run of a block's pairs has its least error in one of its group's rows. The first of those is
-// for the exponent `lowest`, and each is for one more than the last, up to the top exponent.
-// `shared_row` gives a whole block its least error, which is `shared_error`.
-pub data Errors { rows: Int, lowest: Lanes, shared_row: Lanes, shared_error: Lanes }
+// Any run of a block's pairs has its least error at an exponent from `lowest` to `highest`, unless
+// all of them are zeros or spikes. A block that has only those takes `spiked_bits`, and is written
+// with the exponent below `lowest`. Where it has `lowest` like any other, `spiked_bits` is -1.
+pub data Ranges {
+  lowest: Lanes = [0; group_blocks],
+  highest: Lanes = [0; group_blocks],
+  spiked_bits: Lanes = [0; group_blocks],
+}
+
+// A group's first row is for each block's lowest exponent, and each row is for one more than the
+// last, up to the top exponent. `shared_row` gives a whole block its least error, `shared_error`.
+pub data Errors { rows: Int, shared_row: Lanes, shared_error: Lanes }
 
 // Returns the most strips that a group can need.
 pub fn max_strips(width: Width) -> Int { (top_exponent(width) + 1) * row_strips }
 
-// Writes a group's rows at the start of `strips`.
+// Writes a group's rows at the start of `strips`: the first strip of each, then the second, and so
+// on.
 pub inline fn measure(
-  blocks: [[i16; block_samples]; group_blocks],
+  pairs: [Strip; row_strips],
+  ranges: Ranges,
   width: Width,
   edit strips: [Strip],
 ) -> Errors {
-  pairs = as_strips(blocks)
-  (lowest, highest) = useful_exponents(pairs, width)
-
+  Ranges { lowest, highest, .. } = ranges
   var spans = [0; group_blocks], repeated = [u64(0); group_blocks]
   for lane in 0..group_blocks {
     spans[lane] = highest[lane] -% lowest[lane] +% 1
@@ -42,8 +50,7 @@ pub inline fn measure(
   rows = largest(spans)
   var shared_row = [0; group_blocks], shared_error = [Int.max_value(); group_blocks]
   for row in 0..rows {
-    totals =
-      measure_row(pairs, exponents, width, edit strips[row * row_strips..(row + 1) * row_strips])
+    totals = measure_row(pairs, exponents, width, rows, edit strips[row..rows * row_strips])
     for lane in 0..group_blocks {
       shared_row[lane] = if totals[lane] < shared_error[lane] { row } else { shared_row[lane] }
       shared_error[lane] = min(shared_error[lane], totals[lane])
@@ -54,7 +61,7 @@ pub inline fn measure(
     }
   }
 
-  Errors { rows, lowest, shared_row, shared_error }
+  Errors { rows, shared_row, shared_error }
 }
 
 // Returns each block's total.
@@ -62,10 +69,9 @@ inline fn measure_row(
   pairs: [Strip; row_strips],
   exponents: [u16; block_samples],
   width: Width,
+  rows: Int,
   edit row: [Strip],
 ) -> Lanes {
-  require row.size == row_strips
-
   var errors = [[u32(0); block_pairs]; row_strips]
   for strip in 0..row_strips {
     samples = halves(pairs[strip])
@@ -75,7 +81,7 @@ inline fn measure_row(
     }
 
     errors[strip] = pair_errors(lost)
-    row[strip] = errors[strip]
+    row[strip * rows] = errors[strip]
   }
 
   // A pair's error is under 2^31, so two can be added before they're widened.
@@ -91,9 +97,9 @@ inline fn measure_row(
   totals
 }
 
-// Returns the lowest and the highest exponent that each block could use.
-inline fn useful_exponents(pairs: [Strip; row_strips], width: Width) -> (Lanes, Lanes) {
+pub inline fn ranges_of(pairs: [Strip; row_strips], width: Width) -> Ranges {
   var quietest = [u32(32767); block_pairs], loudest = [u32(0); block_pairs]
+  var nonzero = [u32(0); block_pairs]
   for strip in 0..row_strips {
     var magnitudes = halves(pairs[strip])
     for k in 0..block_samples { magnitudes[k] ^= magnitudes[k] >> 15 }
@@ -103,24 +109,30 @@ inline fn useful_exponents(pairs: [Strip; row_strips], width: Width) -> (Lanes, 
       peak = max(both[k] & 0xffff, both[k] >> 16)
       loudest[k] = max(loudest[k], peak)
       quietest[k] = if pairs[strip][k] == 0 { quietest[k] } else { min(quietest[k], peak) }
+      nonzero[k] = if pairs[strip][k] == 0 { nonzero[k] } else { nonzero[k] +% 1 }
     }
   }
 
-  // One below a pair's fitting exponent, clipping it a little may pay. From there down, its larger
-  // sample loses more than the other could gain.
-  var lowest = [0; group_blocks], highest = [0; group_blocks]
+  var lowest = [0; group_blocks], highest = [0; group_blocks], spiked_bits = [0; group_blocks]
   for lane in 0..group_blocks {
     loud = max(Int(loudest[2 * lane]), Int(loudest[2 * lane + 1])) & 32767
     quiet = min(min(Int(quietest[2 * lane]), Int(quietest[2 * lane + 1])), loud)
-    lowest[lane] = max(fitting_exponent(i16(quiet), width) - 1, 0)
     highest[lane] = highest_useful_exponent(i16(loud), width)
+
+    // One below a pair's fitting exponent, clipping it by under a step and a half may pay. Beyond
+    // that, its larger sample loses more than both could gain.
+    below = max(fitting_exponent(i16(quiet), width) - 1, 0)
+    is_useless = 2 * quiet >= ((1 << width) + 3) << below
+    lowest[lane] = below + Int(is_useless)
+    spikes = u32.wrap(Int(nonzero[2 * lane]) + Int(nonzero[2 * lane + 1]))
+    spiked_bits[lane] = if is_useless { Int(spikes) * spike_bits(width) } else { -1 }
   }
 
-  (lowest, highest)
+  Ranges { lowest, highest, spiked_bits }
 }
 
 // This is a transposition, which is done by interleaving three times.
-inline fn as_strips(blocks: [[i16; block_samples]; group_blocks]) -> [Strip; row_strips] {
+pub inline fn as_strips(blocks: [[i16; block_samples]; group_blocks]) -> [Strip; row_strips] {
   var strips = [[u32(0); block_pairs]; row_strips]
   for lane in 0..group_blocks { strips[lane] = joined(blocks[lane]) }
   interleaved(interleaved(interleaved(strips)))

@@ -4,7 +4,7 @@ import ./signals { Shape, signal }
 pub type Lane = Int where 0 <= it < group_blocks
 
 // One block of a measured group.
-pub data Measured { errors: Errors, strips: List<Strip>, lane: Lane, width: Width }
+pub data Measured { ranges: Ranges, errors: Errors, strips: List<Strip>, lane: Lane, width: Width }
 
 // Measures a block in one lane of a group. The others are silent, unless they're given.
 pub fn measured(samples: [i16], width: Width, lane: Lane = 0, others: [i16] = []) -> Measured {
@@ -13,13 +13,14 @@ pub fn measured(samples: [i16], width: Width, lane: Lane = 0, others: [i16] = []
   blocks[lane] = block.whole_block(samples, 0)
 
   var strips = List.filled(max_strips(width), [u32(0); block_pairs])
-  errors = measure(blocks, width, edit strips)
-  Measured { errors, strips: strips[..errors.rows * row_strips], lane, width }
+  ranges = ranges_of(as_strips(blocks), width)
+  errors = measure(as_strips(blocks), ranges, width, edit strips)
+  Measured { ranges, errors, strips: strips[..errors.rows * row_strips], lane, width }
 }
 
 // Returns the exponent that gives the whole block its least error, and that error.
 fn Measured.best_shared(self) -> (Int, Int) {
-  (@errors.lowest[@lane] + @errors.shared_row[@lane], @errors.shared_error[@lane])
+  (@ranges.lowest[@lane] + @errors.shared_row[@lane], @errors.shared_error[@lane])
 }
 
 test "no exponent that's left out is better for any pair" (
@@ -31,12 +32,12 @@ test "no exponent that's left out is better for any pair" (
 ) {
   samples = signal(shape, block_pairs, seed)
   others = signal(shape, if has_others { group_blocks * block_pairs } else { 0 }, ~seed)
-  Measured { errors, strips, .. } = measured(samples, width, lane, others)
+  Measured { ranges, errors, strips, .. } = measured(samples, width, lane, others)
   for exponent in 0..=16 - width {
-    row = (exponent - errors.lowest[lane]).clamp(0, errors.rows - 1)
+    row = (exponent - ranges.lowest[lane]).clamp(0, errors.rows - 1)
     for pair in 0..block_pairs {
-      error = strips[row * row_strips + pair / 2][2 * lane + pair % 2]
-      expect error == model.pair_error(samples, pair, width, errors.lowest[lane] + row)
+      error = strips[pair / 2 * errors.rows + row][2 * lane + pair % 2]
+      expect error == model.pair_error(samples, pair, width, ranges.lowest[lane] + row)
       expect error <= model.pair_error(samples, pair, width, exponent)
     }
   }
@@ -56,4 +57,9 @@ test "a peak is clipped a little if that spares the rest of the block" {
 
 test "a peak just below a power of two may be best at the exponent above its own" {
   expect measured([13, 0], 2).best_shared() == (4, 9)
+}
+
+test "an exponent that clips even the quietest pair by over a step and a half is left out" {
+  expect measured([267, 0, 900, 0], 6).ranges.lowest[0] == 3
+  expect measured([268, 0, 900, 0], 6).ranges.lowest[0] == 4
 }

@@ -7,7 +7,7 @@
 import hint
 import sorted
 import ./block { Layout, block_pairs, block_samples, spike_bits, split_bits, whole_block }
-import ./errors { Strip, row_strips }
+import ./errors { Ranges, Strip, row_strips }
 import ./lanes { Lanes, group_blocks, has_lane, lanes_where, largest }
 import ./quantizer { Width }
 import ./search { Choices, Layouts, Price }
@@ -26,7 +26,7 @@ type Group {
   held: Choices = Choices {},
   wanted: Choices = Choices {},
   layouts: Layouts = Layouts {},
-  lowest: Lanes = [0; group_blocks],
+  ranges: Ranges = Ranges {},
   start: Size = 0,
   end: Size = 0,
   bidders: u8 = 0,
@@ -76,7 +76,7 @@ pub simd fn Planner.plan(edit self, samples: [i16], spare_bits: Int) {
     }
   }
 
-  for edit group in @groups { group.layouts = search.layouts_of(group.held, group.lowest) }
+  for edit group in @groups { group.layouts = search.layouts_of(group.held, group.ranges) }
 }
 
 pub inline fn Planner.layout(self, block: Size) -> Layout {
@@ -94,9 +94,10 @@ simd fn Planner.measure(edit self, samples: [i16]) {
       if block < @bids.size { blocks[lane] = whole_block(samples, block) }
     }
 
-    measured = errors.measure(blocks, @width, edit @strips[start..])
+    pairs = errors.as_strips(blocks)
+    group.ranges = errors.ranges_of(pairs, @width)
+    measured = errors.measure(pairs, group.ranges, @width, edit @strips[start..])
     group.held = search.plain(measured)
-    group.lowest = measured.lowest
     group.start = start
     start += measured.rows * row_strips
     group.end = start

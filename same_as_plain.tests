@@ -70,6 +70,13 @@ test "any large frame packs as it does in the plain version" (seed: Int) {
   expect_same_frames(format, any_signal(edit rng, format.pairs))
 }
 
+// No pair uses the exponent then, but it's still in the frame.
+test "a block of only spikes and zeros has the plain version's exponent" {
+  format = format_with(pairs: 3, width: each(2..=16), spare_bytes: 20)
+  quiet = each(i16(0), 33, 267, 269, -301, 4097, 32767)
+  expect_same_frames(format, [quiet, 1, 0, 0, -20_001, 7])
+}
+
 // Only a few blocks differ, so many bids are worth the same.
 test "ties between blocks are settled as they are in the plain version" (seed: Int) {
   var rng = random.new(seed)

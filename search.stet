@@ -6,7 +6,7 @@
 
 import hint
 import ./block { Layout, block_pairs, exponent_bits, spike_bits, split_bits, split_field }
-import ./errors { Errors, Strip, row_strips }
+import ./errors { Errors, Ranges, Strip, row_strips }
 import ./lanes { Lanes, group_blocks, has_lane, lanes_where }
 import ./quantizer { Width }
 
@@ -101,15 +101,13 @@ pub simd fn find_best(strips: [Strip], width: Width, price: Price, edit best: Ch
 
 // The Viterbi algorithm keeps the best path so far that ends in each row.
 inline fn viterbi<rows>(strips: [Strip], width: Width, price: Price, edit found: Choices) {
-  require strips.size >= rows * row_strips
-
   spike = bits_cost(spike_bits(width), price)
   var paths = [[0; group_blocks]; rows], best = [0; group_blocks]
   for row in 0..rows { paths[row] = [row; group_blocks] }
 
   var trails = [[0; group_blocks]; 2], split = [bits_cost(split_bits, price); group_blocks]
-  var strip = 0
-  while strip < row_strips {
+  var rest = strips
+  while rest.size >= rows {
     for side in 0..2 {
       var restart = [0; group_blocks]
       for lane in 0..group_blocks {
@@ -118,7 +116,7 @@ inline fn viterbi<rows>(strips: [Strip], width: Width, price: Price, edit found:
       }
 
       for row in 0..rows {
-        errors = strips[row * row_strips + strip]
+        errors = rest[row]
         for lane in 0..group_blocks {
           cost = min(Int(errors[2 * lane + side]) << error_shift, spike)
           paths[row][lane] = min(paths[row][lane], restart[lane] | row) +% cost
@@ -131,7 +129,7 @@ inline fn viterbi<rows>(strips: [Strip], width: Width, price: Price, edit found:
       }
     }
 
-    strip += 1
+    rest = rest[rows..]
   }
 
   for lane in 0..group_blocks {
@@ -178,11 +176,16 @@ pub inline fn Layouts.in_lane(self, lane: Int) -> Layout {
 }
 
 // Follows each trail back from the last pair, a run at a time.
-pub inline fn layouts_of(choices: Choices, lowest: Lanes) -> Layouts {
+pub inline fn layouts_of(choices: Choices, ranges: Ranges) -> Layouts {
   var exponents = [u64(0); group_blocks], splits = [u64(0); group_blocks]
   var opening = [u64(0); group_blocks], runs = [u64(0); group_blocks]
   var unfilled = [u64.max_value(); group_blocks]
-  for lane in 0..group_blocks { runs[lane] = u64(choices.odd_trail[lane] & run_mask) }
+  var lowest = ranges.lowest
+  for lane in 0..group_blocks {
+    runs[lane] = u64(choices.odd_trail[lane] & run_mask)
+    is_spiked = (runs[lane] == 0) & (choices.bits[lane] == ranges.spiked_bits[lane])
+    lowest[lane] = lowest[lane] -% Int(is_spiked)
+  }
 
   for _ in 0..block_pairs {
     for lane in 0..group_blocks {

@@ -18,7 +18,7 @@ fn best_at(block: Measured, price: Price) -> (Int, Int) {
 data Marks { splits: u16, spikes: u16, exponents: List<Int> }
 
 fn marks_at(samples: [i16], block: Measured, price: Price) -> Marks {
-  layout = layouts_of(choices_at(block, price), block.errors.lowest).in_lane(block.lane)
+  layout = layouts_of(choices_at(block, price), block.ranges).in_lane(block.lane)
   exponents = List.filled_by(block_pairs, pair => Int((layout.exponents >> (4 * pair)) & 15))
   var spikes = u16(0)
   for pair, exponent in exponents {
