@@ -1,7 +1,6 @@
+import ./lanes { Lane }
 import ./model
 import ./signals { Shape, signal }
-
-pub type Lane = Int where 0 <= it < group_blocks
 
 // One block of a measured group.
 pub data Measured { ranges: Ranges, errors: Errors, strips: List<Strip>, lane: Lane, width: Width }

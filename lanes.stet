@@ -2,6 +2,8 @@
 
 pub const group_blocks = 8
 
+pub type Lane = Int where 0 <= it < group_blocks
+
 // A number for each block of a group.
 pub type Lanes = [Int; group_blocks]
 

@@ -8,9 +8,9 @@ import hint
 import sorted
 import ./block { Layout, block_pairs, block_samples, spike_bits, split_bits, whole_block }
 import ./errors { Ranges, Strip, row_strips }
-import ./lanes { Lanes, group_blocks, has_lane, lanes_where, largest }
+import ./lanes { Lane, Lanes, group_blocks, has_lane, lanes_where, largest }
 import ./quantizer { Width }
-import ./search { Choices, Layouts, Price }
+import ./search { Choice, Choices, Layouts, Price }
 
 // A block sits out a round unless its error is this many times what one split has to save. One
 // split seldom removes most of an error, so this skips many searches, and costs under 0.1 dB.
@@ -129,7 +129,14 @@ inline fn Planner.hold_round(edit self, price: Price, spare: Int, must_meet_all:
     group.bidders = lanes_where(lane => group.held.error[lane] > least_stake) & ~group.have_left
     if group.bidders == 0 { continue }
 
-    search.find_best(@strips[group.start..group.end], @width, price, edit group.wanted)
+    strips = @strips[group.start..group.end]
+    if group.bidders.is_power_of_two() {
+      lane = group.bidders.trailing_zeros()
+      group.wanted.put(lane, group.best_in(lane, strips, @width, price))
+    } else {
+      search.find_best(strips, @width, price, edit group.wanted)
+    }
+
     group.bidders &= lanes_where(lane => group.wanted.bits[lane] != group.held.bits[lane])
     var extra = 0
     for lane in 0..group_blocks {
@@ -196,26 +203,25 @@ fn cheapest_bits(width: Width) -> Int { min(split_bits, spike_bits(width)) }
 inline fn Group.haggle(edit self, lane: Int, strips: [Strip], width: Width, spare: Int) -> Int {
   before = @held.bits[lane]
   var bits = before, error = @held.error[lane]
-  var too_many = @wanted.bits[lane], its_error = @wanted.error[lane], between = Choices {}
+  var too_many = @wanted.bits[lane], its_error = @wanted.error[lane]
 
   // If any choice between two others is ever the best, one is at the price where those two tie.
   while spare - (bits - before) >= cheapest_bits(width) {
     decreases too_many - bits
 
-    search.find_best(
-      strips,
-      width,
-      search.price_of(error - its_error, too_many - bits),
-      edit between,
-    )
-    if not (bits < between.bits[lane] < too_many) { break }
-    if between.bits[lane] - before <= spare {
-      (bits, error) = (between.bits[lane], between.error[lane])
-      @held.adopt(between, u8(1) << lane)
+    between = @best_in(lane, strips, width, search.price_of(error - its_error, too_many - bits))
+    if not (bits < between.bits < too_many) { break }
+    if between.bits - before <= spare {
+      (bits, error) = (between.bits, between.error)
+      @held.put(lane, between)
     } else {
-      (too_many, its_error) = (between.bits[lane], between.error[lane])
+      (too_many, its_error) = (between.bits, between.error)
     }
   }
 
   bits - before
+}
+
+inline fn Group.best_in(self, lane: Lane, strips: [Strip], width: Width, price: Price) -> Choice {
+  search.best_in_lane(strips, lane, @ranges.highest[lane] - @ranges.lowest[lane] + 1, width, price)
 }

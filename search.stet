@@ -7,7 +7,7 @@
 import hint
 import ./block { Layout, block_pairs, exponent_bits, spike_bits, split_bits, split_field }
 import ./errors { Errors, Ranges, Strip, row_strips }
-import ./lanes { Lanes, group_blocks, has_lane, lanes_where }
+import ./lanes { Lane, Lanes, group_blocks, has_lane, lanes_where }
 import ./quantizer { Width }
 
 // A price is the squared error that one bit has to save, in eighths.
@@ -35,6 +35,22 @@ pub inline fn Choices.adopt(edit self, other: Choices, mask: u8) {
   @spike_above = blended(@spike_above, other.spike_above, mask)
   @even_trail = blended(@even_trail, other.even_trail, mask)
   @odd_trail = blended(@odd_trail, other.odd_trail, mask)
+}
+
+// The same, for one block.
+pub data Choice { error: Int, bits: Int, spike_above: Int, even_trail: Int, odd_trail: Int }
+
+pub inline fn Choices.put(edit self, lane: Lane, choice: Choice) {
+  everywhere = Choices {
+    error: [choice.error; group_blocks],
+    bits: [choice.bits; group_blocks],
+    spike_above: [choice.spike_above; group_blocks],
+    even_trail: [choice.even_trail; group_blocks],
+    odd_trail: [choice.odd_trail; group_blocks],
+  }
+
+  // A vector load would have to wait for a store to just one of its lanes.
+  @adopt(everywhere, u8(1) << lane)
 }
 
 inline fn blended(kept: Lanes, chosen: Lanes, mask: u8) -> Lanes {
@@ -75,80 +91,130 @@ pub inline fn plain(errors: Errors) -> Choices {
   Choices { error: errors.shared_error, odd_trail: errors.shared_row }
 }
 
-// `strips` is a group's rows. Each number of rows has its own code, which keeps them in registers.
-pub simd fn find_best(strips: [Strip], width: Width, price: Price, edit best: Choices) {
+// Searches all of a group's blocks. `strips` is its rows.
+pub simd fn find_best(strips: [Strip], width: Width, price: Price, edit found: Choices) {
   hint.no_inline()
 
-  match strips.size / row_strips {
-    1 => viterbi<1>(strips, width, price, edit best)
-    2 => viterbi<2>(strips, width, price, edit best)
-    3 => viterbi<3>(strips, width, price, edit best)
-    4 => viterbi<4>(strips, width, price, edit best)
-    5 => viterbi<5>(strips, width, price, edit best)
-    6 => viterbi<6>(strips, width, price, edit best)
-    7 => viterbi<7>(strips, width, price, edit best)
-    8 => viterbi<8>(strips, width, price, edit best)
-    9 => viterbi<9>(strips, width, price, edit best)
-    10 => viterbi<10>(strips, width, price, edit best)
-    11 => viterbi<11>(strips, width, price, edit best)
-    12 => viterbi<12>(strips, width, price, edit best)
-    13 => viterbi<13>(strips, width, price, edit best)
-    14 => viterbi<14>(strips, width, price, edit best)
-    15 => viterbi<15>(strips, width, price, edit best)
+  ends = viterbi_for<group_blocks>(strips.size / row_strips, strips, 0, width, price)
+  for lane in 0..group_blocks {
+    found.bits[lane] = bits_of(ends.best[lane])
+    found.error[lane] = error_of(ends.best[lane], price)
+  }
+
+  var spike_above = [0; group_blocks]
+  for lane in 0..group_blocks { spike_above[lane] = spike_threshold(width, price) }
+  found.spike_above = spike_above
+  (found.even_trail, found.odd_trail) = (ends.trails[0], ends.trails[1])
+}
+
+// Searches one block, which has a use for only the first `rows` of its group's. That takes about
+// two thirds as long as the whole group would.
+pub simd fn best_in_lane(
+  strips: [Strip],
+  lane: Lane,
+  rows: Int,
+  width: Width,
+  price: Price,
+) -> Choice {
+  hint.no_inline()
+
+  ends = viterbi_for<1>(rows, strips, lane, width, price)
+  Choice {
+    error: error_of(ends.best[0], price),
+    bits: bits_of(ends.best[0]),
+    spike_above: spike_threshold(width, price),
+    even_trail: ends.trails[0][0],
+    odd_trail: ends.trails[1][0],
+  }
+}
+
+inline fn bits_of(path: Int) -> Int { (path >> run_bits) & ((1 << count_bits) - 1) }
+
+inline fn error_of(path: Int, price: Price) -> Int {
+  ((path >> price_shift) - price * bits_of(path)) >> price_fraction_bits
+}
+
+inline fn spike_threshold(width: Width, price: Price) -> Int {
+  min(saving_needed(spike_bits(width), price), u32.max_value())
+}
+
+// The best path through each of `n` blocks, and the trails of its even and odd pairs.
+data Ends<n> { best: [Int; n], trails: [[Int; n]; 2] }
+
+// Each number of rows has its own code, which keeps the paths in registers.
+inline fn viterbi_for<n>(
+  rows: Int,
+  strips: [Strip],
+  first: Lane,
+  width: Width,
+  price: Price,
+) -> Ends<n> {
+  match rows {
+    1 => viterbi<1, n>(strips, first, width, price)
+    2 => viterbi<2, n>(strips, first, width, price)
+    3 => viterbi<3, n>(strips, first, width, price)
+    4 => viterbi<4, n>(strips, first, width, price)
+    5 => viterbi<5, n>(strips, first, width, price)
+    6 => viterbi<6, n>(strips, first, width, price)
+    7 => viterbi<7, n>(strips, first, width, price)
+    8 => viterbi<8, n>(strips, first, width, price)
+    9 => viterbi<9, n>(strips, first, width, price)
+    10 => viterbi<10, n>(strips, first, width, price)
+    11 => viterbi<11, n>(strips, first, width, price)
+    12 => viterbi<12, n>(strips, first, width, price)
+    13 => viterbi<13, n>(strips, first, width, price)
+    14 => viterbi<14, n>(strips, first, width, price)
+    15 => viterbi<15, n>(strips, first, width, price)
     else => panic("a group has a row for each of 1 to 15 exponents")
   }
 }
 
-// The Viterbi algorithm keeps the best path so far that ends in each row.
-inline fn viterbi<rows>(strips: [Strip], width: Width, price: Price, edit found: Choices) {
-  spike = bits_cost(spike_bits(width), price)
-  var paths = [[0; group_blocks]; rows], best = [0; group_blocks]
-  for row in 0..rows { paths[row] = [row; group_blocks] }
+// The Viterbi algorithm keeps the best path so far that ends in each row. This searches `n` blocks,
+// from lane `first` on.
+inline fn viterbi<rows, n>(strips: [Strip], first: Lane, width: Width, price: Price) -> Ends<n> {
+  require first + n <= group_blocks, strips.size >= rows * row_strips
 
-  var trails = [[0; group_blocks]; 2], split = [bits_cost(split_bits, price); group_blocks]
+  spike = bits_cost(spike_bits(width), price)
+  var paths = [[0; n]; rows], best = [0; n]
+  for row in 0..rows { paths[row] = [row; n] }
+
+  var trails = [[0; n]; 2], split = [bits_cost(split_bits, price); n]
   var rest = strips
-  while rest.size >= rows {
+  stride = strips.size / row_strips
+  while rest.size >= stride {
     for side in 0..2 {
-      var restart = [0; group_blocks]
-      for lane in 0..group_blocks {
+      var restart = [0; n]
+      for lane in 0..n {
         restart[lane] = (best[lane] & ~run_mask) +% split[lane]
         split[lane] = split[lane] +% (1 << row_bits)
       }
 
       for row in 0..rows {
-        errors = rest[row]
-        for lane in 0..group_blocks {
-          cost = min(Int(errors[2 * lane + side]) << error_shift, spike)
-          paths[row][lane] = min(paths[row][lane], restart[lane] | row) +% cost
+        for lane in 0..n {
+          cost = min(Int(rest[row][2 * (first + lane) + side]) << error_shift, spike)
+          paths[row][lane] = min(paths[row][lane], restart[lane] +% row) +% cost
         }
       }
 
-      best = least_of<rows>(paths)
-      for lane in 0..group_blocks {
+      best = least_of<rows, n>(paths)
+      for lane in 0..n {
         trails[side][lane] = (trails[side][lane] <<% run_bits) | (best[lane] & run_mask)
       }
     }
 
-    rest = rest[rows..]
+    rest = rest[stride..]
   }
 
-  for lane in 0..group_blocks {
-    bits = (best[lane] >> run_bits) & ((1 << count_bits) - 1)
-    found.bits[lane] = bits
-    found.error[lane] = ((best[lane] >> price_shift) - price * bits) >> price_fraction_bits
-  }
-
-  found.spike_above = [min(spike >> error_shift, u32.max_value()); group_blocks]
-  (found.even_trail, found.odd_trail) = (trails[0], trails[1])
+  Ends { best, trails }
 }
 
 // The paths meet in pairs, as in a tournament, so that few steps have to wait for others.
-inline fn least_of<rows>(paths: [Lanes; rows]) -> Lanes {
+inline fn least_of<rows, n>(paths: [[Int; n]; rows]) -> [Int; n] {
   var left = paths
   for round in 0..4 {
     for row in 0..rows {
       if row % (2 << round) == 0 and row + (1 << round) < rows {
-        for lane in 0..group_blocks {
+        for lane in 0..n {
           left[row][lane] = min(left[row][lane], left[row + (1 << round)][lane])
         }
       }

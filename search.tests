@@ -1,4 +1,4 @@
-import ./errors { Lane, Measured, measured }
+import ./errors { Measured, measured }
 import ./model
 import ./signals { Shape, signal }
 
@@ -125,4 +125,21 @@ test "a choice's layout has its bits and its error" (
   }
 
   expect error == expected_error
+}
+
+test "a block that's searched alone gets the choice that it gets in its group" (
+  shape: Shape,
+  seed: Int,
+  width: Width,
+  scale: Scale,
+  lane: Lane,
+) {
+  samples = signal(shape, block_pairs, seed)
+  block = measured(samples, width, lane, signal(shape, group_blocks * block_pairs, ~seed))
+  price = tempting_price(block, scale)
+  rows = block.ranges.highest[lane] - block.ranges.lowest[lane] + 1
+
+  var choices = choices_at(block, price)
+  choices.put(lane, best_in_lane(block.strips, lane, rows, width, price))
+  expect choices == choices_at(block, price)
 }
