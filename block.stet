@@ -42,13 +42,13 @@ pub inline fn split_field(pair: u64, exponent: u64) -> u64 {
   1 | (pair <<% 1) | (exponent <<% (1 + mark_bits))
 }
 
-// Returns block number `n` of a frame. A short block is padded with zeros.
+// Returns block number `n` of a frame. Whatever is past the end of the frame is zero.
 pub inline fn whole_block(samples: [i16], n: Size) -> [i16; block_samples] {
   start = n * block_samples
   var whole = [i16(0); block_samples]
   if start + block_samples <= samples.size {
     whole.copy_from(samples[start..start + block_samples])
-  } else {
+  } else if start < samples.size {
     whole = padded(samples[start..])
   }
 

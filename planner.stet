@@ -11,6 +11,7 @@ import ./errors { Ranges, Strip, row_strips }
 import ./lanes { Lane, Lanes, group_blocks, has_lane, lanes_where, largest }
 import ./quantizer { Width }
 import ./search { Choice, Choices, Layouts, Price }
+import ./seating { number_on, ticket_of, window_blocks }
 
 // A block sits out a round unless its error is this many times what one split has to save. One
 // split seldom removes most of an error, so this skips many searches, and costs under 0.1 dB.
@@ -35,10 +36,17 @@ type Group {
 }
 
 // `worth` is the price from which the block would rather keep what it has.
-data Bid { block: Size = 0, worth: Price = 0 }
+data Bid { seat: Size = 0, worth: Price = 0 }
 
-// The lists are reused so that planning doesn't allocate.
-pub type Planner { width: Width, groups: List<Group>, strips: List<Strip>, bids: List<Bid> }
+// `seats` has each block's place in its window. The lists are reused so that planning doesn't
+// allocate.
+pub type Planner {
+  width: Width,
+  groups: List<Group>,
+  strips: List<Strip>,
+  seats: List<u8>,
+  bids: List<Bid>,
+}
 
 pub fn Planner.new(pairs: Size, width: Width) -> Planner {
   blocks = pairs.ceil_div(block_pairs)
@@ -47,6 +55,7 @@ pub fn Planner.new(pairs: Size, width: Width) -> Planner {
     width,
     groups: List.filled(groups, Group {}),
     strips: List.filled(groups * errors.max_strips(width), [0; 2 * group_blocks]),
+    seats: List.filled(blocks, u8(0)),
     bids: List.filled(blocks, Bid {}),
   }
 }
@@ -80,29 +89,56 @@ pub simd fn Planner.plan(edit self, samples: [i16], spare_bits: Int) {
 }
 
 pub inline fn Planner.layout(self, block: Size) -> Layout {
-  @groups[block / group_blocks].layouts.in_lane(block % group_blocks)
+  seat = @seat_of(block)
+  @groups[seat / group_blocks].layouts.in_lane(seat % group_blocks)
 }
 
+// A block's seat is its group and its lane, as one number.
+inline fn Planner.seat_of(self, block: Size) -> Size {
+  block - block % window_blocks + @seats[block]
+}
+
+// Puts the blocks in groups, and measures those.
 simd fn Planner.measure(edit self, samples: [i16]) {
   hint.no_inline()
 
   var start = 0
-  for n, edit group in @groups {
-    var blocks = [[i16(0); block_samples]; group_blocks]
-    for lane in 0..group_blocks {
-      block = n * group_blocks + lane
-      if block < @bids.size { blocks[lane] = whole_block(samples, block) }
+  for first in 0..@seats.size by window_blocks {
+    window = samples[first * block_samples..]
+    count = min(@seats.size - first, window_blocks)
+    var tickets = [u32(0); window_blocks], pairs = [[u32(0); block_pairs]; row_strips]
+    for at in 0..count by group_blocks {
+      pairs = strips_of(window, lane => at + lane)
+      ranges = errors.ranges_of(pairs, @width)
+      for lane in 0..group_blocks { tickets[at + lane] = ticket_of(ranges, lane, at + lane) }
     }
 
-    pairs = errors.as_strips(blocks)
-    group.ranges = errors.ranges_of(pairs, @width)
-    measured = errors.measure(pairs, group.ranges, @width, edit @strips[start..])
-    group.held = search.plain(measured)
-    group.start = start
-    start += measured.rows * row_strips
-    group.end = start
-    group.have_left = 0
+    // A lone group needs no sorting, and `pairs` is already its own.
+    if count > group_blocks { seating.sort(edit tickets, count.round_up(group_blocks)) }
+    for seat in 0..count { @seats[first + number_on(tickets[seat])] = u8(seat) }
+
+    for at in 0..count by group_blocks {
+      edit group = @groups[(first + at) / group_blocks]
+      if count > group_blocks {
+        pairs = strips_of(window, lane => number_on(tickets[at + lane]))
+      }
+
+      ranges = seating.ranges_on(tickets[at..at + group_blocks])
+      measured = errors.measure(pairs, ranges, @width, edit @strips[start..])
+      group.ranges = ranges
+      group.held = search.plain(measured)
+      group.start = start
+      start += measured.rows * row_strips
+      group.end = start
+      group.have_left = 0
+    }
   }
+}
+
+inline fn strips_of(samples: [i16], block_at: fn(Lane) -> Size) -> [Strip; row_strips] {
+  var blocks = [[i16(0); block_samples]; group_blocks]
+  for lane in 0..group_blocks { blocks[lane] = whole_block(samples, block_at(lane)) }
+  errors.as_strips(blocks)
 }
 
 // Returns the most error that any block could still be rid of.
@@ -159,26 +195,25 @@ simd fn Planner.ration(edit self, spare: Int) -> Int {
   hint.no_inline()
 
   var count = 0
-  for n, edit group in @groups {
-    var bidders = group.bidders
-    while bidders != 0 {
-      lane = bidders.trailing_zeros()
-      saving = group.held.error[lane] - group.wanted.error[lane]
-      worth = search.price_of(saving, group.wanted.bits[lane] - group.held.bits[lane])
-      @bids[count] = Bid { block: n * group_blocks + lane, worth }
-      count += 1
-      bidders &= bidders - 1
-    }
-
-    group.winners = 0
+  for block in 0..@seats.size {
+    seat = @seat_of(block)
+    group = @groups[seat / group_blocks]
+    lane = seat % group_blocks
+    if not has_lane(group.bidders, lane) { continue }
+    saving = group.held.error[lane] - group.wanted.error[lane]
+    worth = search.price_of(saving, group.wanted.bits[lane] - group.held.bits[lane])
+    @bids[count] = Bid { seat, worth }
+    count += 1
   }
+
+  for edit group in @groups { group.winners = 0 }
 
   sorted.sort_unstable(edit @bids[..count], (a, b) => a.worth > b.worth)
 
   var left = spare
   for bid in @bids[..count] {
-    edit group = @groups[bid.block / group_blocks]
-    lane = bid.block % group_blocks
+    edit group = @groups[bid.seat / group_blocks]
+    lane = bid.seat % group_blocks
     extra = group.wanted.bits[lane] - group.held.bits[lane]
     if extra <= left {
       group.winners |= u8(1) << lane
