@@ -24,3 +24,9 @@ pub inline fn largest(numbers: Lanes) -> Int {
   for lane in 0..group_blocks { most = max(most, numbers[lane]) }
   most
 }
+
+pub inline fn total(numbers: Lanes) -> Int {
+  var sum = 0
+  for lane in 0..group_blocks { sum = sum +% numbers[lane] }
+  sum
+}

@@ -5,10 +5,13 @@
 // bit are met first. So a block always ends with its best choice at some price.
 
 import hint
+
+part rationing
+
 import sorted
 import ./block { Layout, block_pairs, block_samples, spike_bits, split_bits, whole_block }
 import ./errors { Ranges, Strip, row_strips }
-import ./lanes { Lane, Lanes, group_blocks, has_lane, lanes_where, largest }
+import ./lanes { Lane, Lanes, group_blocks, has_lane, lanes_where, largest, total }
 import ./quantizer { Width }
 import ./search { Choice, Choices, Layouts, Price }
 import ./seating { number_on, ticket_of, window_blocks }
@@ -21,22 +24,23 @@ const bid_margin = 3
 const plentiful_bits = 32
 
 // A group's rows of errors are the planner's strips from `start` to `end`. Each block has `held`,
-// and those in `bidders` would rather have `wanted`. A block leaves the auction when the next thing
-// that it wants doesn't fit.
+// and those in `bidders` would rather have `wanted`, which takes `extra` bits more. `worth` is the
+// price from which it wouldn't. A block leaves the auction when the next thing that it wants
+// doesn't fit.
 type Group {
   held: Choices = Choices {},
   wanted: Choices = Choices {},
+  extra: Lanes = [0; group_blocks],
+  worth: Lanes = [0; group_blocks],
   layouts: Layouts = Layouts {},
   ranges: Ranges = Ranges {},
   start: Size = 0,
   end: Size = 0,
   bidders: u8 = 0,
+  waiting: u8 = 0,
   winners: u8 = 0,
   have_left: u8 = 0,
 }
-
-// `worth` is the price from which the block would rather keep what it has.
-data Bid { seat: Size = 0, worth: Price = 0 }
 
 // `seats` has each block's place in its window. The lists are reused so that planning doesn't
 // allocate.
@@ -162,25 +166,27 @@ inline fn Planner.hold_round(edit self, price: Price, spare: Int, must_meet_all:
   least_stake = search.saving_needed(bid_margin * cheapest_bits(@width), price)
   var wanted = 0
   for edit group in @groups {
-    group.bidders = lanes_where(lane => group.held.error[lane] > least_stake) & ~group.have_left
-    if group.bidders == 0 { continue }
+    bidders = lanes_where(lane => group.held.error[lane] > least_stake) & ~group.have_left
+    if bidders == 0 {
+      (group.bidders, group.extra) = (0, [0; group_blocks])
+      continue
+    }
 
     strips = @strips[group.start..group.end]
-    if group.bidders.is_power_of_two() {
-      lane = group.bidders.trailing_zeros()
+    if bidders.is_power_of_two() {
+      lane = bidders.trailing_zeros()
       group.wanted.put(lane, group.best_in(lane, strips, @width, price))
     } else {
       search.find_best(strips, @width, price, edit group.wanted)
     }
 
-    group.bidders &= lanes_where(lane => group.wanted.bits[lane] != group.held.bits[lane])
-    var extra = 0
     for lane in 0..group_blocks {
       more = group.wanted.bits[lane] -% group.held.bits[lane]
-      extra = extra +% if has_lane(group.bidders, lane) { more } else { 0 }
+      group.extra[lane] = if has_lane(bidders, lane) { more } else { 0 }
     }
 
-    wanted += extra
+    group.bidders = lanes_where(lane => group.extra[lane] != 0)
+    wanted += total(group.extra)
     if must_meet_all and wanted > spare { return none }
   }
 
@@ -190,72 +196,7 @@ inline fn Planner.hold_round(edit self, price: Price, spare: Int, must_meet_all:
   wanted
 }
 
-// Meets bids in order of worth, when there isn't room for all of them. Returns the bits sold.
-simd fn Planner.ration(edit self, spare: Int) -> Int {
-  hint.no_inline()
-
-  var count = 0
-  for block in 0..@seats.size {
-    seat = @seat_of(block)
-    group = @groups[seat / group_blocks]
-    lane = seat % group_blocks
-    if not has_lane(group.bidders, lane) { continue }
-    saving = group.held.error[lane] - group.wanted.error[lane]
-    worth = search.price_of(saving, group.wanted.bits[lane] - group.held.bits[lane])
-    @bids[count] = Bid { seat, worth }
-    count += 1
-  }
-
-  for edit group in @groups { group.winners = 0 }
-
-  sorted.sort_unstable(edit @bids[..count], (a, b) => a.worth > b.worth)
-
-  var left = spare
-  for bid in @bids[..count] {
-    edit group = @groups[bid.seat / group_blocks]
-    lane = bid.seat % group_blocks
-    extra = group.wanted.bits[lane] - group.held.bits[lane]
-    if extra <= left {
-      group.winners |= u8(1) << lane
-      left -= extra
-    } else if left >= cheapest_bits(@width) {
-      left -= group.haggle(lane, @strips[group.start..group.end], @width, left)
-    }
-  }
-
-  for edit group in @groups {
-    group.held.adopt(group.wanted, group.winners)
-    group.have_left |= group.bidders & ~group.winners
-  }
-
-  spare - left
-}
-
 fn cheapest_bits(width: Width) -> Int { min(split_bits, spike_bits(width)) }
-
-// Gives a block the largest choice on the way to the one that it wants that fits in `spare`.
-// Returns the bits that this adds.
-inline fn Group.haggle(edit self, lane: Int, strips: [Strip], width: Width, spare: Int) -> Int {
-  before = @held.bits[lane]
-  var bits = before, error = @held.error[lane]
-  var too_many = @wanted.bits[lane], its_error = @wanted.error[lane]
-
-  // If any choice between two others is ever the best, one is at the price where those two tie.
-  while spare - (bits - before) >= cheapest_bits(width) {
-    decreases too_many - bits
-
-    between = @best_in(lane, strips, width, search.price_of(error - its_error, too_many - bits))
-    if not (bits < between.bits < too_many) { break }
-    if between.bits - before <= spare {
-      (bits, error) = (between.bits, between.error)
-      @held.put(lane, between)
-    } else {
-      (too_many, its_error) = (between.bits, between.error)
-    }
-  }
-
-  bits - before
-}
 
 inline fn Group.best_in(self, lane: Lane, strips: [Strip], width: Width, price: Price) -> Choice {
   search.best_in_lane(strips, lane, @ranges.highest[lane] - @ranges.lowest[lane] + 1, width, price)

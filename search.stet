@@ -62,10 +62,24 @@ inline fn blended(kept: Lanes, chosen: Lanes, mask: u8) -> Lanes {
   out
 }
 
-// Returns the lowest price at which `bits` aren't worth taking to save this much error.
+// Returns the lowest price at which `bits` aren't worth taking to save this much error. With fewer
+// than two bits, there's nothing to buy, and the price is 0.
 pub inline fn price_of(error: Int, bits: Int) -> Price {
-  min((error << price_fraction_bits).ceil_div(bits), prohibitive)
+  require 0 <= error < 1 << 34, 0 <= bits <= max_bits
+
+  rounded_up = u64(error << price_fraction_bits) + u64(max(bits - 1, 0))
+  Int(min(rounded_up.mul_high(reciprocals[bits]), prohibitive))
 }
+
+// No best choice takes more bits than 16 spikes do at the narrowest width.
+const max_bits = block_pairs * spike_bits(quantizer.min_width)
+
+// Multiplying by one of these divides exactly, for any number under 2^54.
+const reciprocals = List.filled_by(max_bits + 1, bits => if bits < 2 {
+  u64(0)
+} else {
+  u64.max_value() / u64(bits) + 1
+})
 
 // Returns the error that `bits` have to save, to be worth taking at this price.
 pub fn saving_needed(bits: Int, price: Price) -> Int { (price * bits) >> price_fraction_bits }

@@ -1,0 +1,166 @@
+// Ends a round in which the blocks want more bits than there are.
+
+part of planner
+
+// Comparing every bid with every other is faster than sorting them, up to this many groups.
+const max_unsorted_groups = 16
+
+data Bid { seat: Size = 0, worth: Price = 0 }
+
+// Meets bids in order of worth, when there isn't room for all of them. Returns the bits sold.
+simd fn Planner.ration(edit self, spare: Int) -> Int {
+  hint.no_inline()
+
+  for edit group in @groups { group.appraise() }
+
+  var left = spare
+  if @groups.size > max_unsorted_groups {
+    left = @serve_sorted(left)
+  } else {
+    left -= @serve_safe_bids(spare)
+    left = @serve_best_first(left)
+  }
+
+  for edit group in @groups {
+    group.held.adopt(group.wanted, group.winners)
+    group.have_left |= group.bidders & ~group.winners
+  }
+
+  spare - left
+}
+
+inline fn Group.appraise(edit self) {
+  var savings = [0; group_blocks]
+  for lane in 0..group_blocks {
+    savings[lane] = if @extra[lane] == 0 { 0 } else { @held.error[lane] -% @wanted.error[lane] }
+  }
+
+  for lane in 0..group_blocks { @worth[lane] = search.price_of(savings[lane], @extra[lane]) }
+  @waiting = @bidders
+  @winners = 0
+}
+
+// Meets each bid that there's room for along with all that are worth as much or more, since the
+// order of those makes no difference. Returns the bits sold.
+inline fn Planner.serve_safe_bids(edit self, spare: Int) -> Int {
+  var sold = [0; group_blocks]
+  for n in 0..@groups.size {
+    var ahead = [0; group_blocks]
+    worth = @groups[n].worth
+    for other in @groups {
+      for rival in 0..group_blocks {
+        for lane in 0..group_blocks {
+          ahead[lane] = if other.worth[rival] >= worth[lane] {
+            ahead[lane] +% other.extra[rival]
+          } else {
+            ahead[lane]
+          }
+        }
+      }
+    }
+
+    edit group = @groups[n]
+    group.winners = lanes_where(lane => ahead[lane] <= spare) & group.bidders
+    group.waiting &= ~group.winners
+    for lane in 0..group_blocks {
+      sold[lane] = sold[lane] +% if ahead[lane] <= spare { group.extra[lane] } else { 0 }
+    }
+  }
+
+  total(sold)
+}
+
+// Serves the waiting bids that could still get something, the best first. Returns the bits left.
+inline fn Planner.serve_best_first(edit self, spare: Int) -> Int {
+  var left = spare
+  for _ in 0..@seats.size {
+    // With too few bits to haggle over, a bid is either met or ignored.
+    limit = if left >= cheapest_bits(@width) { Int.max_value() } else { left }
+
+    // A key is a bid's worth above its seat.
+    var best = [-1; group_blocks]
+    for n, edit group in @groups {
+      group.waiting &= lanes_where(lane => group.extra[lane] <= limit)
+      for lane in 0..group_blocks {
+        key = (group.worth[lane] <<% 8) | (n * group_blocks + lane)
+        best[lane] = if has_lane(group.waiting, lane) { max(best[lane], key) } else { best[lane] }
+      }
+    }
+
+    key = largest(best)
+    if key < 0 { break }
+
+    var equals = 0
+    for group in @groups {
+      equals += (lanes_where(lane => group.worth[lane] == key >> 8) & group.waiting).count_ones()
+    }
+
+    if equals > 1 { return @serve_sorted(left) }
+    left -= @serve(key & 255, left)
+  }
+
+  left
+}
+
+// Serves the waiting bids in the order that sorting all bids gives, which is what settles a tie.
+// Returns the bits left.
+simd fn Planner.serve_sorted(edit self, spare: Int) -> Int {
+  hint.no_inline()
+
+  var count = 0
+  for block in 0..@seats.size {
+    seat = @seat_of(block)
+    group = @groups[seat / group_blocks]
+    @bids[count] = Bid { seat, worth: group.worth[seat % group_blocks] }
+    count += Int(has_lane(group.bidders, seat % group_blocks))
+  }
+
+  sorted.sort_unstable(edit @bids[..count], (a, b) => a.worth > b.worth)
+
+  var left = spare
+  for n in 0..count {
+    seat = @bids[n].seat
+    if has_lane(@groups[seat / group_blocks].waiting, seat % group_blocks) {
+      left -= @serve(seat, left)
+    }
+  }
+
+  left
+}
+
+// Meets a bid, or as much of it as fits. Returns the bits sold.
+inline fn Planner.serve(edit self, seat: Size, spare: Int) -> Int {
+  edit group = @groups[seat / group_blocks]
+  lane = seat % group_blocks
+  group.waiting &= ~(u8(1) << lane)
+  if group.extra[lane] > spare {
+    return group.haggle(lane, @strips[group.start..group.end], @width, spare)
+  }
+
+  group.winners |= u8(1) << lane
+  group.extra[lane]
+}
+
+// Gives a block the largest choice on the way to the one that it wants that fits in `spare`.
+// Returns the bits that this adds.
+inline fn Group.haggle(edit self, lane: Int, strips: [Strip], width: Width, spare: Int) -> Int {
+  before = @held.bits[lane]
+  var bits = before, error = @held.error[lane]
+  var too_many = @wanted.bits[lane], its_error = @wanted.error[lane]
+
+  // If any choice between two others is ever the best, one is at the price where those two tie.
+  while spare - (bits - before) >= cheapest_bits(width) {
+    decreases too_many - bits
+
+    between = @best_in(lane, strips, width, search.price_of(error - its_error, too_many - bits))
+    if not (bits < between.bits < too_many) { break }
+    if between.bits - before <= spare {
+      (bits, error) = (between.bits, between.error)
+      @held.put(lane, between)
+    } else {
+      (too_many, its_error) = (between.bits, between.error)
+    }
+  }
+
+  bits - before
+}
