@@ -6,6 +6,7 @@
 
 pub module
 
+import parallel
 import ./bit_stream { has_only_zeros_from }
 import ./block { block_pairs, block_samples, header_bits }
 import ./planner { Planner }
@@ -89,6 +90,18 @@ fn plain_bits(pairs: Size, width: Width) -> Int {
   2 * pairs * width + pairs.ceil_div(block_pairs) * header_bits
 }
 
+// The stream calls share their frames among the cores in batches. Small batches keep a core that
+// starts late from holding up the rest, but each batch that's packed needs a new packer.
+const min_batch_pairs = 2048
+const max_batches = 256
+
+// Returns the frames in each batch, for a stream of this many.
+fn Format.batch_frames(self, count: Size) -> Int {
+  claim result > 0
+
+  max(min_batch_pairs.ceil_div(@pairs), count.ceil_div(max_batches))
+}
+
 // Packs samples into frames, and returns those end to end.
 pub fn Format.pack(self, samples: [i16]) -> List<u8> fails PartialFrame {
   claim fails == (samples.size % (2 * @pairs) != 0)
@@ -100,15 +113,26 @@ pub fn Format.pack(self, samples: [i16]) -> List<u8> fails PartialFrame {
   if samples.is_empty() { return [] }
 
   count = samples.size / frame_samples
-  var frames = List.filled(count * @frame_bytes, u8(0)), packer = Packer(self)
-  for n in 0..count {
+  var frames = List.filled(count * @frame_bytes, u8(0))
+  batch = @batch_frames(count)
+  parallel.each_index(count.ceil_div(batch), n => {
+    edit packed = frames.chunk_up_to(n, batch * @frame_bytes)
+    @pack_batch(samples[n * batch * frame_samples..], edit packed)
+  })
+
+  frames
+}
+
+// Fills `frames` from the first of the samples.
+fn Format.pack_batch(self, samples: [i16], edit frames: [u8]) {
+  frame_samples = @frame_samples()
+  var packer = Packer(self)
+  for n in 0..frames.size / @frame_bytes {
     packer.pack_frame(
       samples[n * frame_samples..(n + 1) * frame_samples],
       edit frames[n * @frame_bytes..(n + 1) * @frame_bytes],
     )
   }
-
-  frames
 }
 
 // Unpacks frames that are end to end. To carry on after a bad one, use `unpack_frame`.
@@ -121,14 +145,24 @@ pub fn Format.unpack(self, frames: [u8]) -> List<i16> fails BadFrame {
   count = frames.size / @frame_bytes
   frame_samples = @frame_samples()
   var samples = List.filled(count * frame_samples, i16(0))
-  for n in 0..count {
+  batch = @batch_frames(count)
+  parallel.each_index(count.ceil_div(batch), n => {
+    edit unpacked = samples.chunk_up_to(n, batch * frame_samples)
+    @unpack_batch(frames[n * batch * @frame_bytes..], edit unpacked)
+  })
+
+  samples
+}
+
+// Fills `samples` from the first of the frames.
+fn Format.unpack_batch(self, frames: [u8], edit samples: [i16]) {
+  frame_samples = @frame_samples()
+  for n in 0..samples.size / frame_samples {
     @unpack_frame(
       frames[n * @frame_bytes..(n + 1) * @frame_bytes],
       edit samples[n * frame_samples..(n + 1) * frame_samples],
     )
   }
-
-  samples
 }
 
 // Fills `samples` from one frame. If that's damaged, some of them may have been overwritten.

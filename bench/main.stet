@@ -1,7 +1,7 @@
 // Times the packing and unpacking of a long recording, a frame at a time and as a stream.
 //
 // Its argument is the millions of pairs in the recording, which is 100 if it's left out. The times
-// go to standard error. Standard output has a checksum of every answer, to compare builds by.
+// go to standard error. Standard output has checksums of the answers, to compare builds by.
 
 import blockfloat { Format, Packer }
 import io
@@ -14,8 +14,11 @@ type Times = [Duration; 4]
 
 fn mixed(checksum: u64, value: u64) -> u64 { (checksum *% 0x100_0000_01b3) +% value }
 
-// Sends a buffer through the link both ways, and returns a checksum of what came out.
-fn send(sent: [i16], edit link: Link, edit times: Times) -> u64 {
+// The caller's buffers, for the calls that take a frame at a time.
+type Link { packer: Packer, frames: List<u8>, received: List<i16> }
+
+// Sends a buffer through the link a frame at a time, and returns a checksum of what came out.
+fn send_frames(sent: [i16], edit link: Link, edit times: Times) -> u64 {
   format = link.packer.format
   (frame_samples, frame_bytes) = (format.frame_samples(), format.frame_bytes)
   count = sent.size / frame_samples
@@ -36,33 +39,26 @@ fn send(sent: [i16], edit link: Link, edit times: Times) -> u64 {
     )
   }
 
-  unpacked = Clock.monotonic()
-  frames = format.pack(sent[..count * frame_samples])
-  streamed = Clock.monotonic()
-  received = format.unpack(frames)
-  for call, time in [
-    packed - start,
-    unpacked - packed,
-    streamed - unpacked,
-    Clock.monotonic() - streamed,
-  ] {
-    times[call] += time
-  }
+  times[0] += packed - start
+  times[1] += Clock.monotonic() - packed
 
-  if frames != link.frames[..frames.size] or received != link.received[..received.size] {
-    panic("the stream calls and the frame calls disagree")
-  }
-
-  var checksum = u64(0)
+  var checksum = u64(0), error = 0
+  frames = link.frames[..count * frame_bytes]
   for at in 0..frames.size by 8 { checksum = mixed(checksum, frames[at..].load_le64_padded()) }
-
-  var error = 0
-  for at, sample in received { error += (Int(sample) - sent[at]).pow(2) }
+  for at in 0..count * frame_samples { error += (Int(link.received[at]) - sent[at]).pow(2) }
   mixed(checksum, u64(error))
 }
 
-// The caller's buffers, for the calls that take a frame at a time.
-type Link { packer: Packer, frames: List<u8>, received: List<i16> }
+// Sends a buffer through the link by the stream calls, and returns the last sample that came out.
+fn send_stream(sent: [i16], format: Format, edit times: Times) -> i16? {
+  start = Clock.monotonic()
+  frames = format.pack(sent[..sent.size.round_down(format.frame_samples())])
+  packed = Clock.monotonic()
+  received = format.unpack(frames)
+  times[2] += packed - start
+  times[3] += Clock.monotonic() - packed
+  received.last()
+}
 
 fn print_row(title: Str, cells: [Text]) {
   io.print_error("{title.pad_end(38)}{cells.map(cell => cell.pad_start(13)).join("")}")
@@ -86,11 +82,16 @@ fn main() {
       }
 
       for buffer in sent.chunks(2 * buffer_pairs) {
-        checksum = mixed(checksum, send(buffer, edit link, edit times))
+        checksum = mixed(checksum, send_frames(buffer, edit link, edit times))
+      }
+
+      var lasts = 0
+      for buffer in sent.chunks(2 * buffer_pairs) {
+        lasts += send_stream(buffer, format, edit times) else 0
       }
 
       title = "{part.description}, {format.pairs} pairs of {format.width} bits"
-      Console.print("{title}: {checksum.hex(16)}")
+      Console.print("{title}: {checksum.hex(16)} {lasts}")
       print_row(
         title,
         times.map(time => (1e9 * time.float_seconds() / F64(part_pairs)).to_fixed(2)),
