@@ -2,14 +2,16 @@
 // it.
 
 import ./block { block_pairs, block_samples, halves, joined, pair_errors, spike_bits }
-import ./lanes { Lanes, group_blocks, largest }
+import ./lanes { Lane, Lanes, group_blocks, largest }
 import ./quantizer {
   Width, fitting_exponent, highest_useful_exponent, magnitude_lost, top_exponent,
 }
 
-// A strip has a word for each of two neighboring pairs, for each block in turn. Eight strips make a
-// row, which has every pair of a group.
+// A strip has two words for each block in turn: one for a pair, and one for the pair that's as far
+// from the block's other end. Eight strips make a row, which has every pair of a group.
+// Strips of errors are kept as bytes, which can be read as either 32-bit or 64-bit words.
 pub type Strip = [u32; 2 * group_blocks]
+pub type ErrorStrip = [u8; 8 * group_blocks]
 pub const row_strips = block_pairs / 2
 
 // Any run of a block's pairs has its least error at an exponent from `lowest` to `highest`, unless
@@ -34,7 +36,7 @@ pub inline fn measure(
   pairs: [Strip; row_strips],
   ranges: Ranges,
   width: Width,
-  edit strips: [Strip],
+  edit strips: [ErrorStrip],
 ) -> Errors {
   Ranges { lowest, highest, .. } = ranges
   var spans = [0; group_blocks], repeated = [u64(0); group_blocks]
@@ -64,13 +66,19 @@ pub inline fn measure(
   Errors { rows, shared_row, shared_error }
 }
 
+// Returns one pair's error. `strips` is its group's rows.
+pub inline fn error_at(strips: [ErrorStrip], row: Int, lane: Lane, pair: Int) -> Int {
+  (strip, side) = if pair < row_strips { (pair, 0) } else { (block_pairs - 1 - pair, 1) }
+  strips[strip * (strips.size / row_strips) + row].load_le32(8 * lane + 4 * side)
+}
+
 // Returns each block's total.
 inline fn measure_row(
   pairs: [Strip; row_strips],
   exponents: [u16; block_samples],
   width: Width,
   rows: Int,
-  edit row: [Strip],
+  edit row: [ErrorStrip],
 ) -> Lanes {
   var errors = [[u32(0); block_pairs]; row_strips]
   for strip in 0..row_strips {
@@ -81,7 +89,8 @@ inline fn measure_row(
     }
 
     errors[strip] = pair_errors(lost)
-    row[strip * rows] = errors[strip]
+    edit bytes = row[strip * rows]
+    for k in 0..block_pairs { bytes.store_le32(4 * k, errors[strip][k]) }
   }
 
   // A pair's error is under 2^31, so two can be added before they're widened.
@@ -134,7 +143,13 @@ pub inline fn ranges_of(pairs: [Strip; row_strips], width: Width) -> Ranges {
 // This is a transposition, which is done by interleaving three times.
 pub inline fn as_strips(blocks: [[i16; block_samples]; group_blocks]) -> [Strip; row_strips] {
   var strips = [[u32(0); block_pairs]; row_strips]
-  for lane in 0..group_blocks { strips[lane] = joined(blocks[lane]) }
+  for lane in 0..group_blocks {
+    pairs = joined(blocks[lane])
+    for k in 0..block_pairs {
+      strips[lane][k] = pairs[if k % 2 == 0 { k / 2 } else { 15 - k / 2 }]
+    }
+  }
+
   interleaved(interleaved(interleaved(strips)))
 }
 

@@ -1,9 +1,14 @@
-import ./lanes { Lane }
 import ./model
 import ./signals { Shape, signal }
 
 // One block of a measured group.
-pub data Measured { ranges: Ranges, errors: Errors, strips: List<Strip>, lane: Lane, width: Width }
+pub data Measured {
+  ranges: Ranges,
+  errors: Errors,
+  strips: List<ErrorStrip>,
+  lane: Lane,
+  width: Width,
+}
 
 // Measures a block in one lane of a group. The others are silent, unless they're given.
 pub fn measured(samples: [i16], width: Width, lane: Lane = 0, others: [i16] = []) -> Measured {
@@ -11,7 +16,7 @@ pub fn measured(samples: [i16], width: Width, lane: Lane = 0, others: [i16] = []
   for n, other in others.chunks(block_samples) { blocks[n] = block.whole_block(other, 0) }
   blocks[lane] = block.whole_block(samples, 0)
 
-  var strips = List.filled(max_strips(width), [u32(0); block_pairs])
+  var strips = List.filled(max_strips(width), [u8(0); 64])
   ranges = ranges_of(as_strips(blocks), width)
   errors = measure(as_strips(blocks), ranges, width, edit strips)
   Measured { ranges, errors, strips: strips[..errors.rows * row_strips], lane, width }
@@ -35,7 +40,7 @@ test "no exponent that's left out is better for any pair" (
   for exponent in 0..=16 - width {
     row = (exponent - ranges.lowest[lane]).clamp(0, errors.rows - 1)
     for pair in 0..block_pairs {
-      error = strips[pair / 2 * errors.rows + row][2 * lane + pair % 2]
+      error = error_at(strips, row, lane, pair)
       expect error == model.pair_error(samples, pair, width, ranges.lowest[lane] + row)
       expect error <= model.pair_error(samples, pair, width, exponent)
     }

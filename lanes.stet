@@ -6,6 +6,7 @@ pub type Lane = Int where 0 <= it < group_blocks
 
 // A number for each block of a group.
 pub type Lanes = [Int; group_blocks]
+pub type Words = [u64; group_blocks]
 
 // Returns a mask with a bit for each lane.
 pub inline fn lanes_where(is_set: fn(Int) -> Bool) -> u8 {

@@ -10,10 +10,10 @@ part rationing
 
 import sorted
 import ./block { Layout, block_pairs, block_samples, spike_bits, split_bits, whole_block }
-import ./errors { Ranges, Strip, row_strips }
+import ./errors { ErrorStrip, Ranges, Strip, row_strips }
 import ./lanes { Lane, Lanes, group_blocks, has_lane, lanes_where, largest, total }
 import ./quantizer { Width }
-import ./search { Choice, Choices, Layouts, Price }
+import ./search { Choices, Layouts, Price }
 import ./seating { number_on, ticket_of, window_blocks }
 
 // A block sits out a round unless its error is this many times what one split has to save. One
@@ -47,7 +47,7 @@ type Group {
 pub type Planner {
   width: Width,
   groups: List<Group>,
-  strips: List<Strip>,
+  strips: List<ErrorStrip>,
   seats: List<u8>,
   bids: List<Bid>,
 }
@@ -58,7 +58,7 @@ pub fn Planner.new(pairs: Size, width: Width) -> Planner {
   Planner {
     width,
     groups: List.filled(groups, Group {}),
-    strips: List.filled(groups * errors.max_strips(width), [0; 2 * group_blocks]),
+    strips: List.filled(groups * errors.max_strips(width), [u8(0); 8 * group_blocks]),
     seats: List.filled(blocks, u8(0)),
     bids: List.filled(blocks, Bid {}),
   }
@@ -172,14 +172,14 @@ inline fn Planner.hold_round(edit self, price: Price, spare: Int, must_meet_all:
       continue
     }
 
-    strips = @strips[group.start..group.end]
-    if bidders.is_power_of_two() {
-      lane = bidders.trailing_zeros()
-      group.wanted.put(lane, group.best_in(lane, strips, @width, price))
-    } else {
-      search.find_best(strips, @width, price, edit group.wanted)
-    }
-
+    search.find_best(
+      @strips[group.start..group.end],
+      group.ranges,
+      @width,
+      price,
+      bidders,
+      edit group.wanted,
+    )
     for lane in 0..group_blocks {
       more = group.wanted.bits[lane] -% group.held.bits[lane]
       group.extra[lane] = if has_lane(bidders, lane) { more } else { 0 }
@@ -197,7 +197,3 @@ inline fn Planner.hold_round(edit self, price: Price, spare: Int, must_meet_all:
 }
 
 fn cheapest_bits(width: Width) -> Int { min(split_bits, spike_bits(width)) }
-
-inline fn Group.best_in(self, lane: Lane, strips: [Strip], width: Width, price: Price) -> Choice {
-  search.best_in_lane(strips, lane, @ranges.highest[lane] - @ranges.lowest[lane] + 1, width, price)
-}

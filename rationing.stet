@@ -143,22 +143,29 @@ inline fn Planner.serve(edit self, seat: Size, spare: Int) -> Int {
 
 // Gives a block the largest choice on the way to the one that it wants that fits in `spare`.
 // Returns the bits that this adds.
-inline fn Group.haggle(edit self, lane: Int, strips: [Strip], width: Width, spare: Int) -> Int {
+inline fn Group.haggle(
+  edit self,
+  lane: Int,
+  strips: [ErrorStrip],
+  width: Width,
+  spare: Int,
+) -> Int {
   before = @held.bits[lane]
   var bits = before, error = @held.error[lane]
-  var too_many = @wanted.bits[lane], its_error = @wanted.error[lane]
+  var too_many = @wanted.bits[lane], its_error = @wanted.error[lane], between = Choices {}
 
   // If any choice between two others is ever the best, one is at the price where those two tie.
   while spare - (bits - before) >= cheapest_bits(width) {
     decreases too_many - bits
 
-    between = @best_in(lane, strips, width, search.price_of(error - its_error, too_many - bits))
-    if not (bits < between.bits < too_many) { break }
-    if between.bits - before <= spare {
-      (bits, error) = (between.bits, between.error)
-      @held.put(lane, between)
+    price = search.price_of(error - its_error, too_many - bits)
+    search.find_best(strips, @ranges, width, price, u8(1) << lane, edit between)
+    if not (bits < between.bits[lane] < too_many) { break }
+    if between.bits[lane] - before <= spare {
+      (bits, error) = (between.bits[lane], between.error[lane])
+      @held.adopt(between, u8(1) << lane)
     } else {
-      (too_many, its_error) = (between.bits, between.error)
+      (too_many, its_error) = (between.bits[lane], between.error[lane])
     }
   }
 

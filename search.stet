@@ -6,9 +6,10 @@
 
 import hint
 import ./block { Layout, block_pairs, exponent_bits, spike_bits, split_bits, split_field }
-import ./errors { Errors, Ranges, Strip, row_strips }
-import ./lanes { Lane, Lanes, group_blocks, has_lane, lanes_where }
+import ./errors { ErrorStrip, Errors, Ranges, row_strips }
+import ./lanes { Lanes, Words, group_blocks, has_lane, largest }
 import ./quantizer { Width }
+import ./viterbi { Costs, Found, count_shift, error_shift, row_bits }
 
 // A price is the squared error that one bit has to save, in eighths.
 const price_fraction_bits = 3
@@ -18,48 +19,26 @@ pub const prohibitive = ((1 << 33) << price_fraction_bits) / split_bits
 pub type Price = Int where 0 <= it <= prohibitive
 
 // A choice for each block. `bits` is what its splits and spikes take, and a pair is a spike if its
-// error is above `spike_above`. The trails have a byte for each even and each odd pair, with the
-// last lowest. That's the last run of the best path up to that pair.
+// error is above `spike_above`. Bit i of `splits` is about pair i, and viterbi.stet describes a
+// trail.
 pub data Choices {
   error: Lanes = [0; group_blocks],
   bits: Lanes = [0; group_blocks],
   spike_above: Lanes = [u32.max_value(); group_blocks],
-  even_trail: Lanes = [0; group_blocks],
-  odd_trail: Lanes = [0; group_blocks],
+  splits: Words = [0; group_blocks],
+  trail: Words = [0; group_blocks],
 }
 
 // Replaces the choices in some of the lanes.
 pub inline fn Choices.adopt(edit self, other: Choices, mask: u8) {
-  @error = blended(@error, other.error, mask)
-  @bits = blended(@bits, other.bits, mask)
-  @spike_above = blended(@spike_above, other.spike_above, mask)
-  @even_trail = blended(@even_trail, other.even_trail, mask)
-  @odd_trail = blended(@odd_trail, other.odd_trail, mask)
-}
-
-// The same, for one block.
-pub data Choice { error: Int, bits: Int, spike_above: Int, even_trail: Int, odd_trail: Int }
-
-pub inline fn Choices.put(edit self, lane: Lane, choice: Choice) {
-  everywhere = Choices {
-    error: [choice.error; group_blocks],
-    bits: [choice.bits; group_blocks],
-    spike_above: [choice.spike_above; group_blocks],
-    even_trail: [choice.even_trail; group_blocks],
-    odd_trail: [choice.odd_trail; group_blocks],
-  }
-
-  // A vector load would have to wait for a store to just one of its lanes.
-  @adopt(everywhere, u8(1) << lane)
-}
-
-inline fn blended(kept: Lanes, chosen: Lanes, mask: u8) -> Lanes {
-  var out = kept
   for lane in 0..group_blocks {
-    out[lane] = if has_lane(mask, lane) { chosen[lane] } else { kept[lane] }
+    is_new = has_lane(mask, lane)
+    @error[lane] = if is_new { other.error[lane] } else { @error[lane] }
+    @bits[lane] = if is_new { other.bits[lane] } else { @bits[lane] }
+    @spike_above[lane] = if is_new { other.spike_above[lane] } else { @spike_above[lane] }
+    @splits[lane] = if is_new { other.splits[lane] } else { @splits[lane] }
+    @trail[lane] = if is_new { other.trail[lane] } else { @trail[lane] }
   }
-
-  out
 }
 
 // Returns the lowest price at which `bits` aren't worth taking to save this much error. With fewer
@@ -84,165 +63,195 @@ const reciprocals = List.filled_by(max_bits + 1, bits => if bits < 2 {
 // Returns the error that `bits` have to save, to be worth taking at this price.
 pub fn saving_needed(bits: Int, price: Price) -> Int { (price * bits) >> price_fraction_bits }
 
-// A path through a block is one word, so that one addition extends it and one `min` picks the
-// better of two. From the top, it has `error + price * bits`, then the bits, and then its last run:
-// four bits for the pair that it starts at, and four for its row. So a tie goes to the longer run,
-// and then to the lower exponent. The first part stays under 2^36, since a path can always split
-// from the best.
-const row_bits = 4
-const run_bits = 8
-const run_mask = (1 << run_bits) - 1
-const count_bits = 10
-const price_shift = run_bits + count_bits
-const error_shift = price_shift + price_fraction_bits
-
-inline fn bits_cost(bits: Int, price: Price) -> Int {
-  bits * ((price << price_shift) + (1 << run_bits))
-}
-
 // Returns the choices with no split and no spike.
 pub inline fn plain(errors: Errors) -> Choices {
-  Choices { error: errors.shared_error, odd_trail: errors.shared_row }
-}
-
-// Searches all of a group's blocks. `strips` is its rows.
-pub simd fn find_best(strips: [Strip], width: Width, price: Price, edit found: Choices) {
-  hint.no_inline()
-
-  ends = viterbi_for<group_blocks>(strips.size / row_strips, strips, 0, width, price)
+  var trail = [u64(0); group_blocks]
   for lane in 0..group_blocks {
-    found.bits[lane] = bits_of(ends.best[lane])
-    found.error[lane] = error_of(ends.best[lane], price)
+    trail[lane] = u64.wrap(errors.shared_row[lane] | (errors.shared_row[lane] <<% 32))
   }
 
-  var spike_above = [0; group_blocks]
-  for lane in 0..group_blocks { spike_above[lane] = spike_threshold(width, price) }
-  found.spike_above = spike_above
-  (found.even_trail, found.odd_trail) = (ends.trails[0], ends.trails[1])
+  Choices { error: errors.shared_error, trail }
 }
 
-// Searches one block, which has a use for only the first `rows` of its group's. That takes about
-// two thirds as long as the whole group would.
-pub simd fn best_in_lane(
-  strips: [Strip],
-  lane: Lane,
-  rows: Int,
+// Below this price, a split and a spike fit the words of viterbi.stet. Only a block with a step of
+// 8,192 or more has enough error to reach it.
+const price_limit = 1 << 24
+const price_shift = error_shift - price_fraction_bits
+
+// Finds the best choices for the blocks in `mask`. What it leaves in other lanes has no meaning.
+// `strips` is the group's rows.
+pub simd fn find_best(
+  strips: [ErrorStrip],
+  ranges: Ranges,
   width: Width,
   price: Price,
-) -> Choice {
+  mask: u8,
+  edit best: Choices,
+) {
   hint.no_inline()
 
-  ends = viterbi_for<1>(rows, strips, lane, width, price)
-  Choice {
-    error: error_of(ends.best[0], price),
-    bits: bits_of(ends.best[0]),
-    spike_above: spike_threshold(width, price),
-    even_trail: ends.trails[0][0],
-    odd_trail: ends.trails[1][0],
+  if price >= price_limit {
+    search_slowly(strips, width, price, mask, edit best)
+    return
   }
-}
 
-inline fn bits_of(path: Int) -> Int { (path >> run_bits) & ((1 << count_bits) - 1) }
+  var spans = [0; group_blocks]
+  for lane in 0..group_blocks {
+    spans[lane] = if has_lane(mask, lane) { ranges.highest[lane] -% ranges.lowest[lane] } else { 0 }
+  }
 
-inline fn error_of(path: Int, price: Price) -> Int {
-  ((path >> price_shift) - price * bits_of(path)) >> price_fraction_bits
+  rows = largest(spans) + 1
+  bit = u64((price << price_shift) + (1 << count_shift))
+  costs = Costs { split: split_bits * bit, spike: u64(spike_bits(width)) * bit }
+  found = if mask.count_ones() > max_few {
+    search_all(rows, strips, costs)
+  } else {
+    search_few(rows, strips, mask, costs)
+  }
+
+  spike_above = spike_threshold(width, price)
+  for lane in 0..group_blocks {
+    path = found.paths[lane]
+    bits = (path >> count_shift) & ((1 << (price_shift - count_shift)) - 1)
+    best.error[lane] = (Int(path >> price_shift) - Int(u64(price) * bits)) >> price_fraction_bits
+    best.bits[lane] = Int(bits)
+    best.spike_above[lane] = spike_above
+    best.splits[lane] = (path >> (row_bits - 1)) & 0xfffe
+    best.trail[lane] = found.trails[lane]
+  }
 }
 
 inline fn spike_threshold(width: Width, price: Price) -> Int {
   min(saving_needed(spike_bits(width), price), u32.max_value())
 }
 
-// The best path through each of `n` blocks, and the trails of its even and odd pairs.
-data Ends<n> { best: [Int; n], trails: [[Int; n]; 2] }
-
 // Each number of rows has its own code, which keeps the paths in registers.
-inline fn viterbi_for<n>(
-  rows: Int,
-  strips: [Strip],
-  first: Lane,
-  width: Width,
-  price: Price,
-) -> Ends<n> {
+inline fn search_all(rows: Int, strips: [ErrorStrip], costs: Costs) -> Found {
   match rows {
-    1 => viterbi<1, n>(strips, first, width, price)
-    2 => viterbi<2, n>(strips, first, width, price)
-    3 => viterbi<3, n>(strips, first, width, price)
-    4 => viterbi<4, n>(strips, first, width, price)
-    5 => viterbi<5, n>(strips, first, width, price)
-    6 => viterbi<6, n>(strips, first, width, price)
-    7 => viterbi<7, n>(strips, first, width, price)
-    8 => viterbi<8, n>(strips, first, width, price)
-    9 => viterbi<9, n>(strips, first, width, price)
-    10 => viterbi<10, n>(strips, first, width, price)
-    11 => viterbi<11, n>(strips, first, width, price)
-    12 => viterbi<12, n>(strips, first, width, price)
-    13 => viterbi<13, n>(strips, first, width, price)
-    14 => viterbi<14, n>(strips, first, width, price)
-    15 => viterbi<15, n>(strips, first, width, price)
+    1 => viterbi.all<1>(strips, costs)
+    2 => viterbi.all<2>(strips, costs)
+    3 => viterbi.all<3>(strips, costs)
+    4 => viterbi.all<4>(strips, costs)
+    5 => viterbi.all<5>(strips, costs)
+    6 => viterbi.all<6>(strips, costs)
+    7 => viterbi.all<7>(strips, costs)
+    8 => viterbi.all<8>(strips, costs)
+    9 => viterbi.all<9>(strips, costs)
+    10 => viterbi.all<10>(strips, costs)
+    11 => viterbi.all<11>(strips, costs)
+    12 => viterbi.all<12>(strips, costs)
+    13 => viterbi.all<13>(strips, costs)
+    14 => viterbi.all<14>(strips, costs)
+    15 => viterbi.all<15>(strips, costs)
     else => panic("a group has a row for each of 1 to 15 exponents")
   }
 }
 
-// The Viterbi algorithm keeps the best path so far that ends in each row. This searches `n` blocks,
-// from lane `first` on.
-inline fn viterbi<rows, n>(strips: [Strip], first: Lane, width: Width, price: Price) -> Ends<n> {
-  require first + n <= group_blocks, strips.size >= rows * row_strips
+const max_few = group_blocks / 2
 
-  spike = bits_cost(spike_bits(width), price)
-  var paths = [[0; n]; rows], best = [0; n]
-  for row in 0..rows { paths[row] = [row; n] }
+inline fn search_few(rows: Int, strips: [ErrorStrip], mask: u8, costs: Costs) -> Found {
+  shuffle = shuffles[mask]
+  var picks = [u32(0); 16]
+  for k in 0..16 { picks[k] = (shuffle.picks >> (4 * (k / 2))) & 15 }
 
-  var trails = [[0; n]; 2], split = [bits_cost(split_bits, price); n]
-  var rest = strips
-  stride = strips.size / row_strips
-  while rest.size >= stride {
-    for side in 0..2 {
-      var restart = [0; n]
-      for lane in 0..n {
-        restart[lane] = (best[lane] & ~run_mask) +% split[lane]
-        split[lane] = split[lane] +% (1 << row_bits)
-      }
-
-      for row in 0..rows {
-        for lane in 0..n {
-          cost = min(Int(rest[row][2 * (first + lane) + side]) << error_shift, spike)
-          paths[row][lane] = min(paths[row][lane], restart[lane] +% row) +% cost
-        }
-      }
-
-      best = least_of<rows, n>(paths)
-      for lane in 0..n {
-        trails[side][lane] = (trails[side][lane] <<% run_bits) | (best[lane] & run_mask)
-      }
-    }
-
-    rest = rest[stride..]
+  few = match rows {
+    1 => viterbi.few<1>(strips, picks, costs)
+    2 => viterbi.few<2>(strips, picks, costs)
+    3 => viterbi.few<3>(strips, picks, costs)
+    4 => viterbi.few<4>(strips, picks, costs)
+    5 => viterbi.few<5>(strips, picks, costs)
+    6 => viterbi.few<6>(strips, picks, costs)
+    7 => viterbi.few<7>(strips, picks, costs)
+    8 => viterbi.few<8>(strips, picks, costs)
+    9 => viterbi.few<9>(strips, picks, costs)
+    10 => viterbi.few<10>(strips, picks, costs)
+    11 => viterbi.few<11>(strips, picks, costs)
+    12 => viterbi.few<12>(strips, picks, costs)
+    13 => viterbi.few<13>(strips, picks, costs)
+    14 => viterbi.few<14>(strips, picks, costs)
+    15 => viterbi.few<15>(strips, picks, costs)
+    else => panic("a group has a row for each of 1 to 15 exponents")
   }
 
-  Ends { best, trails }
+  var found = Found { paths: [0; group_blocks], trails: [0; group_blocks] }
+  for lane in 0..group_blocks {
+    from = Int((u64(shuffle.places) >> (4 * lane)) & 7)
+    (found.paths[lane], found.trails[lane]) = (few.paths[from], few.trails[from])
+  }
+
+  found
 }
 
-// The paths meet in pairs, as in a tournament, so that few steps have to wait for others.
-inline fn least_of<rows, n>(paths: [[Int; n]; rows]) -> [Int; n] {
-  var left = paths
-  for round in 0..4 {
-    for row in 0..rows {
-      if row % (2 << round) == 0 and row + (1 << round) < rows {
-        for lane in 0..n {
-          left[row][lane] = min(left[row][lane], left[row + (1 << round)][lane])
-        }
-      }
-    }
+// With four bits for each lane, `picks` has the word of a strip that the lane searches, and
+// `places` has the lane where its own block is searched.
+data Shuffle { picks: u32 = 0, places: u32 = 0 }
+
+// There's one for each mask of a few blocks.
+const shuffles = List.filled_by(256, mask => shuffle_for(u8(mask)))
+
+fn shuffle_for(mask: u8) -> Shuffle {
+  var shuffle = Shuffle {}, count = 0
+  for lane in 0..group_blocks {
+    if not has_lane(mask, lane) or count == max_few { continue }
+    shuffle.picks |= u32((2 * lane) | ((2 * lane + 1) << 4)) << (8 * count)
+    shuffle.places |= u32(2 * count) << (4 * lane)
+    count += 1
   }
 
-  left[0]
+  shuffle
+}
+
+// Searches a block at a time, from one end. A path is as in viterbi.stet, without its row.
+fn search_slowly(strips: [ErrorStrip], width: Width, price: Price, mask: u8, edit best: Choices) {
+  hint.no_inline()
+
+  cost_shift = price_shift - row_bits
+  bit = (price << cost_shift) + (1 << (count_shift - row_bits))
+  rows = strips.size / row_strips
+  for lane in 0..group_blocks {
+    if not has_lane(mask, lane) { continue }
+
+    var paths = [0; 15], least = 0, last_rows = u64(0)
+    for pair in 0..block_pairs {
+      restart = least + split_bits * bit + ((1 << pair) >> 1)
+      var best_row = 0
+      least = Int.max_value()
+      for row in 0..rows {
+        error = errors.error_at(strips, row, lane, pair)
+        cost = min(error << (cost_shift + price_fraction_bits), spike_bits(width) * bit)
+        paths[row] = min(paths[row], restart) + cost
+        if paths[row] < least { (least, best_row) = (paths[row], row) }
+      }
+
+      last_rows |= u64(best_row) << (4 * pair)
+    }
+
+    bits = (least >> (count_shift - row_bits)) & ((1 << (price_shift - count_shift)) - 1)
+    splits = u64(least & 0x7fff) << 1
+    best.error[lane] = ((least >> cost_shift) - price * bits) >> price_fraction_bits
+    best.bits[lane] = bits
+    best.spike_above[lane] = spike_threshold(width, price)
+    best.splits[lane] = splits
+    best.trail[lane] = trail_of(splits, last_rows)
+  }
+}
+
+// `last_rows` has four bits for each pair, which give its row if it's the last of its run.
+fn trail_of(splits: u64, last_rows: u64) -> u64 {
+  var trail = u64(0), row = last_rows >> 60
+  for pair in reverse 0..block_pairs {
+    if (splits >> (pair + 1)) & 1 == 1 { row = (last_rows >> (4 * pair)) & 15 }
+    trail |= row << (4 * if pair < row_strips { row_strips - 1 - pair } else { pair })
+  }
+
+  trail
 }
 
 // A layout for each block.
 pub data Layouts {
-  exponents: [u64; group_blocks] = [0; group_blocks],
-  splits: [u64; group_blocks] = [0; group_blocks],
-  opening: [u64; group_blocks] = [0; group_blocks],
+  exponents: Words = [0; group_blocks],
+  splits: Words = [0; group_blocks],
+  opening: Words = [0; group_blocks],
   spike_above: Lanes = [0; group_blocks],
 }
 
@@ -255,46 +264,32 @@ pub inline fn Layouts.in_lane(self, lane: Int) -> Layout {
   }
 }
 
-// Follows each trail back from the last pair, a run at a time.
+// Follows each trail outward from the middle of its block.
 pub inline fn layouts_of(choices: Choices, ranges: Ranges) -> Layouts {
-  var exponents = [u64(0); group_blocks], splits = [u64(0); group_blocks]
-  var opening = [u64(0); group_blocks], runs = [u64(0); group_blocks]
-  var unfilled = [u64.max_value(); group_blocks]
-  var lowest = ranges.lowest
+  var layouts = Layouts { spike_above: choices.spike_above }
   for lane in 0..group_blocks {
-    runs[lane] = u64(choices.odd_trail[lane] & run_mask)
-    is_spiked = (runs[lane] == 0) & (choices.bits[lane] == ranges.spiked_bits[lane])
-    lowest[lane] = lowest[lane] -% Int(is_spiked)
-  }
-
-  for _ in 0..block_pairs {
-    for lane in 0..group_blocks {
-      start = (runs[lane] >> row_bits) & 15
-      exponent = (runs[lane] +% u64.wrap(lowest[lane])) & 15
-      earlier = ~(u64.max_value() <<% Int(4 * start))
-      exponents[lane] |= (exponent *% 0x1111_1111_1111_1111) & unfilled[lane] & ~earlier
-      unfilled[lane] = earlier
-      splits[lane] |= u64(1) << Int(start)
-
-      // A lane that has reached its first run stays there.
-      trail = if start & 1 == 0 { choices.odd_trail[lane] } else { choices.even_trail[lane] }
-      before = u64((trail >> Int(((16 - start) << 2) & 56)) & run_mask)
-      opening[lane] = if start == 0 {
-        opening[lane]
-      } else {
-        (opening[lane] <<% split_bits) | split_field(start, exponent)
-      }
-
-      runs[lane] = if start == 0 { runs[lane] } else { before }
+    (splits, trail) = (choices.splits[lane], choices.trail[lane])
+    is_spiked = (splits == 0) & (choices.bits[lane] == ranges.spiked_bits[lane])
+    var front = trail, back = trail >> 32, rows = ((front & 15) << 28) | ((back & 15) << 32)
+    for n in 1..8 {
+      front = if splits & (u64(1) << (8 - n)) != 0 { trail >> (4 * n) } else { front }
+      back = if splits & (u64(1) << (8 + n)) != 0 { trail >> (32 + 4 * n) } else { back }
+      rows |= ((front & 15) << (28 - 4 * n)) | ((back & 15) << (32 + 4 * n))
     }
 
-    if lanes_where(lane => unfilled[lane] != 0) == 0 { break }
+    lowest = u64.wrap(if is_spiked { ranges.lowest[lane] -% 1 } else { ranges.lowest[lane] })
+    exponents = rows +% lowest *% 0x1111_1111_1111_1111
+    var opening = u64(0)
+    for n in 1..block_pairs {
+      pair = block_pairs - n
+      longer = (opening <<% split_bits) | split_field(u64(pair), (exponents >> (4 * pair)) & 15)
+      opening = if splits & (u64(1) << pair) != 0 { longer } else { opening }
+    }
+
+    layouts.exponents[lane] = exponents
+    layouts.splits[lane] = splits
+    layouts.opening[lane] = ((opening <<% exponent_bits) | (exponents & 15)) & ((1 << 54) - 1)
   }
 
-  for lane in 0..group_blocks {
-    splits[lane] &= ~1
-    opening[lane] = ((opening[lane] <<% exponent_bits) | (exponents[lane] & 15)) & ((1 << 54) - 1)
-  }
-
-  Layouts { exponents, splits, opening, spike_above: choices.spike_above }
+  layouts
 }

@@ -1,10 +1,11 @@
 import ./errors { Measured, measured }
+import ./lanes { Lane }
 import ./model
 import ./signals { Shape, signal }
 
-fn choices_at(block: Measured, price: Price) -> Choices {
+fn choices_at(block: Measured, price: Price, mask: u8 = 0xff) -> Choices {
   var best = Choices {}
-  find_best(block.strips, block.width, price, edit best)
+  find_best(block.strips, block.ranges, block.width, price, mask, edit best)
   best
 }
 
@@ -127,21 +128,36 @@ test "a choice's layout has its bits and its error" (
   expect error == expected_error
 }
 
-test "a block that's searched alone gets the choice that it gets in its group" (
+test "a block gets the same choice whichever others are searched, and by the slow search" (
   shape: Shape,
   seed: Int,
   width: Width,
   scale: Scale,
   lane: Lane,
+  others: u8,
 ) {
   samples = signal(shape, block_pairs, seed)
   block = measured(samples, width, lane, signal(shape, group_blocks * block_pairs, ~seed))
   price = tempting_price(block, scale)
-  rows = block.ranges.highest[lane] - block.ranges.lowest[lane] + 1
+  var slowly = Choices {}
+  search_slowly(block.strips, width, price, u8(1) << lane, edit slowly)
 
-  var choices = choices_at(block, price)
-  choices.put(lane, best_in_lane(block.strips, lane, rows, width, price))
-  expect choices == choices_at(block, price)
+  for mask in [0, others & 0x95, others, 0xff] {
+    found = choices_at(block, price, mask | (u8(1) << lane))
+    expect (found.error[lane], found.bits[lane]) == (slowly.error[lane], slowly.bits[lane])
+    expect layouts_of(found, block.ranges).in_lane(lane)
+      == layouts_of(slowly, block.ranges).in_lane(lane)
+  }
+}
+
+test "a block of spikes fits a path's word at the highest price of the fast search" {
+  // The quiet pair gives the block a row in which every other pair is a spike.
+  samples = List.filled_by(32, at => if at / 2 == 0 { i16(1) } else { i16(-24_576) })
+  block = measured(samples, 2)
+  var slowly = Choices {}
+  search_slowly(block.strips, 2, price_limit - 1, 1, edit slowly)
+  found = choices_at(block, price_limit - 1, each(u8(1), 0xff))
+  expect (found.error[0], found.bits[0]) == (slowly.error[0], slowly.bits[0])
 }
 
 test "a price is the error saved for each bit, in eighths and rounded up" (low: u32, high: u8) {
