@@ -3,6 +3,8 @@
 // A field has to fit in one word with the bits before it in its first byte.
 pub type FieldBits = Int where 0 <= it <= 56
 
+pub type WordBits = u64 where 8 <= it <= 64
+
 // Writes within 256 bytes, and may change the 8 bytes after the last field. `pending` has the bits
 // before `position` in its byte. The caller passes the bytes to each call, so that a writer stays
 // in registers.
@@ -22,26 +24,23 @@ pub inline fn Writer.put_eight(
   edit self,
   edit bytes: [u8],
   values: [u64; 8],
-  sizes: [u64; 8],
+  sizes: [WordBits; 8],
   count: Int,
   total: Int,
 ) {
-  require 1 <= count <= 8
+  require 1 <= count <= 8, @position <= 1024
 
-  var ends = sizes
-  for step in 0..3 {
-    before = ends
-    for k in 0..8 {
-      ends[k] = before[k] +% if k >= 1 << step { before[(k - (1 << step)) & 7] } else { 0 }
-    }
-  }
+  // Each start is the sum of the sizes before it, which takes three doublings.
+  ones = moved_up(sizes, 1)
+  twos = added(ones, moved_up(ones, 1))
+  fours = added(twos, moved_up(twos, 2))
+  starts = added(fours, moved_up(fours, 4))
 
   var words = [u64(0); 8], spills = [u64(0); 8], places = [u64(0); 8]
   for k in 0..8 {
-    end = ends[k] +% u64(@position)
-    start = end -% sizes[k]
+    start = starts[k] + u64(@position)
     words[k] = values[k] <<% Int(start & 7)
-    spills[k] = (values[k] >> 1) >> Int((sizes[k] -% (end & 7) -% 1) & 63)
+    spills[k] = (values[k] >> 1) >> Int(sizes[k] - ((start + sizes[k]) & 7) - 1)
     places[k] = start >> 3
   }
 
@@ -52,6 +51,21 @@ pub inline fn Writer.put_eight(
   for k in 0..count { bytes.store_le64(u8.wrap(places[k]), words[k]) }
   @pending = spills[count - 1]
   @position += total
+}
+
+inline fn moved_up(numbers: [u64], by: Int) -> [u64; 8] {
+  var moved = [u64(0); 8]
+  for k in 0..8 {
+    moved[k] = if k >= by { numbers[(k - by) & 7] } else { 0 }
+  }
+
+  moved
+}
+
+inline fn added(a: [u64; 8], b: [u64; 8]) -> [u64; 8] {
+  var sums = [u64(0); 8]
+  for k in 0..8 { sums[k] = a[k] + b[k] }
+  sums
 }
 
 // Returns at least 57 bits, from this position on.

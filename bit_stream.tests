@@ -36,7 +36,6 @@ test "fields fill the fewest bytes, bit for bit, and read back" (fields: List<(u
   }
 }
 
-type WordBits = Int where 8 <= it <= 64
 type Count = Int where 1 <= it <= 8
 
 test "eight fields at once are written as they would be one by one" (
@@ -44,15 +43,18 @@ test "eight fields at once are written as they would be one by one" (
   fields: [(u64, WordBits); 8],
   count: Count,
 ) {
-  var bytes = [u8(0xff); 80], writer = Writer {}, values = [u64(0); 8], sizes = [u64(0); 8]
+  var bytes = [u8(0xff); 80]
+  var writer = Writer {}
+  var values = [u64(0); 8]
+  var sizes: [WordBits; 8] = [8; 8]
   var expected: List<(u64, Int)> = [(u64.max_value(), lead)]
   for k, (value, bits) in fields {
-    (values[k], sizes[k]) = (low_bits(~value, bits), u64(bits))
-    if k < count { expected.push((~value, bits)) }
+    (values[k], sizes[k]) = (low_bits(~value, Int(bits)), bits)
+    if k < count { expected.push((~value, Int(bits))) }
   }
 
   writer.put(edit bytes, low_bits(u64.max_value(), lead), lead)
-  writer.put_eight(edit bytes, values, sizes, count, Int(sizes[..count].sum()))
+  writer.put_eight(edit bytes, values, sizes, count, Int(sizes[..count].sum(size => u64(size))))
   expect_fields(writer.finish(bytes), expected)
 }
 

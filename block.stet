@@ -11,7 +11,6 @@
 //   1 bit      0
 //   for each pair, I and then Q, in two's complement: a spike's 16-bit samples, or else mantissas
 
-import hint
 import ./quantizer { Width, sample_bits }
 
 pub const block_pairs = 16
@@ -39,28 +38,34 @@ pub data Layout { exponents: u64, splits: u16, opening: u64, spike_above: u32 }
 
 // Returns a split's part of the header.
 pub inline fn split_field(pair: u64, exponent: u64) -> u64 {
-  1 | (pair <<% 1) | (exponent <<% (1 + mark_bits))
+  require pair < block_pairs, exponent < 1 << exponent_bits
+
+  1 | (pair << 1) | (exponent << (1 + mark_bits))
 }
 
-// Returns block number `n` of a frame. Whatever is past the end of the frame is zero.
-pub inline fn whole_block(samples: [i16], n: Size) -> [i16; block_samples] {
+// A frame's samples, as blocks that are all whole. `tail` has any short block, and then zeros.
+pub type Blocks { pub readonly pairs: Size, whole: [i16], tail: [i16; 2 * block_samples] }
+
+pub inline fn Blocks.of(samples: [i16]) -> Blocks {
+  end = samples.size.round_down(block_samples)
+  var tail = [i16(0); 2 * block_samples]
+  if end < samples.size { tail[..samples.size - end].copy_from(samples[end..]) }
+  Blocks { pairs: samples.size / 2, whole: samples[..end], tail }
+}
+
+// A block that's past the end of the frame is silent.
+pub inline fn Blocks.at(self, n: Size) -> [i16; block_samples] {
   start = n * block_samples
-  var whole = [i16(0); block_samples]
-  if start + block_samples <= samples.size {
-    whole.copy_from(samples[start..start + block_samples])
-  } else if start < samples.size {
-    whole = padded(samples[start..])
+  source = if start + block_samples <= @whole.size {
+    @whole[start..start + block_samples]
+  } else {
+    from = if start > @whole.size { block_samples } else { 0 }
+    @tail[from..from + block_samples]
   }
 
-  whole
-}
-
-fn padded(samples: [i16]) -> [i16; block_samples] {
-  hint.no_inline()
-
-  var whole = [i16(0); block_samples]
-  whole[..samples.size].copy_from(samples)
-  whole
+  var samples = [i16(0); block_samples]
+  samples.copy_from(source)
+  samples
 }
 
 // Returns each pair's squared error, given how far each of its samples moves.
@@ -68,7 +73,7 @@ pub inline fn pair_errors(lost: [i16; block_samples]) -> [u32; block_pairs] {
   var errors = [u32(0); block_pairs]
   for pair in 0..block_pairs {
     (i, q) = (i32(lost[2 * pair]), i32(lost[2 * pair + 1]))
-    errors[pair] = u32.wrap(i * i +% q * q)
+    errors[pair] = u32.wrap(i * i +% q * q)  // At most 2^31, which fits once it's unsigned.
   }
 
   errors

@@ -1,7 +1,7 @@
 import ./bit_stream { FieldBits, Writer }
 import ./quantizer { Exponent, restored }
 import ./reader { read_blocks }
-import ./writer { room_for, write_blocks }
+import ./writer { write_blocks }
 
 // A run's exponent is at the position of its first pair.
 fn Layout.new(splits: u16, run_exponents: [Exponent; block_pairs], spike_above: u32) -> Layout {
@@ -24,8 +24,8 @@ fn Layout.new(splits: u16, run_exponents: [Exponent; block_pairs], spike_above: 
 }
 
 fn written(samples: [i16], layout: Layout, width: Width) -> List<u8> {
-  var bytes = List.filled(room_for(block_pairs, 1000), u8(0xff))
-  size = write_blocks(samples, width, _ => layout, edit bytes)
+  var bytes = List.filled(100, u8(0xff))
+  size = write_blocks(Blocks.of(samples), width, _ => layout, edit bytes)
   bytes[..size]
 }
 

@@ -8,7 +8,7 @@ pub module
 
 import parallel
 import ./bit_stream { has_only_zeros_from }
-import ./block { block_pairs, block_samples, header_bits }
+import ./block { Blocks, block_pairs, header_bits }
 import ./planner { Planner }
 import ./quantizer { min_width, sample_bits }
 import ./reader
@@ -182,14 +182,10 @@ pub fn Format.unpack_frame(self, frame: [u8], edit samples: [i16]) fails BadFram
 }
 
 // Packs a frame at a time into the caller's buffer. It keeps only scratch space between frames.
-pub type Packer { pub readonly format: Format, planner: Planner, bytes: List<u8> }
+pub type Packer { pub readonly format: Format, planner: Planner }
 
 pub fn Packer.new(format: Format) -> Packer {
-  Packer {
-    format,
-    planner: Planner(format.pairs, format.width),
-    bytes: List.filled(writer.room_for(format.pairs, format.frame_bytes), u8(0)),
-  }
+  Packer { format, planner: Planner(format.pairs, format.width) }
 }
 
 // Overwrites all of `frame`.
@@ -198,9 +194,9 @@ pub fn Packer.pack_frame(edit self, samples: [i16], edit frame: [u8]) {
 
   claim never allocates
 
-  @planner.plan(samples, @format.spare_bits())
+  blocks = Blocks.of(samples)
+  @planner.plan(blocks, @format.spare_bits())
 
-  size = writer.write_blocks(samples, @format.width, n => @planner.layout(n), edit @bytes)
-  frame[..size].copy_from(@bytes[..size])
+  size = writer.write_blocks(blocks, @format.width, n => @planner.layout(n), edit frame)
   frame[size..].fill(0)
 }

@@ -1,10 +1,10 @@
 // Measures the squared error of each pair in a group of blocks, at each exponent that could suit
 // it.
 
-import ./block { block_pairs, block_samples, halves, joined, pair_errors, spike_bits }
-import ./lanes { Lane, Lanes, group_blocks, largest }
+import ./block { block_pairs, block_samples, halves, joined, pair_errors }
+import ./lanes { Lane, group_blocks, has_lane, largest }
 import ./quantizer {
-  Width, fitting_exponent, highest_useful_exponent, magnitude_lost, top_exponent,
+  Exponent, Width, fitting_exponent, highest_useful_exponent, magnitude_lost, top_exponent,
 }
 
 // A strip has two words for each block in turn: one for a pair, and one for the pair that's as far
@@ -15,17 +15,26 @@ pub type ErrorStrip = [u8; 8 * group_blocks]
 pub const row_strips = block_pairs / 2
 
 // Any run of a block's pairs has its least error at an exponent from `lowest` to `highest`, unless
-// all of them are zeros or spikes. A block that has only those takes `spiked_bits`, and is written
-// with the exponent below `lowest`. Where it has `lowest` like any other, `spiked_bits` is -1.
+// all of them are zeros or spikes. A block that has only those is written with the exponent below
+// `lowest`, if it has `all_spikes` spikes. That's 0 for a block that keeps `lowest` even then.
 pub data Ranges {
-  lowest: Lanes = [0; group_blocks],
-  highest: Lanes = [0; group_blocks],
-  spiked_bits: Lanes = [0; group_blocks],
+  lowest: [Exponent; group_blocks] = [0; group_blocks],
+  highest: [Exponent; group_blocks] = [0; group_blocks],
+  all_spikes: [SpikeCount; group_blocks] = [0; group_blocks],
 }
+
+type SpikeCount = Int where 0 <= it < 32
 
 // A group's first row is for each block's lowest exponent, and each row is for one more than the
 // last, up to the top exponent. `shared_row` gives a whole block its least error, `shared_error`.
-pub data Errors { rows: Int, shared_row: Lanes, shared_error: Lanes }
+pub data Errors {
+  rows: Int,
+  shared_row: [Exponent; group_blocks],
+  shared_error: [Error; group_blocks],
+}
+
+// A block's squared error. This is looser than the truth, so that it can be seen to hold.
+pub type Error = Int where -(1 << 36) <= it <= 1 << 36
 
 // Returns the most strips that a group can need.
 pub fn max_strips(width: Width) -> Int { (top_exponent(width) + 1) * row_strips }
@@ -38,32 +47,39 @@ pub inline fn measure(
   width: Width,
   edit strips: [ErrorStrip],
 ) -> Errors {
-  Ranges { lowest, highest, .. } = ranges
-  var spans = [0; group_blocks], repeated = [u64(0); group_blocks]
+  var repeated = [u64(0); group_blocks]
   for lane in 0..group_blocks {
-    spans[lane] = highest[lane] -% lowest[lane] +% 1
-    repeated[lane] = u64.wrap(lowest[lane]) | (u64.wrap(lowest[lane]) <<% 16)
-    repeated[lane] |= repeated[lane] <<% 32
+    twice = u64(ranges.lowest[lane]) | (u64(ranges.lowest[lane]) << 16)
+    repeated[lane] = twice | (twice << 32)
   }
 
   var exponents = [u16(0); block_samples]
   for k in 0..block_samples { exponents[k] = u16.wrap(repeated[k / 4] >> (16 * (k % 4))) }
 
-  rows = largest(spans)
-  var shared_row = [0; group_blocks], shared_error = [Int.max_value(); group_blocks]
+  rows = ranges.rows_for(0xff)
+  var errors = Errors { rows, shared_row: [0; group_blocks], shared_error: [1 << 36; group_blocks] }
+  edit own = strips[..rows * row_strips]
   for row in 0..rows {
-    totals = measure_row(pairs, exponents, width, rows, edit strips[row..rows * row_strips])
+    totals = measure_row(pairs, exponents, width, rows, row, edit own)
     for lane in 0..group_blocks {
-      shared_row[lane] = if totals[lane] < shared_error[lane] { row } else { shared_row[lane] }
-      shared_error[lane] = min(shared_error[lane], totals[lane])
+      is_better = totals[lane] < errors.shared_error[lane]
+      errors.shared_row[lane] = if is_better { row } else { errors.shared_row[lane] }
+      errors.shared_error[lane] = min(errors.shared_error[lane], totals[lane])
     }
 
     for k in 0..block_samples {
-      exponents[k] = min(exponents[k] +% 1, u16(top_exponent(width)))
+      exponents[k] = min((exponents[k] & 15) + 1, u16(top_exponent(width)))
     }
   }
 
-  Errors { rows, shared_row, shared_error }
+  errors
+}
+
+// Returns how many rows the blocks in `mask` have a use for.
+pub inline fn Ranges.rows_for(self, mask: u8) -> Int {
+  claim 1 <= result <= 16
+
+  1 + largest(lane => if has_lane(mask, lane) { @highest[lane] - @lowest[lane] } else { 0 })
 }
 
 // Returns one pair's error. `strips` is its group's rows.
@@ -78,8 +94,11 @@ inline fn measure_row(
   exponents: [u16; block_samples],
   width: Width,
   rows: Int,
-  edit row: [ErrorStrip],
-) -> Lanes {
+  row: Int,
+  edit strips: [ErrorStrip],
+) -> [Error; group_blocks] {
+  require 0 <= row < rows <= 16, strips.size == rows * row_strips
+
   var errors = [[u32(0); block_pairs]; row_strips]
   for strip in 0..row_strips {
     samples = halves(pairs[strip])
@@ -89,18 +108,18 @@ inline fn measure_row(
     }
 
     errors[strip] = pair_errors(lost)
-    edit bytes = row[strip * rows]
+    edit bytes = strips[strip * rows + row]
     for k in 0..block_pairs { bytes.store_le32(4 * k, errors[strip][k]) }
   }
 
-  // A pair's error is under 2^31, so two can be added before they're widened.
-  var totals = [0; group_blocks]
-  for strip in 0..row_strips / 2 {
-    var sums = [u32(0); block_pairs]
-    for k in 0..block_pairs { sums[k] = errors[2 * strip][k] +% errors[2 * strip + 1][k] }
-    for lane in 0..group_blocks {
-      totals[lane] += Int(sums[2 * lane]) + Int(sums[2 * lane + 1])
+  var totals: [Error; group_blocks] = [0; group_blocks]
+  for lane in 0..group_blocks {
+    var total = 0
+    for strip in 0..row_strips {
+      total += Int(errors[strip][2 * lane]) + Int(errors[strip][2 * lane + 1])
     }
+
+    totals[lane] = total
   }
 
   totals
@@ -118,26 +137,26 @@ pub inline fn ranges_of(pairs: [Strip; row_strips], width: Width) -> Ranges {
       peak = max(both[k] & 0xffff, both[k] >> 16)
       loudest[k] = max(loudest[k], peak)
       quietest[k] = if pairs[strip][k] == 0 { quietest[k] } else { min(quietest[k], peak) }
-      nonzero[k] = if pairs[strip][k] == 0 { nonzero[k] } else { nonzero[k] +% 1 }
+      nonzero[k] = if pairs[strip][k] == 0 { nonzero[k] } else { nonzero[k] + 1 }
     }
   }
 
-  var lowest = [0; group_blocks], highest = [0; group_blocks], spiked_bits = [0; group_blocks]
+  var ranges = Ranges {}
   for lane in 0..group_blocks {
-    loud = max(Int(loudest[2 * lane]), Int(loudest[2 * lane + 1])) & 32767
+    loud = min(max(Int(loudest[2 * lane]), Int(loudest[2 * lane + 1])), 32767)
     quiet = min(min(Int(quietest[2 * lane]), Int(quietest[2 * lane + 1])), loud)
-    highest[lane] = highest_useful_exponent(i16(loud), width)
+    ranges.highest[lane] = highest_useful_exponent(loud, width)
 
     // One below a pair's fitting exponent, clipping it by under a step and a half may pay. Beyond
     // that, its larger sample loses more than both could gain.
-    below = max(fitting_exponent(i16(quiet), width) - 1, 0)
+    below = max(fitting_exponent(quiet, width) - 1, 0)
     is_useless = 2 * quiet >= ((1 << width) + 3) << below
-    lowest[lane] = below + Int(is_useless)
-    spikes = u32.wrap(Int(nonzero[2 * lane]) + Int(nonzero[2 * lane + 1]))
-    spiked_bits[lane] = if is_useless { Int(spikes) * spike_bits(width) } else { -1 }
+    ranges.lowest[lane] = if is_useless { below + 1 } else { below }
+    spikes = (Int(nonzero[2 * lane]) + Int(nonzero[2 * lane + 1])) & 31
+    ranges.all_spikes[lane] = if is_useless { spikes } else { 0 }
   }
 
-  Ranges { lowest, highest, spiked_bits }
+  ranges
 }
 
 // This is a transposition, which is done by interleaving three times.

@@ -1,3 +1,4 @@
+import ./block { Blocks }
 import ./model
 import ./signals { Shape, signal }
 
@@ -13,8 +14,8 @@ pub data Measured {
 // Measures a block in one lane of a group. The others are silent, unless they're given.
 pub fn measured(samples: [i16], width: Width, lane: Lane = 0, others: [i16] = []) -> Measured {
   var blocks = [[i16(0); block_samples]; group_blocks]
-  for n, other in others.chunks(block_samples) { blocks[n] = block.whole_block(other, 0) }
-  blocks[lane] = block.whole_block(samples, 0)
+  for n, other in others.chunks(block_samples) { blocks[n] = Blocks.of(other).at(0) }
+  blocks[lane] = Blocks.of(samples).at(0)
 
   var strips = List.filled(max_strips(width), [u8(0); 64])
   ranges = ranges_of(as_strips(blocks), width)

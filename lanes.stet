@@ -20,14 +20,15 @@ pub inline fn lanes_where(is_set: fn(Int) -> Bool) -> u8 {
 
 pub inline fn has_lane(mask: u8, lane: Int) -> Bool { mask & (u8(1) << lane) != 0 }
 
-pub inline fn largest(numbers: Lanes) -> Int {
-  var most = Int.min_value()
-  for lane in 0..group_blocks { most = max(most, numbers[lane]) }
+// Returns the largest of the lanes' numbers, or 0 if none is above that.
+pub inline fn largest(number_in: fn(Lane) -> Int) -> Int {
+  var most = 0
+  for lane in 0..group_blocks { most = max(most, number_in(lane)) }
   most
 }
 
-pub inline fn total(numbers: Lanes) -> Int {
+pub inline fn total(number_in: fn(Lane) -> Int) -> Int {
   var sum = 0
-  for lane in 0..group_blocks { sum = sum +% numbers[lane] }
+  for lane in 0..group_blocks { sum += number_in(lane) }
   sum
 }

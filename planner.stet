@@ -9,11 +9,11 @@ import hint
 part rationing
 
 import sorted
-import ./block { Layout, block_pairs, block_samples, spike_bits, split_bits, whole_block }
+import ./block { Blocks, Layout, block_pairs, block_samples, spike_bits, split_bits }
 import ./errors { ErrorStrip, Ranges, Strip, row_strips }
 import ./lanes { Lane, Lanes, group_blocks, has_lane, lanes_where, largest, total }
 import ./quantizer { Width }
-import ./search { Choices, Layouts, Price }
+import ./search { Choices, Layouts, Price, Saving }
 import ./seating { number_on, ticket_of, window_blocks }
 
 // A block sits out a round unless its error is this many times what one split has to save. One
@@ -23,6 +23,8 @@ const bid_margin = 3
 // A round seldom sells more than this many bits for each block.
 const plentiful_bits = 32
 
+type Extra = Int where -1024 < it < 1024
+
 // A group's rows of errors are the planner's strips from `start` to `end`. Each block has `held`,
 // and those in `bidders` would rather have `wanted`, which takes `extra` bits more. `worth` is the
 // price from which it wouldn't. A block leaves the auction when the next thing that it wants
@@ -30,8 +32,8 @@ const plentiful_bits = 32
 type Group {
   held: Choices = Choices {},
   wanted: Choices = Choices {},
-  extra: Lanes = [0; group_blocks],
-  worth: Lanes = [0; group_blocks],
+  extra: [Extra; group_blocks] = [0; group_blocks],
+  worth: [Price; group_blocks] = [0; group_blocks],
   layouts: Layouts = Layouts {},
   ranges: Ranges = Ranges {},
   start: Size = 0,
@@ -48,7 +50,7 @@ pub type Planner {
   width: Width,
   groups: List<Group>,
   strips: List<ErrorStrip>,
-  seats: List<u8>,
+  seats: List<[u8; window_blocks]>,
   bids: List<Bid>,
 }
 
@@ -59,14 +61,14 @@ pub fn Planner.new(pairs: Size, width: Width) -> Planner {
     width,
     groups: List.filled(groups, Group {}),
     strips: List.filled(groups * errors.max_strips(width), [u8(0); 8 * group_blocks]),
-    seats: List.filled(blocks, u8(0)),
+    seats: List.filled(blocks.ceil_div(window_blocks), seating.unsorted),
     bids: List.filled(blocks, Bid {}),
   }
 }
 
 // Chooses the splits and spikes of a frame, which take at most `spare_bits`.
-pub simd fn Planner.plan(edit self, samples: [i16], spare_bits: Int) {
-  @measure(samples)
+pub simd fn Planner.plan(edit self, blocks: Blocks, spare_bits: Int) {
+  @measure(blocks)
 
   var spare = spare_bits, price = search.prohibitive, max_halvings = 8
   while spare >= cheapest_bits(@width) and price > 0 {
@@ -89,7 +91,9 @@ pub simd fn Planner.plan(edit self, samples: [i16], spare_bits: Int) {
     }
   }
 
-  for edit group in @groups { group.layouts = search.layouts_of(group.held, group.ranges) }
+  for edit group in @groups {
+    group.layouts = search.layouts_of(group.held, group.ranges, @width)
+  }
 }
 
 pub inline fn Planner.layout(self, block: Size) -> Layout {
@@ -99,32 +103,33 @@ pub inline fn Planner.layout(self, block: Size) -> Layout {
 
 // A block's seat is its group and its lane, as one number.
 inline fn Planner.seat_of(self, block: Size) -> Size {
-  block - block % window_blocks + @seats[block]
+  block - block % window_blocks + @seats[block / window_blocks][block % window_blocks]
 }
 
 // Puts the blocks in groups, and measures those.
-simd fn Planner.measure(edit self, samples: [i16]) {
+simd fn Planner.measure(edit self, blocks: Blocks) {
   hint.no_inline()
 
   var start = 0
-  for first in 0..@seats.size by window_blocks {
-    window = samples[first * block_samples..]
-    count = min(@seats.size - first, window_blocks)
+  for n, edit seats in @seats {
+    first = n * window_blocks
+    count = min(@bids.size - first, window_blocks)
     var tickets = [u32(0); window_blocks], pairs = [[u32(0); block_pairs]; row_strips]
     for at in 0..count by group_blocks {
-      pairs = strips_of(window, lane => at + lane)
+      pairs = strips_of(blocks, lane => first + at + lane)
       ranges = errors.ranges_of(pairs, @width)
       for lane in 0..group_blocks { tickets[at + lane] = ticket_of(ranges, lane, at + lane) }
     }
 
     // A lone group needs no sorting, and `pairs` is already its own.
-    if count > group_blocks { seating.sort(edit tickets, count.round_up(group_blocks)) }
-    for seat in 0..count { @seats[first + number_on(tickets[seat])] = u8(seat) }
+    if count > group_blocks {
+      seats = seating.sort(edit tickets, count.round_up(group_blocks))
+    }
 
     for at in 0..count by group_blocks {
       edit group = @groups[(first + at) / group_blocks]
       if count > group_blocks {
-        pairs = strips_of(window, lane => number_on(tickets[at + lane]))
+        pairs = strips_of(blocks, lane => first + number_on(tickets[at + lane]))
       }
 
       ranges = seating.ranges_on(tickets[at..at + group_blocks])
@@ -139,10 +144,10 @@ simd fn Planner.measure(edit self, samples: [i16]) {
   }
 }
 
-inline fn strips_of(samples: [i16], block_at: fn(Lane) -> Size) -> [Strip; row_strips] {
-  var blocks = [[i16(0); block_samples]; group_blocks]
-  for lane in 0..group_blocks { blocks[lane] = whole_block(samples, block_at(lane)) }
-  errors.as_strips(blocks)
+inline fn strips_of(blocks: Blocks, block_at: fn(Lane) -> Size) -> [Strip; row_strips] {
+  var chosen = [[i16(0); block_samples]; group_blocks]
+  for lane in 0..group_blocks { chosen[lane] = blocks.at(block_at(lane)) }
+  errors.as_strips(chosen)
 }
 
 // Returns the most error that any block could still be rid of.
@@ -155,7 +160,7 @@ inline fn Planner.highest_stake(self) -> Int {
     }
   }
 
-  largest(highest)
+  largest(lane => highest[lane])
 }
 
 // Returns the bits that were sold, or none if the round was called off.
@@ -181,12 +186,12 @@ inline fn Planner.hold_round(edit self, price: Price, spare: Int, must_meet_all:
       edit group.wanted,
     )
     for lane in 0..group_blocks {
-      more = group.wanted.bits[lane] -% group.held.bits[lane]
+      more = group.wanted.bits[lane] - group.held.bits[lane]
       group.extra[lane] = if has_lane(bidders, lane) { more } else { 0 }
     }
 
     group.bidders = lanes_where(lane => group.extra[lane] != 0)
-    wanted += total(group.extra)
+    wanted += total(lane => group.extra[lane])
     if must_meet_all and wanted > spare { return none }
   }
 

@@ -4,6 +4,7 @@
 must not panic
 
 pub const sample_bits = 16
+type Sample = Int where -32768 <= it <= 32767
 
 // The bits in a mantissa. With only one, a positive sample would have no positive value to take.
 pub const min_width = 2
@@ -57,7 +58,7 @@ inline fn rounded_magnitude(sample: i16, width: Width, exponent: Exponent) -> u1
 }
 
 // Returns the lowest exponent at which all of a sample's high bits fit in a mantissa.
-pub inline fn fitting_exponent(sample: i16, width: Width) -> Exponent {
+pub inline fn fitting_exponent(sample: Sample, width: Width) -> Exponent {
   claim result <= top_exponent(width)
   claim fits(sample >> result, width) by bits
   claim result == 0 or not fits(sample >> (result - 1), width) by bits
@@ -67,11 +68,11 @@ pub inline fn fitting_exponent(sample: i16, width: Width) -> Exponent {
 
 // Returns the highest exponent that's of use to samples from `-peak - 1` to `peak`. That's one more
 // than the fitting exponent if the peak would round up to a mantissa that doesn't fit.
-pub inline fn highest_useful_exponent(peak: i16, width: Width) -> Exponent {
+pub inline fn highest_useful_exponent(peak: Sample, width: Width) -> Exponent {
   require peak >= 0
 
   half_step = (1 << fitting_exponent(peak, width)) >> 1
-  fitting_exponent(i16(min(Int(peak) + half_step, 32767)), width)
+  fitting_exponent(min(peak + half_step, 32767), width)
 }
 
 spec fn fits(mantissa: Int, width: Width) -> Bool {

@@ -30,9 +30,10 @@ simd fn Planner.ration(edit self, spare: Int) -> Int {
 }
 
 inline fn Group.appraise(edit self) {
-  var savings = [0; group_blocks]
+  // In a lane with no bid, `wanted` has no meaning, and with no extra bits the worth is 0.
+  var savings: [Saving; group_blocks] = [0; group_blocks]
   for lane in 0..group_blocks {
-    savings[lane] = if @extra[lane] == 0 { 0 } else { @held.error[lane] -% @wanted.error[lane] }
+    savings[lane] = max(@held.error[lane] - @wanted.error[lane], 0)
   }
 
   for lane in 0..group_blocks { @worth[lane] = search.price_of(savings[lane], @extra[lane]) }
@@ -43,18 +44,14 @@ inline fn Group.appraise(edit self) {
 // Meets each bid that there's room for along with all that are worth as much or more, since the
 // order of those makes no difference. Returns the bits sold.
 inline fn Planner.serve_safe_bids(edit self, spare: Int) -> Int {
-  var sold = [0; group_blocks]
+  var sold = 0
   for n in 0..@groups.size {
     var ahead = [0; group_blocks]
     worth = @groups[n].worth
     for other in @groups {
       for rival in 0..group_blocks {
         for lane in 0..group_blocks {
-          ahead[lane] = if other.worth[rival] >= worth[lane] {
-            ahead[lane] +% other.extra[rival]
-          } else {
-            ahead[lane]
-          }
+          ahead[lane] += if other.worth[rival] >= worth[lane] { other.extra[rival] } else { 0 }
         }
       }
     }
@@ -62,33 +59,31 @@ inline fn Planner.serve_safe_bids(edit self, spare: Int) -> Int {
     edit group = @groups[n]
     group.winners = lanes_where(lane => ahead[lane] <= spare) & group.bidders
     group.waiting &= ~group.winners
-    for lane in 0..group_blocks {
-      sold[lane] = sold[lane] +% if ahead[lane] <= spare { group.extra[lane] } else { 0 }
-    }
+    sold += total(lane => if ahead[lane] <= spare { group.extra[lane] } else { 0 })
   }
 
-  total(sold)
+  sold
 }
 
 // Serves the waiting bids that could still get something, the best first. Returns the bits left.
 inline fn Planner.serve_best_first(edit self, spare: Int) -> Int {
   var left = spare
-  for _ in 0..@seats.size {
+  for _ in 0..@bids.size {
     // With too few bits to haggle over, a bid is either met or ignored.
     limit = if left >= cheapest_bits(@width) { Int.max_value() } else { left }
 
     // A key is a bid's worth above its seat.
-    var best = [-1; group_blocks]
+    var best = [0; group_blocks]
     for n, edit group in @groups {
       group.waiting &= lanes_where(lane => group.extra[lane] <= limit)
       for lane in 0..group_blocks {
-        key = (group.worth[lane] <<% 8) | (n * group_blocks + lane)
+        key = (group.worth[lane] << 8) | (n * group_blocks + lane)
         best[lane] = if has_lane(group.waiting, lane) { max(best[lane], key) } else { best[lane] }
       }
     }
 
-    key = largest(best)
-    if key < 0 { break }
+    key = largest(lane => best[lane])
+    if key == 0 { break }
 
     var equals = 0
     for group in @groups {
@@ -108,7 +103,7 @@ simd fn Planner.serve_sorted(edit self, spare: Int) -> Int {
   hint.no_inline()
 
   var count = 0
-  for block in 0..@seats.size {
+  for block in 0..@bids.size {
     seat = @seat_of(block)
     group = @groups[seat / group_blocks]
     @bids[count] = Bid { seat, worth: group.worth[seat % group_blocks] }

@@ -73,13 +73,13 @@ inline fn read_block(
 
     mark = (next >> 1) & 31
     is_spike = mark >> 4
-    exponent = (next >> (1 + mark_bits)) & 15 & (is_spike -% 1)
+    exponent = (next >> (1 + mark_bits)) & (15 * (1 - is_spike))
     if mark <= previous or mark & 15 >= pairs or exponent > top { return none }
 
     // A spike's mark is past every pair, and so is a split's once its top bit is flipped.
     for pair in 0..block_pairs {
       exponents[pair] = if u32(pair) >= mark { exponent } else { exponents[pair] }
-      offsets[pair] = offsets[pair] +% if u32(pair) > mark ^ 16 { spike_extra } else { 0 }
+      offsets[pair] = offsets[pair] + if u32(pair) > mark ^ 16 { spike_extra } else { 0 }
     }
 
     // This load doesn't have to wait for the length of the mark.
@@ -107,7 +107,7 @@ inline fn fields_at(bytes: [u8], position: Int, offsets: [u32; block_pairs]) -> 
 
   var fields = [u32(0); block_pairs]
   for pair in 0..block_pairs {
-    at = offsets[pair] +% u32(position & 7)
+    at = offsets[pair] + u32(position & 7)
     word = Int((at >> 5) & 15)
     fields[pair] = (words[word] >> Int(at & 31)) | ((next_words[word] <<% 1) <<% Int(~at & 31))
   }
@@ -130,9 +130,9 @@ inline fn decode(
     field = fields[pair]
     is_spike = spikes & (u32(1) << pair) != 0
     mantissas = ((field <<% top) & 0xffff) | ((field <<% (2 * top)) & q_mask)
-    drop = u32(top) -% exponents[pair]
+    drop = u32(top) - exponents[pair]
     raised[pair] = if is_spike { field } else { mantissas }
-    drops[pair] = if is_spike { 0 } else { drop | (drop <<% 16) }
+    drops[pair] = if is_spike { 0 } else { drop | (drop << 16) }
   }
 
   (values, shifts) = (halves(raised), halves(drops))

@@ -5,9 +5,11 @@
 // So it never has a split or a spike that doesn't lower its error: dropping that would be better.
 
 import hint
-import ./block { Layout, block_pairs, exponent_bits, spike_bits, split_bits, split_field }
-import ./errors { ErrorStrip, Errors, Ranges, row_strips }
-import ./lanes { Lanes, Words, group_blocks, has_lane, largest }
+import ./block {
+  Layout, block_pairs, exponent_bits, opening_splits, spike_bits, split_bits, split_field,
+}
+import ./errors { Error, ErrorStrip, Errors, Ranges, row_strips }
+import ./lanes { Lanes, Words, group_blocks, has_lane }
 import ./quantizer { Width }
 import ./viterbi { Costs, Found, count_shift, error_shift, row_bits }
 
@@ -18,12 +20,14 @@ const price_fraction_bits = 3
 pub const prohibitive = ((1 << 33) << price_fraction_bits) / split_bits
 pub type Price = Int where 0 <= it <= prohibitive
 
+type Bits = Int where 0 <= it < 1024
+
 // A choice for each block. `bits` is what its splits and spikes take, and a pair is a spike if its
 // error is above `spike_above`. Bit i of `splits` is about pair i, and viterbi.stet describes a
 // trail.
 pub data Choices {
-  error: Lanes = [0; group_blocks],
-  bits: Lanes = [0; group_blocks],
+  error: [Error; group_blocks] = [0; group_blocks],
+  bits: [Bits; group_blocks] = [0; group_blocks],
   spike_above: Lanes = [u32.max_value(); group_blocks],
   splits: Words = [0; group_blocks],
   trail: Words = [0; group_blocks],
@@ -41,10 +45,12 @@ pub inline fn Choices.adopt(edit self, other: Choices, mask: u8) {
   }
 }
 
+pub type Saving = Int where 0 <= it <= 1 << 37
+
 // Returns the lowest price at which `bits` aren't worth taking to save this much error. With fewer
 // than two bits, there's nothing to buy, and the price is 0.
-pub inline fn price_of(error: Int, bits: Int) -> Price {
-  require 0 <= error < 1 << 34, 0 <= bits <= max_bits
+pub inline fn price_of(error: Saving, bits: Int) -> Price {
+  require 0 <= bits <= max_bits
 
   rounded_up = u64(error << price_fraction_bits) + u64(max(bits - 1, 0))
   Int(min(rounded_up.mul_high(reciprocals[bits]), prohibitive))
@@ -67,7 +73,7 @@ pub fn saving_needed(bits: Int, price: Price) -> Int { (price * bits) >> price_f
 pub inline fn plain(errors: Errors) -> Choices {
   var trail = [u64(0); group_blocks]
   for lane in 0..group_blocks {
-    trail[lane] = u64.wrap(errors.shared_row[lane] | (errors.shared_row[lane] <<% 32))
+    trail[lane] = u64(errors.shared_row[lane] | (errors.shared_row[lane] << 32))
   }
 
   Choices { error: errors.shared_error, trail }
@@ -95,12 +101,7 @@ pub simd fn find_best(
     return
   }
 
-  var spans = [0; group_blocks]
-  for lane in 0..group_blocks {
-    spans[lane] = if has_lane(mask, lane) { ranges.highest[lane] -% ranges.lowest[lane] } else { 0 }
-  }
-
-  rows = largest(spans) + 1
+  rows = ranges.rows_for(mask)
   bit = u64((price << price_shift) + (1 << count_shift))
   costs = Costs { split: split_bits * bit, spike: u64(spike_bits(width)) * bit }
   found = if mask.count_ones() > max_few {
@@ -264,32 +265,43 @@ pub inline fn Layouts.in_lane(self, lane: Int) -> Layout {
   }
 }
 
-// Follows each trail outward from the middle of its block.
-pub inline fn layouts_of(choices: Choices, ranges: Ranges) -> Layouts {
-  var layouts = Layouts { spike_above: choices.spike_above }
+pub inline fn layouts_of(choices: Choices, ranges: Ranges, width: Width) -> Layouts {
+  var layouts = Layouts { splits: choices.splits, spike_above: choices.spike_above }
   for lane in 0..group_blocks {
-    (splits, trail) = (choices.splits[lane], choices.trail[lane])
-    is_spiked = (splits == 0) & (choices.bits[lane] == ranges.spiked_bits[lane])
-    var front = trail, back = trail >> 32, rows = ((front & 15) << 28) | ((back & 15) << 32)
-    for n in 1..8 {
-      front = if splits & (u64(1) << (8 - n)) != 0 { trail >> (4 * n) } else { front }
-      back = if splits & (u64(1) << (8 + n)) != 0 { trail >> (32 + 4 * n) } else { back }
-      rows |= ((front & 15) << (28 - 4 * n)) | ((back & 15) << (32 + 4 * n))
-    }
-
-    lowest = u64.wrap(if is_spiked { ranges.lowest[lane] -% 1 } else { ranges.lowest[lane] })
-    exponents = rows +% lowest *% 0x1111_1111_1111_1111
-    var opening = u64(0)
-    for n in 1..block_pairs {
-      pair = block_pairs - n
-      longer = (opening <<% split_bits) | split_field(u64(pair), (exponents >> (4 * pair)) & 15)
-      opening = if splits & (u64(1) << pair) != 0 { longer } else { opening }
-    }
-
+    (splits, spikes) = (choices.splits[lane], ranges.all_spikes[lane])
+    is_spiked = (splits == 0) & (spikes != 0) & (choices.bits[lane] == spikes * spike_bits(width))
+    lowest = u64(if is_spiked { max(ranges.lowest[lane] - 1, 0) } else { ranges.lowest[lane] })
+    exponents = rows_on(choices.trail[lane], splits) + lowest * 0x1111_1111_1111_1111
     layouts.exponents[lane] = exponents
-    layouts.splits[lane] = splits
-    layouts.opening[lane] = ((opening <<% exponent_bits) | (exponents & 15)) & ((1 << 54) - 1)
+    layouts.opening[lane] = opening_of(exponents, splits)
   }
 
   layouts
+}
+
+// Returns four bits for each pair, with its row. It follows the trail outward from the middle.
+inline fn rows_on(trail: u64, splits: u64) -> u64 {
+  swapped = u64(u32.wrap(trail).swap_bytes())
+  var front = ((swapped >> 4) & 0x0f0f_0f0f) | ((swapped << 4) & 0xf0f0_f0f0)
+  var back = trail & 0xffff_ffff_0000_0000
+  for n in 1..row_strips {
+    (early, late) = (u64(15) << (4 * (7 - n)), u64(15) << (4 * (8 + n)))
+    if splits & (u64(1) << (8 - n)) == 0 { front = (front & ~early) | ((front >> 4) & early) }
+    if splits & (u64(1) << (8 + n)) == 0 { back = (back & ~late) | ((back <<% 4) & late) }
+  }
+
+  front | back
+}
+
+inline fn opening_of(exponents: u64, splits: u64) -> u64 {
+  var opening = exponents & 15, later = splits
+  for n in 0..opening_splits {
+    rest = later & (later -% 1)
+    pair = u64((later ^ rest).leading_zeros() ^ 63) & 15
+    field = split_field(pair, (exponents >> Int(4 * pair)) & 15)
+    if later != 0 { opening |= field << (exponent_bits + split_bits * n) }
+    later = rest
+  }
+
+  opening
 }

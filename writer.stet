@@ -2,50 +2,48 @@
 // vector, and are then stored two at a time.
 
 import masks
-import ./bit_stream { Writer }
+import ./bit_stream { WordBits, Writer }
 import ./block {
-  Layout, block_pairs, block_samples, exponent_bits, joined, pair_errors, mark_bits, opening_splits,
-  split_bits, split_field, whole_block,
+  Blocks, Layout, block_pairs, block_samples, exponent_bits, joined, pair_errors, mark_bits,
+  opening_splits, split_bits, split_field,
 }
 import ./quantizer { Width, mantissa_of, sample_bits }
 
-// A block takes at most this many bytes, with every pair both a split and a spike.
-const max_block_bytes = 96
+type PairBits = u32 where 4 <= it <= 32
 
-// Writing a block may change this many bytes from its start.
+// Writing a block may change this many bytes from its start, which is more than it takes. So blocks
+// are written to a buffer, which is emptied into the frame when it has `buffer_bytes` or more.
 const reach = 256 + 8
+const buffer_bytes = 512
 
-// Returns the bytes that `write_blocks` needs for a frame.
-pub fn room_for(pairs: Size, frame_bytes: Size) -> Int {
-  min(frame_bytes, pairs.ceil_div(block_pairs) * max_block_bytes) + reach
-}
-
-// Returns the bytes that the blocks take. What comes after those isn't cleared.
+// Returns the bytes that the blocks take. What comes after those isn't changed.
 pub simd fn write_blocks(
-  samples: [i16],
+  blocks: Blocks,
   width: Width,
   layout_of: fn(Size) -> Layout,
-  edit bytes: [u8],
-) -> Int {
-  var position = 0, pending = u64(0)
-  for n in 0..samples.size.ceil_div(block_samples) {
-    at = position >> 3
-    count = min(samples.size - n * block_samples, block_samples).ceil_div(4)
-    var writer = Writer { position: position & 7, pending }
-    write_block(
-      whole_block(samples, n),
-      count,
-      layout_of(n),
-      width,
-      edit writer,
-      edit bytes[at..at + reach],
-    )
-    (position, pending) = (8 * at + writer.position, writer.pending)
+  edit frame: [u8],
+) -> Size {
+  var buffer = [u8(0); buffer_bytes + reach], emptied = 0, position = 0, pending = u64(0), n = 0
+  count = blocks.pairs.ceil_div(block_pairs)
+  loop {
+    while n < count and 0 <= position < 8 * buffer_bytes {
+      at = position >> 3
+      twos = min(blocks.pairs - n * block_pairs, block_pairs).ceil_div(2)
+      var writer = Writer { position: position & 7, pending }
+      write_block(blocks.at(n), twos, layout_of(n), width, edit writer, edit buffer[at..at + reach])
+      (position, pending, n) = (8 * at + writer.position, writer.pending, n + 1)
+    }
+
+    if n == count { break }
+    frame[emptied..emptied + (position >> 3)].copy_from(buffer[..position >> 3])
+    (emptied, position) = (emptied + (position >> 3), position & 7)
   }
 
   // An odd pair at the end was written with a pair of zeros, which doesn't count.
-  bytes[position >> 3] = u8.wrap(pending)
-  (position - samples.size % 4 * width).ceil_div(8)
+  buffer[position >> 3] = u8.wrap(pending)
+  size = (position - blocks.pairs % 2 * 2 * width).ceil_div(8)
+  frame[emptied..emptied + size].copy_from(buffer[..size])
+  emptied + size
 }
 
 // Writes the header, and the first `2 * count` pairs.
@@ -73,8 +71,8 @@ inline fn write_block(
 
   (exact, rounded) = (joined(samples), joined(mantissas))
   i_mask = (u32(1) << width) - 1
-  q_mask = i_mask <<% width
-  var fields = [u32(0); block_pairs], lengths = [u32(0); block_pairs]
+  q_mask = i_mask << width
+  var fields = [u32(0); block_pairs], lengths: [PairBits; block_pairs] = [32; block_pairs]
   for pair in 0..block_pairs {
     narrow = (rounded[pair] & i_mask) | ((rounded[pair] >> (sample_bits - width)) & q_mask)
     is_spike = errors[pair] > layout.spike_above
@@ -82,10 +80,10 @@ inline fn write_block(
     lengths[pair] = if is_spike { 2 * sample_bits } else { u32(2 * width) }
   }
 
-  var values = [u64(0); 8], sizes = [u64(0); 8]
+  var values = [u64(0); 8], sizes: [WordBits; 8] = [8; 8]
   for k in 0..8 {
-    values[k] = u64(fields[2 * k]) | (u64(fields[2 * k + 1]) <<% Int(lengths[2 * k] & 63))
-    sizes[k] = u64(lengths[2 * k] & 63) + u64(lengths[2 * k + 1])
+    values[k] = u64(fields[2 * k]) | (u64(fields[2 * k + 1]) <<% Int(lengths[2 * k]))
+    sizes[k] = u64(lengths[2 * k]) + u64(lengths[2 * k + 1])
   }
 
   size = 4 * count * width + spikes.count_ones() * 2 * (sample_bits - width)
@@ -105,21 +103,27 @@ inline fn write_header(layout: Layout, spikes: u16, edit writer: Writer, edit by
   writer.put(edit bytes, layout.opening, exponent_bits + split_bits * min(splits, opening_splits))
   if splits > opening_splits {
     var later = layout.splits
-    for _ in 0..opening_splits { later &= later -% 1 }
-    while later != 0 {
-      pair = later.trailing_zeros()
-      writer.put(
-        edit bytes,
-        split_field(u64(pair), (layout.exponents >> (4 * pair)) & 15),
-        split_bits,
-      )
+    for n in 0..splits {
+      pair = later.trailing_zeros() & 15
+      field = split_field(u64(pair), (layout.exponents >> (4 * pair)) & 15)
+      if n >= opening_splits { writer.put(edit bytes, field, split_bits) }
       later &= later - 1
     }
   }
 
   (early, late) = (u8.wrap(spikes), u8(spikes >> 8))
-  writer.put(edit bytes, spike_marks[0][early], (1 + mark_bits) * early.count_ones())
-  writer.put(edit bytes, spike_marks[1][late], (1 + mark_bits) * late.count_ones() + 1)
+  early_bits = (1 + mark_bits) * early.count_ones()
+  spike_bits = (1 + mark_bits) * spikes.count_ones() + 1
+  if spike_bits <= 56 {
+    writer.put(
+      edit bytes,
+      spike_marks[0][early] | (spike_marks[1][late] <<% early_bits),
+      spike_bits,
+    )
+  } else {
+    writer.put(edit bytes, spike_marks[0][early], early_bits)
+    writer.put(edit bytes, spike_marks[1][late], spike_bits - early_bits)
+  }
 }
 
 // The marks for each mask of spikes in a block's first eight pairs, and in its last eight.
