@@ -1,6 +1,7 @@
 // Reads a frame's blocks. A block's header is read a mark at a time, and then all of its pairs are
 // read at once, one in each lane of a vector.
 
+import masks
 import ./bit_stream { bits_at }
 import ./block { block_pairs, block_samples, exponent_bits, halves, mark_bits, split_bits }
 import ./quantizer { Width, sample_bits, top_exponent }
@@ -54,51 +55,58 @@ inline fn read_block(
 ) -> Int? {
   require bytes.size == reach, 0 <= start < 8, 0 <= pairs <= block_pairs
 
-  // An exponent above the top one is refused, since it could make a sample wrap around.
-  top = u32(top_exponent(width))
+  // A lane's lowest four bits are its pair's exponent.
   first = u32.wrap(bits_at(bytes, start))
-  if first & 15 > top { return none }
-
-  // `offsets` is where each pair's field starts, counting from the first.
-  spike_extra = u32(2 * (sample_bits - width))
-  var exponents = [first & 15; block_pairs], offsets = [u32(0); block_pairs]
-  for pair in 0..block_pairs { offsets[pair] = u32(pair) * u32(2 * width) }
-
-  var position = start + exponent_bits, next = first >> exponent_bits
-  var previous = u32(0), marks = u32(0), size = 2 * width * pairs
+  var exponents = [first; block_pairs], next = first >> exponent_bits
+  var position = start + exponent_bits, previous = u32(0), marks = u32(0)
   while next & 1 == 1 {
     invariant previous < 32 and start < position <= 11 + 10 * Int(previous)
-    invariant 0 <= size <= 512 + 32 * Int(previous)
     decreases 32 - Int(previous)
 
     mark = (next >> 1) & 31
-    is_spike = mark >> 4
-    exponent = (next >> (1 + mark_bits)) & (15 * (1 - is_spike))
-    if mark <= previous or mark & 15 >= pairs or exponent > top { return none }
+    if mark <= previous { return none }
 
-    // A spike's mark is past every pair, and so is a split's once its top bit is flipped.
+    // A spike's mark is past every pair.
     for pair in 0..block_pairs {
-      exponents[pair] = if u32(pair) >= mark { exponent } else { exponents[pair] }
-      offsets[pair] = offsets[pair] + if u32(pair) > mark ^ 16 { spike_extra } else { 0 }
+      exponents[pair] = if u32(pair) >= mark { next >> (1 + mark_bits) } else { exponents[pair] }
     }
 
     // This load doesn't have to wait for the length of the mark.
-    length = split_bits - exponent_bits * Int(is_spike)
+    length = split_bits - Int((next >> 3) & exponent_bits)
     next = u32.wrap(bits_at(bytes, position) >> length)
     position += length
-    size += is_spike * spike_extra
     marks |= u32(1) << mark
     previous = mark
   }
 
+  // An exponent above the top one is refused, since it could make a sample wrap around.
+  top = u32(top_exponent(width))
+  if masks.bitmask_x16(pair => exponents[pair] & 15 > top) != 0 { return none }
+
+  spikes = marks >> block_pairs
+  if pairs < block_pairs and ((marks & 0xffff) | spikes) >> pairs != 0 { return none }
+
+  // `offsets` is where each pair's field starts, counting from the first.
+  extra = 2 * (sample_bits - width)
+  var offsets: [Offset; block_pairs] = [0; block_pairs]
+  for pair in 0..block_pairs {
+    earlier = (spikes & ((u32(1) << pair) - 1)).count_ones()
+    offsets[pair] = u32(pair) * u32(2 * width) + u32(earlier) * u32(extra)
+  }
+
   position += 1
-  fields = fields_at(bytes, position, offsets)
-  decode(fields, exponents, marks >> block_pairs, width, edit decoded)
-  position + size - start
+  decode(fields_at(bytes, position, offsets), exponents, spikes, width, edit decoded)
+  position + 2 * width * pairs + extra * spikes.count_ones() - start
 }
 
+type Offset = u32 where it < 2048
+
 // Returns the 32 bits at each of the offsets from `position`.
-inline fn fields_at(bytes: [u8], position: Int, offsets: [u32; block_pairs]) -> [u32; block_pairs] {
+inline fn fields_at(
+  bytes: [u8],
+  position: Int,
+  offsets: [Offset; block_pairs],
+) -> [u32; block_pairs] {
   require 0 <= position, (position >> 3) + 4 + 4 * block_pairs <= bytes.size
 
   var words = [u32(0); block_pairs], next_words = [u32(0); block_pairs]
@@ -130,7 +138,7 @@ inline fn decode(
     field = fields[pair]
     is_spike = spikes & (u32(1) << pair) != 0
     mantissas = ((field <<% top) & 0xffff) | ((field <<% (2 * top)) & q_mask)
-    drop = u32(top) - exponents[pair]
+    drop = (u32(top) -% exponents[pair]) & 15
     raised[pair] = if is_spike { field } else { mantissas }
     drops[pair] = if is_spike { 0 } else { drop | (drop << 16) }
   }
