@@ -4,8 +4,6 @@
 // could gain bids for its best choice at that price, and the bids that save the most error for each
 // bit are met first. So a block always ends with its best choice at some price.
 
-import hint
-
 part rationing
 
 import sorted
@@ -108,8 +106,6 @@ inline fn Planner.seat_of(self, block: Size) -> Size {
 
 // Puts the blocks in groups, and measures those.
 simd fn Planner.measure(edit self, blocks: Blocks) {
-  hint.no_inline()
-
   var start = 0
   for n, edit seats in @seats {
     first = n * window_blocks

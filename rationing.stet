@@ -9,8 +9,6 @@ data Bid { seat: Size = 0, worth: Price = 0 }
 
 // Meets bids in order of worth, when there isn't room for all of them. Returns the bits sold.
 simd fn Planner.ration(edit self, spare: Int) -> Int {
-  hint.no_inline()
-
   for edit group in @groups { group.appraise() }
 
   var left = spare
@@ -100,8 +98,6 @@ inline fn Planner.serve_best_first(edit self, spare: Int) -> Int {
 // Serves the waiting bids in the order that sorting all bids gives, which is what settles a tie.
 // Returns the bits left.
 simd fn Planner.serve_sorted(edit self, spare: Int) -> Int {
-  hint.no_inline()
-
   var count = 0
   for block in 0..@bids.size {
     seat = @seat_of(block)

@@ -4,7 +4,6 @@
 // The best choice is the one with the least `error + price * bits`, and of those, the fewest bits.
 // So it never has a split or a spike that doesn't lower its error: dropping that would be better.
 
-import hint
 import ./block {
   Layout, block_pairs, exponent_bits, opening_splits, spike_bits, split_bits, split_field,
 }
@@ -94,8 +93,6 @@ pub simd fn find_best(
   mask: u8,
   edit best: Choices,
 ) {
-  hint.no_inline()
-
   if price >= price_limit {
     search_slowly(strips, width, price, mask, edit best)
     return
@@ -204,8 +201,6 @@ fn shuffle_for(mask: u8) -> Shuffle {
 
 // Searches a block at a time, from one end. A path is as in viterbi.stet, without its row.
 fn search_slowly(strips: [ErrorStrip], width: Width, price: Price, mask: u8, edit best: Choices) {
-  hint.no_inline()
-
   cost_shift = price_shift - row_bits
   bit = (price << cost_shift) + (1 << (count_shift - row_bits))
   rows = strips.size / row_strips

@@ -3,7 +3,6 @@
 // A group is searched if any of its blocks bids, and over as many rows as any of them needs. So the
 // loud blocks, which bid early and need many rows, are best kept together.
 
-import arrays
 import ./errors { Ranges }
 import ./lanes { Lane, group_blocks }
 
@@ -52,7 +51,13 @@ pub inline fn ranges_on(tickets: [u32]) -> Ranges {
 }
 
 // The places of blocks that aren't sorted.
-pub const unsorted: [u8; window_blocks] = arrays.filled_by(n => u8(n))
+pub const unsorted = in_order()
+
+fn in_order() -> [u8; window_blocks] {
+  var places = [u8(0); window_blocks]
+  for n in 0..window_blocks { places[n] = u8(n) }
+  places
+}
 
 // Sorts the first `count` tickets, which are all different, with the largest first, and returns
 // where each went. Each one's place is the number above it, so no branch depends on them.
