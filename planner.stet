@@ -25,8 +25,9 @@ type Extra = Int where -1024 < it < 1024
 
 // A group's rows of errors are the planner's strips from `start` to `end`. Each block has `held`,
 // and those in `bidders` would rather have `wanted`, which takes `extra` bits more. `worth` is the
-// price from which it wouldn't. A block leaves the auction when the next thing that it wants
-// doesn't fit.
+// price from which it wouldn't. While bits are rationed, `waiting` is the bidders that haven't been
+// served, and `winners` is those that get what they want. A block leaves the auction when the next
+// thing that it wants doesn't fit.
 type Group {
   held: Choices = Choices {},
   wanted: Choices = Choices {},
@@ -162,7 +163,7 @@ inline fn Planner.highest_stake(self) -> Int {
 // Returns the bits that were sold, or none if the round was called off.
 inline fn Planner.hold_round(edit self, price: Price, spare: Int, must_meet_all: Bool) -> Int? {
   tested claim if result is some(bits) and spare >= 0 { bits <= spare }
-  tested claim must_meet_all or result is not none
+  claim must_meet_all or result is not none
 
   least_stake = search.saving_needed(bid_margin * cheapest_bits(@width), price)
   var wanted = 0

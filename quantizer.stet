@@ -10,8 +10,6 @@ type Sample = Int where -32768 <= it <= 32767
 pub const min_width = 2
 pub type Width = Int where min_width <= it <= sample_bits
 
-pub const max_exponent = sample_bits - min_width
-
 // This is all that an exponent's four bits can hold.
 pub type Exponent = Int where 0 <= it <= 15
 
@@ -36,14 +34,7 @@ pub inline fn restored(sample: i16, width: Width, exponent: Exponent) -> Int {
   Int(mantissa_of(sample, width, exponent)) << exponent
 }
 
-// Returns the square of how far a sample moves.
-pub inline fn squared_error(sample: i16, width: Width, exponent: Exponent) -> u32 {
-  claim result <= 1 << 30
-
-  lost = i32(magnitude_lost(sample, width, exponent))
-  u32(lost * lost)
-}
-
+// Returns how much nearer to zero a sample comes back, which is negative if it's further.
 pub inline fn magnitude_lost(sample: i16, width: Width, exponent: Exponent) -> i16 {
   i16.wrap(sample.abs() -% rounded_magnitude(sample, width, exponent))
 }
