@@ -71,6 +71,8 @@ pub simd fn Planner.plan(edit self, blocks: Blocks, spare_bits: Int) {
 
   var spare = spare_bits, price = search.prohibitive, max_halvings = 8
   while spare >= cheapest_bits(@width) and price > 0 {
+    // Each round lowers the price, unless it was called off, which one halving never is.
+    invariant max_halvings >= 1
     decreases price + max_halvings
 
     highest = @highest_stake()

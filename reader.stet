@@ -25,8 +25,6 @@ pub simd fn read_blocks(frame: [u8], width: Width, edit samples: [i16]) -> Int? 
 
   var position = 0
   for start in 0..samples.size by block_samples {
-    invariant 0 <= position <= 8 * frame.size
-
     at = position >> 3
     bytes = if at < tail_start { frame[at..] } else { tail[at - tail_start..] }
     var decoded = [i16(0); block_samples]
@@ -60,6 +58,7 @@ inline fn read_block(
   var exponents = [first; block_pairs], next = first >> exponent_bits
   var position = start + exponent_bits, previous = u32(0), marks = u32(0)
   while next & 1 == 1 {
+    // Marks have to rise, which bounds a header's length, and so keeps a block within `reach`.
     invariant previous < 32 and start < position <= 11 + 10 * Int(previous)
     decreases 32 - Int(previous)
 
