@@ -5,7 +5,9 @@
   error, and that a slot is used only when it helps. It doesn't ask for the optimum, and the search
   doesn't promise it: speed came first.
 - **Is "tens of millions of samples" counted in pairs?** Here it's counted in 16-bit samples, two to
-  a pair. README.md has the rates, which fall to about 17 million when half of a frame is spare.
+  a pair. README.md has the rates, which fall to about 10 million for frames of a single pair.
+- **Is vector code "ordinary word arithmetic"?** Here it is. The source has only loops over
+  integers, which the compiler vectorizes where the processor allows.
 - **Is a spike one sample or a pair?** A pair here, since interference hits I and Q together.
 - **Does a value that rounds to zero "change sign"?** Not here, for a quiet sample. The extreme
   values never become zero either.

@@ -41,24 +41,31 @@ A frame needs `2 * width` bits for each pair and 5 for each block, and `format.s
 | Radar bursts | 14.2 dB | 27.9 dB | 18.4 dB |
 
 ## Speed
-The package uses only integers of up to 64 bits, and no intrinsics, though the compiler vectorizes some of its loops. bench/main.stet (build it with `stet build bench/main.stet`) gave these on one core of a Xeon with AVX2, in millions of 16-bit samples a second. Each range covers four kinds of signal, of 33 million samples each.
+The package uses only integers of up to 64 bits, and no intrinsics, but its loops are written for the compiler to vectorize. `pack` and `unpack` share their frames among the cores, and `STET_CORES` limits how many. `pack_frame` and `unpack_frame` stay on the caller's thread. The frames are the same on any number of cores.
 
-| Format | Pack | Unpack |
-|-|-|-|
-| 256 pairs of 6 bits in 416 bytes | 49 to 68 | 300 to 390 |
-| 64 pairs of 9 bits in 160 bytes | 37 to 110 | 240 to 340 |
-| 1,024 pairs of 4 bits in 1,472 bytes | 25 to 40 | 220 to 320 |
-| 256 pairs of 6 bits in 768 bytes | 17 to 20 | 130 to 170 |
+bench/main.stet (build it with `stet build bench/main.stet`) gave these on four cores of a Xeon with AVX-512, in millions of 16-bit samples a second. Each range covers four kinds of signal, of 50 million samples each.
 
-Packing slows as the spare bits grow. The last format is half spare, and would do better with wider samples.
+| Format | `pack_frame` | `unpack_frame` | `pack` | `unpack` |
+|-|-|-|-|-|
+| 256 pairs of 6 bits in 416 bytes | 280 to 330 | 1,800 to 2,000 | 920 to 1,100 | 3,300 to 3,800 |
+| 1,024 pairs of 4 bits in 1,472 bytes | 210 to 260 | 1,100 to 1,200 | 710 to 870 | 2,500 to 2,800 |
+| 64 pairs of 9 bits in 160 bytes | 150 to 180 | 1,500 to 1,600 | 500 to 620 | 2,800 to 3,100 |
+
+- With only AVX2, `pack_frame` does 50 to 120, and `unpack_frame` 780 to 1,100.
+- Packing slows as the spare bits grow. With 256 pairs of 6 bits in 768 bytes, which is half spare, `pack_frame` does about 100.
+- Blocks are searched eight at a time, so a frame of under 128 pairs packs more slowly for its size. With 16 pairs, `pack_frame` does about 45.
+
+A `Packer` takes under 80 bytes for each pair of a frame, counted in whole groups of 128 pairs. `pack` has one for each core that's at work.
 
 ## What's proved
 - Rounding a sample, at any width and any exponent that a frame can have, never wraps it around or gives it the opposite sign, and one of at least a quarter of full scale never becomes zero. It gives the nearest value that the exponent allows. That those values reach the right bits of a frame, and come back, is only tested.
-- `pack` refuses only a partial frame, and whatever it returns is exactly `frame_bytes` for each frame. That the blocks fit in those bytes is tested, and checked at run time.
+- `pack` refuses only a partial frame, and whatever it returns is exactly `frame_bytes` for each frame. That the blocks fit in those bytes is only tested, and checked at run time.
 - No bytes can make `unpack_frame` panic or loop forever. Neither it nor `pack_frame` allocates.
 - A format is accepted exactly when its numbers are in range and its samples fit.
 
 ## What's only tested
+- Every frame is the same, byte for byte, as the one that the plain version in plain/ packs, and a frame unpacks to the same samples or is refused by both. This is compared on generated signals, formats and damage.
+- The stream calls, on several cores, give what the frame calls do.
 - Taking any one split or spike slot out of a frame, and choosing the exponents afresh, would raise its error. This is compared with a slow model, on generated signals and formats.
 - A pair in a spike slot comes back exactly.
 - A frame is the same whatever was packed before it, and unpacks the same alone, by a separate reader too.
