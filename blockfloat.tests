@@ -1,14 +1,14 @@
+import random
+import ./bench/recording { Part }
+import ./formats { any_format, format_with }
 import ./model
-import ./signals { Shape, signal }
+import ./signals { Shape, any_signal, repetitive_signal, signal }
 
 // Formats of up to five blocks, with up to 100 spare bytes.
 data Setup { pairs: Int, width: Width, spare_bytes: Int }
   where 1 <= pairs <= 80 and 0 <= spare_bytes <= 100
 
-fn Setup.format(self) -> Format {
-  needed = (2 * @pairs * @width + 5 * @pairs.ceil_div(16)).ceil_div(8)
-  Format(needed + @spare_bytes, @pairs, @width) catch _ { panic("the frame is large enough") }
-}
+fn Setup.format(self) -> Format { format_with(@pairs, @width, @spare_bytes) }
 
 test "a frame, worked by hand" {
   // The exponent 2, a bit that ends the header, and the mantissas 5, -2, 0 and 7.
@@ -122,15 +122,18 @@ test "a plain reader gets the same samples" (setup: Setup, shape: Shape, seed: I
   expect format.unpack(frame) == blocks.flat_map(block => block.samples)
 }
 
-test "without any one of its splits or spikes, a frame would have more error" (
-  setup: Setup,
-  shape: Shape,
-  seed: Int,
-) {
-  samples = signal(shape, setup.pairs, seed)
-  width = setup.width
-  for n, stored in model.read_frame(setup.format().pack(samples), setup.pairs, width) {
+// Packs one frame, and checks it against the rules by the slow model alone.
+fn expect_rules_kept(format: Format, samples: [i16]) {
+  width = format.width
+  frame = format.pack(samples)
+  blocks = model.read_frame(frame, format.pairs, width)
+  expect frame.size == format.frame_bytes
+  expect format.unpack(frame) == blocks.flat_map(block => block.samples)
+
+  for n, stored in blocks {
     part = samples[32 * n..32 * n + stored.samples.size]
+    for at, back in stored.samples { expect back == 0 or back.sign() == part[at].sign() }
+
     error = model.squared_distance(part, stored.samples)
     expect error == model.error_with(part, width, stored.splits, stored.spikes)
     expect error <= model.shared_error(part, width)
@@ -149,6 +152,40 @@ test "without any one of its splits or spikes, a frame would have more error" (
   }
 }
 
+test "without any one of its splits or spikes, a frame would have more error" (
+  setup: Setup,
+  shape: Shape,
+  seed: Int,
+) {
+  expect_rules_kept(setup.format(), signal(shape, setup.pairs, seed))
+}
+
+test "every split and spike pays in a recording's frames" {
+  format = each(Format(416, 256, 6), Format(1472, 1024, 4))
+  samples = recording.listen(each(Part.all), 1024)
+  for part in samples.chunks(format.frame_samples()) { expect_rules_kept(format, part) }
+}
+
+test "every split and spike pays in a frame of several groups" (seed: Int, has_ties: Bool) {
+  var rng = random.new(seed)
+  format = any_format(edit rng, 600)
+  if has_ties {
+    expect_rules_kept(format, repetitive_signal(edit rng, format.pairs))
+  } else {
+    expect_rules_kept(format, any_signal(edit rng, format.pairs))
+  }
+}
+
+// A group has 128 pairs and a window 1,024. Above 2,048, the last bits are rationed by sorting.
+test "every split and spike pays at each size where the planner changes its ways" {
+  pairs = each(128, 129, 1024, 1025, 2048, 2049)
+  (width, pairs_for_each_byte) = each((2, 1), (6, 12), (13, 3))
+  var rng = random.new(pairs + width)
+  format = format_with(pairs, width, pairs / pairs_for_each_byte)
+  expect_rules_kept(format, any_signal(edit rng, pairs))
+  expect_rules_kept(format, repetitive_signal(edit rng, pairs))
+}
+
 // 64 pairs that are exact at 6 bits, apart from the given ones.
 fn quiet_with(spikes: [(Int, i16)]) -> List<i16> {
   var samples = List.filled_by(128, at => i16(at * 7 % 61 - 30))
@@ -157,7 +194,7 @@ fn quiet_with(spikes: [(Int, i16)]) -> List<i16> {
 }
 
 fn round_trip(samples: [i16], spare_bytes: Int) -> List<i16> {
-  format = Setup { pairs: samples.size / 2, width: 6, spare_bytes }.format()
+  format = format_with(samples.size / 2, 6, spare_bytes)
   format.unpack(format.pack(samples))
 }
 
@@ -166,6 +203,20 @@ test "spikes at full scale cost the quiet signal nothing, wherever they fall" {
   samples = quiet_with([(first, 32767), ((first + 3) % 64, -32768), ((first + 40) % 64, 9001)])
   expect round_trip(samples, 0) != samples
   expect round_trip(samples, 10) == samples
+}
+
+test "a large frame's slots go to its spikes, whichever groups those are in" {
+  pairs = each(256, 1024, 2100)
+  first = each(1, 7, 14)
+
+  // Every third block has a spike, and there are just enough spare bytes for their slots.
+  var samples = List.filled_by(2 * pairs, at => i16(at * 7 % 61 - 30)), spikes = 0
+  for pair in first..pairs by 48 {
+    samples[2 * pair..2 * pair + 2].copy_from([32767, -32768])
+    spikes += 1
+  }
+
+  expect round_trip(samples, model.slot_bits(6, 0, spikes).ceil_div(8)) == samples
 }
 
 test "the only slot goes to the spike that does the most harm" {

@@ -2,14 +2,10 @@
 
 import random
 import ./bench/recording { Part }
-import ./blockfloat { Format, Packer, Width }
+import ./blockfloat { Format, Packer }
+import ./formats { any_format, format_with }
 import ./plain/frames as plain
-import ./signals { Shape, signal }
-
-fn format_with(pairs: Int, width: Width, spare_bytes: Int) -> Format {
-  needed = (2 * pairs * width + 5 * pairs.ceil_div(16)).ceil_div(8)
-  Format(needed + spare_bytes, pairs, width) catch _ { panic("the frame is large enough") }
-}
+import ./signals { any_signal, repetitive_signal }
 
 // One packer does all of the frames, so that what it keeps between them is tested too.
 fn expect_same_frames(format: Format, samples: [i16]) {
@@ -28,23 +24,6 @@ fn expect_same_samples(format: Format, frame: [u8]) {
   } else {
     expect format.unpack(frame) fails :damaged
   }
-}
-
-// Returns a format of up to this many pairs, with anything from no spare bits to more than enough.
-fn any_format(edit rng: random.Rng, max_pairs: Int) -> Format {
-  pairs = 1 + rng.below(max_pairs)
-  format_with(pairs, 2 + rng.below(15), rng.below(2 + ((6 * pairs) >> rng.below(6))))
-}
-
-// Returns pieces of several shapes, end to end.
-fn any_signal(edit rng: random.Rng, pairs: Size) -> List<i16> {
-  var samples = List<i16>()
-  while samples.size < 2 * pairs {
-    shape = Shape.all[rng.below(Shape.all.size)]
-    samples.extend(signal(shape, 1 + rng.below(pairs), rng.below(1 << 30)))
-  }
-
-  samples[..2 * pairs]
 }
 
 test "a recording packs as it does in the plain version" {
@@ -77,14 +56,10 @@ test "a block of only spikes and zeros has the plain version's exponent" {
   expect_same_frames(format, [quiet, 1, 0, 0, -20_001, 7])
 }
 
-// Only a few blocks differ, so many bids are worth the same.
 test "ties between blocks are settled as they are in the plain version" (seed: Int) {
   var rng = random.new(seed)
   format = any_format(edit rng, 1500)
-  blocks = any_signal(edit rng, 16 * (1 + rng.below(6))).chunks(32).map(block => copy block)
-  samples =
-    List.filled_by(format.pairs.ceil_div(16), _ => rng.below(blocks.size)).flat_map(n => blocks[n])
-  expect_same_frames(format, samples[..format.frame_samples()])
+  expect_same_frames(format, repetitive_signal(edit rng, format.pairs))
 }
 
 test "a damaged frame unpacks as it does in the plain version" (seed: Int) {

@@ -32,3 +32,21 @@ pub fn signal(shape: Shape, pairs: Size, seed: Int) -> List<i16> {
 
   samples
 }
+
+// Returns pieces of several shapes, end to end.
+pub fn any_signal(edit rng: random.Rng, pairs: Size) -> List<i16> {
+  var samples = List<i16>()
+  while samples.size < 2 * pairs {
+    shape = Shape.all[rng.below(Shape.all.size)]
+    samples.extend(signal(shape, 1 + rng.below(pairs), rng.below(1 << 30)))
+  }
+
+  samples[..2 * pairs]
+}
+
+// Only a few blocks differ, so many bids are worth the same.
+pub fn repetitive_signal(edit rng: random.Rng, pairs: Size) -> List<i16> {
+  blocks = any_signal(edit rng, 16 * (1 + rng.below(6))).chunks(32).map(block => copy block)
+  samples = List.filled_by(pairs.ceil_div(16), _ => rng.below(blocks.size)).flat_map(n => blocks[n])
+  samples[..2 * pairs]
+}

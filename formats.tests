@@ -1,0 +1,15 @@
+// Makes formats for the tests.
+
+import random
+import ./blockfloat { Format, Width }
+
+pub fn format_with(pairs: Int, width: Width, spare_bytes: Int) -> Format {
+  needed = (2 * pairs * width + 5 * pairs.ceil_div(16)).ceil_div(8)
+  Format(needed + spare_bytes, pairs, width) catch _ { panic("the frame is large enough") }
+}
+
+// Returns a format of up to this many pairs, with anything from no spare bits to more than enough.
+pub fn any_format(edit rng: random.Rng, max_pairs: Int) -> Format {
+  pairs = 1 + rng.below(max_pairs)
+  format_with(pairs, 2 + rng.below(15), rng.below(2 + ((6 * pairs) >> rng.below(6))))
+}
