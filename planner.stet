@@ -164,7 +164,7 @@ inline fn Planner.highest_stake(self) -> Int {
 
 // Returns the bits that were sold, or none if the round was called off.
 inline fn Planner.hold_round(edit self, price: Price, spare: Int, must_meet_all: Bool) -> Int? {
-  tested claim if result is some(bits) and spare >= 0 { bits <= spare }
+  claim if result is some(bits) and spare >= 0 { bits <= spare }
   claim must_meet_all or result is not none
 
   least_stake = search.saving_needed(bid_margin * cheapest_bits(@width), price)

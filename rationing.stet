@@ -9,6 +9,8 @@ data Bid { seat: Size = 0, worth: Price = 0 }
 
 // Meets bids in order of worth, when there isn't room for all of them. Returns the bits sold.
 simd fn Planner.ration(edit self, spare: Int) -> Int {
+  claim if spare >= 0 { result <= spare }
+
   for edit group in @groups { group.appraise() }
 
   var left = spare
@@ -28,6 +30,8 @@ simd fn Planner.ration(edit self, spare: Int) -> Int {
 }
 
 inline fn Group.appraise(edit self) {
+  claim every lane in 0..group_blocks { @extra[lane] >= 0 }
+
   // In a lane with no bid, `wanted` has no meaning, and with no extra bits the worth is 0.
   var savings: [Saving; group_blocks] = [0; group_blocks]
   for lane in 0..group_blocks {
@@ -42,22 +46,32 @@ inline fn Group.appraise(edit self) {
 // Meets each bid that there's room for along with all that are worth as much or more, since the
 // order of those makes no difference. Returns the bits sold.
 inline fn Planner.serve_safe_bids(edit self, spare: Int) -> Int {
+  proved require every group in @groups {
+    every lane in 0..group_blocks { group.extra[lane] >= 0 }
+  }
+
+  claim if spare >= 0 { result <= spare }
+
+  spec groups = @groups
+  spec cutoff = clearing_price(groups, spare, 0)
   var sold = 0
   for n in 0..@groups.size {
-    var ahead = [0; group_blocks]
-    worth = @groups[n].worth
-    for other in @groups {
-      for rival in 0..group_blocks {
-        for lane in 0..group_blocks {
-          ahead[lane] += if other.worth[rival] >= worth[lane] { other.extra[rival] } else { 0 }
-        }
-      }
+    invariant @groups.size == groups.size
+    invariant every k in 0..groups.size {
+      @groups[k].worth == groups[k].worth and @groups[k].extra == groups[k].extra
     }
 
+    invariant sold <= demand(groups, n, cutoff)
+
+    ahead = demands_at(@groups, @groups[n].worth)
     edit group = @groups[n]
     group.winners = lanes_where(lane => ahead[lane] <= spare) & group.bidders
     group.waiting &= ~group.winners
-    sold += total(lane => if ahead[lane] <= spare { group.extra[lane] } else { 0 })
+    for lane in 0..group_blocks {
+      invariant sold <= demand(groups, n, cutoff) + groups[n].demand(lane, cutoff)
+
+      sold += if ahead[lane] <= spare { group.extra[lane] } else { 0 }
+    }
   }
 
   sold
@@ -65,6 +79,8 @@ inline fn Planner.serve_safe_bids(edit self, spare: Int) -> Int {
 
 // Serves the waiting bids that could still get something, the best first. Returns the bits left.
 inline fn Planner.serve_best_first(edit self, spare: Int) -> Int {
+  claim if spare >= 0 { result >= 0 }
+
   var left = spare
   for _ in 0..@bids.size {
     // With too few bits to haggle over, a bid is either met or ignored.
@@ -98,6 +114,8 @@ inline fn Planner.serve_best_first(edit self, spare: Int) -> Int {
 // Serves the waiting bids in the order that sorting all bids gives, which is what settles a tie.
 // Returns the bits left.
 simd fn Planner.serve_sorted(edit self, spare: Int) -> Int {
+  claim if spare >= 0 { result >= 0 }
+
   var count = 0
   for block in 0..@bids.size {
     seat = @seat_of(block)
@@ -121,6 +139,8 @@ simd fn Planner.serve_sorted(edit self, spare: Int) -> Int {
 
 // Meets a bid, or as much of it as fits. Returns the bits sold.
 inline fn Planner.serve(edit self, seat: Size, spare: Int) -> Int {
+  claim if spare >= 0 { result <= spare }
+
   edit group = @groups[seat / group_blocks]
   lane = seat % group_blocks
   group.waiting &= ~(u8(1) << lane)
@@ -141,6 +161,8 @@ inline fn Group.haggle(
   width: Width,
   spare: Int,
 ) -> Int {
+  claim if spare >= 0 { result <= spare }
+
   before = @held.bits[lane]
   var bits = before, error = @held.error[lane]
   var too_many = @wanted.bits[lane], its_error = @wanted.error[lane], between = Choices {}
@@ -161,4 +183,52 @@ inline fn Group.haggle(
   }
 
   bits - before
+}
+
+// For each lane, returns the bits that are wanted by all bids that are worth as much or more.
+inline fn demands_at(groups: [Group], worth: [Price; group_blocks]) -> Lanes {
+  claim every lane in 0..group_blocks { result[lane] == demand(groups, groups.size, worth[lane]) }
+
+  var ahead = [0; group_blocks]
+  for n, other in groups {
+    invariant every k in 0..group_blocks { ahead[k] == demand(groups, n, worth[k]) }
+
+    for rival in 0..group_blocks {
+      invariant every k in 0..group_blocks {
+        ahead[k] == demand(groups, n, worth[k]) + other.demand(rival, worth[k])
+      }
+
+      for lane in 0..group_blocks {
+        ahead[lane] += if other.worth[rival] >= worth[lane] { other.extra[rival] } else { 0 }
+      }
+    }
+  }
+
+  ahead
+}
+
+// The bits that are wanted in the first `count` lanes, by bids that are worth `price` or more.
+spec fn Group.demand(self, count: Int, price: Int) -> Int {
+  claim if price > search.prohibitive { result == 0 }
+
+  if not (0 < count <= group_blocks) { return 0 }
+  @demand(count - 1, price) + if @worth[count - 1] >= price { @extra[count - 1] } else { 0 }
+}
+
+// The same for the first `count` groups.
+spec fn demand(groups: [Group], count: Int, price: Int) -> Int {
+  claim if price > search.prohibitive { result == 0 }
+
+  if not (0 < count <= groups.size) { return 0 }
+  demand(groups, count - 1, price) + groups[count - 1].demand(group_blocks, price)
+}
+
+// The lowest price, from `from` on, at which there's room for every bid.
+spec fn clearing_price(groups: [Group], spare: Int, from: Int) -> Int {
+  claim if spare >= 0 { demand(groups, groups.size, result) <= spare }
+  claim every price in from..result { demand(groups, groups.size, price) > spare }
+  decreases search.prohibitive + 1 - from
+
+  if from > search.prohibitive or demand(groups, groups.size, from) <= spare { return from }
+  clearing_price(groups, spare, from + 1)
 }
