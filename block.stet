@@ -43,6 +43,10 @@ pub inline fn split_field(pair: u64, exponent: u64) -> u64 {
   1 | (pair << 1) | (exponent << (1 + mark_bits))
 }
 
+pub inline fn has_pair(mask: u32, pair: Pair) -> Bool { mask & (u32(1) << pair) != 0 }
+
+pub type Pair = Int where 0 <= it < block_pairs
+
 // A frame's samples, as blocks that are all whole. `tail` has any short block, and then zeros.
 pub type Blocks { pub readonly pairs: Size, whole: [i16], tail: [i16; 2 * block_samples] }
 
@@ -81,6 +85,10 @@ pub inline fn pair_errors(lost: [i16; block_samples]) -> [u32; block_pairs] {
 
 // Returns each pair as one word, with I in its low half. This and `halves` cost no instructions.
 pub inline fn joined(samples: [i16; block_samples]) -> [u32; block_pairs] {
+  claim every k in 0..block_pairs {
+    result[k] == u32(u16.wrap(samples[2 * k])) | (u32(u16.wrap(samples[2 * k + 1])) << 16)
+  }
+
   var words = [u32(0); block_pairs]
   for k in 0..block_pairs {
     words[k] = u32(u16.wrap(samples[2 * k])) | (u32(u16.wrap(samples[2 * k + 1])) << 16)
@@ -90,6 +98,10 @@ pub inline fn joined(samples: [i16; block_samples]) -> [u32; block_pairs] {
 }
 
 pub inline fn halves(words: [u32; block_pairs]) -> [i16; block_samples] {
+  claim every k in 0..block_pairs {
+    result[2 * k] == i16.wrap(words[k]) and result[2 * k + 1] == i16.wrap(words[k] >> 16)
+  }
+
   var out = [i16(0); block_samples]
   for k in 0..block_pairs {
     out[2 * k] = i16.wrap(words[k])

@@ -9,6 +9,7 @@ pub module
 import parallel
 import ./bit_stream { has_only_zeros_from }
 import ./block { Blocks, block_pairs, header_bits }
+import ./meaning { holds_blocks }
 import ./planner { Planner }
 import ./quantizer { min_width, sample_bits }
 import ./reader
@@ -169,6 +170,8 @@ fn Format.unpack_batch(self, frames: [u8], edit samples: [i16]) {
 pub fn Format.unpack_frame(self, frame: [u8], edit samples: [i16]) fails BadFrame {
   require samples.size == @frame_samples()
 
+  // Each sample is just what its bits stand for, at an exponent that can't wrap it around.
+  claim if succeeds { holds_blocks(frame, @width, samples, (@pairs + 15) / 16) }
   claim never panics
   claim never allocates
   claim terminates
