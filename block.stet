@@ -11,7 +11,7 @@
 //   1 bit      0
 //   for each pair, I and then Q, in two's complement: a spike's 16-bit samples, or else mantissas
 
-import ./quantizer { Width, sample_bits }
+import ./quantizer { Exponent, Width, sample_bits, square, squared_error, top_exponent }
 
 pub const block_pairs = 16
 pub const block_samples = 2 * block_pairs
@@ -35,6 +35,47 @@ pub const opening_splits = 5
 // `exponents`. `opening` is the start of the header, up to the end of its first five splits. A pair
 // is a spike if rounding it would give a squared error above `spike_above`.
 pub data Layout { exponents: u64, splits: u16, opening: u64, spike_above: u32 }
+
+pub spec fn Layout.exponent(self, pair: Pair) -> Exponent { Int((@exponents >> (4 * pair)) & 15) }
+
+// Whether a reader would accept all of the exponents.
+pub spec fn Layout.suits(self, width: Width) -> Bool {
+  every pair in 0..block_pairs { @exponent(pair) <= top_exponent(width) }
+}
+
+pub spec fn Layout.is_spike(self, samples: [i16; block_samples], width: Width, pair: Pair) -> Bool {
+  pair_error(samples, pair, width, @exponent(pair)) > @spike_above
+}
+
+pub spec fn Layout.spikes_before(
+  self,
+  samples: [i16; block_samples],
+  width: Width,
+  end: Int,
+) -> Int {
+  claim result >= 0
+
+  if not (0 < end <= block_pairs) { return 0 }
+  @spikes_before(samples, width, end - 1) + Int(@is_spike(samples, width, end - 1))
+}
+
+// What the splits and spikes add to a block of these samples.
+pub spec fn Layout.slot_bits(self, samples: [i16; block_samples], width: Width) -> Int {
+  claim result >= 0
+
+  split_bits * @splits.count_ones()
+    + spike_bits(width) * @spikes_before(samples, width, block_pairs)
+}
+
+pub spec fn pair_error(
+  samples: [i16; block_samples],
+  pair: Pair,
+  width: Width,
+  exponent: Exponent,
+) -> Int {
+  squared_error(samples[2 * pair], width, exponent)
+    + squared_error(samples[2 * pair + 1], width, exponent)
+}
 
 // Returns a split's part of the header.
 pub inline fn split_field(pair: u64, exponent: u64) -> u64 {
@@ -74,25 +115,36 @@ pub inline fn Blocks.at(self, n: Size) -> [i16; block_samples] {
 
 // Returns each pair's squared error, given how far each of its samples moves.
 pub inline fn pair_errors(lost: [i16; block_samples]) -> [u32; block_pairs] {
+  claim every pair in 0..block_pairs {
+    result[pair] == square(lost[2 * pair]) + square(lost[2 * pair + 1])
+  }
+
   var errors = [u32(0); block_pairs]
   for pair in 0..block_pairs {
-    (i, q) = (i32(lost[2 * pair]), i32(lost[2 * pair + 1]))
-    errors[pair] = u32.wrap(i * i +% q * q)  // At most 2^31, which fits once it's unsigned.
+    invariant every k in 0..pair { errors[k] == square(lost[2 * k]) + square(lost[2 * k + 1]) }
+
+    errors[pair] = sum_of_squares(lost[2 * pair], lost[2 * pair + 1])
   }
 
   errors
 }
 
+// This is at most 2^31, which fits once it's unsigned.
+inline fn sum_of_squares(i: i16, q: i16) -> u32 {
+  claim result == square(i) + square(q)
+
+  prove 0 <= square(i) <= 1 << 30 and 0 <= square(q) <= 1 << 30
+  u32.wrap(i32(i) * i32(i) +% i32(q) * i32(q))
+}
+
+pub inline fn word_of(i: i16, q: i16) -> u32 { u32(u16.wrap(i)) | (u32(u16.wrap(q)) << 16) }
+
 // Returns each pair as one word, with I in its low half. This and `halves` cost no instructions.
 pub inline fn joined(samples: [i16; block_samples]) -> [u32; block_pairs] {
-  claim every k in 0..block_pairs {
-    result[k] == u32(u16.wrap(samples[2 * k])) | (u32(u16.wrap(samples[2 * k + 1])) << 16)
-  }
+  claim every k in 0..block_pairs { result[k] == word_of(samples[2 * k], samples[2 * k + 1]) }
 
   var words = [u32(0); block_pairs]
-  for k in 0..block_pairs {
-    words[k] = u32(u16.wrap(samples[2 * k])) | (u32(u16.wrap(samples[2 * k + 1])) << 16)
-  }
+  for k in 0..block_pairs { words[k] = word_of(samples[2 * k], samples[2 * k + 1]) }
 
   words
 }

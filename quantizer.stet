@@ -34,6 +34,23 @@ pub inline fn restored(sample: i16, width: Width, exponent: Exponent) -> Int {
   Int(mantissa_of(sample, width, exponent)) << exponent
 }
 
+// Returns a sample's mantissa, and how much lower it comes back.
+pub inline fn rounded_with_loss(sample: i16, width: Width, exponent: Exponent) -> (i16, i16) {
+  claim result.0 == mantissa_of(sample, width, exponent)
+  claim if exponent <= top_exponent(width) {
+    result.1 == sample - restored(sample, width, exponent)
+  } by bits
+
+  mantissa = mantissa_of(sample, width, exponent)
+  (mantissa, sample -% (mantissa <<% exponent))
+}
+
+pub spec fn squared_error(sample: i16, width: Width, exponent: Exponent) -> Int {
+  square(sample - restored(sample, width, exponent))
+}
+
+pub spec fn square(number: Int) -> Int { number * number }
+
 // Returns how much nearer to zero a sample comes back, which is negative if it's further.
 pub inline fn magnitude_lost(sample: i16, width: Width, exponent: Exponent) -> i16 {
   i16.wrap(sample.abs() -% rounded_magnitude(sample, width, exponent))
@@ -66,7 +83,7 @@ pub inline fn highest_useful_exponent(peak: Sample, width: Width) -> Exponent {
   fitting_exponent(min(peak + half_step, 32767), width)
 }
 
-spec fn fits(mantissa: Int, width: Width) -> Bool {
+pub spec fn fits(mantissa: Int, width: Width) -> Bool {
   -(1 << (width - 1)) <= mantissa < 1 << (width - 1)
 }
 

@@ -1,13 +1,18 @@
 // Writes a frame's blocks. All of a block's pairs are rounded at once, one in each lane of a
 // vector, and are then stored two at a time.
 
+part proofs/writer
+
 import masks
 import ./bit_stream { WordBits, Writer }
 import ./block {
-  Blocks, Layout, block_pairs, block_samples, exponent_bits, joined, pair_errors, mark_bits,
-  opening_splits, split_bits, split_field,
+  Blocks, Layout, block_pairs, block_samples, exponent_bits, has_pair, header_bits, joined,
+  pair_errors, mark_bits, opening_splits, split_bits, split_field, word_of,
 }
-import ./quantizer { Width, mantissa_of, sample_bits }
+import ./meaning { is_decoded }
+import ./quantizer {
+  Exponent, Width, fits, mantissa_of, restored, rounded_with_loss, sample_bits, top_exponent,
+}
 
 type PairBits = u32 where 4 <= it <= 32
 
@@ -55,30 +60,18 @@ inline fn write_block(
   edit writer: Writer,
   edit bytes: [u8],
 ) {
-  require bytes.size == reach, writer.position < 8
+  require bytes.size == reach, writer.position < 8, 1 <= count <= 8
 
-  exponents = spread(layout.exponents)
-  var mantissas = [i16(0); block_samples], lost = [i16(0); block_samples]
-  for k in 0..block_samples {
-    exponent = Int(exponents[k] & 15)
-    mantissas[k] = mantissa_of(samples[k], width, exponent)
-    lost[k] = samples[k] -% (mantissas[k] <<% exponent)
+  // So a block stays within `reach`.
+  claim never panics
+  claim if layout.suits(width) {
+    writer.position
+      == old writer.position + header_bits + 4 * count * width + layout.slot_bits(samples, width)
   }
 
-  errors = pair_errors(lost)
-  spikes = masks.bitmask_x16(pair => errors[pair] > layout.spike_above)
+  Fields { fields, lengths, spikes } = encode(samples, layout, width)
+  proof if layout.suits(width) { spikes_are_counted(samples, layout, width, spikes) }
   write_header(layout, spikes, edit writer, edit bytes)
-
-  (exact, rounded) = (joined(samples), joined(mantissas))
-  i_mask = (u32(1) << width) - 1
-  q_mask = i_mask << width
-  var fields = [u32(0); block_pairs], lengths: [PairBits; block_pairs] = [32; block_pairs]
-  for pair in 0..block_pairs {
-    narrow = (rounded[pair] & i_mask) | ((rounded[pair] >> (sample_bits - width)) & q_mask)
-    is_spike = errors[pair] > layout.spike_above
-    fields[pair] = if is_spike { exact[pair] } else { narrow }
-    lengths[pair] = if is_spike { 2 * sample_bits } else { u32(2 * width) }
-  }
 
   var values = [u64(0); 8], sizes: [WordBits; 8] = [8; 8]
   for k in 0..8 {
@@ -90,8 +83,121 @@ inline fn write_block(
   writer.put_eight(edit bytes, values, sizes, count, size)
 }
 
+// A field and its length for each pair. Bit i of `spikes` is about pair i.
+pub data Fields { fields: [u32; block_pairs], lengths: [PairBits; block_pairs], spikes: u16 }
+
+pub inline fn encode(samples: [i16; block_samples], layout: Layout, width: Width) -> Fields {
+  claim if layout.suits(width) {
+    every pair in 0..block_pairs {
+      has_pair(result.spikes, pair) == layout.is_spike(samples, width, pair)
+    }
+  }
+
+  claim if layout.suits(width) {
+    every pair in 0..block_pairs {
+      is_encoded(
+        samples[2 * pair],
+        samples[2 * pair + 1],
+        result.fields[pair],
+        has_pair(result.spikes, pair),
+        width,
+        layout.exponent(pair),
+      )
+    }
+  }
+
+  exponents = spread(layout.exponents)
+  var mantissas = [i16(0); block_samples], lost = [i16(0); block_samples]
+  for k in 0..block_samples {
+    invariant every n in 0..k {
+      mantissas[n] == mantissa_of(samples[n], width, layout.exponent(n / 2))
+    }
+
+    invariant if layout.suits(width) {
+      every n in 0..k {
+        lost[n] == samples[n] - restored(samples[n], width, layout.exponent(n / 2))
+      }
+    }
+
+    exponent = Int(exponents[k] & 15)
+    (mantissas[k], lost[k]) = rounded_with_loss(samples[k], width, exponent)
+  }
+
+  errors = pair_errors(lost)
+  spikes = masks.bitmask_x16(pair => errors[pair] > layout.spike_above)
+  prove every pair in 0..block_pairs {
+    has_pair(spikes, pair) == (errors[pair] > layout.spike_above)
+  }
+
+  (exact, rounded) = (joined(samples), joined(mantissas))
+  var fields = [u32(0); block_pairs], lengths: [PairBits; block_pairs] = [32; block_pairs]
+  for pair in 0..block_pairs {
+    invariant every n in 0..pair {
+      fields[n] == if has_pair(spikes, n) { exact[n] } else { narrowed(rounded[n], width) }
+    }
+
+    narrow = narrowed(rounded[pair], width)
+    is_spike = errors[pair] > layout.spike_above
+    fields[pair] = if is_spike { exact[pair] } else { narrow }
+    lengths[pair] = if is_spike { 2 * sample_bits } else { u32(2 * width) }
+  }
+
+  prove every pair in 0..block_pairs {
+    if layout.suits(width) {
+      is_encoded(
+        samples[2 * pair],
+        samples[2 * pair + 1],
+        fields[pair],
+        has_pair(spikes, pair),
+        width,
+        layout.exponent(pair),
+      )
+    }
+  } by {
+    fields_keep_their_samples(
+      samples[2 * pair],
+      samples[2 * pair + 1],
+      width,
+      layout.exponent(pair),
+    )
+  }
+
+  Fields { fields, lengths, spikes }
+}
+
+// Puts a pair's mantissas side by side, given one in each half of a word.
+inline fn narrowed(pair: u32, width: Width) -> u32 {
+  i_mask = (u32(1) << width) - 1
+  (pair & i_mask) | ((pair >> (sample_bits - width)) & (i_mask << width))
+}
+
+// Whether a field stands for this pair: exactly if it's a spike, and otherwise rounded.
+spec fn is_encoded(
+  i: i16,
+  q: i16,
+  field: u32,
+  is_spike: Bool,
+  width: Width,
+  exponent: Exponent,
+) -> Bool {
+  if is_spike {
+    is_decoded(i, q, field, true, width, exponent)
+  } else {
+    is_decoded(
+      restored(i, width, exponent),
+      restored(q, width, exponent),
+      field,
+      false,
+      width,
+      exponent,
+    )
+  }
+}
+
 // Returns a lane for each sample, whose lowest four bits are its pair's exponent.
 inline fn spread(exponents: u64) -> [u16; block_samples] {
+  claim every k in 0..block_samples { result[k] & 15 == (exponents >> (4 * (k / 2))) & 15 } by bits
+
   var lanes = [u16(0); block_samples]
   for k in 0..block_samples { lanes[k] = u16.wrap(exponents >> (16 * (k / 8))) }
   for k in 0..block_samples { lanes[k] >>= 4 * (k / 2 % 4) }
@@ -99,6 +205,12 @@ inline fn spread(exponents: u64) -> [u16; block_samples] {
 }
 
 inline fn write_header(layout: Layout, spikes: u16, edit writer: Writer, edit bytes: [u8]) {
+  claim writer.position
+    == old writer.position
+      + header_bits
+      + split_bits * layout.splits.count_ones()
+      + (1 + mark_bits) * spikes.count_ones()
+
   splits = layout.splits.count_ones()
   writer.put(edit bytes, layout.opening, exponent_bits + split_bits * min(splits, opening_splits))
   if splits > opening_splits {
@@ -107,7 +219,7 @@ inline fn write_header(layout: Layout, spikes: u16, edit writer: Writer, edit by
       pair = later.trailing_zeros() & 15
       field = split_field(u64(pair), (layout.exponents >> (4 * pair)) & 15)
       if n >= opening_splits { writer.put(edit bytes, field, split_bits) }
-      later &= later - 1
+      later &= later -% 1
     }
   }
 
