@@ -16,6 +16,8 @@ import ./quantizer { Exponent, Width, sample_bits, square, squared_error, top_ex
 pub const block_pairs = 16
 pub const block_samples = 2 * block_pairs
 
+pub type Block = [i16; block_samples]
+
 pub const exponent_bits = 4
 pub const mark_bits = 5
 
@@ -36,7 +38,10 @@ pub const opening_splits = 5
 // is a spike if rounding it would give a squared error above `spike_above`.
 pub data Layout { exponents: u64, splits: u16, opening: u64, spike_above: u32 }
 
-pub spec fn Layout.exponent(self, pair: Pair) -> Exponent { Int((@exponents >> (4 * pair)) & 15) }
+// The nth four bits of a word.
+pub spec fn nibble(word: u64, n: Pair) -> Exponent { Int((word >> (4 * n)) & 15) }
+
+pub spec fn Layout.exponent(self, pair: Pair) -> Exponent { nibble(@exponents, pair) }
 
 // Whether a reader would accept all of the exponents.
 pub spec fn Layout.suits(self, width: Width) -> Bool {
@@ -65,6 +70,11 @@ pub spec fn Layout.slot_bits(self, samples: [i16; block_samples], width: Width) 
 
   split_bits * @splits.count_ones()
     + spike_bits(width) * @spikes_before(samples, width, block_pairs)
+}
+
+// Whether a block of these samples can be written this way, with this many bits to spare.
+pub spec fn Layout.fits(self, samples: Block, width: Width, spare: Int) -> Bool {
+  @suits(width) and @slot_bits(samples, width) <= spare
 }
 
 pub spec fn pair_error(

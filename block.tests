@@ -1,4 +1,5 @@
 import ./bit_stream { FieldBits, Writer }
+import ./planner { plan_of_one }
 import ./quantizer { Exponent, restored }
 import ./reader { read_blocks }
 import ./writer { write_blocks }
@@ -25,7 +26,7 @@ fn Layout.new(splits: u16, run_exponents: [Exponent; block_pairs], spike_above: 
 
 fn written(samples: [i16], layout: Layout, width: Width) -> List<u8> {
   var bytes = List.filled(100, u8(0xff))
-  size = write_blocks(Blocks.of(samples), width, _ => layout, edit bytes)
+  size = write_blocks(Blocks.of(samples), width, plan_of_one(layout, width), edit bytes)
   bytes[..size]
 }
 

@@ -186,6 +186,7 @@ pub fn Format.unpack_frame(self, frame: [u8], edit samples: [i16]) fails BadFram
 
 // Packs a frame at a time into the caller's buffer. It keeps only scratch space between frames.
 pub type Packer { pub readonly format: Format, planner: Planner }
+  claim @planner.is_for(@format.pairs, @format.width)
 
 pub fn Packer.new(format: Format) -> Packer {
   Packer { format, planner: Planner(format.pairs, format.width) }
@@ -195,11 +196,14 @@ pub fn Packer.new(format: Format) -> Packer {
 pub fn Packer.pack_frame(edit self, samples: [i16], edit frame: [u8]) {
   require samples.size == @format.frame_samples(), frame.size == @format.frame_bytes
 
+  // Whatever the signal, the blocks fit the frame.
+  claim never panics
   claim never allocates
+  claim terminates
 
   blocks = Blocks.of(samples)
   @planner.plan(blocks, @format.spare_bits())
 
-  size = writer.write_blocks(blocks, @format.width, n => @planner.layout(n), edit frame)
+  size = writer.write_blocks(blocks, @format.width, @planner, edit frame)
   frame[size..].fill(0)
 }

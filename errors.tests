@@ -4,6 +4,7 @@ import ./signals { Shape, signal }
 
 // One block of a measured group.
 pub data Measured {
+  blocks: [Block; group_blocks],
   ranges: Ranges,
   errors: Errors,
   strips: List<ErrorStrip>,
@@ -18,9 +19,9 @@ pub fn measured(samples: [i16], width: Width, lane: Lane = 0, others: [i16] = []
   blocks[lane] = Blocks.of(samples).at(0)
 
   var strips = List.filled(max_strips(width), [u8(0); 64])
-  ranges = ranges_of(as_strips(blocks), width)
-  errors = measure(as_strips(blocks), ranges, width, edit strips)
-  Measured { ranges, errors, strips: strips[..errors.rows * row_strips], lane, width }
+  ranges = ranges_of(as_strips(blocks), width, proof_only(blocks))
+  errors = measure(as_strips(blocks), ranges, width, edit strips, proof_only(blocks))
+  Measured { blocks, ranges, errors, strips: strips[..errors.rows * row_strips], lane, width }
 }
 
 // Returns the exponent that gives the whole block its least error, and that error.

@@ -4,15 +4,16 @@
 // could gain bids for its best choice at that price, and the bids that save the most error for each
 // bit are met first. So a block always ends with its best choice at some price.
 
-part rationing
+part proofs/planner, rationing
 
 import sorted
-import ./block { Blocks, Layout, block_pairs, block_samples, spike_bits, split_bits }
-import ./errors { ErrorStrip, Ranges, Strip, row_strips }
-import ./lanes { Lane, Lanes, group_blocks, has_lane, lanes_where, largest, total }
+import ./block { Block, Blocks, Layout, block_pairs, block_samples }
+import ./errors { ErrorStrip, Strip, has_blocks, max_strips, row_strips }
+import ./group as grouping { Buyers, Group, cheapest_bits }
+import ./lanes { Lane, Lanes, group_blocks, has_lane, lanes_where, largest }
 import ./quantizer { Width }
-import ./search { Choices, Layouts, Price, Saving }
-import ./seating { number_on, ticket_of, window_blocks }
+import ./search { Price, Saving }
+import ./seating { Tickets, number_on, span_on, ticket_of, window_blocks }
 
 // A block sits out a round unless its error is this many times what one split has to save. One
 // split seldom removes most of an error, so this skips many searches, and costs under 0.1 dB.
@@ -20,28 +21,6 @@ const bid_margin = 3
 
 // A round seldom sells more than this many bits for each block.
 const plentiful_bits = 32
-
-type Extra = Int where -1024 < it < 1024
-
-// A group's rows of errors are the planner's strips from `start` to `end`. Each block has `held`,
-// and those in `bidders` would rather have `wanted`, which takes `extra` bits more. `worth` is the
-// price from which it wouldn't. While bits are rationed, `waiting` is the bidders that haven't been
-// served, and `winners` is those that get what they want. A block leaves the auction when the next
-// thing that it wants doesn't fit.
-type Group {
-  held: Choices = Choices {},
-  wanted: Choices = Choices {},
-  extra: [Extra; group_blocks] = [0; group_blocks],
-  worth: [Price; group_blocks] = [0; group_blocks],
-  layouts: Layouts = Layouts {},
-  ranges: Ranges = Ranges {},
-  start: Size = 0,
-  end: Size = 0,
-  bidders: u8 = 0,
-  waiting: u8 = 0,
-  winners: u8 = 0,
-  have_left: u8 = 0,
-}
 
 // `seats` has each block's place in its window. The lists are reused so that planning doesn't
 // allocate.
@@ -54,25 +33,61 @@ pub type Planner {
 }
 
 pub fn Planner.new(pairs: Size, width: Width) -> Planner {
+  claim if pairs > 0 { result.is_for(pairs, width) }
+
   blocks = pairs.ceil_div(block_pairs)
   groups = blocks.ceil_div(group_blocks)
   Planner {
     width,
     groups: List.filled(groups, Group {}),
-    strips: List.filled(groups * errors.max_strips(width), [u8(0); 8 * group_blocks]),
-    seats: List.filled(blocks.ceil_div(window_blocks), seating.unsorted),
+    strips: List.filled(groups * max_strips(width), [u8(0); 8 * group_blocks]),
+    seats: List.filled(blocks.ceil_div(window_blocks), seating.in_order()),
     bids: List.filled(blocks, Bid {}),
   }
 }
 
-// Chooses the splits and spikes of a frame, which take at most `spare_bits`.
+// Whether it has room for frames of this shape.
+pub spec fn Planner.is_for(self, pairs: Size, width: Width) -> Bool {
+  @has_room() and @width == width and @bids.size == (pairs + 15) / 16
+}
+
+// Whether the layouts can be written for these blocks, with this many bits for splits and spikes.
+pub spec fn Planner.has_planned(self, blocks: Blocks, spare_bits: Int) -> Bool {
+  @has_room()
+    and @has_seats()
+    and @charged_before(@bids.size) <= spare_bits
+    and every n in 0..@bids.size {
+      @layout(n).fits(blocks.at(n), @width, @charged_before(n + 1) - @charged_before(n))
+    }
+}
+
+// The bits that the first `count` blocks have bought.
+pub spec fn Planner.charged_before(self, count: Int) -> Int {
+  claim 0 <= result <= 1024 * max(count, 0)
+
+  if count <= 0 { return 0 }
+  seat = @seat(count - 1)
+  @charged_before(count - 1)
+    + (@groups.get(seat / group_blocks)?.held.bits[seat % group_blocks] else 0)
+}
+
+// Chooses the splits and spikes of a frame.
 pub simd fn Planner.plan(edit self, blocks: Blocks, spare_bits: Int) {
+  proved require @is_for(blocks.pairs, @width) and spare_bits >= 0
+
+  claim never panics
+  claim @is_for(blocks.pairs, old @width) and @has_planned(blocks, spare_bits)
+
   @measure(blocks)
 
-  var spare = spare_bits, price = search.prohibitive, max_halvings = 8
+  spec measured = self
+  var spare = spare_bits, price: Price = search.prohibitive, max_halvings = 8
   while spare >= cheapest_bits(@width) and price > 0 {
+    invariant @is_open() and @keeps_members(measured)
+    invariant 0 <= spare and @bits_of(:holders) + spare <= spare_bits
+
     // Each round lowers the price, unless it was called off, which one halving never is.
-    invariant max_halvings >= 1
+    invariant 1 <= max_halvings <= 8
     decreases price + max_halvings
 
     highest = @highest_stake()
@@ -92,8 +107,24 @@ pub simd fn Planner.plan(edit self, blocks: Blocks, spare_bits: Int) {
     }
   }
 
-  for edit group in @groups {
-    group.layouts = search.layouts_of(group.held, group.ranges, @width)
+  @lay_out()
+  proof the_plan_fits(self, blocks, spare_bits)
+}
+
+inline fn Planner.lay_out(edit self) {
+  proved require @is_open()
+
+  claim never panics
+  claim @keeps_members(old self) and @bits_of(:holders) == (old self).bits_of(:holders)
+  claim every group in @groups { group.is_laid_out(@width) }
+
+  for n, edit group in @groups {
+    invariant @keeps_members(old self)
+      and @is_open()
+      and @bits_of(:holders) == (old self).bits_of(:holders)
+    invariant every k in 0..n { @groups[k].is_laid_out(@width) }
+
+    group.lay_out(@width)
   }
 }
 
@@ -109,49 +140,187 @@ inline fn Planner.seat_of(self, block: Size) -> Size {
 
 // Puts the blocks in groups, and measures those.
 simd fn Planner.measure(edit self, blocks: Blocks) {
-  var start = 0
-  for n, edit seats in @seats {
-    first = n * window_blocks
-    count = min(@bids.size - first, window_blocks)
-    var tickets = [u32(0); window_blocks], pairs = [[u32(0); block_pairs]; row_strips]
-    for at in 0..count by group_blocks {
-      pairs = strips_of(blocks, lane => first + at + lane)
-      ranges = errors.ranges_of(pairs, @width)
-      for lane in 0..group_blocks { tickets[at + lane] = ticket_of(ranges, lane, at + lane) }
+  proved require @has_room()
+
+  claim never panics
+  claim @width == old @width and @bids.size == old @bids.size
+  claim @is_open() and @has_seated(blocks, @bids.size) and @bits_of(:holders) == 0
+
+  var start: Size = 0
+  for n in 0..@seats.size {
+    invariant @has_room() and @has_seated(blocks, min(n * window_blocks, @bids.size))
+    invariant @has_measured(min(n * group_blocks, @groups.size), start)
+
+    start = @measure_window(blocks, n, start)
+  }
+}
+
+// Measures the nth window into the strips from `from` on, and returns where it ended.
+inline fn Planner.measure_window(edit self, blocks: Blocks, n: Size, from: Size) -> Size {
+  proved require @has_room() and n < @seats.size
+  proved require @has_seated(blocks, n * window_blocks) and @has_measured(n * group_blocks, from)
+
+  claim never panics
+  claim @has_room() and @width == old @width and @bids.size == old @bids.size
+  claim @has_seated(blocks, min((n + 1) * window_blocks, @bids.size))
+  claim @has_measured(min((n + 1) * group_blocks, @groups.size), result)
+
+  first = n * window_blocks
+  count = min(@bids.size - first, window_blocks).round_up(group_blocks)
+  var tickets = [u32(0); window_blocks], pairs = [[u32(0); block_pairs]; row_strips]
+  issue_tickets(blocks, first, count, @width, edit tickets, edit pairs)
+
+  // A lone group needs no sorting, and `pairs` is already its own.
+  @seats[n] = if count > group_blocks {
+    seating.sort(edit tickets, count)
+  } else {
+    seating.in_order()
+  }
+
+  prove every k in 0..count { is_ticket(tickets[k], blocks, first, @width) }
+  prove every k in 0..count {
+    @seats[n][k] < count and number_on(tickets[@seats[n][k]]) == k
+  }
+
+  var start = from
+  for at in 0..count by group_blocks {
+    invariant @has_room() and @has_measured((first + at) / group_blocks, start)
+    invariant every k in 0..n * group_blocks {
+      identical(@groups[k].members, (old @groups)[k].members)
     }
 
-    // A lone group needs no sorting, and `pairs` is already its own.
+    invariant every k in 0..at { @seat_has(first + k, blocks, first + number_on(tickets[k])) }
+
+    spec numbers =
+      range_list(0, group_blocks).map(lane => first + number_on(tickets[(at + lane) & 63]))
+    prove every lane in 0..group_blocks { numbers[lane] == first + number_on(tickets[at + lane]) }
     if count > group_blocks {
-      seats = seating.sort(edit tickets, count.round_up(group_blocks))
+      pairs = strips_of(blocks, lane => first + number_on(tickets[at + lane]), proof_only(numbers))
     }
 
-    for at in 0..count by group_blocks {
-      edit group = @groups[(first + at) / group_blocks]
-      if count > group_blocks {
-        pairs = strips_of(blocks, lane => first + number_on(tickets[at + lane]))
+    prove count > group_blocks or numbers == range_list(first, first + group_blocks)
+    ranges = seating.ranges_on(tickets[at..at + group_blocks])
+    start = @measure_group(
+      (first + at) / group_blocks,
+      pairs,
+      ranges,
+      start,
+      proof_only(blocks_at(blocks, numbers)),
+      proof_only(numbers),
+    )
+  }
+
+  prove every block in 0..min(first + window_blocks, @bids.size) { @is_seated(blocks, block) } by {
+    if block < first {
+      prove (old self).is_seated(blocks, block)
+    } else {
+      spec place = @seats[n][block - first]
+      prove @seat(block) == first + place
+        and place < count
+        and number_on(tickets[place]) == block - first
+      prove @seat_has(first + place, blocks, first + number_on(tickets[place]))
+    }
+  }
+
+  start
+}
+
+// Measures the nth group into the strips from `start` on, and returns where it ended.
+inline fn Planner.measure_group(
+  edit self,
+  n: Size,
+  pairs: [Strip; row_strips],
+  ranges: errors.Ranges,
+  start: Size,
+  blocks: ProofOnly<[Block; group_blocks]>,
+  numbers: ProofOnly<List<Int>>,
+) -> Size {
+  proved require @has_room()
+    and n < @groups.size
+    and @has_measured(n, start)
+    and has_blocks(pairs, blocks)
+  proved require every lane in 0..group_blocks { ranges.in_lane(lane).suits(blocks[lane], @width) }
+
+  claim never panics
+  claim @has_room() and @has_measured(n + 1, result)
+  claim @groups[n].members.blocks == blocks and @groups[n].members.numbers == numbers
+  claim every k in 0..n { identical(@groups[k].members, (old @groups)[k].members) }
+
+  @groups[n].measure(pairs, ranges, @width, edit @strips, start, blocks, numbers)
+  prove every k in 0..n { @groups[k].members.are_measured(@strips, @width) } by {
+    spec members = @groups[k].members
+    prove members.are_measured(old @strips, @width) and members.end <= start
+    prove @strips[members.start..members.end] == (old @strips)[members.start..members.end]
+  }
+
+  @groups[n].members.end
+}
+
+// Gives a ticket to `count` blocks, from `first` on, and leaves the last eight's pairs in `pairs`.
+inline fn issue_tickets(
+  blocks: Blocks,
+  first: Size,
+  count: Int,
+  width: Width,
+  edit tickets: Tickets,
+  edit pairs: [Strip; row_strips],
+) {
+  proved require 0 < count <= window_blocks and count % group_blocks == 0 and first <= 1 << 48
+
+  claim never panics
+  claim every k in 0..count {
+    number_on(tickets[k]) == k and is_ticket(tickets[k], blocks, first, width)
+  }
+
+  claim count > group_blocks
+    or has_blocks(pairs, blocks_at(blocks, range_list(first, first + group_blocks)))
+
+  for at in 0..count by group_blocks {
+    invariant every k in 0..at {
+      number_on(tickets[k]) == k and is_ticket(tickets[k], blocks, first, width)
+    }
+
+    invariant at != group_blocks
+      or has_blocks(pairs, blocks_at(blocks, range_list(first, first + group_blocks)))
+
+    spec numbers = range_list(first + at, first + at + group_blocks)
+    pairs = strips_of(blocks, lane => first + at + lane, proof_only(numbers))
+    ranges = errors.ranges_of(pairs, width, proof_only(blocks_at(blocks, numbers)))
+    for lane in 0..group_blocks {
+      invariant every k in 0..at + lane {
+        number_on(tickets[k]) == k and is_ticket(tickets[k], blocks, first, width)
       }
 
-      ranges = seating.ranges_on(tickets[at..at + group_blocks])
-      measured = errors.measure(pairs, ranges, @width, edit @strips[start..])
-      group.ranges = ranges
-      group.held = search.plain(measured)
-      group.start = start
-      start += measured.rows * row_strips
-      group.end = start
-      group.have_left = 0
+      tickets[at + lane] = ticket_of(ranges, lane, at + lane)
     }
   }
 }
 
-inline fn strips_of(blocks: Blocks, block_at: fn(Lane) -> Size) -> [Strip; row_strips] {
+inline fn strips_of(
+  blocks: Blocks,
+  block_at: fn(Lane) -> Size,
+  numbers: ProofOnly<List<Int>>,
+) -> [Strip; row_strips] {
+  proved require numbers.size == group_blocks
+    and every lane in 0..group_blocks { block_at(lane) == numbers[lane] }
+
+  claim has_blocks(result, blocks_at(blocks, numbers))
+
   var chosen = [[i16(0); block_samples]; group_blocks]
-  for lane in 0..group_blocks { chosen[lane] = blocks.at(block_at(lane)) }
+  for lane in 0..group_blocks {
+    invariant every k in 0..lane { chosen[k] == blocks_at(blocks, numbers)[k] }
+
+    chosen[lane] = blocks.at(block_at(lane))
+  }
+
   errors.as_strips(chosen)
 }
 
 // Returns the most error that any block could still be rid of.
-inline fn Planner.highest_stake(self) -> Int {
-  var highest = [0; group_blocks]
+inline fn Planner.highest_stake(self) -> Saving {
+  claim never panics
+
+  var highest: [Saving; group_blocks] = [0; group_blocks]
   for group in @groups {
     for lane in 0..group_blocks {
       stake = if has_lane(group.have_left, lane) { 0 } else { group.held.error[lane] }
@@ -164,40 +333,51 @@ inline fn Planner.highest_stake(self) -> Int {
 
 // Returns the bits that were sold, or none if the round was called off.
 inline fn Planner.hold_round(edit self, price: Price, spare: Int, must_meet_all: Bool) -> Int? {
-  claim if result is some(bits) and spare >= 0 { bits <= spare }
+  proved require @is_open() and spare >= 0
+
+  claim never panics
+  claim if result is some(bits) { bits <= spare }
   claim must_meet_all or result is not none
+
+  // The blocks get no more than was sold.
+  claim @bits_of(:holders) <= (old self).bits_of(:holders) + (result else 0)
+    and (result else 0) >= 0
+  claim @is_open() and @keeps_members(old self)
 
   least_stake = search.saving_needed(bid_margin * cheapest_bits(@width), price)
   var wanted = 0
-  for edit group in @groups {
-    bidders = lanes_where(lane => group.held.error[lane] > least_stake) & ~group.have_left
-    if bidders == 0 {
-      (group.bidders, group.extra) = (0, [0; group_blocks])
-      continue
-    }
+  for n, edit group in @groups {
+    invariant @is_open()
+      and @keeps_members(old self)
+      and @bits_of(:holders) == (old self).bits_of(:holders)
+    invariant every k in 0..n { @groups[k].has_bid(@width) }
+    invariant 0 <= wanted <= 8192 * n
+      and bits_of(@groups[..n], :bidders) <= bits_of(@groups[..n], :holders) + wanted
 
-    search.find_best(
-      @strips[group.start..group.end],
-      group.ranges,
-      @width,
-      price,
-      bidders,
-      edit group.wanted,
-    )
-    for lane in 0..group_blocks {
-      more = group.wanted.bits[lane] - group.held.bits[lane]
-      group.extra[lane] = if has_lane(bidders, lane) { more } else { 0 }
-    }
-
-    group.bidders = lanes_where(lane => group.extra[lane] != 0)
-    wanted += total(lane => group.extra[lane])
+    wanted += group.bid(@strips, @width, price, least_stake)
     if must_meet_all and wanted > spare { return none }
   }
 
   if wanted > spare { return @ration(spare) }
 
-  for edit group in @groups { group.held.adopt(group.wanted, group.bidders) }
+  @settle(:bidders)
   wanted
 }
 
-fn cheapest_bits(width: Width) -> Int { min(split_bits, spike_bits(width)) }
+// Gives those blocks what they want.
+inline fn Planner.settle(edit self, buyers: Buyers) {
+  proved require @is_open()
+  proved require every group in @groups {
+    group.has_bid(@width) and group.mask_of(buyers) & ~group.bidders == 0
+  }
+
+  claim @is_open() and @keeps_members(old self) and @bits_of(:holders) <= (old self).bits_of(buyers)
+
+  for n, edit group in @groups {
+    invariant @is_open() and @keeps_members(old self)
+    invariant every k in n..@groups.size { identical(@groups[k], (old @groups)[k]) }
+    invariant bits_of(@groups[..n], :holders) <= bits_of((old @groups)[..n], buyers)
+
+    group.settle(group.mask_of(buyers), proof_only(@width))
+  }
+}

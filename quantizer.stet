@@ -115,6 +115,15 @@ pub proof fn the_measured_error_is_the_real_one(sample: i16, width: Width, expon
   claim magnitude_lost(sample, width, exponent) == if sample < 0 { -error } else { error } by bits
 }
 
+pub proof fn an_error_is_bounded(sample: i16, width: Width, exponent: Exponent) {
+  require exponent <= top_exponent(width)
+
+  claim squared_error(sample, width, exponent) <= 1 << 30
+
+  never_wraps_or_changes_sign(sample, width, exponent)
+  prove -32768 <= sample - restored(sample, width, exponent) <= 32768
+}
+
 // A higher exponent's values are all multiples of this one's step, so none of them can be nearer.
 pub proof fn nothing_is_clipped(sample: i16, peak: i16, width: Width) {
   require peak >= 0, -Int(peak) - 1 <= sample <= peak

@@ -4,13 +4,22 @@
 // The best choice is the one with the least `error + price * bits`, and of those, the fewest bits.
 // So it never has a split or a spike that doesn't lower its error: dropping that would be better.
 
+part proofs/layouts, proofs/search
+
 import ./block {
-  Layout, block_pairs, exponent_bits, opening_splits, spike_bits, split_bits, split_field,
+  Block, Layout, Pair, pair_error, block_pairs, exponent_bits, has_pair, nibble, opening_splits,
+  spike_bits, split_bits, split_field,
 }
-import ./errors { Error, ErrorStrip, Errors, Ranges, row_strips }
-import ./lanes { Lanes, Words, group_blocks, has_lane }
-import ./quantizer { Width }
-import ./viterbi { Costs, Found, count_shift, error_shift, row_bits }
+import ./errors {
+  Error, ErrorStrip, Errors, Ranges, Span, error_in, exponent_of, is_measured, nonzero_before,
+  pair_in, max_rows, row_strips,
+}
+import ./lanes { Lane, Lanes, Words, group_blocks, has_lane }
+import ./quantizer { Exponent, Width, top_exponent }
+import ./trellis { Route, Trellis, Walk, is_repeat, tally, tally_size, with_pair }
+import ./viterbi {
+  Costs, Found, count_shift, error_shift, is_found, row_bits, trellis_of, word_for,
+}
 
 // A price is the squared error that one bit has to save, in eighths.
 const price_fraction_bits = 3
@@ -19,7 +28,9 @@ const price_fraction_bits = 3
 pub const prohibitive = ((1 << 33) << price_fraction_bits) / split_bits
 pub type Price = Int where 0 <= it <= prohibitive
 
-type Bits = Int where 0 <= it < 1024
+// This is all that a path can count.
+const max_bits = 1023
+pub type Bits = Int where 0 <= it <= max_bits
 
 // A choice for each block. `bits` is what its splits and spikes take, and a pair is a spike if its
 // error is above `spike_above`. Bit i of `splits` is about pair i, and viterbi.stet describes a
@@ -32,9 +43,70 @@ pub data Choices {
   trail: Words = [0; group_blocks],
 }
 
+// One block's choice, for claims.
+pub data Choice { bits: Int, spike_above: Int, splits: u64, trail: u64 }
+
+pub spec fn Choices.in_lane(self, lane: Lane) -> Choice {
+  Choice {
+    bits: @bits[lane],
+    spike_above: @spike_above[lane],
+    splits: @splits[lane],
+    trail: @trail[lane],
+  }
+}
+
+pub spec fn Choice.row(self, pair: Pair) -> Int { nibble(rows_on(@trail, @splits), pair) }
+
+pub spec fn Choice.spikes_before(self, strips: [ErrorStrip], lane: Lane, end: Int) -> Int {
+  if not (0 < end <= block_pairs) { return 0 }
+  is_spike = error_in(strips, @row(end - 1), lane, end - 1) > @spike_above
+  @spikes_before(strips, lane, end - 1) + Int(is_spike)
+}
+
+// Whether a choice is charged for just the splits and spikes that it has, and has no row that's
+// past the top exponent.
+pub spec fn Choice.adds_up(self, strips: [ErrorStrip], lane: Lane, width: Width) -> Bool {
+  opaque
+
+  (splits, spikes) = (u16.wrap(@splits).count_ones(), @spikes_before(strips, lane, block_pairs))
+  @bits == split_bits * splits + spike_bits(width) * spikes
+    and 0 <= @spike_above <= u32.max_value()
+    and every pair in 0..block_pairs {
+      @row(pair) < strips.size / row_strips and not is_repeat(strips, lane, @row(pair))
+    }
+}
+
+// Whether a choice can be written for this block, in no more bits than it's charged.
+pub spec fn Choice.is_sound(self, samples: Block, lowest: Exponent, width: Width) -> Bool {
+  opaque
+
+  @layout(lowest).slot_bits(samples, width) <= @bits
+    and every pair in 0..block_pairs { lowest + @row(pair) <= top_exponent(width) }
+}
+
+spec fn Choice.layout(self, lowest: Exponent) -> Layout {
+  exponents = rows_on(@trail, @splits) +% u64(lowest) *% each_pair
+  Layout {
+    exponents,
+    splits: u16.wrap(@splits),
+    opening: opening_of(exponents, @splits),
+    spike_above: u32.wrap(@spike_above),
+  }
+}
+
 // Replaces the choices in some of the lanes.
 pub inline fn Choices.adopt(edit self, other: Choices, mask: u8) {
+  claim every lane in 0..group_blocks {
+    @in_lane(lane)
+      == if has_lane(mask, lane) { other.in_lane(lane) } else { (old self).in_lane(lane) }
+  }
+
   for lane in 0..group_blocks {
+    invariant every k in 0..group_blocks {
+      @in_lane(k)
+        == if k < lane and has_lane(mask, k) { other.in_lane(k) } else { (old self).in_lane(k) }
+    }
+
     is_new = has_lane(mask, lane)
     @error[lane] = if is_new { other.error[lane] } else { @error[lane] }
     @bits[lane] = if is_new { other.bits[lane] } else { @bits[lane] }
@@ -44,19 +116,14 @@ pub inline fn Choices.adopt(edit self, other: Choices, mask: u8) {
   }
 }
 
-pub type Saving = Int where 0 <= it <= 1 << 37
+pub type Saving = Int where 0 <= it <= 1 << 41
 
 // Returns the lowest price at which `bits` aren't worth taking to save this much error. With fewer
 // than two bits, there's nothing to buy, and the price is 0.
-pub inline fn price_of(error: Saving, bits: Int) -> Price {
-  require 0 <= bits <= max_bits
-
+pub inline fn price_of(error: Saving, bits: Bits) -> Price {
   rounded_up = u64(error << price_fraction_bits) + u64(max(bits - 1, 0))
   Int(min(rounded_up.mul_high(reciprocals[bits]), prohibitive))
 }
-
-// No best choice takes more bits than 16 spikes do at the narrowest width.
-const max_bits = block_pairs * spike_bits(quantizer.min_width)
 
 // Multiplying by one of these divides exactly, for any number under 2^54.
 const reciprocals = List.filled_by(max_bits + 1, bits => if bits < 2 {
@@ -66,16 +133,24 @@ const reciprocals = List.filled_by(max_bits + 1, bits => if bits < 2 {
 })
 
 // Returns the error that `bits` have to save, to be worth taking at this price.
-pub fn saving_needed(bits: Int, price: Price) -> Int { (price * bits) >> price_fraction_bits }
+pub fn saving_needed(bits: Bits, price: Price) -> Int { (price * bits) >> price_fraction_bits }
 
 // Returns the choices with no split and no spike.
 pub inline fn plain(errors: Errors) -> Choices {
-  var trail = [u64(0); group_blocks]
-  for lane in 0..group_blocks {
-    trail[lane] = u64(errors.shared_row[lane] | (errors.shared_row[lane] << 32))
+  claim every lane in 0..group_blocks {
+    result.in_lane(lane) == plain_choice(errors.shared_row[lane])
   }
 
+  var trail = [u64(0); group_blocks]
+  for lane in 0..group_blocks { trail[lane] = plain_trail(errors.shared_row[lane]) }
+
   Choices { error: errors.shared_error, trail }
+}
+
+inline fn plain_trail(row: Exponent) -> u64 { u64(row | (row << 32)) }
+
+pub spec fn plain_choice(row: Exponent) -> Choice {
+  Choice { bits: 0, spike_above: u32.max_value(), splits: 0, trail: plain_trail(row) }
 }
 
 // Below this price, a split and a spike fit the words of viterbi.stet. Only a block with a step of
@@ -93,14 +168,20 @@ pub simd fn find_best(
   mask: u8,
   edit best: Choices,
 ) {
+  proved require ranges.rows_for_all() * row_strips <= strips.size <= max_rows * row_strips
+
+  claim never panics
+  claim every lane in 0..group_blocks {
+    if has_lane(mask, lane) { best.in_lane(lane).adds_up(strips, lane, width) }
+  }
+
   if price >= price_limit {
     search_slowly(strips, width, price, mask, edit best)
     return
   }
 
   rows = ranges.rows_for(mask)
-  bit = u64((price << price_shift) + (1 << count_shift))
-  costs = Costs { split: split_bits * bit, spike: u64(spike_bits(width)) * bit }
+  costs = costs_at(price, width)
   found = if mask.count_ones() > max_few {
     search_all(rows, strips, costs)
   } else {
@@ -109,7 +190,15 @@ pub simd fn find_best(
 
   spike_above = spike_threshold(width, price)
   for lane in 0..group_blocks {
+    invariant every k in 0..lane {
+      if has_lane(mask, k) { best.in_lane(k).adds_up(strips, k, width) }
+    }
+
     path = found.paths[lane]
+    proof if has_lane(mask, lane) {
+      the_best_path_adds_up(strips, lane, rows, width, price, path, found.trails[lane])
+    }
+
     bits = (path >> count_shift) & ((1 << (price_shift - count_shift)) - 1)
     best.error[lane] = (Int(path >> price_shift) - Int(u64(price) * bits)) >> price_fraction_bits
     best.bits[lane] = Int(bits)
@@ -119,12 +208,31 @@ pub simd fn find_best(
   }
 }
 
+inline fn costs_at(price: Price, width: Width) -> Costs {
+  require price < price_limit
+
+  claim result.split == cost_of(split_bits, price)
+    and result.spike == cost_of(spike_bits(width), price)
+  claim result.keep_rows()
+
+  bit = u64((price << price_shift) + (1 << count_shift))
+  Costs { split: split_bits * bit, spike: u64(spike_bits(width)) * bit }
+}
+
 inline fn spike_threshold(width: Width, price: Price) -> Int {
   min(saving_needed(spike_bits(width), price), u32.max_value())
 }
 
 // Each number of rows has its own code, which keeps the paths in registers.
 inline fn search_all(rows: Int, strips: [ErrorStrip], costs: Costs) -> Found {
+  require 1 <= rows <= max_rows, strips.size >= rows * row_strips
+  proved require costs.keep_rows()
+
+  claim never panics
+  claim every lane in 0..group_blocks {
+    is_found(trellis_of(strips, lane, rows, costs), result.paths[lane], result.trails[lane])
+  }
+
   match rows {
     1 => viterbi.all<1>(strips, costs)
     2 => viterbi.all<2>(strips, costs)
@@ -148,9 +256,22 @@ inline fn search_all(rows: Int, strips: [ErrorStrip], costs: Costs) -> Found {
 const max_few = group_blocks / 2
 
 inline fn search_few(rows: Int, strips: [ErrorStrip], mask: u8, costs: Costs) -> Found {
+  require 1 <= rows <= max_rows, strips.size >= rows * row_strips
+  proved require mask.count_ones() <= max_few
+  proved require costs.keep_rows()
+
+  claim never panics
+  claim every lane in 0..group_blocks {
+    if has_lane(mask, lane) {
+      is_found(trellis_of(strips, lane, rows, costs), result.paths[lane], result.trails[lane])
+    }
+  }
+
   shuffle = shuffles[mask]
+  proof the_shuffle_is_right(mask)
   var picks = [u32(0); 16]
-  for k in 0..16 { picks[k] = (shuffle.picks >> (4 * (k / 2))) & 15 }
+  for k in 0..16 { picks[k] = shuffle.pick(k / 2) }
+  prove every lane in 0..group_blocks { word_for(picks, lane) == shuffle.pick(lane) }
 
   few = match rows {
     1 => viterbi.few<1>(strips, picks, costs)
@@ -173,7 +294,12 @@ inline fn search_few(rows: Int, strips: [ErrorStrip], mask: u8, costs: Costs) ->
 
   var found = Found { paths: [0; group_blocks], trails: [0; group_blocks] }
   for lane in 0..group_blocks {
-    from = Int((u64(shuffle.places) >> (4 * lane)) & 7)
+    invariant every k in 0..lane {
+      found.paths[k] == few.paths[shuffle.place(k)]
+        and found.trails[k] == few.trails[shuffle.place(k)]
+    }
+
+    from = shuffle.place(lane)
     (found.paths[lane], found.trails[lane]) = (few.paths[from], few.trails[from])
   }
 
@@ -181,8 +307,13 @@ inline fn search_few(rows: Int, strips: [ErrorStrip], mask: u8, costs: Costs) ->
 }
 
 // With four bits for each lane, `picks` has the word of a strip that the lane searches, and
-// `places` has the lane where its own block is searched.
-data Shuffle { picks: u32 = 0, places: u32 = 0 }
+// `places` has the lane where its own block is searched. Lanes that are left over search the first
+// block.
+data Shuffle { picks: u32 = 0x1010_1010, places: u32 = 0 }
+
+inline fn Shuffle.pick(self, lane: Lane) -> u32 { (@picks >> (4 * lane)) & 15 }
+
+inline fn Shuffle.place(self, lane: Lane) -> Lane { Int((u64(@places) >> (4 * lane)) & 7) }
 
 // There's one for each mask of a few blocks.
 const shuffles = List.filled_by(256, mask => shuffle_for(u8(mask)))
@@ -199,48 +330,147 @@ fn shuffle_for(mask: u8) -> Shuffle {
   shuffle
 }
 
-// Searches a block at a time, from one end. A path is as in viterbi.stet, without its row.
+// Searches a block at a time, from one end.
 fn search_slowly(strips: [ErrorStrip], width: Width, price: Price, mask: u8, edit best: Choices) {
-  cost_shift = price_shift - row_bits
-  bit = (price << cost_shift) + (1 << (count_shift - row_bits))
-  rows = strips.size / row_strips
+  require row_strips <= strips.size <= max_rows * row_strips
+
+  claim never panics
+  claim every lane in 0..group_blocks {
+    if has_lane(mask, lane) { best.in_lane(lane).adds_up(strips, lane, width) }
+  }
+
   for lane in 0..group_blocks {
-    if not has_lane(mask, lane) { continue }
-
-    var paths = [0; 15], least = 0, last_rows = u64(0)
-    for pair in 0..block_pairs {
-      restart = least + split_bits * bit + ((1 << pair) >> 1)
-      var best_row = 0
-      least = Int.max_value()
-      for row in 0..rows {
-        error = errors.error_at(strips, row, lane, pair)
-        cost = min(error << (cost_shift + price_fraction_bits), spike_bits(width) * bit)
-        paths[row] = min(paths[row], restart) + cost
-        if paths[row] < least { (least, best_row) = (paths[row], row) }
-      }
-
-      last_rows |= u64(best_row) << (4 * pair)
+    invariant every k in 0..lane {
+      if has_lane(mask, k) { best.in_lane(k).adds_up(strips, k, width) }
     }
 
-    bits = (least >> (count_shift - row_bits)) & ((1 << (price_shift - count_shift)) - 1)
-    splits = u64(least & 0x7fff) << 1
-    best.error[lane] = ((least >> cost_shift) - price * bits) >> price_fraction_bits
+    if not has_lane(mask, lane) { continue }
+
+    path = walk_slowly(strips, lane, width, price)
+    bits = (path.low >> (count_shift - row_bits)) & ((1 << (price_shift - count_shift)) - 1)
+    splits = u64(path.low & 0x7fff) << 1
+    best.error[lane] = (path.high + (path.low >> cost_shift) - price * bits) >> price_fraction_bits
     best.bits[lane] = bits
     best.spike_above[lane] = spike_threshold(width, price)
     best.splits[lane] = splits
-    best.trail[lane] = trail_of(splits, last_rows)
+    best.trail[lane] = trail_of(splits, path.last_rows)
+    proof the_slow_path_adds_up(strips, lane, width, price, path)
   }
+}
+
+const cost_shift = price_shift - row_bits
+
+// A path as in viterbi.stet, without its row, is `(high << cost_shift) + low`. At a high price, a
+// whole block's may not fit one word.
+data LongPath { high: Size = 0, low: Size = 0, last_rows: u64 = 0 }
+
+// How much worse a path is than the best one of the step before: at most a split and a pair's
+// error.
+const max_excess = 1 << 62
+type Excess = Int where 0 <= it <= max_excess
+
+// Returns a block's best path. Each step takes the best so far off all of the paths.
+inline fn walk_slowly(strips: [ErrorStrip], lane: Lane, width: Width, price: Price) -> LongPath {
+  require row_strips <= strips.size <= max_rows * row_strips
+
+  spec walk = priced(strips, lane, strips.size / row_strips, width, price).front()
+  claim never panics
+  claim result.follows(walk, block_pairs)
+
+  bit = (price << cost_shift) + (1 << (count_shift - row_bits))
+  (rows, spike) = (strips.size / row_strips, spike_bits(width) * bit)
+  prove 16 * spike == walk.trellis.spike and spike >= 0
+  var paths: [Excess; max_rows] = [0; max_rows], best = LongPath {}
+  for pair in 0..block_pairs {
+    invariant best.follows(walk, pair)
+    invariant every k in 0..rows { best.plus(paths[k], k) == walk.path(pair, k) }
+    invariant pair > 0 or every k in 0..rows { paths[k] == 0 }
+
+    restart = split_bits * bit + ((1 << pair) >> 1)
+    prove pair == 0 or 16 * ((1 << pair) >> 1) == 8 << pair by { cases pair }
+    var least: Excess = max_excess, best_row = 0
+    spec before = paths
+    for row in 0..rows {
+      invariant every k in row..rows { paths[k] == before[k] }
+      invariant every k in 0..row {
+        least <= paths[k] and best.plus(paths[k], k) == walk.path(pair + 1, k)
+      }
+
+      invariant 0 <= best_row < max(row, 1) and best_row == walk.least_row(pair + 1, row)
+      invariant least == if row == 0 { max_excess } else { paths[best_row] }
+
+      error = errors.error_at(strips, row, lane, pair)
+      paths[row] =
+        min(paths[row], restart) + min(error << (cost_shift + price_fraction_bits), spike)
+      prove best.plus(paths[row], row) == walk.path(pair + 1, row)
+      if paths[row] < least { (least, best_row) = (paths[row], row) }
+    }
+
+    spec extended = paths
+    for row in 0..rows {
+      invariant every k in 0..rows {
+        paths[k] == extended[k] - if k < row { least } else { 0 }
+      }
+
+      paths[row] -= least
+    }
+
+    proof one_more_nibble(best.last_rows, pair, best_row)
+    best.high += least >> cost_shift
+    best.low += least & ((1 << cost_shift) - 1)
+    best.last_rows |= u64(best_row) << (4 * pair)
+  }
+
+  best
 }
 
 // `last_rows` has four bits for each pair, which give its row if it's the last of its run.
 fn trail_of(splits: u64, last_rows: u64) -> u64 {
-  var trail = u64(0), row = last_rows >> 60
-  for pair in reverse 0..block_pairs {
-    if (splits >> (pair + 1)) & 1 == 1 { row = (last_rows >> (4 * pair)) & 15 }
-    trail |= row << (4 * if pair < row_strips { row_strips - 1 - pair } else { pair })
+  spec given = rows_on(result, splits)
+  claim nibble(given, 15) == nibble(last_rows, 15)
+  claim every pair in 0..15 {
+    nibble(given, pair)
+      == if has_pair(u16.wrap(splits), pair + 1) {
+        nibble(last_rows, pair)
+      } else {
+        nibble(given, pair + 1)
+      }
   }
 
-  trail
+  var rows = last_rows
+  for pair in reverse 0..block_pairs - 1 {
+    invariant every k in 0..block_pairs {
+      nibble(rows, k)
+        == if k < pair or k == 15 or has_pair(u16.wrap(splits), k + 1) {
+          nibble(last_rows, k)
+        } else {
+          nibble(rows, k + 1)
+        }
+    }
+
+    if not has_pair(u16.wrap(splits), pair + 1) { rows = with_next_row(rows, pair) }
+  }
+
+  proof a_whole_trail_reads_back(rows, splits)
+  reversed_front(rows) | (rows & 0xffff_ffff_0000_0000)
+}
+
+// Gives a pair the row of the one after it.
+inline fn with_next_row(rows: u64, pair: Pair) -> u64 {
+  claim every k in 0..15 {
+    nibble(result, k) == nibble(rows, if k == pair { k + 1 } else { k })
+  } by bits
+
+  claim pair == 15 or nibble(result, 15) == nibble(rows, 15) by bits
+
+  own = u64(15) << (4 * pair)
+  (rows & ~own) | ((rows >> 4) & own)
+}
+
+// Returns the first eight rows, in the opposite order.
+inline fn reversed_front(rows: u64) -> u64 {
+  swapped = u64(u32.wrap(rows).swap_bytes())
+  ((swapped >> 4) & 0x0f0f_0f0f) | ((swapped << 4) & 0xf0f0_f0f0)
 }
 
 // A layout for each block.
@@ -251,7 +481,7 @@ pub data Layouts {
   spike_above: Lanes = [0; group_blocks],
 }
 
-pub inline fn Layouts.in_lane(self, lane: Int) -> Layout {
+pub inline fn Layouts.in_lane(self, lane: Lane) -> Layout {
   Layout {
     exponents: @exponents[lane],
     splits: u16.wrap(@splits[lane]),
@@ -260,15 +490,44 @@ pub inline fn Layouts.in_lane(self, lane: Int) -> Layout {
   }
 }
 
-pub inline fn layouts_of(choices: Choices, ranges: Ranges, width: Width) -> Layouts {
+// A word with a 1 in each pair's four bits.
+const each_pair = u64(0x1111_1111_1111_1111)
+
+pub inline fn layouts_of(
+  choices: Choices,
+  ranges: Ranges,
+  width: Width,
+  blocks: ProofOnly<[Block; group_blocks]>,
+) -> Layouts {
+  proved require every lane in 0..group_blocks {
+    ranges.in_lane(lane).suits(blocks[lane], width)
+      and choices.in_lane(lane).is_sound(blocks[lane], ranges.lowest[lane], width)
+  }
+
+  claim never panics
+  claim every lane in 0..group_blocks {
+    result.in_lane(lane).fits(blocks[lane], width, choices.bits[lane])
+  }
+
   var layouts = Layouts { splits: choices.splits, spike_above: choices.spike_above }
   for lane in 0..group_blocks {
+    invariant layouts.splits == choices.splits and layouts.spike_above == choices.spike_above
+    invariant every k in 0..lane { layouts.in_lane(k).fits(blocks[k], width, choices.bits[k]) }
+
     (splits, spikes) = (choices.splits[lane], ranges.all_spikes[lane])
     is_spiked = (splits == 0) & (spikes != 0) & (choices.bits[lane] == spikes * spike_bits(width))
-    lowest = u64(if is_spiked { max(ranges.lowest[lane] - 1, 0) } else { ranges.lowest[lane] })
-    exponents = rows_on(choices.trail[lane], splits) + lowest * 0x1111_1111_1111_1111
+    lowest = if is_spiked { max(ranges.lowest[lane] - 1, 0) } else { ranges.lowest[lane] }
+    proof a_sound_choice_fits(
+      choices.in_lane(lane),
+      blocks[lane],
+      ranges.in_lane(lane),
+      lowest,
+      width,
+    )
+    exponents = rows_on(choices.trail[lane], splits) + u64(lowest) * each_pair
     layouts.exponents[lane] = exponents
     layouts.opening[lane] = opening_of(exponents, splits)
+    prove layouts.in_lane(lane) == choices.in_lane(lane).layout(lowest)
   }
 
   layouts
@@ -276,8 +535,26 @@ pub inline fn layouts_of(choices: Choices, ranges: Ranges, width: Width) -> Layo
 
 // Returns four bits for each pair, with its row. It follows the trail outward from the middle.
 inline fn rows_on(trail: u64, splits: u64) -> u64 {
-  swapped = u64(u32.wrap(trail).swap_bytes())
-  var front = ((swapped >> 4) & 0x0f0f_0f0f) | ((swapped << 4) & 0xf0f0_f0f0)
+  claim nibble(result, 7) == nibble(trail, 0) and nibble(result, 8) == nibble(trail, 8) by bits
+  claim every pair in 0..7 {
+    nibble(result, pair)
+      == if has_pair(u16.wrap(splits), pair + 1) {
+        nibble(trail, 7 - pair)
+      } else {
+        nibble(result, pair + 1)
+      }
+  } by bits
+
+  claim every pair in 9..16 {
+    nibble(result, pair)
+      == if has_pair(u16.wrap(splits), pair) {
+        nibble(trail, pair)
+      } else {
+        nibble(result, pair - 1)
+      }
+  } by bits
+
+  var front = reversed_front(trail)
   var back = trail & 0xffff_ffff_0000_0000
   for n in 1..row_strips {
     (early, late) = (u64(15) << (4 * (7 - n)), u64(15) << (4 * (8 + n)))

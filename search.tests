@@ -19,7 +19,8 @@ fn best_at(block: Measured, price: Price) -> (Int, Int) {
 data Marks { splits: u16, spikes: u16, exponents: List<Int> }
 
 fn marks_at(samples: [i16], block: Measured, price: Price) -> Marks {
-  layout = layouts_of(choices_at(block, price), block.ranges, block.width).in_lane(block.lane)
+  layout = layouts_of(choices_at(block, price), block.ranges, block.width, proof_only(block.blocks))
+    .in_lane(block.lane)
   exponents = List.filled_by(block_pairs, pair => Int((layout.exponents >> (4 * pair)) & 15))
   var spikes = u16(0)
   for pair, exponent in exponents {
@@ -146,8 +147,8 @@ test "a block gets the same choice whichever others are searched, and by the slo
     var found = Choices {}
     found.adopt(choices_at(block, price, mask | (u8(1) << lane)), u8(1) << lane)
     expect (found.error[lane], found.bits[lane]) == (slowly.error[lane], slowly.bits[lane])
-    expect layouts_of(found, block.ranges, block.width).in_lane(lane)
-      == layouts_of(slowly, block.ranges, block.width).in_lane(lane)
+    expect layouts_of(found, block.ranges, block.width, proof_only(block.blocks)).in_lane(lane)
+      == layouts_of(slowly, block.ranges, block.width, proof_only(block.blocks)).in_lane(lane)
   }
 }
 

@@ -3,7 +3,7 @@
 // A group is searched if any of its blocks bids, and over as many rows as any of them needs. So the
 // loud blocks, which bid early and need many rows, are best kept together.
 
-import ./errors { Ranges }
+import ./errors { Ranges, Span }
 import ./lanes { Lane, group_blocks }
 
 // Blocks are only sorted among this many neighbors, which are a window.
@@ -23,6 +23,9 @@ const priority_shift = 24
 pub inline fn ticket_of(ranges: Ranges, lane: Lane, number: Int) -> u32 {
   require 0 <= number < window_blocks
 
+  claim number_on(result) == number by bits
+  claim span_on(result) == ranges.in_lane(lane) by bits
+
   (lowest, highest) = (ranges.lowest[lane], ranges.highest[lane])
   u32(
     ((3 * highest + 15 - lowest) << priority_shift)
@@ -35,12 +38,24 @@ pub inline fn ticket_of(ranges: Ranges, lane: Lane, number: Int) -> u32 {
 
 pub inline fn number_on(ticket: u32) -> Size { Int(~ticket >> number_shift) & (window_blocks - 1) }
 
+pub spec fn span_on(ticket: u32) -> Span {
+  Span {
+    lowest: (Int(ticket) >> lowest_shift) & 15,
+    highest: (Int(ticket) >> highest_shift) & 15,
+    all_spikes: Int(ticket) & 31,
+  }
+}
+
 // Returns the ranges on a group's tickets.
 pub inline fn ranges_on(tickets: [u32]) -> Ranges {
   require tickets.size == group_blocks
 
+  claim every lane in 0..group_blocks { result.in_lane(lane) == span_on(tickets[lane]) }
+
   var ranges = Ranges {}
   for lane in 0..group_blocks {
+    invariant every k in 0..lane { ranges.in_lane(k) == span_on(tickets[k]) }
+
     ticket = Int(tickets[lane])
     ranges.lowest[lane] = (ticket >> lowest_shift) & 15
     ranges.highest[lane] = (ticket >> highest_shift) & 15
@@ -50,34 +65,107 @@ pub inline fn ranges_on(tickets: [u32]) -> Ranges {
   ranges
 }
 
-// The places of blocks that aren't sorted.
-pub const unsorted = in_order()
+// Returns the places of blocks that aren't sorted.
+pub inline fn in_order() -> [u8; window_blocks] {
+  claim every n in 0..window_blocks { result[n] == n }
 
-fn in_order() -> [u8; window_blocks] {
   var places = [u8(0); window_blocks]
   for n in 0..window_blocks { places[n] = u8(n) }
   places
 }
 
 // Sorts the first `count` tickets, which are all different, with the largest first, and returns
-// where each went. Each one's place is the number above it, so no branch depends on them.
+// where each went.
 pub inline fn sort(edit tickets: Tickets, count: Int) -> [u8; window_blocks] {
   require 0 <= count <= window_blocks
+  proved require every n in 0..count {
+    every k in 0..n { tickets[k] != tickets[n] }
+  }
+
+  // No ticket is lost, and none is made up.
+  claim every n in 0..count { result[n] < count and tickets[result[n]] == (old tickets)[n] }
+  claim every k in 0..count {
+    any n in 0..count { tickets[k] == (old tickets)[n] }
+  }
+
+  claim never panics
+
+  before = tickets
+  places = places_of(before, count)
+  prove every n in 0..count {
+    places[n] < count and every k in 0..n { places[k] != places[n] }
+  } by {
+    prove every k in 0..n { places[k] != places[n] } by {
+      a_larger_ticket_comes_first(before, count, k, n)
+      a_larger_ticket_comes_first(before, count, n, k)
+    }
+  }
+
+  for n in 0..count {
+    invariant every k in 0..n { tickets[places[k]] == before[k] }
+    invariant every k in 0..count {
+      any from in 0..count { tickets[k] == before[from] }
+    }
+
+    tickets[places[n]] = before[n]
+  }
+
+  places
+}
+
+// Each ticket's place is the number above it, so no branch depends on them.
+inline fn places_of(tickets: Tickets, count: Int) -> [u8; window_blocks] {
+  require 0 <= count <= window_blocks
+
+  claim every n in 0..count { result[n] == number_above(tickets, count, tickets[n]) }
+  claim never panics
 
   var places = [u8(0); window_blocks]
   for start in 0..count by 16 {
+    invariant every n in 0..min(start, count) {
+      places[n] == number_above(tickets, count, tickets[n])
+    }
+
     var own = [u32(0); 16], above = [u32(0); 16]
     own.copy_from(tickets[start..start + 16])
-    for other in tickets[..count] {
+    for seen, other in tickets[..count] {
+      invariant every k in 0..16 { above[k] == number_above(tickets, seen, own[k]) }
+
       for k in 0..16 {
+        invariant every n in 0..16 {
+          above[n] == number_above(tickets, if n < k { seen + 1 } else { seen }, own[n])
+        }
+
         above[k] = if other > own[k] { above[k] + 1 } else { above[k] }
       }
     }
 
-    for k in 0..16 { places[start + k] = u8.wrap(above[k]) }
+    for k in 0..16 {
+      invariant every n in 0..start + k { places[n] == number_above(tickets, count, tickets[n]) }
+
+      places[start + k] = u8.wrap(above[k])
+    }
   }
 
-  before = tickets
-  for n in 0..count { tickets[places[n]] = before[n] }
   places
+}
+
+// How many of the first `count` tickets are larger than this one.
+spec fn number_above(tickets: Tickets, count: Int, ticket: u32) -> Int {
+  claim 0 <= result <= max(count, 0)
+  claim if count <= window_blocks and any n in 0..count { tickets[n] == ticket } { result < count }
+
+  if not (0 < count <= window_blocks) { return 0 }
+  number_above(tickets, count - 1, ticket) + Int(tickets[count - 1] > ticket)
+}
+
+proof fn a_larger_ticket_comes_first(tickets: Tickets, count: Int, a: Int, b: Int) {
+  require 0 <= count <= window_blocks, 0 <= a < window_blocks, 0 <= b < window_blocks
+
+  claim if tickets[a] > tickets[b] {
+    number_above(tickets, count, tickets[a]) + Int(a < count)
+      <= number_above(tickets, count, tickets[b])
+  }
+
+  if count > 0 { a_larger_ticket_comes_first(tickets, count - 1, a, b) }
 }

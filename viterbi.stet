@@ -4,9 +4,12 @@
 // Each step has to wait for the one before it. So a block is searched from both ends at once, and
 // the two halves are joined in the middle.
 
-import ./block { block_pairs }
-import ./errors { ErrorStrip, row_strips }
+part proofs/viterbi
+
+import ./block { Pair, block_pairs, nibble }
+import ./errors { ErrorStrip, error_in, row_strips }
 import ./lanes { Lane, Words, group_blocks, lanes_where }
+import ./trellis { Trellis, Walk, a_path_is_bounded, the_least_row_is_least }
 
 // A path is one word, so that one addition extends it and one `min` picks the better of two. From
 // the top, it has `error + price * bits`, then the bits, then a mask of the splits at pairs 1 to
@@ -23,6 +26,13 @@ const max_cost = 5 << 56
 pub type Cost = u64 where it <= max_cost
 pub data Costs { split: Cost, spike: Cost }
 
+// Neither changes a path's row.
+pub spec fn Costs.keep_rows(self) -> Bool { @split % 16 == 0 and @spike % 16 == 0 }
+
+pub spec fn trellis_of(strips: [ErrorStrip], lane: Lane, rows: Int, costs: Costs) -> Trellis {
+  Trellis { strips, lane, rows, split: costs.split, spike: costs.spike }
+}
+
 // No pair adds more than a spike to the best path through half a block, so that has at most these
 // bits, and no other path is worse by more than a split and a spike.
 const best_bits = (u64(1) << 62) - 1
@@ -33,6 +43,17 @@ type SplitBit = u64 where it <= 1 << count_shift
 // of its run that's nearest the middle of the block. They go outward from pair 7, and then from
 // pair 8.
 pub data Found { paths: Words, trails: Words }
+
+// Whether these are a block's best path and its trail.
+pub spec fn is_found(trellis: Trellis, path: u64, trail: u64) -> Bool {
+  (front, back) = (trellis.front(), trellis.back())
+  path == trellis.best()
+    and nibble(trail, 0) == front.half().last
+    and nibble(trail, 8) == back.half().last
+    and every k in 1..8 {
+      nibble(trail, k) == front.best_row(8 - k) and nibble(trail, 8 + k) == back.best_row(8 - k)
+    }
+}
 
 // The search of eight half blocks. `seen` has every bit that `best` has had, which lets one check
 // at the end stand for a guard in each step.
@@ -46,16 +67,45 @@ data Halves<rows> {
 // Searches all of a group's blocks, in the first `rows` of the rows that `strips` has.
 pub inline fn all<rows>(strips: [ErrorStrip], costs: Costs) -> Found {
   require strips.size >= rows * row_strips
+  proved require costs.keep_rows()
 
+  claim never panics
+  claim every lane in 0..group_blocks {
+    is_found(trellis_of(strips, lane, rows, costs), result.paths[lane], result.trails[lane])
+  }
+
+  spec fronts = range_list(0, group_blocks).map(lane => walk_on(strips, 2 * lane, rows, costs))
+  spec backs = range_list(0, group_blocks).map(lane => walk_on(strips, 2 * lane + 1, rows, costs))
   var front = start<rows>(), back = start<rows>(), rest = strips, n = 0
   stride = strips.size / row_strips
   while rest.size >= stride and n < row_strips {
-    step<rows>(edit front, _ => split_bit(n), costs, row => front_errors(rest[row]))
-    step<rows>(edit back, _ => split_bit(block_pairs - n), costs, row => back_errors(rest[row]))
+    invariant 0 <= n <= row_strips and is_rest(rest, strips, n)
+    invariant all_follow<rows>(front, fronts, n)
+    invariant all_follow<rows>(back, backs, n)
+
+    proof the_rest_has_the_errors(rest, strips, n, rows, costs)
+    step<rows>(
+      edit front,
+      _ => split_bit(n),
+      costs,
+      rest,
+      front_errors,
+      proof_only(fronts),
+      proof_only(n),
+    )
+    step<rows>(
+      edit back,
+      _ => split_bit(block_pairs - n),
+      costs,
+      rest,
+      back_errors,
+      proof_only(backs),
+      proof_only(n),
+    )
     (rest, n) = (rest[stride..], n + 1)
   }
 
-  joined<rows>(front, back, costs)
+  joined<rows>(front, back, costs, proof_only(fronts), proof_only(backs))
 }
 
 // Searches up to four of a group's blocks, which takes half as many steps. Their front halves go in
@@ -63,17 +113,76 @@ pub inline fn all<rows>(strips: [ErrorStrip], costs: Costs) -> Found {
 // lane reads, twice over. What's found for a block is in the lane of its front half.
 pub inline fn few<rows>(strips: [ErrorStrip], picks: [u32; 16], costs: Costs) -> Found {
   require strips.size >= rows * row_strips
+  proved require costs.keep_rows()
+  proved require every lane in 0..group_blocks {
+    word_for(picks, lane) == word_for(picks, lane - lane % 2) / 2 * 2 + lane % 2
+  }
 
+  claim never panics
+  claim every lane in 0..group_blocks {
+    if lane % 2 == 0 {
+      is_found(
+        trellis_of(strips, word_for(picks, lane) / 2, rows, costs),
+        result.paths[lane],
+        result.trails[lane],
+      )
+    }
+  }
+
+  spec walks =
+    range_list(0, group_blocks).map(lane => walk_on(strips, word_for(picks, lane), rows, costs))
+  spec partners = range_list(0, group_blocks).map(lane => walks[(lane ^ 1) & 7])
   var halves = start<rows>(), rest = strips, n = 0
   stride = strips.size / row_strips
   while rest.size >= stride and n < row_strips {
+    invariant 0 <= n <= row_strips and is_rest(rest, strips, n)
+    invariant all_follow<rows>(halves, walks, n)
+
+    proof the_rest_has_the_errors(rest, strips, n, rows, costs)
+    proof the_bits_alternate(n)
     step<rows>(
       edit halves,
       lane => alternating_bits[n][lane],
       costs,
-      row => picked_errors(rest[row], picks),
+      rest,
+      strip => picked_errors(strip, picks),
+      proof_only(walks),
+      proof_only(n),
     )
     (rest, n) = (rest[stride..], n + 1)
+  }
+
+  prove every lane in 0..group_blocks {
+    if lane % 2 == 0 {
+      meet(walks[lane], partners[lane])
+        and identical(
+          walks[lane].trellis,
+          trellis_of(strips, word_for(picks, lane) / 2, rows, costs),
+        )
+    }
+  } by {
+    prove (lane ^ 1) & 7 == lane + 1
+      and word_for(picks, lane + 1) / 2 == word_for(picks, lane) / 2
+      and word_for(picks, lane + 1) % 2 == 1
+  }
+
+  joined<rows>(
+    halves,
+    with_lanes_swapped<rows>(halves),
+    costs,
+    proof_only(walks),
+    proof_only(partners),
+  )
+}
+
+pub spec fn word_for(picks: [u32; 16], lane: Int) -> Pair { Int(picks[(2 * lane + 1) & 15] & 15) }
+
+inline fn with_lanes_swapped<rows>(halves: Halves<rows>) -> Halves<rows> {
+  claim every lane in 0..group_blocks {
+    result.best[lane] == halves.best[lane ^ 1]
+      and result.trail[lane] == halves.trail[lane ^ 1]
+      and result.seen[lane] == halves.seen[lane]
+      and every row in 0..rows { result.paths[row][lane] == halves.paths[row][lane ^ 1] }
   }
 
   var others = Halves {
@@ -83,11 +192,23 @@ pub inline fn few<rows>(strips: [ErrorStrip], picks: [u32; 16], costs: Costs) ->
     seen: halves.seen,
   }
 
-  for row in 0..rows { others.paths[row] = swapped(halves.paths[row]) }
-  joined<rows>(halves, others, costs)
+  for row in 0..rows {
+    invariant every k in 0..row { others.paths[k] == swapped(halves.paths[k]) }
+
+    others.paths[row] = swapped(halves.paths[row])
+  }
+
+  others
 }
 
 inline fn start<rows>() -> Halves<rows> {
+  claim every lane in 0..group_blocks {
+    result.best[lane] == 0
+      and result.trail[lane] == 0
+      and result.seen[lane] == 0
+      and every row in 0..rows { result.paths[row][lane] == row }
+  }
+
   var paths: [[Path; group_blocks]; rows] = [[0; group_blocks]; rows]
   for row in 0..rows { paths[row] = [u64(row); group_blocks] }
   Halves { paths, best: [0; group_blocks], trail: [0; group_blocks], seen: [0; group_blocks] }
@@ -98,11 +219,36 @@ inline fn step<rows>(
   edit halves: Halves<rows>,
   bit_in: fn(Lane) -> SplitBit,
   costs: Costs,
-  errors_in: fn(Int) -> Words,
+  strips: [ErrorStrip],
+  errors_in: fn(ErrorStrip) -> Words,
+  walks: ProofOnly<List<Walk>>,
+  n: ProofOnly<Int>,
 ) {
+  proved require 0 <= n < row_strips and rows <= strips.size
+  proved require all_follow<rows>(halves, walks, n) and all_pay(walks, rows, costs)
+  proved require every lane in 0..group_blocks { bit_in(lane) == 8 << walks[lane].gap(n) }
+  proved require every row in 0..rows {
+    every lane in 0..group_blocks { errors_in(strips[row])[lane] == walks[lane].error(n, row) }
+  }
+
+  claim all_follow<rows>(halves, walks, n + 1)
+
   for row in 0..rows {
-    errors = errors_in(row)
+    invariant every k in 0..rows {
+      every lane in 0..group_blocks {
+        halves.paths[k][lane] == walks[lane].path(if k < row { n + 1 } else { n }, k)
+      }
+    }
+
+    errors = errors_in(strips[row])
+    spec before = halves.paths
     for lane in 0..group_blocks {
+      invariant every k in 0..rows { k == row or halves.paths[k] == before[k] }
+      invariant every k in 0..group_blocks {
+        halves.paths[row][k] == walks[k].path(if k < lane { n + 1 } else { n }, row)
+      }
+
+      proof a_step_follows(walks[lane], n, row, halves.best[lane])
       restart =
         (halves.best[lane] & (best_bits & ~row_mask)) + (costs.split + bit_in(lane)) + u64(row)
       halves.paths[row][lane] =
@@ -111,7 +257,18 @@ inline fn step<rows>(
   }
 
   halves.best = least_of<rows>(halves.paths)
+  prove every lane in 0..group_blocks { halves.best[lane] == walks[lane].best(n + 1) } by {
+    the_least_row_is_least(walks[lane], n + 1, rows)
+    prove halves.best[lane] <= halves.paths[walks[lane].best_row(n + 1)][lane]
+  }
+
   for lane in 0..group_blocks {
+    invariant every k in 0..group_blocks {
+      halves.seen[k] <= best_bits
+        and is_trail(halves.trail[k], walks[k], if k < lane { n + 1 } else { n })
+    }
+
+    proof the_trail_grows(walks[lane], n, halves.best[lane], halves.trail[lane], halves.seen[lane])
     halves.seen[lane] |= halves.best[lane]
     halves.trail[lane] = (halves.trail[lane] <<% row_bits) | (halves.best[lane] & row_mask)
   }
@@ -119,6 +276,11 @@ inline fn step<rows>(
 
 // The paths meet in pairs, as in a tournament, so that few steps have to wait for others.
 inline fn least_of<rows>(paths: [[Path; group_blocks]; rows]) -> [Path; group_blocks] {
+  claim every lane in 0..group_blocks {
+    (every row in 0..rows { result[lane] <= paths[row][lane] })
+      and any row in 0..rows { result[lane] == paths[row][lane] }
+  }
+
   var left = paths
   for round in 0..4 {
     for row in 0..rows {
@@ -134,14 +296,45 @@ inline fn least_of<rows>(paths: [[Path; group_blocks]; rows]) -> [Path; group_bl
 }
 
 // Joins the halves, either within a run or at a split.
-inline fn joined<rows>(front: Halves<rows>, back: Halves<rows>, costs: Costs) -> Found {
+inline fn joined<rows>(
+  front: Halves<rows>,
+  back: Halves<rows>,
+  costs: Costs,
+  fronts: ProofOnly<List<Walk>>,
+  backs: ProofOnly<List<Walk>>,
+) -> Found {
+  proved require all_follow<rows>(front, fronts, row_strips) and all_pay(fronts, rows, costs)
+  proved require all_follow<rows>(back, backs, row_strips)
+
+  claim never panics
+  claim every lane in 0..group_blocks {
+    if meet(fronts[lane], backs[lane]) {
+      is_found(fronts[lane].trellis, result.paths[lane], result.trails[lane])
+    }
+  }
+
+  prove every lane in 0..group_blocks { front.seen[lane] | back.seen[lane] <= best_bits }
   if lanes_where(lane => (front.seen[lane] | back.seen[lane]) > best_bits) != 0 {
     panic("a path has overflowed")
   }
 
   var found = Found { paths: [u64.max_value(); group_blocks], trails: [0; group_blocks] }
   for row in 0..rows {
+    invariant every k in 0..group_blocks { is_through(found.paths[k], fronts[k], backs[k], row) }
+
     for lane in 0..group_blocks {
+      invariant every k in 0..group_blocks {
+        is_through(found.paths[k], fronts[k], backs[k], if k < lane { row + 1 } else { row })
+      }
+
+      proof one_more_row(
+        found.paths[lane],
+        fronts[lane],
+        backs[lane],
+        row,
+        front.paths[row][lane],
+        back.paths[row][lane],
+      )
       found.paths[lane] =
         min(found.paths[lane], front.paths[row][lane] + (back.paths[row][lane] & ~row_mask))
     }
@@ -149,10 +342,29 @@ inline fn joined<rows>(front: Halves<rows>, back: Halves<rows>, costs: Costs) ->
 
   split = costs.split + split_bit(row_strips)
   for lane in 0..group_blocks {
+    invariant every k in lane..group_blocks {
+      is_through(found.paths[k], fronts[k], backs[k], rows)
+    }
+
+    invariant every k in 0..lane {
+      if meet(fronts[k], backs[k]) { is_found(fronts[k].trellis, found.paths[k], found.trails[k]) }
+    }
+
     apart = (front.best[lane] & ~row_mask) + (back.best[lane] & ~row_mask) + split
     trails = front.trail[lane] | (back.trail[lane] <<% 32)
     row = found.paths[lane] & row_mask
     through = (trails & ~(row_mask | (row_mask << 32))) | row | (row << 32)
+    proof if meet(fronts[lane], backs[lane]) {
+      the_halves_meet(fronts[lane].trellis, front.best[lane], back.best[lane], found.paths[lane])
+      trails_side_by_side(front.trail[lane], back.trail[lane], row)
+      prove apart == fronts[lane].trellis.apart()
+      prove is_found(
+        fronts[lane].trellis,
+        min(apart, found.paths[lane]),
+        if apart < found.paths[lane] { trails } else { through },
+      )
+    }
+
     found.trails[lane] = if apart < found.paths[lane] { trails } else { through }
     found.paths[lane] = min(apart, found.paths[lane])
   }
@@ -177,6 +389,8 @@ fn bits_in_turn() -> [[SplitBit; group_blocks]; row_strips] {
 }
 
 inline fn swapped<T: Plain>(numbers: [T; group_blocks]) -> [T; group_blocks] {
+  claim every lane in 0..group_blocks { identical(result[lane], numbers[lane ^ 1]) }
+
   var out = numbers
   for lane in 0..group_blocks { out[lane] = numbers[lane ^ 1] }
   out
@@ -184,12 +398,16 @@ inline fn swapped<T: Plain>(numbers: [T; group_blocks]) -> [T; group_blocks] {
 
 // An error belongs in the top half of a path's word, so one instruction takes it from a strip.
 inline fn front_errors(strip: ErrorStrip) -> Words {
+  claim every lane in 0..group_blocks { result[lane] == error_word(strip, 2 * lane) }
+
   var errors = [u64(0); group_blocks]
   for lane in 0..group_blocks { errors[lane] = strip.load_le64(8 * lane) <<% error_shift }
   errors
 }
 
 inline fn back_errors(strip: ErrorStrip) -> Words {
+  claim every lane in 0..group_blocks { result[lane] == error_word(strip, 2 * lane + 1) }
+
   var errors = [u64(0); group_blocks]
   for lane in 0..group_blocks {
     errors[lane] = strip.load_le64(8 * lane) & 0xffff_ffff_0000_0000
@@ -199,8 +417,15 @@ inline fn back_errors(strip: ErrorStrip) -> Words {
 }
 
 inline fn picked_errors(strip: ErrorStrip, picks: [u32; 16]) -> Words {
+  claim every lane in 0..group_blocks { result[lane] == error_word(strip, word_for(picks, lane)) }
+
   var words = [u32(0); 16], picked = [u8(0); 64]
   for k in 0..16 { words[k] = strip.load_le32(4 * k) }
-  for k in 0..16 { picked.store_le32(4 * k, words[Int(picks[k] & 15)]) }
+  for k in 0..16 {
+    invariant every n in 0..k { picked.load_le32(4 * n) == words[Int(picks[n] & 15)] }
+
+    picked.store_le32(4 * k, words[Int(picks[k] & 15)])
+  }
+
   back_errors(picked)
 }

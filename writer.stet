@@ -10,6 +10,7 @@ import ./block {
   pair_errors, mark_bits, opening_splits, split_bits, split_field, word_of,
 }
 import ./meaning { is_decoded }
+import ./planner { Planner }
 import ./quantizer {
   Exponent, Width, fits, mantissa_of, restored, rounded_with_loss, sample_bits, top_exponent,
 }
@@ -22,24 +23,50 @@ const reach = 256 + 8
 const buffer_bytes = 512
 
 // Returns the bytes that the blocks take. What comes after those isn't changed.
-pub simd fn write_blocks(
-  blocks: Blocks,
-  width: Width,
-  layout_of: fn(Size) -> Layout,
-  edit frame: [u8],
-) -> Size {
+pub simd fn write_blocks(blocks: Blocks, width: Width, plan: Planner, edit frame: [u8]) -> Size {
+  spec last = (blocks.pairs + 15) / 16
+  proved require plan.is_for(blocks.pairs, width)
+  proved require plan.has_planned(
+    blocks,
+    8 * frame.size - header_bits * last - 2 * width * blocks.pairs,
+  )
+
+  claim never panics
+  claim terminates
+  claim result <= frame.size
+
+  prove every k in 0..last + 1 { plan.charged_before(last - k) <= plan.charged_before(last) }
   var buffer = [u8(0); buffer_bytes + reach], emptied = 0, position = 0, pending = u64(0), n = 0
   count = blocks.pairs.ceil_div(block_pairs)
   loop {
+    invariant is_on_course(blocks.pairs, width, plan.charged_before(n), n, emptied, position)
+      and position < 8
+    invariant n < count or count == 0
+    decreases count - n
+
+    spec before = n
     while n < count and 0 <= position < 8 * buffer_bytes {
+      invariant is_on_course(blocks.pairs, width, plan.charged_before(n), n, emptied, position)
+      invariant if n == before { position < 8 } else { n > before and position >= 4 * width }
+
       at = position >> 3
       twos = min(blocks.pairs - n * block_pairs, block_pairs).ceil_div(2)
       var writer = Writer { position: position & 7, pending }
-      write_block(blocks.at(n), twos, layout_of(n), width, edit writer, edit buffer[at..at + reach])
+      write_block(
+        blocks.at(n),
+        twos,
+        plan.layout(n),
+        width,
+        edit writer,
+        edit buffer[at..at + reach],
+      )
       (position, pending, n) = (8 * at + writer.position, writer.pending, n + 1)
     }
 
     if n == count { break }
+    prove plan.charged_before(last - (last - n)) <= plan.charged_before(last)
+    prove 2 * width * (n * block_pairs) <= 2 * width * blocks.pairs
+    prove emptied + (position >> 3) <= frame.size
     frame[emptied..emptied + (position >> 3)].copy_from(buffer[..position >> 3])
     (emptied, position) = (emptied + (position >> 3), position & 7)
   }
@@ -47,9 +74,28 @@ pub simd fn write_blocks(
   // An odd pair at the end was written with a pair of zeros, which doesn't count.
   buffer[position >> 3] = u8.wrap(pending)
   size = (position - blocks.pairs % 2 * 2 * width).ceil_div(8)
+  prove 0 <= size and emptied + size <= frame.size by { cases blocks.pairs % 2 == 0 }
   frame[emptied..emptied + size].copy_from(buffer[..size])
   emptied + size
 }
+
+// Whether the first `n` blocks have taken no more bits than they were charged.
+spec fn is_on_course(
+  pairs: Int,
+  width: Width,
+  charged: Int,
+  n: Int,
+  emptied: Int,
+  position: Int,
+) -> Bool {
+  0 <= n <= (pairs + 15) / 16
+    and 0 <= emptied
+    and 0 <= position < 8 * buffer_bytes + max_block_bits
+    and 8 * emptied + position
+      <= header_bits * n + 2 * width * min(n * block_pairs, pairs + pairs % 2) + charged
+}
+
+const max_block_bits = 1024
 
 // Writes the header, and the first `2 * count` pairs.
 inline fn write_block(
@@ -64,6 +110,7 @@ inline fn write_block(
 
   // So a block stays within `reach`.
   claim never panics
+  claim 4 * width <= writer.position - old writer.position <= max_block_bits
   claim if layout.suits(width) {
     writer.position
       == old writer.position + header_bits + 4 * count * width + layout.slot_bits(samples, width)

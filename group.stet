@@ -1,0 +1,375 @@
+// Eight blocks that are measured and searched together, and their bids in the planner's auction.
+
+import ./block { Block, spike_bits, split_bits }
+import ./errors {
+  ErrorStrip, Ranges, Strip, has_blocks, is_measured, max_rows, max_strips, row_strips,
+}
+import ./lanes { Lane, group_blocks, has_lane, lanes_where }
+import ./quantizer { Width }
+import ./search { Bits, Choices, Layouts, Price, Saving }
+
+// What's settled about a group once it has been measured. Its rows of errors are the planner's
+// strips from `start` to `end`. Only proofs need its blocks' samples, and their numbers in the
+// frame.
+pub data Members {
+  ranges: Ranges = Ranges {},
+  start: Size = 0,
+  end: Size = 0,
+  blocks: ProofOnly<[Block; group_blocks]> = proof_only([[0; 32]; group_blocks]),
+  numbers: ProofOnly<List<Int>> = proof_only([]),
+}
+
+pub spec fn Members.are_measured(self, strips: [ErrorStrip], width: Width) -> Bool {
+  @ranges.rows_for_all() * row_strips <= @end - @start <= max_rows * row_strips
+    and @start <= @end <= strips.size
+    and every lane in 0..group_blocks {
+      @ranges.in_lane(lane).suits(@blocks[lane], width)
+        and is_measured(strips[@start..@end], lane, @blocks[lane], @ranges.lowest[lane], width)
+    }
+}
+
+pub spec fn Members.can_have(self, choices: Choices, lane: Lane, width: Width) -> Bool {
+  choices.in_lane(lane).is_sound(@blocks[lane], @ranges.lowest[lane], width)
+}
+
+// Finds the best choices for the blocks in `mask`. `strips` is all of the planner's.
+inline fn Members.find_best(
+  self,
+  strips: [ErrorStrip],
+  width: Width,
+  price: Price,
+  mask: u8,
+  edit best: Choices,
+) {
+  proved require @are_measured(strips, width)
+
+  claim never panics
+  claim every lane in 0..group_blocks {
+    if has_lane(mask, lane) { @can_have(best, lane, width) }
+  }
+
+  search.find_best(strips[@start..@end], @ranges, width, price, mask, edit best)
+  prove every lane in 0..group_blocks {
+    if has_lane(mask, lane) { @can_have(best, lane, width) }
+  } by {
+    search.a_found_choice_is_sound(
+      best.in_lane(lane),
+      strips[@start..@end],
+      lane,
+      @blocks[lane],
+      @ranges.lowest[lane],
+      width,
+    )
+  }
+}
+
+// Each block has `held`, and those in `bidders` would rather have `wanted`, which takes `extra`
+// bits more. `worth` is the price from which it wouldn't. While bits are rationed, `waiting` is the
+// bidders that haven't been served, and `winners` is those that get what they want. A block leaves
+// the auction when the next thing that it wants doesn't fit.
+pub data Group {
+  held: Choices = Choices {},
+  wanted: Choices = Choices {},
+  extra: [Bits; group_blocks] = [0; group_blocks],
+  worth: [Price; group_blocks] = [0; group_blocks],
+  layouts: Layouts = Layouts {},
+  members: Members = Members {},
+  bidders: u8 = 0,
+  waiting: u8 = 0,
+  winners: u8 = 0,
+  have_left: u8 = 0,
+}
+
+// Whose bids are met. With `holders`, it's nobody's.
+pub type Buyers = holders | bidders | winners
+
+pub inline fn Group.mask_of(self, buyers: Buyers) -> u8 {
+  match buyers {
+    :holders => 0
+    :bidders => @bidders
+    :winners => @winners
+  }
+}
+
+pub spec fn Group.is_sound(self, width: Width) -> Bool {
+  every lane in 0..group_blocks { @members.can_have(@held, lane, width) }
+}
+
+// Whether each bid is for a sound choice, and offers to pay for it.
+pub spec fn Group.has_bid(self, width: Width) -> Bool {
+  @is_sound(width) and every lane in 0..group_blocks {
+    if has_lane(@bidders, lane) {
+      @members.can_have(@wanted, lane, width)
+        and @wanted.bits[lane] <= @held.bits[lane] + @extra[lane]
+    }
+  }
+}
+
+pub spec fn Group.is_rationed(self, width: Width) -> Bool {
+  @has_bid(width) and (@waiting | @winners) & ~@bidders == 0
+}
+
+// The bits that the first `count` blocks would hold, if the bids in `mask` were met.
+pub spec fn Group.bits_in(self, count: Int, mask: u8) -> Int {
+  if not (0 < count <= group_blocks) { return 0 }
+  lane = count - 1
+  @bits_in(lane, mask) + @held.bits[lane] + if has_lane(mask, lane) { @extra[lane] } else { 0 }
+}
+
+pub spec fn Group.bits_with(self, mask: u8) -> Int { @bits_in(group_blocks, mask) }
+
+// Measures a group's blocks into the strips from `start` on, and gives each its plain choice.
+pub inline fn Group.measure(
+  edit self,
+  pairs: [Strip; row_strips],
+  ranges: Ranges,
+  width: Width,
+  edit strips: [ErrorStrip],
+  start: Size,
+  blocks: ProofOnly<[Block; group_blocks]>,
+  numbers: ProofOnly<List<Int>>,
+) {
+  proved require has_blocks(pairs, blocks) and start + max_strips(width) <= strips.size
+  proved require every lane in 0..group_blocks { ranges.in_lane(lane).suits(blocks[lane], width) }
+
+  claim never panics
+  claim @members.blocks == blocks and @members.numbers == numbers
+  claim start <= @members.end <= start + max_strips(width)
+    and strips[..start] == (old strips)[..start]
+  claim @members.are_measured(strips, width) and @is_sound(width) and @bits_with(0) == 0
+
+  measured = errors.measure(pairs, ranges, width, edit strips[start..], blocks)
+  @members = Members { ranges, start, end: start + measured.rows * row_strips, blocks, numbers }
+  @held = search.plain(measured)
+  @have_left = 0
+  prove strips[start..@members.end] == strips[start..][..measured.rows * row_strips]
+  prove every lane in 0..group_blocks {
+    @members.can_have(@held, lane, width) and @held.bits[lane] == 0
+  } by {
+    search.a_plain_choice_is_sound(
+      measured.shared_row[lane],
+      blocks[lane],
+      ranges.lowest[lane],
+      width,
+    )
+  }
+}
+
+// Has each block with more error than `least_stake` bid at this price. Returns the bits wanted.
+pub inline fn Group.bid(
+  edit self,
+  strips: [ErrorStrip],
+  width: Width,
+  price: Price,
+  least_stake: Int,
+) -> Int {
+  proved require @members.are_measured(strips, width) and @is_sound(width)
+
+  claim never panics
+  claim @has_bid(width) and identical(@members, old @members)
+  claim @bits_with(0) == (old self).bits_with(0) and @bits_with(@bidders) <= @bits_with(0) + result
+  claim 0 <= result <= 1024 * group_blocks
+
+  bidders = lanes_where(lane => @held.error[lane] > least_stake) & ~@have_left
+  if bidders == 0 {
+    (@bidders, @extra) = (0, [0; group_blocks])
+    return 0
+  }
+
+  // A lower price never makes a block want fewer bits. If it did, it could keep what it has.
+  @members.find_best(strips, width, price, bidders, edit @wanted)
+  for lane in 0..group_blocks {
+    invariant every k in 0..lane {
+      @extra[k] == if has_lane(bidders, k) { max(@wanted.bits[k] - @held.bits[k], 0) } else { 0 }
+    }
+
+    more = max(@wanted.bits[lane] - @held.bits[lane], 0)
+    @extra[lane] = if has_lane(bidders, lane) { more } else { 0 }
+  }
+
+  @bidders = lanes_where(lane => @extra[lane] != 0)
+  lanes.total(lane => @extra[lane])
+}
+
+// Meets the bids in `mask`. Any other bidder leaves the auction.
+pub inline fn Group.settle(edit self, mask: u8, width: ProofOnly<Width>) {
+  proved require @has_bid(width) and mask & ~@bidders == 0
+
+  claim @is_sound(width) and identical(@members, old @members)
+  claim @bits_with(0) <= (old self).bits_with(mask)
+
+  prove every lane in 0..group_blocks {
+    if has_lane(mask, lane) { has_lane(@bidders, lane) }
+  }
+
+  @held.adopt(@wanted, mask)
+  @have_left |= @bidders & ~mask
+  prove every lane in 0..group_blocks {
+    @held.bits[lane] <= (old @held).bits[lane] + if has_lane(mask, lane) { @extra[lane] } else { 0 }
+  }
+
+  prove every n in 0..group_blocks + 1 { @bits_in(n, 0) <= (old self).bits_in(n, mask) }
+}
+
+pub inline fn Group.appraise(edit self) {
+  claim identical(self, Group { ..old self, worth: @worth, waiting: @bidders, winners: 0 })
+  claim @bits_with(0) == (old self).bits_with(0)
+
+  // In a lane with no bid, `wanted` has no meaning, and with no extra bits the worth is 0.
+  var savings: [Saving; group_blocks] = [0; group_blocks]
+  for lane in 0..group_blocks {
+    savings[lane] = max(@held.error[lane] - @wanted.error[lane], 0)
+  }
+
+  for lane in 0..group_blocks { @worth[lane] = search.price_of(savings[lane], @extra[lane]) }
+  @waiting = @bidders
+  @winners = 0
+}
+
+// The bits that are wanted in the first `count` lanes, by bids that are worth `price` or more.
+pub spec fn Group.demand(self, count: Int, price: Int) -> Int {
+  claim 0 <= result <= 1024 * max(count, 0)
+  claim if price > search.prohibitive { result == 0 }
+
+  if not (0 < count <= group_blocks) { return 0 }
+  @demand(count - 1, price) + if @worth[count - 1] >= price { @extra[count - 1] } else { 0 }
+}
+
+// Makes winners of just the bids that have room, given the bits `ahead` of each. All of those are
+// worth at least `cutoff`. Returns the bits sold.
+pub inline fn Group.serve_safe_bids(
+  edit self,
+  ahead: lanes.Lanes,
+  spare: Int,
+  cutoff: ProofOnly<Int>,
+) -> Int {
+  proved require every lane in 0..group_blocks { ahead[lane] > spare or @worth[lane] >= cutoff }
+
+  claim identical(self, Group { ..old self, winners: @winners, waiting: @waiting })
+  claim @winners & ~@bidders == 0 and @waiting & ~old @waiting == 0
+  claim 0 <= result <= (old self).demand(group_blocks, cutoff)
+  claim @bits_with(@winners) <= (old self).bits_with(old @winners) + result
+
+  @winners = lanes_where(lane => ahead[lane] <= spare) & @bidders
+  @waiting &= ~@winners
+  var sold = 0
+  for lane in 0..group_blocks {
+    invariant 0 <= sold <= (old self).demand(lane, cutoff)
+    invariant @bits_in(lane, @winners) <= (old self).bits_in(lane, old @winners) + sold
+
+    sold += if ahead[lane] <= spare { @extra[lane] } else { 0 }
+  }
+
+  sold
+}
+
+// Ignores the waiting bids for more than `limit` bits.
+pub inline fn Group.turn_away(edit self, limit: Int) {
+  claim identical(self, Group { ..old self, waiting: @waiting }) and @waiting & ~old @waiting == 0
+  claim @bits_with(@winners) == (old self).bits_with(@winners)
+
+  @waiting &= lanes_where(lane => @extra[lane] <= limit)
+}
+
+// Meets a bid, or as much of it as fits. Returns the bits sold.
+pub inline fn Group.serve(
+  edit self,
+  lane: Lane,
+  strips: [ErrorStrip],
+  width: Width,
+  spare: Int,
+) -> Int {
+  proved require @members.are_measured(strips, width) and @is_rationed(width)
+  proved require has_lane(@waiting, lane) and spare >= 0
+
+  claim never panics
+  claim @is_rationed(width) and identical(@members, old @members)
+  claim 0 <= result <= spare and @bits_with(@winners) <= (old self).bits_with(old @winners) + result
+
+  @waiting &= ~(u8(1) << lane)
+  var sold: Int = @extra[lane]
+  if sold > spare {
+    sold = @haggle(lane, strips, width, spare)
+  } else {
+    prove every k in 0..8 {
+      has_lane(@winners | (u8(1) << lane), k) == (k == lane or has_lane(@winners, k))
+    } by bits
+
+    @winners |= u8(1) << lane
+  }
+
+  prove every n in 0..group_blocks + 1 {
+    @bits_in(n, @winners) <= (old self).bits_in(n, old @winners) + if lane < n { sold } else { 0 }
+  }
+
+  sold
+}
+
+// Gives a block the largest choice on the way to the one that it wants that fits in `spare`.
+// Returns the bits that this adds.
+inline fn Group.haggle(
+  edit self,
+  lane: Lane,
+  strips: [ErrorStrip],
+  width: Width,
+  spare: Int,
+) -> Int {
+  proved require @members.are_measured(strips, width) and @is_sound(width) and spare >= 0
+
+  claim never panics
+  claim 0 <= result <= spare
+    and @is_sound(width)
+    and identical(self, Group { ..old self, held: @held })
+  claim every k in 0..group_blocks {
+    @held.bits[k] == (old @held).bits[k] + if k == lane { result } else { 0 }
+  }
+
+  before = @held.bits[lane]
+  var bits: Bits = before, error: errors.Error = @held.error[lane]
+  var too_many: Bits = @wanted.bits[lane]
+  var its_error: errors.Error = @wanted.error[lane]
+  var between = Choices {}
+
+  // If any choice between two others is ever the best, one is at the price where those two tie.
+  while bits < too_many and spare - (bits - before) >= cheapest_bits(width) {
+    invariant 0 <= bits - before <= spare and @is_sound(width)
+    invariant every k in 0..group_blocks {
+      @held.bits[k] == if k == lane { bits } else { (old @held).bits[k] }
+    }
+
+    decreases too_many - bits
+
+    price = search.price_of(max(error - its_error, 0), too_many - bits)
+    @members.find_best(strips, width, price, u8(1) << lane, edit between)
+    if not (bits < between.bits[lane] < too_many) { break }
+    if between.bits[lane] - before <= spare {
+      (bits, error) = (between.bits[lane], between.error[lane])
+      prove every k in 0..8 { has_lane(u8(1) << lane, k) == (k == lane) } by bits
+      @held.adopt(between, u8(1) << lane)
+    } else {
+      (too_many, its_error) = (between.bits[lane], between.error[lane])
+    }
+  }
+
+  bits - before
+}
+
+pub inline fn Group.lay_out(edit self, width: Width) {
+  proved require @is_sound(width)
+  proved require every lane in 0..group_blocks {
+    @members.ranges.in_lane(lane).suits(@members.blocks[lane], width)
+  }
+
+  claim @is_laid_out(width) and identical(self, Group { ..old self, layouts: @layouts })
+  claim @bits_with(0) == (old self).bits_with(0)
+
+  @layouts = search.layouts_of(@held, @members.ranges, width, @members.blocks)
+}
+
+pub spec fn Group.is_laid_out(self, width: Width) -> Bool {
+  every lane in 0..group_blocks {
+    @layouts.in_lane(lane).fits(@members.blocks[lane], width, @held.bits[lane])
+  }
+}
+
+pub fn cheapest_bits(width: Width) -> Int { min(split_bits, spike_bits(width)) }

@@ -1,0 +1,105 @@
+// Why the writer finds no more spikes in a block than its choice was charged for.
+
+part of search
+
+proof fn rows_add_without_carries(rows: u64, lowest: Exponent) {
+  claim if every k in 0..16 { lowest + nibble(rows, k) <= 15 } {
+    rows <= u64.max_value() - u64(lowest) *% each_pair and every k in 0..16 {
+      nibble(rows +% u64(lowest) *% each_pair, k) == lowest + nibble(rows, k)
+    }
+  } by bits
+}
+
+pub proof fn a_found_choice_is_sound(
+  choice: Choice,
+  strips: [ErrorStrip],
+  lane: Lane,
+  samples: Block,
+  lowest: Exponent,
+  width: Width,
+) {
+  require choice.adds_up(strips, lane, width), is_measured(strips, lane, samples, lowest, width)
+  require lowest <= top_exponent(width)
+
+  claim choice.is_sound(samples, lowest, width)
+
+  prove every pair in 0..block_pairs { lowest + choice.row(pair) <= top_exponent(width) } by {
+    prove choice.row(pair) < strips.size / row_strips
+      and not is_repeat(strips, lane, choice.row(pair))
+  }
+
+  rows_add_without_carries(rows_on(choice.trail, choice.splits), lowest)
+  prove every pair in 0..block_pairs {
+    choice.layout(lowest).is_spike(samples, width, pair)
+      == (error_in(strips, choice.row(pair), lane, pair) > choice.spike_above)
+  } by {
+    prove choice.row(pair) < strips.size / row_strips and 0 <= choice.spike_above <= u32.max_value()
+    prove choice.layout(lowest).exponent(pair) == exponent_of(lowest, choice.row(pair), width)
+  }
+
+  prove every n in 0..block_pairs + 1 {
+    choice.layout(lowest).spikes_before(samples, width, n) == choice.spikes_before(strips, lane, n)
+  }
+}
+
+pub proof fn a_plain_choice_is_sound(
+  row: Exponent,
+  samples: Block,
+  lowest: Exponent,
+  width: Width,
+) {
+  require lowest + row <= top_exponent(width)
+
+  spec choice = plain_choice(row)
+  claim choice.is_sound(samples, lowest, width)
+
+  prove every pair in 0..16 { nibble(rows_on(plain_trail(row), 0), pair) == row } by bits
+  rows_add_without_carries(rows_on(choice.trail, choice.splits), lowest)
+  prove every pair in 0..block_pairs {
+    not choice.layout(lowest).is_spike(samples, width, pair)
+  } by {
+    quantizer.an_error_is_bounded(samples[2 * pair], width, lowest + row)
+    quantizer.an_error_is_bounded(samples[2 * pair + 1], width, lowest + row)
+  }
+
+  prove every n in 0..block_pairs + 1 {
+    choice.layout(lowest).spikes_before(samples, width, n) == 0
+  }
+}
+
+proof fn a_zero_is_no_spike(layout: Layout, samples: Block, width: Width, n: Int) {
+  require layout.suits(width), 0 <= n <= block_pairs
+
+  claim layout.spikes_before(samples, width, n) <= nonzero_before(samples, n)
+
+  if n > 0 {
+    a_zero_is_no_spike(layout, samples, width, n - 1)
+    errors.a_word_has_its_samples(samples[2 * (n - 1)], samples[2 * (n - 1) + 1])
+    quantizer.never_wraps_or_changes_sign(0, width, layout.exponent(n - 1))
+  }
+}
+
+// A block may have a lower exponent than it chose, if it has paid for a spike in every pair that
+// isn't zero.
+proof fn a_sound_choice_fits(
+  choice: Choice,
+  samples: Block,
+  span: Span,
+  lowest: Exponent,
+  width: Width,
+) {
+  require span.suits(samples, width), choice.is_sound(samples, span.lowest, width)
+  require lowest == span.lowest
+    or (lowest < span.lowest
+      and choice.splits == 0
+      and span.all_spikes != 0
+      and choice.bits == span.all_spikes * spike_bits(width))
+
+  claim rows_on(choice.trail, choice.splits) + lowest * each_pair <= u64.max_value()
+  claim choice.layout(lowest).fits(samples, width, choice.bits)
+
+  prove every pair in 0..block_pairs { lowest + choice.row(pair) <= top_exponent(width) }
+
+  rows_add_without_carries(rows_on(choice.trail, choice.splits), lowest)
+  a_zero_is_no_spike(choice.layout(lowest), samples, width, block_pairs)
+}
