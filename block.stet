@@ -11,6 +11,7 @@
 //   1 bit      0
 //   for each pair, I and then Q, in two's complement: a spike's 16-bit samples, or else mantissas
 
+import ./encoding { is_regular }
 import ./quantizer { Exponent, Width, sample_bits, square, squared_error, top_exponent }
 
 pub const block_pairs = 16
@@ -74,7 +75,7 @@ pub spec fn Layout.slot_bits(self, samples: [i16; block_samples], width: Width) 
 
 // Whether a block of these samples can be written this way, with this many bits to spare.
 pub spec fn Layout.fits(self, samples: Block, width: Width, spare: Int) -> Bool {
-  @suits(width) and @slot_bits(samples, width) <= spare
+  @suits(width) and is_regular(self) and @slot_bits(samples, width) <= spare
 }
 
 pub spec fn pair_error(
@@ -100,8 +101,20 @@ pub type Pair = Int where 0 <= it < block_pairs
 
 // A frame's samples, as blocks that are all whole. `tail` has any short block, and then zeros.
 pub type Blocks { pub readonly pairs: Size, whole: [i16], tail: [i16; 2 * block_samples] }
+  claim @pairs <= 1 << 48 and @whole.size == @pairs / block_pairs * block_samples
+  claim every k in 2 * @pairs - @whole.size..2 * block_samples { @tail[k] == 0 }
+
+// The nth sample, which is 0 past the end.
+pub spec fn Blocks.sample(self, n: Int) -> i16 {
+  @whole.get(n) else (@tail.get(n - @whole.size) else 0)
+}
 
 pub inline fn Blocks.of(samples: [i16]) -> Blocks {
+  proved require samples.size % 2 == 0
+
+  claim 2 * result.pairs == samples.size
+    and every n in 0..samples.size { result.sample(n) == samples[n] }
+
   end = samples.size.round_down(block_samples)
   var tail = [i16(0); 2 * block_samples]
   if end < samples.size { tail[..samples.size - end].copy_from(samples[end..]) }
@@ -110,6 +123,10 @@ pub inline fn Blocks.of(samples: [i16]) -> Blocks {
 
 // A block that's past the end of the frame is silent.
 pub inline fn Blocks.at(self, n: Size) -> [i16; block_samples] {
+  claim every k in 0..block_samples {
+    result[k] == if n * block_samples + k < 2 * @pairs { @sample(n * block_samples + k) } else { 0 }
+  }
+
   start = n * block_samples
   source = if start + block_samples <= @whole.size {
     @whole[start..start + block_samples]
@@ -148,6 +165,14 @@ inline fn sum_of_squares(i: i16, q: i16) -> u32 {
 }
 
 pub inline fn word_of(i: i16, q: i16) -> u32 { u32(u16.wrap(i)) | (u32(u16.wrap(q)) << 16) }
+
+// Puts a pair's mantissas side by side, given one in each half of a word.
+pub inline fn narrowed(pair: u32, width: Width) -> u32 {
+  claim u64(result) >> (2 * width) == 0 by bits
+
+  i_mask = (u32(1) << width) - 1
+  (pair & i_mask) | ((pair >> (sample_bits - width)) & (i_mask << width))
+}
 
 // Returns each pair as one word, with I in its low half. This and `halves` cost no instructions.
 pub inline fn joined(samples: [i16; block_samples]) -> [u32; block_pairs] {

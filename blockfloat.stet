@@ -9,7 +9,7 @@ pub module
 import parallel
 import ./bit_stream { has_only_zeros_from }
 import ./block { Blocks, block_pairs, header_bits }
-import ./meaning { holds_blocks }
+import ./meaning { carries, holds_blocks }
 import ./planner { Planner }
 import ./quantizer { min_width, sample_bits }
 import ./reader
@@ -196,6 +196,10 @@ pub fn Packer.new(format: Format) -> Packer {
 pub fn Packer.pack_frame(edit self, samples: [i16], edit frame: [u8]) {
   require samples.size == @format.frame_samples(), frame.size == @format.frame_bytes
 
+  // Each pair is in the frame: exactly if it's a spike, and otherwise rounded to the nearest
+  // values.
+  claim carries(frame, @format.width, samples) and identical(@format, old @format)
+
   // Whatever the signal, the blocks fit the frame.
   claim never panics
   claim never allocates
@@ -205,5 +209,14 @@ pub fn Packer.pack_frame(edit self, samples: [i16], edit frame: [u8]) {
   @planner.plan(blocks, @format.spare_bits())
 
   size = writer.write_blocks(blocks, @format.width, @planner, edit frame)
+  spec written = frame
   frame[size..].fill(0)
+
+  spec count = (blocks.pairs + 15) / 16
+  spec bits = writer.frame_bits(blocks, @format.width, @planner, count, blocks.pairs)
+  prove every n in 0..bits.size { bit_stream.bit_in(frame, n) == bits[n] } by {
+    prove bits[n] == bit_stream.first_bits(written, 8 * size)[n] and frame[n / 8] == written[n / 8]
+  }
+
+  proof writer.the_blocks_read_back(frame, blocks, @format.width, @planner, count)
 }

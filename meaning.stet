@@ -2,7 +2,7 @@
 // at a time. Its numbers are written out, so that a slip in the code's constants doesn't change it.
 
 import ./block { Pair }
-import ./quantizer { Exponent, Width }
+import ./quantizer { Exponent, Width, restored }
 
 // Whether `samples` has what the frame's first `count` blocks stand for.
 pub spec fn holds_blocks(frame: [u8], width: Width, samples: [i16], count: Int) -> Bool {
@@ -20,7 +20,37 @@ pub spec fn holds_blocks(frame: [u8], width: Width, samples: [i16], count: Int) 
 pub spec fn holds_pair(frame: [u8], start: Int, width: Width, pair: Pair, i: Int, q: Int) -> Bool {
   (exponent, spikes) = (exponent_in(frame, start, pair), spikes_from(frame, start + 4))
   field = field_at(frame, marks_end(frame, start + 4) + offset_of(pair, spikes, width))
-  exponent <= 16 - width and is_decoded(i, q, field, (spikes >> pair) & 1 == 1, width, exponent)
+  exponent <= 16 - width and is_decoded(i, q, field, is_spike(frame, start, pair), width, exponent)
+}
+
+// Whether a frame was packed from these samples.
+pub spec fn carries(frame: [u8], width: Width, sent: [i16]) -> Bool {
+  every n in 0..(sent.size + 31) / 32 {
+    every pair in 0..16 {
+      at = 32 * n + 2 * pair
+      if at + 1 < sent.size {
+        carries_pair(frame, block_start(frame, width, n), width, pair, sent[at], sent[at + 1])
+      }
+    }
+  }
+}
+
+// A spike stands for just the samples that were sent, and any other pair for their nearest values.
+pub spec fn carries_pair(
+  frame: [u8],
+  start: Int,
+  width: Width,
+  pair: Pair,
+  i: i16,
+  q: i16,
+) -> Bool {
+  if is_spike(frame, start, pair) { return holds_pair(frame, start, width, pair, i, q) }
+  exponent = exponent_in(frame, start, pair)
+  holds_pair(frame, start, width, pair, restored(i, width, exponent), restored(q, width, exponent))
+}
+
+pub spec fn is_spike(frame: [u8], start: Int, pair: Pair) -> Bool {
+  (spikes_from(frame, start + 4) >> pair) & 1 == 1
 }
 
 pub spec fn block_start(frame: [u8], width: Width, n: Int) -> Int {
@@ -50,11 +80,11 @@ pub spec fn is_decoded(
   i: Int,
   q: Int,
   field: u32,
-  is_spike: Bool,
+  is_exact: Bool,
   width: Width,
   exponent: Exponent,
 ) -> Bool {
-  if is_spike {
+  if is_exact {
     i == sample_in(field, 0, 16, 0) and q == sample_in(field, 1, 16, 0)
   } else {
     i == sample_in(field, 0, width, exponent) and q == sample_in(field, 1, width, exponent)
@@ -124,6 +154,6 @@ pub spec fn byte_at(frame: [u8], at: Int) -> u8 {
 
 type BitInByte = Int where 0 <= it < 8
 
-spec fn field_of(a: u8, b: u8, c: u8, d: u8, e: u8, from: BitInByte) -> u32 {
+pub spec fn field_of(a: u8, b: u8, c: u8, d: u8, e: u8, from: BitInByte) -> u32 {
   u32.wrap((u64(a) | (u64(b) <<% 8) | (u64(c) <<% 16) | (u64(d) <<% 24) | (u64(e) <<% 32)) >> from)
 }

@@ -57,8 +57,14 @@ pub spec fn Planner.has_planned(self, blocks: Blocks, spare_bits: Int) -> Bool {
     and @has_seats()
     and @charged_before(@bids.size) <= spare_bits
     and every n in 0..@bids.size {
-      @layout(n).fits(blocks.at(n), @width, @charged_before(n + 1) - @charged_before(n))
+      @layout_for(n).fits(blocks.at(n), @width, @charged_before(n + 1) - @charged_before(n))
     }
+}
+
+// The same as `layout`, for claims, where any block has one.
+pub spec fn Planner.layout_for(self, block: Int) -> Layout {
+  seat = @seat(block)
+  (@groups.get(seat / group_blocks)?.layouts else search.Layouts {}).in_lane(seat % group_blocks)
 }
 
 // The bits that the first `count` blocks have bought.

@@ -1,57 +1,60 @@
-// Rules that are about the writer and the reader together.
+// Rules that are about packing and unpacking together.
 
-import ./block { Layout, block_pairs, block_samples }
+import ./blockfloat { Packer }
+import ./meaning { block_start, carries, exponent_in, holds_blocks }
 import ./quantizer { Width, never_wraps_or_changes_sign, restored }
-import ./reader
-import ./writer
 
-// Returns what the reader makes of the fields that the writer makes of a block.
-pub fn through_fields(
-  samples: [i16; block_samples],
-  layout: Layout,
-  width: Width,
-) -> [i16; block_samples] {
-  proved require layout.suits(width)
+// Packs one frame, with a packer that may have packed any others, and unpacks it alone. That the
+// frame isn't refused is only tested.
+pub fn round_trip(edit packer: Packer, sent: [i16], edit frame: [u8], edit received: [i16])
+    fails blockfloat.BadFrame {
+  require sent.size == packer.format.frame_samples(), received.size == sent.size
+  require frame.size == packer.format.frame_bytes
+
+  spec width = (old packer).format.width
 
   // A spike comes back exactly, and any other sample as the nearest value at its exponent.
-  claim every k in 0..block_samples { result[k] == sent_as(samples, layout, width, k) }
-
-  // No sample comes back with the opposite sign, and a loud one doesn't fade to zero.
-  claim every k in 0..block_samples { keeps_sign(samples[k], result[k]) }
-
-  encoded = writer.encode(samples, layout, width)
-  var exponents = [u32(0); block_pairs], back = [i16(0); block_samples]
-  for pair in 0..block_pairs {
-    invariant every k in 0..pair { exponents[k] & 15 == layout.exponent(k) }
-
-    exponents[pair] = u32((layout.exponents >> (4 * pair)) & 15)
+  claim if succeeds {
+    every at in 0..sent.size { received[at] == as_carried(sent[at], frame, width, at) }
   }
 
-  reader.decode(encoded.fields, exponents, encoded.spikes, width, edit back)
-  prove every pair in 0..block_pairs {
-    back[2 * pair] == sent_as(samples, layout, width, 2 * pair)
-      and back[2 * pair + 1] == sent_as(samples, layout, width, 2 * pair + 1)
+  // No sample wraps around or changes sign, and one of a quarter of full scale doesn't become zero.
+  claim if succeeds {
+    every at in 0..sent.size { keeps_sign(sent[at], received[at]) }
   }
 
-  prove every k in 0..block_samples { back[k] == sent_as(samples, layout, width, k) } by {
-    prove back[2 * (k / 2)] == sent_as(samples, layout, width, 2 * (k / 2))
-    prove back[2 * (k / 2) + 1] == sent_as(samples, layout, width, 2 * (k / 2) + 1)
-  }
+  claim never panics
 
-  prove every k in 0..block_samples { keeps_sign(samples[k], back[k]) } by {
-    never_wraps_or_changes_sign(samples[k], width, layout.exponent(k / 2))
+  packer.pack_frame(sent, edit frame)
+  packer.format.unpack_frame(frame, edit received)
+  prove every at in 0..sent.size {
+    received[at] == as_carried(sent[at], frame, width, at) and keeps_sign(sent[at], received[at])
+  } by {
+    a_sample_comes_back(sent, frame, received, width, at)
   }
-
-  back
 }
 
-type Place = Int where 0 <= it < block_samples
-
-spec fn sent_as(samples: [i16; block_samples], layout: Layout, width: Width, k: Place) -> Int {
-  if layout.is_spike(samples, width, k / 2) { return samples[k] }
-  restored(samples[k], width, layout.exponent(k / 2))
+spec fn as_carried(sample: i16, frame: [u8], width: Width, at: Size) -> Int {
+  (start, pair) = (block_start(frame, width, at / 32), at % 32 / 2)
+  if meaning.is_spike(frame, start, pair) { return sample }
+  restored(sample, width, exponent_in(frame, start, pair))
 }
 
 spec fn keeps_sign(sent: Int, back: Int) -> Bool {
   if back == 0 { -8192 < sent < 8192 } else if back > 0 { sent > 0 } else { sent < 0 }
+}
+
+proof fn a_sample_comes_back(sent: [i16], frame: [u8], received: [i16], width: Width, at: Size) {
+  require at < sent.size, sent.size % 2 == 0, received.size == sent.size
+  require carries(frame, width, sent), holds_blocks(frame, width, received, (sent.size + 31) / 32)
+
+  claim received[at] == as_carried(sent[at], frame, width, at)
+    and keeps_sign(sent[at], received[at])
+
+  spec start = block_start(frame, width, at / 32)
+  spec pair = at % 32 / 2
+  spec first = 32 * (at / 32) + 2 * pair
+  prove meaning.carries_pair(frame, start, width, pair, sent[first], sent[first + 1])
+  prove meaning.holds_pair(frame, start, width, pair, received[first], received[first + 1])
+  never_wraps_or_changes_sign(sent[at], width, exponent_in(frame, start, pair))
 }

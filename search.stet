@@ -6,10 +6,12 @@
 
 part proofs/layouts, proofs/search
 
+import ./bit_stream
 import ./block {
   Block, Layout, Pair, pair_error, block_pairs, exponent_bits, has_pair, nibble, opening_splits,
   spike_bits, split_bits, split_field,
 }
+import ./encoding { dropped, first_split, is_opening }
 import ./errors {
   Error, ErrorStrip, Errors, Ranges, Span, error_in, exponent_of, is_measured, nonzero_before,
   pair_in, max_rows, row_strips,
@@ -57,6 +59,13 @@ pub spec fn Choices.in_lane(self, lane: Lane) -> Choice {
 
 pub spec fn Choice.row(self, pair: Pair) -> Int { nibble(rows_on(@trail, @splits), pair) }
 
+// Whether its splits are at pairs 1 to 15, and its halves meet unless there's a split between them.
+spec fn Choice.is_regular(self) -> Bool {
+  @splits < 1 << block_pairs
+    and @splits % 2 == 0
+    and (has_pair(u16.wrap(@splits), 8) or @row(7) == @row(8))
+}
+
 pub spec fn Choice.spikes_before(self, strips: [ErrorStrip], lane: Lane, end: Int) -> Int {
   if not (0 < end <= block_pairs) { return 0 }
   is_spike = error_in(strips, @row(end - 1), lane, end - 1) > @spike_above
@@ -69,7 +78,8 @@ pub spec fn Choice.adds_up(self, strips: [ErrorStrip], lane: Lane, width: Width)
   opaque
 
   (splits, spikes) = (u16.wrap(@splits).count_ones(), @spikes_before(strips, lane, block_pairs))
-  @bits == split_bits * splits + spike_bits(width) * spikes
+  @is_regular()
+    and @bits == split_bits * splits + spike_bits(width) * spikes
     and 0 <= @spike_above <= u32.max_value()
     and every pair in 0..block_pairs {
       @row(pair) < strips.size / row_strips and not is_repeat(strips, lane, @row(pair))
@@ -81,6 +91,7 @@ pub spec fn Choice.is_sound(self, samples: Block, lowest: Exponent, width: Width
   opaque
 
   @layout(lowest).slot_bits(samples, width) <= @bits
+    and @is_regular()
     and every pair in 0..block_pairs { lowest + @row(pair) <= top_exponent(width) }
 }
 
@@ -566,11 +577,23 @@ inline fn rows_on(trail: u64, splits: u64) -> u64 {
 }
 
 inline fn opening_of(exponents: u64, splits: u64) -> u64 {
+  claim splits >= 1 << block_pairs
+    or is_opening(result, exponents, u16.wrap(splits), opening_splits)
+
   var opening = exponents & 15, later = splits
   for n in 0..opening_splits {
+    invariant splits >= 1 << block_pairs
+      or (later == dropped(u16.wrap(splits), n)
+        and is_opening(opening, exponents, u16.wrap(splits), n))
+
     rest = later & (later -% 1)
     pair = u64((later ^ rest).leading_zeros() ^ 63) & 15
     field = split_field(pair, (exponents >> Int(4 * pair)) & 15)
+    proof if splits < 1 << block_pairs {
+      the_first_split_is_found(later)
+      the_opening_grows(opening, exponents, u16.wrap(splits), n)
+    }
+
     if later != 0 { opening |= field << (exponent_bits + split_bits * n) }
     later = rest
   }

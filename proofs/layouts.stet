@@ -102,4 +102,37 @@ proof fn a_sound_choice_fits(
 
   rows_add_without_carries(rows_on(choice.trail, choice.splits), lowest)
   a_zero_is_no_spike(choice.layout(lowest), samples, width, block_pairs)
+  a_regular_choice_has_a_regular_layout(choice, lowest)
+}
+
+proof fn a_regular_choice_has_a_regular_layout(choice: Choice, lowest: Exponent) {
+  require choice.is_regular(), every pair in 0..block_pairs { lowest + choice.row(pair) <= 15 }
+
+  claim encoding.is_regular(choice.layout(lowest))
+
+  rows_add_without_carries(rows_on(choice.trail, choice.splits), lowest)
+  prove every pair in 1..block_pairs {
+    has_pair(u16.wrap(choice.splits), pair) or choice.row(pair) == choice.row(pair - 1)
+  }
+}
+
+proof fn the_first_split_is_found(later: u64) {
+  require later < 1 << block_pairs
+
+  spec rest = later & (later -% 1)
+  claim rest == u16.wrap(later) & (u16.wrap(later) -% 1) by bits
+  claim later == 0
+    or ((later ^ rest).leading_zeros() ^ 63) & 15 == u16.wrap(later).trailing_zeros() & 15 by bits
+}
+
+proof fn the_opening_grows(opening: u64, exponents: u64, splits: u16, n: Int) {
+  require 0 <= n < opening_splits, is_opening(opening, exponents, splits, n)
+
+  spec later = dropped(splits, n)
+  spec longer = opening | (first_split(exponents, later) <<% (4 + 10 * n))
+  claim is_opening(if later == 0 { opening } else { longer }, exponents, splits, n + 1)
+
+  if later != 0 {
+    bit_stream.values_join(opening, 4 + 10 * n, first_split(exponents, later), 10)
+  }
 }

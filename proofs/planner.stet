@@ -204,7 +204,7 @@ proof fn the_plan_fits(planner: Planner, blocks: Blocks, spare_bits: Int) {
   the_blocks_hold_their_bits(planner, planner.bids.size)
   the_groups_hold_their_bits(planner, planner.groups.size, planner.bids.size)
   prove every n in 0..planner.bids.size {
-    planner.layout(n)
+    planner.layout_for(n)
       .fits(blocks.at(n), planner.width, planner.charged_before(n + 1) - planner.charged_before(n))
   } by {
     prove planner.is_seated(blocks, n) and planner.seat_of(n) == planner.seat(n)

@@ -174,6 +174,7 @@ proof fn masks_add_up(front: u16, back: u16, is_apart: Bool) {
       and not has_pair(front, 0) {
     both == front + back + 256 * Int(is_apart)
       and both % 2 == 0
+      and has_pair(both, 8) == is_apart
       and both.count_ones() == front.count_ones() + back.count_ones() + Int(is_apart)
       and every k in 0..16 {
         k == 8 or has_pair(both, k) == has_pair(if k < 8 { front } else { back }, k)
@@ -187,7 +188,7 @@ proof fn the_splits_add_up(grid: Trellis) {
   claim splits_of(grid) == front.splits(8) + back.splits(8) + 256 * Int(grid.is_apart())
   claim splits_of(grid).count_ones()
     == front.splits(8).count_ones() + back.splits(8).count_ones() + Int(grid.is_apart())
-  claim splits_of(grid) % 2 == 0
+  claim splits_of(grid) % 2 == 0 and has_pair(splits_of(grid), 8) == grid.is_apart()
   claim every k in 0..8 { has_pair(splits_of(grid), k) == has_pair(front.splits(8), k) }
   claim every k in 9..16 { has_pair(splits_of(grid), k) == has_pair(back.splits(8), k) }
 
