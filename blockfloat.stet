@@ -98,15 +98,25 @@ const max_batches = 256
 
 // Returns the frames in each batch, for a stream of this many.
 fn Format.batch_frames(self, count: Size) -> Int {
-  claim result > 0
+  claim 0 < result <= max(count, 1)
 
-  max(min_batch_pairs.ceil_div(@pairs), count.ceil_div(max_batches))
+  min(max(min_batch_pairs.ceil_div(@pairs), count.ceil_div(max_batches)), max(count, 1))
+}
+
+// Returns room for `count` frames of `size` items each. It panics if no list could hold that many.
+fn room_for<T: Plain>(count: Size, size: Int, zero: T) -> List<T> {
+  claim result.size == count * size
+
+  total = count * size
+  if not (0 <= total <= 1 << 48) { panic("the result is too large for a list") }
+  List.filled(total, zero)
 }
 
 // Packs samples into frames, and returns those end to end.
 pub fn Format.pack(self, samples: [i16]) -> List<u8> fails PartialFrame {
   claim fails == (samples.size % (2 * @pairs) != 0)
   claim if succeeds { result.size == samples.size / (2 * @pairs) * @frame_bytes }
+  claim never panics except [room_for]
 
   frame_samples = @frame_samples()
   left_over = samples.size % frame_samples
@@ -114,18 +124,44 @@ pub fn Format.pack(self, samples: [i16]) -> List<u8> fails PartialFrame {
   if samples.is_empty() { return [] }
 
   count = samples.size / frame_samples
-  var frames = List.filled(count * @frame_bytes, u8(0))
+  var frames = room_for(count, @frame_bytes, u8(0))
+  @pack_batches(samples, count, edit frames)
+  frames
+}
+
+fn Format.pack_batches(self, samples: [i16], count: Size, edit frames: [u8]) {
+  require samples.size == count * @frame_samples(), frames.size == count * @frame_bytes
+
+  claim never panics
+
+  frame_samples = @frame_samples()
   batch = @batch_frames(count)
   parallel.each_index(count.ceil_div(batch), n => {
+    proof a_batch_is_inside(count, batch, n, frame_samples, @frame_bytes)
     edit packed = frames.chunk_up_to(n, batch * @frame_bytes)
     @pack_batch(samples[n * batch * frame_samples..], edit packed)
   })
+}
 
-  frames
+// The nth batch starts within the stream, and has input for each frame of its output.
+proof fn a_batch_is_inside(count: Size, batch: Int, n: Int, input: Int, output: Int) {
+  require batch > 0, 0 <= n < count.ceil_div(batch), input > 0, output > 0
+
+  spec filled = min(n * (batch * output) + batch * output, count * output) - n * (batch * output)
+  claim 0 < filled and n * batch * input + input * max(filled / output, 1) <= count * input
+
+  spec frames = min(batch, count - n * batch)
+  prove n * batch < count
+  prove filled == frames * output by { cases batch <= count - n * batch }
+  prove filled / output == frames
 }
 
 // Fills `frames` from the first of the samples.
 fn Format.pack_batch(self, samples: [i16], edit frames: [u8]) {
+  proved require @frame_samples() * max(frames.size / @frame_bytes, 1) <= samples.size
+
+  claim never panics
+
   frame_samples = @frame_samples()
   var packer = Packer(self)
   for n in 0..frames.size / @frame_bytes {
@@ -139,24 +175,37 @@ fn Format.pack_batch(self, samples: [i16], edit frames: [u8]) {
 // Unpacks frames that are end to end. To carry on after a bad one, use `unpack_frame`.
 pub fn Format.unpack(self, frames: [u8]) -> List<i16> fails BadFrame {
   claim if succeeds { result.size == frames.size / @frame_bytes * (2 * @pairs) }
+  claim never panics except [room_for]
 
   left_over = frames.size % @frame_bytes
   if left_over != 0 { fail :wrong_size(left_over) }
 
   count = frames.size / @frame_bytes
+  var samples = room_for(count, @frame_samples(), i16(0))
+  @unpack_batches(frames, count, edit samples)
+  samples
+}
+
+fn Format.unpack_batches(self, frames: [u8], count: Size, edit samples: [i16]) {
+  require samples.size == count * @frame_samples(), frames.size == count * @frame_bytes
+
+  claim never panics
+
   frame_samples = @frame_samples()
-  var samples = List.filled(count * frame_samples, i16(0))
   batch = @batch_frames(count)
   parallel.each_index(count.ceil_div(batch), n => {
+    proof a_batch_is_inside(count, batch, n, @frame_bytes, frame_samples)
     edit unpacked = samples.chunk_up_to(n, batch * frame_samples)
     @unpack_batch(frames[n * batch * @frame_bytes..], edit unpacked)
   })
-
-  samples
 }
 
 // Fills `samples` from the first of the frames.
 fn Format.unpack_batch(self, frames: [u8], edit samples: [i16]) {
+  proved require @frame_bytes * (samples.size / @frame_samples()) <= frames.size
+
+  claim never panics
+
   frame_samples = @frame_samples()
   for n in 0..samples.size / frame_samples {
     @unpack_frame(
@@ -189,6 +238,8 @@ pub type Packer { pub readonly format: Format, planner: Planner }
   claim @planner.is_for(@format.pairs, @format.width)
 
 pub fn Packer.new(format: Format) -> Packer {
+  claim identical(result.format, format)
+
   Packer { format, planner: Planner(format.pairs, format.width) }
 }
 
