@@ -186,6 +186,19 @@ test "every split and spike pays at each size where the planner changes its ways
   expect_rules_kept(format, repetitive_signal(edit rng, pairs))
 }
 
+// No proof says that the receiver accepts a frame. It would refuse a mark in a short block's
+// padding.
+test "a frame is accepted however short its last block is, and however that ends" {
+  (pairs, width) = (16 + each(1..=16), each(2, 3, 6, 15))
+  for spare_bytes in [0, 3, 100] {
+    var samples = signal(:jumpy, pairs, width + spare_bytes)
+    for last in [i16(0), 1, -32768, 32767] {
+      samples[samples.size - 2..].fill(last)
+      expect_rules_kept(format_with(pairs, width, spare_bytes), samples)
+    }
+  }
+}
+
 // 64 pairs that are exact at 6 bits, apart from the given ones.
 fn quiet_with(spikes: [(Int, i16)]) -> List<i16> {
   var samples = List.filled_by(128, at => i16(at * 7 % 61 - 30))
