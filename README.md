@@ -58,15 +58,22 @@ bench/main.stet (build it with `stet build bench/main.stet`) gave these on four 
 A `Packer` takes under 80 bytes for each pair of a frame, counted in whole groups of 128 pairs. `pack` has one for each core that's at work.
 
 ## What's proved
-- Rounding a sample, at any width and any exponent that a frame can have, never wraps it around or gives it the opposite sign, and one of at least a quarter of full scale never becomes zero. It gives the nearest value that the exponent allows. That those values reach the right bits of a frame, and come back, is only tested.
-- `pack` refuses only a partial frame, and whatever it returns is exactly `frame_bytes` for each frame. That the blocks fit in those bytes is only tested, and checked at run time.
-- No bytes can make `unpack_frame` panic or loop forever. Neither it nor `pack_frame` allocates.
+These hold for every format and every signal, whatever the packer has packed before.
+- **The blocks fit the frame.** The auction sells no more bits than there are, and no block is written with more than it bought. So `pack_frame`, given buffers of the right size, never panics, and it always ends.
+- **A spike comes back exactly, and nothing wraps around or changes sign.** If `unpack_frame` accepts what `pack_frame` wrote, a pair in a spike slot is the pair that was sent, and any other sample is the nearest value that its exponent allows. None has the opposite sign, and one of at least a quarter of full scale never becomes zero. proved.stet has these claims. That the frame is accepted is only tested.
+- **A frame decodes alone.** No bytes can make `unpack_frame` panic or loop forever. If it accepts them, each sample is just what its bits stand for, and no exponent is high enough to wrap one around. meaning.stet says what the bits stand for.
+- `pack` refuses only a partial frame, and returns exactly `frame_bytes` for each frame. Neither it nor `unpack` panics, unless memory runs out or the result is too large for a list.
+- Neither `pack_frame` nor `unpack_frame` allocates.
 - A format is accepted exactly when its numbers are in range and its samples fit.
 
+`stet add` still counts some guards and calls of `panic`, since it doesn't use these claims. The proofs show that none of them can fail, apart from a buffer of the wrong size and a result that's too large.
+
 ## What's only tested
+- The receiver accepts every frame that's packed, at each length of the last block too.
+- Taking any one split or spike slot out of a frame, and choosing the exponents afresh, would raise its error, and each run has its best exponent. This is compared with a slow model, on generated signals and formats, in frames of up to 2,049 pairs. The proofs say that a choice is charged and written correctly, and not that it's a good one.
+- Spikes at full scale cost the quiet samples nothing, if there are slots for them.
+- All four calls do at least 20 million samples a second, in the three formats above and on four kinds of signal. test/speed.sh checks that in an optimized build. It wouldn't notice a smaller loss of speed, so use the benchmark for that.
 - Every frame is the same, byte for byte, as the one that the plain version in plain/ packs, and a frame unpacks to the same samples or is refused by both. This is compared on generated signals, formats and damage.
 - The stream calls, on several cores, give what the frame calls do.
-- Taking any one split or spike slot out of a frame, and choosing the exponents afresh, would raise its error. This is compared with a slow model, on generated signals and formats.
-- A pair in a spike slot comes back exactly.
-- A frame is the same whatever was packed before it, and unpacks the same alone, by a separate reader too.
+- A frame is the same whatever was packed before it.
 - On average, the test signals' frames are within 0.25 dB of the least error that their format allows. The sharing of bits among blocks is greedy, so a single frame that's short of slots can be several decibels from its best.
