@@ -147,7 +147,7 @@ inline fn spill_of(value: u64, size: WordBits, count: FewBits) -> u64 {
 
 // Each start is the sum of the sizes before it, which takes three doublings.
 inline fn starts_of(sizes: [WordBits; 8]) -> [u64; 8] {
-  claim every k in 0..8 { result[k] == size_before(sizes, k) } by { cases k }
+  claim every k in 0..8 { result[k] == size_before(sizes, k) }
 
   ones = moved_up(sizes, 1)
   twos = added(ones, moved_up(ones, 1))

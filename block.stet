@@ -148,8 +148,6 @@ pub inline fn pair_errors(lost: [i16; block_samples]) -> [u32; block_pairs] {
 
   var errors = [u32(0); block_pairs]
   for pair in 0..block_pairs {
-    invariant every k in 0..pair { errors[k] == square(lost[2 * k]) + square(lost[2 * k + 1]) }
-
     errors[pair] = sum_of_squares(lost[2 * pair], lost[2 * pair + 1])
   }
 
@@ -160,7 +158,6 @@ pub inline fn pair_errors(lost: [i16; block_samples]) -> [u32; block_pairs] {
 inline fn sum_of_squares(i: i16, q: i16) -> u32 {
   claim result == square(i) + square(q)
 
-  prove 0 <= square(i) <= 1 << 30 and 0 <= square(q) <= 1 << 30
   u32.wrap(i32(i) * i32(i) +% i32(q) * i32(q))
 }
 

@@ -149,11 +149,6 @@ proof fn a_batch_is_inside(count: Size, batch: Int, n: Int, input: Int, output: 
 
   spec filled = min(n * (batch * output) + batch * output, count * output) - n * (batch * output)
   claim 0 < filled and n * batch * input + input * max(filled / output, 1) <= count * input
-
-  spec frames = min(batch, count - n * batch)
-  prove n * batch < count
-  prove filled == frames * output by { cases batch <= count - n * batch }
-  prove filled / output == frames
 }
 
 // Fills `frames` from the first of the samples.
@@ -260,14 +255,9 @@ pub fn Packer.pack_frame(edit self, samples: [i16], edit frame: [u8]) {
   @planner.plan(blocks, @format.spare_bits())
 
   size = writer.write_blocks(blocks, @format.width, @planner, edit frame)
-  spec written = frame
   frame[size..].fill(0)
 
   spec count = (blocks.pairs + 15) / 16
-  spec bits = writer.frame_bits(blocks, @format.width, @planner, count, blocks.pairs)
-  prove every n in 0..bits.size { bit_stream.bit_in(frame, n) == bits[n] } by {
-    prove bits[n] == bit_stream.first_bits(written, 8 * size)[n] and frame[n / 8] == written[n / 8]
-  }
 
   proof writer.the_blocks_read_back(frame, blocks, @format.width, @planner, count)
 }

@@ -131,10 +131,6 @@ pub inline fn measure(
   var errors = Errors { rows, shared_row: [0; group_blocks], shared_error: [1 << 36; group_blocks] }
   edit own = strips[..rows * row_strips]
   for row in 0..rows {
-    invariant every k in 0..block_samples {
-      exponents[k] == exponent_of(ranges.lowest[k / 4], row, width)
-    }
-
     invariant every earlier in 0..row { has_row(own, earlier, blocks, ranges, width) }
     invariant every k in 0..group_blocks {
       errors.has_tried(row, k, blocks[k], ranges.lowest[k], width)
@@ -163,10 +159,6 @@ pub inline fn measure(
     }
 
     for k in 0..block_samples {
-      invariant every n in 0..block_samples {
-        exponents[n] == exponent_of(ranges.lowest[n / 4], if n < k { row + 1 } else { row }, width)
-      }
-
       exponents[k] = min((exponents[k] & 15) + 1, u16(top_exponent(width)))
     }
   }
@@ -250,11 +242,6 @@ inline fn measure_row(
       }
     }
 
-    invariant every other in 0..rows {
-      other == row
-        or every n in 0..row_strips { strip_in(strips, n, other) == strip_in(old strips, n, other) }
-    }
-
     errors[strip] = strip_errors(pairs[strip], exponents, width)
     prove every k in 0..block_pairs {
       errors[strip][k] == true_error(strip, row, k, blocks, ranges, width)
@@ -276,11 +263,6 @@ inline fn measure_row(
 
   var totals: [Error; group_blocks] = [0; group_blocks]
   for lane in 0..group_blocks {
-    invariant every k in 0..lane {
-      totals[k]
-        == total_error(blocks[k], row_strips, width, exponent_of(ranges.lowest[k], row, width))
-    }
-
     var total = 0
     for strip in 0..row_strips {
       invariant total
@@ -305,10 +287,6 @@ inline fn strip_errors(pairs: Strip, exponents: [u16; block_samples], width: Wid
   samples = halves(pairs)
   var lost = [i16(0); block_samples]
   for k in 0..block_samples {
-    invariant every n in 0..k {
-      lost[n] == magnitude_lost(samples[n], width, Int(exponents[n] & 15))
-    }
-
     lost[k] = magnitude_lost(samples[k], width, Int(exponents[k] & 15))
   }
 
@@ -318,11 +296,7 @@ inline fn strip_errors(pairs: Strip, exponents: [u16; block_samples], width: Wid
 inline fn store(errors: Strip, edit bytes: ErrorStrip) {
   claim every k in 0..block_pairs { bytes.load_le32(4 * k) == errors[k] }
 
-  for k in 0..block_pairs {
-    invariant every n in 0..k { bytes.load_le32(4 * n) == errors[n] }
-
-    bytes.store_le32(4 * k, errors[k])
-  }
+  for k in 0..block_pairs { bytes.store_le32(4 * k, errors[k]) }
 }
 
 // Repeats each block's exponent for its four samples in a strip.
@@ -376,8 +350,6 @@ pub inline fn ranges_of(
 
   var ranges = Ranges {}
   for lane in 0..group_blocks {
-    invariant every k in 0..lane { ranges.in_lane(k).suits(blocks[k], width) }
-
     loud = min(max(Int(loudest[2 * lane]), Int(loudest[2 * lane + 1])), 32767)
     quiet = min(min(Int(quietest[2 * lane]), Int(quietest[2 * lane + 1])), loud)
     ranges.highest[lane] = highest_useful_exponent(loud, width)
@@ -386,10 +358,8 @@ pub inline fn ranges_of(
     // that, its larger sample loses more than both could gain.
     below = max(fitting_exponent(quiet, width) - 1, 0)
     is_useless = 2 * quiet >= ((1 << width) + 3) << below
-    prove not is_useless or below + 1 <= top_exponent(width)
     ranges.lowest[lane] = if is_useless { below + 1 } else { below }
     spikes = (Int(nonzero[2 * lane]) + Int(nonzero[2 * lane + 1])) & 31
-    prove spikes == nonzero_before(blocks[lane], block_pairs)
     ranges.all_spikes[lane] = if is_useless { spikes } else { 0 }
   }
 

@@ -142,7 +142,6 @@ pub inline fn Group.measure(
   @members = Members { ranges, start, end: start + measured.rows * row_strips, blocks, numbers }
   @held = search.plain(measured)
   @have_left = 0
-  prove strips[start..@members.end] == strips[start..][..measured.rows * row_strips]
   prove every lane in 0..group_blocks {
     @members.can_have(@held, lane, width) and @held.bits[lane] == 0
   } by {
@@ -179,10 +178,6 @@ pub inline fn Group.bid(
   // A lower price never makes a block want fewer bits. If it did, it could keep what it has.
   @members.find_best(strips, width, price, bidders, edit @wanted)
   for lane in 0..group_blocks {
-    invariant every k in 0..lane {
-      @extra[k] == if has_lane(bidders, k) { max(@wanted.bits[k] - @held.bits[k], 0) } else { 0 }
-    }
-
     more = max(@wanted.bits[lane] - @held.bits[lane], 0)
     @extra[lane] = if has_lane(bidders, lane) { more } else { 0 }
   }
@@ -198,15 +193,8 @@ pub inline fn Group.settle(edit self, mask: u8, width: ProofOnly<Width>) {
   claim @is_sound(width) and identical(@members, old @members)
   claim @bits_with(0) <= (old self).bits_with(mask)
 
-  prove every lane in 0..group_blocks {
-    if has_lane(mask, lane) { has_lane(@bidders, lane) }
-  }
-
   @held.adopt(@wanted, mask)
   @have_left |= @bidders & ~mask
-  prove every lane in 0..group_blocks {
-    @held.bits[lane] <= (old @held).bits[lane] + if has_lane(mask, lane) { @extra[lane] } else { 0 }
-  }
 
   prove every n in 0..group_blocks + 1 { @bits_in(n, 0) <= (old self).bits_in(n, mask) }
 }
@@ -288,15 +276,7 @@ pub inline fn Group.serve(
 
   @waiting &= ~(u8(1) << lane)
   var sold: Int = @extra[lane]
-  if sold > spare {
-    sold = @haggle(lane, strips, width, spare)
-  } else {
-    prove every k in 0..8 {
-      has_lane(@winners | (u8(1) << lane), k) == (k == lane or has_lane(@winners, k))
-    } by bits
-
-    @winners |= u8(1) << lane
-  }
+  if sold > spare { sold = @haggle(lane, strips, width, spare) } else { @winners |= u8(1) << lane }
 
   prove every n in 0..group_blocks + 1 {
     @bits_in(n, @winners) <= (old self).bits_in(n, old @winners) + if lane < n { sold } else { 0 }
@@ -332,11 +312,6 @@ inline fn Group.haggle(
 
   // If any choice between two others is ever the best, one is at the price where those two tie.
   while bits < too_many and spare - (bits - before) >= cheapest_bits(width) {
-    invariant 0 <= bits - before <= spare and @is_sound(width)
-    invariant every k in 0..group_blocks {
-      @held.bits[k] == if k == lane { bits } else { (old @held).bits[k] }
-    }
-
     decreases too_many - bits
 
     price = search.price_of(max(error - its_error, 0), too_many - bits)
@@ -344,7 +319,6 @@ inline fn Group.haggle(
     if not (bits < between.bits[lane] < too_many) { break }
     if between.bits[lane] - before <= spare {
       (bits, error) = (between.bits[lane], between.error[lane])
-      prove every k in 0..8 { has_lane(u8(1) << lane, k) == (k == lane) } by bits
       @held.adopt(between, u8(1) << lane)
     } else {
       (too_many, its_error) = (between.bits[lane], between.error[lane])

@@ -89,6 +89,7 @@ pub simd fn Planner.plan(edit self, blocks: Blocks, spare_bits: Int) {
   spec measured = self
   var spare = spare_bits, price: Price = search.prohibitive, max_halvings = 8
   while spare >= cheapest_bits(@width) and price > 0 {
+    // Each block keeps its seat and a sound choice, and no bit is both held and spare.
     invariant @is_open() and @keeps_members(measured)
     invariant 0 <= spare and @bits_of(:holders) + spare <= spare_bits
 
@@ -124,14 +125,7 @@ inline fn Planner.lay_out(edit self) {
   claim @keeps_members(old self) and @bits_of(:holders) == (old self).bits_of(:holders)
   claim every group in @groups { group.is_laid_out(@width) }
 
-  for n, edit group in @groups {
-    invariant @keeps_members(old self)
-      and @is_open()
-      and @bits_of(:holders) == (old self).bits_of(:holders)
-    invariant every k in 0..n { @groups[k].is_laid_out(@width) }
-
-    group.lay_out(@width)
-  }
+  for edit group in @groups { group.lay_out(@width) }
 }
 
 pub inline fn Planner.layout(self, block: Size) -> Layout {
@@ -253,11 +247,6 @@ inline fn Planner.measure_group(
   claim every k in 0..n { identical(@groups[k].members, (old @groups)[k].members) }
 
   @groups[n].measure(pairs, ranges, @width, edit @strips, start, blocks, numbers)
-  prove every k in 0..n { @groups[k].members.are_measured(@strips, @width) } by {
-    spec members = @groups[k].members
-    prove members.are_measured(old @strips, @width) and members.end <= start
-    prove @strips[members.start..members.end] == (old @strips)[members.start..members.end]
-  }
 
   @groups[n].members.end
 }
@@ -286,19 +275,10 @@ inline fn issue_tickets(
       number_on(tickets[k]) == k and is_ticket(tickets[k], blocks, first, width)
     }
 
-    invariant at != group_blocks
-      or has_blocks(pairs, blocks_at(blocks, range_list(first, first + group_blocks)))
-
     spec numbers = range_list(first + at, first + at + group_blocks)
     pairs = strips_of(blocks, lane => first + at + lane, proof_only(numbers))
     ranges = errors.ranges_of(pairs, width, proof_only(blocks_at(blocks, numbers)))
-    for lane in 0..group_blocks {
-      invariant every k in 0..at + lane {
-        number_on(tickets[k]) == k and is_ticket(tickets[k], blocks, first, width)
-      }
-
-      tickets[at + lane] = ticket_of(ranges, lane, at + lane)
-    }
+    for lane in 0..group_blocks { tickets[at + lane] = ticket_of(ranges, lane, at + lane) }
   }
 }
 
@@ -379,11 +359,5 @@ inline fn Planner.settle(edit self, buyers: Buyers) {
 
   claim @is_open() and @keeps_members(old self) and @bits_of(:holders) <= (old self).bits_of(buyers)
 
-  for n, edit group in @groups {
-    invariant @is_open() and @keeps_members(old self)
-    invariant every k in n..@groups.size { identical(@groups[k], (old @groups)[k]) }
-    invariant bits_of(@groups[..n], :holders) <= bits_of((old @groups)[..n], buyers)
-
-    group.settle(group.mask_of(buyers), proof_only(@width))
-  }
+  for edit group in @groups { group.settle(group.mask_of(buyers), proof_only(@width)) }
 }

@@ -121,7 +121,6 @@ pub proof fn an_error_is_bounded(sample: i16, width: Width, exponent: Exponent) 
   claim squared_error(sample, width, exponent) <= 1 << 30
 
   never_wraps_or_changes_sign(sample, width, exponent)
-  prove -32768 <= sample - restored(sample, width, exponent) <= 32768
 }
 
 // A higher exponent's values are all multiples of this one's step, so none of them can be nearer.

@@ -16,8 +16,6 @@ simd fn Planner.ration(edit self, spare: Int) -> Int {
   claim @is_open() and @keeps_members(old self)
 
   for n, edit group in @groups {
-    invariant @is_open() and @keeps_members(old self)
-    invariant every k in n..@groups.size { identical(@groups[k], (old @groups)[k]) }
     invariant every k in 0..n { @groups[k].is_rationed(@width) }
     invariant bits_of(@groups[..n], :winners) == bits_of((old @groups)[..n], :holders)
 
@@ -72,8 +70,6 @@ inline fn demands_at(
 
   var ahead = [0; group_blocks]
   for n, other in groups {
-    invariant every k in 0..group_blocks { ahead[k] == demand(bids, n, worth[k]) }
-
     for rival in 0..group_blocks {
       invariant every k in 0..group_blocks {
         ahead[k] == demand(bids, n, worth[k]) + bids[n].demand(rival, worth[k])
@@ -134,10 +130,6 @@ inline fn Planner.best_key(edit self, limit: Int) -> Int {
     @groups[n].turn_away(limit)
     group = @groups[n]
     for lane in 0..group_blocks {
-      invariant every k in 0..group_blocks {
-        best[k] == 0 or (best[k] & 255 < (n + 1) * group_blocks and @is_waiting(best[k] & 255))
-      }
-
       key = (group.worth[lane] << 8) | (n * group_blocks + lane)
       prove key & 255 == n * group_blocks + lane
       best[lane] = if has_lane(group.waiting, lane) { max(best[lane], key) } else { best[lane] }
@@ -158,8 +150,6 @@ simd fn Planner.serve_sorted(edit self, spare: Int) -> Int {
   count = @sort_bids()
   var left = spare
   for n in 0..count {
-    invariant 0 <= left <= spare and @has_sold(old self, spare - left)
-
     seat = @bids[n].seat
     if has_lane(@groups[seat / group_blocks].waiting, seat % group_blocks) {
       left -= @serve(seat, left)
@@ -179,11 +169,7 @@ inline fn Planner.sort_bids(edit self) -> Size {
 
   var count = 0
   for block in 0..@bids.size {
-    invariant 0 <= count <= block
-      and every k in 0..count { @bids[k].seat / group_blocks < @groups.size }
-
     seat = @seat_of(block)
-    prove seat == (old self).seat(block)
     group = @groups[seat / group_blocks]
     @bids[count] = Bid { seat, worth: group.worth[seat % group_blocks] }
     count += Int(has_lane(group.bidders, seat % group_blocks))

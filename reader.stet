@@ -44,7 +44,6 @@ pub simd fn read_blocks(frame: [u8], width: Width, edit samples: [i16]) -> Int? 
     bytes = if at < tail_start { frame[at..] } else { tail[at - tail_start..] }
     var decoded = [i16(0); block_samples]
     pairs = min(samples.size - start, block_samples) / 2
-    proof same_bytes_make_a_window(bytes[..reach], frame, at)
     position += try read_block(
       bytes[..reach],
       position & 7,
@@ -168,8 +167,6 @@ inline fn read_header(
     next = u32.wrap(bits_at(bytes, position) >> length)
     position += length
     prove length == if mark < 16 { 10 } else { 6 }
-    prove (marks | (u32(1) << mark)) >> block_pairs
-      == (marks >> block_pairs) | if mark < 16 { 0 } else { u32(1) <<% (Int(mark) - 16) } by bits
     prove spikes_from(frame, origin + position - length)
       == if mark < 16 {
         spikes_from(frame, origin + position)
@@ -191,8 +188,6 @@ inline fn offsets_of(spikes: u32, width: Width) -> [Offset; block_pairs] {
   extra = 2 * (sample_bits - width)
   var offsets: [Offset; block_pairs] = [0; block_pairs]
   for pair in 0..block_pairs {
-    invariant every k in 0..pair { offsets[k] == offset_of(k, spikes, width) }
-
     earlier = (spikes & ((u32(1) << pair) - 1)).count_ones()
     offsets[pair] = u32(pair) * u32(2 * width) + u32(earlier) * u32(extra)
   }
@@ -224,7 +219,6 @@ inline fn fields_at(
 
     at = offsets[pair] + u32(position & 7)
     word = Int((at >> 5) & 15)
-    prove at == 32 * word + (at & 31) and ~at & 31 == 31 - (at & 31)
     proof field_across_words(bytes, (position >> 3) + 4 * word, Int(at & 31))
     fields[pair] = (words[word] >> Int(at & 31)) | ((next_words[word] <<% 1) <<% Int(~at & 31))
   }
@@ -271,11 +265,7 @@ pub inline fn decode(
   }
 
   (values, shifts) = (halves(raised), halves(drops))
-  for k in 0..block_samples {
-    invariant every n in 0..k { decoded[n] == lowered(values[n], shifts[n]) }
-
-    decoded[k] = lowered(values[k], shifts[k])
-  }
+  for k in 0..block_samples { decoded[k] = lowered(values[k], shifts[k]) }
 }
 
 // Returns a pair's samples at the tops of a word's halves, and how far each has to drop.

@@ -113,11 +113,6 @@ pub inline fn Choices.adopt(edit self, other: Choices, mask: u8) {
   }
 
   for lane in 0..group_blocks {
-    invariant every k in 0..group_blocks {
-      @in_lane(k)
-        == if k < lane and has_lane(mask, k) { other.in_lane(k) } else { (old self).in_lane(k) }
-    }
-
     is_new = has_lane(mask, lane)
     @error[lane] = if is_new { other.error[lane] } else { @error[lane] }
     @bits[lane] = if is_new { other.bits[lane] } else { @bits[lane] }
@@ -201,10 +196,6 @@ pub simd fn find_best(
 
   spike_above = spike_threshold(width, price)
   for lane in 0..group_blocks {
-    invariant every k in 0..lane {
-      if has_lane(mask, k) { best.in_lane(k).adds_up(strips, k, width) }
-    }
-
     path = found.paths[lane]
     proof if has_lane(mask, lane) {
       the_best_path_adds_up(strips, lane, rows, width, price, path, found.trails[lane])
@@ -305,11 +296,6 @@ inline fn search_few(rows: Int, strips: [ErrorStrip], mask: u8, costs: Costs) ->
 
   var found = Found { paths: [0; group_blocks], trails: [0; group_blocks] }
   for lane in 0..group_blocks {
-    invariant every k in 0..lane {
-      found.paths[k] == few.paths[shuffle.place(k)]
-        and found.trails[k] == few.trails[shuffle.place(k)]
-    }
-
     from = shuffle.place(lane)
     (found.paths[lane], found.trails[lane]) = (few.paths[from], few.trails[from])
   }
@@ -351,10 +337,6 @@ fn search_slowly(strips: [ErrorStrip], width: Width, price: Price, mask: u8, edi
   }
 
   for lane in 0..group_blocks {
-    invariant every k in 0..lane {
-      if has_lane(mask, k) { best.in_lane(k).adds_up(strips, k, width) }
-    }
-
     if not has_lane(mask, lane) { continue }
 
     path = walk_slowly(strips, lane, width, price)
@@ -395,14 +377,11 @@ inline fn walk_slowly(strips: [ErrorStrip], lane: Lane, width: Width, price: Pri
   for pair in 0..block_pairs {
     invariant best.follows(walk, pair)
     invariant every k in 0..rows { best.plus(paths[k], k) == walk.path(pair, k) }
-    invariant pair > 0 or every k in 0..rows { paths[k] == 0 }
 
     restart = split_bits * bit + ((1 << pair) >> 1)
-    prove pair == 0 or 16 * ((1 << pair) >> 1) == 8 << pair by { cases pair }
+    prove pair == 0 or 16 * ((1 << pair) >> 1) == 8 << pair
     var least: Excess = max_excess, best_row = 0
-    spec before = paths
     for row in 0..rows {
-      invariant every k in row..rows { paths[k] == before[k] }
       invariant every k in 0..row {
         least <= paths[k] and best.plus(paths[k], k) == walk.path(pair + 1, k)
       }
@@ -413,18 +392,10 @@ inline fn walk_slowly(strips: [ErrorStrip], lane: Lane, width: Width, price: Pri
       error = errors.error_at(strips, row, lane, pair)
       paths[row] =
         min(paths[row], restart) + min(error << (cost_shift + price_fraction_bits), spike)
-      prove best.plus(paths[row], row) == walk.path(pair + 1, row)
       if paths[row] < least { (least, best_row) = (paths[row], row) }
     }
 
-    spec extended = paths
-    for row in 0..rows {
-      invariant every k in 0..rows {
-        paths[k] == extended[k] - if k < row { least } else { 0 }
-      }
-
-      paths[row] -= least
-    }
+    for row in 0..rows { paths[row] -= least }
 
     proof one_more_nibble(best.last_rows, pair, best_row)
     best.high += least >> cost_shift
@@ -522,7 +493,6 @@ pub inline fn layouts_of(
 
   var layouts = Layouts { splits: choices.splits, spike_above: choices.spike_above }
   for lane in 0..group_blocks {
-    invariant layouts.splits == choices.splits and layouts.spike_above == choices.spike_above
     invariant every k in 0..lane { layouts.in_lane(k).fits(blocks[k], width, choices.bits[k]) }
 
     (splits, spikes) = (choices.splits[lane], ranges.all_spikes[lane])
@@ -538,7 +508,6 @@ pub inline fn layouts_of(
     exponents = rows_on(choices.trail[lane], splits) + u64(lowest) * each_pair
     layouts.exponents[lane] = exponents
     layouts.opening[lane] = opening_of(exponents, splits)
-    prove layouts.in_lane(lane) == choices.in_lane(lane).layout(lowest)
   }
 
   layouts

@@ -54,8 +54,6 @@ pub inline fn ranges_on(tickets: [u32]) -> Ranges {
 
   var ranges = Ranges {}
   for lane in 0..group_blocks {
-    invariant every k in 0..lane { ranges.in_lane(k) == span_on(tickets[k]) }
-
     ticket = Int(tickets[lane])
     ranges.lowest[lane] = (ticket >> lowest_shift) & 15
     ranges.highest[lane] = (ticket >> highest_shift) & 15
@@ -101,14 +99,7 @@ pub inline fn sort(edit tickets: Tickets, count: Int) -> [u8; window_blocks] {
     }
   }
 
-  for n in 0..count {
-    invariant every k in 0..n { tickets[places[k]] == before[k] }
-    invariant every k in 0..count {
-      any from in 0..count { tickets[k] == before[from] }
-    }
-
-    tickets[places[n]] = before[n]
-  }
+  for n in 0..count { tickets[places[n]] = before[n] }
 
   places
 }
@@ -122,10 +113,6 @@ inline fn places_of(tickets: Tickets, count: Int) -> [u8; window_blocks] {
 
   var places = [u8(0); window_blocks]
   for start in 0..count by 16 {
-    invariant every n in 0..min(start, count) {
-      places[n] == number_above(tickets, count, tickets[n])
-    }
-
     var own = [u32(0); 16], above = [u32(0); 16]
     own.copy_from(tickets[start..start + 16])
     for seen, other in tickets[..count] {
@@ -140,11 +127,7 @@ inline fn places_of(tickets: Tickets, count: Int) -> [u8; window_blocks] {
       }
     }
 
-    for k in 0..16 {
-      invariant every n in 0..start + k { places[n] == number_above(tickets, count, tickets[n]) }
-
-      places[start + k] = u8.wrap(above[k])
-    }
+    for k in 0..16 { places[start + k] = u8.wrap(above[k]) }
   }
 
   places

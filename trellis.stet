@@ -77,7 +77,6 @@ pub proof fn a_path_is_bounded(walk: Walk, n: Int, row: Int) {
   if n > 0 {
     a_path_is_bounded(walk, n - 1, row)
     a_path_is_bounded(walk, n - 1, walk.best_row(n - 1))
-    prove (8 << walk.gap(n - 1)) % 16 == 0 or n == 1 by { cases n }
   }
 }
 
@@ -97,10 +96,7 @@ pub proof fn a_repeat_is_worse(walk: Walk, n: Int, row: Int) {
 
   claim walk.path(n, row) == walk.path(n, row - 1) + 1
 
-  if n > 0 {
-    a_repeat_is_worse(walk, n - 1, row)
-    prove walk.error(n - 1, row) == walk.error(n - 1, row - 1)
-  }
+  if n > 0 { a_repeat_is_worse(walk, n - 1, row) }
 }
 
 pub proof fn the_best_row_is_useful(walk: Walk, n: Int) {
@@ -179,7 +175,6 @@ pub proof fn the_mask_has_the_splits(route: Route, n: Int, pair: Pair) {
   if n > 1 {
     the_mask_has_the_splits(route, n - 1, pair)
     the_mask_has_the_splits(route, n - 1, route.walk.gap(n - 1))
-    one_more_pair(route.splits(n - 1), route.walk.gap(n - 1))
   }
 }
 
@@ -214,9 +209,6 @@ pub proof fn a_path_tallies_its_route(route: Route, n: Int, spike_bits: Int) {
       prove n > 1
       the_mask_has_the_splits(route, n - 1, walk.gap(n - 1))
       one_more_pair(route.splits(n - 1), walk.gap(n - 1))
-      prove route.row(n - 1) == walk.best_row(n - 1)
-    } else {
-      prove route.row(n - 1) == row and route.splits(n) == route.splits(n - 1)
     }
   }
 }

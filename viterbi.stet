@@ -342,14 +342,6 @@ inline fn joined<rows>(
 
   split = costs.split + split_bit(row_strips)
   for lane in 0..group_blocks {
-    invariant every k in lane..group_blocks {
-      is_through(found.paths[k], fronts[k], backs[k], rows)
-    }
-
-    invariant every k in 0..lane {
-      if meet(fronts[k], backs[k]) { is_found(fronts[k].trellis, found.paths[k], found.trails[k]) }
-    }
-
     apart = (front.best[lane] & ~row_mask) + (back.best[lane] & ~row_mask) + split
     trails = front.trail[lane] | (back.trail[lane] <<% 32)
     row = found.paths[lane] & row_mask

@@ -100,22 +100,16 @@ pub simd fn write_blocks(blocks: Blocks, width: Width, plan: Planner, edit frame
 
     if n == count { break }
     prove plan.charged_before(last - (last - n)) <= plan.charged_before(last)
-    prove 2 * width * (n * block_pairs) <= 2 * width * blocks.pairs
-    prove emptied + (position >> 3) <= frame.size
     spec unfilled = frame
     frame[emptied..emptied + (position >> 3)].copy_from(buffer[..position >> 3])
     proof emptying_keeps_the_bits(unfilled, frame, emptied, buffer, position, pending)
     (emptied, position) = (emptied + (position >> 3), position & 7)
   }
 
-  // An odd pair at the end was written with a pair of zeros, which doesn't count.
-  spec unfinished = buffer
-  spec unfilled = frame
   buffer[position >> 3] = u8.wrap(pending)
   size = (position - blocks.pairs % 2 * 2 * width).ceil_div(8)
-  prove 0 <= size and emptied + size <= frame.size by { cases blocks.pairs % 2 == 0 }
+  prove 0 <= size and emptied + size <= frame.size
   frame[emptied..emptied + size].copy_from(buffer[..size])
-  proof finishing_keeps_the_bits(unfilled, frame, emptied, unfinished, position, pending, size)
   proof the_padding_comes_last(blocks, width, plan, last)
   emptied + size
 }
@@ -215,10 +209,6 @@ inline fn encode(samples: [i16; block_samples], layout: Layout, width: Width) ->
   exponents = spread(layout.exponents)
   var mantissas = [i16(0); block_samples], lost = [i16(0); block_samples]
   for k in 0..block_samples {
-    invariant every n in 0..k {
-      mantissas[n] == mantissa_of(samples[n], width, layout.exponent(n / 2))
-    }
-
     invariant every n in 0..k {
       lost[n] == samples[n] - restored(samples[n], width, layout.exponent(n / 2))
     }

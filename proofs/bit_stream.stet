@@ -48,28 +48,18 @@ proof fn a_long_spill_is_pending(offset: Offset, pending: u64, value: u64, bits:
   ) by bits
 }
 
-proof fn a_joined_bit(low: u64, size: Int, high: u64, n: Int) {
-  require 0 <= size < 64, 0 <= n < 64, is_within(low, size)
-
-  claim bit_of(low | (high <<% size), n) == bit_of_both(size, low, high, n) by bits
-}
-
 pub proof fn values_join(low: u64, size: Int, high: u64, more: Int) {
   require 0 <= size < 64, 0 <= more <= 64 - size, is_within(low, size), is_within(high, more)
 
   spec both = low | (high <<% size)
   claim is_within(both, size + more) by bits
   claim bits_of(both, size + more) == bits_of(low, size) + bits_of(high, more)
-
-  prove every n in 0..size + more { bit_of(both, n) == bit_of_both(size, low, high, n) } by {
-    a_joined_bit(low, size, high, n)
-  }
 }
 
 proof fn a_loaded_bit(bytes: [u8], at: Int, n: Int) {
   require 0 <= at, at + 8 <= bytes.size, 0 <= n < 64
 
-  claim bit_in(bytes, 8 * at + n) == bit_of(bytes.load_le64(at), n) by { cases n / 8 }
+  claim bit_in(bytes, 8 * at + n) == bit_of(bytes.load_le64(at), n)
 }
 
 proof fn a_store_appends(
@@ -95,16 +85,6 @@ proof fn a_store_appends(
   prove every n in 8 * at..to.position {
     to.written(after)[n] == bit_of_both(offset, from.pending, value, n - 8 * at)
   } by {
-    if n / 8 < to.position / 8 {
-      a_loaded_bit(after, at, n - 8 * at)
-      a_joined_bit(from.pending, offset, value, n - 8 * at)
-    } else {
-      prove n - 8 * at == (offset + bits) / 8 * 8 + n % 8 and n % 8 < (offset + bits) % 8
-    }
-  }
-
-  prove every n in 0..to.position {
-    to.written(after)[n]
-      == if n < from.position { from.written(before)[n] } else { bit_of(value, n - from.position) }
+    if n / 8 < to.position / 8 { a_loaded_bit(after, at, n - 8 * at) }
   }
 }

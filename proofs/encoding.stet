@@ -11,11 +11,6 @@ pub proof fn both_parts_are_there(frame: [u8], at: Int, first: [Bool], second: [
   require has_bits(frame, at, first + second)
 
   claim has_bits(frame, at, first) and has_bits(frame, at + first.size, second)
-
-  prove every n in 0..first.size { bit_in(frame, at + n) == (first + second)[n] }
-  prove every n in 0..second.size {
-    bit_in(frame, at + (first.size + n)) == (first + second)[first.size + n]
-  }
 }
 
 type Length = Int where 0 <= it <= 32
@@ -27,7 +22,6 @@ proof fn a_field_has_its_bits(frame: [u8], at: Int, n: Int) {
 
   claim bit_of(field_at(frame, at), n) == bit_in(frame, at + n)
 
-  spec place = at % 8 + n
   spec start = at / 8
   five_bytes_have_their_bits(
     meaning.byte_at(frame, start),
@@ -38,11 +32,6 @@ proof fn a_field_has_its_bits(frame: [u8], at: Int, n: Int) {
     at % 8,
     n,
   )
-  prove (at + n) / 8 == start + place / 8 and (at + n) % 8 == place % 8
-  prove bit_of(field_at(frame, at), n)
-      == bit_of(meaning.byte_at(frame, start + place / 8), place % 8) by {
-    cases place / 8
-  }
 }
 
 proof fn five_bytes_have_their_bits(a: u8, b: u8, c: u8, d: u8, e: u8, from: Int, n: Int) {
@@ -72,7 +61,6 @@ proof fn a_field_reads_back(frame: [u8], at: Int, value: u64, count: Length) {
 
   prove every n in 0..count { bit_of(field_at(frame, at), n) == bit_of(value, n) } by {
     a_field_has_its_bits(frame, at, n)
-    prove bit_in(frame, at + n) == bits_of(value, count)[n]
   }
 
   same_bits_are_the_same(field_at(frame, at), value, count)
@@ -119,12 +107,6 @@ proof fn the_splits_read_back(
   prove every k in from..next { nibble(exponents, k) == nibble(exponents, from) }
   if splits != 0 {
     spec rest = splits & (splits -% 1)
-    both_parts_are_there(
-      frame,
-      at,
-      bits_of(first_split(exponents, splits), 10),
-      split_marks_of(exponents, rest),
-    )
     a_field_reads_back(frame, at, first_split(exponents, splits), 10)
     the_splits_read_back(frame, at + 10, exponents, rest, next, pair)
   }
@@ -161,12 +143,6 @@ proof fn the_spikes_read_back(
 
   if spikes != 0 {
     spec rest = spikes & (spikes -% 1)
-    both_parts_are_there(
-      frame,
-      at,
-      bits_of(first_spike(half, spikes), 6),
-      spike_marks_of(half, rest),
-    )
     a_field_reads_back(frame, at, first_spike(half, spikes), 6)
     a_spike_reads_back(field_at(frame, at), half, spikes, spikes_from(frame, end))
     the_spikes_read_back(frame, at + 6, half, rest, pair, exponent)
@@ -181,13 +157,10 @@ proof fn the_ending_reads_back(frame: [u8], at: Int, spikes: u16, pair: Pair, ex
 
   spec early = spike_marks_of(0, u8.wrap(spikes))
   spec late = spike_marks_of(1, u8.wrap(spikes >> 8))
-  both_parts_are_there(frame, at, early, late + bits_of(0, 1))
-  both_parts_are_there(frame, at + early.size, late, bits_of(0, 1))
   the_spikes_read_back(frame, at, 0, u8.wrap(spikes), pair, exponent)
   the_spikes_read_back(frame, at + early.size, 1, u8.wrap(spikes >> 8), pair, exponent)
   a_field_reads_back(frame, at + early.size + late.size, 0, 1)
   prove field_at(frame, at + early.size + late.size) & 1 == 0
-  prove in_half(0, u8.wrap(spikes)) | in_half(1, u8.wrap(spikes >> 8)) == spikes by bits
 }
 
 proof fn a_header_reads_back(frame: [u8], start: Int, layout: Layout, spikes: u16, pair: Pair) {
@@ -198,15 +171,7 @@ proof fn a_header_reads_back(frame: [u8], start: Int, layout: Layout, spikes: u1
     and exponent_in(frame, start, pair) == layout.exponent(pair)
 
   spec runs = runs_of(layout.exponents, layout.splits)
-  both_parts_are_there(frame, start, runs, ending_of(spikes))
-  both_parts_are_there(
-    frame,
-    start,
-    bits_of(layout.exponents & 15, 4),
-    split_marks_of(layout.exponents, layout.splits),
-  )
   a_field_reads_back(frame, start, layout.exponents & 15, 4)
-  prove field_at(frame, start) & 15 == layout.exponent(0)
   the_splits_read_back(frame, start + 4, layout.exponents, layout.splits, 0, pair)
   the_ending_reads_back(frame, start + runs.size, spikes, pair, layout.exponent(pair))
 }
@@ -244,7 +209,6 @@ proof fn each_field_is_there(frame: [u8], at: Int, plan: Plan, pairs: Int, pair:
 
   claim has_bits(frame, at + plan.fields(pair).size, plan.field_bits(pair))
 
-  both_parts_are_there(frame, at, plan.fields(pairs - 1), plan.field_bits(pairs - 1))
   if pair < pairs - 1 { each_field_is_there(frame, at, plan, pairs - 1, pair) }
 }
 
@@ -274,12 +238,10 @@ proof fn a_pair_reads_back(frame: [u8], start: Int, plan: Plan, pairs: Int, pair
   spec at = start + header.size + plan.fields(pair).size
   spec width = plan.width
   spec exponent = plan.layout.exponent(pair)
-  both_parts_are_there(frame, start, header, plan.fields(pairs))
   a_header_reads_back(frame, start, plan.layout, plan.spikes(), pair)
   each_field_is_there(frame, start + header.size, plan, pairs, pair)
   the_fields_have_their_size(plan, pair)
   the_spikes_are_counted(plan, pair)
-  prove offset_of(pair, plan.spikes(), width) == plan.fields(pair).size
   prove meaning.is_spike(frame, start, pair) == has_pair(plan.spikes(), pair)
   a_field_reads_back(frame, at, plan.field(pair), plan.length(pair))
   a_spike_is_exact(field_at(frame, at), i, q, width, exponent)
@@ -304,7 +266,6 @@ pub proof fn a_block_reads_back(frame: [u8], start: Int, plan: Plan, pairs: Int)
     a_pair_reads_back(frame, start, plan, pairs, pair)
   }
 
-  both_parts_are_there(frame, start, header_of(plan.layout, plan.spikes()), plan.fields(pairs))
   a_header_reads_back(frame, start, plan.layout, plan.spikes(), 0)
   the_fields_have_their_size(plan, pairs)
   the_spikes_are_counted(plan, pairs)

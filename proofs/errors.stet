@@ -78,7 +78,6 @@ proof fn a_word_has_its_error(samples: Block, pair: Pair, width: Width, exponent
 
   a_word_has_its_samples(samples[2 * pair], samples[2 * pair + 1])
   quantizer.the_measured_error_is_the_real_one(samples[2 * pair], width, exponent)
-  quantizer.the_measured_error_is_the_real_one(samples[2 * pair + 1], width, exponent)
 }
 
 pub proof fn a_word_has_its_samples(i: i16, q: i16) {
@@ -96,8 +95,6 @@ proof fn one_strip_changes(before: [ErrorStrip], after: [ErrorStrip], strip: Lan
     every n in 0..row_strips {
       (n == strip and other == row) or strip_in(after, n, other) == strip_in(before, n, other)
     }
-  } by {
-    prove (n == strip and other == row) or n * rows + other != strip * rows + row
   }
 }
 
@@ -120,8 +117,6 @@ proof fn all_rows_measure_a_block(
   } by {
     spec strip = if pair < row_strips { pair } else { block_pairs - 1 - pair }
     spec word = 2 * lane + Int(pair >= row_strips)
-    prove has_row(strips, row, blocks, ranges, width)
     prove error_in(strips, row, lane, pair) == strip_in(strips, strip, row).load_le32(4 * word)
-    prove error_in(strips, row, lane, pair) == true_error(strip, row, word, blocks, ranges, width)
   }
 }

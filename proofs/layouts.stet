@@ -33,7 +33,6 @@ pub proof fn a_found_choice_is_sound(
     choice.layout(lowest).is_spike(samples, width, pair)
       == (error_in(strips, choice.row(pair), lane, pair) > choice.spike_above)
   } by {
-    prove choice.row(pair) < strips.size / row_strips and 0 <= choice.spike_above <= u32.max_value()
     prove choice.layout(lowest).exponent(pair) == exponent_of(lowest, choice.row(pair), width)
   }
 
@@ -58,7 +57,6 @@ pub proof fn a_plain_choice_is_sound(
   prove every pair in 0..block_pairs {
     not choice.layout(lowest).is_spike(samples, width, pair)
   } by {
-    quantizer.an_error_is_bounded(samples[2 * pair], width, lowest + row)
     quantizer.an_error_is_bounded(samples[2 * pair + 1], width, lowest + row)
   }
 
@@ -74,7 +72,6 @@ proof fn a_zero_is_no_spike(layout: Layout, samples: Block, width: Width, n: Int
 
   if n > 0 {
     a_zero_is_no_spike(layout, samples, width, n - 1)
-    errors.a_word_has_its_samples(samples[2 * (n - 1)], samples[2 * (n - 1) + 1])
     quantizer.never_wraps_or_changes_sign(0, width, layout.exponent(n - 1))
   }
 }

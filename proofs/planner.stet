@@ -149,22 +149,6 @@ spec fn Planner.held_below(self, seats: Int, limit: Int) -> Int {
   @held_below(seat, limit) + if @number_in(seat) < limit { bits } else { 0 }
 }
 
-proof fn one_more_block(planner: Planner, seats: Int, block: Int, seat: Int) {
-  require 0 <= seats <= planner.groups.size * group_blocks,
-    block >= 0,
-    planner.number_in(seat) == block
-
-  spec bits = if seat < seats {
-    planner.groups[seat / group_blocks].held.bits[seat % group_blocks]
-  } else {
-    0
-  }
-
-  claim planner.held_below(seats, block) + bits <= planner.held_below(seats, block + 1)
-
-  if seats > 0 { one_more_block(planner, seats - 1, block, seat) }
-}
-
 // No two blocks share a seat, so no seat's bits are counted twice.
 proof fn the_blocks_hold_their_bits(planner: Planner, count: Int) {
   require planner.has_seats(), 0 <= count <= planner.bids.size
@@ -172,10 +156,7 @@ proof fn the_blocks_hold_their_bits(planner: Planner, count: Int) {
   claim planner.charged_before(count)
     <= planner.held_below(planner.groups.size * group_blocks, count)
 
-  if count > 0 {
-    the_blocks_hold_their_bits(planner, count - 1)
-    one_more_block(planner, planner.groups.size * group_blocks, count - 1, planner.seat(count - 1))
-  }
+  if count > 0 { the_blocks_hold_their_bits(planner, count - 1) }
 }
 
 proof fn the_groups_hold_their_bits(planner: Planner, count: Int, limit: Int) {
@@ -184,14 +165,7 @@ proof fn the_groups_hold_their_bits(planner: Planner, count: Int, limit: Int) {
   claim planner.held_below(count * group_blocks, limit)
     <= bits_of(planner.groups[..count], :holders)
 
-  if count > 0 {
-    spec first = (count - 1) * group_blocks
-    the_groups_hold_their_bits(planner, count - 1, limit)
-    prove every n in 0..group_blocks + 1 {
-      planner.held_below(first + n, limit)
-        <= planner.held_below(first, limit) + planner.groups[count - 1].bits_in(n, 0)
-    }
-  }
+  if count > 0 { the_groups_hold_their_bits(planner, count - 1, limit) }
 }
 
 proof fn the_plan_fits(planner: Planner, blocks: Blocks, spare_bits: Int) {
@@ -203,11 +177,4 @@ proof fn the_plan_fits(planner: Planner, blocks: Blocks, spare_bits: Int) {
 
   the_blocks_hold_their_bits(planner, planner.bids.size)
   the_groups_hold_their_bits(planner, planner.groups.size, planner.bids.size)
-  prove every n in 0..planner.bids.size {
-    planner.layout_for(n)
-      .fits(blocks.at(n), planner.width, planner.charged_before(n + 1) - planner.charged_before(n))
-  } by {
-    prove planner.is_seated(blocks, n) and planner.seat_of(n) == planner.seat(n)
-    prove planner.groups[planner.seat(n) / group_blocks].is_laid_out(planner.width)
-  }
 }

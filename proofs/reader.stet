@@ -13,14 +13,5 @@ proof fn field_across_words(bytes: [u8], start: Size, shift: Int) {
   require bytes.size <= 1 << 48, 0 <= shift < 32, start + 12 <= bytes.size
 
   claim field_at(bytes, 8 * start + shift)
-      == (bytes.load_le32(start) >> shift)
-        | ((bytes.load_le32(start + 4) <<% 1) <<% (31 - shift)) by {
-    cases shift
-  }
-}
-
-proof fn same_bytes_make_a_window(bytes: [u8], frame: [u8], at: Size) {
-  require every k in 0..reach { byte_at(bytes, k) == byte_at(frame, at + k) }
-
-  claim is_window(bytes, frame, 8 * at)
+    == (bytes.load_le32(start) >> shift) | ((bytes.load_le32(start + 4) <<% 1) <<% (31 - shift))
 }

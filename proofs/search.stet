@@ -96,14 +96,7 @@ proof fn rows_follow_from_splits(choice: Choice, route: Route, n: Int) {
   claim every k in n..route.steps { choice.row(route.walk.pair(k)) == route.row(k + 1) }
   decreases route.steps - n
 
-  if n + 1 < route.steps {
-    rows_follow_from_splits(choice, route, n + 1)
-    prove choice.row(route.walk.pair(n + 1)) == route.row(n + 2)
-    prove route.row(n + 1)
-      == if route.splits_after(n + 1) { route.walk.best_row(n + 1) } else { route.row(n + 2) }
-  }
-
-  prove choice.row(route.walk.pair(n)) == route.row(n + 1)
+  if n + 1 < route.steps { rows_follow_from_splits(choice, route, n + 1) }
 }
 
 proof fn the_spikes_are_the_same(choice: Choice, route: Route, n: Int) {
@@ -119,10 +112,7 @@ proof fn the_spikes_are_the_same(choice: Choice, route: Route, n: Int) {
       choice.spikes_before(strips, lane, n)
     }
 
-  if n > 0 {
-    the_spikes_are_the_same(choice, route, n - 1)
-    prove choice.row(route.walk.pair(n - 1)) == route.row(n)
-  }
+  if n > 0 { the_spikes_are_the_same(choice, route, n - 1) }
 }
 
 // All that a choice needs to know of a route whose splits it has.
@@ -155,7 +145,6 @@ proof fn a_choice_follows(choice: Choice, route: Route) {
     if route.walk.pair(pair) < route.steps { route.walk.trellis.is_useful(choice.row(pair)) }
   } by {
     trellis.a_route_has_useful_rows(route, route.walk.pair(pair) + 1)
-    prove choice.row(route.walk.pair(route.walk.pair(pair))) == route.row(route.walk.pair(pair) + 1)
   }
 }
 
@@ -218,12 +207,9 @@ proof fn the_halves_add_up(grid: Trellis, width: Width) {
   spec through = grid.through_row(grid.rows)
   if is_repeat(grid.strips, grid.lane, through) {
     trellis.a_repeat_is_worse(grid.front(), 8, through)
-    trellis.a_repeat_is_worse(grid.back(), 8, through)
-    prove grid.through(through) <= grid.through(through - 1)
   }
 
   trellis.the_best_row_is_useful(grid.front(), 8)
-  trellis.the_best_row_is_useful(grid.back(), 8)
   trellis.a_path_tallies_its_route(front, 8, spike_bits(width))
   trellis.a_path_tallies_its_route(back, 8, spike_bits(width))
   the_splits_add_up(grid)
@@ -250,11 +236,6 @@ proof fn a_tally_reads_back(path: u64, bits: Bits, splits: u16, row: Pair) {
   require splits % 2 == 0, (path - tally(bits, splits, row)) % tally_size == 0
 
   claim (path >> count_shift) & 1023 == bits and (path >> (row_bits - 1)) & 0xfffe == splits
-
-  prove path & (tally_size - 1) == tally(bits, splits, row)
-  prove if splits & 1 == 0 and path & (tally_size - 1) == tally(bits, splits, row) {
-    (path >> count_shift) & 1023 == bits and (path >> (row_bits - 1)) & 0xfffe == splits
-  } by bits
 }
 
 proof fn the_prices_are_right(
@@ -301,7 +282,6 @@ proof fn the_best_path_adds_up(
   the_splits_add_up(grid)
   the_halves_add_up(grid, width)
   a_tally_reads_back(path, bits, splits_of(grid), if grid.is_apart() { 0 } else { front.last })
-  prove u16.wrap(choice.splits) == splits_of(grid)
   a_choice_follows(choice, front)
   a_choice_follows(choice, back)
   the_spikes_are_the_same(choice, front, 8)
@@ -338,9 +318,7 @@ proof fn the_slow_path_adds_up(
   the_prices_are_right(strips, lane, strips.size / row_strips, width, price)
   trellis.the_best_row_is_useful(walk, block_pairs)
   trellis.a_path_tallies_its_route(route, block_pairs, spike_bits(width))
-  trellis.the_mask_has_the_splits(route, block_pairs, 0)
   prove 0 <= bits < 1024 and route.splits(block_pairs) % 2 == 0
-  prove path.low % (1 << 25) == (bits << 15) + route.splits(block_pairs) / 2
   prove choice.bits == bits and u16.wrap(splits) == route.splits(block_pairs)
   a_choice_follows(choice, route)
   the_spikes_are_the_same(choice, route, block_pairs)
@@ -360,5 +338,4 @@ proof fn a_whole_trail_reads_back(rows: u64, splits: u64) {
   } by bits
 
   prove every k in 0..8 { nibble(rows_on(trail, splits), 7 - k) == nibble(rows, 7 - k) }
-  prove every k in 8..16 { nibble(rows_on(trail, splits), k) == nibble(rows, k) }
 }

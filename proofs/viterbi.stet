@@ -66,8 +66,6 @@ proof fn the_rest_has_the_errors(
     every word in 0..16 {
       error_word(rest[row], word) == walk_on(strips, word, rows, costs).error(n, row)
     }
-  } by {
-    unfold error_in(strips, row, (word / 2) & 7, walk_on(strips, word, rows, costs).pair(n))
   }
 }
 
@@ -99,7 +97,6 @@ proof fn the_best_path_fits(walk: Walk, n: Int, best: u64) {
   the_least_row_is_least(walk, n, walk.trellis.rows)
   a_path_is_bounded(walk, n, 0)
   a_path_has_its_row(walk, n, walk.best_row(n), best)
-  prove if best <= best_bits { best & (best_bits & ~row_mask) == best & ~row_mask } by bits
 }
 
 proof fn a_step_follows(walk: Walk, n: Int, row: Int, best: u64) {
@@ -123,7 +120,6 @@ proof fn the_trail_grows(walk: Walk, n: Int, best: u64, trail: u64, seen: u64) {
   claim is_trail(longer, walk, n + 1) and seen | best <= best_bits
 
   the_best_path_fits(walk, n + 1, best)
-  prove if trail >> (4 * n) == 0 { longer >> (4 * (n + 1)) == 0 } by bits
   prove nibble(longer, 0) == best & row_mask by bits
   prove every k in 1..8 { nibble(longer, k) == nibble(trail, k - 1) } by bits
 }

@@ -30,11 +30,7 @@ proof fn the_values_are_the_fields(values: [u64; 8], sizes: [WordBits; 8], plan:
 
   claim in_a_row(values, sizes, count) == plan.fields(2 * count)
 
-  if count > 0 {
-    the_values_are_the_fields(values, sizes, plan, count - 1)
-    prove has_two_fields(values[count - 1], sizes[count - 1], plan, count - 1)
-    prove plan.fields(2 * count - 1) == plan.fields(2 * count - 2) + plan.field_bits(2 * count - 2)
-  }
+  if count > 0 { the_values_are_the_fields(values, sizes, plan, count - 1) }
 }
 
 // Whether an entry is the mark for its first spike, and then the entry for the others.
@@ -78,10 +74,8 @@ proof fn entries_have_their_marks(table: [[u64; 256]; 2], half: Half, mask: u8) 
 
   decreases mask
 
-  prove is_entry(table, half, u8(Int(mask)))
   if mask != 0 {
     spec rest = mask & (mask - 1)
-    prove rest.count_ones() == mask.count_ones() - 1
     entries_have_their_marks(table, half, rest)
     values_join(first_spike(half, mask), 6, table[half][rest], size - 6)
   }
@@ -93,8 +87,6 @@ proof fn one_more_block(pairs: Size, width: Width, n: Size, twos: Int) {
   spec padded = pairs + pairs % 2
   claim 2 * width * min((n + 1) * block_pairs, padded)
     == 2 * width * min(n * block_pairs, padded) + 4 * twos * width
-
-  prove min((n + 1) * block_pairs, padded) == min(n * block_pairs, padded) + 2 * twos
 }
 
 // Whether these bits are the bytes that have been emptied into the frame, and then the buffer's.
@@ -132,16 +124,8 @@ proof fn a_window_extends_the_buffer(
   spec to = Writer { position: 8 * at + writer.position, pending: writer.pending }
   claim to.written(after) == from.written(before) + more
 
-  spec window = writer.written(after[at..at + reach])
-  prove window.size == position % 8 + more.size
   prove every n in 0..to.position {
     to.written(after)[n] == if n < position { from.written(before)[n] } else { more[n - position] }
-  } by {
-    if n >= 8 * at {
-      prove to.written(after)[n] == window[n - 8 * at]
-    } else {
-      prove after[..at][n / 8] == before[n / 8]
-    }
   }
 }
 
@@ -164,35 +148,6 @@ proof fn emptying_keeps_the_bits(
     first_bits(after, 8 * end) + Writer { position: position % 8, pending }.written(buffer)
   spec right = first_bits(before, 8 * emptied) + Writer { position, pending }.written(buffer)
   claim left == right
-
-  prove every n in 0..8 * emptied + position { left[n] == right[n] }
-}
-
-proof fn finishing_keeps_the_bits(
-  before: [u8],
-  after: [u8],
-  emptied: Size,
-  buffer: [u8],
-  position: Size,
-  pending: u64,
-  size: Size,
-) {
-  require after.size == before.size,
-    emptied + size <= after.size,
-    size <= position / 8 + 1 <= buffer.size
-  require every k in 0..emptied { after[k] == before[k] }
-  require every k in 0..size {
-    after[emptied + k] == if k < position / 8 { buffer[k] } else { u8.wrap(pending) }
-  }
-
-  spec bits = first_bits(before, 8 * emptied) + Writer { position, pending }.written(buffer)
-  claim every n in 0..8 * emptied + min(position, 8 * size) { bit_in(after, n) == bits[n] } by {
-    prove every k in 0..8 { bit_of(u8.wrap(pending), k) == bit_of(pending, k) } by bits
-    if n >= 8 * emptied {
-      spec k = (n - 8 * emptied) / 8
-      prove after[emptied + k] == if k < position / 8 { buffer[k] } else { u8.wrap(pending) }
-    }
-  }
 }
 
 proof fn the_padding_comes_last(blocks: Blocks, width: Width, plan: Planner, count: Int) {
@@ -249,7 +204,6 @@ pub proof fn the_blocks_read_back(
     spec last = plan_for(blocks, width, plan, count - 1)
     spec pairs = min(blocks.pairs - (count - 1) * block_pairs, block_pairs)
     spec earlier = frame_bits(blocks, width, plan, count - 1, blocks.pairs)
-    encoding.both_parts_are_there(frame, 0, earlier, last.bits(pairs))
     the_blocks_read_back(frame, blocks, width, plan, count - 1)
     encoding.a_block_reads_back(frame, earlier.size, last, pairs)
   }
