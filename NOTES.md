@@ -6,6 +6,7 @@
   doesn't promise it: speed came first.
 - **Is "tens of millions of samples" counted in pairs?** Here it's counted in 16-bit samples, two to
   a pair. README.md has the rates, which fall to about 10 million for frames of a single pair.
+  "Tens" is taken as at least 20 million, in the formats that README.md's table of speeds has.
 - **Is vector code "ordinary word arithmetic"?** Here it is. The source has only loops over
   integers, which the compiler vectorizes where the processor allows.
 - **Is a spike one sample or a pair?** A pair here, since interference hits I and Q together.
