@@ -66,7 +66,7 @@ These hold for every format and every signal, whatever the packer has packed bef
 - Neither `pack_frame` nor `unpack_frame` allocates.
 - A format is accepted exactly when its numbers are in range and its samples fit.
 
-`stet add` still counts some guards and calls of `panic`, since it doesn't use these claims. The proofs show that none of them can fail, apart from a buffer of the wrong size and a result that's too large.
+`stet add` still counts some guards, calls of `panic` and a loop, since it doesn't use these claims. The proofs show that the loop ends and the others never panic, apart from a buffer of the wrong size and a result that's too large.
 
 ## What's only tested
 - The receiver accepts every frame that's packed, at each length of the last block too.
