@@ -218,6 +218,15 @@ test "spikes at full scale cost the quiet signal nothing, wherever they fall" {
   expect round_trip(samples, 10) == samples
 }
 
+test "a spike gets the only slot, though that takes just a few bits more than splitting it off" {
+  // One split takes 10 bits and drowns the pair beside the spike. The slot takes 16, and 19 are
+  // spare.
+  var samples = List.filled_by(32, at => i16(at * 7 % 61 - 30))
+  samples[2..4].copy_from([-32767, 77])
+  format = Format(frame_bytes: 47, pairs: 16, width: 11)
+  expect format.unpack(format.pack(samples)) == samples
+}
+
 test "a large frame's slots go to its spikes, whichever groups those are in" {
   pairs = each(256, 1024, 2100)
   first = each(1, 7, 14)
