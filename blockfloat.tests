@@ -265,6 +265,56 @@ test "with room for every pair to be a spike, nothing is lost" (
   expect format.unpack(format.pack(samples)) == samples
 }
 
+test "if any frame of its size could be exact, a frame is" (seed: Int, width: Width) {
+  var rng = random.new(seed)
+  pairs = 1 + rng.below(48)
+  var samples = List.filled_by(2 * pairs, _ => i16(rng.below(1 << width) - (1 << (width - 1))))
+  spikes = 1 + rng.below(3)
+  for _ in 0..spikes {
+    at = 2 * rng.below(pairs)
+    samples[at..at + 2].copy_from(signal(:jumpy, 1, rng.below(1 << 30)))
+  }
+
+  // This is the smallest frame that has the bits for that.
+  errors = model.best_errors(samples, width, model.slot_bits(width, 0, spikes))
+  needed = errors.find(0) else panic("a slot for each spike leaves no error")
+  missing = max(needed - format_with(pairs, width, 0).spare_bits(), 0)
+  format = format_with(pairs, width, missing.ceil_div(8))
+  expect format.unpack(format.pack(samples)) == samples
+}
+
+// Returns the most error that a block could save for each bit, in eighths, by going from `held`
+// bits to any number from `least` to `most`. `errors` has its least error for each number of bits.
+fn best_rate(errors: [Int], held: Int, least: Int, most: Int) -> Int {
+  var rate = 0
+  for bits in least..=min(most, errors.size - 1) {
+    rate = max(rate, (8 * (errors[held] - errors[bits])).ceil_div(bits - held))
+  }
+
+  rate
+}
+
+test "the bits that a frame leaves unused couldn't pay for any block's best next step" (
+  seed: Int,
+  width: Width,
+) {
+  var rng = random.new(seed)
+  pairs = 1 + rng.below(48)
+  samples = any_signal(edit rng, pairs)
+  all_spikes = model.slot_bits(width, 0, 16)
+  errors = samples.chunks(32).map(part => model.best_errors(part, width, all_spikes))
+  for spare_bytes in 0..24 {
+    format = format_with(pairs, width, spare_bytes)
+    held = model.read_frame(format.pack(samples), pairs, width)
+      .map(block => model.slot_bits(width, block.splits.count_ones(), block.spikes.count_ones()))
+    unused = format.spare_bits() - held.sum()
+    for n, bits in held {
+      affordable = best_rate(errors[n], bits, bits + 1, bits + unused)
+      expect affordable <= best_rate(errors[n], bits, bits + unused + 1, all_spikes)
+    }
+  }
+}
+
 test "on average, frames are within a quarter of a decibel of the best possible" {
   shape = each(Shape.noise, :spiky, :bursty, :jumpy)
   format = Format(frame_bytes: each(208, 280), pairs: 128, width: 6)

@@ -95,6 +95,11 @@ fn field(frame: [u8], edit at: Int, bits: Int) -> Int {
 
 // Returns the least error of any frame whose splits and spikes take at most `spare` bits.
 pub fn best_frame_error(samples: [i16], width: Int, spare: Int) -> Int {
+  best_errors(samples, width, spare)[spare]
+}
+
+// Returns that for each number of bits from 0 to `spare`.
+pub fn best_errors(samples: [i16], width: Int, spare: Int) -> List<Int> {
   // least[exponent][bits] is for the pairs so far, with at most that many bits spent.
   var least = List.filled(17 - width, List.filled(spare + 1, 0)), best = List.filled(spare + 1, 0)
   for pair in 0..samples.size / 2 {
@@ -115,5 +120,5 @@ pub fn best_frame_error(samples: [i16], width: Int, spare: Int) -> Int {
     best = next_best
   }
 
-  best[spare]
+  best
 }
