@@ -1,12 +1,12 @@
 // Eight blocks that are measured and searched together, and their bids in the planner's auction.
 
-import ./block { Block, spike_bits, split_bits }
+import ./block { Block, block_pairs, spike_bits, split_bits }
 import ./errors {
   ErrorStrip, Ranges, Strip, has_blocks, is_measured, max_rows, max_strips, row_strips,
 }
 import ./lanes { Lane, group_blocks, has_lane, lanes_where }
-import ./quantizer { Width }
-import ./search { Bits, Choices, Layouts, Price, Saving }
+import ./quantizer { Width, min_width, sample_bits }
+import ./search { Bits, Choices, Layouts, Price, Saving, max_bits }
 
 // What's settled about a group once it has been measured. Its rows of errors are the planner's
 // strips from `start` to `end`. Only proofs need its blocks' samples, and their numbers in the
@@ -251,12 +251,26 @@ pub inline fn Group.serve_safe_bids(
   sold
 }
 
-// Ignores the waiting bids for more than `limit` bits.
-pub inline fn Group.turn_away(edit self, limit: Int) {
+// Returns the blocks for which some larger choice would fit in `spare`.
+inline fn Group.could_use(self, width: Width, spare: Int) -> u8 {
+  if spare >= split_bits { return 0xff }  // No step is larger.
+  lanes_where(lane => least_step(@held.bits[lane], width) <= spare)
+}
+
+// Has the blocks that have no use for `spare` bits leave the auction.
+pub inline fn Group.dismiss(edit self, width: Width, spare: Int) {
+  claim identical(self, Group { ..old self, have_left: @have_left })
+  claim @bits_with(0) == (old self).bits_with(0)
+
+  @have_left |= ~@could_use(width, spare)
+}
+
+// Ignores the waiting bids of the blocks that have no use for `spare` bits.
+pub inline fn Group.turn_away(edit self, width: Width, spare: Int) {
   claim identical(self, Group { ..old self, waiting: @waiting }) and @waiting & ~old @waiting == 0
   claim @bits_with(@winners) == (old self).bits_with(@winners)
 
-  @waiting &= lanes_where(lane => @extra[lane] <= limit)
+  @waiting &= @could_use(width, spare)
 }
 
 // Meets a bid, or as much of it as fits. Returns the bits sold.
@@ -311,7 +325,7 @@ inline fn Group.haggle(
   var between = Choices {}
 
   // If any choice between two others is ever the best, one is at the price where those two tie.
-  while bits < too_many and spare - (bits - before) >= cheapest_bits(width) {
+  while bits < too_many and spare - (bits - before) >= least_step(bits, width) {
     decreases too_many - bits
 
     price = search.price_of(max(error - its_error, 0), too_many - bits)
@@ -347,3 +361,25 @@ pub spec fn Group.is_laid_out(self, width: Width) -> Bool {
 }
 
 pub fn cheapest_bits(width: Width) -> Int { min(split_bits, spike_bits(width)) }
+
+// Returns the fewest bits more that any larger choice takes. That can be less than any split or
+// spike takes, since a block may trade: at a width of 6, two splits take 20 bits and a spike 26.
+inline fn least_step(bits: Bits, width: Width) -> Int { least_steps[width][bits] }
+
+const least_steps = steps_by_width()
+
+fn steps_by_width() -> [[u8; max_bits + 1]; sample_bits + 1] {
+  var steps = [[u8(split_bits); max_bits + 1]; sample_bits + 1]
+  for width in min_width..=sample_bits {
+    for bits in 0..=max_bits {
+      for spikes in 0..=block_pairs {
+        // The next choice with this many spikes has no splits, or just enough to pass `bits`.
+        over = bits - spikes * spike_bits(width)
+        step = if over < 0 { -over } else { split_bits - over % split_bits }
+        steps[width][bits] = u8(min(Int(steps[width][bits]), step))
+      }
+    }
+  }
+
+  steps
+}

@@ -88,7 +88,7 @@ pub simd fn Planner.plan(edit self, blocks: Blocks, spare_bits: Int) {
 
   spec measured = self
   var spare = spare_bits, price: Price = search.prohibitive, max_halvings = 8
-  while spare >= cheapest_bits(@width) and price > 0 {
+  while spare > 0 and price > 0 {
     // Each block keeps its seat and a sound choice, and no bit is both held and spare.
     invariant @is_open() and @keeps_members(measured)
     invariant 0 <= spare and @bits_of(:holders) + spare <= spare_bits
@@ -97,6 +97,7 @@ pub simd fn Planner.plan(edit self, blocks: Blocks, spare_bits: Int) {
     invariant 1 <= max_halvings <= 8
     decreases price + max_halvings
 
+    @dismiss(spare)
     highest = @highest_stake()
     if highest == 0 { break }
 
@@ -300,6 +301,18 @@ inline fn strips_of(
   }
 
   errors.as_strips(chosen)
+}
+
+// Sends away the blocks that have no use for so few bits.
+inline fn Planner.dismiss(edit self, spare: Int) {
+  proved require @is_open()
+
+  claim never panics
+  claim @is_open()
+    and @keeps_members(old self)
+    and @bits_of(:holders) == (old self).bits_of(:holders)
+
+  for edit group in @groups { group.dismiss(@width, spare) }
 }
 
 // Returns the most error that any block could still be rid of.

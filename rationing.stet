@@ -96,8 +96,7 @@ inline fn Planner.serve_best_first(edit self, spare: Int) -> Int {
   for _ in 0..@bids.size {
     invariant 0 <= left <= spare and @has_sold(old self, spare - left)
 
-    // With too few bits to haggle over, a bid is either met or ignored.
-    key = @best_key(if left >= cheapest_bits(@width) { Int.max_value() } else { left })
+    key = @best_key(left)
     if key == 0 { break }
 
     var equals = 0
@@ -112,9 +111,9 @@ inline fn Planner.serve_best_first(edit self, spare: Int) -> Int {
   left
 }
 
-// Turns away the bids for more than `limit` bits, and returns the key of the best that's still
-// waiting, or else 0. A key is a bid's worth above its seat.
-inline fn Planner.best_key(edit self, limit: Int) -> Int {
+// Turns away the bidders that have no use for `spare` bits, and returns the key of the best bid
+// that's still waiting, or else 0. A key is a bid's worth above its seat.
+inline fn Planner.best_key(edit self, spare: Int) -> Int {
   proved require @is_rationed() and @groups.size <= max_unsorted_groups
 
   claim never panics
@@ -127,7 +126,7 @@ inline fn Planner.best_key(edit self, limit: Int) -> Int {
       best[k] == 0 or (best[k] & 255 < n * group_blocks and @is_waiting(best[k] & 255))
     }
 
-    @groups[n].turn_away(limit)
+    @groups[n].turn_away(@width, spare)
     group = @groups[n]
     for lane in 0..group_blocks {
       key = (group.worth[lane] << 8) | (n * group_blocks + lane)

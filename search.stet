@@ -31,7 +31,7 @@ pub const prohibitive = ((1 << 33) << price_fraction_bits) / split_bits
 pub type Price = Int where 0 <= it <= prohibitive
 
 // This is all that a path can count.
-const max_bits = 1023
+pub const max_bits = 1023
 pub type Bits = Int where 0 <= it <= max_bits
 
 // A choice for each block. `bits` is what its splits and spikes take, and a pair is a spike if its

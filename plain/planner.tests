@@ -45,9 +45,13 @@ pub fn Planner.plan(edit self, samples: [i16], spare_bits: Int) {
   }
 
   var spare = spare_bits, price = search.prohibitive, max_halvings = 8
-  while spare >= cheapest_bits(@width) and price > 0 {
+  while spare > 0 and price > 0 {
     var highest = 0
-    for bidder in @bidders { highest = max(highest, bidder.stake()) }
+    for edit bidder in @bidders {
+      if not could_grow(bidder.choice.bits, @width, spare) { bidder.has_left = true }
+      highest = max(highest, bidder.stake())
+    }
+
     if highest == 0 { break }
 
     // Prices at which nobody would bid are skipped.
@@ -98,6 +102,17 @@ fn Planner.hold_round(edit self, price: Price, spare: Int, must_meet_all: Bool) 
 
 fn cheapest_bits(width: Width) -> Int { min(split_bits, spike_bits(width)) }
 
+// Whether some splits and spikes would take more than `bits`, by no more than `spare`.
+fn could_grow(bits: Int, width: Width, spare: Int) -> Bool {
+  for total in bits + 1..=bits + spare {
+    for spikes in 0..=min(total / spike_bits(width), block_pairs) {
+      if (total - spikes * spike_bits(width)) % split_bits == 0 { return true }
+    }
+  }
+
+  false
+}
+
 // Returns the most error that the block could still be rid of.
 fn Bidder.stake(self) -> Int {
   if @has_left { 0 } else { @choice.error }
@@ -115,7 +130,7 @@ fn Bidder.buy(edit self, wanted: Choice, width: Width, spare: Int) -> Int {
   // If any choice between two others is ever the best, one is at the price where those two tie.
   @has_left = true
   var too_large = wanted
-  while spare - (@choice.bits - held) >= cheapest_bits(width) {
+  while could_grow(@choice.bits, width, spare - (@choice.bits - held)) {
     between = search.best_at(@errors, width, search.break_even(@choice, too_large))
     if not (@choice.bits < between.bits < too_large.bits) { break }
     if between.bits - held <= spare { @choice = between } else { too_large = between }
