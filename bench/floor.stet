@@ -50,4 +50,7 @@ fn main() {
       check_calls(format, sent, "on {part.description} in frames of {format.pairs} pairs")
     }
   }
+
+  overloaded = recording.pulses(64_000.0, recording_pairs)
+  check_calls(Format(158, 256, 2), overloaded, "on pulses that clip, at a width of 2")
 }

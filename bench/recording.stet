@@ -63,5 +63,18 @@ pub fn listen(part: Part, pairs: Size) -> List<i16> {
   samples
 }
 
+// Returns faint noise, which pulses of noise at this level cover for half of the time.
+pub fn pulses(level: F64, pairs: Size) -> List<i16> {
+  var rng = random.new(1), samples = List<i16>(), is_on = false
+  for _ in 0..pairs {
+    if rng.chance(0.25) { is_on = not is_on }
+    for _ in 0..2 {
+      samples.push(digitized((if is_on { level } else { quietest }) * rng.normal()))
+    }
+  }
+
+  samples
+}
+
 // Like a real converter, this clips at full scale.
 fn digitized(level: F64) -> i16 { i16(level.round().to_int_clamped(-32768, 32767)) }
