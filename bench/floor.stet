@@ -51,6 +51,13 @@ fn main() {
     }
   }
 
-  overloaded = recording.pulses(64_000.0, recording_pairs)
-  check_calls(Format(158, 256, 2), overloaded, "on pulses that clip, at a width of 2")
+  // The loudest of these clip nearly every sample of a pulse.
+  for level in [500, 4000, 16_000, 64_000, 1_000_000] {
+    sent = recording.pulses(F64(level), recording_pairs)
+    for width in 2..=16 {
+      // Each block has 10 spare bits, as README.md suggests.
+      format = Format(64 * width + 30, 256, width)
+      check_calls(format, sent, "on pulses of level {level} at a width of {width}")
+    }
+  }
 }
