@@ -291,7 +291,7 @@ fn best_rate(errors: [Int], held: Int, least: Int, most: Int) -> Int {
     rate = max(rate, (8 * (errors[held] - errors[bits])).ceil_div(bits - held))
   }
 
-  rate
+  if rate < 1 << 24 { rate } else { rate.round_up(8) }  // So high a price has no fraction.
 }
 
 test "the bits that a frame leaves unused couldn't pay for any block's best next step" (

@@ -19,6 +19,9 @@ import ./seating { Tickets, number_on, span_on, ticket_of, window_blocks }
 // split seldom removes most of an error, so this skips many searches, and costs under 0.1 dB.
 const bid_margin = 3
 
+// The first round is at half of this, or less. Blocks that would pay more are still served first.
+const opening_price = 2 * search.max_fast_price
+
 // A round seldom sells more than this many bits for each block.
 const plentiful_bits = 32
 
@@ -87,7 +90,7 @@ pub simd fn Planner.plan(edit self, blocks: Blocks, spare_bits: Int) {
   @measure(blocks)
 
   spec measured = self
-  var spare = spare_bits, price: Price = search.prohibitive, max_halvings = 8
+  var spare = spare_bits, price: Price = opening_price, max_halvings = 8
   while spare > 0 and price > 0 {
     // Each block keeps its seat and a sound choice, and no bit is both held and spare.
     invariant @is_open() and @keeps_members(measured)

@@ -23,11 +23,13 @@ import ./viterbi {
   Costs, Found, count_shift, error_shift, is_found, row_bits, trellis_of, word_for,
 }
 
-// A price is the squared error that one bit has to save, in eighths.
+// A price is the squared error that one bit has to save, in eighths. From `coarse_price` up, a
+// search rounds it up to a whole number, and a path's word has three more bits for the rest.
 const price_fraction_bits = 3
+const coarse_price = 1 << 24
 
 // A block's error is under 2^33 even with no split, so nothing is worth this price.
-pub const prohibitive = ((1 << 33) << price_fraction_bits) / split_bits
+pub const prohibitive = ((1 << 33) / split_bits) << price_fraction_bits
 pub type Price = Int where 0 <= it <= prohibitive
 
 // This is all that a path can count.
@@ -159,9 +161,9 @@ pub spec fn plain_choice(row: Exponent) -> Choice {
   Choice { bits: 0, spike_above: u32.max_value(), splits: 0, trail: plain_trail(row) }
 }
 
-// Below this price, a split and a spike fit the words of viterbi.stet. Only a block with a step of
-// 8,192 or more has enough error to reach it.
-const price_limit = 1 << 24
+// Up to this price, a split and a spike fit the words of viterbi.stet. It's more than a spike could
+// be worth for the sake of its own pair, even at the narrowest width.
+pub const max_fast_price = (coarse_price - 1) << price_fraction_bits
 const price_shift = error_shift - price_fraction_bits
 
 // Finds the best choices for the blocks in `mask`. What it leaves in other lanes has no meaning.
@@ -170,7 +172,7 @@ pub simd fn find_best(
   strips: [ErrorStrip],
   ranges: Ranges,
   width: Width,
-  price: Price,
+  asked: Price,
   mask: u8,
   edit best: Choices,
 ) {
@@ -181,7 +183,8 @@ pub simd fn find_best(
     if has_lane(mask, lane) { best.in_lane(lane).adds_up(strips, lane, width) }
   }
 
-  if price >= price_limit {
+  price = rounded(asked)
+  if price > max_fast_price {
     search_slowly(strips, width, price, mask, edit best)
     return
   }
@@ -202,7 +205,8 @@ pub simd fn find_best(
     }
 
     bits = (path >> count_shift) & ((1 << (price_shift - count_shift)) - 1)
-    best.error[lane] = (Int(path >> price_shift) - Int(u64(price) * bits)) >> price_fraction_bits
+    cost = Int(path >> price_shift) << costs.dropped_bits()
+    best.error[lane] = (cost - Int(u64(price) * bits)) >> price_fraction_bits
     best.bits[lane] = Int(bits)
     best.spike_above[lane] = spike_above
     best.splits[lane] = (path >> (row_bits - 1)) & 0xfffe
@@ -210,15 +214,28 @@ pub simd fn find_best(
   }
 }
 
+// Returns the price that a search uses for this one.
+inline fn rounded(price: Price) -> Price {
+  claim result < coarse_price or result % 8 == 0
+
+  if price < coarse_price { price } else { price.round_up(1 << price_fraction_bits) }
+}
+
 inline fn costs_at(price: Price, width: Width) -> Costs {
-  require price < price_limit
+  require price <= max_fast_price
 
-  claim result.split == cost_of(split_bits, price)
-    and result.spike == cost_of(spike_bits(width), price)
-  claim result.keep_rows()
+  spec is_coarse = price >= coarse_price
+  claim result.split == cost_of(split_bits, price, is_coarse)
+    and result.spike == cost_of(spike_bits(width), price, is_coarse)
+  claim result.keep_rows() and result.is_coarse == is_coarse
 
-  bit = u64((price << price_shift) + (1 << count_shift))
-  Costs { split: split_bits * bit, spike: u64(spike_bits(width)) * bit }
+  units = if price < coarse_price { price } else { price >> price_fraction_bits }
+  bit = u64((units << price_shift) + (1 << count_shift))
+  Costs {
+    split: split_bits * bit,
+    spike: u64(spike_bits(width)) * bit,
+    is_coarse: price >= coarse_price,
+  }
 }
 
 inline fn spike_threshold(width: Width, price: Price) -> Int {
@@ -366,7 +383,7 @@ type Excess = Int where 0 <= it <= max_excess
 inline fn walk_slowly(strips: [ErrorStrip], lane: Lane, width: Width, price: Price) -> LongPath {
   require row_strips <= strips.size <= max_rows * row_strips
 
-  spec walk = priced(strips, lane, strips.size / row_strips, width, price).front()
+  spec walk = priced(strips, lane, strips.size / row_strips, width, price, false).front()
   claim never panics
   claim result.follows(walk, block_pairs)
 

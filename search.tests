@@ -77,7 +77,7 @@ type Scale = Int where 0 <= it <= 14
 
 // A price at which this block is likely to buy something.
 fn tempting_price(block: Measured, scale: Scale) -> Price {
-  block.errors.shared_error[block.lane] >> (2 * scale + 1)
+  rounded(block.errors.shared_error[block.lane] >> (2 * scale + 1))
 }
 
 test "no other choice for a short block is better" (
@@ -152,13 +152,14 @@ test "a block gets the same choice whichever others are searched, and by the slo
   }
 }
 
-test "a block of spikes fits a path's word at the highest price of the fast search" {
+test "a block of spikes fits a path's word at the highest prices of the fast search" {
   // The quiet pair gives the block a row in which every other pair is a spike.
   samples = List.filled_by(32, at => if at / 2 == 0 { i16(1) } else { i16(-24_576) })
   block = measured(samples, 2)
+  price = each(coarse_price - 1, coarse_price, max_fast_price)
   var slowly = Choices {}
-  search_slowly(block.strips, 2, price_limit - 1, 1, edit slowly)
-  found = choices_at(block, price_limit - 1, each(u8(1), 0xff))
+  search_slowly(block.strips, 2, price, 1, edit slowly)
+  found = choices_at(block, price, each(u8(1), 0xff))
   expect (found.error[0], found.bits[0]) == (slowly.error[0], slowly.bits[0])
 }
 

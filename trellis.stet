@@ -6,7 +6,19 @@ import ./errors { ErrorStrip, error_in, max_rows }
 import ./lanes { Lane }
 
 // `split` and `spike` are what those add to a path.
-pub spec data Trellis { strips: List<ErrorStrip>, lane: Lane, rows: Int, split: Int, spike: Int }
+pub spec data Trellis {
+  strips: List<ErrorStrip>,
+  lane: Lane,
+  rows: Int,
+  split: Int,
+  spike: Int,
+  is_coarse: Bool,
+}
+
+// The most error that a pair can have without being a spike.
+pub spec fn Trellis.spike_above(self) -> Int {
+  if @is_coarse { @spike >> 29 } else { @spike >> 32 }
+}
 
 pub spec fn Trellis.is_valid(self) -> Bool {
   1 <= @rows <= max_rows and @split >= 0 and @spike >= 0 and @split % 16 == 0 and @spike % 16 == 0
@@ -26,7 +38,8 @@ pub spec fn Walk.gap(self, n: Pair) -> Int {
 }
 
 pub spec fn Walk.error(self, n: Pair, row: Int) -> Int {
-  Int(error_in(@trellis.strips, row, @trellis.lane, @pair(n))) << 32
+  error = Int(error_in(@trellis.strips, row, @trellis.lane, @pair(n)))
+  if @trellis.is_coarse { error << 29 } else { error << 32 }
 }
 
 // The best path of `n` steps that ends in this row.

@@ -21,16 +21,21 @@ pub const error_shift = 32
 
 const row_mask = (u64(1) << row_bits) - 1
 
-// What a split and a spike add to a path.
+// What a split and a spike add to a path. If they're coarse, `error + price * bits` is a whole
+// number, and otherwise it's in eighths.
 const max_cost = 5 << 56
 pub type Cost = u64 where it <= max_cost
-pub data Costs { split: Cost, spike: Cost }
+pub data Costs { split: Cost, spike: Cost, is_coarse: Bool }
+
+pub inline fn Costs.dropped_bits(self) -> Int {
+  if @is_coarse { 3 } else { 0 }
+}
 
 // Neither changes a path's row.
 pub spec fn Costs.keep_rows(self) -> Bool { @split % 16 == 0 and @spike % 16 == 0 }
 
 pub spec fn trellis_of(strips: [ErrorStrip], lane: Lane, rows: Int, costs: Costs) -> Trellis {
-  Trellis { strips, lane, rows, split: costs.split, spike: costs.spike }
+  Trellis { strips, lane, rows, split: costs.split, spike: costs.spike, is_coarse: costs.is_coarse }
 }
 
 // No pair adds more than a spike to the best path through half a block, so that has at most these
@@ -228,7 +233,9 @@ inline fn step<rows>(
   proved require all_follow<rows>(halves, walks, n) and all_pay(walks, rows, costs)
   proved require every lane in 0..group_blocks { bit_in(lane) == 8 << walks[lane].gap(n) }
   proved require every row in 0..rows {
-    every lane in 0..group_blocks { errors_in(strips[row])[lane] == walks[lane].error(n, row) }
+    every lane in 0..group_blocks {
+      errors_in(strips[row])[lane] >> costs.dropped_bits() == walks[lane].error(n, row)
+    }
   }
 
   claim all_follow<rows>(halves, walks, n + 1)
@@ -251,8 +258,8 @@ inline fn step<rows>(
       proof a_step_follows(walks[lane], n, row, halves.best[lane])
       restart =
         (halves.best[lane] & (best_bits & ~row_mask)) + (costs.split + bit_in(lane)) + u64(row)
-      halves.paths[row][lane] =
-        min(halves.paths[row][lane], restart) + min(errors[lane], costs.spike)
+      halves.paths[row][lane] = min(halves.paths[row][lane], restart)
+        + min(errors[lane] >> costs.dropped_bits(), costs.spike)
     }
   }
 

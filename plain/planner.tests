@@ -14,6 +14,9 @@ import ./search { Choice, Price }
 // split seldom removes most of an error, so this skips many searches, and costs under 0.1 dB.
 const bid_margin = 3
 
+// The first round is at half of this, or less.
+const opening_price = (1 << 28) - 16
+
 // A round seldom sells more than this many bits for each block.
 const plentiful_bits = 32
 
@@ -44,7 +47,7 @@ pub fn Planner.plan(edit self, samples: [i16], spare_bits: Int) {
     bidder.has_left = false
   }
 
-  var spare = spare_bits, price = search.prohibitive, max_halvings = 8
+  var spare = spare_bits, price = opening_price, max_halvings = 8
   while spare > 0 and price > 0 {
     var highest = 0
     for edit bidder in @bidders {

@@ -12,7 +12,7 @@ import ./quantizer { Width, max_exponent }
 const price_fraction_bits = 3
 
 // A block's error is under 2^33 even with no split, so nothing is worth this price.
-pub const prohibitive = ((1 << 33) << price_fraction_bits) / split_bits
+pub const prohibitive = ((1 << 33) / split_bits) << price_fraction_bits
 pub type Price = Int where 0 <= it <= prohibitive
 
 // `bits` is what the splits and spikes take. `layout_of` finds the spikes again from `price`.
@@ -49,7 +49,8 @@ fn bits_cost(bits: Int, price: Price) -> Int {
 pub fn plain(errors: Errors) -> Choice { Choice { error: errors.best_shared().1 } }
 
 // This is the Viterbi algorithm. It keeps the best path so far that ends at each exponent.
-pub fn best_at(errors: Errors, width: Width, price: Price) -> Choice {
+pub fn best_at(errors: Errors, width: Width, asked: Price) -> Choice {
+  price = if asked < 1 << 24 { asked } else { asked.round_up(8) }  // A high price has no fraction.
   split = bits_cost(split_bits, price)
   spike = bits_cost(spike_bits(width), price)
 

@@ -2,17 +2,26 @@
 
 part of search
 
-spec fn cost_of(bits: Int, price: Int) -> Int {
-  ((price * bits) << price_shift) + (bits << count_shift)
+spec fn cost_of(bits: Int, price: Int, is_coarse: Bool) -> Int {
+  units = if is_coarse { price >> price_fraction_bits } else { price }
+  ((units * bits) << price_shift) + (bits << count_shift)
 }
 
-spec fn priced(strips: [ErrorStrip], lane: Lane, rows: Int, width: Width, price: Price) -> Trellis {
+spec fn priced(
+  strips: [ErrorStrip],
+  lane: Lane,
+  rows: Int,
+  width: Width,
+  price: Price,
+  is_coarse: Bool,
+) -> Trellis {
   Trellis {
     strips,
     lane,
     rows,
-    split: cost_of(split_bits, price),
-    spike: cost_of(spike_bits(width), price),
+    split: cost_of(split_bits, price, is_coarse),
+    spike: cost_of(spike_bits(width), price, is_coarse),
+    is_coarse,
   }
 }
 
@@ -80,7 +89,7 @@ proof fn the_shuffle_is_right(mask: u8) {
 // Whether a choice has a route's rows, and takes the same pairs for spikes.
 spec fn Choice.takes(self, route: Route) -> Bool {
   0 < route.steps <= block_pairs
-    and @spike_above == min(route.walk.trellis.spike >> error_shift, u32.max_value())
+    and @spike_above == min(route.walk.trellis.spike_above(), u32.max_value())
     and every n in 0..route.steps { @row(route.walk.pair(n)) == route.row(n + 1) }
 }
 
@@ -118,7 +127,7 @@ proof fn the_spikes_are_the_same(choice: Choice, route: Route, n: Int) {
 // All that a choice needs to know of a route whose splits it has.
 proof fn a_choice_follows(choice: Choice, route: Route) {
   require route.is_valid(),
-    choice.spike_above == min(route.walk.trellis.spike >> error_shift, u32.max_value())
+    choice.spike_above == min(route.walk.trellis.spike_above(), u32.max_value())
   require choice.row(route.walk.pair(route.steps - 1)) == route.last
   require every k in 1..route.steps {
     choice.row(route.walk.pair(k - 1))
@@ -244,12 +253,13 @@ proof fn the_prices_are_right(
   rows: Int,
   width: Width,
   price: Price,
+  is_coarse: Bool,
 ) {
-  require 1 <= rows <= max_rows
+  require 1 <= rows <= max_rows, not is_coarse or price % 8 == 0
 
-  spec grid = priced(strips, lane, rows, width, price)
+  spec grid = priced(strips, lane, rows, width, price, is_coarse)
   claim grid.is_valid() and grid.charges(spike_bits(width))
-  claim spike_threshold(width, price) == min(grid.spike >> error_shift, u32.max_value())
+  claim spike_threshold(width, price) == min(grid.spike_above(), u32.max_value())
 }
 
 proof fn the_best_path_adds_up(
@@ -261,8 +271,10 @@ proof fn the_best_path_adds_up(
   path: u64,
   trail: u64,
 ) {
-  require 1 <= rows <= max_rows, rows <= strips.size / row_strips
-  require is_found(priced(strips, lane, rows, width, price), path, trail)
+  require 1 <= rows <= max_rows,
+    rows <= strips.size / row_strips,
+    price < coarse_price or price % 8 == 0
+  require is_found(priced(strips, lane, rows, width, price, price >= coarse_price), path, trail)
 
   spec choice = Choice {
     bits: (path >> count_shift) & 1023,
@@ -273,12 +285,12 @@ proof fn the_best_path_adds_up(
 
   claim choice.adds_up(strips, lane, width)
 
-  spec grid = priced(strips, lane, rows, width, price)
+  spec grid = priced(strips, lane, rows, width, price, price >= coarse_price)
   spec front = grid.front().half()
   spec back = grid.back().half()
   spec bits = split_bits * splits_of(grid).count_ones()
     + spike_bits(width) * (front.spikes(8) + back.spikes(8))
-  the_prices_are_right(strips, lane, rows, width, price)
+  the_prices_are_right(strips, lane, rows, width, price, price >= coarse_price)
   the_splits_add_up(grid)
   the_halves_add_up(grid, width)
   a_tally_reads_back(path, bits, splits_of(grid), if grid.is_apart() { 0 } else { front.last })
@@ -298,7 +310,7 @@ proof fn the_slow_path_adds_up(
 ) {
   require row_strips <= strips.size <= max_rows * row_strips
   require path.follows(
-    priced(strips, lane, strips.size / row_strips, width, price).front(),
+    priced(strips, lane, strips.size / row_strips, width, price, false).front(),
     block_pairs,
   )
 
@@ -312,10 +324,10 @@ proof fn the_slow_path_adds_up(
 
   claim choice.adds_up(strips, lane, width)
 
-  spec walk = priced(strips, lane, strips.size / row_strips, width, price).front()
+  spec walk = priced(strips, lane, strips.size / row_strips, width, price, false).front()
   spec route = Route { walk, steps: block_pairs, last: walk.best_row(block_pairs) }
   spec bits = route.bits(block_pairs, spike_bits(width))
-  the_prices_are_right(strips, lane, strips.size / row_strips, width, price)
+  the_prices_are_right(strips, lane, strips.size / row_strips, width, price, false)
   trellis.the_best_row_is_useful(walk, block_pairs)
   trellis.a_path_tallies_its_route(route, block_pairs, spike_bits(width))
   prove 0 <= bits < 1024 and route.splits(block_pairs) % 2 == 0

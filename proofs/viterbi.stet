@@ -39,6 +39,7 @@ spec fn all_pay(walks: [Walk], rows: Int, costs: Costs) -> Bool {
       and walk.trellis.rows == rows
       and walk.trellis.split == costs.split
       and walk.trellis.spike == costs.spike
+      and walk.trellis.is_coarse == costs.is_coarse
   }
 }
 
@@ -64,7 +65,8 @@ proof fn the_rest_has_the_errors(
 
   claim every row in 0..rows {
     every word in 0..16 {
-      error_word(rest[row], word) == walk_on(strips, word, rows, costs).error(n, row)
+      error_word(rest[row], word) >> costs.dropped_bits()
+        == walk_on(strips, word, rows, costs).error(n, row)
     }
   }
 }
