@@ -25,7 +25,7 @@ fn main() {
 |-|-|
 | `Format(frame_bytes, pairs, width)` | Describes a frame. `width` is the bits for each sample, from 2 to 16. If the frame is too small, the failure says what size would do. |
 | `format.pack(samples)` | Returns frames, end to end. It fails if the samples don't fill whole frames, so hold the rest back or pad it with zeros. |
-| `format.unpack(frames)` | Returns the samples, and fails at the first bad frame. |
+| `format.unpack(frames)` | Returns the samples. If any frame is bad it fails, without saying which. |
 | `Packer(format)`, `packer.pack_frame(samples, edit frame)` | Packs one frame into your buffer, with no allocation. |
 | `format.unpack_frame(frame, edit samples)` | Unpacks one frame into your buffer, with no allocation. Use it to carry on after a bad frame. |
 
@@ -43,24 +43,25 @@ A frame needs `2 * width` bits for each pair and 5 for each block, and `format.s
 ## Speed
 The package uses only integers of up to 64 bits, and no intrinsics, but its loops are written for the compiler to vectorize. `pack` and `unpack` share their frames among the cores, and `STET_CORES` limits how many. `pack_frame` and `unpack_frame` stay on the caller's thread. The frames are the same on any number of cores.
 
-bench/main.stet (build it with `stet build bench/main.stet`) gave these on four cores of a Xeon with AVX-512, in millions of 16-bit samples a second. Each range covers four kinds of signal, of 50 million samples each.
+bench/main.stet (build it with `stet build bench/main.stet`) gave these on four cores of a 2.1 GHz Xeon with AVX-512, in millions of 16-bit samples a second. Each range covers four kinds of signal, of 50 million samples each.
 
 | Format | `pack_frame` | `unpack_frame` | `pack` | `unpack` |
 |-|-|-|-|-|
-| 256 pairs of 6 bits in 416 bytes | 280 to 330 | 1,800 to 2,000 | 920 to 1,100 | 3,300 to 3,800 |
-| 1,024 pairs of 4 bits in 1,472 bytes | 210 to 260 | 1,100 to 1,200 | 710 to 870 | 2,500 to 2,800 |
-| 64 pairs of 9 bits in 160 bytes | 150 to 180 | 1,500 to 1,600 | 500 to 620 | 2,800 to 3,100 |
+| 256 pairs of 6 bits in 416 bytes | 160 to 190 | 1,400 to 1,600 | 500 to 600 | 2,400 to 2,500 |
+| 1,024 pairs of 4 bits in 1,472 bytes | 170 to 200 | 950 to 990 | 490 to 620 | 1,900 to 2,100 |
+| 64 pairs of 9 bits in 160 bytes | 110 to 140 | about 1,200 | 370 to 410 | 2,000 to 2,200 |
 
-- With only AVX2, `pack_frame` does 50 to 120, and `unpack_frame` 780 to 1,100.
-- Packing slows as the spare bits grow. With 256 pairs of 6 bits in 768 bytes, which is half spare, `pack_frame` does about 100.
-- Blocks are searched eight at a time, so a frame of under 128 pairs packs more slowly for its size. With 16 pairs, `pack_frame` does about 45.
+- With only AVX2, `pack_frame` does 40 to 75, and `unpack_frame` 650 to 900.
+- A signal that keeps jumping between faint and full scale is the slowest to pack. With 256 pairs of 2 or 4 bits, `pack_frame` does about 40 on it, or about 10 with only AVX2.
+- Packing slows as the spare bits grow. With 256 pairs of 6 bits in 768 bytes, which is half spare, `pack_frame` does 70 to 130.
+- Blocks are searched eight at a time, so a frame of under 128 pairs packs more slowly for its size. With 16 pairs, `pack_frame` does about 50, or 20 on the slowest signals. With one pair it does under 10.
 
 A `Packer` takes under 80 bytes for each pair of a frame, counted in whole groups of 128 pairs. `pack` has one for each core that's at work.
 
 ## What's proved
 These hold for every format and every signal, whatever the packer has packed before.
 - **The blocks fit the frame.** The auction sells no more bits than there are, and no block is written with more than it bought. So `pack_frame`, given buffers of the right size, never panics, and it always ends.
-- **A spike comes back exactly, and nothing wraps around or changes sign.** If `unpack_frame` accepts what `pack_frame` wrote, a pair in a spike slot is the pair that was sent, and any other sample is the nearest value that its exponent allows. None has the opposite sign, and one of at least a quarter of full scale never becomes zero. proved.stet has these claims. That the frame is accepted is only tested.
+- **A spike comes back exactly, and nothing wraps around or changes sign.** If `unpack_frame` accepts what `pack_frame` wrote, a pair in a spike slot is the pair that was sent, and any other sample is the nearest value that its exponent allows. None has the opposite sign, and one of at least a quarter of full scale never becomes zero. proved.stet has these claims. That the frame is accepted is only tested, and so is how near a sample comes back, since the proofs allow any exponent that can't wrap it.
 - **A frame decodes alone.** No bytes can make `unpack_frame` panic or loop forever. If it accepts them, each sample is just what its bits stand for, and no exponent is high enough to wrap one around. meaning.stet says what the bits stand for.
 - `pack` refuses only a partial frame, and returns exactly `frame_bytes` for each frame. Neither it nor `unpack` panics, unless memory runs out or the result is too large for a list.
 - Neither `pack_frame` nor `unpack_frame` allocates.
@@ -71,9 +72,10 @@ These hold for every format and every signal, whatever the packer has packed bef
 ## What's only tested
 - The receiver accepts every frame that's packed, at each length of the last block too.
 - Taking any one split or spike slot out of a frame, and choosing the exponents afresh, would raise its error, and each run has its best exponent. This is compared with a slow model, on generated signals and formats, in frames of up to 2,049 pairs. The proofs say that a choice is charged and written correctly, and not that it's a good one.
-- Spikes at full scale cost the quiet samples nothing, if there are slots for them.
-- All four calls do at least 20 million samples a second, in the three formats above and on four kinds of signal. test/speed.sh checks that in an optimized build. It wouldn't notice a smaller loss of speed, so use the benchmark for that.
+- If any frame of its size could be exact, a frame is. So spikes cost a quiet signal nothing if it fits the width and there are slots for them all. But bits go where they save the most error, so loud noise elsewhere in a frame can take them from a spike.
+- The bits that a frame leaves unused couldn't pay for any block's best next step.
+- All four calls do at least 20 million samples a second, in the three formats above and on four kinds of signal. With AVX-512, they also do with 256 pairs of any width and 10 spare bits for each block, on pulses from faint to clipping. test/speed.sh checks that in an optimized build. It wouldn't notice a smaller loss of speed, so use the benchmark for that.
 - Every frame is the same, byte for byte, as the one that the plain version in plain/ packs, and a frame unpacks to the same samples or is refused by both. This is compared on generated signals, formats and damage.
 - The stream calls, on several cores, give what the frame calls do.
 - A frame is the same whatever was packed before it.
-- On average, the test signals' frames are within 0.25 dB of the least error that their format allows. The sharing of bits among blocks is greedy, so a single frame that's short of slots can be several decibels from its best.
+- On average, the test signals' frames are within 0.25 dB of the least error that their format allows. The sharing of bits among blocks is greedy, so a single frame that's short of slots can be far from its best: the worst that a search found was 10 dB. One more spare byte can also make a frame worse.
