@@ -1,7 +1,8 @@
 // Checks that the built package packs and unpacks tens of millions of samples a second.
+//
+// With any argument, it checks every width too.
 
 import blockfloat { Format, Packer }
-import chip { Chip }
 import ../bench/recording { Part }
 
 // This is the fewest that can be called tens.
@@ -52,11 +53,7 @@ fn main() {
     }
   }
 
-  // With narrower vectors, only the formats above are fast enough on all of their signals.
-  if Chip.vector_width() is not :bytes64 {
-    Console.print("This processor doesn't have AVX-512, so the other widths weren't checked.")
-    return
-  }
+  if Env.args().is_empty() { return }
 
   // The loudest of these clip nearly every sample of a pulse.
   for level in [500, 4000, 16_000, 64_000, 1_000_000] {

@@ -5,4 +5,11 @@ set -e
 folder=$(mktemp -d)
 trap 'rm -rf "$folder"' EXIT
 stet build bench/floor.stet -o "$folder/floor"
-"$folder/floor"
+
+# With narrower vectors, only the README's three formats are fast enough on all of their signals.
+if grep -qs avx512 /proc/cpuinfo; then
+  "$folder/floor" every-width
+else
+  echo "Found no AVX-512, so the other widths aren't checked."
+  "$folder/floor"
+fi
