@@ -7,9 +7,9 @@
   of the best one, and one more spare byte can double a frame's error. The alternative is to share
   the bits out exactly, which would be far slower.
 - **Should a spike's quiet neighbors come before the frame's total error?** They don't here. With
-  256 pairs of 6 bits in 416 bytes, where three quarters of a frame is noise at a level of 2,000, the
-  spare bits all go to that noise, and a spike of -32768 in the quiet quarter still drowns its
-  block. The alternative is to weigh each error against the level of its own samples.
+  256 pairs of 6 bits in 416 bytes, where three quarters of a frame is noise at a level of 2,000,
+  that noise outbids a spike of -32768 in the quiet quarter, which then drowns the samples beside
+  it. The alternative is to weigh each error against the level of its own samples.
 - **How far may a peak be clipped?** As far as lowers the block's error. With no slot for it, 32767
   can come back as 4096 at a width of 2, or 12288 at a width of 3. And since mantissas reach one step
   further down than up, clipping adds an offset, which is a spur at 0 Hz: about -4% of the noise's
