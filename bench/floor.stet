@@ -53,6 +53,11 @@ fn main() {
     }
   }
 
+  square = recording.square_pulses(recording_pairs)
+  for format in [Format(416, 256, 6), Format(1472, 1024, 4)] {
+    check_calls(format, square, "on square pulses in frames of {format.pairs} pairs")
+  }
+
   if Env.args().is_empty() { return }
 
   // The loudest of these clip nearly every sample of a pulse.

@@ -76,5 +76,22 @@ pub fn pulses(level: F64, pairs: Size) -> List<i16> {
   samples
 }
 
+// Returns five loud pairs and five faint ones, over and over. Two thirds of the loud samples clip.
+pub fn square_pulses(pairs: Size) -> List<i16> {
+  var samples = List<i16>()
+  for n in 0..pairs {
+    (i, q) = if n % 10 < 5 {
+      (200 * (37 * n % 1001) - 100_000, 200 * (91 * n % 997) - 99_600)
+    } else {
+      (7 * n % 41 - 20, 11 * n % 37 - 18)
+    }
+
+    samples.push(digitized(F64(i)))
+    samples.push(digitized(F64(q)))
+  }
+
+  samples
+}
+
 // Like a real converter, this clips at full scale.
 fn digitized(level: F64) -> i16 { i16(level.round().to_int_clamped(-32768, 32767)) }

@@ -13,3 +13,6 @@ else
   echo "Found no AVX-512, so the other widths aren't checked."
   "$folder/floor"
 fi
+
+stet build --no-avx512 bench/floor.stet -o "$folder/narrow"
+STET_CORES=1 "$folder/narrow"
