@@ -4,15 +4,12 @@
 set -e
 folder=$(mktemp -d)
 trap 'rm -rf "$folder"' EXIT
-stet build bench/floor.stet -o "$folder/floor"
 
-# With narrower vectors, only the README's three formats are fast enough on all of their signals.
-if grep -qs avx512 /proc/cpuinfo; then
-  "$folder/floor" every-width
-else
-  echo "Found no AVX-512, so the other widths aren't checked."
-  "$folder/floor"
-fi
+echo "With the widest vectors that this machine has:"
+stet build bench/floor.stet -o "$folder/widest"
+"$folder/widest"
 
+# AVX2 has its own code, which a machine with AVX-512 wouldn't otherwise run.
+echo "On one core, without AVX-512:"
 stet build --no-avx512 bench/floor.stet -o "$folder/narrow"
 STET_CORES=1 "$folder/narrow"
