@@ -330,3 +330,52 @@ test "on average, frames are within a quarter of a decibel of the best possible"
 
   expect decibels.sum() / 100.0 < 0.25
 }
+
+// Returns the squared error of packing and unpacking a stream.
+fn stream_error(format: Format, samples: [i16]) -> Int {
+  model.squared_distance(samples, format.unpack(format.pack(samples)))
+}
+
+test "the square pulses are loud and clipped, and then faint" {
+  expect recording.square_pulses(6)[8..] == [-32768, -26800, 15, 0]
+}
+
+// No frames could give less than 5,426,289,525, 90,259,227,187 and 1,543,485,445,995.
+test "the square pulses are within a quarter of a decibel of the best possible" {
+  samples = recording.square_pulses(16_384)
+  expect stream_error(Format(416, 256, 6), samples) <= 5_747_000_000
+  expect stream_error(Format(286, 256, 4), samples) <= 95_607_000_000
+  expect stream_error(Format(158, 256, 2), samples) <= 1_634_000_000_000
+}
+
+test "pulses from faint to clipping are within a quarter of a decibel of the best possible" {
+  (level, width) = (each(500, 4000, 16_000, 64_000, 1_000_000), each(2, 4, 6, 11, 14))
+  if (level, width) == (500, 11) or (level, width) == (4000, 14) { return }  // See the next test.
+
+  samples = recording.pulses(F64(level), 2048)
+  format = Format(64 * width + 30, 256, width)
+  least = samples.chunks(512).map(part => model.best_frame_error(part, width, format.spare_bits()))
+  expect F64(stream_error(format, samples)) <= F64(least.sum()) * 10.0.pow(0.025)
+}
+
+// Greedy sharing leaves these 0.6 and 1.3 dB above the least errors, which are 2,494 and 145.
+// NOTES.md has that as an open question.
+test "pulses that could be all but exact get no worse than they are" {
+  expect stream_error(Format(734, 256, 11), recording.pulses(500.0, 1 << 17)) <= 2858
+  expect stream_error(Format(926, 256, 14), recording.pulses(4000.0, 1 << 17)) <= 197
+}
+
+test "a frame with a split and a spike, as an earlier version packed it" {
+  frame: List<u8> = [0x70, 0xe8, 0x68, 0xfc, 0xff, 0x0f, 0x00, 0x70, 0x2f, 0x5a, 0x0e, 0x01]
+  expect Format(12, 6, 4).unpack(frame)
+    == [3, -2, 32767, -32768, -5, 7, 1024, -3072, 2048, 7168, -8192, 0]
+}
+
+test "with no room for a slot, a peak is clipped as far as lowers the error" {
+  rest = List.filled_by(32, at => if at % 2 == 0 { i16(4096) } else { i16(-8192) })
+  var samples = copy rest
+  samples[0] = 32767
+  format = Format(frame_bytes: 9, pairs: 16, width: 2)
+  expect format.unpack(format.pack(samples)) == rest
+  expect stream_error(format, samples) == 822_026_241
+}

@@ -37,6 +37,13 @@ test "a recording packs as it does in the plain version" {
   }
 }
 
+test "pulses that clip pack as they do in the plain version" {
+  width = each(2..=16)
+  format = Format(64 * width + 30, 256, width)
+  expect_same_frames(format, recording.square_pulses(1024))
+  expect_same_frames(format, recording.pulses(64_000.0, 1024))
+}
+
 test "any small frame packs as it does in the plain version" (seed: Int) {
   var rng = random.new(seed)
   format = any_format(edit rng, 150)

@@ -2,7 +2,7 @@
 
 import random
 
-pub type Shape = noise | spiky | bursty | jumpy | extreme | round | sparse
+pub type Shape = noise | spiky | bursty | jumpy | extreme | round | sparse | pulsed
 
 pub fn signal(shape: Shape, pairs: Size, seed: Int) -> List<i16> {
   var rng = random.new(seed), samples = List<i16>(), burst_left = 0
@@ -14,6 +14,7 @@ pub fn signal(shape: Shape, pairs: Size, seed: Int) -> List<i16> {
       :bursty if burst_left > 0 => 30.0 * quiet
       :jumpy => F64(1 << rng.below(16))
       :sparse if rng.chance(0.8) => 0.0
+      :pulsed if rng.chance(0.5) => 500.0 * quiet  // Anything from faint to clipping.
       else => quiet
     }
 
