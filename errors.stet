@@ -93,6 +93,14 @@ pub data Errors {
   rows: Int,
   shared_row: [Exponent; group_blocks],
   shared_error: [Error; group_blocks],
+  limits: Limits,
+}
+
+// All of a block's splits together can't save more error than `splits`, which would leave each pair
+// at its own best exponent. No spike can save more than `spike` on top of that.
+pub data Limits {
+  splits: [Error; group_blocks] = [0; group_blocks],
+  spike: [Error; group_blocks] = [0; group_blocks],
 }
 
 // A block's squared error. This is looser than the truth, so that it can be seen to hold.
@@ -128,7 +136,14 @@ pub inline fn measure(
 
   var exponents = for_each_sample(ranges.lowest)
   rows = ranges.rows_for(0xff)
-  var errors = Errors { rows, shared_row: [0; group_blocks], shared_error: [1 << 36; group_blocks] }
+  var errors = Errors {
+    rows,
+    shared_row: [0; group_blocks],
+    shared_error: [1 << 36; group_blocks],
+    limits: Limits {},
+  }
+
+  var least = [[u32.max_value(); block_pairs]; row_strips]
   edit own = strips[..rows * row_strips]
   for row in 0..rows {
     invariant every earlier in 0..row { has_row(own, earlier, blocks, ranges, width) }
@@ -137,7 +152,17 @@ pub inline fn measure(
     }
 
     spec before = own
-    totals = measure_row(pairs, exponents, width, rows, row, edit own, blocks, proof_only(ranges))
+    totals = measure_row(
+      pairs,
+      exponents,
+      width,
+      rows,
+      row,
+      edit own,
+      edit least,
+      blocks,
+      proof_only(ranges),
+    )
     prove every earlier in 0..row { has_row(own, earlier, blocks, ranges, width) } by {
       prove has_row(before, earlier, blocks, ranges, width)
     }
@@ -169,7 +194,25 @@ pub inline fn measure(
     all_rows_measure_a_block(own, lane, blocks, ranges, width)
   }
 
+  errors.limits = limits_of(errors.shared_error, least)
   errors
+}
+
+// `least` has each pair's error at its own best exponent.
+inline fn limits_of(shared_error: [Error; group_blocks], least: [Strip; row_strips]) -> Limits {
+  var limits = Limits {}
+  for lane in 0..group_blocks {
+    var total = 0, worst = u32(0)
+    for strip in 0..row_strips {
+      total += Int(least[strip][2 * lane]) + Int(least[strip][2 * lane + 1])
+      worst = max(worst, max(least[strip][2 * lane], least[strip][2 * lane + 1]))
+    }
+
+    limits.splits[lane] = max(shared_error[lane] - total, 0)
+    limits.spike[lane] = worst
+  }
+
+  limits
 }
 
 // Returns how many rows the blocks in `mask` have a use for.
@@ -204,7 +247,7 @@ pub spec fn error_in(strips: [ErrorStrip], row: Int, lane: Lane, pair: Pair) -> 
   bytes.load_le32(8 * lane + 4 * side)
 }
 
-// Returns each block's total.
+// Returns each block's total, and lowers `least` to any error in this row that's below it.
 inline fn measure_row(
   pairs: [Strip; row_strips],
   exponents: [u16; block_samples],
@@ -212,6 +255,7 @@ inline fn measure_row(
   rows: Int,
   row: Int,
   edit strips: [ErrorStrip],
+  edit least: [Strip; row_strips],
   blocks: ProofOnly<[Block; group_blocks]>,
   ranges: ProofOnly<Ranges>,
 ) -> [Error; group_blocks] {
@@ -255,6 +299,8 @@ inline fn measure_row(
       prove exponents[2 * k] & 15 == exponent_of(ranges.lowest[k / 2], row, width)
       prove exponents[2 * k + 1] & 15 == exponent_of(ranges.lowest[k / 2], row, width)
     }
+
+    for k in 0..block_pairs { least[strip][k] = min(least[strip][k], errors[strip][k]) }
 
     spec before = strips
     store(errors[strip], edit strips[strip * rows + row])

@@ -57,6 +57,25 @@ test "the shared exponent is the best of all" (
   expect measured(samples, width, lane).best_shared().1 == model.shared_error(samples, width)
 }
 
+test "no choice saves more error than a block's limits allow" (
+  shape: Shape,
+  seed: Int,
+  width: Width,
+  lane: Lane,
+) {
+  samples = signal(shape, block_pairs, seed)
+  others = signal(shape, group_blocks * block_pairs, ~seed)
+  limits = measured(samples, width, lane, others).errors.limits
+  spike_bits = model.slot_bits(width, 0, 1)
+  errors = model.best_errors(samples, width, block_pairs * spike_bits)
+  for bits, error in errors {
+    expect errors[0] - error <= limits.splits[lane] + bits / spike_bits * limits.spike[lane]
+  }
+
+  // A split at every pair saves just that much.
+  expect errors[0] - model.error_with(samples, width, 0xfffe, 0) == limits.splits[lane]
+}
+
 test "a peak is clipped a little if that spares the rest of the block" {
   expect measured([32, 1, 3, 5], 6).best_shared() == (0, 1)
 }

@@ -2,7 +2,7 @@
 
 import ./block { Block, block_pairs, spike_bits, split_bits }
 import ./errors {
-  ErrorStrip, Ranges, Strip, has_blocks, is_measured, max_rows, max_strips, row_strips,
+  ErrorStrip, Limits, Ranges, Strip, has_blocks, is_measured, max_rows, max_strips, row_strips,
 }
 import ./lanes { Lane, group_blocks, has_lane, lanes_where }
 import ./quantizer { Width, min_width, sample_bits }
@@ -72,6 +72,7 @@ pub data Group {
   wanted: Choices = Choices {},
   extra: [Bits; group_blocks] = [0; group_blocks],
   worth: [Price; group_blocks] = [0; group_blocks],
+  limits: Limits = Limits {},
   layouts: Layouts = Layouts {},
   members: Members = Members {},
   bidders: u8 = 0,
@@ -141,6 +142,7 @@ pub inline fn Group.measure(
   measured = errors.measure(pairs, ranges, width, edit strips[start..], blocks)
   @members = Members { ranges, start, end: start + measured.rows * row_strips, blocks, numbers }
   @held = search.plain(measured)
+  @limits = measured.limits
   @have_left = 0
   prove every lane in 0..group_blocks {
     @members.can_have(@held, lane, width) and @held.bits[lane] == 0
@@ -152,6 +154,18 @@ pub inline fn Group.measure(
       width,
     )
   }
+}
+
+// Whether a block's best choice at this price could have a split.
+inline fn could_split(limits: Limits, lane: Lane, price: Price) -> Bool {
+  limits.splits[lane] > search.saving_needed(split_bits, price)
+}
+
+// Whether it could have a split or a spike. Neither can do much for a block whose samples clip, so
+// that may have a large error and still not be worth a search.
+inline fn could_buy(limits: Limits, lane: Lane, width: Width, price: Price) -> Bool {
+  could_split(limits, lane, price)
+    | (limits.splits[lane] + limits.spike[lane] > search.saving_needed(spike_bits(width), price))
 }
 
 // Has each block with more error than `least_stake` bid at this price. Returns the bits wanted.
@@ -169,7 +183,9 @@ pub inline fn Group.bid(
   claim @bits_with(0) == (old self).bits_with(0) and @bits_with(@bidders) <= @bits_with(0) + result
   claim 0 <= result <= 1024 * group_blocks
 
-  bidders = lanes_where(lane => @held.error[lane] > least_stake) & ~@have_left
+  bidders = lanes_where(
+    lane => (@held.error[lane] > least_stake) & could_buy(@limits, lane, width, price)
+  ) & ~@have_left
   if bidders == 0 {
     (@bidders, @extra) = (0, [0; group_blocks])
     return 0
@@ -329,6 +345,12 @@ inline fn Group.haggle(
     decreases too_many - bits
 
     price = search.price_of(max(error - its_error, 0), too_many - bits)
+
+    // The price only rises from here. So if it's too high for a split, the next step is a spike.
+    if spare - (bits - before) < spike_bits(width) and not could_split(@limits, lane, price) {
+      break
+    }
+
     @members.find_best(strips, width, price, u8(1) << lane, edit between)
     if not (bits < between.bits[lane] < too_many) { break }
     if between.bits[lane] - before <= spare {
