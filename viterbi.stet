@@ -258,7 +258,7 @@ inline fn step<rows>(
       proof a_step_follows(walks[lane], n, row, halves.best[lane])
       restart =
         (halves.best[lane] & (best_bits & ~row_mask)) + (costs.split + bit_in(lane)) + u64(row)
-      halves.paths[row][lane] = min(halves.paths[row][lane], restart)
+      halves.paths[row][lane] = lesser(halves.paths[row][lane], restart)
         + min(errors[lane] >> costs.dropped_bits(), costs.spike)
     }
   }
@@ -281,6 +281,9 @@ inline fn step<rows>(
   }
 }
 
+// AVX2 can only compare words as signed numbers, so this takes fewer instructions than `min`.
+inline fn lesser(a: Path, b: Path) -> Path { u64(min(Int(a), Int(b))) }
+
 // The paths meet in pairs, as in a tournament, so that few steps have to wait for others.
 inline fn least_of<rows>(paths: [[Path; group_blocks]; rows]) -> [Path; group_blocks] {
   claim every lane in 0..group_blocks {
@@ -293,7 +296,7 @@ inline fn least_of<rows>(paths: [[Path; group_blocks]; rows]) -> [Path; group_bl
     for row in 0..rows {
       if row % (2 << round) == 0 and row + (1 << round) < rows {
         for lane in 0..group_blocks {
-          left[row][lane] = min(left[row][lane], left[row + (1 << round)][lane])
+          left[row][lane] = lesser(left[row][lane], left[row + (1 << round)][lane])
         }
       }
     }
