@@ -193,8 +193,10 @@ pub simd fn find_best(
   costs = costs_at(price, width)
   found = if mask.count_ones() > max_few {
     search_all(rows, strips, costs)
+  } else if mask.count_ones() > max_few / 2 {
+    search_few<group_blocks>(rows, strips, mask, costs)
   } else {
-    search_few(rows, strips, mask, costs)
+    search_few<max_few>(rows, strips, mask, costs)
   }
 
   spike_above = spike_threshold(width, price)
@@ -243,7 +245,7 @@ inline fn spike_threshold(width: Width, price: Price) -> Int {
 }
 
 // Each number of rows has its own code, which keeps the paths in registers.
-inline fn search_all(rows: Int, strips: [ErrorStrip], costs: Costs) -> Found {
+inline fn search_all(rows: Int, strips: [ErrorStrip], costs: Costs) -> Found<group_blocks> {
   require 1 <= rows <= max_rows, strips.size >= rows * row_strips
   proved require costs.keep_rows()
 
@@ -274,9 +276,15 @@ inline fn search_all(rows: Int, strips: [ErrorStrip], costs: Costs) -> Found {
 
 const max_few = group_blocks / 2
 
-inline fn search_few(rows: Int, strips: [ErrorStrip], mask: u8, costs: Costs) -> Found {
+// Each block takes two of `size` lanes. With AVX2, four lanes are one vector and eight are two.
+inline fn search_few<size>(
+  rows: Int,
+  strips: [ErrorStrip],
+  mask: u8,
+  costs: Costs,
+) -> Found<group_blocks> {
   require 1 <= rows <= max_rows, strips.size >= rows * row_strips
-  proved require mask.count_ones() <= max_few
+  proved require 2 * mask.count_ones() <= size
   proved require costs.keep_rows()
 
   claim never panics
@@ -288,32 +296,32 @@ inline fn search_few(rows: Int, strips: [ErrorStrip], mask: u8, costs: Costs) ->
 
   shuffle = shuffles[mask]
   proof the_shuffle_is_right(mask)
-  var picks = [u32(0); 16]
-  for k in 0..16 { picks[k] = shuffle.pick(k / 2) }
-  prove every lane in 0..group_blocks { word_for(picks, lane) == shuffle.pick(lane) }
+  var picks = [u32(0); 2 * size]
+  for k in 0..2 * size { picks[k] = shuffle.pick(k / 2) }
+  prove every lane in 0..size { word_for(picks, lane) == shuffle.pick(lane) }
 
   few = match rows {
-    1 => viterbi.few<1>(strips, picks, costs)
-    2 => viterbi.few<2>(strips, picks, costs)
-    3 => viterbi.few<3>(strips, picks, costs)
-    4 => viterbi.few<4>(strips, picks, costs)
-    5 => viterbi.few<5>(strips, picks, costs)
-    6 => viterbi.few<6>(strips, picks, costs)
-    7 => viterbi.few<7>(strips, picks, costs)
-    8 => viterbi.few<8>(strips, picks, costs)
-    9 => viterbi.few<9>(strips, picks, costs)
-    10 => viterbi.few<10>(strips, picks, costs)
-    11 => viterbi.few<11>(strips, picks, costs)
-    12 => viterbi.few<12>(strips, picks, costs)
-    13 => viterbi.few<13>(strips, picks, costs)
-    14 => viterbi.few<14>(strips, picks, costs)
-    15 => viterbi.few<15>(strips, picks, costs)
+    1 => viterbi.few<1, size>(strips, picks, costs)
+    2 => viterbi.few<2, size>(strips, picks, costs)
+    3 => viterbi.few<3, size>(strips, picks, costs)
+    4 => viterbi.few<4, size>(strips, picks, costs)
+    5 => viterbi.few<5, size>(strips, picks, costs)
+    6 => viterbi.few<6, size>(strips, picks, costs)
+    7 => viterbi.few<7, size>(strips, picks, costs)
+    8 => viterbi.few<8, size>(strips, picks, costs)
+    9 => viterbi.few<9, size>(strips, picks, costs)
+    10 => viterbi.few<10, size>(strips, picks, costs)
+    11 => viterbi.few<11, size>(strips, picks, costs)
+    12 => viterbi.few<12, size>(strips, picks, costs)
+    13 => viterbi.few<13, size>(strips, picks, costs)
+    14 => viterbi.few<14, size>(strips, picks, costs)
+    15 => viterbi.few<15, size>(strips, picks, costs)
     else => panic("a group has a row for each of 1 to 15 exponents")
   }
 
   var found = Found { paths: [0; group_blocks], trails: [0; group_blocks] }
   for lane in 0..group_blocks {
-    from = shuffle.place(lane)
+    from = shuffle.place(lane) % size
     (found.paths[lane], found.trails[lane]) = (few.paths[from], few.trails[from])
   }
 

@@ -143,7 +143,7 @@ test "a block gets the same choice whichever others are searched, and by the slo
   var slowly = Choices {}
   search_slowly(block.strips, width, price, u8(1) << lane, edit slowly)
 
-  for mask in [0, others & 0x95, others, 0xff] {
+  for mask in [0, u8(1) << (others % 8), others & 0x95, others, 0xff] {
     var found = Choices {}
     found.adopt(choices_at(block, price, mask | (u8(1) << lane)), u8(1) << lane)
     expect (found.error[lane], found.bits[lane]) == (slowly.error[lane], slowly.bits[lane])

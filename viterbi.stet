@@ -47,7 +47,7 @@ type SplitBit = u64 where it <= 1 << count_shift
 // Each block's best path. A trail has four bits for each pair, which give its row if it's the end
 // of its run that's nearest the middle of the block. They go outward from pair 7, and then from
 // pair 8.
-pub data Found { paths: Words, trails: Words }
+pub data Found<size> { paths: [u64; size], trails: [u64; size] }
 
 // Whether these are a block's best path and its trail.
 pub spec fn is_found(trellis: Trellis, path: u64, trail: u64) -> Bool {
@@ -60,17 +60,17 @@ pub spec fn is_found(trellis: Trellis, path: u64, trail: u64) -> Bool {
     }
 }
 
-// The search of eight half blocks. `seen` has every bit that `best` has had, which lets one check
+// The search of `size` half blocks. `seen` has every bit that `best` has had, which lets one check
 // at the end stand for a guard in each step.
-data Halves<rows> {
-  paths: [[Path; group_blocks]; rows],
-  best: [Path; group_blocks],
-  trail: Words,
-  seen: Words,
+data Halves<rows, size> {
+  paths: [[Path; size]; rows],
+  best: [Path; size],
+  trail: [u64; size],
+  seen: [u64; size],
 }
 
 // Searches all of a group's blocks, in the first `rows` of the rows that `strips` has.
-pub inline fn all<rows>(strips: [ErrorStrip], costs: Costs) -> Found {
+pub inline fn all<rows>(strips: [ErrorStrip], costs: Costs) -> Found<group_blocks> {
   require strips.size >= rows * row_strips
   proved require costs.keep_rows()
 
@@ -81,15 +81,15 @@ pub inline fn all<rows>(strips: [ErrorStrip], costs: Costs) -> Found {
 
   spec fronts = range_list(0, group_blocks).map(lane => walk_on(strips, 2 * lane, rows, costs))
   spec backs = range_list(0, group_blocks).map(lane => walk_on(strips, 2 * lane + 1, rows, costs))
-  var front = start<rows>(), back = start<rows>(), rest = strips, n = 0
+  var front = start<rows, group_blocks>(), back = start<rows, group_blocks>(), rest = strips, n = 0
   stride = strips.size / row_strips
   while rest.size >= stride and n < row_strips {
     invariant 0 <= n <= row_strips and is_rest(rest, strips, n)
-    invariant all_follow<rows>(front, fronts, n)
-    invariant all_follow<rows>(back, backs, n)
+    invariant all_follow<rows, group_blocks>(front, fronts, n)
+    invariant all_follow<rows, group_blocks>(back, backs, n)
 
     proof the_rest_has_the_errors(rest, strips, n, rows, costs)
-    step<rows>(
+    step<rows, group_blocks>(
       edit front,
       _ => split_bit(n),
       costs,
@@ -98,33 +98,37 @@ pub inline fn all<rows>(strips: [ErrorStrip], costs: Costs) -> Found {
       proof_only(fronts),
       proof_only(n),
     )
-    step<rows>(
+    step<rows, group_blocks>(
       edit back,
       _ => split_bit(block_pairs - n),
       costs,
       rest,
-      back_errors,
+      strip => back_errors<group_blocks>(strip),
       proof_only(backs),
       proof_only(n),
     )
     (rest, n) = (rest[stride..], n + 1)
   }
 
-  joined<rows>(front, back, costs, proof_only(fronts), proof_only(backs))
+  joined<rows, group_blocks>(front, back, costs, proof_only(fronts), proof_only(backs))
 }
 
-// Searches up to four of a group's blocks, which takes half as many steps. Their front halves go in
-// the even lanes, and their back halves in the odd ones. `picks` has the word of a strip that each
-// lane reads, twice over. What's found for a block is in the lane of its front half.
-pub inline fn few<rows>(strips: [ErrorStrip], picks: [u32; 16], costs: Costs) -> Found {
+// Searches a few of a group's blocks in `size` lanes, which takes half as many steps. Their front
+// halves go in the even lanes, and their back halves in the odd ones. `picks` has the word of a
+// strip that each lane reads, twice over. What's found for a block is in its front half's lane.
+pub inline fn few<rows, size>(
+  strips: [ErrorStrip],
+  picks: [u32; 2 * size],
+  costs: Costs,
+) -> Found<size> {
   require strips.size >= rows * row_strips
   proved require costs.keep_rows()
-  proved require every lane in 0..group_blocks {
+  proved require every lane in 0..size {
     word_for(picks, lane) == word_for(picks, lane - lane % 2) / 2 * 2 + lane % 2
   }
 
   claim never panics
-  claim every lane in 0..group_blocks {
+  claim every lane in 0..size {
     if lane % 2 == 0 {
       is_found(
         trellis_of(strips, word_for(picks, lane) / 2, rows, costs),
@@ -134,30 +138,29 @@ pub inline fn few<rows>(strips: [ErrorStrip], picks: [u32; 16], costs: Costs) ->
     }
   }
 
-  spec walks =
-    range_list(0, group_blocks).map(lane => walk_on(strips, word_for(picks, lane), rows, costs))
-  spec partners = range_list(0, group_blocks).map(lane => walks[(lane ^ 1) & 7])
-  var halves = start<rows>(), rest = strips, n = 0
+  spec walks = range_list(0, size).map(lane => walk_on(strips, word_for(picks, lane), rows, costs))
+  spec partners = range_list(0, size).map(lane => walks[(lane ^ 1) & (size - 1)])
+  var halves = start<rows, size>(), rest = strips, n = 0
   stride = strips.size / row_strips
   while rest.size >= stride and n < row_strips {
     invariant 0 <= n <= row_strips and is_rest(rest, strips, n)
-    invariant all_follow<rows>(halves, walks, n)
+    invariant all_follow<rows, size>(halves, walks, n)
 
     proof the_rest_has_the_errors(rest, strips, n, rows, costs)
     proof the_bits_alternate(n)
-    step<rows>(
+    step<rows, size>(
       edit halves,
       lane => alternating_bits[n][lane],
       costs,
       rest,
-      strip => picked_errors(strip, picks),
+      strip => picked_errors<size>(strip, picks),
       proof_only(walks),
       proof_only(n),
     )
     (rest, n) = (rest[stride..], n + 1)
   }
 
-  prove every lane in 0..group_blocks {
+  prove every lane in 0..size {
     if lane % 2 == 0 {
       meet(walks[lane], partners[lane])
         and identical(
@@ -166,24 +169,24 @@ pub inline fn few<rows>(strips: [ErrorStrip], picks: [u32; 16], costs: Costs) ->
         )
     }
   } by {
-    prove (lane ^ 1) & 7 == lane + 1
+    prove (lane ^ 1) & (size - 1) == lane + 1
       and word_for(picks, lane + 1) / 2 == word_for(picks, lane) / 2
       and word_for(picks, lane + 1) % 2 == 1
   }
 
-  joined<rows>(
+  joined<rows, size>(
     halves,
-    with_lanes_swapped<rows>(halves),
+    with_lanes_swapped<rows, size>(halves),
     costs,
     proof_only(walks),
     proof_only(partners),
   )
 }
 
-pub spec fn word_for(picks: [u32; 16], lane: Int) -> Pair { Int(picks[(2 * lane + 1) & 15] & 15) }
+pub spec fn word_for(picks: [u32], lane: Int) -> Pair { Int((picks.get(2 * lane + 1) else 0) & 15) }
 
-inline fn with_lanes_swapped<rows>(halves: Halves<rows>) -> Halves<rows> {
-  claim every lane in 0..group_blocks {
+inline fn with_lanes_swapped<rows, size>(halves: Halves<rows, size>) -> Halves<rows, size> {
+  claim every lane in 0..size {
     result.best[lane] == halves.best[lane ^ 1]
       and result.trail[lane] == halves.trail[lane ^ 1]
       and result.seen[lane] == halves.seen[lane]
@@ -206,52 +209,52 @@ inline fn with_lanes_swapped<rows>(halves: Halves<rows>) -> Halves<rows> {
   others
 }
 
-inline fn start<rows>() -> Halves<rows> {
-  claim every lane in 0..group_blocks {
+inline fn start<rows, size>() -> Halves<rows, size> {
+  claim every lane in 0..size {
     result.best[lane] == 0
       and result.trail[lane] == 0
       and result.seen[lane] == 0
       and every row in 0..rows { result.paths[row][lane] == row }
   }
 
-  var paths: [[Path; group_blocks]; rows] = [[0; group_blocks]; rows]
-  for row in 0..rows { paths[row] = [u64(row); group_blocks] }
-  Halves { paths, best: [0; group_blocks], trail: [0; group_blocks], seen: [0; group_blocks] }
+  var paths: [[Path; size]; rows] = [[0; size]; rows]
+  for row in 0..rows { paths[row] = [u64(row); size] }
+  Halves { paths, best: [0; size], trail: [0; size], seen: [0; size] }
 }
 
 // Extends each path by a pair. `bit_in` gives what a split before that pair adds to the mask.
-inline fn step<rows>(
-  edit halves: Halves<rows>,
+inline fn step<rows, size>(
+  edit halves: Halves<rows, size>,
   bit_in: fn(Lane) -> SplitBit,
   costs: Costs,
   strips: [ErrorStrip],
-  errors_in: fn(ErrorStrip) -> Words,
+  errors_in: fn(ErrorStrip) -> [u64; size],
   walks: ProofOnly<List<Walk>>,
   n: ProofOnly<Int>,
 ) {
   proved require 0 <= n < row_strips and rows <= strips.size
-  proved require all_follow<rows>(halves, walks, n) and all_pay(walks, rows, costs)
-  proved require every lane in 0..group_blocks { bit_in(lane) == 8 << walks[lane].gap(n) }
+  proved require all_follow<rows, size>(halves, walks, n) and all_pay(walks, rows, costs)
+  proved require every lane in 0..size { bit_in(lane) == 8 << walks[lane].gap(n) }
   proved require every row in 0..rows {
-    every lane in 0..group_blocks {
+    every lane in 0..size {
       errors_in(strips[row])[lane] >> costs.dropped_bits() == walks[lane].error(n, row)
     }
   }
 
-  claim all_follow<rows>(halves, walks, n + 1)
+  claim all_follow<rows, size>(halves, walks, n + 1)
 
   for row in 0..rows {
     invariant every k in 0..rows {
-      every lane in 0..group_blocks {
+      every lane in 0..size {
         halves.paths[k][lane] == walks[lane].path(if k < row { n + 1 } else { n }, k)
       }
     }
 
     errors = errors_in(strips[row])
     spec before = halves.paths
-    for lane in 0..group_blocks {
+    for lane in 0..size {
       invariant every k in 0..rows { k == row or halves.paths[k] == before[k] }
-      invariant every k in 0..group_blocks {
+      invariant every k in 0..size {
         halves.paths[row][k] == walks[k].path(if k < lane { n + 1 } else { n }, row)
       }
 
@@ -263,14 +266,14 @@ inline fn step<rows>(
     }
   }
 
-  halves.best = least_of<rows>(halves.paths)
-  prove every lane in 0..group_blocks { halves.best[lane] == walks[lane].best(n + 1) } by {
+  halves.best = least_of<rows, size>(halves.paths)
+  prove every lane in 0..size { halves.best[lane] == walks[lane].best(n + 1) } by {
     the_least_row_is_least(walks[lane], n + 1, rows)
     prove halves.best[lane] <= halves.paths[walks[lane].best_row(n + 1)][lane]
   }
 
-  for lane in 0..group_blocks {
-    invariant every k in 0..group_blocks {
+  for lane in 0..size {
+    invariant every k in 0..size {
       halves.seen[k] <= best_bits
         and is_trail(halves.trail[k], walks[k], if k < lane { n + 1 } else { n })
     }
@@ -285,8 +288,8 @@ inline fn step<rows>(
 inline fn lesser(a: Path, b: Path) -> Path { u64(min(Int(a), Int(b))) }
 
 // The paths meet in pairs, as in a tournament, so that few steps have to wait for others.
-inline fn least_of<rows>(paths: [[Path; group_blocks]; rows]) -> [Path; group_blocks] {
-  claim every lane in 0..group_blocks {
+inline fn least_of<rows, size>(paths: [[Path; size]; rows]) -> [Path; size] {
+  claim every lane in 0..size {
     (every row in 0..rows { result[lane] <= paths[row][lane] })
       and any row in 0..rows { result[lane] == paths[row][lane] }
   }
@@ -295,7 +298,7 @@ inline fn least_of<rows>(paths: [[Path; group_blocks]; rows]) -> [Path; group_bl
   for round in 0..4 {
     for row in 0..rows {
       if row % (2 << round) == 0 and row + (1 << round) < rows {
-        for lane in 0..group_blocks {
+        for lane in 0..size {
           left[row][lane] = lesser(left[row][lane], left[row + (1 << round)][lane])
         }
       }
@@ -306,34 +309,34 @@ inline fn least_of<rows>(paths: [[Path; group_blocks]; rows]) -> [Path; group_bl
 }
 
 // Joins the halves, either within a run or at a split.
-inline fn joined<rows>(
-  front: Halves<rows>,
-  back: Halves<rows>,
+inline fn joined<rows, size>(
+  front: Halves<rows, size>,
+  back: Halves<rows, size>,
   costs: Costs,
   fronts: ProofOnly<List<Walk>>,
   backs: ProofOnly<List<Walk>>,
-) -> Found {
-  proved require all_follow<rows>(front, fronts, row_strips) and all_pay(fronts, rows, costs)
-  proved require all_follow<rows>(back, backs, row_strips)
+) -> Found<size> {
+  proved require all_follow<rows, size>(front, fronts, row_strips) and all_pay(fronts, rows, costs)
+  proved require all_follow<rows, size>(back, backs, row_strips)
 
   claim never panics
-  claim every lane in 0..group_blocks {
+  claim every lane in 0..size {
     if meet(fronts[lane], backs[lane]) {
       is_found(fronts[lane].trellis, result.paths[lane], result.trails[lane])
     }
   }
 
-  prove every lane in 0..group_blocks { front.seen[lane] | back.seen[lane] <= best_bits }
-  if lanes_where(lane => (front.seen[lane] | back.seen[lane]) > best_bits) != 0 {
+  prove every lane in 0..size { front.seen[lane] | back.seen[lane] <= best_bits }
+  if lanes_where(lane => lane < size and (front.seen[lane] | back.seen[lane]) > best_bits) != 0 {
     panic("a path has overflowed")
   }
 
-  var found = Found { paths: [u64.max_value(); group_blocks], trails: [0; group_blocks] }
+  var found = Found { paths: [u64.max_value(); size], trails: [0; size] }
   for row in 0..rows {
-    invariant every k in 0..group_blocks { is_through(found.paths[k], fronts[k], backs[k], row) }
+    invariant every k in 0..size { is_through(found.paths[k], fronts[k], backs[k], row) }
 
-    for lane in 0..group_blocks {
-      invariant every k in 0..group_blocks {
+    for lane in 0..size {
+      invariant every k in 0..size {
         is_through(found.paths[k], fronts[k], backs[k], if k < lane { row + 1 } else { row })
       }
 
@@ -351,7 +354,7 @@ inline fn joined<rows>(
   }
 
   split = costs.split + split_bit(row_strips)
-  for lane in 0..group_blocks {
+  for lane in 0..size {
     apart = (front.best[lane] & ~row_mask) + (back.best[lane] & ~row_mask) + split
     trails = front.trail[lane] | (back.trail[lane] <<% 32)
     row = found.paths[lane] & row_mask
@@ -390,11 +393,11 @@ fn bits_in_turn() -> [[SplitBit; group_blocks]; row_strips] {
   bits
 }
 
-inline fn swapped<T: Plain>(numbers: [T; group_blocks]) -> [T; group_blocks] {
-  claim every lane in 0..group_blocks { identical(result[lane], numbers[lane ^ 1]) }
+inline fn swapped<T: Plain, size>(numbers: [T; size]) -> [T; size] {
+  claim every lane in 0..size { identical(result[lane], numbers[lane ^ 1]) }
 
   var out = numbers
-  for lane in 0..group_blocks { out[lane] = numbers[lane ^ 1] }
+  for lane in 0..size { out[lane] = numbers[lane ^ 1] }
   out
 }
 
@@ -407,27 +410,27 @@ inline fn front_errors(strip: ErrorStrip) -> Words {
   errors
 }
 
-inline fn back_errors(strip: ErrorStrip) -> Words {
-  claim every lane in 0..group_blocks { result[lane] == error_word(strip, 2 * lane + 1) }
+inline fn back_errors<size>(strip: [u8; 8 * size]) -> [u64; size] {
+  claim every lane in 0..size { result[lane] == error_word(strip, 2 * lane + 1) }
 
-  var errors = [u64(0); group_blocks]
-  for lane in 0..group_blocks {
+  var errors = [u64(0); size]
+  for lane in 0..size {
     errors[lane] = strip.load_le64(8 * lane) & 0xffff_ffff_0000_0000
   }
 
   errors
 }
 
-inline fn picked_errors(strip: ErrorStrip, picks: [u32; 16]) -> Words {
-  claim every lane in 0..group_blocks { result[lane] == error_word(strip, word_for(picks, lane)) }
+inline fn picked_errors<size>(strip: ErrorStrip, picks: [u32; 2 * size]) -> [u64; size] {
+  claim every lane in 0..size { result[lane] == error_word(strip, word_for(picks, lane)) }
 
-  var words = [u32(0); 16], picked = [u8(0); 64]
+  var words = [u32(0); 16], picked = [u8(0); 8 * size]
   for k in 0..16 { words[k] = strip.load_le32(4 * k) }
-  for k in 0..16 {
+  for k in 0..2 * size {
     invariant every n in 0..k { picked.load_le32(4 * n) == words[Int(picks[n] & 15)] }
 
     picked.store_le32(4 * k, words[Int(picks[k] & 15)])
   }
 
-  back_errors(picked)
+  back_errors<size>(picked)
 }

@@ -51,7 +51,9 @@ proof fn one_more_nibble(word: u64, at: Pair, value: Pair) {
 fn Shuffle.suits(self, mask: u8, lane: Lane) -> Bool {
   @pick(lane) == @pick(lane - lane % 2) / 2 * 2 + u32(lane % 2)
     and (not has_lane(mask, lane)
-      or (@place(lane) % 2 == 0 and @pick(@place(lane)) / 2 == u32(lane)))
+      or (@place(lane) % 2 == 0
+        and @place(lane) < 2 * mask.count_ones()
+        and @pick(@place(lane)) / 2 == u32(lane)))
 }
 
 // The build works this out.

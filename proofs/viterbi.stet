@@ -7,7 +7,9 @@ spec fn walk_on(strips: [ErrorStrip], word: Int, rows: Int, costs: Costs) -> Wal
   Walk { trellis: trellis_of(strips, (word / 2) & 7, rows, costs), is_back: word % 2 == 1 }
 }
 
-spec fn error_word(strip: ErrorStrip, word: Pair) -> Int {
+spec fn error_word(strip: [u8], word: Int) -> Int {
+  require 0 <= word < strip.size / 4
+
   Int(strip.load_le32(4 * word)) << error_shift
 }
 
@@ -24,8 +26,8 @@ spec fn is_trail(trail: u64, walk: Walk, n: Int) -> Bool {
 }
 
 // Whether each lane has taken `n` steps of its walk.
-spec fn all_follow<rows>(halves: Halves<rows>, walks: [Walk], n: Int) -> Bool {
-  walks.size == group_blocks and every lane in 0..group_blocks {
+spec fn all_follow<rows, size>(halves: Halves<rows, size>, walks: [Walk], n: Int) -> Bool {
+  walks.size == size and every lane in 0..size {
     halves.best[lane] == walks[lane].best(n)
       and halves.seen[lane] <= best_bits
       and is_trail(halves.trail[lane], walks[lane], n)
