@@ -93,14 +93,6 @@ pub data Errors {
   rows: Int,
   shared_row: [Exponent; group_blocks],
   shared_error: [Error; group_blocks],
-  limits: Limits,
-}
-
-// All of a block's splits together can't save more error than `splits`, which would leave each pair
-// at its own best exponent. No spike can save more than `spike` on top of that.
-pub data Limits {
-  splits: [Error; group_blocks] = [0; group_blocks],
-  spike: [Error; group_blocks] = [0; group_blocks],
 }
 
 // A block's squared error. This is looser than the truth, so that it can be seen to hold.
@@ -136,14 +128,7 @@ pub inline fn measure(
 
   var exponents = for_each_sample(ranges.lowest)
   rows = ranges.rows_for(0xff)
-  var errors = Errors {
-    rows,
-    shared_row: [0; group_blocks],
-    shared_error: [1 << 36; group_blocks],
-    limits: Limits {},
-  }
-
-  var least = [[u32.max_value(); block_pairs]; row_strips]
+  var errors = Errors { rows, shared_row: [0; group_blocks], shared_error: [1 << 36; group_blocks] }
   edit own = strips[..rows * row_strips]
   for row in 0..rows {
     invariant every earlier in 0..row { has_row(own, earlier, blocks, ranges, width) }
@@ -152,17 +137,7 @@ pub inline fn measure(
     }
 
     spec before = own
-    totals = measure_row(
-      pairs,
-      exponents,
-      width,
-      rows,
-      row,
-      edit own,
-      edit least,
-      blocks,
-      proof_only(ranges),
-    )
+    totals = measure_row(pairs, exponents, width, rows, row, edit own, blocks, proof_only(ranges))
     prove every earlier in 0..row { has_row(own, earlier, blocks, ranges, width) } by {
       prove has_row(before, earlier, blocks, ranges, width)
     }
@@ -194,22 +169,42 @@ pub inline fn measure(
     all_rows_measure_a_block(own, lane, blocks, ranges, width)
   }
 
-  errors.limits = limits_of(errors.shared_error, least)
   errors
 }
 
-// `least` has each pair's error at its own best exponent.
-inline fn limits_of(shared_error: [Error; group_blocks], least: [Strip; row_strips]) -> Limits {
-  var limits = Limits {}
-  for lane in 0..group_blocks {
-    var total = 0, worst = u32(0)
-    for strip in 0..row_strips {
-      total += Int(least[strip][2 * lane]) + Int(least[strip][2 * lane + 1])
-      worst = max(worst, max(least[strip][2 * lane], least[strip][2 * lane + 1]))
+// All of a block's splits together can't save more error than `splits`, which would leave each pair
+// at its own best exponent. No spike can save more than `spike` on top of that.
+pub data Limits {
+  splits: [Error; group_blocks] = [1 << 36; group_blocks],
+  spike: [Error; group_blocks] = [1 << 36; group_blocks],
+}
+
+// Close limits only repay the work if samples clip. That shows as more error than rounding gives at
+// the top exponent, which is a twelfth of the step's square for each sample.
+pub inline fn Errors.have_clipping(self, width: Width) -> Bool {
+  largest(lane => @shared_error[lane]) > 3 << (2 * top_exponent(width))
+}
+
+// `strips` is the group's rows.
+pub inline fn Errors.limits(self, strips: [ErrorStrip]) -> Limits {
+  rows = strips.size / row_strips
+  var totals = [0; group_blocks], worst = [u32(0); block_pairs]
+  for strip in 0..row_strips {
+    var least = [u32.max_value(); block_pairs]
+    for bytes in strips[strip * rows..(strip + 1) * rows] {
+      for k in 0..block_pairs { least[k] = min(least[k], bytes.load_le32(4 * k)) }
     }
 
-    limits.splits[lane] = max(shared_error[lane] - total, 0)
-    limits.spike[lane] = worst
+    for k in 0..block_pairs { worst[k] = max(worst[k], least[k]) }
+    for lane in 0..group_blocks {
+      totals[lane] += Int(least[2 * lane]) + Int(least[2 * lane + 1])
+    }
+  }
+
+  var limits = Limits {}
+  for lane in 0..group_blocks {
+    limits.splits[lane] = max(@shared_error[lane] - totals[lane], 0)
+    limits.spike[lane] = max(worst[2 * lane], worst[2 * lane + 1])
   }
 
   limits
@@ -247,7 +242,7 @@ pub spec fn error_in(strips: [ErrorStrip], row: Int, lane: Lane, pair: Pair) -> 
   bytes.load_le32(8 * lane + 4 * side)
 }
 
-// Returns each block's total, and lowers `least` to any error in this row that's below it.
+// Returns each block's total.
 inline fn measure_row(
   pairs: [Strip; row_strips],
   exponents: [u16; block_samples],
@@ -255,7 +250,6 @@ inline fn measure_row(
   rows: Int,
   row: Int,
   edit strips: [ErrorStrip],
-  edit least: [Strip; row_strips],
   blocks: ProofOnly<[Block; group_blocks]>,
   ranges: ProofOnly<Ranges>,
 ) -> [Error; group_blocks] {
@@ -299,8 +293,6 @@ inline fn measure_row(
       prove exponents[2 * k] & 15 == exponent_of(ranges.lowest[k / 2], row, width)
       prove exponents[2 * k + 1] & 15 == exponent_of(ranges.lowest[k / 2], row, width)
     }
-
-    for k in 0..block_pairs { least[strip][k] = min(least[strip][k], errors[strip][k]) }
 
     spec before = strips
     store(errors[strip], edit strips[strip * rows + row])

@@ -142,7 +142,12 @@ pub inline fn Group.measure(
   measured = errors.measure(pairs, ranges, width, edit strips[start..], blocks)
   @members = Members { ranges, start, end: start + measured.rows * row_strips, blocks, numbers }
   @held = search.plain(measured)
-  @limits = measured.limits
+  @limits = if measured.have_clipping(width) {
+    measured.limits(strips[start..@members.end])
+  } else {
+    Limits {}
+  }
+
   @have_left = 0
   prove every lane in 0..group_blocks {
     @members.can_have(@held, lane, width) and @held.bits[lane] == 0
