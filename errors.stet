@@ -173,7 +173,8 @@ pub inline fn measure(
 }
 
 // All of a block's splits together can't save more error than `splits`, which would leave each pair
-// at its own best exponent. No spike can save more than `spike` on top of that.
+// at its own best exponent. No spike can save more than `spike` on top of that. The defaults are
+// above any block's error.
 pub data Limits {
   splits: [Error; group_blocks] = [1 << 36; group_blocks],
   spike: [Error; group_blocks] = [1 << 36; group_blocks],

@@ -351,7 +351,7 @@ inline fn Group.haggle(
 
     price = search.price_of(max(error - its_error, 0), too_many - bits)
 
-    // The price only rises from here. So if it's too high for a split, the next step is a spike.
+    // At a price that's too high for a split, the block's next step is a whole spike.
     if spare - (bits - before) < spike_bits(width) and not could_split(@limits, lane, price) {
       break
     }
