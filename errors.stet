@@ -173,21 +173,11 @@ pub inline fn measure(
 }
 
 // All of a block's splits together can't save more error than `splits`, which would leave each pair
-// at its own best exponent. No spike can save more than `spike` on top of that. The defaults are
-// above any block's error.
-pub data Limits {
-  splits: [Error; group_blocks] = [1 << 36; group_blocks],
-  spike: [Error; group_blocks] = [1 << 36; group_blocks],
-}
+// at its own best exponent. No spike can save more than `spike` on top of that.
+pub data Limits { splits: [Error; group_blocks], spike: [Error; group_blocks] }
 
-// Close limits only repay the work if samples clip. That shows as more error than rounding gives at
-// the top exponent, which is a twelfth of the step's square for each sample.
-pub inline fn Errors.have_clipping(self, width: Width) -> Bool {
-  largest(lane => @shared_error[lane]) > 3 << (2 * top_exponent(width))
-}
-
-// `strips` is the group's rows.
-pub inline fn Errors.limits(self, strips: [ErrorStrip]) -> Limits {
+// `strips` is a group's rows.
+pub inline fn limits_of(strips: [ErrorStrip], shared_error: [Error; group_blocks]) -> Limits {
   rows = strips.size / row_strips
   var totals = [0; group_blocks], worst = [u32(0); block_pairs]
   for strip in 0..row_strips {
@@ -202,9 +192,9 @@ pub inline fn Errors.limits(self, strips: [ErrorStrip]) -> Limits {
     }
   }
 
-  var limits = Limits {}
+  var limits = Limits { splits: [0; group_blocks], spike: [0; group_blocks] }
   for lane in 0..group_blocks {
-    limits.splits[lane] = max(@shared_error[lane] - totals[lane], 0)
+    limits.splits[lane] = max(shared_error[lane] - totals[lane], 0)
     limits.spike[lane] = max(worst[2 * lane], worst[2 * lane + 1])
   }
 

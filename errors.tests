@@ -66,7 +66,7 @@ test "no choice saves more error than a block's limits allow" (
   samples = signal(shape, block_pairs, seed)
   others = signal(shape, group_blocks * block_pairs, ~seed)
   block = measured(samples, width, lane, others)
-  limits = block.errors.limits(block.strips)
+  limits = limits_of(block.strips, block.errors.shared_error)
   spike_bits = model.slot_bits(width, 0, 1)
   errors = model.best_errors(samples, width, block_pairs * spike_bits)
   for bits, error in errors {

@@ -5,7 +5,7 @@ import ./errors {
   ErrorStrip, Limits, Ranges, Strip, has_blocks, is_measured, max_rows, max_strips, row_strips,
 }
 import ./lanes { Lane, group_blocks, has_lane, lanes_where }
-import ./quantizer { Width, min_width, sample_bits }
+import ./quantizer { Width, min_width, sample_bits, top_exponent }
 import ./search { Bits, Choices, Layouts, Price, Saving, max_bits }
 
 // What's settled about a group once it has been measured. Its rows of errors are the planner's
@@ -72,7 +72,7 @@ pub data Group {
   wanted: Choices = Choices {},
   extra: [Bits; group_blocks] = [0; group_blocks],
   worth: [Price; group_blocks] = [0; group_blocks],
-  limits: Limits = Limits {},
+  limits: Limits? = none,
   layouts: Layouts = Layouts {},
   members: Members = Members {},
   bidders: u8 = 0,
@@ -142,12 +142,7 @@ pub inline fn Group.measure(
   measured = errors.measure(pairs, ranges, width, edit strips[start..], blocks)
   @members = Members { ranges, start, end: start + measured.rows * row_strips, blocks, numbers }
   @held = search.plain(measured)
-  @limits = if measured.have_clipping(width) {
-    measured.limits(strips[start..@members.end])
-  } else {
-    Limits {}
-  }
-
+  @limits = none
   @have_left = 0
   prove every lane in 0..group_blocks {
     @members.can_have(@held, lane, width) and @held.bits[lane] == 0
@@ -161,13 +156,28 @@ pub inline fn Group.measure(
   }
 }
 
+// A block whose samples clip has a large error, which splits and spikes can do little about. Limits
+// spare it the searches that would find that out. For other blocks they don't repay the work. The
+// blocks must still have their plain choices.
+pub inline fn Group.find_limits(edit self, strips: [ErrorStrip], width: Width) {
+  proved require @members.are_measured(strips, width)
+
+  claim never panics
+  claim identical(self, Group { ..old self, limits: @limits })
+  claim @bits_with(0) == (old self).bits_with(0)
+
+  // Rounding alone gives each of 32 samples about a twelfth of the square of its step.
+  if lanes_where(lane => @held.error[lane] > 3 << (2 * top_exponent(width))) != 0 {
+    @limits = errors.limits_of(strips[@members.start..@members.end], @held.error)
+  }
+}
+
 // Whether a block's best choice at this price could have a split.
 inline fn could_split(limits: Limits, lane: Lane, price: Price) -> Bool {
   limits.splits[lane] > search.saving_needed(split_bits, price)
 }
 
-// Whether it could have a split or a spike. Neither can do much for a block whose samples clip, so
-// that may have a large error and still not be worth a search.
+// Whether it could have a split or a spike.
 inline fn could_buy(limits: Limits, lane: Lane, width: Width, price: Price) -> Bool {
   could_split(limits, lane, price)
     | (limits.splits[lane] + limits.spike[lane] > search.saving_needed(spike_bits(width), price))
@@ -188,9 +198,11 @@ pub inline fn Group.bid(
   claim @bits_with(0) == (old self).bits_with(0) and @bits_with(@bidders) <= @bits_with(0) + result
   claim 0 <= result <= 1024 * group_blocks
 
-  bidders = lanes_where(
-    lane => (@held.error[lane] > least_stake) & could_buy(@limits, lane, width, price)
-  ) & ~@have_left
+  var bidders = lanes_where(lane => @held.error[lane] > least_stake) & ~@have_left
+  if @limits is some(limits) {
+    bidders &= lanes_where(lane => could_buy(limits, lane, width, price))
+  }
+
   if bidders == 0 {
     (@bidders, @extra) = (0, [0; group_blocks])
     return 0
@@ -352,7 +364,9 @@ inline fn Group.haggle(
     price = search.price_of(max(error - its_error, 0), too_many - bits)
 
     // At a price that's too high for a split, the block's next step is a whole spike.
-    if spare - (bits - before) < spike_bits(width) and not could_split(@limits, lane, price) {
+    if @limits is some(limits)
+        and not could_split(limits, lane, price)
+        and spare - (bits - before) < spike_bits(width) {
       break
     }
 

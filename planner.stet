@@ -88,6 +88,7 @@ pub simd fn Planner.plan(edit self, blocks: Blocks, spare_bits: Int) {
   claim @is_for(blocks.pairs, old @width) and @has_planned(blocks, spare_bits)
 
   @measure(blocks)
+  if spare_bits >= cheapest_bits(@width) { @find_limits() }
 
   spec measured = self
   var spare = spare_bits, price: Price = opening_price, max_halvings = 8
@@ -304,6 +305,17 @@ inline fn strips_of(
   }
 
   errors.as_strips(chosen)
+}
+
+inline fn Planner.find_limits(edit self) {
+  proved require @is_open()
+
+  claim never panics
+  claim @is_open()
+    and @keeps_members(old self)
+    and @bits_of(:holders) == (old self).bits_of(:holders)
+
+  for edit group in @groups { group.find_limits(@strips, @width) }
 }
 
 // Sends away the blocks that have no use for so few bits.
