@@ -166,6 +166,12 @@ test "every split and spike pays in a recording's frames" {
   for part in samples.chunks(format.frame_samples()) { expect_rules_kept(format, part) }
 }
 
+test "every split and spike pays on pulses that clip" {
+  format = each(Format(416, 256, 6), Format(1472, 1024, 4), Format(158, 256, 2))
+  samples = recording.square_pulses(1024) + recording.pulses(64_000.0, 1024)
+  for part in samples.chunks(format.frame_samples()) { expect_rules_kept(format, part) }
+}
+
 test "every split and spike pays in a frame of several groups" (seed: Int, has_ties: Bool) {
   var rng = random.new(seed)
   format = any_format(edit rng, 600)
@@ -378,4 +384,22 @@ test "with no room for a slot, a peak is clipped as far as lowers the error" {
   format = Format(frame_bytes: 9, pairs: 16, width: 2)
   expect format.unpack(format.pack(samples)) == rest
   expect stream_error(format, samples) == 822_026_241
+}
+
+// README.md's advice on choosing a format has these numbers, and those of the next test.
+test "at a width of 3, a peak at full scale can come back as 12,288" {
+  var samples = List.filled_by(32, at => if at % 2 == 0 { i16(12_288) } else { i16(-12_288) })
+  samples[0] = 32767
+  format = Format(frame_bytes: 13, pairs: 16, width: 3)
+  expect format.unpack(format.pack(samples))[0] == 12_288
+}
+
+test "clipping adds a small offset to noise at the narrowest widths" {
+  (width, lowest, highest) = each((2, -5.0, -3.5), (3, -0.9, -0.5), (4, -0.2, 0.0))
+  var rng = random.new(1)
+  sent =
+    List.filled_by(1 << 18, _ => i16((1000.0 * rng.normal()).round().to_int_clamped(-9999, 9999)))
+  format = Format(64 * width + 30, 256, width)
+  offset = format.unpack(format.pack(sent)).sum(x => Int(x)) - sent.sum(x => Int(x))
+  expect lowest < 100.0 * F64(offset) / F64(sent.size) / 1000.0 < highest
 }
