@@ -40,6 +40,16 @@ A frame needs `2 * width` bits for each pair and 5 for each block, and `format.s
 | Ignition spikes | 7.1 dB | 29.0 dB | 8.3 dB |
 | Radar bursts | 14.2 dB | 27.9 dB | 18.4 dB |
 
+Before you pick a narrow width, know that the packer clips whatever lowers the squared error.
+- **A peak can be clipped far down.** If there's no slot or split for it, 32767 can come back as 4096 at a width of 2, or 12288 at a width of 3.
+- **Clipping adds an offset, which is a spur at 0 Hz,** since mantissas reach one step further down than up. This is its size on Gaussian noise, as a share of the noise's RMS level:
+
+| Width | 10 spare bits for each block | None spare | Noise that overloads the receiver |
+|-|-|-|-|
+| 2 | -4 to -5%, a spur of about -27 dB | -5 to -7% | about -20% |
+| 3 | -0.5 to -0.8%, about -43 dB | -0.7 to -1.3% | about -9% |
+| 4 | about -0.1%, or -60 dB | -0.1 to -0.2% | about -4% |
+
 ## Speed
 The package uses only integers of up to 64 bits, and no intrinsics, but its loops are written for the compiler to vectorize. `pack` and `unpack` share their frames among the cores, and `STET_CORES` limits how many. `pack_frame` and `unpack_frame` stay on the caller's thread. The frames are the same on any number of cores.
 
@@ -47,14 +57,28 @@ bench/main.stet (build it with `stet build bench/main.stet`) gave these on four 
 
 | Format | `pack_frame` | `unpack_frame` | `pack` | `unpack` |
 |-|-|-|-|-|
-| 256 pairs of 6 bits in 416 bytes | 160 to 190 | 1,400 to 1,600 | 500 to 600 | 2,400 to 2,500 |
-| 1,024 pairs of 4 bits in 1,472 bytes | 170 to 200 | 950 to 990 | 490 to 620 | 1,900 to 2,100 |
-| 64 pairs of 9 bits in 160 bytes | 110 to 140 | about 1,200 | 370 to 410 | 2,000 to 2,200 |
+| 256 pairs of 6 bits in 416 bytes | 170 to 210 | 1,400 to 1,700 | 550 to 660 | 2,800 to 2,900 |
+| 1,024 pairs of 4 bits in 1,472 bytes | 160 to 210 | 900 to 1,000 | 580 to 640 | 2,200 to 2,400 |
+| 64 pairs of 9 bits in 160 bytes | 110 to 150 | 1,200 to 1,300 | 380 to 510 | 2,400 to 2,700 |
 
-- With only AVX2, `pack_frame` does 40 to 75, and `unpack_frame` 650 to 900.
-- A signal that keeps jumping between faint and full scale is the slowest to pack. With 256 pairs of 2 or 4 bits, `pack_frame` does about 40 on it, or about 10 with only AVX2.
-- Packing slows as the spare bits grow. With 256 pairs of 6 bits in 768 bytes, which is half spare, `pack_frame` does 70 to 130.
-- Blocks are searched eight at a time, so a frame of under 128 pairs packs more slowly for its size. With 16 pairs, `pack_frame` does about 50, or 20 on the slowest signals. With one pair it does under 10.
+On one core with only AVX2 (build with `--no-avx512`), packing does 45 to 90 there, and unpacking 500 to 950.
+
+Short pulses that keep jumping between faint and full scale are the slowest signal to pack. These are the rates of `pack_frame` on the shorter signals of bench/floor.stet, first on its four kinds and then on the slowest of its pulses:
+
+| Format | AVX-512 | AVX-512, slowest pulses | AVX2 | AVX2, slowest pulses |
+|-|-|-|-|-|
+| 256 pairs of 6 bits in 416 bytes | 150 to 210 | 110 | 65 to 80 | 45 |
+| 1,024 pairs of 4 bits in 1,472 bytes | 150 to 210 | 90 | 55 to 80 | 38 |
+| 64 pairs of 9 bits in 160 bytes | 130 to 190 | 75 | 60 to 85 | 33 |
+| 256 pairs of any width, in 64 × width + 30 bytes | 150 or more | 90 | 65 or more | 39 |
+| 256 pairs of 6 bits in 768 bytes | 75 to 95 | 50 | 35 to 50 | 25 |
+| 32 pairs of 6 bits in 52 bytes | 70 to 85 | 43 | 45 to 55 | 24 |
+| 16 pairs of 6 bits in 27 bytes | 50 to 60 | 32 | about 33 | 20 |
+| One pair of 6 bits in 3 bytes | about 9 | 9 | about 4 | 4 |
+
+- Only the first four rows are promised 20 million or more, and only with AVX2 or AVX-512.
+- Packing slows as the spare bits grow. Blocks are searched eight at a time, so a frame of under 128 pairs also packs more slowly for its size.
+- An x86-64 processor without AVX2 falls short. When the same machine was made to run that code, in the first three formats, `pack_frame` did 8 to 20, or 5 on the slowest pulses, and `unpack_frame` about 200. No other kind of processor was measured.
 
 A `Packer` takes under 80 bytes for each pair of a frame, counted in whole groups of 128 pairs. `pack` has one for each core that's at work.
 
@@ -74,8 +98,9 @@ These hold for every format and every signal, whatever the packer has packed bef
 - Taking any one split or spike slot out of a frame, and choosing the exponents afresh, would raise its error, and each run has its best exponent. This is compared with a slow model, on generated signals and formats, in frames of up to 2,049 pairs. The proofs say that a choice is charged and written correctly, and not that it's a good one.
 - If any frame of its size could be exact, a frame is. So spikes cost a quiet signal nothing if it fits the width and there are slots for them all. But bits go where they save the most error, so loud noise elsewhere in a frame can take them from a spike.
 - The bits that a frame leaves unused couldn't pay for any block's best next step.
-- All four calls do at least 20 million samples a second, in the three formats above and on four kinds of signal. With AVX-512, they also do with 256 pairs of any width and 10 spare bits for each block, on pulses from faint to clipping. test/speed.sh checks that in an optimized build. It wouldn't notice a smaller loss of speed, so use the benchmark for that.
-- Every frame is the same, byte for byte, as the one that the plain version in plain/ packs, and a frame unpacks to the same samples or is refused by both. This is compared on generated signals, formats and damage.
+- All four calls do at least 20 million samples a second, on four kinds of signal and on pulses from faint to clipping, in the first three formats above and with 256 pairs of any width in 64 × width + 30 bytes. test/speed.sh checks that in two optimized builds: with the machine's widest vectors, and on one core without AVX-512. It wouldn't notice a smaller loss of speed, so use the benchmark for that.
+- Every frame is the same, byte for byte, as the one that the plain version in plain/ packs, and a frame unpacks to the same samples or is refused by both. This is compared on generated signals, formats and damage. It's also what shows that the searches which are skipped for blocks that clip would have found nothing.
 - The stream calls, on several cores, give what the frame calls do.
 - A frame is the same whatever was packed before it.
 - On average, the test signals' frames are within 0.25 dB of the least error that their format allows. The sharing of bits among blocks is greedy, so a single frame that's short of slots can be far from its best: the worst that a search found was 10 dB. One more spare byte can also make a frame worse.
+- A stream of pulses, from faint to clipping, is within 0.25 dB of its least error too, unless it could be all but exact. Then a loss of about one unit of squared error in each frame can come to 1 or 2 dB.
