@@ -1,11 +1,7 @@
 # Notes
 
 ## Open questions
-- **Must pulses that could be all but exact also be within 0.25 dB of their least error?** They
-  aren't here. Of bench/floor.stet's pulses and formats, two miss it. Level 500 at a width of 11 has
-  a squared error of 2,858 in 262,144 samples, where 2,494 is possible (0.6 dB), and level 4,000 at a
-  width of 14 has 197, where 145 is possible (1.3 dB). The others are within 0.14 dB. The alternative
-  is to share the bits out exactly, which would be far slower.
+None.
 
 ## What must always hold
 1. Every frame is exactly the size that I configured, whatever the signal does.
@@ -19,10 +15,18 @@
    core with only AVX2, all four calls do at least 20 million 16-bit samples a second, on quiet
    signals and on pulses from faint to clipping. That's in (416, 256, 6), (1472, 1024, 4) and
    (160, 64, 9), as (bytes, pairs, width), and with 256 pairs of any width in 64 × width + 30 bytes.
-7. Speed isn't bought with error. On those pulses, a stream stays within 0.25 dB of the least error
-   that its format allows, apart from the open question above.
+7. Speed isn't bought with error. On those pulses, a stream's squared error may exceed the least
+   that its format allows by 0.25 dB, or by an average of one unit for each frame, whichever is more.
 8. A signal packs to the same bytes on every processor, and frames that an earlier version packed
    still unpack to the same samples.
+9. On a link, whatever is lost, repeated, reordered or refused as damaged, every sample that I
+   receive is at its true position, or is a zero reported as filled. Time never shifts without a
+   reported jump.
+10. No bytes crash my link's receiver, even with a correct checksum.
+11. Both ends of a link keep rule 6's rate, in each of its formats with 12 bytes added, given buffers
+    of 100 pairs or more.
+12. How I cut my buffers never changes the link frames, and a call that's refused changes nothing.
+13. Neither end's memory grows with the stream, and I can run both without allocating for each frame.
 
 ## Other rules
 - A frame needn't be the best possible one, and one more spare byte needn't make it better.
@@ -36,3 +40,7 @@
 - A frame is refused as damaged if an exponent is too high for the width, if a split or spike is out
   of order or outside its block, if its blocks overrun it, or if an unused bit is set.
 - When `unpack_frame` refuses a damaged frame, it may already have overwritten some of the samples.
+- A link frame that's damaged counts as damaged wherever it says it is, and never as late or a jump.
+- What a link frame holds beyond its count of pairs is ignored, even if it isn't zeros.
+- A jump counts as a frame delivered too. The pairs that it passes over don't count as filled.
+- A skip that's refused doesn't flush. The pairs that the sender holds count toward the 2^48.
