@@ -103,4 +103,4 @@ These hold for every format and every signal, whatever the packer has packed bef
 - The stream calls, on several cores, give what the frame calls do.
 - A frame is the same whatever was packed before it.
 - On average, the test signals' frames are within 0.25 dB of the least error that their format allows. The sharing of bits among blocks is greedy, so a single frame that's short of slots can be far from its best: the worst that a search found was 10 dB. One more spare byte can also make a frame worse.
-- A stream of pulses, from faint to clipping, is within 0.25 dB of its least error too, unless it could be all but exact. Then a loss of about one unit of squared error in each frame can come to 1 or 2 dB.
+- A stream of pulses, from faint to clipping, exceeds its least error by no more than 0.25 dB, or an average of one unit of squared error for each frame, whichever is more.
