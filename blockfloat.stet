@@ -9,13 +9,21 @@ pub module
 import parallel
 import ./bit_stream { has_only_zeros_from }
 import ./block { Blocks, block_pairs, header_bits }
+import ./link_frame
 import ./meaning { carries, holds_blocks }
 import ./planner { Planner }
 import ./quantizer { min_width, sample_bits }
 import ./reader
 import ./writer
 
+pub type Position = link_frame.Position
+
 pub type Width = quantizer.Width
+
+// These carry a stream of any length over a link that may lose, repeat or damage frames.
+pub type LinkFormat = link_frame.LinkFormat
+pub type Excerpt = link_frame.Excerpt
+pub type DamagedFrame = link_frame.DamagedFrame
 
 // What both ends of a link have to agree on, since a frame doesn't say.
 pub type Format {
