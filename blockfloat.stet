@@ -14,6 +14,7 @@ import ./meaning { carries, holds_blocks }
 import ./planner { Planner }
 import ./quantizer { min_width, sample_bits }
 import ./reader
+import ./sender
 import ./writer
 
 pub type Position = link_frame.Position
@@ -24,6 +25,8 @@ pub type Width = quantizer.Width
 pub type LinkFormat = link_frame.LinkFormat
 pub type Excerpt = link_frame.Excerpt
 pub type DamagedFrame = link_frame.DamagedFrame
+pub type Sender = sender.Sender
+pub type Refusal = sender.Refusal
 
 // What both ends of a link have to agree on, since a frame doesn't say.
 pub type Format {

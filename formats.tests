@@ -1,7 +1,7 @@
 // Makes formats for the tests.
 
 import random
-import ./blockfloat { Format, Width }
+import ./blockfloat { Format, LinkFormat, Width }
 
 pub fn format_with(pairs: Int, width: Width, spare_bytes: Int) -> Format {
   needed = (2 * pairs * width + 5 * pairs.ceil_div(16)).ceil_div(8)
@@ -12,4 +12,11 @@ pub fn format_with(pairs: Int, width: Width, spare_bytes: Int) -> Format {
 pub fn any_format(edit rng: random.Rng, max_pairs: Int) -> Format {
   pairs = 1 + rng.below(max_pairs)
   format_with(pairs, 2 + rng.below(15), rng.below(2 + ((6 * pairs) >> rng.below(6))))
+}
+
+pub fn any_link_format(edit rng: random.Rng, max_pairs: Int) -> LinkFormat {
+  inner = any_format(edit rng, max_pairs)
+  LinkFormat(inner.frame_bytes + 12, inner.pairs, inner.width) catch _ {
+    panic("there are few enough pairs")
+  }
 }

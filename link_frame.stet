@@ -9,7 +9,7 @@
 //              earlier bytes. So a frame of another format is damaged too.
 
 import crc
-import ./blockfloat { BadFormat, Format }
+import ./blockfloat { BadFormat, Format, Packer }
 
 pub const max_stream_pairs = 1 << 48
 const max_frame_pairs = 65_535
@@ -60,6 +60,20 @@ pub fn LinkFormat.read(self, frame: [u8]) -> Excerpt fails DamagedFrame {
 // The part of a stream that a frame holds.
 pub data Span { position: Position, pairs: Size }
   where pairs > 0 and position + pairs <= max_stream_pairs
+
+// Overwrites all of `frame`. The packer is for the link format's inner frames.
+pub fn write_frame(edit packer: Packer, span: Span, padded: [i16], edit frame: [u8]) {
+  require span.pairs <= packer.format.pairs <= max_frame_pairs
+  require padded.size == packer.format.frame_samples()
+  require frame.size == packer.format.frame_bytes + added_bytes
+
+  end = frame.size - checksum_bytes
+  frame.store_le32(0, u32(span.position % (1 << 32)))
+  frame.store_le16(4, u16(span.position >> 32))
+  frame.store_le16(count_at, u16(span.pairs))
+  packer.pack_frame(padded, edit frame[header_bytes..end])
+  frame.store_le32(end, checksum(packer.format, frame[..end]))
+}
 
 // Fills `padded` from a frame. Returns none if that's damaged, and may have overwritten some of
 // them.

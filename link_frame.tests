@@ -1,5 +1,5 @@
 import random
-import ./formats { any_format }
+import ./formats { any_link_format }
 import ./link_cases {
   damaged_frames, full_frame, hex, last_frame, last_pairs, short_frame, six_pairs,
 }
@@ -64,10 +64,10 @@ test "the right checksum doesn't save a frame with no pairs, or with a bad inner
 
 test "any frame that the model makes is read" (seed: Int) {
   var rng = random.new(seed)
-  inner = any_format(edit rng, 600)
+  format = any_link_format(edit rng, 600)
+  inner = format.inner
   samples = any_signal(edit rng, 1 + rng.below(inner.pairs))
   position = rng.below((1 << 48) - 600) >> rng.below(48)
-  format = LinkFormat(inner.frame_bytes + 12, inner.pairs, inner.width)
   expect format.read(model.frame(inner, position, samples))
     == Excerpt { position, samples: model.rounded(inner, samples) }
 }

@@ -36,3 +36,23 @@ pub fn frame(inner: Format, position: Int, samples: [i16]) -> List<u8> {
 pub fn rounded(inner: Format, samples: [i16]) -> List<i16> {
   inner.unpack(inner.pack(padded(inner, samples)))[..samples.size]
 }
+
+pub type Call = send(List<i16>) | flush | skip(Int)
+
+// Returns the frames that have come after these calls, none of which is refused.
+pub fn frames_after(inner: Format, calls: [Call]) -> List<List<u8>> {
+  var frames = List<List<u8>>(), held = List<i16>(), position = 0
+  for call in calls {
+    if call is :send(samples) { held.extend(samples) }
+    while held.size >= 2 * inner.pairs or (call is not :send(_) and not held.is_empty()) {
+      rest = held.split_off(min(held.size, 2 * inner.pairs))
+      frames.push(frame(inner, position, held))
+      position += held.size / 2
+      held = rest
+    }
+
+    if call is :skip(pairs) { position += pairs }
+  }
+
+  frames
+}

@@ -1,0 +1,83 @@
+// Turns buffers of any size into link frames.
+//
+// Each call lends the frames that it finishes to `transmit`. That can't fail, since giving up
+// partway through a buffer would drop the rest of it, and shift every later sample.
+
+import ./blockfloat { Packer }
+import ./link_frame { LinkFormat, Position, Span, max_stream_pairs, write_frame }
+
+// A call that's refused changes nothing.
+pub type Refusal = half_a_pair | negative_skip(Int) | stream_too_long
+
+Refusal is Shown {
+  fn text(self) -> Text {
+    match self {
+      :half_a_pair => "a buffer has an odd number of samples, so it ends with half a pair"
+      :negative_skip(pairs) => "a sender can't skip {pairs} pairs"
+      :stream_too_long => "a stream can't have more than {max_stream_pairs} pairs"
+    }
+  }
+}
+
+pub type Sender {
+  pub readonly format: LinkFormat,
+  packer: Packer,
+  frame: List<u8>,
+
+  // The next frame is at `start`, and the first `held` of its pairs are in `samples` so far.
+  start: Position = 0,
+  held: Size = 0,
+  samples: List<i16>,
+}
+
+pub fn Sender.new(format: LinkFormat) -> Sender {
+  Sender {
+    format,
+    packer: Packer(format.inner),
+    frame: List.filled(format.frame_bytes(), u8(0)),
+    samples: List.filled(format.inner.frame_samples(), i16(0)),
+  }
+}
+
+// Transmits each frame that these samples fill, and holds the rest.
+pub fn Sender.send(edit self, samples: [i16], transmit: fn([u8])) fails Refusal {
+  if samples.size % 2 != 0 { fail :half_a_pair }
+  if not @has_room_for(samples.size / 2) { fail :stream_too_long }
+
+  var rest = samples
+  while rest.size >= @samples.size - 2 * @held {
+    missing = @samples.size - 2 * @held
+    @samples[2 * @held..].copy_from(rest[..missing])
+    rest = rest[missing..]
+    @finish_frame(@format.inner.pairs, transmit)
+  }
+
+  @samples[2 * @held..2 * @held + rest.size].copy_from(rest)
+  @held += rest.size / 2
+}
+
+// Transmits the pairs that are held, if any, in a frame with a smaller count. The stream can go on.
+pub fn Sender.flush(edit self, transmit: fn([u8])) {
+  if @held == 0 { return }
+  @samples[2 * @held..].fill(0)
+  @finish_frame(@held, transmit)
+}
+
+// Flushes, and then moves the position past pairs that the radio lost.
+pub fn Sender.skip(edit self, pairs: Int, transmit: fn([u8])) fails Refusal {
+  if pairs < 0 { fail :negative_skip(pairs) }
+  if not @has_room_for(pairs) { fail :stream_too_long }
+
+  @flush(transmit)
+  @start += pairs
+}
+
+fn Sender.has_room_for(self, pairs: Int) -> Bool { pairs <= max_stream_pairs - @start - @held }
+
+// Transmits `samples`, which has this many pairs before any padding, and starts the next frame.
+fn Sender.finish_frame(edit self, pairs: Size, transmit: fn([u8])) {
+  write_frame(edit @packer, Span { position: @start, pairs }, @samples, edit @frame)
+  @start += pairs
+  @held = 0
+  transmit(@frame)
+}
