@@ -14,6 +14,7 @@ import ./meaning { carries, holds_blocks }
 import ./planner { Planner }
 import ./quantizer { min_width, sample_bits }
 import ./reader
+import ./receiver
 import ./sender
 import ./writer
 
@@ -27,6 +28,12 @@ pub type Excerpt = link_frame.Excerpt
 pub type DamagedFrame = link_frame.DamagedFrame
 pub type Sender = sender.Sender
 pub type Refusal = sender.Refusal
+pub type Receiver = receiver.Receiver
+pub type Limit = receiver.Limit
+pub type BadLimit = receiver.BadLimit
+pub type Arrival = receiver.Arrival
+pub type Delivery = receiver.Delivery
+pub type Totals = receiver.Totals
 
 // What both ends of a link have to agree on, since a frame doesn't say.
 pub type Format {
