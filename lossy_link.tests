@@ -1,0 +1,137 @@
+// Tests a sender and a receiver together, with a link between them that goes wrong.
+
+import random
+import ./bench/recording
+import ./blockfloat { Arrival, Delivery, Format, LinkFormat, Receiver, Sender, Totals }
+import ./formats { any_link_format }
+import ./link_model as model
+import ./signals { any_signal }
+
+test "a recording keeps its length and its timing when one frame is lost and another damaged" {
+  format = LinkFormat(428, 256, 6)
+  sent = recording.square_pulses(10_000)
+  var sender = Sender(format), frames = List<List<u8>>()
+  for buffer in sent.chunks(2000) { sender.send(buffer, frame => frames.push(frame)) }
+  sender.flush(frame => frames.push(frame))
+
+  last = format.read(frames[39])
+  expect frames.size == 40 and last.position == 9984 and last.samples.size == 2 * 16
+  expect format.read(frames.remove(3)).position == 768
+  frames[3][each(0, 7, 200, 427)] ^= 4
+
+  var receiver = Receiver(format, 1000), received = List<i16>()
+  for frame in frames {
+    _ = receiver.receive(frame)
+    received.extend(receiver.samples())
+  }
+
+  var expected = model.rounded(Format(416, 256, 6), sent)
+  expected[2 * 768..2 * 1280].fill(0)
+  expect received.size == 2 * 10_000 and received == expected
+  expect receiver.totals == Totals { delivered: 38, damaged: 1, late: 0, jumps: 0, filled: 512 }
+}
+
+// `truth` has what each sample of the stream should come back as, or none if the radio lost it.
+data Stream { frames: List<List<u8>>, truth: List<i16?> }
+
+fn any_stream(edit rng: random.Rng, format: LinkFormat) -> Stream {
+  var sender = Sender(format), frames = List<List<u8>>(), truth = List<i16?>()
+  for _ in 0..4 {
+    samples = any_signal(edit rng, rng.below(6 * format.inner.pairs))
+    for buffer in samples.chunks(2 + 2 * rng.below(30)) {
+      sender.send(buffer, frame => frames.push(frame))
+    }
+
+    lost = rng.below(2) * rng.below(2 * format.inner.pairs)
+    sender.skip(lost, frame => frames.push(frame))
+    for sample in model.rounded(format.inner, samples) { truth.push(sample) }
+    truth.grow_by(2 * lost, none)
+  }
+
+  Stream { frames, truth }
+}
+
+// Loses, damages, repeats and reorders frames.
+fn mangled(edit rng: random.Rng, frames: [List<u8>]) -> List<List<u8>> {
+  var arrived = List<List<u8>>()
+  for frame in frames {
+    for _ in 0..[0, 1, 1, 1, 2][rng.below(5)] {
+      var bytes = copy frame
+      if rng.chance(0.1) { bytes[rng.below(bytes.size)] ^= u8(1 + rng.below(255)) }
+      if rng.chance(0.05) { bytes.truncate(rng.below(bytes.size)) }
+      overtaken = if rng.chance(0.2) { rng.below(arrived.size + 1) } else { 0 }
+      arrived.insert(arrived.size - overtaken, bytes)
+    }
+  }
+
+  arrived
+}
+
+// The listener only counts the samples that it's given, and sets its clock when it's told of a
+// jump.
+test "whatever the link does, each sample is at its true position or is a reported zero" (
+  seed: Int,
+) {
+  var rng = random.new(seed)
+  format = any_link_format(edit rng, 20)
+  stream = any_stream(edit rng, format)
+  var receiver = Receiver(format, rng.below(8 * format.inner.pairs)), clock = 0
+  for frame in mangled(edit rng, stream.frames) {
+    arrival = receiver.receive(frame)
+    expect (arrival is :damaged) == not stream.frames.has(frame)
+    if arrival is :jump(delivery) { clock = 2 * delivery.position }
+
+    filled = if arrival is :after_gap(delivery) { delivery.filled } else { 0 }
+    for n, sample in receiver.samples() {
+      expect if n < 2 * filled { sample == 0 } else { stream.truth[clock] == sample }
+      clock += 1
+    }
+  }
+}
+
+test "whatever a frame with the right checksum holds, the receiver follows the rules" (seed: Int) {
+  var rng = random.new(seed)
+  format = any_link_format(edit rng, 20)
+  (inner, limit) = (format.inner, rng.below(12))
+  var receiver = Receiver(format, limit), due = 0, totals = Totals {}
+  for _ in 0..40 {
+    near = if rng.chance(0.9) { due } else { 0 }
+    position = (near + rng.between(-limit - 2, limit + 2)).floor_mod(1 << 48)
+    pairs = if rng.chance(0.9) { rng.below(inner.pairs + 2) } else { rng.below(65_536) }
+    var payload = inner.pack(any_signal(edit rng, inner.pairs))
+    if rng.chance(0.3) { payload[rng.below(payload.size)] = u8(rng.below(256)) }
+    unpacked = inner.unpack(payload) catch _ { List<i16>() }
+
+    alone = Delivery { position, filled: 0, pairs }
+    expected: Arrival = if unpacked.is_empty()
+        or pairs == 0
+        or pairs > inner.pairs
+        or position + pairs > 1 << 48 {
+      :damaged
+    } else if position == due {
+      :on_time(alone)
+    } else if due < position <= due + limit {
+      :after_gap(Delivery { ..alone, filled: position - due })
+    } else if due - limit <= position < due {
+      :late
+    } else {
+      :jump(alone)
+    }
+
+    var samples = List<i16>()
+    match expected {
+      :damaged => totals.damaged += 1
+      :late => totals.late += 1
+      :on_time(delivery) | :after_gap(delivery) | :jump(delivery) => {
+        samples = List.filled(2 * delivery.filled, i16(0)) + unpacked[..2 * pairs]
+        due = position + pairs
+        totals.delivered += 1
+        totals.filled += delivery.filled
+        if expected is :jump(_) { totals.jumps += 1 }
+      }
+    }
+
+    expect receiver.receive(model.sealed(inner, position, pairs, payload)) == expected
+    expect receiver.samples() == samples and receiver.totals == totals
+  }
+}
