@@ -1,7 +1,7 @@
-// Checks that the built package packs and unpacks tens of millions of samples a second, on each
-// kind of signal and in each format for which README.md promises that.
+// Checks that the built package packs, unpacks, sends and receives tens of millions of samples a
+// second, on each kind of signal and in each format for which README.md promises that.
 
-import blockfloat { Format, Packer }
+import blockfloat { Format, LinkFormat, Packer, Receiver, Sender }
 import ../bench/recording { Part }
 
 // This is the fewest that can be called tens.
@@ -11,6 +11,9 @@ const min_millions = 20.0
 const max_tries = 200
 const max_pulse_tries = 2000
 const recording_pairs = 1 << 17
+
+// This is the smallest buffer for which a sender's rate is promised.
+const buffer_pairs = 100
 
 data TooSlow { why: Text }
 
@@ -44,6 +47,31 @@ fn check_calls(format: Format, sent: [i16], signal: Str, tries: Int) {
 
   check_rate("pack, {title},", tries, () => { frames = format.pack(sent) })
   check_rate("unpack, {title},", tries, () => { received = format.unpack(frames) })
+  check_link(LinkFormat(format.frame_bytes + 12, format.pairs, format.width), sent, title, tries)
+}
+
+fn check_link(format: LinkFormat, sent: [i16], title: Str, tries: Int) {
+  var frames = List<u8>(), received = List<i16>()
+  check_rate("send, {title} plus 12 bytes,", tries, () => {
+    var sender = Sender(format)
+    frames.clear()
+    for buffer in sent.chunks(2 * buffer_pairs) {
+      sender.send(buffer, frame => frames.extend(frame))
+    }
+  })
+
+  check_rate("receive, {title} plus 12 bytes,", tries, () => {
+    var receiver = Receiver(format, 1000)
+    received.clear()
+    for frame in frames.chunks(format.frame_bytes()) {
+      _ = receiver.receive(frame)
+      received.extend(receiver.samples())
+    }
+  })
+
+  if received != format.inner.unpack(format.inner.pack(sent)) {
+    panic("the link that was timed {title} didn't carry the signal")
+  }
 }
 
 fn check_formats(sent: [i16], signal: Str, tries: Int) {
