@@ -10,6 +10,8 @@
 
 import crc
 import ./blockfloat { BadFormat, Format, Packer }
+import ./link_meaning { checksum_of, count_in, inner_frame, is_sound, position_in }
+import ./meaning { carries, holds_blocks }
 
 pub const max_stream_pairs = 1 << 48
 const max_frame_pairs = 65_535
@@ -27,6 +29,16 @@ pub type LinkFormat { pub readonly inner: Format } where inner.pairs <= max_fram
 
 // Each link frame has `frame_bytes` bytes, of which 12 aren't for its samples.
 pub fn LinkFormat.new(frame_bytes: Int, pairs: Int, width: Int) -> LinkFormat fails BadFormat {
+  spec has_room = 2 * pairs * width + 5 * ((pairs + 15) / 16) <= 8 * (frame_bytes - 12)
+  spec are_sizes = 1 <= pairs <= 65_535 and frame_bytes <= 1 << 56
+
+  claim succeeds == (are_sizes and 2 <= width <= 16 and has_room)
+  claim if succeeds {
+    result.frame_bytes() == frame_bytes
+      and result.inner.pairs == pairs
+      and result.inner.width == width
+  }
+
   size = Size.of(frame_bytes) else fail :bad_frame_bytes(frame_bytes)
   if pairs > max_frame_pairs { fail :bad_pairs(pairs) }
 
@@ -51,6 +63,17 @@ pub data Excerpt { position: Position, samples: List<i16> }
 
 // Reads one frame alone, with no receiver.
 pub fn LinkFormat.read(self, frame: [u8]) -> Excerpt fails DamagedFrame {
+  claim succeeds == read_frame returned some(_)
+  claim if succeeds {
+    is_sound(frame, @inner)
+      and result.position == position_in(frame)
+      and result.samples.size == 2 * count_in(frame)
+      and holds_blocks(inner_frame(frame), @inner.width, result.samples, (@inner.pairs + 15) / 16)
+  }
+
+  claim never panics
+  claim terminates
+
   var samples = List.filled(@inner.frame_samples(), i16(0))
   span = read_frame(self, frame, edit samples) else fail DamagedFrame {}
   samples.truncate(2 * span.pairs)
@@ -67,6 +90,13 @@ pub fn write_frame(edit packer: Packer, span: Span, padded: [i16], edit frame: [
   require padded.size == packer.format.frame_samples()
   require frame.size == packer.format.frame_bytes + added_bytes
 
+  claim is_sound(frame, packer.format) and identical(packer.format, (old packer).format)
+  claim position_in(frame) == span.position and count_in(frame) == span.pairs
+  claim carries(inner_frame(frame), packer.format.width, padded)
+  claim never panics
+  claim never allocates
+  claim terminates
+
   end = frame.size - checksum_bytes
   frame.store_le32(0, u32(span.position % (1 << 32)))
   frame.store_le16(4, u16(span.position >> 32))
@@ -79,6 +109,23 @@ pub fn write_frame(edit packer: Packer, span: Span, padded: [i16], edit frame: [
 // them.
 pub fn read_frame(format: LinkFormat, frame: [u8], edit padded: [i16]) -> Span? {
   require padded.size == format.inner.frame_samples()
+
+  claim (result is not none) == (is_sound(frame, format.inner) and Format.unpack_frame returned _)
+  claim if is_sound(frame, format.inner) { Format.unpack_frame called }
+  claim if result is some(span) {
+    span.position == position_in(frame)
+      and span.pairs == count_in(frame)
+      and holds_blocks(
+        inner_frame(frame),
+        format.inner.width,
+        padded,
+        (format.inner.pairs + 15) / 16,
+      )
+  }
+
+  claim never panics
+  claim never allocates
+  claim terminates
 
   if frame.size != format.frame_bytes() { return none }
   end = frame.size - checksum_bytes
@@ -94,6 +141,8 @@ pub fn read_frame(format: LinkFormat, frame: [u8], edit padded: [i16]) -> Span? 
 
 fn checksum(inner: Format, bytes: [u8]) -> u32 {
   require inner.pairs <= max_frame_pairs
+
+  claim result == checksum_of(bytes, inner)
 
   shape = [u8(inner.pairs % 256), u8(inner.pairs / 256), u8(inner.width)]
   crc.crc32(crc.crc32(0, shape), bytes)
