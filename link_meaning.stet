@@ -4,7 +4,7 @@
 
 import crc
 import ./blockfloat { Format }
-import ./meaning { byte_at }
+import ./meaning { byte_at, carries }
 
 pub spec fn position_in(frame: [u8]) -> Int {
   two_bytes(frame, 0) + 0x1_0000 * two_bytes(frame, 2) + 0x1_0000_0000 * two_bytes(frame, 4)
@@ -24,6 +24,14 @@ pub spec fn is_sound(frame: [u8], inner: Format) -> Bool {
       == checksum_of(frame[..end], inner)
     and 1 <= count_in(frame) <= inner.pairs
     and position_in(frame) + count_in(frame) <= 1 << 48
+}
+
+// Whether a frame was made from these samples, the first of which is at `position` in the stream.
+pub spec fn is_frame_of(frame: [u8], inner: Format, position: Int, sent: [i16]) -> Bool {
+  is_sound(frame, inner)
+    and position_in(frame) == position
+    and 2 * count_in(frame) == sent.size
+    and carries(inner_frame(frame), inner.width, sent)
 }
 
 pub spec fn checksum_of(bytes: [u8], inner: Format) -> u32 {

@@ -1,6 +1,6 @@
-// Rules that are about packing and unpacking together.
+// Rules that are about several calls together.
 
-import ./blockfloat { Packer }
+import ./blockfloat { Packer, Sender }
 import ./meaning { block_start, carries, exponent_in, holds_blocks }
 import ./quantizer { Width, never_wraps_or_changes_sign, restored }
 
@@ -57,4 +57,20 @@ proof fn a_sample_comes_back(sent: [i16], frame: [u8], received: [i16], width: W
   prove meaning.carries_pair(frame, start, width, pair, sent[first], sent[first + 1])
   prove meaning.holds_pair(frame, start, width, pair, received[first], received[first + 1])
   never_wraps_or_changes_sign(sent[at], width, exponent_in(frame, start, pair))
+}
+
+// Makes each of a sender's calls. If these claims were on the calls themselves, they would bind
+// every caller's `transmit` too.
+pub fn send_in_place(edit sender: Sender, samples: [i16], lost: Int, edit wire: [u8]) {
+  claim never panics
+  claim never allocates
+  claim terminates
+
+  sender.send(samples, frame => put(frame, edit wire)) catch _ {}
+  sender.skip(lost, frame => put(frame, edit wire)) catch _ {}
+  sender.flush(frame => put(frame, edit wire))
+}
+
+fn put(frame: [u8], edit wire: [u8]) {
+  if wire.size == frame.size { wire.copy_from(frame) }
 }

@@ -5,6 +5,7 @@
 
 import ./blockfloat { Packer }
 import ./link_frame { LinkFormat, Position, Span, max_stream_pairs, write_frame }
+import ./link_meaning { is_frame_of }
 
 // A call that's refused changes nothing.
 pub type Refusal = half_a_pair | negative_skip(Int) | stream_too_long
@@ -29,8 +30,18 @@ pub type Sender {
   held: Size = 0,
   samples: List<i16>,
 }
+  claim identical(@packer.format, @format.inner) and @frame.size == @format.frame_bytes()
+  claim @samples.size == 2 * @format.inner.pairs and @held < @format.inner.pairs
+  claim @start + @held <= max_stream_pairs
+
+// The position of the next pair that it's given.
+pub spec fn Sender.position(self) -> Int { @start + @held }
+
+pub spec fn Sender.held_samples(self) -> [i16] { @samples[..2 * @held] }
 
 pub fn Sender.new(format: LinkFormat) -> Sender {
+  claim identical(result.format, format) and result.position() == 0 and result.held == 0
+
   Sender {
     format,
     packer: Packer(format.inner),
@@ -41,11 +52,42 @@ pub fn Sender.new(format: LinkFormat) -> Sender {
 
 // Transmits each frame that these samples fill, and holds the rest.
 pub fn Sender.send(edit self, samples: [i16], transmit: fn([u8])) fails Refusal {
+  spec inner = (old self).format.inner
+  spec stream = (old self).held_samples() + samples
+
+  claim fails == (samples.size % 2 != 0 or (old self).position() + samples.size / 2 > 1 << 48)
+  claim if fails { identical(self, old self) and hand_over never called }
+
+  // The frames are the stream, cut into full frames, and the rest of it is held.
+  claim before hand_over(frame, _) {
+    first = hand_over.calls.size * inner.pairs
+    2 * (first + inner.pairs) <= stream.size
+      and is_frame_of(
+        frame,
+        inner,
+        old @start + first,
+        stream[2 * first..2 * (first + inner.pairs)],
+      )
+  }
+
+  claim if succeeds {
+    @start == old @start + hand_over.calls.size * inner.pairs
+      and @position() == (old self).position() + samples.size / 2
+      and @held_samples() == stream[stream.size - 2 * @held..]
+  }
+
+  claim identical(@format, old @format)
+
   if samples.size % 2 != 0 { fail :half_a_pair }
   if not @has_room_for(samples.size / 2) { fail :stream_too_long }
 
   var rest = samples
   while rest.size >= @samples.size - 2 * @held {
+    invariant identical(@format, old @format) and rest.size % 2 == 0
+    invariant @start == old @start + hand_over.calls.size * inner.pairs
+    invariant 2 * @position() + rest.size == 2 * (old self).position() + samples.size
+    invariant @held_samples() + rest == stream[2 * (@start - old @start)..]
+
     missing = @samples.size - 2 * @held
     @samples[2 * @held..].copy_from(rest[..missing])
     rest = rest[missing..]
@@ -58,6 +100,13 @@ pub fn Sender.send(edit self, samples: [i16], transmit: fn([u8])) fails Refusal 
 
 // Transmits the pairs that are held, if any, in a frame with a smaller count. The stream can go on.
 pub fn Sender.flush(edit self, transmit: fn([u8])) {
+  claim hand_over.calls.size == if old @held == 0 { 0 } else { 1 }
+  claim before hand_over(frame, _) {
+    is_frame_of(frame, (old self).format.inner, old @start, (old self).held_samples())
+  }
+
+  claim @held == 0 and @position() == (old self).position() and identical(@format, old @format)
+
   if @held == 0 { return }
   @samples[2 * @held..].fill(0)
   @finish_frame(@held, transmit)
@@ -65,6 +114,19 @@ pub fn Sender.flush(edit self, transmit: fn([u8])) {
 
 // Flushes, and then moves the position past pairs that the radio lost.
 pub fn Sender.skip(edit self, pairs: Int, transmit: fn([u8])) fails Refusal {
+  claim fails == (pairs < 0 or (old self).position() + pairs > 1 << 48)
+  claim if fails { identical(self, old self) and hand_over never called }
+  claim if succeeds {
+    hand_over.calls.size == if old @held == 0 { 0 } else { 1 }
+  }
+
+  claim before hand_over(frame, _) {
+    is_frame_of(frame, (old self).format.inner, old @start, (old self).held_samples())
+  }
+
+  claim if succeeds { @held == 0 and @position() == (old self).position() + pairs }
+  claim identical(@format, old @format)
+
   if pairs < 0 { fail :negative_skip(pairs) }
   if not @has_room_for(pairs) { fail :stream_too_long }
 
@@ -79,5 +141,8 @@ fn Sender.finish_frame(edit self, pairs: Size, transmit: fn([u8])) {
   write_frame(edit @packer, Span { position: @start, pairs }, @samples, edit @frame)
   @start += pairs
   @held = 0
-  transmit(@frame)
+  hand_over(@frame, transmit)
 }
+
+// A claim can't name a closure's calls, so every frame leaves through this.
+fn hand_over(frame: [u8], transmit: fn([u8])) { transmit(frame) }
