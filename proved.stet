@@ -1,6 +1,7 @@
 // Rules that are about several calls together.
 
-import ./blockfloat { Packer, Sender }
+import ./blockfloat { Arrival, Packer, Receiver, Sender }
+import ./link_meaning { inner_frame, is_frame_of }
 import ./meaning { block_start, carries, exponent_in, holds_blocks }
 import ./quantizer { Width, never_wraps_or_changes_sign, restored }
 
@@ -73,4 +74,43 @@ pub fn send_in_place(edit sender: Sender, samples: [i16], lost: Int, edit wire: 
 
 fn put(frame: [u8], edit wire: [u8]) {
   if wire.size == frame.size { wire.copy_from(frame) }
+}
+
+// Gives a sender's frame to a receiver that may have had any others. That the frame isn't taken for
+// a damaged one is only tested.
+pub fn receive_sent(edit receiver: Receiver, frame: [u8], position: Int, sent: [i16]) -> Arrival {
+  proved require is_frame_of(frame, receiver.format.inner, position, sent)
+
+  spec width = (old receiver).format.inner.width
+
+  // A listener who counts pairs, and is told of jumps, has each of them at its true position.
+  claim match result {
+    :damaged | :late => receiver.samples().is_empty() and receiver.due == (old receiver).due
+    :jump(delivery) => delivery.position == position and delivery.filled == 0
+    :on_time(delivery) | :after_gap(delivery) => (old receiver).due + delivery.filled == position
+  }
+
+  // All that it hears is the zeros that are reported, and then the samples that were sent.
+  claim if result is :on_time(delivery) | :after_gap(delivery) | :jump(delivery) {
+    (zeros, heard) = (2 * delivery.filled, receiver.samples())
+    heard.size == zeros + sent.size
+      and every at in 0..zeros { heard[at] == 0 }
+      and every at in 0..sent.size {
+        heard[zeros + at] == as_carried(sent[at], inner_frame(frame), width, at)
+          and keeps_sign(sent[at], heard[zeros + at])
+      }
+  }
+
+  arrival = receiver.receive(frame)
+  if arrival is :on_time(delivery) | :after_gap(delivery) | :jump(delivery) {
+    spec received = receiver.samples()[2 * delivery.filled..]
+    prove every at in 0..sent.size {
+      received[at] == as_carried(sent[at], inner_frame(frame), width, at)
+        and keeps_sign(sent[at], received[at])
+    } by {
+      a_sample_comes_back(sent, inner_frame(frame), received, width, at)
+    }
+  }
+
+  arrival
 }
