@@ -29,7 +29,72 @@ fn main() {
 | `Packer(format)`, `packer.pack_frame(samples, edit frame)` | Packs one frame into your buffer, with no allocation. |
 | `format.unpack_frame(frame, edit samples)` | Unpacks one frame into your buffer, with no allocation. Use it to carry on after a bad frame. |
 
-Passing one of the last two a buffer of your own that's the wrong size is a panic. A frame has no checksum, sequence number or description of its format, so those are left to the link. Its bits are described at the top of blockfloat.stet and block.stet.
+Passing one of the last two a buffer of your own that's the wrong size is a panic. These frames have no checksum, position or description of their format, so use link frames wherever one could be lost or damaged. Their bits are described at the top of blockfloat.stet and block.stet.
+
+## Over a lossy link
+A `Sender` takes buffers of any size, and makes *link frames*. Each is an ordinary frame and 12 more bytes, which hold its position in the stream, its count of pairs and a CRC-32. A `Receiver` turns them back into a stream, with zeros in place of what's lost.
+
+```stet
+import radio/blockfloat { LinkFormat, Receiver, Sender }
+
+fn main() {
+  // This carries what Format(416, 256, 6) does. Both ends of the link use the same format.
+  format = LinkFormat(frame_bytes: 428, pairs: 256, width: 6)
+
+  // 1,000 pairs come from the radio, 100 at a time. The flush sends the last 232.
+  var sender = Sender(format), link = List<List<u8>>()
+  buffer = List.filled_by(200, n => i16(n % 41 - 20))
+  for _ in 0..10 { sender.send(buffer, frame => link.push(frame)) }
+  sender.flush(frame => link.push(frame))
+
+  _ = link.remove(1)  // The link loses a frame.
+
+  var receiver = Receiver(format, limit: 100_000), recording = List<i16>()
+  for frame in link {
+    match receiver.receive(frame) {
+      :jump(delivery) => Console.print("time jumps to pair {delivery.position}")
+      :after_gap(delivery) => Console.print("{delivery.filled} pairs lost")  // 256 pairs lost
+      :on_time(_) | :late | :damaged => {}
+    }
+
+    recording.extend(receiver.samples())  // Any zeros, and then the frame's samples.
+  }
+
+  Console.print("{recording.size / 2} pairs")  // 1000 pairs
+}
+```
+
+| Call | What it does |
+|-|-|
+| `LinkFormat(frame_bytes, pairs, width)` | Describes a link frame, of at most 65,535 pairs. It's refused as a `Format` is, and the size that it suggests includes the 12 bytes. `format.inner` is the `Format` inside. |
+| `Sender(format)`, `sender.send(samples, transmit)` | Calls `transmit` with each frame that the samples fill, and holds the rest. |
+| `sender.flush(transmit)` | Sends the held pairs, if any, in a frame with a smaller count. The stream can go on. |
+| `sender.skip(pairs, transmit)` | Flushes, and then moves the position past pairs that your radio lost. |
+| `Receiver(format, limit)`, `receiver.receive(frame)` | Takes one frame, and says what became of it. The limit is from 0 to 16,777,216 pairs. |
+| `receiver.samples()` | Returns what that frame delivered, which may be nothing. |
+| `receiver.totals` | Counts the frames that were `delivered`, `damaged` and `late`, the `jumps`, and the pairs `filled`. |
+| `format.read(frame)` | Returns one frame's position and its samples, without padding, or fails if it's damaged. It needs no receiver. |
+
+Half a pair, a negative skip, or anything that would pass 2^48 pairs is refused, and changes nothing. `transmit` only borrows its frame, and can't fail, so catch your link's failures inside it. A frame that you drop there is just a lost one. A link frame's bytes are described at the top of link_frame.stet.
+
+Position 0 is due first, and afterward the end of the last frame that was delivered. That's `receiver.due`.
+
+| A frame that's | Is reported as | And delivers |
+|-|-|-|
+| Wrong in its size, checksum, count or inner frame, or that ends past 2^48 | `:damaged` | Nothing |
+| At the due position | `:on_time(delivery)` | Its samples |
+| Beyond it by up to the limit | `:after_gap(delivery)` | Zeros for the missing pairs, and then its samples |
+| Before it by up to the limit, as a repeat is | `:late` | Nothing |
+| Further off, either way, as when the sender restarts | `:jump(delivery)` | Its samples, with no zeros |
+
+A `delivery` has the frame's `position`, its count of `pairs`, and how many pairs were `filled` before it.
+
+Choose a limit that covers your longest outage, and the longest that a frame can be delayed. A repeat from further back is a jump, and is delivered again. Both ends allocate only when they're made, and a receiver takes 4 bytes for each pair of its limit and of one frame, so up to about 64 MiB at the largest limit.
+
+### What a receiver can't know
+- **That the last frames were lost.** A gap only shows when a later frame comes, so the recording just ends early. If its length matters, send that some other way.
+- **That the sender restarted within the limit.** If the new stream's frames are no further than the limit from what's due, they look like the old stream's. Those before it are dropped as late, and the rest carry on from the old samples, with no jump. Make a new receiver if you know of a restart.
+- **Who made a frame.** The checksum misses about one in four billion randomly damaged frames, and anyone can forge it.
 
 ## Choosing a format
 A frame needs `2 * width` bits for each pair and 5 for each block, and `format.spare_bits()` is what remains. A split takes 10 of those, and a spike slot `38 - 2 * width`. About 10 spare bits for each block is a good start. demo/main.stet prints what they're worth, as the signal-to-noise ratio of the quiet samples:
@@ -51,7 +116,7 @@ Before you pick a narrow width, know that the packer clips whatever lowers the s
 | 4 | about -0.1%, or -60 dB | -0.1 to -0.2% | about -4% |
 
 ## Speed
-The package uses only integers of up to 64 bits, and no intrinsics, but its loops are written for the compiler to vectorize. `pack` and `unpack` share their frames among the cores, and `STET_CORES` limits how many. `pack_frame` and `unpack_frame` stay on the caller's thread. The frames are the same on any number of cores.
+Packing and unpacking use only integers of up to 64 bits, and no intrinsics, but their loops are written for the compiler to vectorize. `pack` and `unpack` share their frames among the cores, and `STET_CORES` limits how many. `pack_frame` and `unpack_frame` stay on the caller's thread. The frames are the same on any number of cores.
 
 bench/main.stet (build it with `stet build bench/main.stet`) gave these on four cores of a 2.1 GHz Xeon with AVX-512, in millions of 16-bit samples a second. Each range covers four kinds of signal, of 50 million samples each.
 
@@ -80,6 +145,15 @@ Short pulses that keep jumping between faint and full scale are the slowest sign
 - Packing slows as the spare bits grow. Blocks are searched eight at a time, so a frame of under 128 pairs also packs more slowly for its size.
 - An x86-64 processor without AVX2 falls short. When the same machine was made to run that code, in the first three formats, `pack_frame` did 8 to 20, or 5 on the slowest pulses, and `unpack_frame` about 200. No other kind of processor was measured.
 
+A sender and a receiver stay on the caller's thread too, and use std's CRC-32. These are their slowest rates on any of bench/floor.stet's signals, in buffers of 100 pairs. Each flush or skip that sends a frame costs about as much as a full one.
+
+| Link format | `send`, AVX-512 | `receive`, AVX-512 | `send`, AVX2 | `receive`, AVX2 |
+|-|-|-|-|-|
+| 256 pairs of 6 bits in 428 bytes | 85 | 950 | 33 | 520 |
+| 1,024 pairs of 4 bits in 1,484 bytes | 60 | 700 | 29 | 460 |
+| 64 pairs of 9 bits in 172 bytes | 55 | 560 | 29 | 460 |
+| 256 pairs of any width, in 64 × width + 42 bytes | 85 | 860 | 29 | 430 |
+
 A `Packer` takes under 80 bytes for each pair of a frame, counted in whole groups of 128 pairs. `pack` has one for each core that's at work.
 
 ## What's proved
@@ -91,14 +165,24 @@ These hold for every format and every signal, whatever the packer has packed bef
 - Neither `pack_frame` nor `unpack_frame` allocates.
 - A format is accepted exactly when its numbers are in range and its samples fit.
 
-`stet add` still counts some guards, calls of `panic` and a loop, since it doesn't use these claims. The proofs show that the loop ends and the others never panic, apart from a buffer of the wrong size and a result that's too large.
+These hold for a link, whatever either end has been given before.
+- **Time never shifts without a reported jump.** If a sender's frame is delivered, the listener gets just the zeros that are reported, and then the frame's samples at their true position, rounded as above. A frame that's late or damaged delivers nothing, and leaves what's due unchanged. This is about frames that arrive intact, since no checksum catches all damage.
+- **The receiver follows its table,** and its totals count what it reported. A frame is damaged exactly when its size, checksum, count or end is wrong, or `unpack_frame` refuses its inner frame. link_meaning.stet says what the bytes stand for.
+- **No bytes crash the receiver,** even with a correct checksum. `receive` always ends, never allocates, and only panics if it has counted 2^63 frames.
+- **The sender's frames are its stream, in order.** However the buffers are cut, each frame comes once it's full, with the right position, count, checksum and samples. A flush or a skip sends just the held pairs. A call is refused only for the three reasons above, and then changes nothing.
+- The sender's calls always end, and never panic or allocate, given a `transmit` that copies the frame to a buffer. The sender's other claims are also proved for the closures that this package passes.
+- A link format or a limit is accepted exactly when its numbers are in range and the samples fit.
+
+`stet add` still counts some guards, calls of `panic` and two loops, since it doesn't use these claims. The proofs show that the loops end and the others never panic, apart from a buffer of the wrong size, a result that's too large and that count of frames.
 
 ## What's only tested
-- The receiver accepts every frame that's packed, at each length of the last block too.
+- `unpack_frame` accepts every frame that's packed, at each length of the last block too, and so a `Receiver` accepts every frame that a `Sender` makes.
+- A link frame is the same, byte for byte, as a slow model's. That shows that its padding is zeros, and that how the buffers are cut never changes a byte.
+- Over a link that loses, repeats, reorders and damages frames, each damaged one is noticed, and each sample is what packing and unpacking gives at its position, or a reported zero.
 - Taking any one split or spike slot out of a frame, and choosing the exponents afresh, would raise its error, and each run has its best exponent. This is compared with a slow model, on generated signals and formats, in frames of up to 2,049 pairs. The proofs say that a choice is charged and written correctly, and not that it's a good one.
 - If any frame of its size could be exact, a frame is. So spikes cost a quiet signal nothing if it fits the width and there are slots for them all. But bits go where they save the most error, so loud noise elsewhere in a frame can take them from a spike.
 - The bits that a frame leaves unused couldn't pay for any block's best next step.
-- All four calls do at least 20 million samples a second, on four kinds of signal and on pulses from faint to clipping, in the first three formats above and with 256 pairs of any width in 64 × width + 30 bytes. test/speed.sh checks that in two optimized builds: with the machine's widest vectors, and on one core without AVX-512. It wouldn't notice a smaller loss of speed, so use the benchmark for that.
+- All four calls do at least 20 million samples a second, on four kinds of signal and on pulses from faint to clipping, in the first three formats above and with 256 pairs of any width in 64 × width + 30 bytes. So do `send`, given buffers of 100 pairs, and `receive`, in those formats with 12 bytes added. test/speed.sh checks that in two optimized builds: with the machine's widest vectors, and on one core without AVX-512. It wouldn't notice a smaller loss of speed, so use the benchmark for that.
 - Every frame is the same, byte for byte, as the one that the plain version in plain/ packs, and a frame unpacks to the same samples or is refused by both. This is compared on generated signals, formats and damage. It's also what shows that the searches which are skipped for blocks that clip would have found nothing.
 - The stream calls, on several cores, give what the frame calls do.
 - A frame is the same whatever was packed before it.

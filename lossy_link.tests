@@ -135,3 +135,15 @@ test "whatever a frame with the right checksum holds, the receiver follows the r
     expect receiver.samples() == samples and receiver.totals == totals
   }
 }
+
+// README.md lists this among the things that a receiver can't know.
+test "a restart is a jump, unless it's within the limit" {
+  format = LinkFormat(17, 4, 4)
+  var sender = Sender(format), frames = List<List<u8>>()
+  sender.send(List.filled(24, i16(1)), frame => frames.push(frame))
+
+  var strict = Receiver(format, 7), lenient = Receiver(format, 8)
+  for frame in frames[..2] + frames { _ = (strict.receive(frame), lenient.receive(frame)) }
+  expect strict.totals == Totals { delivered: 5, jumps: 1 }
+  expect lenient.totals == Totals { delivered: 3, late: 2 }
+}
