@@ -112,6 +112,10 @@ pub fn read_frame(format: LinkFormat, frame: [u8], edit padded: [i16]) -> Span? 
 
   claim (result is not none) == (is_sound(frame, format.inner) and Format.unpack_frame returned _)
   claim if is_sound(frame, format.inner) { Format.unpack_frame called }
+  claim before Format.unpack_frame(inner, bytes, _) {
+    identical(inner, format.inner) and bytes == inner_frame(frame)
+  }
+
   claim if result is some(span) {
     span.position == position_in(frame)
       and span.pairs == count_in(frame)

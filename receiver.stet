@@ -70,6 +70,7 @@ pub fn Receiver.receive(edit self, frame: [u8]) -> Arrival {
   spec distance = position_in(frame) - old @due
 
   claim identical(@format, old @format) and @limit == old @limit
+  claim before read_frame(format, bytes, _) { identical(format, old @format) and bytes == frame }
   claim (result is :damaged) == read_frame returned none
   claim match result {
     :damaged => true
