@@ -18,12 +18,11 @@ import ./receiver
 import ./sender
 import ./writer
 
-pub type Position = link_frame.Position
-
 pub type Width = quantizer.Width
 
 // These carry a stream of any length over a link that may lose, repeat or damage frames.
 pub type LinkFormat = link_frame.LinkFormat
+pub type Position = link_frame.Position
 pub type Excerpt = link_frame.Excerpt
 pub type DamagedFrame = link_frame.DamagedFrame
 pub type Sender = sender.Sender
