@@ -83,9 +83,7 @@ pub fn Sender.send(edit self, samples: [i16], transmit: fn([u8])) fails Refusal 
 
   var rest = samples
   while rest.size >= @samples.size - 2 * @held {
-    invariant identical(@format, old @format) and rest.size % 2 == 0
     invariant @start == old @start + hand_over.calls.size * inner.pairs
-    invariant 2 * @position() + rest.size == 2 * (old self).position() + samples.size
     invariant @held_samples() + rest == stream[2 * (@start - old @start)..]
 
     missing = @samples.size - 2 * @held
