@@ -1,7 +1,9 @@
 # Notes
 
 ## Open questions
-None.
+- What should a sample become if taking the offset out puts it past 16 bits, as -32768 less 600 does?
+  The ticket doesn't say. For now it stops at -32768 or 32767, and that isn't reported. Wrapping would
+  break rule 5, and refusing the buffer would stop the link whenever the radio clips (rules 6 and 11).
 
 ## What must always hold
 1. Every frame is exactly the size that I configured, whatever the signal does.
@@ -10,7 +12,7 @@ None.
    choose the exponents afresh, and the frame is worse.
 4. A pair in a spike slot comes back exactly, and doesn't drown the quiet samples around it.
 5. No sample wraps around or comes back with the opposite sign, not even -32768 or 32767. A quiet
-   sample that rounds to zero hasn't changed sign.
+   sample that rounds to zero hasn't changed sign. On a link, it's the corrected sample's sign.
 6. My link keeps up with my radio when interference overloads it, with or without AVX-512. On one
    core with only AVX2, all four calls do at least 20 million 16-bit samples a second, on quiet
    signals and on pulses from faint to clipping. That's in (416, 256, 6), (1472, 1024, 4) and
@@ -24,9 +26,13 @@ None.
    reported jump.
 10. No bytes crash my link's receiver, even with a correct checksum.
 11. Both ends of a link keep rule 6's rate, in each of its formats with 12 bytes added, given buffers
-    of 100 pairs or more.
+    of 100 pairs or more, and with any offset.
 12. How I cut my buffers never changes the link frames, and a call that's refused changes nothing.
 13. Neither end's memory grows with the stream, and I can run both without allocating for each frame.
+14. While I set no offset, or only (0, 0), my link frames are byte for byte what they were before
+    senders had offsets.
+15. Each pair is corrected just once, by the offset that was set when I gave it, and keeps its
+    position. The corrected pairs are the stream. Padding and the pairs that a receiver fills are zeros.
 
 ## Other rules
 - A frame needn't be the best possible one, and one more spare byte needn't make it better.
@@ -44,3 +50,4 @@ None.
 - What a link frame holds beyond its count of pairs is ignored, even if it isn't zeros.
 - A jump counts as a frame delivered too. The pairs that it passes over don't count as filled.
 - A skip that's refused doesn't flush. The pairs that the sender holds count toward the 2^48.
+- A new offset replaces the last one, and isn't added to it.
