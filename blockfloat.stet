@@ -11,6 +11,7 @@ import ./bit_stream { has_only_zeros_from }
 import ./block { Blocks, block_pairs, header_bits }
 import ./link_frame
 import ./meaning { carries, holds_blocks }
+import ./offset
 import ./planner { Planner }
 import ./quantizer { min_width, sample_bits }
 import ./reader
@@ -27,6 +28,8 @@ pub type Excerpt = link_frame.Excerpt
 pub type DamagedFrame = link_frame.DamagedFrame
 pub type Sender = sender.Sender
 pub type Refusal = sender.Refusal
+pub type Offset = offset.Offset
+pub type BadOffset = offset.BadOffset
 pub type Receiver = receiver.Receiver
 pub type Limit = receiver.Limit
 pub type BadLimit = receiver.BadLimit

@@ -37,14 +37,20 @@ pub fn rounded(inner: Format, samples: [i16]) -> List<i16> {
   inner.unpack(inner.pack(padded(inner, samples)))[..samples.size]
 }
 
-pub type Call = send(List<i16>) | flush | skip(Int)
+// The pairs less an offset, or the nearest that 16 bits can hold.
+pub fn corrected(samples: [i16], i: Int, q: Int) -> List<i16> {
+  List.filled_by(samples.size, at => i16((Int(samples[at]) - [i, q][at % 2]).clamp(-32768, 32767)))
+}
+
+pub type Call = send(List<i16>) | flush | skip(Int) | set_offset(Int, Int)
 
 // Returns the frames that have come after these calls, none of which is refused.
 pub fn frames_after(inner: Format, calls: [Call]) -> List<List<u8>> {
-  var frames = List<List<u8>>(), held = List<i16>(), position = 0
+  var frames = List<List<u8>>(), held = List<i16>(), position = 0, offset = (0, 0)
   for call in calls {
-    if call is :send(samples) { held.extend(samples) }
-    while held.size >= 2 * inner.pairs or (call is not :send(_) and not held.is_empty()) {
+    if call is :set_offset(i, q) { offset = (i, q) }
+    if call is :send(samples) { held.extend(corrected(samples, offset.0, offset.1)) }
+    while held.size >= 2 * inner.pairs or (call is :flush | :skip(_) and not held.is_empty()) {
       rest = held.split_off(min(held.size, 2 * inner.pairs))
       frames.push(frame(inner, position, held))
       position += held.size / 2

@@ -6,6 +6,7 @@
 import ./blockfloat { Packer }
 import ./link_frame { LinkFormat, Position, Span, max_stream_pairs, write_frame }
 import ./link_meaning { is_frame_of }
+import ./offset { BadOffset, Offset, correct, offset_of }
 
 // A call that's refused changes nothing.
 pub type Refusal = half_a_pair | negative_skip(Int) | stream_too_long
@@ -22,10 +23,12 @@ Refusal is Shown {
 
 pub type Sender {
   pub readonly format: LinkFormat,
+  pub readonly offset: Offset = Offset { i: 0, q: 0 },
   packer: Packer,
   frame: List<u8>,
 
   // The next frame is at `start`, and the first `held` of its pairs are in `samples` so far.
+  // Those are already corrected.
   start: Position = 0,
   held: Size = 0,
   samples: List<i16>,
@@ -50,7 +53,13 @@ pub fn Sender.new(format: LinkFormat) -> Sender {
   }
 }
 
-// Transmits each frame that these samples fill, and holds the rest.
+// Sets what's subtracted from each pair that's given from now on. Each number is from -4096 to
+// 4096.
+pub fn Sender.set_offset(edit self, i: Int, q: Int) fails BadOffset {
+  @offset = offset_of(i, q) else fail BadOffset { i, q }
+}
+
+// Takes the offset out of these samples, transmits each frame that they fill, and holds the rest.
 pub fn Sender.send(edit self, samples: [i16], transmit: fn([u8])) fails Refusal {
   spec inner = (old self).format.inner
   spec stream = (old self).held_samples() + samples
@@ -87,12 +96,12 @@ pub fn Sender.send(edit self, samples: [i16], transmit: fn([u8])) fails Refusal 
     invariant @held_samples() + rest == stream[2 * (@start - old @start)..]
 
     missing = @samples.size - 2 * @held
-    @samples[2 * @held..].copy_from(rest[..missing])
+    correct(rest[..missing], @offset, edit @samples[2 * @held..])
     rest = rest[missing..]
     @finish_frame(@format.inner.pairs, transmit)
   }
 
-  @samples[2 * @held..2 * @held + rest.size].copy_from(rest)
+  correct(rest, @offset, edit @samples[2 * @held..2 * @held + rest.size])
   @held += rest.size / 2
 }
 

@@ -1,8 +1,9 @@
 import random
 import ./formats { any_link_format }
-import ./link_cases { full_frame, last_pairs, short_frame, six_pairs }
+import ./link_cases { full_frame, hex, last_pairs, short_frame, six_pairs }
 import ./link_frame { Excerpt }
 import ./link_model as model { Call }
+import ./offset { BadOffset, Offset }
 import ./signals { any_signal }
 
 // Returns the frames that a call gives.
@@ -12,6 +13,7 @@ fn Sender.frames_from(edit self, call: Call) -> List<List<u8>> {
     :send(samples) => @send(samples, frame => frames.push(frame))
     :flush => @flush(frame => frames.push(frame))
     :skip(pairs) => @skip(pairs, frame => frames.push(frame))
+    :set_offset(i, q) => @set_offset(i, q)
   }
 
   frames
@@ -71,6 +73,48 @@ test "a call that's refused transmits nothing and keeps the held pairs, which co
 
   expect transmitted == 0
   expect sender.frames_from(:skip(4)) == [model.frame(format.inner, (1 << 48) - 6, six_pairs[..4])]
+}
+
+test "the offset is taken out of each pair, and not out of the padding" {
+  var sender = Sender(LinkFormat(17, 4, 4))
+  sender.set_offset(600, -400)
+  expect sender.frames_from(:send([601, -402, 603, -404, 605, -406, 607, -408])) == [full_frame]
+  expect sender.frames_from(:send([599, -398, 597, -396])) == []
+  expect sender.frames_from(:flush) == [short_frame]
+}
+
+test "a new offset leaves the held pairs as they are" {
+  var sender = Sender(LinkFormat(17, 4, 4))
+  expect sender.frames_from(:send([1, -2])) == []
+  sender.set_offset(10, 20)
+  expect sender.frames_from(:send([13, 16, 15, 14])) == []
+  sender.set_offset(-7, 8)
+  expect sender.frames_from(:send([0, 0])) == [full_frame]
+}
+
+test "if either number is out of range, the offset is refused and both stay as they were" {
+  var sender = Sender(LinkFormat(17, 4, 4))
+  expect sender.offset == Offset { i: 0, q: 0 }
+  sender.set_offset(-4096, 4096)
+  sender.set_offset(4096, -4096)
+  for (i, q) in [(4097, 0), (0, -4097), (65_536, 0), (-4097, 0), (0, 4097), (0, Int.min_value())] {
+    expect sender.set_offset(i, q) fails BadOffset { .. }
+    expect sender.offset == Offset { i: 4096, q: -4096 }
+  }
+
+  expect sender.frames_from(:send([4097, -4098])) == []
+  expect sender.frames_from(:flush) == [hex("00 00 00 00 00 00 01 00 20 1c 00 00 00 5e 44 5f 5c")]
+  expect "{BadOffset { i: 4097, q: 0 }}"
+    == "an offset's numbers can be -4096 to 4096, and not (4097, 0)"
+}
+
+test "a corrected sample stops at full scale, and doesn't wrap around" {
+  format = LinkFormat(29, 4, 16)  // At this width, every sample comes back exactly.
+  var sender = Sender(format)
+  sender.set_offset(600, -400)
+  [frame] = sender.frames_from(:send([-32768, 32767, -32169, 32368, -32167, 32366, 32767, -32768]))
+    else panic("four pairs fill a frame")
+  expect format.read(frame).samples == [-32768, 32767, -32768, 32767, -32767, 32766, 32167, -32368]
 }
 
 test "after any calls, the frames are the model's" (seed: Int) {
