@@ -4,8 +4,10 @@ import random
 import ./bench/recording
 import ./blockfloat { Arrival, Delivery, Format, LinkFormat, Receiver, Sender, Totals }
 import ./formats { any_link_format }
+import ./link_cases { six_pairs }
 import ./link_model as model
-import ./signals { any_signal }
+import ./model as frame_model
+import ./signals { any_level, any_signal }
 
 test "a recording keeps its length and its timing when one frame is lost and another damaged" {
   format = LinkFormat(428, 256, 6)
@@ -31,12 +33,88 @@ test "a recording keeps its length and its timing when one frame is lost and ano
   expect receiver.totals == Totals { delivered: 38, damaged: 1, late: 0, jumps: 0, filled: 512 }
 }
 
+// Sends samples 100 pairs at a time with this offset, and returns what a receiver delivers.
+fn carried(format: LinkFormat, sent: [i16], i: Int, q: Int) -> List<i16> {
+  var sender = Sender(format), frames = List<List<u8>>()
+  sender.set_offset(i, q)
+  for buffer in sent.chunks(200) { sender.send(buffer, frame => frames.push(frame)) }
+  sender.flush(frame => frames.push(frame))
+
+  var receiver = Receiver(format, 0), received = List<i16>()
+  for frame in frames {
+    _ = receiver.receive(frame)
+    received.extend(receiver.samples())
+  }
+
+  received
+}
+
+test "a receiver gets the corrected pairs, and nothing adds the offset back" {
+  sent: List<i16> = [601, -402, 603, -404, 605, -406, 607, -408, 599, -398, 597, -396]
+  expect carried(LinkFormat(17, 4, 4), sent, 600, -400) == six_pairs
+}
+
+test "an offset lasts through skips and flushes, and a gap is still filled with zeros" {
+  format = LinkFormat(17, 4, 4)
+  var sender = Sender(format), frames = List<List<u8>>()
+  sender.set_offset(600, -400)
+  sender.send([601, -402], frame => frames.push(frame))
+  sender.skip(2, frame => frames.push(frame))
+  sender.send([603, -404], frame => frames.push(frame))
+  sender.flush(frame => frames.push(frame))
+  sender.send([605, -406], frame => frames.push(frame))
+  sender.flush(frame => frames.push(frame))
+
+  var receiver = Receiver(format, 8), arrivals = List<Arrival>(), received = List<i16>()
+  for frame in frames {
+    arrivals.push(receiver.receive(frame))
+    received.extend(receiver.samples())
+  }
+
+  expect received == [1, -2, 0, 0, 0, 0, 3, -4, 5, -6]
+  expect arrivals == [
+    :on_time(Delivery { position: 0, filled: 0, pairs: 1 }),
+    :after_gap(Delivery { position: 3, filled: 2, pairs: 1 }),
+    :on_time(Delivery { position: 4, filled: 0, pairs: 1 }),
+  ]
+}
+
+test "a quiet signal comes back exactly once its offset is out" {
+  (format, sent) = (LinkFormat(428, 256, 6), recording.off_center(1000))
+  corrected = carried(format, sent, 600, -400)
+  expect corrected == model.corrected(sent, 600, -400)
+  expect corrected[..6] == [-20, -18, -13, -7, -6, 4] and corrected[1000..1002] == [20_000, -20_000]
+
+  uncorrected = carried(format, sent, 0, 0)
+  expect uncorrected[..6] == [576, -416, 576, -416, 608, -384]
+  expect frame_model.squared_distance(sent, uncorrected) == 146_725
+}
+
+// README.md has these numbers.
+test "taking an offset out of faint noise gains over 20 dB" {
+  var rng = random.new(1)
+  noise = List.filled_by(1 << 17, _ => i16((30.0 * rng.normal()).round().to_int_clamped(-999, 999)))
+  sent = List.filled_by(noise.size, at => noise[at] + [i16(600), -400][at % 2])
+  format = LinkFormat(428, 256, 6)
+  power = F64(noise.sum(sample => Int(sample).pow(2)))
+  before =
+    10.0 * (power / F64(frame_model.squared_distance(sent, carried(format, sent, 0, 0)))).log10()
+  after = 10.0
+    * (power / F64(frame_model.squared_distance(noise, carried(format, sent, 600, -400)))).log10()
+  expect before.to_fixed(1) == "10.5" and after.round() == 32.0
+}
+
 // `truth` has what each sample of the stream should come back as, or none if the radio lost it.
 data Stream { frames: List<List<u8>>, truth: List<i16?> }
 
 fn any_stream(edit rng: random.Rng, format: LinkFormat) -> Stream {
-  var sender = Sender(format), frames = List<List<u8>>(), truth = List<i16?>()
+  var sender = Sender(format), frames = List<List<u8>>(), truth = List<i16?>(), offset = (0, 0)
   for _ in 0..4 {
+    if rng.chance(0.3) {
+      offset = (any_level(edit rng), any_level(edit rng))
+      sender.set_offset(offset.0, offset.1)
+    }
+
     samples = any_signal(edit rng, rng.below(6 * format.inner.pairs))
     for buffer in samples.chunks(2 + 2 * rng.below(30)) {
       sender.send(buffer, frame => frames.push(frame))
@@ -44,7 +122,8 @@ fn any_stream(edit rng: random.Rng, format: LinkFormat) -> Stream {
 
     lost = rng.below(2) * rng.below(2 * format.inner.pairs)
     sender.skip(lost, frame => frames.push(frame))
-    for sample in model.rounded(format.inner, samples) { truth.push(sample) }
+    corrected = model.corrected(samples, offset.0, offset.1)
+    for sample in model.rounded(format.inner, corrected) { truth.push(sample) }
     truth.grow_by(2 * lost, none)
   }
 

@@ -4,7 +4,7 @@ import ./link_cases { full_frame, hex, last_pairs, short_frame, six_pairs }
 import ./link_frame { Excerpt }
 import ./link_model as model { Call }
 import ./offset { BadOffset, Offset }
-import ./signals { any_signal }
+import ./signals { any_level, any_signal }
 
 // Returns the frames that a call gives.
 fn Sender.frames_from(edit self, call: Call) -> List<List<u8>> {
@@ -117,14 +117,15 @@ test "a corrected sample stops at full scale, and doesn't wrap around" {
   expect format.read(frame).samples == [-32768, 32767, -32768, 32767, -32767, 32766, 32167, -32368]
 }
 
-test "after any calls, the frames are the model's" (seed: Int) {
+test "after any calls, the frames are the model's" (seed: Int, has_offsets: Bool) {
   var rng = random.new(seed)
   format = any_link_format(edit rng, [3, 40, 300][rng.below(3)])
   var sender = Sender(format), calls = List<Call>(), frames = List<List<u8>>()
-  for _ in 0..12 {
-    call: Call = match rng.below(6) {
+  for _ in 0..if has_offsets { 16 } else { 12 } {
+    call: Call = match rng.below(if has_offsets { 8 } else { 6 }) {
       0 => :flush
       1 => :skip(rng.below(1 << 44) >> rng.below(60))
+      6 | 7 => :set_offset(any_level(edit rng), any_level(edit rng))
       else => :send(any_signal(edit rng, rng.below(1 + rng.below(4) * format.inner.pairs)))
     }
 

@@ -45,6 +45,11 @@ pub fn any_signal(edit rng: random.Rng, pairs: Size) -> List<i16> {
   samples[..2 * pairs]
 }
 
+// Returns one of an offset's two numbers, which is often zero or at a limit.
+pub fn any_level(edit rng: random.Rng) -> Int {
+  if rng.chance(0.5) { 4096 * (rng.below(3) - 1) } else { rng.below(8193) - 4096 }
+}
+
 // Only a few blocks differ, so many bids are worth the same.
 pub fn repetitive_signal(edit rng: random.Rng, pairs: Size) -> List<i16> {
   blocks = any_signal(edit rng, 16 * (1 + rng.below(6))).chunks(32).map(block => copy block)

@@ -93,5 +93,17 @@ pub fn square_pulses(pairs: Size) -> List<i16> {
   samples
 }
 
+// Returns a faint signal with one spike, from a radio whose offset is (600, -400).
+pub fn off_center(pairs: Size) -> List<i16> {
+  var samples = List<i16>()
+  for n in 0..pairs {
+    (i, q) = if n == 500 { (20_600, -20_400) } else { (580 + 7 * n % 41, -418 + 11 * n % 37) }
+    samples.push(i16(i))
+    samples.push(i16(q))
+  }
+
+  samples
+}
+
 // Like a real converter, this clips at full scale.
 fn digitized(level: F64) -> i16 { i16(level.round().to_int_clamped(-32768, 32767)) }
