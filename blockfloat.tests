@@ -354,13 +354,24 @@ test "the square pulses are within a quarter of a decibel of the best possible" 
   expect stream_error(Format(158, 256, 2), samples) <= 1_634_000_000_000
 }
 
-test "pulses are within a quarter of a decibel of the best possible, or one unit for each frame" {
-  (level, width) = (each(500, 4000, 16_000, 64_000, 1_000_000), each(2, 4, 6, 11, 14))
-  samples = recording.pulses(F64(level), 2048)
+fn expect_near_best(samples: [i16], width: Width) {
   format = Format(64 * width + 30, 256, width)
   least = samples.chunks(512).map(part => model.best_frame_error(part, width, format.spare_bits()))
   allowed = max(F64(least.sum()) * 10.0.pow(0.025), F64(least.sum() + least.size))
   expect F64(stream_error(format, samples)) <= allowed
+}
+
+test "pulses are within a quarter of a decibel of the best possible, or one unit for each frame" {
+  (level, width) = (each(500, 4000, 16_000, 64_000, 1_000_000), each(2, 4, 6, 11, 14))
+  expect_near_best(recording.pulses(F64(level), 2048), width)
+}
+
+// A sender's corrected samples clip short of full scale on one side.
+test "pulses stay that near the best possible once a radio's offset is out of them" {
+  (level, width) = (each(16_000, 64_000, 1_000_000), each(2, 4, 6, 11, 14))
+  (i, q) = each((600, -400), (-4096, -4096), (4096, 4096))
+  heard = recording.with_offset(recording.pulses(F64(level), 2048), i, q)
+  expect_near_best(recording.with_offset(heard, -i, -q), width)
 }
 
 // Greedy sharing leaves these 0.6 and 1.3 dB above the least errors, which are 2,494 and 145.

@@ -1,7 +1,7 @@
 // Checks that the built package packs, unpacks, sends and receives tens of millions of samples a
 // second, on each kind of signal and in each format for which README.md promises that.
 
-import blockfloat { Format, LinkFormat, Packer, Receiver, Sender }
+import blockfloat { Format, LinkFormat, Offset, Packer, Receiver, Sender }
 import ../bench/recording { Part }
 
 // This is the fewest that can be called tens.
@@ -14,6 +14,13 @@ const recording_pairs = 1 << 17
 
 // This is the smallest buffer for which a sender's rate is promised.
 const buffer_pairs = 100
+
+// A usual offset, and the largest in each direction.
+const offsets = [
+  Offset { i: 600, q: -400 },
+  Offset { i: -4096, q: -4096 },
+  Offset { i: 4096, q: 4096 },
+]
 
 data TooSlow { why: Text }
 
@@ -47,20 +54,28 @@ fn check_calls(format: Format, sent: [i16], signal: Str, tries: Int) {
 
   check_rate("pack, {title},", tries, () => { frames = format.pack(sent) })
   check_rate("unpack, {title},", tries, () => { received = format.unpack(frames) })
-  check_link(LinkFormat(format.frame_bytes + 12, format.pairs, format.width), sent, title, tries)
+
+  link = LinkFormat(format.frame_bytes + 12, format.pairs, format.width)
+  check_link(link, sent, Offset { i: 0, q: 0 }, "{title} plus 12 bytes", tries)
+  for offset in offsets {
+    named = "{title} plus 12 bytes, with the offset ({offset.i}, {offset.q})"
+    check_link(link, recording.with_offset(sent, offset.i, offset.q), offset, named, tries)
+    check_link(link, sent, offset, "{named} that the radio doesn't have", tries)
+  }
 }
 
-fn check_link(format: LinkFormat, sent: [i16], title: Str, tries: Int) {
+fn check_link(format: LinkFormat, sent: [i16], offset: Offset, title: Str, tries: Int) {
   var frames = List<u8>(), received = List<i16>()
-  check_rate("send, {title} plus 12 bytes,", tries, () => {
+  check_rate("send, {title},", tries, () => {
     var sender = Sender(format)
+    sender.set_offset(offset.i, offset.q)
     frames.clear()
     for buffer in sent.chunks(2 * buffer_pairs) {
       sender.send(buffer, frame => frames.extend(frame))
     }
   })
 
-  check_rate("receive, {title} plus 12 bytes,", tries, () => {
+  check_rate("receive, {title},", tries, () => {
     var receiver = Receiver(format, 1000)
     received.clear()
     for frame in frames.chunks(format.frame_bytes()) {
@@ -69,7 +84,8 @@ fn check_link(format: LinkFormat, sent: [i16], title: Str, tries: Int) {
     }
   })
 
-  if received != format.inner.unpack(format.inner.pack(sent)) {
+  corrected = recording.with_offset(sent, -offset.i, -offset.q)
+  if received != format.inner.unpack(format.inner.pack(corrected)) {
     panic("the link that was timed {title} didn't carry the signal")
   }
 }
@@ -89,6 +105,8 @@ fn main() {
   for part in Part.all {
     check_formats(recording.listen(part, recording_pairs), part.description, max_tries)
   }
+
+  check_formats(recording.off_center(recording_pairs), "a faint signal with an offset", max_tries)
 
   // The loudest of these clip nearly every sample of a pulse.
   for level in [500, 4000, 16_000, 64_000, 1_000_000] {

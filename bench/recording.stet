@@ -105,5 +105,10 @@ pub fn off_center(pairs: Size) -> List<i16> {
   samples
 }
 
+// Returns what a radio with this offset would make of a signal.
+pub fn with_offset(samples: [i16], i: Int, q: Int) -> List<i16> {
+  List.filled_by(samples.size, at => digitized(F64(samples[at] + [i, q][at % 2])))
+}
+
 // Like a real converter, this clips at full scale.
 fn digitized(level: F64) -> i16 { i16(level.round().to_int_clamped(-32768, 32767)) }

@@ -1,6 +1,7 @@
 // Sends a long stream over a lossy link, in the largest frames and with the largest limit.
 
 import blockfloat { LinkFormat, Receiver, Sender, Totals }
+import ../bench/recording
 import ../demo/radio
 
 const limit = 1 << 24
@@ -18,6 +19,9 @@ fn main() {
     sender.send(sent, frame => frames.push(frame))
   }
 
+  // The radio is retuned while the sender holds part of a frame.
+  sender.set_offset(4096, -4096)
+  sender.send(sent, frame => frames.push(frame))
   sender.flush(frame => frames.push(frame))
   frames[1][299_999] ^= 1
 
@@ -29,9 +33,10 @@ fn main() {
 
   // The first gap is filled, and the second is one pair too long for that.
   var expected = sent + List.filled(2 * limit, i16(0)) + sent + sent
+  expected += recording.with_offset(sent, -4096, 4096)
   expected[2 * frame_pairs..4 * frame_pairs].fill(0)
   if received != expected { fail Failed { why: "the stream came back different" } }
 
-  totals = Totals { delivered: 3 * 65 - 1, damaged: 1, jumps: 1, filled: limit + frame_pairs }
+  totals = Totals { delivered: 3 * 65 + 64 - 1, damaged: 1, jumps: 1, filled: limit + frame_pairs }
   if receiver.totals != totals { fail Failed { why: "the totals are {receiver.totals}" } }
 }
