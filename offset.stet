@@ -21,8 +21,35 @@ pub fn offset_of(i: Int, q: Int) -> Offset? { Offset { i: try Level.of(i), q: tr
 pub fn correct(given: [i16], offset: Offset, edit corrected: [i16]) {
   require given.size % 2 == 0, corrected.size == given.size
 
+  claim corrected == less_offset(given, offset)
+
   for pair in 0..given.size / 2 {
+    invariant every at in 0..2 * pair { corrected[at] == less_offset(given, offset)[at] }
+
     corrected[2 * pair] = given[2 * pair].saturating_sub(i16(offset.i))
     corrected[2 * pair + 1] = given[2 * pair + 1].saturating_sub(i16(offset.q))
   }
+}
+
+// The corrected pairs, for claims.
+pub spec fn less_offset(given: [i16], offset: Offset) -> [i16] {
+  range_list(0, given.size).map(at => nearest_sample(given[at] - level_at(offset, at)))
+}
+
+spec fn level_at(offset: Offset, at: Int) -> Int {
+  if at % 2 == 0 { offset.i } else { offset.q }
+}
+
+spec fn nearest_sample(number: Int) -> i16 { i16(max(-32768, min(number, 32767))) }
+
+// A corrected sample has the exact difference's sign, and only falls short of it at full scale.
+// With no offset, no sample changes.
+pub proof fn correcting_does_no_harm(given: [i16], offset: Offset, at: Size) {
+  require at < given.size
+
+  spec exact = given[at] - if at % 2 == 0 { offset.i } else { offset.q }
+  spec corrected = less_offset(given, offset)[at]
+  claim if exact > 0 { 0 < corrected <= exact } else { exact <= corrected <= 0 }
+  claim corrected == exact or corrected == -32768 or corrected == 32767
+  claim if offset.i == 0 and offset.q == 0 { less_offset(given, offset) == given }
 }

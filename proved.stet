@@ -62,11 +62,19 @@ proof fn a_sample_comes_back(sent: [i16], frame: [u8], received: [i16], width: W
 
 // Makes each of a sender's calls. If these claims were on the calls themselves, they would bind
 // every caller's `transmit` too.
-pub fn send_in_place(edit sender: Sender, samples: [i16], lost: Int, edit wire: [u8]) {
+pub fn send_in_place(
+  edit sender: Sender,
+  i: Int,
+  q: Int,
+  samples: [i16],
+  lost: Int,
+  edit wire: [u8],
+) {
   claim never panics
   claim never allocates
   claim terminates
 
+  sender.set_offset(i, q) catch _ {}
   sender.send(samples, frame => put(frame, edit wire)) catch _ {}
   sender.skip(lost, frame => put(frame, edit wire)) catch _ {}
   sender.flush(frame => put(frame, edit wire))

@@ -6,7 +6,7 @@
 import ./blockfloat { Packer }
 import ./link_frame { LinkFormat, Position, Span, max_stream_pairs, write_frame }
 import ./link_meaning { is_frame_of }
-import ./offset { BadOffset, Offset, correct, offset_of }
+import ./offset { BadOffset, Offset, correct, less_offset, offset_of }
 
 // A call that's refused changes nothing.
 pub type Refusal = half_a_pair | negative_skip(Int) | stream_too_long
@@ -44,6 +44,7 @@ pub spec fn Sender.held_samples(self) -> [i16] { @samples[..2 * @held] }
 
 pub fn Sender.new(format: LinkFormat) -> Sender {
   claim identical(result.format, format) and result.position() == 0 and result.held == 0
+  claim result.offset == Offset { i: 0, q: 0 }
 
   Sender {
     format,
@@ -56,13 +57,19 @@ pub fn Sender.new(format: LinkFormat) -> Sender {
 // Sets what's subtracted from each pair that's given from now on. Each number is from -4096 to
 // 4096.
 pub fn Sender.set_offset(edit self, i: Int, q: Int) fails BadOffset {
+  claim succeeds == (-4096 <= i <= 4096 and -4096 <= q <= 4096)
+  claim if succeeds { @offset.i == i and @offset.q == q } else { @offset == old @offset }
+
+  // The pairs that are held keep their values and their positions.
+  claim identical(self, Sender { ..old self, offset: @offset })
+
   @offset = offset_of(i, q) else fail BadOffset { i, q }
 }
 
 // Takes the offset out of these samples, transmits each frame that they fill, and holds the rest.
 pub fn Sender.send(edit self, samples: [i16], transmit: fn([u8])) fails Refusal {
   spec inner = (old self).format.inner
-  spec stream = (old self).held_samples() + samples
+  spec stream = (old self).held_samples() + less_offset(samples, old @offset)
 
   claim fails == (samples.size % 2 != 0 or (old self).position() + samples.size / 2 > 1 << 48)
   claim if fails { identical(self, old self) and hand_over never called }
@@ -85,7 +92,7 @@ pub fn Sender.send(edit self, samples: [i16], transmit: fn([u8])) fails Refusal 
       and @held_samples() == stream[stream.size - 2 * @held..]
   }
 
-  claim identical(@format, old @format)
+  claim identical(@format, old @format) and @offset == old @offset
 
   if samples.size % 2 != 0 { fail :half_a_pair }
   if not @has_room_for(samples.size / 2) { fail :stream_too_long }
@@ -93,7 +100,7 @@ pub fn Sender.send(edit self, samples: [i16], transmit: fn([u8])) fails Refusal 
   var rest = samples
   while rest.size >= @samples.size - 2 * @held {
     invariant @start == old @start + hand_over.calls.size * inner.pairs
-    invariant @held_samples() + rest == stream[2 * (@start - old @start)..]
+    invariant @held_samples() + less_offset(rest, @offset) == stream[2 * (@start - old @start)..]
 
     missing = @samples.size - 2 * @held
     correct(rest[..missing], @offset, edit @samples[2 * @held..])
@@ -113,6 +120,7 @@ pub fn Sender.flush(edit self, transmit: fn([u8])) {
   }
 
   claim @held == 0 and @position() == (old self).position() and identical(@format, old @format)
+  claim @offset == old @offset
 
   if @held == 0 { return }
   @samples[2 * @held..].fill(0)
@@ -132,7 +140,7 @@ pub fn Sender.skip(edit self, pairs: Int, transmit: fn([u8])) fails Refusal {
   }
 
   claim if succeeds { @held == 0 and @position() == (old self).position() + pairs }
-  claim identical(@format, old @format)
+  claim identical(@format, old @format) and @offset == old @offset
 
   if pairs < 0 { fail :negative_skip(pairs) }
   if not @has_room_for(pairs) { fail :stream_too_long }
