@@ -70,6 +70,7 @@ fn main() {
 | `Sender(format)`, `sender.send(samples, transmit)` | Calls `transmit` with each frame that the samples fill, and holds the rest. |
 | `sender.flush(transmit)` | Sends the held pairs, if any, in a frame with a smaller count. The stream can go on. |
 | `sender.skip(pairs, transmit)` | Flushes, and then moves the position past pairs that your radio lost. |
+| `sender.set_offset(i, q)` | Sets what's subtracted from each pair that you send afterward. See below. |
 | `Receiver(format, limit)`, `receiver.receive(frame)` | Takes one frame, and says what became of it. The limit is from 0 to 16,777,216 pairs. |
 | `receiver.samples()` | Returns what that frame delivered, which may be nothing. |
 | `receiver.totals` | Counts the frames that were `delivered`, `damaged` and `late`, the `jumps`, and the pairs `filled`. |
@@ -90,6 +91,31 @@ Position 0 is due first, and afterward the end of the last frame that was delive
 A `delivery` has the frame's `position`, its count of `pairs`, and how many pairs were `filled` before it.
 
 Choose a limit that covers your longest outage, and the longest that a frame can be delayed. A repeat from further back is a jump, and is delivered again. Both ends allocate only when they're made, and a receiver takes 4 bytes for each pair of its limit and of one frame, so up to about 64 MiB at the largest limit.
+
+### Taking out your radio's offset
+A direct-conversion radio adds a steady offset to I, and another to Q. That raises every block's exponent, so the bits go to the offset and not to the signal. If you know yours, have the sender subtract it:
+
+```stet
+import radio/blockfloat { LinkFormat, Sender }
+
+fn main() {
+  format = LinkFormat(frame_bytes: 428, pairs: 256, width: 6)
+  var sender = Sender(format), link = List<List<u8>>()
+
+  sender.set_offset(i: 600, q: -400)
+  sender.send([601, -402, 603, -404], frame => link.push(frame))
+  sender.flush(frame => link.push(frame))
+
+  Console.print("{format.read(link[0]).samples}")  // [1, -2, 3, -4]
+}
+```
+
+In that format, noise with an RMS level of 30 and that offset comes back 10.5 dB above its error. With the offset taken out it's 32 dB, as if the radio had none. The fainter your signal is beside its offset, the more you gain.
+
+- The offset starts as (0, 0), and `sender.offset` has it. Each number is from -4,096 to 4,096. If either isn't, the call fails with `BadOffset`, and both stay as they were.
+- Set it at any time, as when you retune. It replaces the last one, sends no frame, leaves the held pairs as they are, and lasts through flushes and skips.
+- The corrected pairs are the stream. Nothing adds the offset back, and the frames don't say what it was. Padding and the pairs that a receiver fills are still zeros.
+- A corrected sample that would pass full scale stops at -32768 or 32767, and that isn't reported. So with an offset of 600, anything from -32168 down becomes -32768, while a sample that your radio clipped at 32767 becomes 32167.
 
 ### What a receiver can't know
 - **That the last frames were lost.** A gap only shows when a later frame comes, so the recording just ends early. If its length matters, send that some other way.
@@ -145,7 +171,7 @@ Short pulses that keep jumping between faint and full scale are the slowest sign
 - Packing slows as the spare bits grow. Blocks are searched eight at a time, so a frame of under 128 pairs also packs more slowly for its size.
 - An x86-64 processor without AVX2 falls short. When the same machine was made to run that code, in the first three formats, `pack_frame` did 8 to 20, or 5 on the slowest pulses, and `unpack_frame` about 200. No other kind of processor was measured.
 
-A sender and a receiver stay on the caller's thread too, and use std's CRC-32. These are their slowest rates on any of bench/floor.stet's signals, in buffers of 100 pairs. Each flush or skip that sends a frame costs about as much as a full one.
+A sender and a receiver stay on the caller's thread too, and use std's CRC-32. These are their slowest rates on any of bench/floor.stet's signals, in buffers of 100 pairs. Subtracting an offset takes too little time to show in them. Each flush or skip that sends a frame costs about as much as a full one.
 
 | Link format | `send`, AVX-512 | `receive`, AVX-512 | `send`, AVX2 | `receive`, AVX2 |
 |-|-|-|-|-|
@@ -169,7 +195,8 @@ These hold for a link, whatever either end has been given before.
 - **Time never shifts without a reported jump.** If a sender's frame is delivered, the listener gets just the zeros that are reported, and then the frame's samples at their true position, rounded as above. A frame that's late or damaged delivers nothing, and leaves what's due unchanged. This is about frames that arrive intact, since no checksum catches all damage.
 - **The receiver follows its table,** and its totals count what it reported. A frame is damaged exactly when its size, checksum, count or end is wrong, or `unpack_frame` refuses its inner frame. link_meaning.stet says what the bytes stand for.
 - **No bytes crash the receiver,** even with a correct checksum. `receive` always ends, never allocates, and only panics if it has counted 2^63 frames.
-- **The sender's frames are its stream, in order.** However the buffers are cut, each frame comes once it's full, with the right position, count, checksum and samples. A flush or a skip sends just the held pairs. A call is refused only for the three reasons above, and then changes nothing.
+- **The sender's frames are its stream, in order.** However the buffers are cut, each frame comes once it's full, with the right position, count, checksum and samples. A flush or a skip sends just the held pairs. A send or a skip is refused only for the three reasons above, and then changes nothing.
+- **Each pair is corrected once, by the offset that was set when it was given,** and keeps its position. A corrected sample is the exact difference, or full scale with that difference's sign. With an offset of (0, 0), no sample changes. `set_offset` is refused exactly when a number is out of range. It changes nothing but the offset, and no other call changes that.
 - The sender's calls always end, and never panic or allocate, given a `transmit` that copies the frame to a buffer. The sender's other claims are also proved for the closures that this package passes.
 - A link format or a limit is accepted exactly when its numbers are in range and the samples fit.
 
@@ -177,14 +204,15 @@ These hold for a link, whatever either end has been given before.
 
 ## What's only tested
 - `unpack_frame` accepts every frame that's packed, at each length of the last block too, and so a `Receiver` accepts every frame that a `Sender` makes.
-- A link frame is the same, byte for byte, as a slow model's. That shows that its padding is zeros, and that how the buffers are cut never changes a byte.
+- A link frame is the same, byte for byte, as a slow model's. That shows that its padding is zeros with any offset, that an offset of (0, 0) changes no byte, and that how the buffers are cut never does.
 - Over a link that loses, repeats, reorders and damages frames, each damaged one is noticed, and each sample is what packing and unpacking gives at its position, or a reported zero.
 - Taking any one split or spike slot out of a frame, and choosing the exponents afresh, would raise its error, and each run has its best exponent. This is compared with a slow model, on generated signals and formats, in frames of up to 2,049 pairs. The proofs say that a choice is charged and written correctly, and not that it's a good one.
 - If any frame of its size could be exact, a frame is. So spikes cost a quiet signal nothing if it fits the width and there are slots for them all. But bits go where they save the most error, so loud noise elsewhere in a frame can take them from a spike.
 - The bits that a frame leaves unused couldn't pay for any block's best next step.
-- All four calls do at least 20 million samples a second, on four kinds of signal and on pulses from faint to clipping, in the first three formats above and with 256 pairs of any width in 64 × width + 30 bytes. So do `send`, given buffers of 100 pairs, and `receive`, in those formats with 12 bytes added. test/speed.sh checks that in two optimized builds: with the machine's widest vectors, and on one core without AVX-512. It wouldn't notice a smaller loss of speed, so use the benchmark for that.
+- All four calls do at least 20 million samples a second, on four kinds of signal and on pulses from faint to clipping, in the first three formats above and with 256 pairs of any width in 64 × width + 30 bytes. So do `send`, given buffers of 100 pairs, and `receive`, in those formats with 12 bytes added, with no offset and with (600, -400), (-4096, -4096) and (4096, 4096). test/speed.sh checks that in two optimized builds: with the machine's widest vectors, and on one core without AVX-512. It wouldn't notice a smaller loss of speed, so use the benchmark for that.
 - Every frame is the same, byte for byte, as the one that the plain version in plain/ packs, and a frame unpacks to the same samples or is refused by both. This is compared on generated signals, formats and damage. It's also what shows that the searches which are skipped for blocks that clip would have found nothing.
 - The stream calls, on several cores, give what the frame calls do.
 - A frame is the same whatever was packed before it.
 - On average, the test signals' frames are within 0.25 dB of the least error that their format allows. The sharing of bits among blocks is greedy, so a single frame that's short of slots can be far from its best: the worst that a search found was 10 dB. One more spare byte can also make a frame worse.
-- A stream of pulses, from faint to clipping, exceeds its least error by no more than 0.25 dB, or an average of one unit of squared error for each frame, whichever is more.
+- A stream of pulses, from faint to clipping, exceeds its least error by no more than 0.25 dB, or an average of one unit of squared error for each frame, whichever is more. That's also tested on loud pulses with those offsets taken out.
+- What taking out an offset gains.
