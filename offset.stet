@@ -24,8 +24,6 @@ pub fn correct(given: [i16], offset: Offset, edit corrected: [i16]) {
   claim corrected == less_offset(given, offset)
 
   for pair in 0..given.size / 2 {
-    invariant every at in 0..2 * pair { corrected[at] == less_offset(given, offset)[at] }
-
     corrected[2 * pair] = given[2 * pair].saturating_sub(i16(offset.i))
     corrected[2 * pair + 1] = given[2 * pair + 1].saturating_sub(i16(offset.q))
   }
