@@ -184,23 +184,28 @@ A `Packer` takes under 80 bytes for each pair of a frame, counted in whole group
 
 ## What's proved
 These hold for every format and every signal, whatever the packer has packed before.
-- **The blocks fit the frame.** The auction sells no more bits than there are, and no block is written with more than it bought. So `pack_frame`, given buffers of the right size, never panics, and it always ends.
-- **A spike comes back exactly, and nothing wraps around or changes sign.** If `unpack_frame` accepts what `pack_frame` wrote, a pair in a spike slot is the pair that was sent, and any other sample is the nearest value that its exponent allows. None has the opposite sign, and one of at least a quarter of full scale never becomes zero. proved.stet has these claims. That the frame is accepted is only tested, and so is how near a sample comes back, since the proofs allow any exponent that can't wrap it.
-- **A frame decodes alone.** No bytes can make `unpack_frame` panic or loop forever. If it accepts them, each sample is just what its bits stand for, and no exponent is high enough to wrap one around. meaning.stet says what the bits stand for.
-- `pack` refuses only a partial frame, and returns exactly `frame_bytes` for each frame. Neither it nor `unpack` panics, unless memory runs out or the result is too large for a list.
-- Neither `pack_frame` nor `unpack_frame` allocates.
-- A format is accepted exactly when its numbers are in range and its samples fit.
+- **The blocks always fit the frame.** Given buffers of the right size, `pack_frame` always ends, and never panics or allocates.
+- **Nothing wraps around or changes sign** between `pack_frame` and `unpack_frame`. A sample of at least a quarter of full scale never becomes zero.
+- **A pair in a spike slot comes back exactly,** and any other sample as the nearest value that its exponent allows. That the packer chooses its slots and exponents well is only tested. So no proof says that a spike gets a slot, or how near the other samples come back.
+- **A frame decodes alone.** Whatever its bytes, `unpack_frame` ends, and doesn't panic or allocate, given a buffer of the right size. If it accepts the frame, each sample is just what its bits stand for.
+- **`pack` returns exactly `frame_bytes` for each frame,** and refuses only a partial frame. Neither it nor `unpack` panics, unless memory runs out or the result is too large for a list. That they give the same frames and samples as `pack_frame` and `unpack_frame` is only tested.
+- **A format, a link format or a limit is accepted** exactly when its numbers are in range and the samples fit.
 
 These hold for a link, whatever either end has been given before.
-- **Time never shifts without a reported jump.** If a sender's frame is delivered, the listener gets just the zeros that are reported, and then the frame's samples at their true position, rounded as above. A frame that's late or damaged delivers nothing, and leaves what's due unchanged. This is about frames that arrive intact, since no checksum catches all damage.
-- **The receiver follows its table,** and its totals count what it reported. A frame is damaged exactly when its size, checksum, count or end is wrong, or `unpack_frame` refuses its inner frame. link_meaning.stet says what the bytes stand for.
+- **Time never shifts without a reported jump,** among one sender's frames. When a frame that arrived intact is delivered, you get just the zeros that are reported, and then its samples at their true position, rounded as above. A frame that's late or damaged delivers nothing, and leaves what's due unchanged. This doesn't cover a restart, or damage that the checksum misses: see "What a receiver can't know".
+- **The receiver follows its table,** and its totals count what it reported. A frame is damaged exactly when its size, checksum, count or end is wrong, or `unpack_frame` refuses its inner frame.
 - **No bytes crash the receiver,** even with a correct checksum. `receive` always ends, never allocates, and only panics if it has counted 2^63 frames.
-- **The sender's frames are its stream, in order.** However the buffers are cut, each frame comes once it's full, with the right position, count, checksum and samples. A flush or a skip sends just the held pairs. A send or a skip is refused only for the three reasons above, and then changes nothing.
-- **Each pair is corrected once, by the offset that was set when it was given,** and keeps its position. A corrected sample is the exact difference, or full scale with that difference's sign. With an offset of (0, 0), no sample changes. `set_offset` is refused exactly when a number is out of range. It changes nothing but the offset, and no other call changes that.
-- The sender's calls always end, and never panic or allocate, given a `transmit` that copies the frame to a buffer. The sender's other claims are also proved for the closures that this package passes.
-- A link format or a limit is accepted exactly when its numbers are in range and the samples fit.
+- **The sender's frames are its stream, in order.** However the buffers are cut, each frame is made once it's full, with the right position, count, checksum and rounded samples. A flush or a skip makes a frame of just the held pairs. The last step, which passes each frame to your `transmit`, is only tested.
+- **A send or a skip that's refused changes nothing.** It's refused exactly when it has half a pair, is a negative skip, or would pass 2^48 pairs.
+- **Each pair is corrected once, by the offset that was set when it was given,** and keeps its position. Before it's rounded, a corrected sample is the exact difference, or full scale if that doesn't fit. An offset of (0, 0) changes no sample.
+- **Only `set_offset` changes the offset,** and it changes nothing else. It's refused exactly when a number is out of range.
+- **The sender's calls always end, and never panic or allocate.**
 
-`stet add` still counts some guards, calls of `panic` and two loops, since it doesn't use these claims. The proofs show that the loops end and the others never panic, apart from a buffer of the wrong size, a result that's too large and that count of frames.
+Two gaps apply to several of these.
+- No proof says that a good frame is accepted. The rules on what comes back hold if `unpack_frame` accepts the frame, and that it does is only tested.
+- The sender's rules are proved with a `transmit` that copies each frame to a buffer. They say nothing of what yours does, such as panic or allocate.
+
+proved.stet has the claims that span several calls, and meaning.stet and link_meaning.stet say what a frame's bits stand for. `stet add` warns of some guards, calls of `panic` and two loops, because it doesn't use these claims. The proofs show that those loops end, and rule out every panic but the ones named above.
 
 ## What's only tested
 - `unpack_frame` accepts every frame that's packed, at each length of the last block too, and so a `Receiver` accepts every frame that a `Sender` makes.
@@ -214,5 +219,5 @@ These hold for a link, whatever either end has been given before.
 - The stream calls, on several cores, give what the frame calls do.
 - A frame is the same whatever was packed before it.
 - On average, the test signals' frames are within 0.25 dB of the least error that their format allows. The sharing of bits among blocks is greedy, so a single frame that's short of slots can be far from its best: the worst that a search found was 10 dB. One more spare byte can also make a frame worse.
-- A stream of pulses, from faint to clipping, exceeds its least error by no more than 0.25 dB, or an average of one unit of squared error for each frame, whichever is more. That's also tested on loud pulses with those offsets taken out.
+- A stream of pulses, from faint to clipping, exceeds its least error by no more than 0.25 dB, or an average of one unit of squared error for each frame, whichever is more. That's tested on a few levels of one kind of pulse, also with those offsets taken out. Other pulses break it, some by 3 dB or more: see REVIEWS.md.
 - What taking out an offset gains.
