@@ -55,3 +55,55 @@ Each does what README.md says. The last two are in the link format (428, 256, 6)
   format. The slowest did over 30 million samples a second. Frames of up to 2^20 pairs did 25 or more.
 - README.md's three examples, from a new project, and the most extreme Ints as sizes, limits, skips
   and offsets.
+
+## 2027-01-07, of commit c625abe
+The code is as it was for the review above, so its bug and its gaps still stand.
+
+### Bug: packing and sending fall behind on pulses of a steady level
+NOTES.md's rules 6 and 11 and README.md promise 20 million samples a second on one core with only
+AVX2, on pulses from faint to clipping. The benchmark's pulses are all like noise. Pulses that hold
+their level, as a keyed carrier's do, get 12 to 18 million, also in the README's own format. A radio
+that runs at the promised rate would lose samples for as long as they last.
+
+**Input.** 131,072 pairs. In *steady (p, d, a, b)*, pair n, from 0, is ((7n mod 41) − 20,
+(11n mod 37) − 18), with (a, b) added if n mod p is under d. The *carrier* is Gaussian noise with an
+RMS level of 10, with 30,000 × (cos 0.7n, sin 0.7n) added if n mod 16 is under 12. Nothing clips.
+Build a caller with `--no-avx512`, run it with `STET_CORES=1`, and time it as bench/floor.stet does.
+
+**Right answer.** 20 or more in every cell.
+
+**What it did.** These are millions of samples a second from `pack_frame`, as the best of 1,000
+tries, or of 100 for the carrier. `pack`, and `send` in buffers of 100 pairs with 12 bytes added to
+the format, were within 0.3 of each bold number.
+
+| Signal | (416, 256, 6) | (1472, 1024, 4) | (350, 256, 5) | (158, 256, 2) |
+|-|-|-|-|-|
+| Steady (16, 12, 25000, 0) | **15.4** | **15.0** | **14.2** | 79.2 |
+| Steady (10, 9, 20000, 0) | 90.0 | **15.4** | **14.3** | **12.4** |
+| Steady (10, 5, 20000, 20000) | 98.9 | **18.5** | **17.1** | **14.7** |
+| The carrier | 24.2 | **17.8** | 22.8 | 79.6 |
+| The benchmark's square pulses, to compare | 73.1 | 48.4 | 68.5 | 59.7 |
+
+- The machine wasn't slow. The last row is from the same run, and is above README.md's rates for its
+  slowest pulses, which are 45, 38 and 39. So those aren't the slowest, by a factor of about three.
+- It isn't the build or the length. A release was no faster, and one frame of 2^24 pairs of such
+  pulses, at a width of 2, did about 10 million even with AVX-512.
+- With AVX-512, the bold cells did 25 to 38, which keeps the promise, though README.md gives 90 or
+  more for the slowest pulses. No signal that was tried stayed under 20 in (160, 64, 9).
+
+### Tried, with no bug found
+- Rule 8 across versions. 60,000 frames from each of commits 25ea13f, 12f9b9a and 7ee1be2 unpack
+  today to the samples that they gave then.
+- Rule 8 across targets. 3,000 drawn links, with ties, offsets and skips, gave the same frames and
+  samples with AVX-512, without it, in development and `--min` builds, in JavaScript and in Wasm. A
+  build for ARM compiles. Neither it nor the code for x86-64 without AVX2 was run.
+- Frames of 101 to 9,000 pairs, against a separate model in C. All 6,000 that could just be exact
+  were. In 48,000 with fewer bits, each block had the least error for the bits that it held, and the
+  unused bits couldn't pay for any block's best next step.
+- 3 million frames made by hand, with up to 31 marks in a block, marks out of order or past the end,
+  exponents that are too high, overruns and stray bits. With AVX-512 and without, `unpack_frame`
+  accepted just the 2.2 million that the model did, and gave its samples.
+- From a new project: 4,000 frames over loopback UDP, written from inside `transmit`; the stream calls
+  from 64 tasks, on 1, 3 and 4 cores; and a stream whose first, middle and last frames are damaged.
+- README.md's table of clipping offsets, at 18 levels, and a `Packer`'s memory, which was 72 bytes for
+  each pair at the narrowest width. `stet release` of the package passes.
