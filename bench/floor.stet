@@ -2,7 +2,9 @@
 // second, on each kind of signal and in each format for which README.md promises that.
 
 import blockfloat { Format, LinkFormat, Offset, Packer, Receiver, Sender }
+import ../bench/pulses { Pulses, steady }
 import ../bench/recording { Part }
+import ../bench/timing { pack_frames, rate_of, send_all }
 
 // This is the fewest that can be called tens.
 const min_millions = 20.0
@@ -11,9 +13,6 @@ const min_millions = 20.0
 const max_tries = 200
 const max_pulse_tries = 2000
 const recording_pairs = 1 << 17
-
-// This is the smallest buffer for which a sender's rate is promised.
-const buffer_pairs = 100
 
 // A usual offset, and the largest in each direction.
 const offsets = [
@@ -27,10 +26,7 @@ data TooSlow { why: Text }
 fn check_rate<E>(title: Str, tries: Int, call: fn() fails E) {
   var best = 0.0
   for _ in 0..tries {
-    start = Clock.monotonic()
-    call()
-    seconds = (Clock.monotonic() - start).float_seconds()
-    best = max(best, F64(2 * recording_pairs) / seconds / 1e6)
+    best = max(best, rate_of(recording_pairs, call))
     if best >= min_millions { return }
   }
 
@@ -40,11 +36,7 @@ fn check_rate<E>(title: Str, tries: Int, call: fn() fails E) {
 fn check_calls(format: Format, sent: [i16], signal: Str, tries: Int) {
   title = "on {signal} in ({format.frame_bytes}, {format.pairs}, {format.width})"
   var frames = format.pack(sent), received = copy sent, packer = Packer(format)
-  check_rate("pack_frame, {title},", tries, () => {
-    for n, part in sent.chunks(format.frame_samples()) {
-      packer.pack_frame(part, edit frames.chunk(n, format.frame_bytes))
-    }
-  })
+  check_rate("pack_frame, {title},", tries, () => pack_frames(edit packer, sent, edit frames))
 
   check_rate("unpack_frame, {title},", tries, () => {
     for n, frame in frames.chunks(format.frame_bytes) {
@@ -69,10 +61,7 @@ fn check_link(format: LinkFormat, sent: [i16], offset: Offset, title: Str, tries
   check_rate("send, {title},", tries, () => {
     var sender = Sender(format)
     sender.set_offset(offset.i, offset.q)
-    frames.clear()
-    for buffer in sent.chunks(2 * buffer_pairs) {
-      sender.send(buffer, frame => frames.extend(frame))
-    }
+    send_all(edit sender, sent, edit frames)
   })
 
   check_rate("receive, {title},", tries, () => {
@@ -101,7 +90,57 @@ fn check_formats(sent: [i16], signal: Str, tries: Int) {
   }
 }
 
+// A fast processor passes the checks above with slow code. So a call is also timed by turns with
+// this, which is to pack the square pulses in (416, 256, 6), and has to reach a share of its rate.
+type Control { packer: Packer, sent: List<i16>, frames: List<u8> }
+
+const min_turns = 5
+
+fn Control.new(pairs: Size) -> Control {
+  (format, sent) = (Format(416, 256, 6), recording.square_pulses(pairs))
+  Control { packer: Packer(format), frames: format.pack(sent), sent }
+}
+
+fn Control.check_pace<E>(edit self, title: Str, share: F64, call: fn() fails E) {
+  var own = 0.0, best = 0.0
+  for turn in 1..=max_tries {
+    own = max(own, rate_of(@sent.size / 2, () => pack_frames(edit @packer, @sent, edit @frames)))
+    best = max(best, rate_of(@sent.size / 2, call))
+    if turn >= min_turns and best >= share * own { return }
+  }
+
+  fail TooSlow { why: "{title} only did {(best / own).to_fixed(2)} of the square pulses' rate" }
+}
+
+fn Control.check_packing(edit self, format: Format, signal: Pulses, share: F64) {
+  sent = signal.listen(@sent.size / 2)
+  title = "on {signal} in ({format.frame_bytes}, {format.pairs}, {format.width})"
+  var frames = format.pack(sent), packer = Packer(format)
+  @check_pace("pack_frame, {title},", share, () => pack_frames(edit packer, sent, edit frames))
+
+  var sender = Sender(LinkFormat(format.frame_bytes + 12, format.pairs, format.width))
+  @check_pace("send, {title} plus 12 bytes,", share, () => send_all(edit sender, sent, edit frames))
+}
+
+// Without the limits in group.stet, these have under 0.3 of the square pulses' rate.
+fn check_steady_pulses() {
+  var control = Control(recording_pairs)
+  for (signal, format) in [
+    (steady(16, 12, 25_000, 0), Format(416, 256, 6)),
+    (steady(16, 12, 25_000, 0), Format(1472, 1024, 4)),
+    (steady(10, 9, 20_000, 0), Format(350, 256, 5)),
+    (steady(10, 9, 20_000, 0), Format(158, 256, 2)),
+    (steady(10, 5, 20_000, 20_000), Format(158, 256, 2)),
+  ] {
+    control.check_packing(format, signal, 0.6)
+    check_formats(signal.listen(recording_pairs), "{signal}", max_pulse_tries)
+  }
+}
+
 fn main() {
+  check_steady_pulses()
+  check_formats(pulses.keyed_carrier.listen(recording_pairs), "a keyed carrier", max_pulse_tries)
+
   for part in Part.all {
     check_formats(recording.listen(part, recording_pairs), part.description, max_tries)
   }

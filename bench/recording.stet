@@ -111,4 +111,4 @@ pub fn with_offset(samples: [i16], i: Int, q: Int) -> List<i16> {
 }
 
 // Like a real converter, this clips at full scale.
-fn digitized(level: F64) -> i16 { i16(level.round().to_int_clamped(-32768, 32767)) }
+pub fn digitized(level: F64) -> i16 { i16(level.round().to_int_clamped(-32768, 32767)) }
