@@ -2,6 +2,7 @@
 // second, on each kind of signal and in each format for which README.md promises that.
 
 import blockfloat { Format, LinkFormat, Offset, Packer, Receiver, Sender }
+import random
 import ../bench/pulses { Pulses, steady }
 import ../bench/recording { Part }
 import ../bench/timing { pack_frames, rate_of, send_all }
@@ -80,18 +81,12 @@ fn check_link(format: LinkFormat, sent: [i16], offset: Offset, title: Str, tries
 }
 
 fn check_formats(sent: [i16], signal: Str, tries: Int) {
-  for format in [Format(416, 256, 6), Format(1472, 1024, 4), Format(160, 64, 9)] {
-    check_calls(format, sent, signal, tries)
-  }
-
-  // Each block has 10 spare bits, as README.md suggests.
-  for width in 2..=16 {
-    check_calls(Format(64 * width + 30, 256, width), sent, signal, tries)
-  }
+  for format in pulses.promised_formats() { check_calls(format, sent, signal, tries) }
 }
 
 // A fast processor passes the checks above with slow code. So a call is also timed by turns with
-// this, which is to pack the square pulses in (416, 256, 6), and has to reach a share of its rate.
+// this, which is to pack the square pulses in (416, 256, 6), and has to reach a share of its rate
+// as well as the floor.
 type Control { packer: Packer, sent: List<i16>, frames: List<u8> }
 
 const min_turns = 5
@@ -103,13 +98,15 @@ fn Control.new(pairs: Size) -> Control {
 
 fn Control.check_pace<E>(edit self, title: Str, share: F64, call: fn() fails E) {
   var own = 0.0, best = 0.0
-  for turn in 1..=max_tries {
+  for turn in 1..=max_pulse_tries {
     own = max(own, rate_of(@sent.size / 2, () => pack_frames(edit @packer, @sent, edit @frames)))
     best = max(best, rate_of(@sent.size / 2, call))
-    if turn >= min_turns and best >= share * own { return }
+    if turn >= min_turns and best >= max(share * own, min_millions) { return }
   }
 
-  fail TooSlow { why: "{title} only did {(best / own).to_fixed(2)} of the square pulses' rate" }
+  fail TooSlow {
+    why: "{title} only did {best.to_fixed(1)} million samples a second, against {own.to_fixed(1)}",
+  }
 }
 
 fn Control.check_packing(edit self, format: Format, signal: Pulses, share: F64) {
@@ -137,7 +134,20 @@ fn check_steady_pulses() {
   }
 }
 
+// No pulses, in any promised format, may have under this share of the square pulses' rate.
+const least_share = 0.3
+
+fn check_drawn_pulses() {
+  var control = Control(8192), rng = random.new(1)
+  for format in pulses.promised_formats() {
+    for _ in 0..300 {
+      control.check_packing(format, pulses.any_pulses(edit rng), least_share)
+    }
+  }
+}
+
 fn main() {
+  check_drawn_pulses()
   check_steady_pulses()
   check_formats(pulses.keyed_carrier.listen(recording_pairs), "a keyed carrier", max_pulse_tries)
 

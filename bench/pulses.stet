@@ -1,5 +1,7 @@
 // Makes up pulses that repeat over a faint signal, of each kind that README.md's promises cover.
 
+import blockfloat { Format }
+import math { tau }
 import random
 import ./recording { digitized }
 
@@ -47,4 +49,51 @@ pub fn Pulses.listen(self, pairs: Size) -> List<i16> {
   }
 
   samples
+}
+
+// Returns a number that's as likely to be in any octave of the range.
+fn spread(edit rng: random.Rng, low: F64, high: F64) -> F64 { low * (high / low).pow(rng.float()) }
+
+fn nearest(number: F64) -> Int { number.round().to_int() else panic("the number is small") }
+
+// The level is anything from faint to clipping nearly every sample, and is loud over half the time.
+pub fn any_kind(edit rng: random.Rng) -> Kind {
+  level = if rng.chance(0.5) {
+    spread(edit rng, 40.0, 150_000.0)
+  } else {
+    spread(edit rng, 3000.0, 70_000.0)
+  }
+
+  angle = tau * if rng.chance(0.5) { rng.float() } else { F64(rng.below(8)) / 8.0 }
+  match rng.below(6) {
+    0 => :noisy(max(nearest(level / 500.0), 1))
+    1 => :gaussian(level)
+    2 | 3 => :steady(nearest(level * angle.cos()), nearest(level * angle.sin()))
+    else => :carrier(level, tau / 2.0 * rng.float())
+  }
+}
+
+// Periods are from 2 to 1,500 pairs. Short pulses are the hardest, so most are short.
+pub fn any_pulses(edit rng: random.Rng) -> Pulses {
+  period = if rng.chance(0.3) {
+    rng.between(8, 300)
+  } else {
+    nearest(spread(edit rng, 2.0, 1500.0))
+  }
+
+  length = match rng.below(3) {
+    0 => rng.between(1, period - 1)
+    1 => rng.between(1, min(period - 1, 12))
+    else => nearest(spread(edit rng, 1.0, F64(period - 1)))
+  }
+
+  faint_level: F64? = if rng.chance(0.3) { spread(edit rng, 3.0, 60.0) } else { none }
+  Pulses { period, length, kind: any_kind(edit rng), faint_level }
+}
+
+// The last 15 have 10 spare bits for each block, as README.md suggests.
+pub fn promised_formats() -> List<Format> {
+  var formats: List<Format> = [Format(416, 256, 6), Format(1472, 1024, 4), Format(160, 64, 9)]
+  for width in 2..=16 { formats.push(Format(64 * width + 30, 256, width)) }
+  formats
 }
