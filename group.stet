@@ -156,9 +156,12 @@ pub inline fn Group.measure(
   }
 }
 
-// A block whose samples clip has a large error, which splits and spikes can do little about. Limits
-// spare it the searches that would find that out. For other blocks they don't repay the work. The
-// blocks must still have their plain choices.
+const few_rows = 4
+
+// A block whose samples clip, or whose pulses hold a steady level, has a large error which no one
+// split or spike can do much about. Limits spare it the searches that would find that out. They
+// don't repay the work if nothing clips and there are few rows to search. The blocks must still
+// have their plain choices.
 pub inline fn Group.find_limits(edit self, strips: [ErrorStrip], width: Width) {
   proved require @members.are_measured(strips, width)
 
@@ -167,7 +170,8 @@ pub inline fn Group.find_limits(edit self, strips: [ErrorStrip], width: Width) {
   claim @bits_with(0) == (old self).bits_with(0)
 
   // Rounding alone gives each of 32 samples about a twelfth of the square of its step.
-  if lanes_where(lane => @held.error[lane] > 3 << (2 * top_exponent(width))) != 0 {
+  clipping = lanes_where(lane => @held.error[lane] > 3 << (2 * top_exponent(width)))
+  if clipping != 0 or @members.end - @members.start > few_rows * row_strips {
     @limits = errors.limits_of(strips[@members.start..@members.end], @held.error)
   }
 }
