@@ -119,7 +119,7 @@ fn Control.check_packing(edit self, format: Format, signal: Pulses, share: F64) 
   @check_pace("send, {title} plus 12 bytes,", share, () => send_all(edit sender, sent, edit frames))
 }
 
-// Without the limits in group.stet, these have under 0.3 of the square pulses' rate.
+// A block of these has a large error, and little to gain from a search.
 fn check_steady_pulses() {
   var control = Control(recording_pairs)
   for (signal, format) in [
@@ -146,7 +146,15 @@ fn check_drawn_pulses() {
   }
 }
 
+// bench/slowest.stet found that in these, block after block haggles for nothing.
+fn check_haggling_pulses() {
+  var control = Control(recording_pairs)
+  control.check_packing(Format(416, 256, 6), steady(24, 12, -63_635, 0), 0.35)
+  control.check_packing(Format(1472, 1024, 4), steady(8, 5, 0, -70_319), 0.35)
+}
+
 fn main() {
+  check_haggling_pulses()
   check_drawn_pulses()
   check_steady_pulses()
   check_formats(pulses.keyed_carrier.listen(recording_pairs), "a keyed carrier", max_pulse_tries)

@@ -54,7 +54,7 @@ pub fn Pulses.listen(self, pairs: Size) -> List<i16> {
 // Returns a number that's as likely to be in any octave of the range.
 fn spread(edit rng: random.Rng, low: F64, high: F64) -> F64 { low * (high / low).pow(rng.float()) }
 
-fn nearest(number: F64) -> Int { number.round().to_int() else panic("the number is small") }
+pub fn nearest(number: F64) -> Int { number.round().to_int() else panic("the number is small") }
 
 // The level is anything from faint to clipping nearly every sample, and is loud over half the time.
 pub fn any_kind(edit rng: random.Rng) -> Kind {
