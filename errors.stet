@@ -211,6 +211,8 @@ pub inline fn Ranges.rows_for(self, mask: u8) -> Int {
   1 + largest(lane => if has_lane(mask, lane) { @highest[lane] - @lowest[lane] } else { 0 })
 }
 
+pub inline fn Ranges.rows_in(self, lane: Lane) -> Int { 1 + max(@highest[lane] - @lowest[lane], 0) }
+
 pub spec fn Ranges.rows_for_all(self) -> Int { 1 + largest(lane => @highest[lane] - @lowest[lane]) }
 
 // Returns one pair's error. `strips` is its group's rows.

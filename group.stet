@@ -310,13 +310,21 @@ pub inline fn Group.turn_away(edit self, width: Width, spare: Int) {
   @waiting &= @could_use(width, spare)
 }
 
-// Meets a bid, or as much of it as fits. Returns the bits sold.
+// A search takes time for each row, and a block of noise seldom has this many.
+const many_rows = 8
+
+pub inline fn Group.is_slow_to_haggle(self, lane: Lane, width: Width, spare: Int) -> Bool {
+  @members.ranges.rows_in(lane) >= many_rows and least_step(@held.bits[lane], width) <= spare
+}
+
+// Meets a bid, or if it may haggle, as much of it as fits. Returns the bits sold.
 pub inline fn Group.serve(
   edit self,
   lane: Lane,
   strips: [ErrorStrip],
   width: Width,
   spare: Int,
+  may_haggle: Bool,
 ) -> Int {
   proved require @members.are_measured(strips, width) and @is_rationed(width)
   proved require has_lane(@waiting, lane) and spare >= 0
@@ -327,7 +335,11 @@ pub inline fn Group.serve(
 
   @waiting &= ~(u8(1) << lane)
   var sold: Int = @extra[lane]
-  if sold > spare { sold = @haggle(lane, strips, width, spare) } else { @winners |= u8(1) << lane }
+  if sold <= spare {
+    @winners |= u8(1) << lane
+  } else {
+    sold = if may_haggle { @haggle(lane, strips, width, spare) } else { 0 }
+  }
 
   prove every n in 0..group_blocks + 1 {
     @bits_in(n, @winners) <= (old self).bits_in(n, old @winners) + if lane < n { sold } else { 0 }

@@ -26,13 +26,14 @@ const opening_price = 2 * search.max_fast_price
 const plentiful_bits = 32
 
 // `seats` has each block's place in its window. The lists are reused so that planning doesn't
-// allocate.
+// allocate. `patience` is how many more slow haggles may come to nothing.
 pub type Planner {
   width: Width,
   groups: List<Group>,
   strips: List<ErrorStrip>,
   seats: List<[u8; window_blocks]>,
   bids: List<Bid>,
+  patience: Size = 0,
 }
 
 pub fn Planner.new(pairs: Size, width: Width) -> Planner {
@@ -90,6 +91,7 @@ pub simd fn Planner.plan(edit self, blocks: Blocks, spare_bits: Int) {
   @measure(blocks)
   if spare_bits >= cheapest_bits(@width) { @find_limits() }
 
+  @patience = full_patience(@bids.size)
   spec measured = self
   var spare = spare_bits, price: Price = opening_price, max_halvings = 8
   while spare > 0 and price > 0 {

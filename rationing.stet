@@ -5,6 +5,10 @@ part of planner
 // Comparing every bid with every other is faster than sorting them, up to this many groups.
 const max_unsorted_groups = 16
 
+// When a frame's pulses are all alike, each block's haggle fails as the last one did, and those
+// would take most of the time. So only this many slow ones may.
+fn full_patience(blocks: Size) -> Size { max(blocks / 4, 4) }
+
 data Bid { seat: Size = 0, worth: Price = 0 }
 
 // Meets bids in order of worth, when there isn't room for all of them. Returns the bits sold.
@@ -186,5 +190,9 @@ inline fn Planner.serve(edit self, seat: Size, spare: Int) -> Int {
   claim never panics
   claim 0 <= result <= spare and @has_sold(old self, result)
 
-  @groups[seat / group_blocks].serve(seat % group_blocks, @strips, @width, spare)
+  (n, lane) = (seat / group_blocks, seat % group_blocks)
+  is_slow = @groups[n].is_slow_to_haggle(lane, @width, spare)
+  sold = @groups[n].serve(lane, @strips, @width, spare, may_haggle: @patience > 0 or not is_slow)
+  if is_slow and sold == 0 and @patience > 0 { @patience -= 1 }
+  sold
 }

@@ -6,10 +6,12 @@ import ./quantizer {
 }
 
 // Any run of the block's pairs has its least error at an exponent from `lowest` to `highest`, and
-// only those rows are filled in.
+// only those rows are filled in. The package measures `row_count` of them, since it may leave out
+// the lowest.
 pub type Errors {
   pub readonly lowest: Exponent = 0,
   pub readonly highest: Exponent = 0,
+  pub readonly row_count: Int = 1,
   pub readonly rows: [[u32; block_pairs]; max_exponent + 1] = [[0; block_pairs]; max_exponent + 1],
 }
 
@@ -32,6 +34,8 @@ pub fn Errors.measure(edit self, samples: [i16], width: Width) {
   // sample loses more than the other could gain.
   @lowest = max(fitting_exponent(min(quietest, loudest), width) - 1, 0)
   @highest = highest_useful_exponent(loudest, width)
+  is_clipped_far = 2 * Int(min(quietest, loudest)) >= ((1 << width) + 3) << @lowest
+  @row_count = 1 + @highest - @lowest - Int(is_clipped_far)
   for exponent in @lowest..=@highest {
     for pair in 0..block_pairs {
       @rows[exponent][pair] = squared_error(pairs.i[pair], width, exponent)

@@ -27,7 +27,8 @@ type Bidder { errors: Errors, choice: Choice = Choice {}, has_left: Bool = false
 data Bid { bidder: Size = 0, choice: Choice = Choice {}, worth: Price = 0 }
 
 // Both lists have an item for each block, and are reused so that planning doesn't allocate.
-pub type Planner { width: Width, bidders: List<Bidder>, bids: List<Bid> }
+// `patience` is how many more haggles over blocks of eight rows or more may come to nothing.
+pub type Planner { width: Width, bidders: List<Bidder>, bids: List<Bid>, patience: Int = 0 }
 
 pub fn Planner.new(pairs: Size, width: Width) -> Planner {
   blocks = pairs.ceil_div(block_pairs)
@@ -47,6 +48,7 @@ pub fn Planner.plan(edit self, samples: [i16], spare_bits: Int) {
     bidder.has_left = false
   }
 
+  @patience = max(@bidders.size / 4, 4)
   var spare = spare_bits, price = opening_price, max_halvings = 8
   while spare > 0 and price > 0 {
     var highest = 0
@@ -97,7 +99,7 @@ fn Planner.hold_round(edit self, price: Price, spare: Int, must_meet_all: Bool) 
 
   var sold = 0
   for bid in @bids[..count] {
-    sold += @bidders[bid.bidder].buy(bid.choice, @width, spare - sold)
+    sold += @bidders[bid.bidder].buy(bid.choice, @width, spare - sold, edit @patience)
   }
 
   sold
@@ -123,15 +125,18 @@ fn Bidder.stake(self) -> Int {
 
 // Takes the wanted choice, or else the largest one on the way to it that fits in `spare`. Returns
 // the bits that this adds.
-fn Bidder.buy(edit self, wanted: Choice, width: Width, spare: Int) -> Int {
+fn Bidder.buy(edit self, wanted: Choice, width: Width, spare: Int, edit patience: Int) -> Int {
   held = @choice.bits
   if wanted.bits - held <= spare {
     @choice = wanted
     return wanted.bits - held
   }
 
-  // If any choice between two others is ever the best, one is at the price where those two tie.
   @has_left = true
+  is_slow = @errors.row_count >= 8 and could_grow(held, width, spare)
+  if is_slow and patience == 0 { return 0 }
+
+  // If any choice between two others is ever the best, one is at the price where those two tie.
   var too_large = wanted
   while could_grow(@choice.bits, width, spare - (@choice.bits - held)) {
     between = search.best_at(@errors, width, search.break_even(@choice, too_large))
@@ -139,5 +144,6 @@ fn Bidder.buy(edit self, wanted: Choice, width: Width, spare: Int) -> Int {
     if between.bits - held <= spare { @choice = between } else { too_large = between }
   }
 
+  if is_slow and @choice.bits == held { patience -= 1 }
   @choice.bits - held
 }
