@@ -2,7 +2,7 @@
 
 import ./bench/pulses { noisy, steady }
 import ./bench/recording
-import ./blockfloat { Format }
+import ./blockfloat { Format, LinkFormat, Receiver, Sender }
 import ./model
 
 fn stream_error(format: Format, samples: [i16]) -> Int {
@@ -18,4 +18,44 @@ test "pulses are on for the first pairs of each period" {
 test "long steady pulses are within a quarter of a decibel of the best possible" {
   expect stream_error(Format(416, 256, 6), steady(16, 12, 25_000, 0).listen(4096)) <= 565_987_087
   expect stream_error(Format(158, 256, 2), steady(10, 9, 20_000, 0).listen(4096)) <= 50_170_614_487
+}
+
+// The least errors are 4,917,380, 9,780,963, 4,516 and 28. The last may be one over in each frame.
+test "short pulses that are like noise are within the bound on error" {
+  expect stream_error(Format(416, 256, 6), noisy(128, 4, 200).listen(4096)) <= 5_208_753
+  expect stream_error(Format(350, 256, 5), noisy(128, 3, 200).listen(4096)) <= 10_360_521
+  expect stream_error(Format(416, 256, 6), noisy(40, 1, 10).listen(4096)) <= 4783
+  expect stream_error(Format(160, 64, 9), noisy(64, 8, 1).listen(4096)) <= 92
+}
+
+// The least errors are 91,025, 62,856,949 and 1,013,546.
+test "short pulses of a steady level are within the bound on error" {
+  expect stream_error(Format(416, 256, 6), steady(256, 7, 17_500, 0).listen(4096)) <= 96_418
+  expect stream_error(Format(350, 256, 5), steady(291, 6, 40_000, -40_000).listen(4096))
+    <= 66_581_457
+  expect stream_error(Format(160, 64, 9), steady(204, 8, 40_000, 0).listen(4096)) <= 1_073_602
+}
+
+// The least errors are 145,773,292, 29,968 and 9,405.
+test "long streams of pulses are within the bound on error" {
+  expect stream_error(Format(416, 256, 6), noisy(128, 4, 200).listen(1 << 17)) <= 154_410_902
+  expect stream_error(Format(160, 64, 9), recording.pulses(200.0, 1 << 17)) <= 32_016
+  expect stream_error(Format(990, 256, 15), recording.pulses(10_000.0, 1 << 17)) <= 9962
+}
+
+test "short pulses are within the bound over a link, once the radio's offset is out" {
+  (format, corrected) = (LinkFormat(428, 256, 6), steady(256, 7, 17_500, 0).listen(4096))
+  var sender = Sender(format), frames = List<List<u8>>()
+  sender.set_offset(600, -400)
+  heard = recording.with_offset(corrected, 600, -400)
+  for buffer in heard.chunks(200) { sender.send(buffer, frame => frames.push(frame)) }
+  expect frames.size == 16
+
+  var receiver = Receiver(format, 0), received = List<i16>()
+  for frame in frames {
+    expect receiver.receive(frame) is :on_time(_)
+    received.extend(receiver.samples())
+  }
+
+  expect model.squared_distance(corrected, received) <= 96_418
 }
