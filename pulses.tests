@@ -1,9 +1,14 @@
-// Checks the error on pulses of each kind. bench/floor.stet checks their speed.
+// Checks the error on pulses of each kind. bench/misses.stet does that on drawn streams, and
+// bench/floor.stet checks their speed.
 
+import random
+import ./bench/least { least_error }
 import ./bench/pulses { noisy, steady }
 import ./bench/recording
 import ./blockfloat { Format, LinkFormat, Receiver, Sender }
+import ./formats { any_format }
 import ./model
+import ./signals { any_signal }
 
 fn stream_error(format: Format, samples: [i16]) -> Int {
   model.squared_distance(samples, format.unpack(format.pack(samples)))
@@ -12,6 +17,14 @@ fn stream_error(format: Format, samples: [i16]) -> Int {
 test "pulses are on for the first pairs of each period" {
   expect steady(16, 12, 25_000, 0).listen(13)[22..] == [25_016, -8, -18, 3]
   expect noisy(10, 5, 200).listen(1000) == recording.square_pulses(1000)
+}
+
+test "the least error that drawn streams are held to is the model's" (seed: Int) {
+  var rng = random.new(seed)
+  format = any_format(edit rng, 50)
+  samples = any_signal(edit rng, format.pairs)
+  expect least_error(samples, format.width, format.spare_bits())
+    == model.best_frame_error(samples, format.width, format.spare_bits())
 }
 
 // No frames could give less than 534,326,266 and 47,364,114,277.

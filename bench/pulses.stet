@@ -56,14 +56,17 @@ fn spread(edit rng: random.Rng, low: F64, high: F64) -> F64 { low * (high / low)
 
 pub fn nearest(number: F64) -> Int { number.round().to_int() else panic("the number is small") }
 
-// The level is anything from faint to clipping nearly every sample, and is loud over half the time.
-pub fn any_kind(edit rng: random.Rng) -> Kind {
-  level = if rng.chance(0.5) {
+// This is anything from faint to clipping nearly every sample, and is loud over half of the time.
+pub fn any_level(edit rng: random.Rng) -> F64 {
+  if rng.chance(0.5) {
     spread(edit rng, 40.0, 150_000.0)
   } else {
     spread(edit rng, 3000.0, 70_000.0)
   }
+}
 
+pub fn any_kind(edit rng: random.Rng) -> Kind {
+  level = any_level(edit rng)
   angle = tau * if rng.chance(0.5) { rng.float() } else { F64(rng.below(8)) / 8.0 }
   match rng.below(6) {
     0 => :noisy(max(nearest(level / 500.0), 1))
