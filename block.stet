@@ -34,10 +34,13 @@ pub fn spike_bits(width: Width) -> Int { 1 + mark_bits + 2 * (sample_bits - widt
 // This many splits fit in one word with the first exponent.
 pub const opening_splits = 5
 
-// How to write a block. Bit i of `splits` is about pair i, and so are the ith four bits of
+// How to write a block. Bit i of each mask is about pair i, and so are the ith four bits of
 // `exponents`. `opening` is the start of the header, up to the end of its first five splits. A pair
-// is a spike if rounding it would give a squared error above `spike_above`.
-pub data Layout { exponents: u64, splits: u16, opening: u64, spike_above: u32 }
+// is a spike if it's in `eligible`, and rounding it would give a squared error above `spike_above`.
+// The mask lets a block have slots for just some of several pairs that have the same error.
+pub data Layout { exponents: u64, splits: u16, opening: u64, eligible: u16, spike_above: u32 }
+
+pub const all_pairs = u16(0xffff)
 
 // The nth four bits of a word.
 pub spec fn nibble(word: u64, n: Pair) -> Exponent { Int((word >> (4 * n)) & 15) }
@@ -50,7 +53,7 @@ pub spec fn Layout.suits(self, width: Width) -> Bool {
 }
 
 pub spec fn Layout.is_spike(self, samples: [i16; block_samples], width: Width, pair: Pair) -> Bool {
-  pair_error(samples, pair, width, @exponent(pair)) > @spike_above
+  has_pair(@eligible, pair) and pair_error(samples, pair, width, @exponent(pair)) > @spike_above
 }
 
 pub spec fn Layout.spikes_before(

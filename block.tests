@@ -5,7 +5,12 @@ import ./reader { read_blocks }
 import ./writer { write_blocks }
 
 // A run's exponent is at the position of its first pair.
-fn Layout.new(splits: u16, run_exponents: [Exponent; block_pairs], spike_above: u32) -> Layout {
+fn Layout.new(
+  splits: u16,
+  run_exponents: [Exponent; block_pairs],
+  spike_above: u32,
+  eligible: u16 = all_pairs,
+) -> Layout {
   var exponents = u64(run_exponents[0]) * 0x1111_1111_1111_1111, opening = u64(run_exponents[0])
   var later = splits, count = 0
   while later != 0 {
@@ -21,7 +26,7 @@ fn Layout.new(splits: u16, run_exponents: [Exponent; block_pairs], spike_above: 
     count += 1
   }
 
-  Layout { exponents, splits, opening, spike_above }
+  Layout { exponents, splits, opening, eligible, spike_above }
 }
 
 fn written(samples: [i16], layout: Layout, width: Width) -> List<u8> {
@@ -50,6 +55,7 @@ test "any layout reads back, and takes the bits that the search is charged" (
   splits: u16,
   wanted: [Exponent; block_pairs],
   spike_above: u32,
+  barred: u16,
   width: Width,
 ) {
   var exponents = wanted
@@ -60,12 +66,13 @@ test "any layout reads back, and takes the bits that the search is charged" (
   for pair, sent in samples.chunks(2) {
     if (splits >> pair) & 1 == 1 { run = pair }
     (i, q) = (restored(sent[0], width, exponents[run]), restored(sent[1], width, exponents[run]))
-    is_spike = (i - sent[0]).pow(2) + (q - sent[1]).pow(2) > spike_above
+    is_spike =
+      (barred >> pair) & 1 == 0 and (i - sent[0]).pow(2) + (q - sent[1]).pow(2) > spike_above
     expected.extend(if is_spike { [Int(sent[0]), Int(sent[1])] } else { [i, q] })
     if is_spike { bits += spike_bits(width) }
   }
 
-  bytes = written(samples, Layout(splits & ~1, exponents, spike_above), width)
+  bytes = written(samples, Layout(splits & ~1, exponents, spike_above, ~barred), width)
   var back = [i16(0); block_samples]
   expect bytes.size == bits.ceil_div(8) and read_blocks(bytes, width, edit back) == bits
   expect back.map(sample => Int(sample)) == expected

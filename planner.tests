@@ -4,5 +4,6 @@ pub fn plan_of_one(layout: Layout, width: Width) -> Planner {
   edit layouts = plan.groups[0].layouts
   (layouts.exponents[0], layouts.opening[0]) = (layout.exponents, layout.opening)
   (layouts.splits[0], layouts.spike_above[0]) = (u64(layout.splits), Int(layout.spike_above))
+  layouts.eligible[0] = layout.eligible
   plan
 }

@@ -8,8 +8,8 @@ part proofs/layouts, proofs/search
 
 import ./bit_stream
 import ./block {
-  Block, Layout, Pair, pair_error, block_pairs, exponent_bits, has_pair, nibble, opening_splits,
-  spike_bits, split_bits, split_field,
+  Block, Layout, Pair, all_pairs, pair_error, block_pairs, exponent_bits, has_pair, nibble,
+  opening_splits, spike_bits, split_bits, split_field,
 }
 import ./encoding { dropped, first_split, is_opening }
 import ./errors {
@@ -36,23 +36,25 @@ pub type Price = Int where 0 <= it <= prohibitive
 pub const max_bits = 1023
 pub type Bits = Int where 0 <= it <= max_bits
 
-// A choice for each block. `bits` is what its splits and spikes take, and a pair is a spike if its
-// error is above `spike_above`. Bit i of `splits` is about pair i, and viterbi.stet describes a
-// trail.
+// A choice for each block. `bits` is what its splits and spikes take, and a pair is a spike if
+// it's in `eligible` and its error is above `spike_above`. Bit i of each mask is about pair i, and
+// viterbi.stet describes a trail.
 pub data Choices {
   error: [Error; group_blocks] = [0; group_blocks],
   bits: [Bits; group_blocks] = [0; group_blocks],
+  eligible: [u16; group_blocks] = [all_pairs; group_blocks],
   spike_above: Lanes = [u32.max_value(); group_blocks],
   splits: Words = [0; group_blocks],
   trail: Words = [0; group_blocks],
 }
 
 // One block's choice, for claims.
-pub data Choice { bits: Int, spike_above: Int, splits: u64, trail: u64 }
+pub data Choice { bits: Int, eligible: u16 = all_pairs, spike_above: Int, splits: u64, trail: u64 }
 
 pub spec fn Choices.in_lane(self, lane: Lane) -> Choice {
   Choice {
     bits: @bits[lane],
+    eligible: @eligible[lane],
     spike_above: @spike_above[lane],
     splits: @splits[lane],
     trail: @trail[lane],
@@ -82,6 +84,7 @@ pub spec fn Choice.adds_up(self, strips: [ErrorStrip], lane: Lane, width: Width)
   (splits, spikes) = (u16.wrap(@splits).count_ones(), @spikes_before(strips, lane, block_pairs))
   @is_regular()
     and @bits == split_bits * splits + spike_bits(width) * spikes
+    and @eligible == all_pairs
     and 0 <= @spike_above <= u32.max_value()
     and every pair in 0..block_pairs {
       @row(pair) < strips.size / row_strips and not is_repeat(strips, lane, @row(pair))
@@ -103,6 +106,7 @@ spec fn Choice.layout(self, lowest: Exponent) -> Layout {
     exponents,
     splits: u16.wrap(@splits),
     opening: opening_of(exponents, @splits),
+    eligible: @eligible,
     spike_above: u32.wrap(@spike_above),
   }
 }
@@ -118,6 +122,7 @@ pub inline fn Choices.adopt(edit self, other: Choices, mask: u8) {
     is_new = has_lane(mask, lane)
     @error[lane] = if is_new { other.error[lane] } else { @error[lane] }
     @bits[lane] = if is_new { other.bits[lane] } else { @bits[lane] }
+    @eligible[lane] = if is_new { other.eligible[lane] } else { @eligible[lane] }
     @spike_above[lane] = if is_new { other.spike_above[lane] } else { @spike_above[lane] }
     @splits[lane] = if is_new { other.splits[lane] } else { @splits[lane] }
     @trail[lane] = if is_new { other.trail[lane] } else { @trail[lane] }
@@ -210,6 +215,7 @@ pub simd fn find_best(
     cost = Int(path >> price_shift) << costs.dropped_bits()
     best.error[lane] = (cost - Int(u64(price) * bits)) >> price_fraction_bits
     best.bits[lane] = Int(bits)
+    best.eligible[lane] = all_pairs
     best.spike_above[lane] = spike_above
     best.splits[lane] = (path >> (row_bits - 1)) & 0xfffe
     best.trail[lane] = found.trails[lane]
@@ -369,6 +375,7 @@ fn search_slowly(strips: [ErrorStrip], width: Width, price: Price, mask: u8, edi
     splits = u64(path.low & 0x7fff) << 1
     best.error[lane] = (path.high + (path.low >> cost_shift) - price * bits) >> price_fraction_bits
     best.bits[lane] = bits
+    best.eligible[lane] = all_pairs
     best.spike_above[lane] = spike_threshold(width, price)
     best.splits[lane] = splits
     best.trail[lane] = trail_of(splits, path.last_rows)
@@ -485,6 +492,7 @@ pub data Layouts {
   exponents: Words = [0; group_blocks],
   splits: Words = [0; group_blocks],
   opening: Words = [0; group_blocks],
+  eligible: [u16; group_blocks] = [0; group_blocks],
   spike_above: Lanes = [0; group_blocks],
 }
 
@@ -493,6 +501,7 @@ pub inline fn Layouts.in_lane(self, lane: Lane) -> Layout {
     exponents: @exponents[lane],
     splits: u16.wrap(@splits[lane]),
     opening: @opening[lane],
+    eligible: @eligible[lane],
     spike_above: u32.wrap(@spike_above[lane]),
   }
 }
@@ -516,7 +525,12 @@ pub inline fn layouts_of(
     result.in_lane(lane).fits(blocks[lane], width, choices.bits[lane])
   }
 
-  var layouts = Layouts { splits: choices.splits, spike_above: choices.spike_above }
+  var layouts = Layouts {
+    splits: choices.splits,
+    eligible: choices.eligible,
+    spike_above: choices.spike_above,
+  }
+
   for lane in 0..group_blocks {
     invariant every k in 0..lane { layouts.in_lane(k).fits(blocks[k], width, choices.bits[k]) }
 

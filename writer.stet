@@ -218,10 +218,15 @@ inline fn encode(samples: [i16; block_samples], layout: Layout, width: Width) ->
   }
 
   errors = pair_errors(lost)
-  spikes = masks.bitmask_x16(pair => errors[pair] > layout.spike_above)
+  are_above = masks.bitmask_x16(pair => errors[pair] > layout.spike_above)
+  spikes = are_above & layout.eligible
   prove every pair in 0..block_pairs {
-    has_pair(spikes, pair) == (errors[pair] > layout.spike_above)
+    has_pair(are_above, pair) == (errors[pair] > layout.spike_above)
   }
+
+  prove every pair in 0..16 {
+    has_pair(spikes, pair) == (has_pair(are_above, pair) and has_pair(layout.eligible, pair))
+  } by bits
 
   (exact, rounded) = (joined(samples), joined(mantissas))
   var fields = [u32(0); block_pairs], lengths: [PairBits; block_pairs] = [32; block_pairs]
@@ -229,7 +234,7 @@ inline fn encode(samples: [i16; block_samples], layout: Layout, width: Width) ->
     invariant every n in 0..pair { fields[n] == plan.field(n) and lengths[n] == plan.length(n) }
 
     narrow = narrowed(rounded[pair], width)
-    is_spike = errors[pair] > layout.spike_above
+    is_spike = has_pair(spikes, pair)
     fields[pair] = if is_spike { exact[pair] } else { narrow }
     lengths[pair] = if is_spike { 2 * sample_bits } else { u32(2 * width) }
   }
