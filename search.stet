@@ -129,6 +129,14 @@ pub inline fn Choices.adopt(edit self, other: Choices, mask: u8) {
   }
 }
 
+// A choice that's given by its masks. `last_rows` has four bits for each pair, which give its row
+// if it's the last of its run.
+pub data Marks { error: Error, splits: u16 = 0, spikes: u16 = 0, last_rows: u64 = 0 }
+
+pub spec fn Marks.is_within(self, rows: Int) -> Bool {
+  not has_pair(@splits, 0) and every pair in 0..block_pairs { nibble(@last_rows, pair) < rows }
+}
+
 pub type Saving = Int where 0 <= it <= 1 << 41
 
 // Returns the lowest price at which `bits` aren't worth taking to save this much error. With fewer

@@ -16,9 +16,9 @@ fn best_at(block: Measured, price: Price) -> (Int, Int) {
 }
 
 // What a layout says about each pair.
-data Marks { splits: u16, spikes: u16, exponents: List<Int> }
+data Placement { splits: u16, spikes: u16, exponents: List<Int> }
 
-fn marks_at(samples: [i16], block: Measured, price: Price) -> Marks {
+fn marks_at(samples: [i16], block: Measured, price: Price) -> Placement {
   layout = layouts_of(choices_at(block, price), block.ranges, block.width, proof_only(block.blocks))
     .in_lane(block.lane)
   exponents = List.filled_by(block_pairs, pair => Int((layout.exponents >> (4 * pair)) & 15))
@@ -29,10 +29,10 @@ fn marks_at(samples: [i16], block: Measured, price: Price) -> Marks {
     }
   }
 
-  Marks { splits: layout.splits, spikes, exponents }
+  Placement { splits: layout.splits, spikes, exponents }
 }
 
-fn layout_at(samples: [i16], width: Width, price: Price) -> Marks {
+fn layout_at(samples: [i16], width: Width, price: Price) -> Placement {
   marks_at(samples, measured(samples, width), price)
 }
 
@@ -115,7 +115,7 @@ test "a choice's layout has its bits and its error" (
   block = measured(samples, width, lane, signal(shape, group_blocks * block_pairs, ~seed))
   price = tempting_price(block, scale)
   (expected_error, bits) = best_at(block, price)
-  Marks { splits, spikes, exponents } = marks_at(samples, block, price)
+  Placement { splits, spikes, exponents } = marks_at(samples, block, price)
   expect model.slot_bits(width, splits.count_ones(), spikes.count_ones()) == bits
 
   var error = 0, run = 0

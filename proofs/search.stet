@@ -40,7 +40,7 @@ spec fn LongPath.follows(self, walk: Walk, n: Int) -> Bool {
     }
 }
 
-proof fn one_more_nibble(word: u64, at: Pair, value: Pair) {
+pub proof fn one_more_nibble(word: u64, at: Pair, value: Pair) {
   require nibble(word, at) == 0
 
   claim every k in 0..16 {
