@@ -300,6 +300,15 @@ fn best_rate(errors: [Int], held: Int, least: Int, most: Int) -> Int {
   if rate < 1 << 24 { rate } else { rate.round_up(8) }  // So high a price has no fraction.
 }
 
+// Whether no other number of bits would be better for a block, at some price in eighths.
+fn is_best_at_a_price(errors: [Int], held: Int, error: Int) -> Bool {
+  price = best_rate(errors, held, held + 1, errors.size - 1)
+  List.filled_by(errors.size, bits => 8 * errors[bits] + price * bits).min()
+    == 8 * error + price * held
+}
+
+// A block that has traded may hold a choice that's best at no price, and then its next step may
+// have more splits than a menu lists.
 test "the bits that a frame leaves unused couldn't pay for any block's best next step" (
   seed: Int,
   width: Width,
@@ -311,10 +320,16 @@ test "the bits that a frame leaves unused couldn't pay for any block's best next
   errors = samples.chunks(32).map(part => model.best_errors(part, width, all_spikes))
   for spare_bytes in 0..24 {
     format = format_with(pairs, width, spare_bytes)
-    held = model.read_frame(format.pack(samples), pairs, width)
-      .map(block => model.slot_bits(width, block.splits.count_ones(), block.spikes.count_ones()))
+    blocks = model.read_frame(format.pack(samples), pairs, width)
+    held = blocks.map(
+      block => model.slot_bits(width, block.splits.count_ones(), block.spikes.count_ones())
+    )
     unused = format.spare_bits() - held.sum()
     for n, bits in held {
+      stored = blocks[n].samples
+      error = model.squared_distance(samples[32 * n..32 * n + stored.size], stored)
+      if not is_best_at_a_price(errors[n], bits, error) { continue }
+
       affordable = best_rate(errors[n], bits, bits + 1, bits + unused)
       expect affordable <= best_rate(errors[n], bits, bits + unused + 1, all_spikes)
     }

@@ -1,12 +1,13 @@
 // Eight blocks that are measured and searched together, and their bids in the planner's auction.
 
 import ./block { Block, block_pairs, spike_bits, split_bits }
+import ./deal { Change }
 import ./errors {
   ErrorStrip, Limits, Ranges, Strip, has_blocks, is_measured, max_rows, max_strips, row_strips,
 }
 import ./lanes { Lane, group_blocks, has_lane, lanes_where }
 import ./quantizer { Width, min_width, sample_bits, top_exponent }
-import ./search { Bits, Choices, Layouts, Price, Saving, max_bits }
+import ./search { Bits, Choices, Layouts, Marks, Price, Saving, max_bits }
 
 // What's settled about a group once it has been measured. Its rows of errors are the planner's
 // strips from `start` to `end`. Only proofs need its blocks' samples, and their numbers in the
@@ -66,12 +67,14 @@ inline fn Members.find_best(
 // Each block has `held`, and those in `bidders` would rather have `wanted`, which takes `extra`
 // bits more. `worth` is the price from which it wouldn't. While bits are rationed, `waiting` is the
 // bidders that haven't been served, and `winners` is those that get what they want. A block leaves
-// the auction when the next thing that it wants doesn't fit.
+// the auction when the next thing that it wants doesn't fit. In a trade, `wanted` is what's
+// proposed for every block.
 pub data Group {
   held: Choices = Choices {},
   wanted: Choices = Choices {},
   extra: [Bits; group_blocks] = [0; group_blocks],
   worth: [Price; group_blocks] = [0; group_blocks],
+  plain_error: [errors.Error; group_blocks] = [0; group_blocks],
   limits: Limits? = none,
   layouts: Layouts = Layouts {},
   members: Members = Members {},
@@ -142,6 +145,7 @@ pub inline fn Group.measure(
   measured = errors.measure(pairs, ranges, width, edit strips[start..], blocks)
   @members = Members { ranges, start, end: start + measured.rows * row_strips, blocks, numbers }
   @held = search.plain(measured)
+  @plain_error = measured.shared_error
   @limits = none
   @have_left = 0
   prove every lane in 0..group_blocks {
@@ -212,7 +216,7 @@ pub inline fn Group.bid(
     return 0
   }
 
-  // A lower price never makes a block want fewer bits. If it did, it could keep what it has.
+  // After a trade, a block may hold more bits than it wants at this price. It keeps them.
   @members.find_best(strips, width, price, bidders, edit @wanted)
   for lane in 0..group_blocks {
     more = max(@wanted.bits[lane] - @held.bits[lane], 0)
@@ -379,8 +383,9 @@ inline fn Group.haggle(
 
     price = search.price_of(max(error - its_error, 0), too_many - bits)
 
-    // At a price that's too high for a split, the block's next step is a whole spike.
+    // At a price that's too high for a split, the next step of a block with none is a whole spike.
     if @limits is some(limits)
+        and @held.splits[lane] == 0
         and not could_split(limits, lane, price)
         and spare - (bits - before) < spike_bits(width) {
       break
@@ -397,6 +402,88 @@ inline fn Group.haggle(
   }
 
   bits - before
+}
+
+// Returns the blocks that hold any bits, or have enough error to want some at this price.
+pub inline fn Group.active_at(self, price: Price, width: Width) -> u8 {
+  least = search.saving_needed(cheapest_bits(width), price)
+  lanes_where(lane => (@held.bits[lane] > 0) | (@held.error[lane] > least))
+}
+
+pub spec fn Group.has_proposal(self, width: Width) -> Bool {
+  every lane in 0..group_blocks { @members.can_have(@wanted, lane, width) }
+}
+
+// Whether it has a proposal, and nothing else has changed since `before`.
+pub spec fn Group.only_proposes(self, before: Group, width: Width) -> Bool {
+  @has_proposal(width)
+    and identical(self, Group { ..before, wanted: @wanted })
+    and @bits_with(0) == before.bits_with(0)
+}
+
+// Has every block want its best choice at this price, even if that has fewer bits than it holds.
+pub inline fn Group.reconsider(edit self, strips: [ErrorStrip], width: Width, price: Price) {
+  proved require @members.are_measured(strips, width) and @is_sound(width)
+
+  claim never panics
+  claim @only_proposes(old self, width)
+
+  active = @active_at(price, width)
+  if active != 0 {
+    @members.find_best(strips, width, price, active, edit @wanted)
+  }
+
+  @wanted.adopt(@held, ~active)
+}
+
+// What a block holds, the error which that has saved, and the change to what it wants.
+pub data Holding { bits: Bits, error: errors.Error, saving: Saving, change: Change }
+
+pub inline fn Group.holding(self, lane: Lane) -> Holding {
+  (bits, error) = (@held.bits[lane], @held.error[lane])
+  Holding {
+    bits,
+    error,
+    saving: max(@plain_error[lane] - error, 0),
+    change: Change { bits: @wanted.bits[lane] - bits, error: @wanted.error[lane] - error },
+  }
+}
+
+pub inline fn Group.want_held(edit self, lane: Lane, width: ProofOnly<Width>) {
+  proved require @is_sound(width) and @has_proposal(width)
+
+  claim @only_proposes(old self, width)
+
+  @wanted.adopt(@held, u8(1) << lane)
+}
+
+pub inline fn Group.want_marks(edit self, lane: Lane, marks: Marks, width: Width) {
+  proved require @has_proposal(width) and marks.is_within(@members.ranges.rows_in(lane))
+  proved require @members.ranges.in_lane(lane).suits(@members.blocks[lane], width)
+
+  claim never panics
+  claim @only_proposes(old self, width)
+
+  @wanted.set(lane, marks, width)
+  proof search.a_marked_choice_is_sound(
+    marks,
+    @members.blocks[lane],
+    @members.ranges.lowest[lane],
+    width,
+  )
+}
+
+pub inline fn Group.proposed_bits(self) -> Int { lanes.total(lane => @wanted.bits[lane]) }
+
+// Gives every block what it wants, and lets them all bid again.
+pub inline fn Group.take_wanted(edit self, width: ProofOnly<Width>) {
+  proved require @has_proposal(width)
+
+  claim @is_sound(width) and identical(@members, old @members)
+  claim @bits_with(0) == (old self).proposed_bits()
+
+  @held = @wanted
+  @have_left = 0
 }
 
 pub inline fn Group.lay_out(edit self, width: Width) {

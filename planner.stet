@@ -2,15 +2,18 @@
 //
 // It holds an auction in which the price of a bit falls by half in each round. Every block that
 // could gain bids for its best choice at that price, and the bids that save the most error for each
-// bit are met first. So a block always ends with its best choice at some price.
+// bit are met first. So a block ends with its best choice at some price. If that may be far from
+// the best for the frame, the blocks then trade, and any bits that this frees are auctioned again.
 
-part proofs/planner, rationing
+part proofs/planner, rationing, trading
 
 import sorted
-import ./block { Block, Blocks, Layout, block_pairs, block_samples }
+import ./block { Block, Blocks, Layout, block_pairs, block_samples, spike_bits, split_bits }
+import ./deal { Change, Offer, Offers, Pick, Spare, Swaps }
 import ./errors { ErrorStrip, Strip, has_blocks, max_strips, row_strips }
-import ./group as grouping { Buyers, Group, cheapest_bits }
+import ./group as grouping { Buyers, Group, Holding, Members, cheapest_bits }
 import ./lanes { Lane, Lanes, group_blocks, has_lane, lanes_where, largest }
+import ./menu { Capped, Menu }
 import ./quantizer { Width }
 import ./search { Price, Saving }
 import ./seating { Tickets, number_on, span_on, ticket_of, window_blocks }
@@ -82,8 +85,8 @@ pub spec fn Planner.charged_before(self, count: Int) -> Int {
 }
 
 // Chooses the splits and spikes of a frame.
-pub simd fn Planner.plan(edit self, blocks: Blocks, spare_bits: Int) {
-  proved require @is_for(blocks.pairs, @width) and spare_bits >= 0
+pub simd fn Planner.plan(edit self, blocks: Blocks, spare_bits: Spare) {
+  proved require @is_for(blocks.pairs, @width)
 
   claim never panics
   claim @is_for(blocks.pairs, old @width) and @has_planned(blocks, spare_bits)
@@ -91,13 +94,32 @@ pub simd fn Planner.plan(edit self, blocks: Blocks, spare_bits: Int) {
   @measure(blocks)
   if spare_bits >= cheapest_bits(@width) { @find_limits() }
 
+  ending = @hold_auction(spare_bits, opening_price)
+  if @is_in_doubt(ending) and @trade(ending, spare_bits) is some(spare) {
+    _ = @hold_auction(spare, ending.price)
+  }
+
+  @lay_out()
+  proof the_plan_fits(self, blocks, spare_bits)
+}
+
+// An auction left `spare` bits. They began to run out at `price`, in a round that left `unsold`.
+data Ending { spare: Spare, price: Price, unsold: Spare }
+
+simd fn Planner.hold_auction(edit self, for_sale: Spare, first_price: Price) -> Ending {
+  proved require @is_open()
+
+  claim never panics
+  claim @is_open() and @keeps_members(old self)
+  claim @bits_of(:holders) + result.spare <= (old self).bits_of(:holders) + for_sale
+
   @patience = full_patience(@bids.size)
-  spec measured = self
-  var spare = spare_bits, price: Price = opening_price, max_halvings = 8
+  var spare = for_sale, price = first_price, max_halvings = 8
+  var unmet: Price = 0, unsold: Spare = 0
   while spare > 0 and price > 0 {
     // Each block keeps its seat and a sound choice, and no bit is both held and spare.
-    invariant @is_open() and @keeps_members(measured)
-    invariant 0 <= spare and @bits_of(:holders) + spare <= spare_bits
+    invariant @is_open() and @keeps_members(old self)
+    invariant @bits_of(:holders) + spare <= (old self).bits_of(:holders) + for_sale
 
     // Each round lowers the price, unless it was called off, which one halving never is.
     invariant 1 <= max_halvings <= 8
@@ -116,13 +138,32 @@ pub simd fn Planner.plan(edit self, blocks: Blocks, spare_bits: Int) {
     if @hold_round(price >> halvings, spare, must_meet_all: halvings > 1) is some(sold) {
       price >>= halvings
       spare -= sold
+      if unmet == 0 { (unmet, unsold) = (@best_unmet_bid(), spare) }
     } else {
       max_halvings = halvings / 2
     }
   }
 
-  @lay_out()
-  proof the_plan_fits(self, blocks, spare_bits)
+  if unmet == 0 {
+    Ending { spare, price, unsold: 0 }
+  } else {
+    Ending { spare, price: unmet, unsold }
+  }
+}
+
+// Returns the worth of the best bid that the last round couldn't meet, or else 0.
+inline fn Planner.best_unmet_bid(self) -> Price {
+  claim never panics
+
+  var best: Price = 0
+  for group in @groups {
+    unmet = group.bidders & group.have_left
+    if unmet != 0 {
+      best = max(best, largest(lane => if has_lane(unmet, lane) { group.worth[lane] } else { 0 }))
+    }
+  }
+
+  best
 }
 
 inline fn Planner.lay_out(edit self) {

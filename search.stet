@@ -48,7 +48,7 @@ pub data Choices {
   trail: Words = [0; group_blocks],
 }
 
-// One block's choice, for claims.
+// One block's choice.
 pub data Choice { bits: Int, eligible: u16 = all_pairs, spike_above: Int, splits: u64, trail: u64 }
 
 pub spec fn Choices.in_lane(self, lane: Lane) -> Choice {
@@ -135,6 +135,32 @@ pub data Marks { error: Error, splits: u16 = 0, spikes: u16 = 0, last_rows: u64 
 
 pub spec fn Marks.is_within(self, rows: Int) -> Bool {
   not has_pair(@splits, 0) and every pair in 0..block_pairs { nibble(@last_rows, pair) < rows }
+}
+
+pub inline fn Marks.choice(self, width: Width) -> Choice {
+  Choice {
+    bits: split_bits * @splits.count_ones() + spike_bits(width) * @spikes.count_ones(),
+    eligible: @spikes,
+    spike_above: 0,
+    splits: @splits,
+    trail: trail_of(@splits, @last_rows),
+  }
+}
+
+// Replaces one lane's choice.
+pub inline fn Choices.set(edit self, lane: Lane, marks: Marks, width: Width) {
+  claim never panics
+  claim every k in 0..group_blocks {
+    @in_lane(k) == if k == lane { marks.choice(width) } else { (old self).in_lane(k) }
+  }
+
+  choice = marks.choice(width)
+  @error[lane] = marks.error
+  @bits[lane] = choice.bits
+  @eligible[lane] = choice.eligible
+  @spike_above[lane] = choice.spike_above
+  @splits[lane] = choice.splits
+  @trail[lane] = choice.trail
 }
 
 pub type Saving = Int where 0 <= it <= 1 << 41
@@ -231,7 +257,7 @@ pub simd fn find_best(
 }
 
 // Returns the price that a search uses for this one.
-inline fn rounded(price: Price) -> Price {
+pub inline fn rounded(price: Price) -> Price {
   claim result < coarse_price or result % 8 == 0
 
   if price < coarse_price { price } else { price.round_up(1 << price_fraction_bits) }

@@ -2,13 +2,15 @@
 //
 // It holds an auction in which the price of a bit falls by half in each round. Every block that
 // could gain bids for its best choice at that price, and the bids that save the most error for each
-// bit are met first. So a block always ends with its best choice at some price.
+// bit are met first. So a block ends with its best choice at some price. If that may be far from
+// the best for the frame, the blocks then trade, and any bits that this frees are auctioned again.
 
 import sorted
 import ./block { Layout, block_pairs, block_samples, spike_bits, split_bits }
 import ./errors { Errors }
 import ./quantizer { Width }
 import ./search { Choice, Price }
+import ./trading { Ending }
 
 // A block sits out a round unless its error is this many times what one split has to save. One
 // split seldom removes most of an error, so this skips many searches, and costs under 0.1 dB.
@@ -48,8 +50,16 @@ pub fn Planner.plan(edit self, samples: [i16], spare_bits: Int) {
     bidder.has_left = false
   }
 
+  ending = @hold_auction(spare_bits, opening_price)
+  (blocks, held) = (@bidders.map(bidder => bidder.errors), @bidders.map(bidder => bidder.choice))
+  traded = trading.trade(blocks, held, @width, ending) else return
+  for n, edit bidder in @bidders { (bidder.choice, bidder.has_left) = (traded[n], false) }
+  _ = @hold_auction(spare_bits - traded.sum(choice => choice.bits), ending.price)
+}
+
+fn Planner.hold_auction(edit self, for_sale: Int, first_price: Price) -> Ending {
   @patience = max(@bidders.size / 4, 4)
-  var spare = spare_bits, price = opening_price, max_halvings = 8
+  var spare = for_sale, price = first_price, max_halvings = 8, unmet = 0, unsold = 0
   while spare > 0 and price > 0 {
     var highest = 0
     for edit bidder in @bidders {
@@ -65,12 +75,19 @@ pub fn Planner.plan(edit self, samples: [i16], spare_bits: Int) {
     // While bits are plentiful, several rounds are held as one. That's called off if not every bid
     // could be met, since such large bids would share out the last bits badly.
     halvings = min(1 + spare / (plentiful_bits * @bidders.size), max_halvings)
-    if @hold_round(price >> halvings, spare, must_meet_all: halvings > 1) is some(sold) {
+    if @hold_round(price >> halvings, spare, must_meet_all: halvings > 1) is some(sale) {
       price >>= halvings
-      spare -= sold
+      spare -= sale.bits
+      if unmet == 0 { (unmet, unsold) = (sale.unmet, spare) }
     } else {
       max_halvings = halvings / 2
     }
+  }
+
+  if unmet == 0 {
+    Ending { spare, price, unsold: 0 }
+  } else {
+    Ending { spare, price: unmet, unsold }
   }
 }
 
@@ -78,14 +95,17 @@ pub fn Planner.layout(self, block: Size) -> Layout {
   search.layout_of(@bidders[block].errors, @width, @bidders[block].choice)
 }
 
-// Returns the bits that were sold, or none if the round was called off.
-fn Planner.hold_round(edit self, price: Price, spare: Int, must_meet_all: Bool) -> Int? {
+// The bits that a round sold, and the worth of the best bid that it couldn't meet, or else 0.
+data Sale { bits: Int = 0, unmet: Price = 0 }
+
+// Returns none if the round was called off.
+fn Planner.hold_round(edit self, price: Price, spare: Int, must_meet_all: Bool) -> Sale? {
   least_stake = search.saving_needed(bid_margin * cheapest_bits(@width), price)
   var count = 0, wanted = 0
   for n, bidder in @bidders {
     if bidder.stake() <= least_stake { continue }
     choice = search.best_at(bidder.errors, @width, price)
-    if choice.bits == bidder.choice.bits { continue }
+    if choice.bits <= bidder.choice.bits { continue }
 
     @bids[count] = Bid { bidder: n, choice, worth: search.break_even(bidder.choice, choice) }
     count += 1
@@ -97,12 +117,13 @@ fn Planner.hold_round(edit self, price: Price, spare: Int, must_meet_all: Bool) 
     sorted.sort_unstable(edit @bids[..count], (a, b) => a.worth > b.worth)
   }
 
-  var sold = 0
+  var sale = Sale {}
   for bid in @bids[..count] {
-    sold += @bidders[bid.bidder].buy(bid.choice, @width, spare - sold, edit @patience)
+    sale.bits += @bidders[bid.bidder].buy(bid.choice, @width, spare - sale.bits, edit @patience)
+    if @bidders[bid.bidder].has_left { sale.unmet = max(sale.unmet, bid.worth) }
   }
 
-  sold
+  sale
 }
 
 fn cheapest_bits(width: Width) -> Int { min(split_bits, spike_bits(width)) }

@@ -15,8 +15,15 @@ const price_fraction_bits = 3
 pub const prohibitive = ((1 << 33) / split_bits) << price_fraction_bits
 pub type Price = Int where 0 <= it <= prohibitive
 
-// `bits` is what the splits and spikes take. `layout_of` finds the spikes again from `price`.
-pub data Choice { error: Int = 0, bits: Int = 0, splits: u16 = 0, price: Price = prohibitive }
+// `bits` is what the splits and spikes take. `layout_of` finds the spikes again from `price`,
+// unless the choice is from a menu, and has its layout in `listed`.
+pub data Choice {
+  error: Int = 0,
+  bits: Int = 0,
+  splits: u16 = 0,
+  price: Price = prohibitive,
+  listed: Layout? = none,
+}
 
 // Returns the lowest price at which `bits` aren't worth taking to save this much error.
 pub fn price_of(error: Int, bits: Int) -> Price {
@@ -48,9 +55,14 @@ fn bits_cost(bits: Int, price: Price) -> Int {
 // Returns the choice with no split and no spike.
 pub fn plain(errors: Errors) -> Choice { Choice { error: errors.best_shared().1 } }
 
+// A high price has no fraction.
+pub fn rounded(price: Price) -> Price {
+  if price < 1 << 24 { price } else { price.round_up(8) }
+}
+
 // This is the Viterbi algorithm. It keeps the best path so far that ends at each exponent.
 pub fn best_at(errors: Errors, width: Width, asked: Price) -> Choice {
-  price = if asked < 1 << 24 { asked } else { asked.round_up(8) }  // A high price has no fraction.
+  price = rounded(asked)
   split = bits_cost(split_bits, price)
   spike = bits_cost(spike_bits(width), price)
 
@@ -72,6 +84,8 @@ pub fn best_at(errors: Errors, width: Width, asked: Price) -> Choice {
 
 // Works out the exponents and spikes of a choice, which the search didn't keep.
 pub fn layout_of(errors: Errors, width: Width, choice: Choice) -> Layout {
+  if choice.listed is some(listed) { return listed }
+
   spike = bits_cost(spike_bits(width), choice.price)
   spike_above = u32(min(spike >> error_shift, u32.max_value()))
 

@@ -65,6 +65,45 @@ pub proof fn a_plain_choice_is_sound(
   }
 }
 
+pub proof fn a_marked_choice_is_sound(
+  marks: Marks,
+  samples: Block,
+  lowest: Exponent,
+  width: Width,
+) {
+  require marks.is_within(top_exponent(width) + 1 - lowest)
+
+  spec choice = marks.choice(width)
+  claim choice.is_sound(samples, lowest, width)
+
+  prove every k in 0..block_pairs { lowest + choice.row(15 - k) <= top_exponent(width) }
+  prove every pair in 0..block_pairs { lowest + choice.row(pair) <= top_exponent(width) } by {
+    prove choice.row(pair) == choice.row(15 - (15 - pair))
+  }
+
+  only_eligible_pairs_are_spikes(choice.layout(lowest), samples, width, block_pairs)
+}
+
+proof fn only_eligible_pairs_are_spikes(layout: Layout, samples: Block, width: Width, n: Int) {
+  require 0 <= n <= block_pairs
+
+  claim layout.spikes_before(samples, width, n) <= pairs_before(layout.eligible, n)
+  claim pairs_before(layout.eligible, block_pairs) == layout.eligible.count_ones() by bits
+
+  if n > 0 {
+    only_eligible_pairs_are_spikes(layout, samples, width, n - 1)
+    one_more_in_mask(layout.eligible, n - 1)
+  }
+}
+
+spec fn pairs_before(mask: u16, end: Int) -> Int {
+  (u32(mask) & ((u32(1) <<% (end & 31)) -% 1)).count_ones()
+}
+
+proof fn one_more_in_mask(mask: u16, pair: Pair) {
+  claim pairs_before(mask, pair + 1) == pairs_before(mask, pair) + Int(has_pair(mask, pair)) by bits
+}
+
 proof fn a_zero_is_no_spike(layout: Layout, samples: Block, width: Width, n: Int) {
   require layout.suits(width), 0 <= n <= block_pairs
 

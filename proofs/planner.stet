@@ -109,6 +109,27 @@ spec fn Planner.has_sold(self, before: Planner, bits: Int) -> Bool {
     and @bits_of(:winners) <= before.bits_of(:winners) + bits
 }
 
+// Whether every block wants a sound choice, and holds no more than it did `before`.
+spec fn Planner.has_proposal(self, before: Planner) -> Bool {
+  @is_open()
+    and @keeps_members(before)
+    and @bits_of(:holders) == before.bits_of(:holders)
+    and every group in @groups { group.has_proposal(@width) }
+}
+
+spec fn proposed_bits(groups: [Group]) -> Int { groups.sum(group => group.proposed_bits()) }
+
+spec fn Planner.rows_of(self, block: Int) -> Int {
+  seat = @seat(block)
+  (@groups.get(seat / group_blocks)?.members.ranges else errors.Ranges {}).rows_in(
+    seat % group_blocks
+  )
+}
+
+spec fn Terms.is_for(self, blocks: Int) -> Bool {
+  @buyer < blocks and if @seller is some(seller) { seller < blocks } else { true }
+}
+
 spec fn Planner.is_waiting(self, seat: Int) -> Bool {
   0 <= seat < @groups.size * group_blocks
     and has_lane(@groups[seat / group_blocks].waiting, seat % group_blocks)
