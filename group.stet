@@ -240,14 +240,16 @@ pub inline fn Group.settle(edit self, mask: u8, width: ProofOnly<Width>) {
   prove every n in 0..group_blocks + 1 { @bits_in(n, 0) <= (old self).bits_in(n, mask) }
 }
 
-pub inline fn Group.appraise(edit self) {
+pub type FinerBits = Int where 0 <= it <= 6
+
+pub inline fn Group.appraise(edit self, finer_bits: FinerBits) {
   claim identical(self, Group { ..old self, worth: @worth, waiting: @bidders, winners: 0 })
   claim @bits_with(0) == (old self).bits_with(0)
 
   // In a lane with no bid, `wanted` has no meaning, and with no extra bits the worth is 0.
   var savings: [Saving; group_blocks] = [0; group_blocks]
   for lane in 0..group_blocks {
-    savings[lane] = max(@held.error[lane] - @wanted.error[lane], 0)
+    savings[lane] = max(@held.error[lane] - @wanted.error[lane], 0) << finer_bits
   }
 
   for lane in 0..group_blocks { @worth[lane] = search.price_of(savings[lane], @extra[lane]) }

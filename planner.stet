@@ -11,7 +11,7 @@ import sorted
 import ./block { Block, Blocks, Layout, block_pairs, block_samples, spike_bits, split_bits }
 import ./deal { Change, Offer, Offers, Pick, Spare, Swaps }
 import ./errors { ErrorStrip, Strip, has_blocks, max_strips, row_strips }
-import ./group as grouping { Buyers, Group, Holding, Members, cheapest_bits }
+import ./group as grouping { Buyers, FinerBits, Group, Holding, Members, cheapest_bits }
 import ./lanes { Lane, Lanes, group_blocks, has_lane, lanes_where, largest }
 import ./menu { Capped, Menu }
 import ./quantizer { Width }
@@ -138,7 +138,7 @@ simd fn Planner.hold_auction(edit self, for_sale: Spare, first_price: Price) -> 
     if @hold_round(price >> halvings, spare, must_meet_all: halvings > 1) is some(sold) {
       price >>= halvings
       spare -= sold
-      if unmet == 0 { (unmet, unsold) = (@best_unmet_bid(), spare) }
+      if unmet == 0 { (unmet, unsold) = (@best_unmet_bid(price), spare) }
     } else {
       max_halvings = halvings / 2
     }
@@ -151,8 +151,8 @@ simd fn Planner.hold_auction(edit self, for_sale: Spare, first_price: Price) -> 
   }
 }
 
-// Returns the worth of the best bid that the last round couldn't meet, or else 0.
-inline fn Planner.best_unmet_bid(self) -> Price {
+// Returns the worth of the best bid that the last round, at this price, couldn't meet, or else 0.
+inline fn Planner.best_unmet_bid(self, price: Price) -> Price {
   claim never panics
 
   var best: Price = 0
@@ -163,7 +163,7 @@ inline fn Planner.best_unmet_bid(self) -> Price {
     }
   }
 
-  best
+  (best + (1 << finer_bits(price)) - 1) >> finer_bits(price)
 }
 
 inline fn Planner.lay_out(edit self) {
@@ -415,7 +415,7 @@ inline fn Planner.hold_round(edit self, price: Price, spare: Int, must_meet_all:
     if must_meet_all and wanted > spare { return none }
   }
 
-  if wanted > spare { return @ration(spare) }
+  if wanted > spare { return @ration(spare, price) }
 
   @settle(:bidders)
   wanted

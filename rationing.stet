@@ -9,10 +9,16 @@ const max_unsorted_groups = 16
 // would take most of the time. So only this many slow ones may.
 fn full_patience(blocks: Size) -> Size { max(blocks / 4, 4) }
 
+// When a frame is all but exact, most bids are worth under an eighth, and would tie. So in a round
+// at so low a price, their worths have this many more bits.
+inline fn finer_bits(price: Price) -> FinerBits {
+  if price < 4 { 6 } else { 0 }
+}
+
 data Bid { seat: Size = 0, worth: Price = 0 }
 
 // Meets bids in order of worth, when there isn't room for all of them. Returns the bits sold.
-simd fn Planner.ration(edit self, spare: Int) -> Int {
+simd fn Planner.ration(edit self, spare: Int, price: Price) -> Int {
   proved require @is_open() and spare >= 0 and every group in @groups { group.has_bid(@width) }
 
   claim never panics
@@ -23,7 +29,7 @@ simd fn Planner.ration(edit self, spare: Int) -> Int {
     invariant every k in 0..n { @groups[k].is_rationed(@width) }
     invariant bits_of(@groups[..n], :winners) == bits_of((old @groups)[..n], :holders)
 
-    group.appraise()
+    group.appraise(finer_bits(price))
   }
 
   var left = spare

@@ -163,7 +163,7 @@ pub inline fn Choices.set(edit self, lane: Lane, marks: Marks, width: Width) {
   @trail[lane] = choice.trail
 }
 
-pub type Saving = Int where 0 <= it <= 1 << 41
+pub type Saving = Int where 0 <= it <= 1 << 47
 
 // Returns the lowest price at which `bits` aren't worth taking to save this much error. With fewer
 // than two bits, there's nothing to buy, and the price is 0.

@@ -101,13 +101,16 @@ data Sale { bits: Int = 0, unmet: Price = 0 }
 // Returns none if the round was called off.
 fn Planner.hold_round(edit self, price: Price, spare: Int, must_meet_all: Bool) -> Sale? {
   least_stake = search.saving_needed(bid_margin * cheapest_bits(@width), price)
+  finer = if price < 4 { 64 } else { 1 }  // At so low a price, most worths would tie.
   var count = 0, wanted = 0
   for n, bidder in @bidders {
     if bidder.stake() <= least_stake { continue }
     choice = search.best_at(bidder.errors, @width, price)
     if choice.bits <= bidder.choice.bits { continue }
 
-    @bids[count] = Bid { bidder: n, choice, worth: search.break_even(bidder.choice, choice) }
+    saving = finer * (bidder.choice.error - choice.error)
+    worth = search.price_of(saving, choice.bits - bidder.choice.bits)
+    @bids[count] = Bid { bidder: n, choice, worth }
     count += 1
     wanted += choice.bits - bidder.choice.bits
     if must_meet_all and wanted > spare { return none }
@@ -120,7 +123,7 @@ fn Planner.hold_round(edit self, price: Price, spare: Int, must_meet_all: Bool) 
   var sale = Sale {}
   for bid in @bids[..count] {
     sale.bits += @bidders[bid.bidder].buy(bid.choice, @width, spare - sale.bits, edit @patience)
-    if @bidders[bid.bidder].has_left { sale.unmet = max(sale.unmet, bid.worth) }
+    if @bidders[bid.bidder].has_left { sale.unmet = max(sale.unmet, bid.worth.ceil_div(finer)) }
   }
 
   sale
