@@ -1,9 +1,7 @@
 # Notes
 
 ## Open questions
-- What should a sample become if taking the offset out puts it past 16 bits, as -32768 less 600 does?
-  The ticket doesn't say. For now it stops at -32768 or 32767, and that isn't reported. Wrapping would
-  break rule 5, and refusing the buffer would stop the link whenever the radio clips (rules 6 and 11).
+None.
 
 ## What must always hold
 1. Every frame is exactly the size that I configured, whatever the signal does.
@@ -29,10 +27,10 @@
     of 100 pairs or more, and with any offset.
 12. How I cut my buffers never changes the link frames, and a call that's refused changes nothing.
 13. Neither end's memory grows with the stream, and I can run both without allocating for each frame.
-14. While I set no offset, or only (0, 0), my link frames are byte for byte what they were before
-    senders had offsets.
+14. Setting only the offset (0, 0) gives the same link frames, byte for byte, as setting none.
 15. Each pair is corrected just once, by the offset that was set when I gave it, and keeps its
     position. The corrected pairs are the stream. Padding and the pairs that a receiver fills are zeros.
+16. A corrected sample that would pass 16 bits stops at -32768 or 32767, and that isn't reported.
 
 ## Other rules
 - A frame needn't be the best possible one, and one more spare byte needn't make it better.

@@ -120,6 +120,7 @@ In that format, noise with an RMS level of 30 and that offset comes back 10.5 dB
 ### What a receiver can't know
 - **That the last frames were lost.** A gap only shows when a later frame comes, so the recording just ends early. If its length matters, send that some other way.
 - **That the sender restarted within the limit.** If the new stream's frames are no further than the limit from what's due, they look like the old stream's. Those before it are dropped as late, and the rest carry on from the old samples, with no jump. Make a new receiver if you know of a restart.
+- **That a frame from beyond the limit is a repeat.** It looks like a restart, so it's a jump, and is delivered again. The next frame may then fill zeros over time that was already delivered. With 256 pairs in a frame and a limit of 1,000, give it frames at 0, 256, 512, 768, 0 and 1,024. The fifth is a jump, and the last comes after 768 pairs of zeros, though none were lost.
 - **Who made a frame.** The checksum misses about one in four billion randomly damaged frames, and anyone can forge it.
 
 ## Choosing a format

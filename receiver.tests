@@ -66,6 +66,23 @@ test "with a limit below a frame's pairs, even an immediate repeat is a jump" {
   expect receiver.receive(full_frame) == :jump(alone_at(0))
 }
 
+test "after a repeat from beyond the limit, zeros fill time that was already delivered" {
+  format = LinkFormat(428, 256, 6)
+  samples = List.filled_by(512, n => i16(n % 41 - 20))
+  var receiver = Receiver(format, 1000)
+  for position in [0, 256, 512, 768] {
+    expect receiver.receive(model.frame(format.inner, position, samples))
+      == :on_time(Delivery { position, filled: 0, pairs: 256 })
+  }
+
+  expect receiver.receive(model.frame(format.inner, 0, samples))
+    == :jump(Delivery { position: 0, filled: 0, pairs: 256 })
+  expect receiver.receive(model.frame(format.inner, 1024, samples))
+    == :after_gap(Delivery { position: 1024, filled: 768, pairs: 256 })
+  expect receiver.samples() == zeros(768) + samples
+  expect receiver.totals == Totals { delivered: 6, damaged: 0, late: 0, jumps: 1, filled: 768 }
+}
+
 test "a damaged frame leaves what's due as it was" {
   for frame in damaged_frames() {
     var receiver = Receiver(LinkFormat(17, 4, 4), 8)

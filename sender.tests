@@ -83,6 +83,19 @@ test "the offset is taken out of each pair, and not out of the padding" {
   expect sender.frames_from(:flush) == [short_frame]
 }
 
+test "setting only (0, 0) gives the same frames as setting no offset" (seed: Int) {
+  var rng = random.new(seed)
+  format = any_link_format(edit rng, 40)
+  var with_zeros = Sender(format), with_none = Sender(format)
+  for _ in 0..4 {
+    call: Call = :send(any_signal(edit rng, rng.below(3 * format.inner.pairs)))
+    with_zeros.set_offset(0, 0)
+    expect with_zeros.frames_from(call) == with_none.frames_from(call)
+  }
+
+  expect with_zeros.frames_from(:flush) == with_none.frames_from(:flush)
+}
+
 test "a new offset leaves the held pairs as they are" {
   var sender = Sender(LinkFormat(17, 4, 4))
   expect sender.frames_from(:send([1, -2])) == []
