@@ -1,4 +1,5 @@
 import random
+import ./bench/pulses
 import ./bench/recording { Part }
 import ./formats { any_format, format_with }
 import ./model
@@ -170,6 +171,13 @@ test "every split and spike pays on pulses that clip" {
   format = each(Format(416, 256, 6), Format(1472, 1024, 4), Format(158, 256, 2))
   samples = recording.square_pulses(1024) + recording.pulses(64_000.0, 1024)
   for part in samples.chunks(format.frame_samples()) { expect_rules_kept(format, part) }
+}
+
+test "every split and spike pays on drawn pulses, whose blocks often trade" (seed: Int) {
+  var rng = random.new(seed)
+  formats = pulses.promised_formats()
+  format = formats[rng.below(formats.size)]
+  expect_rules_kept(format, pulses.any_pulses(edit rng).listen(format.pairs))
 }
 
 test "every split and spike pays in a frame of several groups" (seed: Int, has_ties: Bool) {
@@ -389,11 +397,20 @@ test "pulses stay that near the best possible once a radio's offset is out of th
   expect_near_best(recording.with_offset(heard, -i, -q), width)
 }
 
-// Greedy sharing leaves these 0.6 and 1.3 dB above the least errors, which are 2,494 and 145.
-// That's less than one unit for each of their 512 frames.
+// The least errors are 2,494 and 145. The bound would allow a unit more for each of 512 frames.
 test "pulses that could be all but exact get no worse than they are" {
-  expect stream_error(Format(734, 256, 11), recording.pulses(500.0, 1 << 17)) <= 2858
-  expect stream_error(Format(926, 256, 14), recording.pulses(4000.0, 1 << 17)) <= 197
+  expect stream_error(Format(734, 256, 11), recording.pulses(500.0, 1 << 17)) <= 2525
+  expect stream_error(Format(926, 256, 14), recording.pulses(4000.0, 1 << 17)) <= 159
+}
+
+test "the benchmark's four kinds of signal have no more error than an earlier version gave them" {
+  (format, earlier) = each(
+    (Format(416, 256, 6), [4_516_861, 19_630_217, 18_110_968, 137_155_909]),
+    (Format(1472, 1024, 4), [36_639_156, 39_545_327, 40_972_741, 45_558_544]),
+    (Format(160, 64, 9), [55_854, 71_022, 174_765, 2_255_156]),
+  )
+  part = each(Part.all)
+  expect stream_error(format, recording.listen(part, 1 << 17)) <= earlier[Int(part)]
 }
 
 test "a frame with a split and a spike, as an earlier version packed it" {
