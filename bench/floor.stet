@@ -3,7 +3,7 @@
 
 import blockfloat { Format, LinkFormat, Offset, Packer, Receiver, Sender }
 import random
-import ../bench/pulses { Pulses, steady }
+import ../bench/pulses { Pulses, noisy, steady }
 import ../bench/recording { Part }
 import ../bench/timing { pack_frames, rate_of, send_all }
 
@@ -89,7 +89,8 @@ fn check_formats(sent: [i16], signal: Str, tries: Int) {
 // as well as the floor.
 type Control { packer: Packer, sent: List<i16>, frames: List<u8> }
 
-const min_turns = 5
+// One slow turn of the control would let a slow call pass.
+const min_turns = 2
 
 fn Control.new(pairs: Size) -> Control {
   (format, sent) = (Format(416, 256, 6), recording.square_pulses(pairs))
@@ -153,10 +154,50 @@ fn check_haggling_pulses() {
   control.check_packing(Format(1472, 1024, 4), steady(8, 5, 0, -70_319), 0.35)
 }
 
+// Only packing and sending depend on how the bits are shared out.
+fn check_sharing(sent: [i16], signal: Str) {
+  for format in pulses.promised_formats() {
+    title = "on {signal} in ({format.frame_bytes}, {format.pairs}, {format.width})"
+    var frames = format.pack(sent), packer = Packer(format)
+    check_rate(
+      "pack_frame, {title},",
+      max_pulse_tries,
+      () => pack_frames(edit packer, sent, edit frames),
+    )
+
+    var sender = Sender(LinkFormat(format.frame_bytes + 12, format.pairs, format.width))
+    check_rate(
+      "send, {title} plus 12 bytes,",
+      max_pulse_tries,
+      () => send_all(edit sender, sent, edit frames),
+    )
+  }
+}
+
+// These need trades to keep the bound on error, which mustn't cost them the rate.
+fn check_trading_pulses() {
+  for signal in [
+    noisy(128, 4, 200),
+    noisy(128, 3, 200),
+    noisy(40, 1, 10),
+    noisy(64, 8, 1),
+    steady(256, 7, 17_500, 0),
+    steady(291, 6, 40_000, -40_000),
+    steady(204, 8, 40_000, 0),
+  ] {
+    check_sharing(signal.listen(recording_pairs), "{signal}")
+  }
+
+  for level in [200, 10_000] {
+    check_sharing(recording.pulses(F64(level), recording_pairs), "pulses of level {level}")
+  }
+}
+
 fn main() {
   check_haggling_pulses()
   check_drawn_pulses()
   check_steady_pulses()
+  check_trading_pulses()
   check_formats(pulses.keyed_carrier.listen(recording_pairs), "a keyed carrier", max_pulse_tries)
 
   for part in Part.all {
