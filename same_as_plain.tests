@@ -1,6 +1,7 @@
 // Compares the package with its plain version, byte for byte.
 
 import random
+import ./bench/pulses
 import ./bench/recording { Part }
 import ./blockfloat { Format, Packer }
 import ./formats { any_format, format_with }
@@ -42,6 +43,12 @@ test "pulses that clip pack as they do in the plain version" {
   format = Format(64 * width + 30, 256, width)
   expect_same_frames(format, recording.square_pulses(1024))
   expect_same_frames(format, recording.pulses(64_000.0, 1024))
+}
+
+test "drawn pulses of every kind pack as they do in the plain version" (seed: Int) {
+  var rng = random.new(seed)
+  formats = pulses.promised_formats()
+  expect_same_frames(formats[rng.below(formats.size)], pulses.any_pulses(edit rng).listen(1024))
 }
 
 test "any small frame packs as it does in the plain version" (seed: Int) {
