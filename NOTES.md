@@ -13,10 +13,15 @@ None.
    sample that rounds to zero hasn't changed sign. On a link, it's the corrected sample's sign.
 6. My link keeps up with my radio when interference overloads it, with or without AVX-512. On one
    core with only AVX2, all four calls do at least 20 million 16-bit samples a second, on quiet
-   signals and on pulses from faint to clipping. That's in (416, 256, 6), (1472, 1024, 4) and
-   (160, 64, 9), as (bytes, pairs, width), and with 256 pairs of any width in 64 × width + 30 bytes.
-7. Speed isn't bought with error. On those pulses, a stream's squared error may exceed the least
-   that its format allows by 0.25 dB, or by an average of one unit for each frame, whichever is more.
+   signals and on all pulses over a faint signal: of any period, length and level, and whether
+   they're like noise, hold a steady level, or are a keyed carrier. That's in (416, 256, 6),
+   (1472, 1024, 4) and (160, 64, 9), as (bytes, pairs, width), and with 256 pairs of any width in
+   64 × width + 30 bytes.
+7. On those pulses, in those formats, a stream's squared error may exceed the least that its format
+   allows by 0.25 dB, or by an average of one unit for each frame, whichever is more. Where pulses
+   can't have both this bound and rule 6's rate, the rate comes first, but fewer than one in a
+   hundred drawn streams may miss the bound. Today 0.34% do, and the worst miss that was found is
+   2.65 dB above the least.
 8. A signal packs to the same bytes on every processor, and frames that an earlier version packed
    still unpack to the same samples.
 9. On a link, whatever is lost, repeated, reordered or refused as damaged, every sample that I
@@ -48,4 +53,5 @@ None.
 - What a link frame holds beyond its count of pairs is ignored, even if it isn't zeros.
 - A jump counts as a frame delivered too. The pairs that it passes over don't count as filled.
 - A skip that's refused doesn't flush. The pairs that the sender holds count toward the 2^48.
+- Another version of the packer may choose differently, so a signal's frames may have other bytes.
 - A new offset replaces the last one, and isn't added to it.

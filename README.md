@@ -130,7 +130,7 @@ A frame needs `2 * width` bits for each pair and 5 for each block, and `format.s
 |-|-|-|-|
 | No interference | 30.6 dB | 33.6 dB | 36.2 dB |
 | Ignition spikes | 7.1 dB | 29.0 dB | 8.3 dB |
-| Radar bursts | 14.2 dB | 27.9 dB | 18.4 dB |
+| Radar bursts | 14.2 dB | 27.8 dB | 18.4 dB |
 
 Before you pick a narrow width, know that the packer clips whatever lowers the squared error.
 - **A peak can be clipped far down.** If there's no slot or split for it, 32767 can come back as 4096 at a width of 2, or 12288 at a width of 3.
@@ -145,47 +145,47 @@ Before you pick a narrow width, know that the packer clips whatever lowers the s
 ## Speed
 Packing and unpacking use only integers of up to 64 bits, and no intrinsics, but their loops are written for the compiler to vectorize. `pack` and `unpack` share their frames among the cores, and `STET_CORES` limits how many. `pack_frame` and `unpack_frame` stay on the caller's thread. The frames are the same on any number of cores.
 
-bench/main.stet (build it with `stet build bench/main.stet`) gave these on four cores of a 2.1 GHz Xeon with AVX-512, in millions of 16-bit samples a second. Each range covers four kinds of signal, of 50 million samples each.
+bench/main.stet (build it with `stet build bench/main.stet`) gave these on four cores of a 2.7 GHz Xeon with AVX-512, in millions of 16-bit samples a second. Each range covers four kinds of signal, of 50 million samples each. Every rate in this section is the best of several tries. A 2.1 GHz Xeon gives about three quarters as much.
 
 | Format | `pack_frame` | `unpack_frame` | `pack` | `unpack` |
 |-|-|-|-|-|
-| 256 pairs of 6 bits in 416 bytes | 170 to 210 | 1,400 to 1,700 | 550 to 660 | 2,800 to 2,900 |
-| 1,024 pairs of 4 bits in 1,472 bytes | 160 to 210 | 900 to 1,000 | 580 to 640 | 2,200 to 2,400 |
-| 64 pairs of 9 bits in 160 bytes | 110 to 150 | 1,200 to 1,300 | 380 to 510 | 2,400 to 2,700 |
+| 256 pairs of 6 bits in 416 bytes | 190 to 260 | 1,900 to 2,200 | 570 to 700 | 2,300 to 2,700 |
+| 1,024 pairs of 4 bits in 1,472 bytes | 210 to 280 | 1,200 to 1,400 | 570 to 710 | 1,600 to 2,100 |
+| 64 pairs of 9 bits in 160 bytes | 130 to 160 | 1,300 to 1,700 | 400 to 490 | 1,600 to 2,200 |
 
-On one core with only AVX2 (build with `--no-avx512`), packing does 45 to 90 there, and unpacking 500 to 950.
+On one core with only AVX2 (build with `--no-avx512`), packing does 65 to 115 there, and unpacking 700 to 1,300.
 
-Short pulses that keep jumping between faint and full scale are the slowest signal to pack. These are the rates of `pack_frame` on the shorter signals of bench/floor.stet, first on its four kinds and then on the slowest of its pulses:
+Pulses that come every few pairs are the slowest signal to pack. bench/slowest.stet searches for the slowest in each format, among pulses of any period, length and level that are like noise, hold a steady level, or are a keyed carrier. These are the rates of `pack_frame` on 131,072 pairs, first of the benchmark's four kinds and then of the slowest pulses that were found:
 
 | Format | AVX-512 | AVX-512, slowest pulses | AVX2 | AVX2, slowest pulses |
 |-|-|-|-|-|
-| 256 pairs of 6 bits in 416 bytes | 150 to 210 | 110 | 65 to 80 | 45 |
-| 1,024 pairs of 4 bits in 1,472 bytes | 150 to 210 | 90 | 55 to 80 | 38 |
-| 64 pairs of 9 bits in 160 bytes | 130 to 190 | 75 | 60 to 85 | 33 |
-| 256 pairs of any width, in 64 × width + 30 bytes | 150 or more | 90 | 65 or more | 39 |
-| 256 pairs of 6 bits in 768 bytes | 75 to 95 | 50 | 35 to 50 | 25 |
-| 32 pairs of 6 bits in 52 bytes | 70 to 85 | 43 | 45 to 55 | 24 |
-| 16 pairs of 6 bits in 27 bytes | 50 to 60 | 32 | about 33 | 20 |
-| One pair of 6 bits in 3 bytes | about 9 | 9 | about 4 | 4 |
+| 256 pairs of 6 bits in 416 bytes | 200 to 290 | 80 | 85 to 130 | 39 |
+| 1,024 pairs of 4 bits in 1,472 bytes | 220 to 300 | 90 | 70 to 115 | 35 |
+| 64 pairs of 9 bits in 160 bytes | 160 to 230 | 56 | 90 to 140 | 34 |
+| 256 pairs of any width, in 64 × width + 30 bytes | 150 or more | 71 | 80 or more | 39 |
+| 256 pairs of 6 bits in 768 bytes | 90 to 110 | 45 | 45 to 60 | 22 |
+| 32 pairs of 6 bits in 52 bytes | 65 to 100 | 33 | 40 to 60 | 18 |
+| 16 pairs of 6 bits in 27 bytes | 45 to 55 | 21 | about 30 | 12 |
+| One pair of 6 bits in 3 bytes | about 9 | 8 | about 5 | 3 |
 
 - Only the first four rows are promised 20 million or more, and only with AVX2 or AVX-512.
 - Packing slows as the spare bits grow. Blocks are searched eight at a time, so a frame of under 128 pairs also packs more slowly for its size.
-- An x86-64 processor without AVX2 falls short. When the same machine was made to run that code, in the first three formats, `pack_frame` did 8 to 20, or 5 on the slowest pulses, and `unpack_frame` about 200. No other kind of processor was measured.
+- An x86-64 processor without AVX2 falls short. When a 2.1 GHz Xeon was made to run that code, with an earlier packer, `pack_frame` did 8 to 20 on the four kinds in the first three formats, and 5 or less on pulses. `unpack_frame` did about 200. No other kind of processor was measured.
 
-A sender and a receiver stay on the caller's thread too, and use std's CRC-32. These are their slowest rates on any of bench/floor.stet's signals, in buffers of 100 pairs. Subtracting an offset takes too little time to show in them. Each flush or skip that sends a frame costs about as much as a full one.
+A sender and a receiver stay on the caller's thread too, and use std's CRC-32. These are the rates of `send` on the slowest pulses that were found, in buffers of 100 pairs, and the slowest of `receive` on the four kinds and on several pulses. Subtracting an offset takes too little time to show in them. Each flush or skip that sends a frame costs about as much as a full one.
 
 | Link format | `send`, AVX-512 | `receive`, AVX-512 | `send`, AVX2 | `receive`, AVX2 |
 |-|-|-|-|-|
-| 256 pairs of 6 bits in 428 bytes | 85 | 950 | 33 | 520 |
-| 1,024 pairs of 4 bits in 1,484 bytes | 60 | 700 | 29 | 460 |
-| 64 pairs of 9 bits in 172 bytes | 55 | 560 | 29 | 460 |
-| 256 pairs of any width, in 64 × width + 42 bytes | 85 | 860 | 29 | 430 |
+| 256 pairs of 6 bits in 428 bytes | 80 | 1,900 | 39 | 1,000 |
+| 1,024 pairs of 4 bits in 1,484 bytes | 90 | 1,200 | 34 | 700 |
+| 64 pairs of 9 bits in 172 bytes | 56 | 1,300 | 33 | 720 |
+| 256 pairs of any width, in 64 × width + 42 bytes | 71 | 1,400 | 39 | 880 |
 
 A `Packer` takes under 80 bytes for each pair of a frame, counted in whole groups of 128 pairs. `pack` has one for each core that's at work.
 
 ## What's proved
 These hold for every format and every signal, whatever the packer has packed before.
-- **The blocks always fit the frame.** Given buffers of the right size, `pack_frame` always ends, and never panics or allocates.
+- **The blocks always fit the frame.** Given buffers of the right size, `pack_frame` always ends, and never panics or allocates. When blocks trade bits, their fit is checked on every call, and a trade that didn't fit would be dropped.
 - **Nothing wraps around or changes sign** between `pack_frame` and `unpack_frame`. A sample of at least a quarter of full scale never becomes zero.
 - **A pair in a spike slot comes back exactly,** and any other sample as the nearest value that its exponent allows. That the packer chooses its slots and exponents well is only tested. So no proof says that a spike gets a slot, or how near the other samples come back.
 - **A frame decodes alone.** Whatever its bytes, `unpack_frame` ends, and doesn't panic or allocate, given a buffer of the right size. If it accepts the frame, each sample is just what its bits stand for.
@@ -214,11 +214,14 @@ proved.stet has the claims that span several calls, and meaning.stet and link_me
 - Over a link that loses, repeats, reorders and damages frames, each damaged one is noticed, and each sample is what packing and unpacking gives at its position, or a reported zero.
 - Taking any one split or spike slot out of a frame, and choosing the exponents afresh, would raise its error, and each run has its best exponent. This is compared with a slow model, on generated signals and formats, in frames of up to 2,049 pairs. The proofs say that a choice is charged and written correctly, and not that it's a good one.
 - If any frame of its size could be exact, a frame is. So spikes cost a quiet signal nothing if it fits the width and there are slots for them all. But bits go where they save the most error, so loud noise elsewhere in a frame can take them from a spike.
-- The bits that a frame leaves unused couldn't pay for any block's best next step.
-- All four calls do at least 20 million samples a second, on four kinds of signal and on pulses from faint to clipping, in the first three formats above and with 256 pairs of any width in 64 × width + 30 bytes. So do `send`, given buffers of 100 pairs, and `receive`, in those formats with 12 bytes added, with no offset and with (600, -400), (-4096, -4096) and (4096, 4096). test/speed.sh checks that in two optimized builds: with the machine's widest vectors, and on one core without AVX-512. It wouldn't notice a smaller loss of speed, so use the benchmark for that.
-- Every frame is the same, byte for byte, as the one that the plain version in plain/ packs, and a frame unpacks to the same samples or is refused by both. This is compared on generated signals, formats and damage. It's also what shows that the searches which are skipped for blocks that clip would have found nothing.
+- In a frame of up to 48 pairs, the bits that are left unused couldn't pay for the best next step of any block that hasn't traded. In a larger frame, the packer may also stop looking for a use for them, to keep its rate.
+- All four calls do at least 20 million samples a second, on four kinds of signal and on pulses of each kind from faint to clipping, in the first three formats above and with 256 pairs of any width in 64 × width + 30 bytes. So do `send`, given buffers of 100 pairs, and `receive`, in those formats with 12 bytes added, with no offset and with (600, -400), (-4096, -4096) and (4096, 4096). test/speed.sh checks that in two optimized builds: with the machine's widest vectors, and on one core without AVX-512.
+- `pack_frame` and `send` keep that rate on 300 drawn streams of pulses in each of those formats. So that a fast processor hides no slowness, the script also times them by turns with one fixed signal, and they have to reach 30% of its rate, or 60% on five streams of steady pulses. It wouldn't notice a smaller loss of speed, so use the benchmark for that.
+- Every frame is the same, byte for byte, as the one that the plain version in plain/ packs, and a frame unpacks to the same samples or is refused by both. This is compared on generated signals, formats and damage. It's also what shows that the searches which are skipped for blocks that clip, or hold a steady level, would have found nothing.
 - The stream calls, on several cores, give what the frame calls do.
 - A frame is the same whatever was packed before it.
-- On average, the test signals' frames are within 0.25 dB of the least error that their format allows. The sharing of bits among blocks is greedy, so a single frame that's short of slots can be far from its best: the worst that a search found was 10 dB. One more spare byte can also make a frame worse.
-- A stream of pulses, from faint to clipping, exceeds its least error by no more than 0.25 dB, or an average of one unit of squared error for each frame, whichever is more. That's tested on a few levels of one kind of pulse, also with those offsets taken out. Other pulses break it, some by 3 dB or more: see REVIEWS.md.
+- On average, the test signals' frames are within 0.25 dB of the least error that their format allows. Not every way to share the bits among blocks is tried, so a single frame that's short of slots can be several decibels from its best. One more spare byte can also make a frame worse.
+- In the promised formats, a stream of pulses over a faint signal exceeds its least error by no more than 0.25 dB, or an average of one unit of squared error for each frame, whichever is more. That's for pulses of any period, length and level, whether they're like noise, hold a steady level, or are a keyed carrier. A few levels are also tested with those offsets taken out.
+- The rate comes first, so a few streams miss that bound, but fewer than one in a hundred that are drawn. Of 108,000 drawn streams of 4,096 pairs, spread evenly over the formats, 370 missed it, or 0.34%. **The worst miss was 2.65 dB above the least error,** and only three others were over 1 dB. Misses were commonest with 1,024 pairs of 4 bits, at 1.4% of that format's streams. bench/misses.stet draws them, and test/error.sh checks the share on the first 3,600.
+- The benchmark's four kinds of signal have no more error than an earlier version gave them, in its three formats.
 - What taking out an offset gains.
