@@ -42,15 +42,11 @@ pub inline fn Swaps.add(edit self, change: Change) {
   swap = (change.error << max_swaps) + (1 << @count)
   @count += 1
   for at in max(steps, 0)..2 * reach + min(steps, 0) {
-    invariant every set in @best { -(@count << 57) <= set <= impossible }
-
     @best[at] = min(without[at], without[at - steps] + swap)
   }
 
   // Bits that are freed beyond the table's reach go unused.
   for at in max(2 * reach + steps, 0)..2 * reach {
-    invariant every set in @best { -(@count << 57) <= set <= impossible }
-
     @best[at] = min(without[at], without[2 * reach - 1] + swap)
   }
 }
@@ -103,11 +99,7 @@ pub fn best_deal<size>(
 
   var least = 0, best = Deal { picks: [:held, :held], swaps: 0 }
   for first in buyer.items[..buyer.count] {
-    invariant best.picks[0].suits(size) and best.picks[1].suits(size)
-
     for second in seller.items[..seller.count] {
-      invariant best.picks[0].suits(size) and best.picks[1].suits(size)
-
       set = swaps.best_within(spare - first.change.bits - second.change.bits)
       error = first.change.error + second.change.error + (set >> max_swaps)
       if error < least {

@@ -132,9 +132,6 @@ pub inline fn measure(
   edit own = strips[..rows * row_strips]
   for row in 0..rows {
     invariant every earlier in 0..row { has_row(own, earlier, blocks, ranges, width) }
-    invariant every k in 0..group_blocks {
-      errors.has_tried(row, k, blocks[k], ranges.lowest[k], width)
-    }
 
     spec before = own
     totals = measure_row(pairs, exponents, width, rows, row, edit own, blocks, proof_only(ranges))

@@ -56,8 +56,6 @@ pub inline fn Menu.fill(edit self, strips: [ErrorStrip], lane: Lane, rows: Int, 
   (@rows, @ceiling) = (rows, ceiling)
   var count = 0
   for number in 0..rows {
-    invariant 0 <= count <= number and every row in @kept { row.number < rows }
-
     row = row_of(strips, lane, number, ceiling)
     if count == 0 or row.gains_on(@kept[count - 1]) {
       @kept[count] = row
@@ -148,7 +146,6 @@ pub inline fn Menu.marks(self, splits: SplitCount, spikes: Size) -> Marks {
   var left = spikes
   var paths = [[u32(0); size]; block_pairs + 1]
   for earlier in reverse 0..splits + 1 {
-    invariant marks.is_within(@rows) and 0 < end <= block_pairs and 0 <= left < size
     invariant every k in 0..end { nibble(marks.last_rows, k) == 0 }
 
     row = @kept[@last_run(end, earlier, left, edit paths)]

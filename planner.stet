@@ -117,8 +117,10 @@ simd fn Planner.hold_auction(edit self, for_sale: Spare, first_price: Price) -> 
   var spare = for_sale, price = first_price, max_halvings = 8
   var unmet: Price = 0, unsold: Spare = 0
   while spare > 0 and price > 0 {
-    // Each block keeps its seat and a sound choice, and no bit is both held and spare.
+    // Each block keeps its seat and a sound choice.
     invariant @is_open() and @keeps_members(old self)
+
+    // No bit is both held and spare.
     invariant @bits_of(:holders) + spare <= (old self).bits_of(:holders) + for_sale
 
     // Each round lowers the price, unless it was called off, which one halving never is.

@@ -131,7 +131,6 @@ inline fn Planner.best_key(edit self, spare: Int) -> Int {
 
   var best = [0; group_blocks]
   for n in 0..@groups.size {
-    invariant @has_sold(old self, 0)
     invariant every k in 0..group_blocks {
       best[k] == 0 or (best[k] & 255 < n * group_blocks and @is_waiting(best[k] & 255))
     }

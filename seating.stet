@@ -93,6 +93,7 @@ pub inline fn sort(edit tickets: Tickets, count: Int) -> [u8; window_blocks] {
   prove every n in 0..count {
     places[n] < count and every k in 0..n { places[k] != places[n] }
   } by {
+    // Of two tickets, the smaller has more above it, so they don't share a place.
     prove every k in 0..n { places[k] != places[n] } by {
       a_larger_ticket_comes_first(before, count, k, n)
       a_larger_ticket_comes_first(before, count, n, k)
@@ -119,10 +120,6 @@ inline fn places_of(tickets: Tickets, count: Int) -> [u8; window_blocks] {
       invariant every k in 0..16 { above[k] == number_above(tickets, seen, own[k]) }
 
       for k in 0..16 {
-        invariant every n in 0..16 {
-          above[n] == number_above(tickets, if n < k { seen + 1 } else { seen }, own[n])
-        }
-
         above[k] = if other > own[k] { above[k] + 1 } else { above[k] }
       }
     }

@@ -37,11 +37,7 @@ inline fn Planner.is_in_doubt(self, ending: Ending) -> Bool {
   claim never panics
 
   var active = 0
-  for n, group in @groups {
-    invariant 0 <= active <= group_blocks * n
-
-    active += group.active_at(ending.price, @width).count_ones()
-  }
+  for group in @groups { active += group.active_at(ending.price, @width).count_ones() }
 
   // Bits that are still spare at the end can often be used in full, so those count twice more.
   bits = usable(ending.unsold, @width)
@@ -115,10 +111,8 @@ inline fn Planner.reconsider(edit self, price: Price) {
   claim never panics
   claim @has_proposal(old self)
 
-  for n, edit group in @groups {
+  for edit group in @groups {
     invariant @is_open() and @keeps_members(old self)
-    invariant @bits_of(:holders) == (old self).bits_of(:holders)
-    invariant every k in 0..n { @groups[k].has_proposal(@width) }
 
     group.reconsider(@strips, @width, price)
   }
@@ -177,8 +171,6 @@ inline fn Planner.least_helped(self, price: Price, other_than: Size) -> Size? {
 
   var found: Size? = none, least = unwilling * price
   for block in 0..@bids.size {
-    invariant if found is some(earlier) { earlier < block }
-
     Holding { bits, saving, .. } = @holding(block)
     worth = search.price_of(saving, bits)
     if block != other_than and bits > 0 and worth < least { (found, least) = (block, worth) }
@@ -253,11 +245,7 @@ inline fn Planner.make_offers<size>(
   offers.add(Offer { pick: :wanted, change: holding.change })
   too_costly = cost_of(holding.change, terms.price) + terms.gap
   for splits in 0..=menu.max_splits {
-    invariant offers.count <= 2 + size * splits
-
     for spikes in 0..size {
-      invariant offers.count <= 2 + size * splits + spikes
-
       bits = split_bits * splits + spike_bits(@width) * spikes
       if bits > spare_bits { break }
       error = listed.error(splits, spikes) else continue

@@ -220,9 +220,6 @@ inline fn encode(samples: [i16; block_samples], layout: Layout, width: Width) ->
   errors = pair_errors(lost)
   are_above = masks.bitmask_x16(pair => errors[pair] > layout.spike_above)
   spikes = are_above & layout.eligible
-  prove every pair in 0..block_pairs {
-    has_pair(are_above, pair) == (errors[pair] > layout.spike_above)
-  }
 
   prove every pair in 0..16 {
     has_pair(spikes, pair) == (has_pair(are_above, pair) and has_pair(layout.eligible, pair))
@@ -231,8 +228,6 @@ inline fn encode(samples: [i16; block_samples], layout: Layout, width: Width) ->
   (exact, rounded) = (joined(samples), joined(mantissas))
   var fields = [u32(0); block_pairs], lengths: [PairBits; block_pairs] = [32; block_pairs]
   for pair in 0..block_pairs {
-    invariant every n in 0..pair { fields[n] == plan.field(n) and lengths[n] == plan.length(n) }
-
     narrow = narrowed(rounded[pair], width)
     is_spike = has_pair(spikes, pair)
     fields[pair] = if is_spike { exact[pair] } else { narrow }

@@ -77,9 +77,7 @@ pub proof fn a_marked_choice_is_sound(
   claim choice.is_sound(samples, lowest, width)
 
   prove every k in 0..block_pairs { lowest + choice.row(15 - k) <= top_exponent(width) }
-  prove every pair in 0..block_pairs { lowest + choice.row(pair) <= top_exponent(width) } by {
-    prove choice.row(pair) == choice.row(15 - (15 - pair))
-  }
+  prove every pair in 0..block_pairs { lowest + choice.row(pair) <= top_exponent(width) }
 
   only_eligible_pairs_are_spikes(choice.layout(lowest), samples, width, block_pairs)
 }

@@ -195,7 +195,6 @@ proof fn the_splits_add_up(grid: Trellis) {
   prove every k in 0..16 {
     not has_pair(if k < 8 { back.splits(8) } else { front.splits(8) }, k)
   } by {
-    trellis.the_mask_has_the_splits(front, 8, k)
     trellis.the_mask_has_the_splits(back, 8, k)
   }
 
@@ -234,13 +233,6 @@ proof fn the_halves_add_up(grid: Trellis, width: Width) {
     - tally(back.bits(8, spike_bits(width)), back.splits(8), back.last)
   spec middle = if grid.is_apart() { grid.split - tally(split_bits, 0, 0) } else { 0 }
   prove grid.best() - tally(bits, splits_of(grid), row) == first + second + middle
-  multiples_add_up(first, second, middle)
-}
-
-proof fn multiples_add_up(a: Int, b: Int, c: Int) {
-  require a % tally_size == 0, b % tally_size == 0, c % tally_size == 0
-
-  claim (a + b + c) % tally_size == 0
 }
 
 proof fn a_tally_reads_back(path: u64, bits: Bits, splits: u16, row: Pair) {

@@ -123,10 +123,6 @@ proof fn a_window_extends_the_buffer(
   spec from = Writer { position, pending }
   spec to = Writer { position: 8 * at + writer.position, pending: writer.pending }
   claim to.written(after) == from.written(before) + more
-
-  prove every n in 0..to.position {
-    to.written(after)[n] == if n < position { from.written(before)[n] } else { more[n - position] }
-  }
 }
 
 proof fn emptying_keeps_the_bits(
