@@ -145,7 +145,7 @@ Before you pick a narrow width, know that the packer clips whatever lowers the s
 ## Speed
 Packing and unpacking use only integers of up to 64 bits, and no intrinsics, but their loops are written for the compiler to vectorize. `pack` and `unpack` share their frames among the cores, and `STET_CORES` limits how many. `pack_frame` and `unpack_frame` stay on the caller's thread. The frames are the same on any number of cores.
 
-bench/main.stet (build it with `stet build bench/main.stet`) gave these on four cores of a 2.7 GHz Xeon with AVX-512, in millions of 16-bit samples a second. Each range covers four kinds of signal, of 50 million samples each. Every rate in this section is the best of several tries. A 2.1 GHz Xeon gives about three quarters as much.
+bench/main.stet (build it with `stet build bench/main.stet`) gave these on four cores of a 2.7 GHz Xeon with AVX-512, in millions of 16-bit samples a second. Each range covers four kinds of signal, of 50 million samples each. Every rate in this section is the best of several tries. A 2.1 GHz Xeon gave about three quarters as much as this one, when both ran an earlier packer.
 
 | Format | `pack_frame` | `unpack_frame` | `pack` | `unpack` |
 |-|-|-|-|-|
@@ -155,7 +155,7 @@ bench/main.stet (build it with `stet build bench/main.stet`) gave these on four 
 
 On one core with only AVX2 (build with `--no-avx512`), packing does 65 to 115 there, and unpacking 700 to 1,300.
 
-Pulses that come every few pairs are the slowest signal to pack. bench/slowest.stet searches for the slowest in each format, among pulses of any period, length and level that are like noise, hold a steady level, or are a keyed carrier. These are the rates of `pack_frame` on 131,072 pairs, first of the benchmark's four kinds and then of the slowest pulses that were found:
+Pulses that repeat within a block or two are the slowest signal to pack. bench/slowest.stet searches for the slowest in each format, among pulses of any period, length and level that are like noise, hold a steady level, or are a keyed carrier. These are the rates of `pack_frame` on 131,072 pairs, first of the benchmark's four kinds and then of the slowest pulses that were found:
 
 | Format | AVX-512 | AVX-512, slowest pulses | AVX2 | AVX2, slowest pulses |
 |-|-|-|-|-|
