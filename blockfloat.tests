@@ -1,9 +1,11 @@
 import random
-import ./bench/pulses
-import ./bench/recording { Part }
+import ./bench/promised { promised_formats }
+import ./signals/basics { noise, with_offset }
+import ./signals/pulses
+import ./signals/recording { Part }
 import ./formats { any_format, format_with }
 import ./model
-import ./signals { Shape, any_signal, repetitive_signal, signal }
+import ./signals/shapes { Shape, any_signal, repetitive_signal, signal }
 
 // Formats of up to five blocks, with up to 100 spare bytes.
 data Setup { pairs: Int, width: Width, spare_bytes: Int }
@@ -169,13 +171,13 @@ test "every split and spike pays in a recording's frames" {
 
 test "every split and spike pays on pulses that clip" {
   format = each(Format(416, 256, 6), Format(1472, 1024, 4), Format(158, 256, 2))
-  samples = recording.square_pulses(1024) + recording.pulses(64_000.0, 1024)
+  samples = pulses.square.listen(1024) + pulses.scattered(64_000.0, 1024)
   for part in samples.chunks(format.frame_samples()) { expect_rules_kept(format, part) }
 }
 
 test "every split and spike pays on drawn pulses, whose blocks often trade" (seed: Int) {
   var rng = random.new(seed)
-  formats = pulses.promised_formats()
+  formats = promised_formats()
   format = formats[rng.below(formats.size)]
   expect_rules_kept(format, pulses.any_pulses(edit rng).listen(format.pairs))
 }
@@ -366,12 +368,12 @@ fn stream_error(format: Format, samples: [i16]) -> Int {
 }
 
 test "the square pulses are loud and clipped, and then faint" {
-  expect recording.square_pulses(6)[8..] == [-32768, -26800, 15, 0]
+  expect pulses.square.listen(6)[8..] == [-32768, -26800, 15, 0]
 }
 
 // No frames could give less than 5,426,289,525, 90,259,227,187 and 1,543,485,445,995.
 test "the square pulses are within a quarter of a decibel of the best possible" {
-  samples = recording.square_pulses(16_384)
+  samples = pulses.square.listen(16_384)
   expect stream_error(Format(416, 256, 6), samples) <= 5_747_000_000
   expect stream_error(Format(286, 256, 4), samples) <= 95_607_000_000
   expect stream_error(Format(158, 256, 2), samples) <= 1_634_000_000_000
@@ -386,21 +388,21 @@ fn expect_near_best(samples: [i16], width: Width) {
 
 test "pulses are within a quarter of a decibel of the best possible, or one unit for each frame" {
   (level, width) = (each(500, 4000, 16_000, 64_000, 1_000_000), each(2, 4, 6, 11, 14))
-  expect_near_best(recording.pulses(F64(level), 2048), width)
+  expect_near_best(pulses.scattered(F64(level), 2048), width)
 }
 
 // A sender's corrected samples clip short of full scale on one side.
 test "pulses stay that near the best possible once a radio's offset is out of them" {
   (level, width) = (each(16_000, 64_000, 1_000_000), each(2, 4, 6, 11, 14))
   (i, q) = each((600, -400), (-4096, -4096), (4096, 4096))
-  heard = recording.with_offset(recording.pulses(F64(level), 2048), i, q)
-  expect_near_best(recording.with_offset(heard, -i, -q), width)
+  heard = with_offset(pulses.scattered(F64(level), 2048), i, q)
+  expect_near_best(with_offset(heard, -i, -q), width)
 }
 
 // The least errors are 2,494 and 145. The bound would allow a unit more for each of 512 frames.
 test "pulses that could be all but exact get no worse than they are" {
-  expect stream_error(Format(734, 256, 11), recording.pulses(500.0, 1 << 17)) <= 2525
-  expect stream_error(Format(926, 256, 14), recording.pulses(4000.0, 1 << 17)) <= 159
+  expect stream_error(Format(734, 256, 11), pulses.scattered(500.0, 1 << 17)) <= 2525
+  expect stream_error(Format(926, 256, 14), pulses.scattered(4000.0, 1 << 17)) <= 159
 }
 
 test "the benchmark's four kinds of signal have no more error than an earlier version gave them" {
@@ -438,9 +440,7 @@ test "at a width of 3, a peak at full scale can come back as 12,288" {
 
 test "clipping adds a small offset to noise at the narrowest widths" {
   (width, lowest, highest) = each((2, -5.0, -3.5), (3, -0.9, -0.5), (4, -0.2, 0.0))
-  var rng = random.new(1)
-  sent =
-    List.filled_by(1 << 18, _ => i16((1000.0 * rng.normal()).round().to_int_clamped(-9999, 9999)))
+  sent = noise(1000.0, 1 << 17)
   format = Format(64 * width + 30, 256, width)
   offset = format.unpack(format.pack(sent)).sum(x => Int(x)) - sent.sum(x => Int(x))
   expect lowest < 100.0 * F64(offset) / F64(sent.size) / 1000.0 < highest

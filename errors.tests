@@ -1,6 +1,6 @@
 import ./block { Blocks }
 import ./model
-import ./signals { Shape, signal }
+import ./signals/shapes { Shape, signal }
 
 // One block of a measured group.
 pub data Measured {

@@ -1,6 +1,6 @@
 import ./errors { measured }
 import ./model
-import ./signals { Shape, signal }
+import ./signals/shapes { Shape, signal }
 
 test "a block is searched at the highest price at which it would buy anything" (
   shape: Shape,

@@ -4,7 +4,7 @@ import ./link_cases {
   damaged_frames, full_frame, hex, last_frame, last_pairs, short_frame, six_pairs,
 }
 import ./link_model as model
-import ./signals { any_signal }
+import ./signals/shapes { any_signal }
 
 test "a link format needs 12 more bytes, and has at most 65,535 pairs" {
   expect LinkFormat(405, 256, 6) fails :too_small(406)

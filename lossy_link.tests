@@ -1,17 +1,18 @@
 // Tests a sender and a receiver together, with a link between them that goes wrong.
 
 import random
-import ./bench/recording
+import ./signals/basics { noise, off_center, with_offset }
+import ./signals/pulses
 import ./blockfloat { Arrival, Delivery, Format, LinkFormat, Receiver, Sender, Totals }
 import ./formats { any_link_format }
 import ./link_cases { six_pairs }
 import ./link_model as model
 import ./model as frame_model
-import ./signals { any_level, any_signal }
+import ./signals/shapes { any_offset, any_signal }
 
 test "a recording keeps its length and its timing when one frame is lost and another damaged" {
   format = LinkFormat(428, 256, 6)
-  sent = recording.square_pulses(10_000)
+  sent = pulses.square.listen(10_000)
   var sender = Sender(format), frames = List<List<u8>>()
   for buffer in sent.chunks(2000) { sender.send(buffer, frame => frames.push(frame)) }
   sender.flush(frame => frames.push(frame))
@@ -80,7 +81,7 @@ test "an offset lasts through skips and flushes, and a gap is still filled with 
 }
 
 test "a quiet signal comes back exactly once its offset is out" {
-  (format, sent) = (LinkFormat(428, 256, 6), recording.off_center(1000))
+  (format, sent) = (LinkFormat(428, 256, 6), off_center(1000))
   corrected = carried(format, sent, 600, -400)
   expect corrected == model.corrected(sent, 600, -400)
   expect corrected[..6] == [-20, -18, -13, -7, -6, 4] and corrected[1000..1002] == [20_000, -20_000]
@@ -92,15 +93,14 @@ test "a quiet signal comes back exactly once its offset is out" {
 
 // README.md has these numbers.
 test "taking an offset out of faint noise gains over 20 dB" {
-  var rng = random.new(1)
-  noise = List.filled_by(1 << 17, _ => i16((30.0 * rng.normal()).round().to_int_clamped(-999, 999)))
-  sent = List.filled_by(noise.size, at => noise[at] + [i16(600), -400][at % 2])
+  faint = noise(30.0, 1 << 16)
+  sent = with_offset(faint, 600, -400)
   format = LinkFormat(428, 256, 6)
-  power = F64(noise.sum(sample => Int(sample).pow(2)))
+  power = F64(faint.sum(sample => Int(sample).pow(2)))
   before =
     10.0 * (power / F64(frame_model.squared_distance(sent, carried(format, sent, 0, 0)))).log10()
   after = 10.0
-    * (power / F64(frame_model.squared_distance(noise, carried(format, sent, 600, -400)))).log10()
+    * (power / F64(frame_model.squared_distance(faint, carried(format, sent, 600, -400)))).log10()
   expect before.to_fixed(1) == "10.5" and after.round() == 32.0
 }
 
@@ -111,7 +111,7 @@ fn any_stream(edit rng: random.Rng, format: LinkFormat) -> Stream {
   var sender = Sender(format), frames = List<List<u8>>(), truth = List<i16?>(), offset = (0, 0)
   for _ in 0..4 {
     if rng.chance(0.3) {
-      offset = (any_level(edit rng), any_level(edit rng))
+      offset = any_offset(edit rng)
       sender.set_offset(offset.0, offset.1)
     }
 

@@ -1,7 +1,7 @@
 import ./errors { Measured, measured }
 import ./model
 import ./quantizer { Width }
-import ./signals { Shape, signal }
+import ./signals/shapes { Shape, signal }
 
 fn menu_of<size>(block: Measured, ceiling: Capped = max_ceiling) -> Menu<size> {
   var listed = blank<size>()

@@ -3,12 +3,12 @@
 
 import random
 import ./bench/least { least_error }
-import ./bench/pulses { noisy, steady }
-import ./bench/recording
+import ./signals/pulses { noisy, steady }
+import ./signals/basics { with_offset }
 import ./blockfloat { Format, LinkFormat, Receiver, Sender }
 import ./formats { any_format }
 import ./model
-import ./signals { any_signal }
+import ./signals/shapes { any_signal }
 
 fn stream_error(format: Format, samples: [i16]) -> Int {
   model.squared_distance(samples, format.unpack(format.pack(samples)))
@@ -16,7 +16,6 @@ fn stream_error(format: Format, samples: [i16]) -> Int {
 
 test "pulses are on for the first pairs of each period" {
   expect steady(16, 12, 25_000, 0).listen(13)[22..] == [25_016, -8, -18, 3]
-  expect noisy(10, 5, 200).listen(1000) == recording.square_pulses(1000)
 }
 
 test "the least error that drawn streams are held to is the model's" (seed: Int) {
@@ -52,15 +51,15 @@ test "short pulses of a steady level are within the bound on error" {
 // The least errors are 145,773,292, 29,968 and 9,405.
 test "long streams of pulses are within the bound on error" {
   expect stream_error(Format(416, 256, 6), noisy(128, 4, 200).listen(1 << 17)) <= 154_410_902
-  expect stream_error(Format(160, 64, 9), recording.pulses(200.0, 1 << 17)) <= 32_016
-  expect stream_error(Format(990, 256, 15), recording.pulses(10_000.0, 1 << 17)) <= 9962
+  expect stream_error(Format(160, 64, 9), pulses.scattered(200.0, 1 << 17)) <= 32_016
+  expect stream_error(Format(990, 256, 15), pulses.scattered(10_000.0, 1 << 17)) <= 9962
 }
 
 test "short pulses are within the bound over a link, once the radio's offset is out" {
   (format, corrected) = (LinkFormat(428, 256, 6), steady(256, 7, 17_500, 0).listen(4096))
   var sender = Sender(format), frames = List<List<u8>>()
   sender.set_offset(600, -400)
-  heard = recording.with_offset(corrected, 600, -400)
+  heard = with_offset(corrected, 600, -400)
   for buffer in heard.chunks(200) { sender.send(buffer, frame => frames.push(frame)) }
   expect frames.size == 16
 

@@ -1,12 +1,13 @@
 // Compares the package with its plain version, byte for byte.
 
 import random
-import ./bench/pulses
-import ./bench/recording { Part }
+import ./bench/promised { promised_formats }
+import ./signals/pulses
+import ./signals/recording { Part }
 import ./blockfloat { Format, Packer }
 import ./formats { any_format, format_with }
 import ./plain/frames as plain
-import ./signals { any_signal, repetitive_signal }
+import ./signals/shapes { any_signal, repetitive_signal }
 
 // One packer does all of the frames, so that what it keeps between them is tested too.
 fn expect_same_frames(format: Format, samples: [i16]) {
@@ -41,13 +42,13 @@ test "a recording packs as it does in the plain version" {
 test "pulses that clip pack as they do in the plain version" {
   width = each(2..=16)
   format = Format(64 * width + 30, 256, width)
-  expect_same_frames(format, recording.square_pulses(1024))
-  expect_same_frames(format, recording.pulses(64_000.0, 1024))
+  expect_same_frames(format, pulses.square.listen(1024))
+  expect_same_frames(format, pulses.scattered(64_000.0, 1024))
 }
 
 test "drawn pulses of every kind pack as they do in the plain version" (seed: Int) {
   var rng = random.new(seed)
-  formats = pulses.promised_formats()
+  formats = promised_formats()
   expect_same_frames(formats[rng.below(formats.size)], pulses.any_pulses(edit rng).listen(1024))
 }
 

@@ -1,7 +1,7 @@
 import ./errors { Measured, measured }
 import ./lanes { Lane }
 import ./model
-import ./signals { Shape, signal }
+import ./signals/shapes { Shape, signal }
 
 fn choices_at(block: Measured, price: Price, mask: u8 = 0xff) -> Choices {
   var best = Choices {}

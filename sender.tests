@@ -4,7 +4,7 @@ import ./link_cases { full_frame, hex, last_pairs, short_frame, six_pairs }
 import ./link_frame { Excerpt }
 import ./link_model as model { Call }
 import ./offset { BadOffset, Offset }
-import ./signals { any_level, any_signal }
+import ./signals/shapes { any_offset, any_signal }
 
 // Returns the frames that a call gives.
 fn Sender.frames_from(edit self, call: Call) -> List<List<u8>> {
@@ -138,7 +138,10 @@ test "after any calls, the frames are the model's" (seed: Int, has_offsets: Bool
     call: Call = match rng.below(if has_offsets { 8 } else { 6 }) {
       0 => :flush
       1 => :skip(rng.below(1 << 44) >> rng.below(60))
-      6 | 7 => :set_offset(any_level(edit rng), any_level(edit rng))
+      6 | 7 => {
+        (i, q) = any_offset(edit rng)
+        :set_offset(i, q)
+      }
       else => :send(any_signal(edit rng, rng.below(1 + rng.below(4) * format.inner.pairs)))
     }
 

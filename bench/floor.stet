@@ -3,9 +3,11 @@
 
 import blockfloat { Format, LinkFormat, Offset, Packer, Receiver, Sender }
 import random
-import ../bench/pulses { Pulses, noisy, steady }
-import ../bench/recording { Part }
+import ../signals/basics { off_center, with_offset }
+import ../signals/pulses { Pulses, noisy, steady }
+import ../signals/recording { Part }
 import ../bench/timing { pack_frames, rate_of, send_all }
+import ./promised { promised_formats }
 
 // This is the fewest that can be called tens.
 const min_millions = 20.0
@@ -52,7 +54,7 @@ fn check_calls(format: Format, sent: [i16], signal: Str, tries: Int) {
   check_link(link, sent, Offset { i: 0, q: 0 }, "{title} plus 12 bytes", tries)
   for offset in offsets {
     named = "{title} plus 12 bytes, with the offset ({offset.i}, {offset.q})"
-    check_link(link, recording.with_offset(sent, offset.i, offset.q), offset, named, tries)
+    check_link(link, with_offset(sent, offset.i, offset.q), offset, named, tries)
     check_link(link, sent, offset, "{named} that the radio doesn't have", tries)
   }
 }
@@ -74,14 +76,14 @@ fn check_link(format: LinkFormat, sent: [i16], offset: Offset, title: Str, tries
     }
   })
 
-  corrected = recording.with_offset(sent, -offset.i, -offset.q)
+  corrected = with_offset(sent, -offset.i, -offset.q)
   if received != format.inner.unpack(format.inner.pack(corrected)) {
     panic("the link that was timed {title} didn't carry the signal")
   }
 }
 
 fn check_formats(sent: [i16], signal: Str, tries: Int) {
-  for format in pulses.promised_formats() { check_calls(format, sent, signal, tries) }
+  for format in promised_formats() { check_calls(format, sent, signal, tries) }
 }
 
 // A fast processor passes the checks above with slow code. So a call is also timed by turns with
@@ -93,7 +95,7 @@ type Control { packer: Packer, sent: List<i16>, frames: List<u8> }
 const min_turns = 2
 
 fn Control.new(pairs: Size) -> Control {
-  (format, sent) = (Format(416, 256, 6), recording.square_pulses(pairs))
+  (format, sent) = (Format(416, 256, 6), pulses.square.listen(pairs))
   Control { packer: Packer(format), frames: format.pack(sent), sent }
 }
 
@@ -140,7 +142,7 @@ const least_share = 0.3
 
 fn check_drawn_pulses() {
   var control = Control(8192), rng = random.new(1)
-  for format in pulses.promised_formats() {
+  for format in promised_formats() {
     for _ in 0..300 {
       control.check_packing(format, pulses.any_pulses(edit rng), least_share)
     }
@@ -156,7 +158,7 @@ fn check_haggling_pulses() {
 
 // Only packing and sending depend on how the bits are shared out.
 fn check_sharing(sent: [i16], signal: Str) {
-  for format in pulses.promised_formats() {
+  for format in promised_formats() {
     title = "on {signal} in ({format.frame_bytes}, {format.pairs}, {format.width})"
     var frames = format.pack(sent), packer = Packer(format)
     check_rate(
@@ -189,7 +191,7 @@ fn check_trading_pulses() {
   }
 
   for level in [200, 10_000] {
-    check_sharing(recording.pulses(F64(level), recording_pairs), "pulses of level {level}")
+    check_sharing(pulses.scattered(F64(level), recording_pairs), "pulses of level {level}")
   }
 }
 
@@ -204,13 +206,13 @@ fn main() {
     check_formats(recording.listen(part, recording_pairs), part.description, max_tries)
   }
 
-  check_formats(recording.off_center(recording_pairs), "a faint signal with an offset", max_tries)
+  check_formats(off_center(recording_pairs), "a faint signal with an offset", max_tries)
 
   // The loudest of these clip nearly every sample of a pulse.
   for level in [500, 4000, 16_000, 64_000, 1_000_000] {
-    sent = recording.pulses(F64(level), recording_pairs)
+    sent = pulses.scattered(F64(level), recording_pairs)
     check_formats(sent, "pulses of level {level}", max_pulse_tries)
   }
 
-  check_formats(recording.square_pulses(recording_pairs), "square pulses", max_pulse_tries)
+  check_formats(pulses.square.listen(recording_pairs), "square pulses", max_pulse_tries)
 }

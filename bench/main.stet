@@ -5,7 +5,7 @@
 
 import blockfloat { Format, Packer }
 import io
-import ./recording { Part }
+import ../signals/recording { Part }
 
 const buffer_pairs = 1 << 16
 

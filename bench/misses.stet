@@ -6,21 +6,21 @@ import blockfloat { Format }
 import parallel
 import random
 import ./least { least_error }
-import ./pulses
-import ./recording
+import ../signals/pulses
+import ./promised { promised_formats }
 
 const stream_pairs = 4096
 
 data TooManyMisses { misses: Int, streams: Int }
 data Miss { decibels: F64, title: Text }
 
-// Each tenth round of the formats has the benchmark's pulses, which come at random times.
+// Each tenth round of the formats has scattered pulses, which come at random times.
 fn nth_miss(n: Int, formats: [Format]) -> Miss? {
   var rng = random.new(n)
   format = formats[n % formats.size]
-  (signal, level) = (pulses.any_pulses(edit rng), pulses.any_level(edit rng))
+  (signal, level) = (pulses.any_pulses(edit rng), pulses.any_loudness(edit rng))
   (sent, name) = if n / formats.size % 10 == 9 {
-    (recording.pulses(level, stream_pairs), "the benchmark's pulses of level {level}")
+    (pulses.scattered(level, stream_pairs), "scattered pulses of level {level}")
   } else {
     (signal.listen(stream_pairs), "{signal}")
   }
@@ -46,7 +46,7 @@ fn nth_miss(n: Int, formats: [Format]) -> Miss? {
 
 fn main() {
   streams = Env.args().first()?.to_int() else 3600
-  formats = pulses.promised_formats()
+  formats = promised_formats()
   misses = parallel.filled_by(streams, n => nth_miss(n, formats)).filter_map(miss => miss)
   for miss in misses.sorted_by(miss => miss.decibels) {
     Console.print("{miss.decibels.to_fixed(2)} dB: {miss.title}")

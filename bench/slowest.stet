@@ -3,7 +3,8 @@
 
 import blockfloat { Format, LinkFormat, Packer, Sender }
 import random
-import ./pulses { Kind, Pulses }
+import ../signals/pulses { Kind, Pulses }
+import ./promised { promised_formats }
 import ./timing { pack_frames, rate_of, send_all }
 
 const drawn = 3000
@@ -74,7 +75,7 @@ fn main() {
     Format(27, 16, 6),
     Format(3, 1, 6),
   ]
-  for format in pulses.promised_formats() + others {
+  for format in promised_formats() + others {
     signal = slowest_in(format, edit rng)
     sent = signal.listen(long_pairs)
     (packing, sending) = (packing_rate(format, sent, 100), sending_rate(format, sent, 100))

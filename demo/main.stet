@@ -1,7 +1,7 @@
 // Sends some made-up radio signals through a link, and shows what the spare bytes are worth.
 
 import blockfloat { Format }
-import ./radio { Interference }
+import ../signals/radio { Interference }
 
 // Samples below this level count as the quiet signal.
 const quiet_level = 512

@@ -1,8 +1,8 @@
 // Sends a long stream over a lossy link, in the largest frames and with the largest limit.
 
 import blockfloat { LinkFormat, Receiver, Sender, Totals }
-import ../bench/recording
-import ../demo/radio
+import ../signals/basics { with_offset }
+import ../signals/radio
 
 const limit = 1 << 24
 const frame_pairs = 65_535
@@ -33,7 +33,7 @@ fn main() {
 
   // The first gap is filled, and the second is one pair too long for that.
   var expected = sent + List.filled(2 * limit, i16(0)) + sent + sent
-  expected += recording.with_offset(sent, -4096, 4096)
+  expected += with_offset(sent, -4096, 4096)
   expected[2 * frame_pairs..4 * frame_pairs].fill(0)
   if received != expected { fail Failed { why: "the stream came back different" } }
 

@@ -1,7 +1,7 @@
 // Sends tens of millions of samples through the built package, and then frames of extreme shapes.
 
 import blockfloat { Format, Packer }
-import ../demo/radio
+import ../signals/radio
 
 data Failed { why: Text }
 

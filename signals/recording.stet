@@ -1,7 +1,9 @@
-// Makes up a radio's recording: a tone in Gaussian noise, whose level drifts, and interference.
+// Makes up the benchmark's recording: a tone in Gaussian noise, whose level drifts, and
+// interference.
 
 import math { tau }
 import random
+import ./basics { digitized }
 
 pub table Part | description: Str {
   clear        | "clear"
@@ -62,53 +64,3 @@ pub fn listen(part: Part, pairs: Size) -> List<i16> {
 
   samples
 }
-
-// Returns faint noise, which pulses of noise at this level cover for half of the time.
-pub fn pulses(level: F64, pairs: Size) -> List<i16> {
-  var rng = random.new(1), samples = List<i16>(), is_on = false
-  for _ in 0..pairs {
-    if rng.chance(0.25) { is_on = not is_on }
-    for _ in 0..2 {
-      samples.push(digitized((if is_on { level } else { quietest }) * rng.normal()))
-    }
-  }
-
-  samples
-}
-
-// Returns five loud pairs and five faint ones, over and over. Two thirds of the loud samples clip.
-pub fn square_pulses(pairs: Size) -> List<i16> {
-  var samples = List<i16>()
-  for n in 0..pairs {
-    (i, q) = if n % 10 < 5 {
-      (200 * (37 * n % 1001) - 100_000, 200 * (91 * n % 997) - 99_600)
-    } else {
-      (7 * n % 41 - 20, 11 * n % 37 - 18)
-    }
-
-    samples.push(digitized(F64(i)))
-    samples.push(digitized(F64(q)))
-  }
-
-  samples
-}
-
-// Returns a faint signal with one spike, from a radio whose offset is (600, -400).
-pub fn off_center(pairs: Size) -> List<i16> {
-  var samples = List<i16>()
-  for n in 0..pairs {
-    (i, q) = if n == 500 { (20_600, -20_400) } else { (580 + 7 * n % 41, -418 + 11 * n % 37) }
-    samples.push(i16(i))
-    samples.push(i16(q))
-  }
-
-  samples
-}
-
-// Returns what a radio with this offset would make of a signal.
-pub fn with_offset(samples: [i16], i: Int, q: Int) -> List<i16> {
-  List.filled_by(samples.size, at => digitized(F64(samples[at] + [i, q][at % 2])))
-}
-
-// Like a real converter, this clips at full scale.
-pub fn digitized(level: F64) -> i16 { i16(level.round().to_int_clamped(-32768, 32767)) }

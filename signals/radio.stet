@@ -1,7 +1,8 @@
-// Makes up what a radio might hear: a quiet tone in noise, and some interference.
+// Makes up the demo's signals: a quiet tone in noise, and some interference.
 
 import math { tau }
 import random
+import ./basics { digitized }
 
 pub table Interference | description: Str {
   clear                | "no interference"
@@ -29,6 +30,3 @@ pub fn listen(interference: Interference, pairs: Size) -> List<i16> {
 
   samples
 }
-
-// Like a real converter, this clips at full scale.
-fn digitized(level: F64) -> i16 { i16(level.round().to_int_clamped(-32768, 32767)) }

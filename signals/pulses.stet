@@ -1,16 +1,15 @@
-// Makes up pulses that repeat over a faint signal, of each kind that README.md's promises cover.
+// Makes up pulses over a faint signal, of each kind that README.md's promises cover.
 
-import blockfloat { Format }
 import math { tau }
 import random
-import ./recording { digitized }
+import ./basics { digitized, faint_pair }
 
 // A `noisy` or `gaussian` pulse takes the faint signal's place, and the others are added to it. A
 // carrier turns by so many radians for each pair.
 pub type Kind = noisy(Int) | gaussian(F64) | steady(Int, Int) | carrier(F64, F64)
 
 // The first `length` pairs of each period are a pulse. The faint signal is Gaussian noise if it has
-// an RMS level, and otherwise a pattern that stays within 20 of zero.
+// an RMS level, and otherwise the pattern of `faint_pair`.
 pub data Pulses { period: Int, length: Int, kind: Kind, faint_level: F64? = none }
 
 pub fn noisy(period: Int, length: Int, gain: Int) -> Pulses {
@@ -20,6 +19,9 @@ pub fn noisy(period: Int, length: Int, gain: Int) -> Pulses {
 pub fn steady(period: Int, length: Int, i: Int, q: Int) -> Pulses {
   Pulses { period, length, kind: :steady(i, q) }
 }
+
+// Five loud pairs and five faint ones, over and over. Two thirds of the loud samples clip.
+pub const square = noisy(10, 5, 200)
 
 pub const keyed_carrier = Pulses {
   period: 16,
@@ -32,7 +34,8 @@ pub const keyed_carrier = Pulses {
 pub fn Pulses.listen(self, pairs: Size) -> List<i16> {
   var rng = random.new(1), samples = List<i16>()
   for n in 0..pairs {
-    var i = F64(7 * n % 41 - 20), q = F64(11 * n % 37 - 18)
+    faint = faint_pair(n)
+    var i = F64(faint.0), q = F64(faint.1)
     if @faint_level is some(level) { (i, q) = (level * rng.normal(), level * rng.normal()) }
     if n % @period < @length {
       (i, q) = match @kind {
@@ -51,13 +54,26 @@ pub fn Pulses.listen(self, pairs: Size) -> List<i16> {
   samples
 }
 
+// Returns faint noise, which pulses of noise at this level cover at random for half of the time.
+pub fn scattered(level: F64, pairs: Size) -> List<i16> {
+  var rng = random.new(1), samples = List<i16>(), is_on = false
+  for _ in 0..pairs {
+    if rng.chance(0.25) { is_on = not is_on }
+    for _ in 0..2 {
+      samples.push(digitized((if is_on { level } else { 50.0 }) * rng.normal()))
+    }
+  }
+
+  samples
+}
+
 // Returns a number that's as likely to be in any octave of the range.
 fn spread(edit rng: random.Rng, low: F64, high: F64) -> F64 { low * (high / low).pow(rng.float()) }
 
 pub fn nearest(number: F64) -> Int { number.round().to_int() else panic("the number is small") }
 
 // This is anything from faint to clipping nearly every sample, and is loud over half of the time.
-pub fn any_level(edit rng: random.Rng) -> F64 {
+pub fn any_loudness(edit rng: random.Rng) -> F64 {
   if rng.chance(0.5) {
     spread(edit rng, 40.0, 150_000.0)
   } else {
@@ -66,7 +82,7 @@ pub fn any_level(edit rng: random.Rng) -> F64 {
 }
 
 pub fn any_kind(edit rng: random.Rng) -> Kind {
-  level = any_level(edit rng)
+  level = any_loudness(edit rng)
   angle = tau * if rng.chance(0.5) { rng.float() } else { F64(rng.below(8)) / 8.0 }
   match rng.below(6) {
     0 => :noisy(max(nearest(level / 500.0), 1))
@@ -92,11 +108,4 @@ pub fn any_pulses(edit rng: random.Rng) -> Pulses {
 
   faint_level: F64? = if rng.chance(0.3) { spread(edit rng, 3.0, 60.0) } else { none }
   Pulses { period, length, kind: any_kind(edit rng), faint_level }
-}
-
-// The last 15 have 10 spare bits for each block, as README.md suggests.
-pub fn promised_formats() -> List<Format> {
-  var formats: List<Format> = [Format(416, 256, 6), Format(1472, 1024, 4), Format(160, 64, 9)]
-  for width in 2..=16 { formats.push(Format(64 * width + 30, 256, width)) }
-  formats
 }

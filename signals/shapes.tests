@@ -1,6 +1,7 @@
-// Makes signals for the tests. Plain generated lists are seldom shaped like a radio's.
+// Makes up signals for the generated tests. Plain generated lists are seldom shaped like a radio's.
 
 import random
+import ./basics { digitized }
 
 pub type Shape = noise | spiky | bursty | jumpy | extreme | round | sparse | pulsed
 
@@ -24,7 +25,7 @@ pub fn signal(shape: Shape, pairs: Size, seed: Int) -> List<i16> {
 
         // These are exact at several exponents, so many choices tie.
         :round => (rng.below(4) - 2) << (2 * rng.below(8))
-        else => (level * rng.normal()).round().to_int_clamped(-32768, 32767)
+        else => Int(digitized(level * rng.normal()))
       }
 
       samples.push(i16(value))
@@ -45,14 +46,18 @@ pub fn any_signal(edit rng: random.Rng, pairs: Size) -> List<i16> {
   samples[..2 * pairs]
 }
 
-// Returns one of an offset's two numbers, which is often zero or at a limit.
-pub fn any_level(edit rng: random.Rng) -> Int {
-  if rng.chance(0.5) { 4096 * (rng.below(3) - 1) } else { rng.below(8193) - 4096 }
-}
-
 // Only a few blocks differ, so many bids are worth the same.
 pub fn repetitive_signal(edit rng: random.Rng, pairs: Size) -> List<i16> {
   blocks = any_signal(edit rng, 16 * (1 + rng.below(6))).chunks(32).map(block => copy block)
   samples = List.filled_by(pairs.ceil_div(16), _ => rng.below(blocks.size)).flat_map(n => blocks[n])
   samples[..2 * pairs]
+}
+
+// Returns a radio's offset, whose numbers are often zero or at a limit.
+pub fn any_offset(edit rng: random.Rng) -> (Int, Int) {
+  numbers = List.filled_by(2, _ => {
+    if rng.chance(0.5) { 4096 * (rng.below(3) - 1) } else { rng.below(8193) - 4096 }
+  })
+
+  (numbers[0], numbers[1])
 }
