@@ -1,11 +1,11 @@
 import random
-import ./bench/promised { promised_formats }
 import ./signals/basics { noise, with_offset }
 import ./signals/pulses
 import ./signals/recording { Part }
-import ./formats { any_format, format_with }
+import ./formats { any_format, any_promised_format, format_with }
 import ./model
 import ./signals/shapes { Shape, any_signal, repetitive_signal, signal }
+import ./trips { round_trip, stream_error }
 
 // Formats of up to five blocks, with up to 100 spare bytes.
 data Setup { pairs: Int, width: Width, spare_bytes: Int }
@@ -78,7 +78,7 @@ test "what was in the caller's buffer makes no difference" (setup: Setup, shape:
 test "no sample changes sign, and the extremes stay loud" (setup: Setup, shape: Shape, seed: Int) {
   format = setup.format()
   samples = signal(shape, setup.pairs, seed)
-  for at, back in format.unpack(format.pack(samples)) {
+  for at, back in round_trip(format, samples) {
     expect back == 0 or back.sign() == samples[at].sign()
     if samples[at].abs() >= 32767 { expect back.abs() >= 4096 }
   }
@@ -88,9 +88,9 @@ test "a frame of one extreme value keeps its full scale" {
   width = each(2..=16)
   format = Setup { pairs: 20, width, spare_bytes: 0 }.format()
   lowest = List.filled(40, i16(-32768))
-  expect format.unpack(format.pack(lowest)) == lowest
+  expect round_trip(format, lowest) == lowest
 
-  highest = format.unpack(format.pack(List.filled(40, i16(32767))))
+  highest = round_trip(format, List.filled(40, i16(32767)))
   expect highest.all(sample => sample >= 32768 - (1 << (16 - width)))
 }
 
@@ -177,8 +177,7 @@ test "every split and spike pays on pulses that clip" {
 
 test "every split and spike pays on drawn pulses, whose blocks often trade" (seed: Int) {
   var rng = random.new(seed)
-  formats = promised_formats()
-  format = formats[rng.below(formats.size)]
+  format = any_promised_format(edit rng)
   expect_rules_kept(format, pulses.any_pulses(edit rng).listen(format.pairs))
 }
 
@@ -222,16 +221,11 @@ fn quiet_with(spikes: [(Int, i16)]) -> List<i16> {
   samples
 }
 
-fn round_trip(samples: [i16], spare_bytes: Int) -> List<i16> {
-  format = format_with(samples.size / 2, 6, spare_bytes)
-  format.unpack(format.pack(samples))
-}
-
 test "spikes at full scale cost the quiet signal nothing, wherever they fall" {
   first = each(0..64)
   samples = quiet_with([(first, 32767), ((first + 3) % 64, -32768), ((first + 40) % 64, 9001)])
-  expect round_trip(samples, 0) != samples
-  expect round_trip(samples, 10) == samples
+  expect round_trip(format_with(64, 6, 0), samples) != samples
+  expect round_trip(format_with(64, 6, 10), samples) == samples
 }
 
 test "a spike gets the only slot, though that takes just a few bits more than splitting it off" {
@@ -240,7 +234,7 @@ test "a spike gets the only slot, though that takes just a few bits more than sp
   var samples = List.filled_by(32, at => i16(at * 7 % 61 - 30))
   samples[2..4].copy_from([-32767, 77])
   format = Format(frame_bytes: 47, pairs: 16, width: 11)
-  expect format.unpack(format.pack(samples)) == samples
+  expect round_trip(format, samples) == samples
 }
 
 test "a large frame's slots go to its spikes, whichever groups those are in" {
@@ -254,12 +248,13 @@ test "a large frame's slots go to its spikes, whichever groups those are in" {
     spikes += 1
   }
 
-  expect round_trip(samples, model.slot_bits(6, 0, spikes).ceil_div(8)) == samples
+  format = format_with(pairs, 6, model.slot_bits(6, 0, spikes).ceil_div(8))
+  expect round_trip(format, samples) == samples
 }
 
 test "the only slot goes to the spike that does the most harm" {
   samples = quiet_with([(5, 101), (40, 32767), (60, 203)])
-  expect round_trip(samples, 3)[64..96] == samples[64..96]
+  expect round_trip(format_with(64, 6, 3), samples)[64..96] == samples[64..96]
 }
 
 test "when blocks tie, as many of them are served as there's room for" {
@@ -278,7 +273,7 @@ test "with room for every pair to be a spike, nothing is lost" (
 ) {
   samples = signal(shape, 20, seed)
   format = Setup { pairs: 20, width, spare_bytes: 85 }.format()
-  expect format.unpack(format.pack(samples)) == samples
+  expect round_trip(format, samples) == samples
 }
 
 test "if any frame of its size could be exact, a frame is" (seed: Int, width: Width) {
@@ -296,7 +291,7 @@ test "if any frame of its size could be exact, a frame is" (seed: Int, width: Wi
   needed = errors.find(0) else panic("a slot for each spike leaves no error")
   missing = max(needed - format_with(pairs, width, 0).spare_bits(), 0)
   format = format_with(pairs, width, missing.ceil_div(8))
-  expect format.unpack(format.pack(samples)) == samples
+  expect round_trip(format, samples) == samples
 }
 
 // Returns the most error that a block could save for each bit, in eighths, by going from `held`
@@ -353,18 +348,13 @@ test "on average, frames are within a quarter of a decibel of the best possible"
   var decibels = List<F64>()
   for seed in 0..100 {
     samples = signal(shape, 128, seed)
-    error = model.squared_distance(samples, format.unpack(format.pack(samples)))
+    error = stream_error(format, samples)
     least = model.best_frame_error(samples, 6, format.spare_bits())
     expect error >= least
     decibels.push(10.0 * (F64(error + 1) / F64(least + 1)).log10())
   }
 
   expect decibels.sum() / 100.0 < 0.25
-}
-
-// Returns the squared error of packing and unpacking a stream.
-fn stream_error(format: Format, samples: [i16]) -> Int {
-  model.squared_distance(samples, format.unpack(format.pack(samples)))
 }
 
 test "the square pulses are loud and clipped, and then faint" {
@@ -426,7 +416,7 @@ test "with no room for a slot, a peak is clipped as far as lowers the error" {
   var samples = copy rest
   samples[0] = 32767
   format = Format(frame_bytes: 9, pairs: 16, width: 2)
-  expect format.unpack(format.pack(samples)) == rest
+  expect round_trip(format, samples) == rest
   expect stream_error(format, samples) == 822_026_241
 }
 
@@ -435,13 +425,13 @@ test "at a width of 3, a peak at full scale can come back as 12,288" {
   var samples = List.filled_by(32, at => if at % 2 == 0 { i16(12_288) } else { i16(-12_288) })
   samples[0] = 32767
   format = Format(frame_bytes: 13, pairs: 16, width: 3)
-  expect format.unpack(format.pack(samples))[0] == 12_288
+  expect round_trip(format, samples)[0] == 12_288
 }
 
 test "clipping adds a small offset to noise at the narrowest widths" {
   (width, lowest, highest) = each((2, -5.0, -3.5), (3, -0.9, -0.5), (4, -0.2, 0.0))
   sent = noise(1000.0, 1 << 17)
   format = Format(64 * width + 30, 256, width)
-  offset = format.unpack(format.pack(sent)).sum(x => Int(x)) - sent.sum(x => Int(x))
+  offset = round_trip(format, sent).sum(x => Int(x)) - sent.sum(x => Int(x))
   expect lowest < 100.0 * F64(offset) / F64(sent.size) / 1000.0 < highest
 }

@@ -1,6 +1,7 @@
 // Makes formats for the tests.
 
 import random
+import ./bench/promised { promised_formats }
 import ./blockfloat { Format, LinkFormat, Width }
 
 pub fn format_with(pairs: Int, width: Width, spare_bytes: Int) -> Format {
@@ -12,6 +13,11 @@ pub fn format_with(pairs: Int, width: Width, spare_bytes: Int) -> Format {
 pub fn any_format(edit rng: random.Rng, max_pairs: Int) -> Format {
   pairs = 1 + rng.below(max_pairs)
   format_with(pairs, 2 + rng.below(15), rng.below(2 + ((6 * pairs) >> rng.below(6))))
+}
+
+pub fn any_promised_format(edit rng: random.Rng) -> Format {
+  formats = promised_formats()
+  formats[rng.below(formats.size)]
 }
 
 pub fn any_link_format(edit rng: random.Rng, max_pairs: Int) -> LinkFormat {

@@ -9,45 +9,26 @@ import ./link_cases { six_pairs }
 import ./link_model as model
 import ./model as frame_model
 import ./signals/shapes { any_offset, any_signal }
+import ./trips { carried, frames_from, receive_all, sends_of }
 
 test "a recording keeps its length and its timing when one frame is lost and another damaged" {
   format = LinkFormat(428, 256, 6)
   sent = pulses.square.listen(10_000)
-  var sender = Sender(format), frames = List<List<u8>>()
-  for buffer in sent.chunks(2000) { sender.send(buffer, frame => frames.push(frame)) }
-  sender.flush(frame => frames.push(frame))
+  var sender = Sender(format)
+  var frames = frames_from(edit sender, sends_of(sent, 1000) + [:flush])
 
   last = format.read(frames[39])
   expect frames.size == 40 and last.position == 9984 and last.samples.size == 2 * 16
   expect format.read(frames.remove(3)).position == 768
   frames[3][each(0, 7, 200, 427)] ^= 4
 
-  var receiver = Receiver(format, 1000), received = List<i16>()
-  for frame in frames {
-    _ = receiver.receive(frame)
-    received.extend(receiver.samples())
-  }
+  var receiver = Receiver(format, 1000)
+  received = receive_all(edit receiver, frames).samples
 
   var expected = model.rounded(Format(416, 256, 6), sent)
   expected[2 * 768..2 * 1280].fill(0)
   expect received.size == 2 * 10_000 and received == expected
   expect receiver.totals == Totals { delivered: 38, damaged: 1, late: 0, jumps: 0, filled: 512 }
-}
-
-// Sends samples 100 pairs at a time with this offset, and returns what a receiver delivers.
-fn carried(format: LinkFormat, sent: [i16], i: Int, q: Int) -> List<i16> {
-  var sender = Sender(format), frames = List<List<u8>>()
-  sender.set_offset(i, q)
-  for buffer in sent.chunks(200) { sender.send(buffer, frame => frames.push(frame)) }
-  sender.flush(frame => frames.push(frame))
-
-  var receiver = Receiver(format, 0), received = List<i16>()
-  for frame in frames {
-    _ = receiver.receive(frame)
-    received.extend(receiver.samples())
-  }
-
-  received
 }
 
 test "a receiver gets the corrected pairs, and nothing adds the offset back" {
@@ -57,23 +38,20 @@ test "a receiver gets the corrected pairs, and nothing adds the offset back" {
 
 test "an offset lasts through skips and flushes, and a gap is still filled with zeros" {
   format = LinkFormat(17, 4, 4)
-  var sender = Sender(format), frames = List<List<u8>>()
+  var sender = Sender(format), receiver = Receiver(format, 8)
   sender.set_offset(600, -400)
-  sender.send([601, -402], frame => frames.push(frame))
-  sender.skip(2, frame => frames.push(frame))
-  sender.send([603, -404], frame => frames.push(frame))
-  sender.flush(frame => frames.push(frame))
-  sender.send([605, -406], frame => frames.push(frame))
-  sender.flush(frame => frames.push(frame))
+  frames = frames_from(edit sender, [
+    :send([601, -402]),
+    :skip(2),
+    :send([603, -404]),
+    :flush,
+    :send([605, -406]),
+    :flush,
+  ])
 
-  var receiver = Receiver(format, 8), arrivals = List<Arrival>(), received = List<i16>()
-  for frame in frames {
-    arrivals.push(receiver.receive(frame))
-    received.extend(receiver.samples())
-  }
-
-  expect received == [1, -2, 0, 0, 0, 0, 3, -4, 5, -6]
-  expect arrivals == [
+  reception = receive_all(edit receiver, frames)
+  expect reception.samples == [1, -2, 0, 0, 0, 0, 3, -4, 5, -6]
+  expect reception.arrivals == [
     :on_time(Delivery { position: 0, filled: 0, pairs: 1 }),
     :after_gap(Delivery { position: 3, filled: 2, pairs: 1 }),
     :on_time(Delivery { position: 4, filled: 0, pairs: 1 }),
@@ -116,12 +94,10 @@ fn any_stream(edit rng: random.Rng, format: LinkFormat) -> Stream {
     }
 
     samples = any_signal(edit rng, rng.below(6 * format.inner.pairs))
-    for buffer in samples.chunks(2 + 2 * rng.below(30)) {
-      sender.send(buffer, frame => frames.push(frame))
-    }
-
+    sends = sends_of(samples, 1 + rng.below(30))
     lost = rng.below(2) * rng.below(2 * format.inner.pairs)
-    sender.skip(lost, frame => frames.push(frame))
+    frames += frames_from(edit sender, sends + [:skip(lost)])
+
     corrected = model.corrected(samples, offset.0, offset.1)
     for sample in model.rounded(format.inner, corrected) { truth.push(sample) }
     truth.grow_by(2 * lost, none)
@@ -218,8 +194,8 @@ test "whatever a frame with the right checksum holds, the receiver follows the r
 // README.md lists this among the things that a receiver can't know.
 test "a restart is a jump, unless it's within the limit" {
   format = LinkFormat(17, 4, 4)
-  var sender = Sender(format), frames = List<List<u8>>()
-  sender.send(List.filled(24, i16(1)), frame => frames.push(frame))
+  var sender = Sender(format)
+  frames = frames_from(edit sender, [:send(List.filled(24, i16(1)))])
 
   var strict = Receiver(format, 7), lenient = Receiver(format, 8)
   for frame in frames[..2] + frames { _ = (strict.receive(frame), lenient.receive(frame)) }

@@ -5,14 +5,11 @@ import random
 import ./bench/least { least_error }
 import ./signals/pulses { noisy, steady }
 import ./signals/basics { with_offset }
-import ./blockfloat { Format, LinkFormat, Receiver, Sender }
+import ./blockfloat { Format, LinkFormat }
 import ./formats { any_format }
 import ./model
 import ./signals/shapes { any_signal }
-
-fn stream_error(format: Format, samples: [i16]) -> Int {
-  model.squared_distance(samples, format.unpack(format.pack(samples)))
-}
+import ./trips { carried, stream_error }
 
 test "pulses are on for the first pairs of each period" {
   expect steady(16, 12, 25_000, 0).listen(13)[22..] == [25_016, -8, -18, 3]
@@ -57,17 +54,6 @@ test "long streams of pulses are within the bound on error" {
 
 test "short pulses are within the bound over a link, once the radio's offset is out" {
   (format, corrected) = (LinkFormat(428, 256, 6), steady(256, 7, 17_500, 0).listen(4096))
-  var sender = Sender(format), frames = List<List<u8>>()
-  sender.set_offset(600, -400)
-  heard = with_offset(corrected, 600, -400)
-  for buffer in heard.chunks(200) { sender.send(buffer, frame => frames.push(frame)) }
-  expect frames.size == 16
-
-  var receiver = Receiver(format, 0), received = List<i16>()
-  for frame in frames {
-    expect receiver.receive(frame) is :on_time(_)
-    received.extend(receiver.samples())
-  }
-
+  received = carried(format, with_offset(corrected, 600, -400), 600, -400)
   expect model.squared_distance(corrected, received) <= 96_418
 }

@@ -1,11 +1,10 @@
 // Compares the package with its plain version, byte for byte.
 
 import random
-import ./bench/promised { promised_formats }
 import ./signals/pulses
 import ./signals/recording { Part }
 import ./blockfloat { Format, Packer }
-import ./formats { any_format, format_with }
+import ./formats { any_format, any_promised_format, format_with }
 import ./plain/frames as plain
 import ./signals/shapes { any_signal, repetitive_signal }
 
@@ -48,8 +47,7 @@ test "pulses that clip pack as they do in the plain version" {
 
 test "drawn pulses of every kind pack as they do in the plain version" (seed: Int) {
   var rng = random.new(seed)
-  formats = promised_formats()
-  expect_same_frames(formats[rng.below(formats.size)], pulses.any_pulses(edit rng).listen(1024))
+  expect_same_frames(any_promised_format(edit rng), pulses.any_pulses(edit rng).listen(1024))
 }
 
 test "any small frame packs as it does in the plain version" (seed: Int) {

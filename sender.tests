@@ -5,19 +5,10 @@ import ./link_frame { Excerpt }
 import ./link_model as model { Call }
 import ./offset { BadOffset, Offset }
 import ./signals/shapes { any_offset, any_signal }
+import ./trips { frames_from }
 
-// Returns the frames that a call gives.
-fn Sender.frames_from(edit self, call: Call) -> List<List<u8>> {
-  var frames = List<List<u8>>()
-  match call {
-    :send(samples) => @send(samples, frame => frames.push(frame))
-    :flush => @flush(frame => frames.push(frame))
-    :skip(pairs) => @skip(pairs, frame => frames.push(frame))
-    :set_offset(i, q) => @set_offset(i, q)
-  }
-
-  frames
-}
+// Returns the frames that one call gives.
+fn Sender.frames_from(edit self, call: Call) -> List<List<u8>> { frames_from(edit self, [call]) }
 
 test "a frame comes once it's full, and a flush sends the rest" {
   var sender = Sender(LinkFormat(17, 4, 4))
