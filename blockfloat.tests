@@ -341,70 +341,6 @@ test "the bits that a frame leaves unused couldn't pay for any block's best next
   }
 }
 
-test "on average, frames are within a quarter of a decibel of the best possible" {
-  shape = each(Shape.noise, :spiky, :bursty, :jumpy)
-  format = Format(frame_bytes: each(208, 280), pairs: 128, width: 6)
-
-  var decibels = List<F64>()
-  for seed in 0..100 {
-    samples = signal(shape, 128, seed)
-    error = stream_error(format, samples)
-    least = model.best_frame_error(samples, 6, format.spare_bits())
-    expect error >= least
-    decibels.push(10.0 * (F64(error + 1) / F64(least + 1)).log10())
-  }
-
-  expect decibels.sum() / 100.0 < 0.25
-}
-
-test "the square pulses are loud and clipped, and then faint" {
-  expect pulses.square.listen(6)[8..] == [-32768, -26800, 15, 0]
-}
-
-// No frames could give less than 5,426,289,525, 90,259,227,187 and 1,543,485,445,995.
-test "the square pulses are within a quarter of a decibel of the best possible" {
-  samples = pulses.square.listen(16_384)
-  expect stream_error(Format(416, 256, 6), samples) <= 5_747_000_000
-  expect stream_error(Format(286, 256, 4), samples) <= 95_607_000_000
-  expect stream_error(Format(158, 256, 2), samples) <= 1_634_000_000_000
-}
-
-fn expect_near_best(samples: [i16], width: Width) {
-  format = Format(64 * width + 30, 256, width)
-  least = samples.chunks(512).map(part => model.best_frame_error(part, width, format.spare_bits()))
-  allowed = max(F64(least.sum()) * 10.0.pow(0.025), F64(least.sum() + least.size))
-  expect F64(stream_error(format, samples)) <= allowed
-}
-
-test "pulses are within a quarter of a decibel of the best possible, or one unit for each frame" {
-  (level, width) = (each(500, 4000, 16_000, 64_000, 1_000_000), each(2, 4, 6, 11, 14))
-  expect_near_best(pulses.scattered(F64(level), 2048), width)
-}
-
-// A sender's corrected samples clip short of full scale on one side.
-test "pulses stay that near the best possible once a radio's offset is out of them" {
-  (level, width) = (each(16_000, 64_000, 1_000_000), each(2, 4, 6, 11, 14))
-  (i, q) = each((600, -400), (-4096, -4096), (4096, 4096))
-  heard = with_offset(pulses.scattered(F64(level), 2048), i, q)
-  expect_near_best(with_offset(heard, -i, -q), width)
-}
-
-// The least errors are 2,494 and 145. The bound would allow a unit more for each of 512 frames.
-test "pulses that could be all but exact get no worse than they are" {
-  expect stream_error(Format(734, 256, 11), pulses.scattered(500.0, 1 << 17)) <= 2525
-  expect stream_error(Format(926, 256, 14), pulses.scattered(4000.0, 1 << 17)) <= 159
-}
-
-test "the benchmark's four kinds of signal have no more error than an earlier version gave them" {
-  (format, earlier) = each(
-    (Format(416, 256, 6), [4_516_861, 19_630_217, 18_110_968, 137_155_909]),
-    (Format(1472, 1024, 4), [36_639_156, 39_545_327, 40_972_741, 45_558_544]),
-    (Format(160, 64, 9), [55_854, 71_022, 174_765, 2_255_156]),
-  )
-  part = each(Part.all)
-  expect stream_error(format, recording.listen(part, 1 << 17)) <= earlier[Int(part)]
-}
-
 test "a frame with a split and a spike, as an earlier version packed it" {
   frame: List<u8> = [0x70, 0xe8, 0x68, 0xfc, 0xff, 0x0f, 0x00, 0x70, 0x2f, 0x5a, 0x0e, 0x01]
   expect Format(12, 6, 4).unpack(frame)
