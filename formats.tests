@@ -26,3 +26,9 @@ pub fn any_link_format(edit rng: random.Rng, max_pairs: Int) -> LinkFormat {
     panic("there are few enough pairs")
   }
 }
+
+// Formats of up to five blocks, with up to 100 spare bytes.
+pub data Setup { pairs: Int, width: Width, spare_bytes: Int }
+  where 1 <= pairs <= 80 and 0 <= spare_bytes <= 100
+
+pub fn Setup.format(self) -> Format { format_with(@pairs, @width, @spare_bytes) }
