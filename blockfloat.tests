@@ -23,6 +23,36 @@ test "only whole frames are packed or unpacked" {
   expect format.unpack_frame([0, 0, 0, 0], edit samples) fails :wrong_size(4)
 }
 
+fn failure_of<E: Shown>(call: fn() fails E) -> Text {
+  call() catch e { return "{e}" }
+  panic("the call fails")
+}
+
+test "a failure says what's wrong in words" {
+  expect failure_of(() => { _ = Format(393, 256, 6) })
+    == "those pairs need a frame of at least 394 bytes"
+  expect failure_of(() => { _ = LinkFormat(405, 256, 6) })
+    == "those pairs need a frame of at least 406 bytes"
+  expect failure_of(() => { _ = Format(400, 16, 17) })
+    == "a sample can have 2 to 16 bits, and not 17"
+
+  format = Format(3, 2, 4)
+  expect failure_of(() => { _ = format.pack([1, 2, 3, 4, 5, 6]) })
+    == "2 samples are left over after the last whole frame"
+  expect failure_of(() => { _ = format.unpack([0x0d, 0, 0]) })
+    == "a frame is damaged, or is of another format"
+
+  link = LinkFormat(17, 4, 4)
+  var sending = Sender(link)
+  expect failure_of(() => { _ = link.read([u8(0); 17]) })
+    == "a link frame is damaged, or is of another format"
+  expect failure_of(() => { _ = Receiver(link, -1) })
+    == "a receiver's limit can be 0 to 16777216 pairs, and not -1"
+  expect failure_of(() => sending.skip(-1, _ => {})) == "a sender can't skip -1 pairs"
+  expect failure_of(() => sending.send([1], _ => {}))
+    == "a buffer has an odd number of samples, so it ends with half a pair"
+}
+
 test "each frame has the configured size, and is packed and unpacked alone" (
   setup: Setup,
   shapes: [Shape; 3],

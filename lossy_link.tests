@@ -5,7 +5,7 @@ import ./signals/basics { noise, off_center, with_offset }
 import ./signals/pulses
 import ./blockfloat { Arrival, Delivery, Format, LinkFormat, Receiver, Sender, Totals }
 import ./formats { any_link_format }
-import ./link_cases { six_pairs }
+import ./link_cases { hex, six_pairs }
 import ./link_model as model
 import ./model as frame_model
 import ./signals/shapes { any_offset, any_signal }
@@ -29,6 +29,20 @@ test "a recording keeps its length and its timing when one frame is lost and ano
   expected[2 * 768..2 * 1280].fill(0)
   expect received.size == 2 * 10_000 and received == expected
   expect receiver.totals == Totals { delivered: 38, damaged: 1, late: 0, jumps: 0, filled: 512 }
+}
+
+test "a skip of no pairs still flushes, and leaves no gap" {
+  format = LinkFormat(17, 4, 4)
+  first = hex("00 00 00 00 00 00 01 00 20 1c 00 00 00 5e 44 5f 5c")
+  second = hex("01 00 00 00 00 00 04 00 60 b8 f4 f0 05 59 aa 10 9f")
+  var sender = Sender(format), receiver = Receiver(format, 0)
+  expect frames_from(edit sender, [:send([1, -2]), :skip(0)]) == [first]
+  expect frames_from(edit sender, [:skip(0)]) == []
+  expect frames_from(edit sender, [:send([3, -4, 5, -6, 7, -8, -1, 2])]) == [second]
+  expect receive_all(edit receiver, [first, second]).arrivals == [
+    :on_time(Delivery { position: 0, filled: 0, pairs: 1 }),
+    :on_time(Delivery { position: 1, filled: 0, pairs: 4 }),
+  ]
 }
 
 test "a receiver gets the corrected pairs, and nothing adds the offset back" {

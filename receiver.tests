@@ -53,6 +53,18 @@ test "a frame is filled up to, late or a jump, by how far it is from what's due"
   expect receiver.totals == Totals { delivered: 5, damaged: 0, late: 2, jumps: 2, filled: 8 }
 }
 
+test "only a frame that's delivered moves what's due" {
+  var receiver = Receiver(LinkFormat(17, 4, 4), 8)
+  expect receiver.receive(frame_at(9)) == :jump(alone_at(9)) and receiver.due == 13
+  expect receiver.receive(frame_at(21))
+    == :after_gap(Delivery { position: 21, filled: 8, pairs: 4 })
+  expect receiver.due == 25
+  expect receiver.receive(frame_at(17)) == :late and receiver.due == 25
+  expect receiver.receive(frame_at(25)[..16]) == :damaged and receiver.due == 25
+  expect receiver.receive(frame_at(16)) == :jump(alone_at(16)) and receiver.due == 20
+  expect receiver.totals == Totals { delivered: 3, damaged: 1, late: 1, jumps: 2, filled: 8 }
+}
+
 test "a frame that overlaps what was delivered is late, though its end is new" {
   var receiver = Receiver(LinkFormat(17, 4, 4), 8)
   expect receiver.receive(frame_at(0)) == :on_time(alone_at(0))

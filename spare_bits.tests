@@ -4,8 +4,9 @@ import random
 import ./blockfloat { Format, Width }
 import ./formats { Setup, format_with }
 import ./model
+import ./signals/basics { faint_pair }
 import ./signals/shapes { Shape, any_signal, signal }
-import ./trips { round_trip }
+import ./trips { round_trip, stream_error }
 
 // 64 pairs that are exact at 6 bits, apart from the given ones.
 fn quiet_with(spikes: [(Int, i16)]) -> List<i16> {
@@ -57,6 +58,39 @@ test "when blocks tie, as many of them are served as there's room for" {
   // Each block wants 10 bits, to split its loud pair off, and there are 20.
   frame = Setup { pairs: 64, width: 6, spare_bytes: 2 }.format().pack(samples)
   expect model.read_frame(frame, 64, 6).count(stored => stored.splits == 0b10) == 2
+}
+
+// Returns how many splits and spike slots a frame of one block has.
+fn splits_and_slots(format: Format, samples: [i16]) -> (Int, Int) {
+  stored = model.read_frame(format.pack(samples), format.pairs, format.width)[0]
+  (stored.splits.count_ones(), stored.spikes.count_ones())
+}
+
+test "a pulse of six equal pairs gets five slots and a split, until there's room for six slots" {
+  samples = List.filled(12, i16(32767)) + List.filled_by(20, at => [i16(1), -1][at % 2])
+  short = Format(each(43, 44), 16, 6)
+  expect splits_and_slots(short, samples) == (1, 5) and stream_error(short, samples) == 2_093_058
+
+  roomy = Format(45, 16, 6)
+  expect splits_and_slots(roomy, samples) == (0, 6) and round_trip(roomy, samples) == samples
+}
+
+test "a pulse in the middle of each block is split off at both ends, as far as the bits go" {
+  var samples = List<i16>()
+  for n in 0..256 {
+    (i, q) = if 5 <= n % 16 <= 10 { (31_744, -17_408) } else { faint_pair(n) }
+    samples.extend([i16(i), i16(q)])
+  }
+
+  roomy = Format(434, 256, 6)
+  expect round_trip(roomy, samples) == samples
+  for stored in model.read_frame(roomy.pack(samples), 256, 6) {
+    expect stored.splits == (1 << 5) | (1 << 11) and stored.spikes == 0
+  }
+
+  short = Format(433, 256, 6)
+  expect stream_error(short, samples) == 906
+  expect model.best_frame_error(samples, 6, short.spare_bits()) == 906
 }
 
 test "with room for every pair to be a spike, nothing is lost" (
