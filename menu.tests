@@ -47,9 +47,13 @@ test "a short block's menu has each error that's under its ceiling and needs all
     }
   }
 
+  // The model that spare_bits.tests relies on has to agree with trying every choice too.
+  modeled = model.best_errors_by_count(samples, width)
   for splits in 0..=max_splits {
     for spikes in 0..8 {
       error = least[1 + splits][1 + spikes]
+      expect error == min(modeled[splits][spikes], ceiling)
+
       is_listed = error < least[splits][1 + spikes] and error < least[1 + splits][spikes]
       expect listed.error(splits, spikes) == if is_listed { u32(error) } else { none }
     }

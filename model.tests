@@ -122,3 +122,31 @@ pub fn best_errors(samples: [i16], width: Int, spare: Int) -> List<Int> {
 
   best
 }
+
+// Returns a block's least error with at most each number of splits, up to 3, and within that with
+// at most each number of spikes, up to 7.
+pub fn best_errors_by_count(samples: [i16], width: Int) -> [[Int; 8]; 4] {
+  // least[exponent][splits][spikes] is for the pairs so far.
+  var least = List.filled(17 - width, [[0; 8]; 4]), best = [[0; 8]; 4]
+  for pair in 0..samples.size / 2 {
+    var next_best = [[Int.max_value(); 8]; 4]
+    for exponent, edit by_splits in least {
+      error = pair_error(samples, pair, width, exponent)
+      for splits, edit row in by_splits {
+        if splits > 0 {
+          for spikes in 0..8 { row[spikes] = min(row[spikes], best[splits - 1][spikes]) }
+        }
+
+        for spikes in reverse 0..8 {
+          row[spikes] += error
+          if spikes > 0 { row[spikes] = min(row[spikes], row[spikes - 1]) }
+          next_best[splits][spikes] = min(next_best[splits][spikes], row[spikes])
+        }
+      }
+    }
+
+    best = next_best
+  }
+
+  best
+}

@@ -139,8 +139,17 @@ fn is_best_at_a_price(errors: [Int], held: Int, error: Int) -> Bool {
     == 8 * error + price * held
 }
 
-// A block that has traded may hold a choice that's best at no price, and then its next step may
-// have more splits than a menu lists.
+// `errors` has a block's least error for each number of splits and of spikes.
+fn expect_nothing_better(errors: [[Int; 8]; 4], width: Width, budget: Int, error: Int) {
+  for splits, by_spikes in errors {
+    for spikes, least in by_spikes {
+      if model.slot_bits(width, splits, spikes) <= budget { expect least >= error }
+    }
+  }
+}
+
+// A block that has traded may hold a choice that's best at no price. Its next step may have more
+// splits than a menu lists, so it's compared with each choice of up to 3 splits and 7 spikes.
 test "the bits that a frame leaves unused couldn't pay for any block's best next step" (
   seed: Int,
   width: Width,
@@ -150,6 +159,7 @@ test "the bits that a frame leaves unused couldn't pay for any block's best next
   samples = any_signal(edit rng, pairs)
   all_spikes = model.slot_bits(width, 0, 16)
   errors = samples.chunks(32).map(part => model.best_errors(part, width, all_spikes))
+  by_count = samples.chunks(32).map(part => model.best_errors_by_count(part, width))
   for spare_bytes in 0..24 {
     format = format_with(pairs, width, spare_bytes)
     blocks = model.read_frame(format.pack(samples), pairs, width)
@@ -160,10 +170,12 @@ test "the bits that a frame leaves unused couldn't pay for any block's best next
     for n, bits in held {
       stored = blocks[n].samples
       error = model.squared_distance(samples[32 * n..32 * n + stored.size], stored)
-      if not is_best_at_a_price(errors[n], bits, error) { continue }
-
-      affordable = best_rate(errors[n], bits, bits + 1, bits + unused)
-      expect affordable <= best_rate(errors[n], bits, bits + unused + 1, all_spikes)
+      if is_best_at_a_price(errors[n], bits, error) {
+        affordable = best_rate(errors[n], bits, bits + 1, bits + unused)
+        expect affordable <= best_rate(errors[n], bits, bits + unused + 1, all_spikes)
+      } else {
+        expect_nothing_better(by_count[n], width, bits + unused, error)
+      }
     }
   }
 }
