@@ -7,7 +7,7 @@ import parallel
 import random
 import ./least { least_error }
 import ../signals/pulses
-import ./promised { promised_formats }
+import ./promised { promised_formats, title_of }
 
 const stream_pairs = 4096
 
@@ -40,7 +40,7 @@ fn nth_miss(n: Int, formats: [Format]) -> Miss? {
   if error <= least + frames or F64(error) <= F64(least) * 10.0.pow(0.025) { return none }
   Miss {
     decibels: 10.0 * (F64(error) / F64(least)).log10(),
-    title: "{error} for {least} in ({format.frame_bytes}, {format.pairs}, {format.width}), on {name}",
+    title: "{error} for {least} in {title_of(format)}, on {name}",
   }
 }
 
