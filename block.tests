@@ -1,5 +1,5 @@
 import ./bit_stream { FieldBits, Writer }
-import ./planner { plan_of_one }
+import ./planner { planner_of_one }
 import ./quantizer { Exponent, restored }
 import ./reader { read_blocks }
 import ./writer { write_blocks }
@@ -31,7 +31,7 @@ fn Layout.new(
 
 fn written(samples: [i16], layout: Layout, width: Width) -> List<u8> {
   var bytes = List.filled(100, u8(0xff))
-  size = write_blocks(Blocks.of(samples), width, plan_of_one(layout, width), edit bytes)
+  size = write_blocks(Blocks.of(samples), width, planner_of_one(layout, width), edit bytes)
   bytes[..size]
 }
 

@@ -9,7 +9,7 @@ import ./block {
   word_of,
 }
 import ./meaning {
-  block_end, carries_pair, exponent_from, exponent_in, field_at, is_decoded, marks_end, offset_of,
+  block_end, carries_pair, exponent_from, exponent_in, field_at, is_decoded, marks_end, field_start,
   spikes_from,
 }
 import ./quantizer { Exponent, Width, fits, mantissa_of, restored }

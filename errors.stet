@@ -33,13 +33,13 @@ pub data Ranges {
 type SpikeCount = Int where 0 <= it < 32
 
 // One block's share of a group's ranges.
-pub spec data Span { lowest: Exponent, highest: Exponent, all_spikes: Int }
+pub spec data Range { lowest: Exponent, highest: Exponent, all_spikes: Int }
 
-pub spec fn Ranges.in_lane(self, lane: Lane) -> Span {
-  Span { lowest: @lowest[lane], highest: @highest[lane], all_spikes: @all_spikes[lane] }
+pub spec fn Ranges.in_lane(self, lane: Lane) -> Range {
+  Range { lowest: @lowest[lane], highest: @highest[lane], all_spikes: @all_spikes[lane] }
 }
 
-pub spec fn Span.suits(self, samples: Block, width: Width) -> Bool {
+pub spec fn Range.suits(self, samples: Block, width: Width) -> Bool {
   max(@lowest, @highest) <= top_exponent(width)
     and (@all_spikes == 0 or @all_spikes == nonzero_before(samples, block_pairs))
 }

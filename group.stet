@@ -7,7 +7,7 @@ import ./errors {
 }
 import ./lanes { Lane, group_blocks, has_lane, lanes_where }
 import ./quantizer { Width, min_width, sample_bits, top_exponent }
-import ./search { Bits, Choices, Layouts, Marks, Price, Saving, max_bits }
+import ./search { Bits, Choices, Layouts, MenuItem, Price, Saving, max_bits }
 
 // What's settled about a group once it has been measured. Its rows of errors are the planner's
 // strips from `start` to `end`. Only proofs need its blocks' samples, and their numbers in the
@@ -459,16 +459,16 @@ pub inline fn Group.want_held(edit self, lane: Lane, width: ProofOnly<Width>) {
   @wanted.adopt(@held, u8(1) << lane)
 }
 
-pub inline fn Group.want_marks(edit self, lane: Lane, marks: Marks, width: Width) {
-  proved require @has_proposal(width) and marks.is_within(@members.ranges.rows_in(lane))
+pub inline fn Group.want_item(edit self, lane: Lane, item: MenuItem, width: Width) {
+  proved require @has_proposal(width) and item.is_within(@members.ranges.rows_in(lane))
   proved require @members.ranges.in_lane(lane).suits(@members.blocks[lane], width)
 
   claim never panics
   claim @only_proposes(old self, width)
 
-  @wanted.set(lane, marks, width)
-  proof search.a_marked_choice_is_sound(
-    marks,
+  @wanted.set(lane, item, width)
+  proof search.a_menu_item_is_sound(
+    item,
     @members.blocks[lane],
     @members.ranges.lowest[lane],
     width,
@@ -509,7 +509,8 @@ pub spec fn Group.is_laid_out(self, width: Width) -> Bool {
 pub fn cheapest_bits(width: Width) -> Int { min(split_bits, spike_bits(width)) }
 
 // Returns the fewest bits more that any larger choice takes. That can be less than any split or
-// spike takes, since a block may trade: at a width of 6, two splits take 20 bits and a spike 26.
+// spike takes, since it may have fewer of one and more of the other: at a width of 6, two splits
+// take 20 bits and a spike 26.
 inline fn least_step(bits: Bits, width: Width) -> Int { least_steps[width][bits] }
 
 const least_steps = steps_by_width()

@@ -19,7 +19,7 @@ pub spec fn holds_blocks(frame: [u8], width: Width, samples: [i16], count: Int) 
 // Whether a pair of the block at bit `start` stands for `i` and `q`.
 pub spec fn holds_pair(frame: [u8], start: Int, width: Width, pair: Pair, i: Int, q: Int) -> Bool {
   (exponent, spikes) = (exponent_in(frame, start, pair), spikes_from(frame, start + 4))
-  field = field_at(frame, marks_end(frame, start + 4) + offset_of(pair, spikes, width))
+  field = field_at(frame, marks_end(frame, start + 4) + field_start(pair, spikes, width))
   exponent <= 16 - width and is_decoded(i, q, field, is_spike(frame, start, pair), width, exponent)
 }
 
@@ -125,7 +125,7 @@ pub spec fn exponent_in(frame: [u8], start: Int, pair: Int) -> Exponent {
 }
 
 // Where a pair's field starts, counting from the first.
-pub spec fn offset_of(pair: Pair, spikes: u32, width: Width) -> Int {
+pub spec fn field_start(pair: Pair, spikes: u32, width: Width) -> Int {
   claim result <= 32 * pair
 
   earlier = (spikes & ((u32(1) <<% pair) -% 1)).count_ones()

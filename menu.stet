@@ -6,7 +6,7 @@
 import ./block { Pair, block_pairs, nibble }
 import ./errors { ErrorStrip, error_at, max_rows, row_strips }
 import ./lanes { Lane }
-import ./search { Marks, one_more_nibble }
+import ./search { MenuItem, one_more_nibble }
 
 // It takes two splits to set a pulse apart, and more than three seldom help.
 pub const max_splits = 3
@@ -135,27 +135,27 @@ pub inline fn Menu.error(self, splits: SplitCount, spikes: Size) -> Capped? {
 }
 
 // Returns the splits, spikes and rows that give that error. It finds the runs from the last back.
-pub inline fn Menu.marks(self, splits: SplitCount, spikes: Size) -> Marks {
+pub inline fn Menu.item(self, splits: SplitCount, spikes: Size) -> MenuItem {
   require spikes < size
 
   claim never panics
   claim result.is_within(@rows)
 
-  var marks = Marks { error: @least_for(block_pairs, splits, spikes) }
+  var item = MenuItem { error: @least_for(block_pairs, splits, spikes) }
   var end = block_pairs
   var left = spikes
   var paths = [[u32(0); size]; block_pairs + 1]
   for earlier in reverse 0..splits + 1 {
-    invariant every k in 0..end { nibble(marks.last_rows, k) == 0 }
+    invariant every k in 0..end { nibble(item.last_rows, k) == 0 }
 
     row = @kept[@last_run(end, earlier, left, edit paths)]
-    proof one_more_nibble(marks.last_rows, end - 1, row.number)
-    marks.last_rows |= u64(row.number) << (4 * (end - 1))
+    proof one_more_nibble(item.last_rows, end - 1, row.number)
+    item.last_rows |= u64(row.number) << (4 * (end - 1))
     for pair in reverse 0..end {
       end = pair
       before = min(@least_for(pair, earlier - 1, left), paths[pair][left])
       if left > 0 and before + row.errors[pair] > paths[pair + 1][left] {
-        marks.spikes |= u16(1) << pair
+        item.spikes |= u16(1) << pair
         left -= 1
       }
 
@@ -163,10 +163,10 @@ pub inline fn Menu.marks(self, splits: SplitCount, spikes: Size) -> Marks {
     }
 
     if end == 0 { break }
-    marks.splits |= u16(1) << end
+    item.splits |= u16(1) << end
   }
 
-  marks
+  item
 }
 
 // Returns the first of the kept rows in which the pairs before `end` can end with their least

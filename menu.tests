@@ -17,7 +17,7 @@ test "some of a pulse's pairs can have slots, though they all have the same erro
     expect listed.error(1, spikes) == u32((6 - spikes) * 2 * 1023 * 1023)
   }
 
-  expect listed.marks(1, 5).spikes.count_ones() == 5
+  expect listed.item(1, 5).spikes.count_ones() == 5
 
   // With six slots, the split would do nothing.
   expect listed.error(0, 6) == 0 and listed.error(1, 6) is none and listed.error(0, 7) is none
@@ -25,7 +25,7 @@ test "some of a pulse's pairs can have slots, though they all have the same erro
 
 type Scale = Int where 0 <= it <= 30
 
-test "a short block's menu has each error that's under its ceiling and needs all of its marks" (
+test "a short block's menu has each error that's under its ceiling and needs all of its bits" (
   shape: Shape,
   seed: Int,
   width: Width,
@@ -60,7 +60,7 @@ test "a short block's menu has each error that's under its ceiling and needs all
   }
 }
 
-test "an item's marks have its splits, its spikes and its error" (
+test "an item has the splits, the spikes and the error that it's listed with" (
   shape: Shape,
   seed: Int,
   width: Width,
@@ -72,21 +72,21 @@ test "an item's marks have its splits, its spikes and its error" (
   for splits in 0..=max_splits {
     for spikes in 0..block_pairs {
       listed_error = listed.error(splits, spikes) else continue
-      marks = listed.marks(splits, spikes)
-      expect marks.splits.count_ones() == splits and marks.spikes.count_ones() == spikes
+      item = listed.item(splits, spikes)
+      expect item.splits.count_ones() == splits and item.spikes.count_ones() == spikes
 
       var error = 0, exponent = 0
       for pair in reverse 0..block_pairs {
-        if pair == 15 or (marks.splits >> (pair + 1)) & 1 == 1 {
-          exponent = block.ranges.lowest[lane] + Int((marks.last_rows >> (4 * pair)) & 15)
+        if pair == 15 or (item.splits >> (pair + 1)) & 1 == 1 {
+          exponent = block.ranges.lowest[lane] + Int((item.last_rows >> (4 * pair)) & 15)
         }
 
-        if (marks.spikes >> pair) & 1 == 0 {
+        if (item.spikes >> pair) & 1 == 0 {
           error += model.pair_error(samples, pair, width, exponent)
         }
       }
 
-      expect error == listed_error and error == marks.error
+      expect error == listed_error and error == item.error
     }
   }
 }

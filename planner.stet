@@ -16,7 +16,7 @@ import ./lanes { Lane, Lanes, group_blocks, has_lane, lanes_where, largest }
 import ./menu { Capped, Menu }
 import ./quantizer { Width }
 import ./search { Price, Saving }
-import ./seating { Tickets, number_on, span_on, ticket_of, window_blocks }
+import ./seating { Tickets, number_on, range_on, ticket_of, window_blocks }
 
 // A block sits out a round unless its error is this many times what one split has to save. One
 // split seldom removes most of an error, so this skips many searches, and costs under 0.1 dB.

@@ -1,9 +1,9 @@
-// Returns a plan for a frame of one block, which has this layout.
-pub fn plan_of_one(layout: Layout, width: Width) -> Planner {
-  var plan = Planner(block_pairs, width)
-  edit layouts = plan.groups[0].layouts
+// Returns a planner for a frame of one block, which has chosen this layout.
+pub fn planner_of_one(layout: Layout, width: Width) -> Planner {
+  var planner = Planner(block_pairs, width)
+  edit layouts = planner.groups[0].layouts
   (layouts.exponents[0], layouts.opening[0]) = (layout.exponents, layout.opening)
   (layouts.splits[0], layouts.spike_above[0]) = (u64(layout.splits), Int(layout.spike_above))
   layouts.eligible[0] = layout.eligible
-  plan
+  planner
 }

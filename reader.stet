@@ -10,7 +10,7 @@ import ./block {
 }
 import ./meaning {
   block_end, block_start, byte_at, exponent_from, exponent_in, field_at, holds_blocks, holds_pair,
-  is_decoded, marks_end, offset_of, spikes_from,
+  is_decoded, marks_end, field_start, spikes_from,
 }
 import ./quantizer { Width, sample_bits, top_exponent }
 
@@ -103,7 +103,7 @@ inline fn read_block(
   spikes = marks >> block_pairs
   if pairs < block_pairs and ((marks & 0xffff) | spikes) >> pairs != 0 { return none }
 
-  decode(fields_at(bytes, end, offsets_of(spikes, width)), exponents, spikes, width, edit decoded)
+  decode(fields_at(bytes, end, field_starts(spikes, width)), exponents, spikes, width, edit decoded)
   end + 2 * width * pairs + 2 * (sample_bits - width) * spikes.count_ones() - start
 }
 
@@ -182,32 +182,32 @@ inline fn read_header(
 }
 
 // Returns where each pair's field starts, counting from the first.
-inline fn offsets_of(spikes: u32, width: Width) -> [Offset; block_pairs] {
-  claim every pair in 0..block_pairs { result[pair] == offset_of(pair, spikes, width) }
+inline fn field_starts(spikes: u32, width: Width) -> [FieldStart; block_pairs] {
+  claim every pair in 0..block_pairs { result[pair] == field_start(pair, spikes, width) }
 
   extra = 2 * (sample_bits - width)
-  var offsets: [Offset; block_pairs] = [0; block_pairs]
+  var starts: [FieldStart; block_pairs] = [0; block_pairs]
   for pair in 0..block_pairs {
     earlier = (spikes & ((u32(1) << pair) - 1)).count_ones()
-    offsets[pair] = u32(pair) * u32(2 * width) + u32(earlier) * u32(extra)
+    starts[pair] = u32(pair) * u32(2 * width) + u32(earlier) * u32(extra)
   }
 
-  offsets
+  starts
 }
 
-type Offset = u32 where it < 2048
+type FieldStart = u32 where it < 2048
 
-// Returns the 32 bits at each of the offsets from `position`.
+// Returns the 32 bits at each of the starts, counting from `position`.
 inline fn fields_at(
   bytes: [u8],
   position: Int,
-  offsets: [Offset; block_pairs],
+  starts: [FieldStart; block_pairs],
 ) -> [u32; block_pairs] {
   require 0 <= position, (position >> 3) + 4 + 4 * block_pairs <= bytes.size
   proved require (position >> 3) + 8 + 4 * block_pairs <= bytes.size
-  proved require every pair in 0..block_pairs { offsets[pair] <= 32 * pair }
+  proved require every pair in 0..block_pairs { starts[pair] <= 32 * pair }
 
-  claim every pair in 0..block_pairs { result[pair] == field_at(bytes, position + offsets[pair]) }
+  claim every pair in 0..block_pairs { result[pair] == field_at(bytes, position + starts[pair]) }
 
   var words = [u32(0); block_pairs], next_words = [u32(0); block_pairs]
   for k in 0..block_pairs { words[k] = bytes.load_le32((position >> 3) + 4 * k) }
@@ -215,9 +215,9 @@ inline fn fields_at(
 
   var fields = [u32(0); block_pairs]
   for pair in 0..block_pairs {
-    invariant every k in 0..pair { fields[k] == field_at(bytes, position + offsets[k]) }
+    invariant every k in 0..pair { fields[k] == field_at(bytes, position + starts[k]) }
 
-    at = offsets[pair] + u32(position & 7)
+    at = starts[pair] + u32(position & 7)
     word = Int((at >> 5) & 15)
     proof field_across_words(bytes, (position >> 3) + 4 * word, Int(at & 31))
     fields[pair] = (words[word] >> Int(at & 31)) | ((next_words[word] <<% 1) <<% Int(~at & 31))

@@ -13,7 +13,7 @@ import ./block {
 }
 import ./encoding { dropped, first_split, is_opening }
 import ./errors {
-  Error, ErrorStrip, Errors, Ranges, Span, error_in, exponent_of, is_measured, nonzero_before,
+  Error, ErrorStrip, Errors, Ranges, Range, error_in, exponent_of, is_measured, nonzero_before,
   pair_in, max_rows, row_strips,
 }
 import ./lanes { Lane, Lanes, Words, group_blocks, has_lane }
@@ -129,15 +129,15 @@ pub inline fn Choices.adopt(edit self, other: Choices, mask: u8) {
   }
 }
 
-// A choice that's given by its masks. `last_rows` has four bits for each pair, which give its row
-// if it's the last of its run.
-pub data Marks { error: Error, splits: u16 = 0, spikes: u16 = 0, last_rows: u64 = 0 }
+// A choice from a menu, which is given by its masks. `last_rows` has four bits for each pair, which
+// give its row if it's the last of its run.
+pub data MenuItem { error: Error, splits: u16 = 0, spikes: u16 = 0, last_rows: u64 = 0 }
 
-pub spec fn Marks.is_within(self, rows: Int) -> Bool {
+pub spec fn MenuItem.is_within(self, rows: Int) -> Bool {
   not has_pair(@splits, 0) and every pair in 0..block_pairs { nibble(@last_rows, pair) < rows }
 }
 
-pub inline fn Marks.choice(self, width: Width) -> Choice {
+pub inline fn MenuItem.choice(self, width: Width) -> Choice {
   Choice {
     bits: split_bits * @splits.count_ones() + spike_bits(width) * @spikes.count_ones(),
     eligible: @spikes,
@@ -148,14 +148,14 @@ pub inline fn Marks.choice(self, width: Width) -> Choice {
 }
 
 // Replaces one lane's choice.
-pub inline fn Choices.set(edit self, lane: Lane, marks: Marks, width: Width) {
+pub inline fn Choices.set(edit self, lane: Lane, item: MenuItem, width: Width) {
   claim never panics
   claim every k in 0..group_blocks {
-    @in_lane(k) == if k == lane { marks.choice(width) } else { (old self).in_lane(k) }
+    @in_lane(k) == if k == lane { item.choice(width) } else { (old self).in_lane(k) }
   }
 
-  choice = marks.choice(width)
-  @error[lane] = marks.error
+  choice = item.choice(width)
+  @error[lane] = item.error
   @bits[lane] = choice.bits
   @eligible[lane] = choice.eligible
   @spike_above[lane] = choice.spike_above

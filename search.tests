@@ -18,7 +18,7 @@ fn best_at(block: Measured, price: Price) -> (Int, Int) {
 // What a layout says about each pair.
 data Placement { splits: u16, spikes: u16, exponents: List<Int> }
 
-fn marks_at(samples: [i16], block: Measured, price: Price) -> Placement {
+fn placement_at(samples: [i16], block: Measured, price: Price) -> Placement {
   layout = layouts_of(choices_at(block, price), block.ranges, block.width, proof_only(block.blocks))
     .in_lane(block.lane)
   exponents = List.filled_by(block_pairs, pair => Int((layout.exponents >> (4 * pair)) & 15))
@@ -32,8 +32,8 @@ fn marks_at(samples: [i16], block: Measured, price: Price) -> Placement {
   Placement { splits: layout.splits, spikes, exponents }
 }
 
-fn layout_at(samples: [i16], width: Width, price: Price) -> Placement {
-  marks_at(samples, measured(samples, width), price)
+fn placement_alone(samples: [i16], width: Width, price: Price) -> Placement {
+  placement_at(samples, measured(samples, width), price)
 }
 
 // A quiet block that's exact at exponent 0, with some loud pairs.
@@ -42,21 +42,21 @@ fn quiet_with_loud(pairs: [Int]) -> List<i16> {
 }
 
 test "a lone spike gets a slot" {
-  layout = layout_at(quiet_with_loud([5]), 6, 1600)
-  expect layout.spikes == 1 << 5 and layout.splits == 0 and layout.exponents[0] == 0
+  placed = placement_alone(quiet_with_loud([5]), 6, 1600)
+  expect placed.spikes == 1 << 5 and placed.splits == 0 and placed.exponents[0] == 0
 }
 
 test "two spikes both get slots, though neither would help much alone" {
-  layout = layout_at(quiet_with_loud([3, 12]), 6, 1600)
-  expect layout.spikes == (1 << 3) | (1 << 12) and layout.splits == 0
+  placed = placement_alone(quiet_with_loud([3, 12]), 6, 1600)
+  expect placed.spikes == (1 << 3) | (1 << 12) and placed.splits == 0
 }
 
 test "a burst is split off at both ends" {
   var samples = quiet_with_loud([])
   samples[10..22].fill(20_480)
-  layout = layout_at(samples, 6, 1600)
-  expect layout.splits == (1 << 5) | (1 << 11) and layout.spikes == 0
-  expect layout.exponents[0] == 0 and layout.exponents[5] == 10 and layout.exponents[11] == 0
+  placed = placement_alone(samples, 6, 1600)
+  expect placed.splits == (1 << 5) | (1 << 11) and placed.spikes == 0
+  expect placed.exponents[0] == 0 and placed.exponents[5] == 10 and placed.exponents[11] == 0
 }
 
 test "an exact block takes no bits, even if they're free" {
@@ -115,7 +115,7 @@ test "a choice's layout has its bits and its error" (
   block = measured(samples, width, lane, signal(shape, group_blocks * block_pairs, ~seed))
   price = tempting_price(block, scale)
   (expected_error, bits) = best_at(block, price)
-  Placement { splits, spikes, exponents } = marks_at(samples, block, price)
+  Placement { splits, spikes, exponents } = placement_at(samples, block, price)
   expect model.slot_bits(width, splits.count_ones(), spikes.count_ones()) == bits
 
   var error = 0, run = 0

@@ -3,7 +3,7 @@
 // A group is searched if any of its blocks bids, and over as many rows as any of them needs. So the
 // loud blocks, which bid early and need many rows, are best kept together.
 
-import ./errors { Ranges, Span }
+import ./errors { Ranges, Range }
 import ./lanes { Lane, group_blocks }
 
 // Blocks are only sorted among this many neighbors, which are a window.
@@ -24,7 +24,7 @@ pub inline fn ticket_of(ranges: Ranges, lane: Lane, number: Int) -> u32 {
   require 0 <= number < window_blocks
 
   claim number_on(result) == number by bits
-  claim span_on(result) == ranges.in_lane(lane) by bits
+  claim range_on(result) == ranges.in_lane(lane) by bits
 
   (lowest, highest) = (ranges.lowest[lane], ranges.highest[lane])
   u32(
@@ -38,8 +38,8 @@ pub inline fn ticket_of(ranges: Ranges, lane: Lane, number: Int) -> u32 {
 
 pub inline fn number_on(ticket: u32) -> Size { Int(~ticket >> number_shift) & (window_blocks - 1) }
 
-pub spec fn span_on(ticket: u32) -> Span {
-  Span {
+pub spec fn range_on(ticket: u32) -> Range {
+  Range {
     lowest: (Int(ticket) >> lowest_shift) & 15,
     highest: (Int(ticket) >> highest_shift) & 15,
     all_spikes: Int(ticket) & 31,
@@ -50,7 +50,7 @@ pub spec fn span_on(ticket: u32) -> Span {
 pub inline fn ranges_on(tickets: [u32]) -> Ranges {
   require tickets.size == group_blocks
 
-  claim every lane in 0..group_blocks { result.in_lane(lane) == span_on(tickets[lane]) }
+  claim every lane in 0..group_blocks { result.in_lane(lane) == range_on(tickets[lane]) }
 
   var ranges = Ranges {}
   for lane in 0..group_blocks {

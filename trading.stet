@@ -290,7 +290,7 @@ inline fn Planner.want<size>(edit self, block: Size, pick: Pick, listed: Menu<si
   match pick {
     :held => @groups[n].want_held(lane, proof_only(@width))
     :wanted => {}
-    :listed(splits, spikes) => @groups[n].want_marks(lane, listed.marks(splits, spikes), @width)
+    :listed(splits, spikes) => @groups[n].want_item(lane, listed.item(splits, spikes), @width)
   }
 }
 

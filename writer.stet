@@ -26,10 +26,10 @@ const reach = 256 + 8
 const buffer_bytes = 512
 
 // Returns the bytes that the blocks take. What comes after those isn't changed.
-pub simd fn write_blocks(blocks: Blocks, width: Width, plan: Planner, edit frame: [u8]) -> Size {
+pub simd fn write_blocks(blocks: Blocks, width: Width, planner: Planner, edit frame: [u8]) -> Size {
   spec last = (blocks.pairs + 15) / 16
-  proved require plan.is_for(blocks.pairs, width)
-  proved require plan.has_planned(
+  proved require planner.is_for(blocks.pairs, width)
+  proved require planner.has_planned(
     blocks,
     8 * frame.size - header_bits * last - 2 * width * blocks.pairs,
   )
@@ -37,32 +37,35 @@ pub simd fn write_blocks(blocks: Blocks, width: Width, plan: Planner, edit frame
   claim never panics
   claim terminates
   claim result <= frame.size
-  claim frame_bits(blocks, width, plan, last, blocks.pairs)
+  claim frame_bits(blocks, width, planner, last, blocks.pairs)
     .is_prefix_of(first_bits(frame, 8 * result))
 
-  prove every k in 0..last + 1 { plan.charged_before(last - k) <= plan.charged_before(last) }
+  prove every k in 0..last + 1 {
+    planner.charged_before(last - k) <= planner.charged_before(last)
+  }
+
   var buffer = [u8(0); buffer_bytes + reach], emptied = 0, position = 0, pending = u64(0), n = 0
   count = blocks.pairs.ceil_div(block_pairs)
   spec padded = blocks.pairs + blocks.pairs % 2
   loop {
     invariant is_buffered(
-      frame_bits(blocks, width, plan, n, padded),
+      frame_bits(blocks, width, planner, n, padded),
       frame,
       emptied,
       buffer,
       position,
       pending,
     )
-    invariant is_on_course(blocks.pairs, width, plan.charged_before(n), n, emptied, position)
+    invariant is_on_course(blocks.pairs, width, planner.charged_before(n), n, emptied, position)
       and position < 8
     invariant n < count or count == 0
     decreases count - n
 
     spec before = n
     while n < count and 0 <= position < 8 * buffer_bytes {
-      invariant is_on_course(blocks.pairs, width, plan.charged_before(n), n, emptied, position)
+      invariant is_on_course(blocks.pairs, width, planner.charged_before(n), n, emptied, position)
       invariant is_buffered(
-        frame_bits(blocks, width, plan, n, padded),
+        frame_bits(blocks, width, planner, n, padded),
         frame,
         emptied,
         buffer,
@@ -74,15 +77,15 @@ pub simd fn write_blocks(blocks: Blocks, width: Width, plan: Planner, edit frame
       at = position >> 3
       twos = min(blocks.pairs - n * block_pairs, block_pairs).ceil_div(2)
       var writer = Writer { position: position & 7, pending }
-      prove plan.layout(n) == plan.layout_for(n)
-      prove plan.layout_for(n)
-        .fits(blocks.at(n), width, plan.charged_before(n + 1) - plan.charged_before(n))
+      prove planner.layout(n) == planner.layout_for(n)
+      prove planner.layout_for(n)
+        .fits(blocks.at(n), width, planner.charged_before(n + 1) - planner.charged_before(n))
       proof one_more_block(blocks.pairs, width, n, twos)
       spec earlier = buffer
       write_block(
         blocks.at(n),
         twos,
-        plan.layout(n),
+        planner.layout(n),
         width,
         edit writer,
         edit buffer[at..at + reach],
@@ -93,13 +96,13 @@ pub simd fn write_blocks(blocks: Blocks, width: Width, plan: Planner, edit frame
         position,
         pending,
         writer,
-        plan_for(blocks, width, plan, n).bits(2 * twos),
+        plan_for(blocks, width, planner, n).bits(2 * twos),
       )
       (position, pending, n) = (8 * at + writer.position, writer.pending, n + 1)
     }
 
     if n == count { break }
-    prove plan.charged_before(last - (last - n)) <= plan.charged_before(last)
+    prove planner.charged_before(last - (last - n)) <= planner.charged_before(last)
     spec unfilled = frame
     frame[emptied..emptied + (position >> 3)].copy_from(buffer[..position >> 3])
     proof emptying_keeps_the_bits(unfilled, frame, emptied, buffer, position, pending)
@@ -110,27 +113,27 @@ pub simd fn write_blocks(blocks: Blocks, width: Width, plan: Planner, edit frame
   size = (position - blocks.pairs % 2 * 2 * width).ceil_div(8)
   prove 0 <= size and emptied + size <= frame.size
   frame[emptied..emptied + size].copy_from(buffer[..size])
-  proof the_padding_comes_last(blocks, width, plan, last)
+  proof the_padding_comes_last(blocks, width, planner, last)
   emptied + size
 }
 
 // How the nth block is written.
-pub spec fn plan_for(blocks: Blocks, width: Width, plan: Planner, n: Size) -> Plan {
-  Plan { samples: blocks.at(n), layout: plan.layout_for(n), width }
+pub spec fn plan_for(blocks: Blocks, width: Width, planner: Planner, n: Size) -> Plan {
+  Plan { samples: blocks.at(n), layout: planner.layout_for(n), width }
 }
 
 // The bits of the first `count` blocks, if the frame ends after this many pairs.
 pub spec fn frame_bits(
   blocks: Blocks,
   width: Width,
-  plan: Planner,
+  planner: Planner,
   count: Int,
   pairs: Int,
 ) -> [Bool] {
   if not (0 < count <= 1 << 50) { return [] }
   n = count - 1
-  frame_bits(blocks, width, plan, n, pairs)
-    + plan_for(blocks, width, plan, n).bits(min(pairs - n * block_pairs, block_pairs))
+  frame_bits(blocks, width, planner, n, pairs)
+    + plan_for(blocks, width, planner, n).bits(min(pairs - n * block_pairs, block_pairs))
 }
 
 // Whether the first `n` blocks have taken no more bits than they were charged.

@@ -1,5 +1,6 @@
-// The plain version of the package, which works on one block and one field at a time. It's the code
-// from before the package was tuned, and the tests check that the two give the same answers.
+// The plain version of the package, which works on one block and one field at a time. It makes the
+// same choices, trades included, with none of the package's code or its tuning. So a change to what
+// the packer chooses has to be made here too, since ../same_as_plain.tests compares their bytes.
 
 import ./bit_stream { Reader, Writer }
 import ./block { block_pairs, block_samples, header_bits }

@@ -65,15 +65,10 @@ pub proof fn a_plain_choice_is_sound(
   }
 }
 
-pub proof fn a_marked_choice_is_sound(
-  marks: Marks,
-  samples: Block,
-  lowest: Exponent,
-  width: Width,
-) {
-  require marks.is_within(top_exponent(width) + 1 - lowest)
+pub proof fn a_menu_item_is_sound(item: MenuItem, samples: Block, lowest: Exponent, width: Width) {
+  require item.is_within(top_exponent(width) + 1 - lowest)
 
-  spec choice = marks.choice(width)
+  spec choice = item.choice(width)
   claim choice.is_sound(samples, lowest, width)
 
   prove every k in 0..block_pairs { lowest + choice.row(15 - k) <= top_exponent(width) }
@@ -118,16 +113,16 @@ proof fn a_zero_is_no_spike(layout: Layout, samples: Block, width: Width, n: Int
 proof fn a_sound_choice_fits(
   choice: Choice,
   samples: Block,
-  span: Span,
+  range: Range,
   lowest: Exponent,
   width: Width,
 ) {
-  require span.suits(samples, width), choice.is_sound(samples, span.lowest, width)
-  require lowest == span.lowest
-    or (lowest < span.lowest
+  require range.suits(samples, width), choice.is_sound(samples, range.lowest, width)
+  require lowest == range.lowest
+    or (lowest < range.lowest
       and choice.splits == 0
-      and span.all_spikes != 0
-      and choice.bits == span.all_spikes * spike_bits(width))
+      and range.all_spikes != 0
+      and choice.bits == range.all_spikes * spike_bits(width))
 
   claim rows_on(choice.trail, choice.splits) + lowest * each_pair <= u64.max_value()
   claim choice.layout(lowest).fits(samples, width, choice.bits)

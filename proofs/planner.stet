@@ -47,7 +47,7 @@ spec fn blocks_at(blocks: Blocks, numbers: [Int]) -> [Block; group_blocks] {
 }
 
 spec fn is_ticket(ticket: u32, blocks: Blocks, first: Int, width: Width) -> Bool {
-  span_on(ticket).suits(block_in(blocks, first + number_on(ticket)), width)
+  range_on(ticket).suits(block_in(blocks, first + number_on(ticket)), width)
 }
 
 spec fn Planner.seat_has(self, seat: Int, blocks: Blocks, block: Int) -> Bool {

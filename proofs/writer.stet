@@ -146,11 +146,11 @@ proof fn emptying_keeps_the_bits(
   claim left == right
 }
 
-proof fn the_padding_comes_last(blocks: Blocks, width: Width, plan: Planner, count: Int) {
+proof fn the_padding_comes_last(blocks: Blocks, width: Width, planner: Planner, count: Int) {
   require 0 <= count <= (blocks.pairs + 15) / 16
 
-  spec real = frame_bits(blocks, width, plan, count, blocks.pairs)
-  spec padded = frame_bits(blocks, width, plan, count, blocks.pairs + blocks.pairs % 2)
+  spec real = frame_bits(blocks, width, planner, count, blocks.pairs)
+  spec padded = frame_bits(blocks, width, planner, count, blocks.pairs + blocks.pairs % 2)
   claim if count * block_pairs <= blocks.pairs or blocks.pairs % 2 == 0 {
     padded == real
   } else {
@@ -158,10 +158,10 @@ proof fn the_padding_comes_last(blocks: Blocks, width: Width, plan: Planner, cou
   }
 
   if count > 0 {
-    the_padding_comes_last(blocks, width, plan, count - 1)
+    the_padding_comes_last(blocks, width, planner, count - 1)
     if count * block_pairs > blocks.pairs and blocks.pairs % 2 == 1 {
       prove padded
-        == real + plan_for(blocks, width, plan, count - 1)
+        == real + plan_for(blocks, width, planner, count - 1)
           .field_bits(blocks.pairs - (count - 1) * block_pairs)
     }
   }
@@ -172,17 +172,18 @@ pub proof fn the_blocks_read_back(
   frame: [u8],
   blocks: Blocks,
   width: Width,
-  plan: Planner,
+  planner: Planner,
   count: Int,
 ) {
   require 0 <= count <= (blocks.pairs + 15) / 16
-  require has_bits(frame, 0, frame_bits(blocks, width, plan, count, blocks.pairs))
+  require has_bits(frame, 0, frame_bits(blocks, width, planner, count, blocks.pairs))
   require every n in 0..count {
-    plan.layout_for(n).suits(width) and is_regular(plan.layout_for(n))
+    planner.layout_for(n).suits(width) and is_regular(planner.layout_for(n))
   }
 
   claim count * block_pairs > blocks.pairs
-    or block_start(frame, width, count) == frame_bits(blocks, width, plan, count, blocks.pairs).size
+    or block_start(frame, width, count)
+      == frame_bits(blocks, width, planner, count, blocks.pairs).size
   claim every n in 0..count {
     every pair in 0..min(blocks.pairs - n * block_pairs, block_pairs) {
       meaning.carries_pair(
@@ -197,10 +198,10 @@ pub proof fn the_blocks_read_back(
   }
 
   if count > 0 {
-    spec last = plan_for(blocks, width, plan, count - 1)
+    spec last = plan_for(blocks, width, planner, count - 1)
     spec pairs = min(blocks.pairs - (count - 1) * block_pairs, block_pairs)
-    spec earlier = frame_bits(blocks, width, plan, count - 1, blocks.pairs)
-    the_blocks_read_back(frame, blocks, width, plan, count - 1)
+    spec earlier = frame_bits(blocks, width, planner, count - 1, blocks.pairs)
+    the_blocks_read_back(frame, blocks, width, planner, count - 1)
     encoding.a_block_reads_back(frame, earlier.size, last, pairs)
   }
 }
