@@ -2,7 +2,7 @@
 // are. Two of them have many offers, and the rest have one each, which is a swap.
 
 import ./menu { max_splits }
-import ./search { max_bits }
+import ./prices { max_bits }
 
 // What another choice would add to a block's bits and to its error. Either may be negative.
 pub data Change { bits: AddedBits = 0, error: AddedError = 0 }

@@ -6,8 +6,9 @@ import ./errors {
   ErrorStrip, Limits, Ranges, Strip, has_blocks, is_measured, max_rows, max_strips, row_strips,
 }
 import ./lanes { Lane, group_blocks, has_lane, lanes_where }
+import ./prices { Bits, Price, Saving, max_bits }
 import ./quantizer { Width, min_width, sample_bits, top_exponent }
-import ./search { Bits, Choices, Layouts, MenuItem, Price, Saving, max_bits }
+import ./search { Choices, Layouts, MenuItem }
 
 // What's settled about a group once it has been measured. Its rows of errors are the planner's
 // strips from `start` to `end`. Only proofs need its blocks' samples, and their numbers in the
@@ -182,13 +183,13 @@ pub inline fn Group.find_limits(edit self, strips: [ErrorStrip], width: Width) {
 
 // Whether a block's best choice at this price could have a split.
 inline fn could_split(limits: Limits, lane: Lane, price: Price) -> Bool {
-  limits.splits[lane] > search.saving_needed(split_bits, price)
+  limits.splits[lane] > prices.saving_needed(split_bits, price)
 }
 
 // Whether it could have a split or a spike.
 inline fn could_buy(limits: Limits, lane: Lane, width: Width, price: Price) -> Bool {
   could_split(limits, lane, price)
-    | (limits.splits[lane] + limits.spike[lane] > search.saving_needed(spike_bits(width), price))
+    | (limits.splits[lane] + limits.spike[lane] > prices.saving_needed(spike_bits(width), price))
 }
 
 // Has each block with more error than `least_stake` bid at this price. Returns the bits wanted.
@@ -252,7 +253,7 @@ pub inline fn Group.appraise(edit self, finer_bits: FinerBits) {
     savings[lane] = max(@held.error[lane] - @wanted.error[lane], 0) << finer_bits
   }
 
-  for lane in 0..group_blocks { @worth[lane] = search.price_of(savings[lane], @extra[lane]) }
+  for lane in 0..group_blocks { @worth[lane] = prices.price_of(savings[lane], @extra[lane]) }
   @waiting = @bidders
   @winners = 0
 }
@@ -260,7 +261,7 @@ pub inline fn Group.appraise(edit self, finer_bits: FinerBits) {
 // The bits that are wanted in the first `count` lanes, by bids that are worth `price` or more.
 pub spec fn Group.demand(self, count: Int, price: Int) -> Int {
   claim 0 <= result <= 1024 * max(count, 0)
-  claim if price > search.prohibitive { result == 0 }
+  claim if price > prices.prohibitive { result == 0 }
 
   if not (0 < count <= group_blocks) { return 0 }
   @demand(count - 1, price) + if @worth[count - 1] >= price { @extra[count - 1] } else { 0 }
@@ -383,7 +384,7 @@ inline fn Group.haggle(
   while bits < too_many and spare - (bits - before) >= least_step(bits, width) {
     decreases too_many - bits
 
-    price = search.price_of(max(error - its_error, 0), too_many - bits)
+    price = prices.price_of(max(error - its_error, 0), too_many - bits)
 
     // At a price that's too high for a split, the next step of a block with none is a whole spike.
     if @limits is some(limits)
@@ -408,7 +409,7 @@ inline fn Group.haggle(
 
 // Returns the blocks that hold any bits, or have enough error to want some at this price.
 pub inline fn Group.active_at(self, price: Price, width: Width) -> u8 {
-  least = search.saving_needed(cheapest_bits(width), price)
+  least = prices.saving_needed(cheapest_bits(width), price)
   lanes_where(lane => (@held.bits[lane] > 0) | (@held.error[lane] > least))
 }
 

@@ -6,7 +6,8 @@
 import ./block { Pair, block_pairs, nibble }
 import ./errors { ErrorStrip, error_at, max_rows, row_strips }
 import ./lanes { Lane }
-import ./search { MenuItem, one_more_nibble }
+import ./search { MenuItem }
+import ./trails { one_more_nibble }
 
 // It takes two splits to set a pulse apart, and more than three seldom help.
 pub const max_splits = 3

@@ -14,8 +14,9 @@ import ./errors { ErrorStrip, Strip, has_blocks, max_strips, row_strips }
 import ./group as grouping { Buyers, FinerBits, Group, Holding, Members, cheapest_bits }
 import ./lanes { Lane, Lanes, group_blocks, has_lane, lanes_where, largest }
 import ./menu { Capped, Menu }
+import ./prices { Price, Saving }
 import ./quantizer { Width }
-import ./search { Price, Saving }
+import ./search
 import ./seating { Tickets, number_on, range_on, ticket_of, window_blocks }
 
 // A block sits out a round unless its error is this many times what one split has to save. One
@@ -132,7 +133,7 @@ simd fn Planner.hold_auction(edit self, for_sale: Spare, first_price: Price) -> 
     if highest == 0 { break }
 
     // Prices at which nobody would bid are skipped.
-    price = min(price, search.price_of(highest, bid_margin * cheapest_bits(@width)))
+    price = min(price, prices.price_of(highest, bid_margin * cheapest_bits(@width)))
 
     // While bits are plentiful, several rounds are held as one. That's called off if not every bid
     // could be met, since such large bids would share out the last bits badly.
@@ -403,7 +404,7 @@ inline fn Planner.hold_round(edit self, price: Price, spare: Int, must_meet_all:
     and (result else 0) >= 0
   claim @is_open() and @keeps_members(old self)
 
-  least_stake = search.saving_needed(bid_margin * cheapest_bits(@width), price)
+  least_stake = prices.saving_needed(bid_margin * cheapest_bits(@width), price)
   var wanted = 0
   for n, edit group in @groups {
     invariant @is_open()

@@ -8,37 +8,26 @@ part proofs/layouts, proofs/search
 
 import ./bit_stream
 import ./block {
-  Block, Layout, Pair, all_pairs, pair_error, block_pairs, exponent_bits, has_pair, nibble,
-  opening_splits, spike_bits, split_bits, split_field,
+  Block, Layout, Pair, all_pairs, block_pairs, exponent_bits, has_pair, nibble, opening_splits,
+  spike_bits, split_bits, split_field,
 }
 import ./encoding { dropped, first_split, is_opening }
 import ./errors {
-  Error, ErrorStrip, Errors, Ranges, Range, error_in, exponent_of, is_measured, nonzero_before,
-  pair_in, max_rows, row_strips,
+  Error, ErrorStrip, Errors, Range, Ranges, error_in, exponent_of, is_measured, max_rows,
+  nonzero_before, row_strips,
 }
 import ./lanes { Lane, Lanes, Words, group_blocks, has_lane }
+import ./prices { Bits, Price, coarse_price, price_fraction_bits, rounded, saving_needed }
 import ./quantizer { Exponent, Width, top_exponent }
-import ./trellis { Route, Trellis, Walk, is_repeat, tally, tally_size, with_pair }
+import ./trails { one_more_nibble, plain_trail, rows_on, trail_of }
+import ./trellis { Route, Trellis, Walk, is_repeat, tally, tally_size }
 import ./viterbi {
   Costs, Found, count_shift, error_shift, is_found, row_bits, trellis_of, word_for,
 }
 
-// A price is the squared error that one bit has to save, in eighths. From `coarse_price` up, a
-// search rounds it up to a whole number, and a path's word has three more bits for the rest.
-const price_fraction_bits = 3
-const coarse_price = 1 << 24
-
-// A block's error is under 2^33 even with no split, so nothing is worth this price.
-pub const prohibitive = ((1 << 33) / split_bits) << price_fraction_bits
-pub type Price = Int where 0 <= it <= prohibitive
-
-// This is all that a path can count.
-pub const max_bits = 1023
-pub type Bits = Int where 0 <= it <= max_bits
-
 // A choice for each block. `bits` is what its splits and spikes take, and a pair is a spike if
 // it's in `eligible` and its error is above `spike_above`. Bit i of each mask is about pair i, and
-// viterbi.stet describes a trail.
+// trails.stet describes a trail.
 pub data Choices {
   error: [Error; group_blocks] = [0; group_blocks],
   bits: [Bits; group_blocks] = [0; group_blocks],
@@ -163,25 +152,6 @@ pub inline fn Choices.set(edit self, lane: Lane, item: MenuItem, width: Width) {
   @trail[lane] = choice.trail
 }
 
-pub type Saving = Int where 0 <= it <= 1 << 47
-
-// Returns the lowest price at which `bits` aren't worth taking to save this much error. With fewer
-// than two bits, there's nothing to buy, and the price is 0.
-pub inline fn price_of(error: Saving, bits: Bits) -> Price {
-  rounded_up = u64(error << price_fraction_bits) + u64(max(bits - 1, 0))
-  Int(min(rounded_up.mul_high(reciprocals[bits]), prohibitive))
-}
-
-// Multiplying by one of these divides exactly, for any number under 2^54.
-const reciprocals = List.filled_by(max_bits + 1, bits => if bits < 2 {
-  u64(0)
-} else {
-  u64.max_value() / u64(bits) + 1
-})
-
-// Returns the error that `bits` have to save, to be worth taking at this price.
-pub fn saving_needed(bits: Bits, price: Price) -> Int { (price * bits) >> price_fraction_bits }
-
 // Returns the choices with no split and no spike.
 pub inline fn plain(errors: Errors) -> Choices {
   claim every lane in 0..group_blocks {
@@ -193,8 +163,6 @@ pub inline fn plain(errors: Errors) -> Choices {
 
   Choices { error: errors.shared_error, trail }
 }
-
-inline fn plain_trail(row: Exponent) -> u64 { u64(row | (row << 32)) }
 
 pub spec fn plain_choice(row: Exponent) -> Choice {
   Choice { bits: 0, spike_above: u32.max_value(), splits: 0, trail: plain_trail(row) }
@@ -254,13 +222,6 @@ pub simd fn find_best(
     best.splits[lane] = (path >> (row_bits - 1)) & 0xfffe
     best.trail[lane] = found.trails[lane]
   }
-}
-
-// Returns the price that a search uses for this one.
-pub inline fn rounded(price: Price) -> Price {
-  claim result < coarse_price or result % 8 == 0
-
-  if price < coarse_price { price } else { price.round_up(1 << price_fraction_bits) }
 }
 
 inline fn costs_at(price: Price, width: Width) -> Costs {
@@ -472,55 +433,6 @@ inline fn walk_slowly(strips: [ErrorStrip], lane: Lane, width: Width, price: Pri
   best
 }
 
-// `last_rows` has four bits for each pair, which give its row if it's the last of its run.
-fn trail_of(splits: u64, last_rows: u64) -> u64 {
-  spec given = rows_on(result, splits)
-  claim nibble(given, 15) == nibble(last_rows, 15)
-  claim every pair in 0..15 {
-    nibble(given, pair)
-      == if has_pair(u16.wrap(splits), pair + 1) {
-        nibble(last_rows, pair)
-      } else {
-        nibble(given, pair + 1)
-      }
-  }
-
-  var rows = last_rows
-  for pair in reverse 0..block_pairs - 1 {
-    invariant every k in 0..block_pairs {
-      nibble(rows, k)
-        == if k < pair or k == 15 or has_pair(u16.wrap(splits), k + 1) {
-          nibble(last_rows, k)
-        } else {
-          nibble(rows, k + 1)
-        }
-    }
-
-    if not has_pair(u16.wrap(splits), pair + 1) { rows = with_next_row(rows, pair) }
-  }
-
-  proof a_whole_trail_reads_back(rows, splits)
-  reversed_front(rows) | (rows & 0xffff_ffff_0000_0000)
-}
-
-// Gives a pair the row of the one after it.
-inline fn with_next_row(rows: u64, pair: Pair) -> u64 {
-  claim every k in 0..15 {
-    nibble(result, k) == nibble(rows, if k == pair { k + 1 } else { k })
-  } by bits
-
-  claim pair == 15 or nibble(result, 15) == nibble(rows, 15) by bits
-
-  own = u64(15) << (4 * pair)
-  (rows & ~own) | ((rows >> 4) & own)
-}
-
-// Returns the first eight rows, in the opposite order.
-inline fn reversed_front(rows: u64) -> u64 {
-  swapped = u64(u32.wrap(rows).swap_bytes())
-  ((swapped >> 4) & 0x0f0f_0f0f) | ((swapped << 4) & 0xf0f0_f0f0)
-}
-
 // A layout for each block.
 pub data Layouts {
   exponents: Words = [0; group_blocks],
@@ -584,38 +496,6 @@ pub inline fn layouts_of(
   }
 
   layouts
-}
-
-// Returns four bits for each pair, with its row. It follows the trail outward from the middle.
-inline fn rows_on(trail: u64, splits: u64) -> u64 {
-  claim nibble(result, 7) == nibble(trail, 0) and nibble(result, 8) == nibble(trail, 8) by bits
-  claim every pair in 0..7 {
-    nibble(result, pair)
-      == if has_pair(u16.wrap(splits), pair + 1) {
-        nibble(trail, 7 - pair)
-      } else {
-        nibble(result, pair + 1)
-      }
-  } by bits
-
-  claim every pair in 9..16 {
-    nibble(result, pair)
-      == if has_pair(u16.wrap(splits), pair) {
-        nibble(trail, pair)
-      } else {
-        nibble(result, pair - 1)
-      }
-  } by bits
-
-  var front = reversed_front(trail)
-  var back = trail & 0xffff_ffff_0000_0000
-  for n in 1..row_strips {
-    (early, late) = (u64(15) << (4 * (7 - n)), u64(15) << (4 * (8 + n)))
-    if splits & (u64(1) << (8 - n)) == 0 { front = (front & ~early) | ((front >> 4) & early) }
-    if splits & (u64(1) << (8 + n)) == 0 { back = (back & ~late) | ((back <<% 4) & late) }
-  }
-
-  front | back
 }
 
 inline fn opening_of(exponents: u64, splits: u64) -> u64 {

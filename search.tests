@@ -1,6 +1,7 @@
 import ./errors { Measured, measured }
 import ./lanes { Lane }
 import ./model
+import ./prices { prohibitive }
 import ./signals/shapes { Shape, signal }
 
 fn choices_at(block: Measured, price: Price, mask: u8 = 0xff) -> Choices {
@@ -161,12 +162,4 @@ test "a block of spikes fits a path's word at the highest prices of the fast sea
   search_slowly(block.strips, 2, price, 1, edit slowly)
   found = choices_at(block, price, each(u8(1), 0xff))
   expect (found.error[0], found.bits[0]) == (slowly.error[0], slowly.bits[0])
-}
-
-test "a price is the error saved for each bit, in eighths and rounded up" (low: u32, high: u8) {
-  error = (Int(high % 4) << 32) + low
-  for bits in 2..=max_bits {
-    expect price_of(error, bits) == min((8 * error).ceil_div(bits), prohibitive)
-    expect price_of(error / bits * bits, bits) == min(8 * (error / bits), prohibitive)
-  }
 }

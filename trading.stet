@@ -80,7 +80,7 @@ simd fn Planner.trade(edit self, ending: Ending, spare_bits: Spare) -> Spare? {
     @bits_of(:holders) == (old self).bits_of(:holders)
   }
 
-  price = search.rounded(ending.price)
+  price = prices.rounded(ending.price)
   @reconsider(price)
   (gap, error) = (@gap_at(price, ending.spare), @total_error())
   if not is_over_share(gap, error, possible_share) { return none }
@@ -172,7 +172,7 @@ inline fn Planner.least_helped(self, price: Price, other_than: Size) -> Size? {
   var found: Size? = none, least = unwilling * price
   for block in 0..@bids.size {
     Holding { bits, saving, .. } = @holding(block)
-    worth = search.price_of(saving, bits)
+    worth = prices.price_of(saving, bits)
     if block != other_than and bits > 0 and worth < least { (found, least) = (block, worth) }
   }
 

@@ -44,9 +44,7 @@ const best_bits = (u64(1) << 62) - 1
 type Path = u64 where it <= best_bits + 3 * max_cost
 type SplitBit = u64 where it <= 1 << count_shift
 
-// Each block's best path. A trail has four bits for each pair, which give its row if it's the end
-// of its run that's nearest the middle of the block. They go outward from pair 7, and then from
-// pair 8.
+// Each block's best path, and its trail, which trails.stet describes.
 pub data Found<size> { paths: [u64; size], trails: [u64; size] }
 
 // Whether these are a block's best path and its trail.

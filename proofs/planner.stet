@@ -143,7 +143,7 @@ spec fn have_same_bids(a: [Group], b: [Group]) -> Bool {
 // The bits that are wanted in the first `count` groups, by bids that are worth `price` or more.
 spec fn demand(groups: [Group], count: Int, price: Int) -> Int {
   claim 0 <= result <= 8192 * max(count, 0)
-  claim if price > search.prohibitive { result == 0 }
+  claim if price > prices.prohibitive { result == 0 }
 
   if not (0 < count <= groups.size) { return 0 }
   demand(groups, count - 1, price) + groups[count - 1].demand(group_blocks, price)
@@ -151,12 +151,12 @@ spec fn demand(groups: [Group], count: Int, price: Int) -> Int {
 
 // The lowest price, from `from` on, at which there's room for every bid.
 spec fn clearing_price(groups: [Group], spare: Int, from: Int) -> Int {
-  claim from <= result <= max(from, search.prohibitive + 1)
+  claim from <= result <= max(from, prices.prohibitive + 1)
   claim if spare >= 0 { demand(groups, groups.size, result) <= spare }
   claim every price in from..result { demand(groups, groups.size, price) > spare }
-  decreases search.prohibitive + 1 - from
+  decreases prices.prohibitive + 1 - from
 
-  if from > search.prohibitive or demand(groups, groups.size, from) <= spare { return from }
+  if from > prices.prohibitive or demand(groups, groups.size, from) <= spare { return from }
   clearing_price(groups, spare, from + 1)
 }
 

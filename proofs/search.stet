@@ -40,14 +40,6 @@ spec fn LongPath.follows(self, walk: Walk, n: Int) -> Bool {
     }
 }
 
-pub proof fn one_more_nibble(word: u64, at: Pair, value: Pair) {
-  require nibble(word, at) == 0
-
-  claim every k in 0..16 {
-    nibble(word | (u64(value) <<% (4 * at)), k) == if k == at { value } else { nibble(word, k) }
-  } by bits
-}
-
 fn Shuffle.suits(self, mask: u8, lane: Lane) -> Bool {
   @pick(lane) == @pick(lane - lane % 2) / 2 * 2 + u32(lane % 2)
     and (not has_lane(mask, lane)
@@ -329,19 +321,4 @@ proof fn the_slow_path_adds_up(
   a_choice_follows(choice, route)
   the_spikes_are_the_same(choice, route, block_pairs)
   prove every pair in 0..block_pairs { walk.trellis.is_useful(choice.row(pair)) }
-}
-
-proof fn a_whole_trail_reads_back(rows: u64, splits: u64) {
-  require every k in 0..15 {
-    has_pair(u16.wrap(splits), k + 1) or nibble(rows, k) == nibble(rows, k + 1)
-  }
-
-  spec trail = reversed_front(rows) | (rows & 0xffff_ffff_0000_0000)
-  claim every k in 0..block_pairs { nibble(rows_on(trail, splits), k) == nibble(rows, k) }
-
-  prove every k in 0..8 {
-    nibble(trail, k) == nibble(rows, 7 - k) and nibble(trail, 8 + k) == nibble(rows, 8 + k)
-  } by bits
-
-  prove every k in 0..8 { nibble(rows_on(trail, splits), 7 - k) == nibble(rows, 7 - k) }
 }
