@@ -1,6 +1,7 @@
 // Eight blocks that are measured and searched together, and their bids in the planner's auction.
 
 import ./block { Block, block_pairs, spike_bits, split_bits }
+import ./choices { Choices, Layouts, MenuItem }
 import ./deal { Change }
 import ./errors {
   ErrorStrip, Limits, Ranges, Strip, has_blocks, is_measured, max_rows, max_strips, row_strips,
@@ -8,7 +9,7 @@ import ./errors {
 import ./lanes { Lane, group_blocks, has_lane, lanes_where }
 import ./prices { Bits, Price, Saving, max_bits }
 import ./quantizer { Width, min_width, sample_bits, top_exponent }
-import ./search { Choices, Layouts, MenuItem }
+import ./search
 
 // What's settled about a group once it has been measured. Its rows of errors are the planner's
 // strips from `start` to `end`. Only proofs need its blocks' samples, and their numbers in the
@@ -30,8 +31,8 @@ pub spec fn Members.are_measured(self, strips: [ErrorStrip], width: Width) -> Bo
     }
 }
 
-pub spec fn Members.can_have(self, choices: Choices, lane: Lane, width: Width) -> Bool {
-  choices.in_lane(lane).is_sound(@blocks[lane], @ranges.lowest[lane], width)
+pub spec fn Members.can_have(self, chosen: Choices, lane: Lane, width: Width) -> Bool {
+  chosen.in_lane(lane).is_sound(@blocks[lane], @ranges.lowest[lane], width)
 }
 
 // Finds the best choices for the blocks in `mask`. `strips` is all of the planner's.
@@ -54,7 +55,7 @@ inline fn Members.find_best(
   prove every lane in 0..group_blocks {
     if has_lane(mask, lane) { @can_have(best, lane, width) }
   } by {
-    search.a_found_choice_is_sound(
+    choices.a_found_choice_is_sound(
       best.in_lane(lane),
       strips[@start..@end],
       lane,
@@ -145,14 +146,14 @@ pub inline fn Group.measure(
 
   measured = errors.measure(pairs, ranges, width, edit strips[start..], blocks)
   @members = Members { ranges, start, end: start + measured.rows * row_strips, blocks, numbers }
-  @held = search.plain(measured)
+  @held = choices.plain(measured)
   @plain_error = measured.shared_error
   @limits = none
   @have_left = 0
   prove every lane in 0..group_blocks {
     @members.can_have(@held, lane, width) and @held.bits[lane] == 0
   } by {
-    search.a_plain_choice_is_sound(
+    choices.a_plain_choice_is_sound(
       measured.shared_row[lane],
       blocks[lane],
       ranges.lowest[lane],
@@ -468,7 +469,7 @@ pub inline fn Group.want_item(edit self, lane: Lane, item: MenuItem, width: Widt
   claim @only_proposes(old self, width)
 
   @wanted.set(lane, item, width)
-  proof search.a_menu_item_is_sound(
+  proof choices.a_menu_item_is_sound(
     item,
     @members.blocks[lane],
     @members.ranges.lowest[lane],
@@ -498,7 +499,7 @@ pub inline fn Group.lay_out(edit self, width: Width) {
   claim @is_laid_out(width) and identical(self, Group { ..old self, layouts: @layouts })
   claim @bits_with(0) == (old self).bits_with(0)
 
-  @layouts = search.layouts_of(@held, @members.ranges, width, @members.blocks)
+  @layouts = choices.layouts_of(@held, @members.ranges, width, @members.blocks)
 }
 
 pub spec fn Group.is_laid_out(self, width: Width) -> Bool {

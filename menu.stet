@@ -4,9 +4,9 @@
 // pulse of six pairs is such a choice, and yet it's the best if there's no room for six.
 
 import ./block { Pair, block_pairs, nibble }
+import ./choices { MenuItem }
 import ./errors { ErrorStrip, error_at, max_rows, row_strips }
 import ./lanes { Lane }
-import ./search { MenuItem }
 import ./trails { one_more_nibble }
 
 // It takes two splits to set a pulse apart, and more than three seldom help.

@@ -9,6 +9,7 @@ part proofs/planner, rationing, trading
 
 import sorted
 import ./block { Block, Blocks, Layout, block_pairs, block_samples, spike_bits, split_bits }
+import ./choices
 import ./deal { Change, Offer, Offers, Pick, Spare, Swaps }
 import ./errors { ErrorStrip, Strip, has_blocks, max_strips, row_strips }
 import ./group as grouping { Buyers, FinerBits, Group, Holding, Members, cheapest_bits }
@@ -72,7 +73,7 @@ pub spec fn Planner.has_planned(self, blocks: Blocks, spare_bits: Int) -> Bool {
 // The same as `layout`, for claims, where any block has one.
 pub spec fn Planner.layout_for(self, block: Int) -> Layout {
   seat = @seat(block)
-  (@groups.get(seat / group_blocks)?.layouts else search.Layouts {}).in_lane(seat % group_blocks)
+  (@groups.get(seat / group_blocks)?.layouts else choices.Layouts {}).in_lane(seat % group_blocks)
 }
 
 // The bits that the first `count` blocks have bought.

@@ -1,3 +1,4 @@
+import ./choices { layouts_of }
 import ./errors { Measured, measured }
 import ./lanes { Lane }
 import ./model

@@ -1,6 +1,6 @@
 // Why the writer finds no more spikes in a block than its choice was charged for.
 
-part of search
+part of choices
 
 proof fn rows_add_without_carries(rows: u64, lowest: Exponent) {
   claim if every k in 0..16 { lowest + nibble(rows, k) <= 15 } {

@@ -81,10 +81,10 @@ proof fn the_shuffle_is_right(mask: u8) {
 }
 
 // Whether a choice has a route's rows, and takes the same pairs for spikes.
-spec fn Choice.takes(self, route: Route) -> Bool {
+spec fn takes(choice: Choice, route: Route) -> Bool {
   0 < route.steps <= block_pairs
-    and @spike_above == min(route.walk.trellis.spike_above(), u32.max_value())
-    and every n in 0..route.steps { @row(route.walk.pair(n)) == route.row(n + 1) }
+    and choice.spike_above == min(route.walk.trellis.spike_above(), u32.max_value())
+    and every n in 0..route.steps { choice.row(route.walk.pair(n)) == route.row(n + 1) }
 }
 
 // A route's rows can be read backward from its last one, its splits and the best row at each split.
@@ -103,7 +103,7 @@ proof fn rows_follow_from_splits(choice: Choice, route: Route, n: Int) {
 }
 
 proof fn the_spikes_are_the_same(choice: Choice, route: Route, n: Int) {
-  require choice.takes(route), 0 <= n <= route.steps
+  require takes(choice, route), 0 <= n <= route.steps
 
   spec strips = route.walk.trellis.strips
   spec lane = route.walk.trellis.lane
@@ -132,7 +132,7 @@ proof fn a_choice_follows(choice: Choice, route: Route) {
       }
   }
 
-  claim choice.takes(route)
+  claim takes(choice, route)
   claim every pair in 0..block_pairs {
     if route.walk.pair(pair) < route.steps { route.walk.trellis.is_useful(choice.row(pair)) }
   }
