@@ -34,13 +34,38 @@ pub fn spike_bits(width: Width) -> Int { 1 + mark_bits + 2 * (sample_bits - widt
 // This many splits fit in one word with the first exponent.
 pub const opening_splits = 5
 
-// How to write a block. Bit i of each mask is about pair i, and so are the ith four bits of
-// `exponents`. `opening` is the start of the header, up to the end of its first five splits. A pair
-// is a spike if it's in `eligible`, and rounding it would give a squared error above `spike_above`.
-// The mask lets a block have slots for just some of several pairs that have the same error.
-pub data Layout { exponents: u64, splits: u16, opening: u64, eligible: u16, spike_above: u32 }
+// How to write a block. Bit i of `splits` is about pair i, and so are the ith four bits of
+// `exponents`. `opening` is the start of the header, up to the end of its first five splits.
+pub data Layout { exponents: u64, splits: u16, opening: u64, spikes: SpikeRule }
+
+// Says which of a block's pairs are spikes: those that have a bit in a mask of eligible pairs, and
+// that rounding would give a squared error above a threshold. The writer applies it, since it has
+// those errors at hand, so a search needn't list the spikes of each choice that it finds.
+//
+// It's a bare word, because a loop over a group's records wouldn't be vectorized.
+pub type SpikeRule = u64
+
+pub inline fn spike_rule(eligible: u16, threshold: u32) -> SpikeRule {
+  claim eligible_in(result) == eligible and threshold_in(result) == threshold by bits
+
+  (u64(eligible) << 32) | u64(threshold)
+}
+
+pub inline fn eligible_in(rule: SpikeRule) -> u16 { u16.wrap(rule >> 32) }
+
+pub inline fn threshold_in(rule: SpikeRule) -> u32 { u32.wrap(rule) }
 
 pub const all_pairs = u16(0xffff)
+
+// At a price, a pair's error alone decides whether it's worth a slot.
+pub inline fn spikes_above(threshold: u32) -> SpikeRule { spike_rule(all_pairs, threshold) }
+
+// A menu names its spikes, since it may have slots for just some of the pairs that have the same
+// error. It only names a pair whose slot removes some error, so a threshold of 0 lets them all in.
+pub inline fn spikes_at(pairs: u16) -> SpikeRule { spike_rule(pairs, 0) }
+
+// No pair has so much error.
+pub const no_spikes = spikes_above(u32.max_value())
 
 // The nth four bits of a word.
 pub spec fn nibble(word: u64, n: Pair) -> Exponent { Int((word >> (4 * n)) & 15) }
@@ -53,7 +78,8 @@ pub spec fn Layout.suits(self, width: Width) -> Bool {
 }
 
 pub spec fn Layout.is_spike(self, samples: [i16; block_samples], width: Width, pair: Pair) -> Bool {
-  has_pair(@eligible, pair) and pair_error(samples, pair, width, @exponent(pair)) > @spike_above
+  has_pair(eligible_in(@spikes), pair)
+    and pair_error(samples, pair, width, @exponent(pair)) > threshold_in(@spikes)
 }
 
 pub spec fn Layout.spikes_before(

@@ -5,12 +5,7 @@ import ./reader { read_blocks }
 import ./writer { write_blocks }
 
 // A run's exponent is at the position of its first pair.
-fn Layout.new(
-  splits: u16,
-  run_exponents: [Exponent; block_pairs],
-  spike_above: u32,
-  eligible: u16 = all_pairs,
-) -> Layout {
+fn Layout.new(splits: u16, run_exponents: [Exponent; block_pairs], spikes: SpikeRule) -> Layout {
   var exponents = u64(run_exponents[0]) * 0x1111_1111_1111_1111, opening = u64(run_exponents[0])
   var later = splits, count = 0
   while later != 0 {
@@ -26,7 +21,7 @@ fn Layout.new(
     count += 1
   }
 
-  Layout { exponents, splits, opening, eligible, spike_above }
+  Layout { exponents, splits, opening, spikes }
 }
 
 fn written(samples: [i16], layout: Layout, width: Width) -> List<u8> {
@@ -38,7 +33,7 @@ fn written(samples: [i16], layout: Layout, width: Width) -> List<u8> {
 test "a block with a split and a spike, worked by hand" {
   var exponents: [Exponent; block_pairs] = [0; block_pairs]
   (exponents[0], exponents[1]) = (1, 3)
-  bytes = written([2, -4, 25, 56, 0x1234, -1], Layout(0b010, exponents, spike_above: 1), 4)
+  bytes = written([2, -4, 25, 56, 0x1234, -1], Layout(0b010, exponents, spikes_above(1)), 4)
 
   // After the header's 21 bits come the mantissas 1, -2, 3 and 7, and then the spike.
   header = 0b0_10010_1_0011_00001_1_0001
@@ -54,7 +49,7 @@ test "any layout reads back, and takes the bits that the search is charged" (
   samples: [i16; block_samples],
   splits: u16,
   wanted: [Exponent; block_pairs],
-  spike_above: u32,
+  threshold: u32,
   barred: u16,
   width: Width,
 ) {
@@ -66,13 +61,13 @@ test "any layout reads back, and takes the bits that the search is charged" (
   for pair, sent in samples.chunks(2) {
     if (splits >> pair) & 1 == 1 { run = pair }
     (i, q) = (restored(sent[0], width, exponents[run]), restored(sent[1], width, exponents[run]))
-    is_spike =
-      (barred >> pair) & 1 == 0 and (i - sent[0]).pow(2) + (q - sent[1]).pow(2) > spike_above
+    is_spike = (barred >> pair) & 1 == 0 and (i - sent[0]).pow(2) + (q - sent[1]).pow(2) > threshold
     expected.extend(if is_spike { [Int(sent[0]), Int(sent[1])] } else { [i, q] })
     if is_spike { bits += spike_bits(width) }
   }
 
-  bytes = written(samples, Layout(splits & ~1, exponents, spike_above, ~barred), width)
+  spikes = spike_rule(~barred, threshold)
+  bytes = written(samples, Layout(splits & ~1, exponents, spikes), width)
   var back = [i16(0); block_samples]
   expect bytes.size == bits.ceil_div(8) and read_blocks(bytes, width, edit back) == bits
   expect back.map(sample => Int(sample)) == expected

@@ -5,43 +5,35 @@ part layouts, proofs/layouts
 
 import ./bit_stream
 import ./block {
-  Block, Layout, Pair, all_pairs, block_pairs, exponent_bits, has_pair, nibble, opening_splits,
-  spike_bits, split_bits, split_field,
+  Block, Layout, Pair, SpikeRule, all_pairs, block_pairs, eligible_in, exponent_bits, has_pair,
+  nibble, no_spikes, opening_splits, spike_bits, spikes_at, split_bits, split_field, threshold_in,
 }
 import ./encoding { dropped, first_split, is_opening }
 import ./errors {
   Error, ErrorStrip, Errors, Range, Ranges, error_in, exponent_of, is_measured, nonzero_before,
   row_strips,
 }
-import ./lanes { Lane, Lanes, Words, group_blocks, has_lane }
+import ./lanes { Lane, Words, group_blocks, has_lane }
 import ./prices { Bits }
 import ./quantizer { Exponent, Width, top_exponent }
 import ./trails { plain_trail, rows_on, trail_of }
 import ./trellis { is_repeat }
 
-// A choice for each block. `bits` is what its splits and spikes take, and a pair is a spike if
-// it's in `eligible` and its error is above `spike_above`. Bit i of each mask is about pair i, and
-// trails.stet describes a trail.
+// A choice for each block. `bits` is what its splits and spikes take. Bit i of `splits` is about
+// pair i, and trails.stet describes a trail.
 pub data Choices {
   error: [Error; group_blocks] = [0; group_blocks],
   bits: [Bits; group_blocks] = [0; group_blocks],
-  eligible: [u16; group_blocks] = [all_pairs; group_blocks],
-  spike_above: Lanes = [u32.max_value(); group_blocks],
+  spikes: [SpikeRule; group_blocks] = [no_spikes; group_blocks],
   splits: Words = [0; group_blocks],
   trail: Words = [0; group_blocks],
 }
 
 // One block's choice.
-pub data Choice { bits: Int, eligible: u16 = all_pairs, spike_above: Int, splits: u64, trail: u64 }
+pub data Choice { bits: Int, spikes: SpikeRule, splits: u64, trail: u64 }
 
 pub spec fn Choices.in_lane(self, lane: Lane) -> Choice {
-  Choice {
-    bits: @bits[lane],
-    eligible: @eligible[lane],
-    spike_above: @spike_above[lane],
-    splits: @splits[lane],
-    trail: @trail[lane],
-  }
+  Choice { bits: @bits[lane], spikes: @spikes[lane], splits: @splits[lane], trail: @trail[lane] }
 }
 
 pub spec fn Choice.row(self, pair: Pair) -> Int { nibble(rows_on(@trail, @splits), pair) }
@@ -55,7 +47,7 @@ spec fn Choice.is_regular(self) -> Bool {
 
 pub spec fn Choice.spikes_before(self, strips: [ErrorStrip], lane: Lane, end: Int) -> Int {
   if not (0 < end <= block_pairs) { return 0 }
-  is_spike = error_in(strips, @row(end - 1), lane, end - 1) > @spike_above
+  is_spike = error_in(strips, @row(end - 1), lane, end - 1) > threshold_in(@spikes)
   @spikes_before(strips, lane, end - 1) + Int(is_spike)
 }
 
@@ -67,8 +59,7 @@ pub spec fn Choice.adds_up(self, strips: [ErrorStrip], lane: Lane, width: Width)
   (splits, spikes) = (u16.wrap(@splits).count_ones(), @spikes_before(strips, lane, block_pairs))
   @is_regular()
     and @bits == split_bits * splits + spike_bits(width) * spikes
-    and @eligible == all_pairs
-    and 0 <= @spike_above <= u32.max_value()
+    and eligible_in(@spikes) == all_pairs
     and every pair in 0..block_pairs {
       @row(pair) < strips.size / row_strips and not is_repeat(strips, lane, @row(pair))
     }
@@ -89,8 +80,7 @@ spec fn Choice.layout(self, lowest: Exponent) -> Layout {
     exponents,
     splits: u16.wrap(@splits),
     opening: opening_of(exponents, @splits),
-    eligible: @eligible,
-    spike_above: u32.wrap(@spike_above),
+    spikes: @spikes,
   }
 }
 
@@ -105,8 +95,7 @@ pub inline fn Choices.adopt(edit self, other: Choices, mask: u8) {
     is_new = has_lane(mask, lane)
     @error[lane] = if is_new { other.error[lane] } else { @error[lane] }
     @bits[lane] = if is_new { other.bits[lane] } else { @bits[lane] }
-    @eligible[lane] = if is_new { other.eligible[lane] } else { @eligible[lane] }
-    @spike_above[lane] = if is_new { other.spike_above[lane] } else { @spike_above[lane] }
+    @spikes[lane] = if is_new { other.spikes[lane] } else { @spikes[lane] }
     @splits[lane] = if is_new { other.splits[lane] } else { @splits[lane] }
     @trail[lane] = if is_new { other.trail[lane] } else { @trail[lane] }
   }
@@ -123,8 +112,7 @@ pub spec fn MenuItem.is_within(self, rows: Int) -> Bool {
 pub inline fn MenuItem.choice(self, width: Width) -> Choice {
   Choice {
     bits: split_bits * @splits.count_ones() + spike_bits(width) * @spikes.count_ones(),
-    eligible: @spikes,
-    spike_above: 0,
+    spikes: spikes_at(@spikes),
     splits: @splits,
     trail: trail_of(@splits, @last_rows),
   }
@@ -140,8 +128,7 @@ pub inline fn Choices.set(edit self, lane: Lane, item: MenuItem, width: Width) {
   choice = item.choice(width)
   @error[lane] = item.error
   @bits[lane] = choice.bits
-  @eligible[lane] = choice.eligible
-  @spike_above[lane] = choice.spike_above
+  @spikes[lane] = choice.spikes
   @splits[lane] = choice.splits
   @trail[lane] = choice.trail
 }
@@ -159,5 +146,5 @@ pub inline fn plain(errors: Errors) -> Choices {
 }
 
 pub spec fn plain_choice(row: Exponent) -> Choice {
-  Choice { bits: 0, spike_above: u32.max_value(), splits: 0, trail: plain_trail(row) }
+  Choice { bits: 0, spikes: no_spikes, splits: 0, trail: plain_trail(row) }
 }

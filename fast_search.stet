@@ -29,7 +29,7 @@ inline fn search_fast(
     search_few<max_few>(rows, strips, mask, costs)
   }
 
-  spike_above = spike_threshold(width, price)
+  spikes = spikes_worth(price, width)
   for lane in 0..group_blocks {
     path = found.paths[lane]
     proof if has_lane(mask, lane) {
@@ -40,8 +40,7 @@ inline fn search_fast(
     cost = Int(path >> price_shift) << costs.dropped_bits()
     best.error[lane] = (cost - Int(u64(price) * bits)) >> price_fraction_bits
     best.bits[lane] = Int(bits)
-    best.eligible[lane] = all_pairs
-    best.spike_above[lane] = spike_above
+    best.spikes[lane] = spikes
     best.splits[lane] = (path >> (row_bits - 1)) & 0xfffe
     best.trail[lane] = found.trails[lane]
   }

@@ -7,8 +7,7 @@ pub data Layouts {
   exponents: Words = [0; group_blocks],
   splits: Words = [0; group_blocks],
   opening: Words = [0; group_blocks],
-  eligible: [u16; group_blocks] = [0; group_blocks],
-  spike_above: Lanes = [0; group_blocks],
+  spikes: [SpikeRule; group_blocks] = [no_spikes; group_blocks],
 }
 
 pub inline fn Layouts.in_lane(self, lane: Lane) -> Layout {
@@ -16,8 +15,7 @@ pub inline fn Layouts.in_lane(self, lane: Lane) -> Layout {
     exponents: @exponents[lane],
     splits: u16.wrap(@splits[lane]),
     opening: @opening[lane],
-    eligible: @eligible[lane],
-    spike_above: u32.wrap(@spike_above[lane]),
+    spikes: @spikes[lane],
   }
 }
 
@@ -40,12 +38,7 @@ pub inline fn layouts_of(
     result.in_lane(lane).fits(blocks[lane], width, choices.bits[lane])
   }
 
-  var layouts = Layouts {
-    splits: choices.splits,
-    eligible: choices.eligible,
-    spike_above: choices.spike_above,
-  }
-
+  var layouts = Layouts { splits: choices.splits, spikes: choices.spikes }
   for lane in 0..group_blocks {
     invariant every k in 0..lane { layouts.in_lane(k).fits(blocks[k], width, choices.bits[k]) }
 

@@ -6,7 +6,10 @@
 
 part fast_search, proofs/search, slow_search
 
-import ./block { Pair, all_pairs, block_pairs, has_pair, nibble, spike_bits, split_bits }
+import ./block {
+  Pair, SpikeRule, block_pairs, has_pair, nibble, spike_bits, spikes_above, split_bits,
+  threshold_in,
+}
 import ./choices { Choice, Choices }
 import ./errors { ErrorStrip, Ranges, max_rows, row_strips }
 import ./lanes { Lane, group_blocks, has_lane }
@@ -48,7 +51,7 @@ pub simd fn find_best(
   }
 }
 
-// A pair is worth a slot at this price if its error is above this.
-inline fn spike_threshold(width: Width, price: Price) -> Int {
-  min(saving_needed(spike_bits(width), price), u32.max_value())
+// Returns the rule for the pairs that are worth a slot at this price.
+inline fn spikes_worth(price: Price, width: Width) -> SpikeRule {
+  spikes_above(u32(min(saving_needed(spike_bits(width), price), u32.max_value())))
 }

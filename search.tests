@@ -26,7 +26,7 @@ fn placement_at(samples: [i16], block: Measured, price: Price) -> Placement {
   exponents = List.filled_by(block_pairs, pair => Int((layout.exponents >> (4 * pair)) & 15))
   var spikes = u16(0)
   for pair, exponent in exponents {
-    if model.pair_error(samples, pair, block.width, exponent) > layout.spike_above {
+    if model.pair_error(samples, pair, block.width, exponent) > threshold_in(layout.spikes) {
       spikes |= 1 << pair
     }
   }

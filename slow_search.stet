@@ -19,8 +19,7 @@ fn search_slowly(strips: [ErrorStrip], width: Width, price: Price, mask: u8, edi
     splits = u64(path.low & 0x7fff) << 1
     best.error[lane] = (path.high + (path.low >> cost_shift) - price * bits) >> price_fraction_bits
     best.bits[lane] = bits
-    best.eligible[lane] = all_pairs
-    best.spike_above[lane] = spike_threshold(width, price)
+    best.spikes[lane] = spikes_worth(price, width)
     best.splits[lane] = splits
     best.trail[lane] = trail_of(splits, path.last_rows)
     proof the_slow_path_adds_up(strips, lane, width, price, path)

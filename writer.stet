@@ -4,19 +4,17 @@
 part proofs/writer
 
 import masks
-import ./bit_stream {
-  WordBits, Writer, bit_in, bit_of, bits_of, first_bits, in_a_row, is_within, values_join,
-}
+import ./bit_stream { WordBits, Writer, bits_of, first_bits, in_a_row, is_within, values_join }
 import ./block {
-  Block, Blocks, Layout, block_pairs, block_samples, exponent_bits, has_pair, header_bits, joined,
-  mark_bits, narrowed, opening_splits, pair_errors, split_bits, split_field,
+  Blocks, Layout, block_pairs, block_samples, eligible_in, exponent_bits, has_pair, header_bits,
+  joined, mark_bits, narrowed, opening_splits, pair_errors, split_bits, split_field, threshold_in,
 }
 import ./encoding {
   Half, Plan, dropped, first_spike, has_bits, header_of, is_regular, spike_marks_of, split_marks_of,
 }
-import ./meaning { block_start, holds_pair }
+import ./meaning { block_start }
 import ./planner { Planner }
-import ./quantizer { Width, mantissa_of, restored, rounded_with_loss, sample_bits }
+import ./quantizer { Width, restored, rounded_with_loss, sample_bits }
 
 type PairBits = u32 where 4 <= it <= 32
 
@@ -221,11 +219,12 @@ inline fn encode(samples: [i16; block_samples], layout: Layout, width: Width) ->
   }
 
   errors = pair_errors(lost)
-  are_above = masks.bitmask_x16(pair => errors[pair] > layout.spike_above)
-  spikes = are_above & layout.eligible
+  are_above = masks.bitmask_x16(pair => errors[pair] > threshold_in(layout.spikes))
+  spikes = are_above & eligible_in(layout.spikes)
 
   prove every pair in 0..16 {
-    has_pair(spikes, pair) == (has_pair(are_above, pair) and has_pair(layout.eligible, pair))
+    has_pair(spikes, pair)
+      == (has_pair(are_above, pair) and has_pair(eligible_in(layout.spikes), pair))
   } by bits
 
   (exact, rounded) = (joined(samples), joined(mantissas))

@@ -31,7 +31,7 @@ pub proof fn a_found_choice_is_sound(
   rows_add_without_carries(rows_on(choice.trail, choice.splits), lowest)
   prove every pair in 0..block_pairs {
     choice.layout(lowest).is_spike(samples, width, pair)
-      == (error_in(strips, choice.row(pair), lane, pair) > choice.spike_above)
+      == (error_in(strips, choice.row(pair), lane, pair) > threshold_in(choice.spikes))
   } by {
     prove choice.layout(lowest).exponent(pair) == exponent_of(lowest, choice.row(pair), width)
   }
@@ -80,12 +80,13 @@ pub proof fn a_menu_item_is_sound(item: MenuItem, samples: Block, lowest: Expone
 proof fn only_eligible_pairs_are_spikes(layout: Layout, samples: Block, width: Width, n: Int) {
   require 0 <= n <= block_pairs
 
-  claim layout.spikes_before(samples, width, n) <= pairs_before(layout.eligible, n)
-  claim pairs_before(layout.eligible, block_pairs) == layout.eligible.count_ones() by bits
+  claim layout.spikes_before(samples, width, n) <= pairs_before(eligible_in(layout.spikes), n)
+  claim pairs_before(eligible_in(layout.spikes), block_pairs)
+    == eligible_in(layout.spikes).count_ones() by bits
 
   if n > 0 {
     only_eligible_pairs_are_spikes(layout, samples, width, n - 1)
-    one_more_in_mask(layout.eligible, n - 1)
+    one_more_in_mask(eligible_in(layout.spikes), n - 1)
   }
 }
 

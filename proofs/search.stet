@@ -83,7 +83,7 @@ proof fn the_shuffle_is_right(mask: u8) {
 // Whether a choice has a route's rows, and takes the same pairs for spikes.
 spec fn takes(choice: Choice, route: Route) -> Bool {
   0 < route.steps <= block_pairs
-    and choice.spike_above == min(route.walk.trellis.spike_above(), u32.max_value())
+    and threshold_in(choice.spikes) == min(route.walk.trellis.spike_above(), u32.max_value())
     and every n in 0..route.steps { choice.row(route.walk.pair(n)) == route.row(n + 1) }
 }
 
@@ -121,7 +121,7 @@ proof fn the_spikes_are_the_same(choice: Choice, route: Route, n: Int) {
 // All that a choice needs to know of a route whose splits it has.
 proof fn a_choice_follows(choice: Choice, route: Route) {
   require route.is_valid(),
-    choice.spike_above == min(route.walk.trellis.spike_above(), u32.max_value())
+    threshold_in(choice.spikes) == min(route.walk.trellis.spike_above(), u32.max_value())
   require choice.row(route.walk.pair(route.steps - 1)) == route.last
   require every k in 1..route.steps {
     choice.row(route.walk.pair(k - 1))
@@ -245,7 +245,7 @@ proof fn the_prices_are_right(
 
   spec grid = priced(strips, lane, rows, width, price, is_coarse)
   claim grid.is_valid() and grid.charges(spike_bits(width))
-  claim spike_threshold(width, price) == min(grid.spike_above(), u32.max_value())
+  claim threshold_in(spikes_worth(price, width)) == min(grid.spike_above(), u32.max_value())
 }
 
 proof fn the_best_path_adds_up(
@@ -264,7 +264,7 @@ proof fn the_best_path_adds_up(
 
   spec choice = Choice {
     bits: (path >> count_shift) & 1023,
-    spike_above: spike_threshold(width, price),
+    spikes: spikes_worth(price, width),
     splits: (path >> (row_bits - 1)) & 0xfffe,
     trail,
   }
@@ -303,7 +303,7 @@ proof fn the_slow_path_adds_up(
   spec splits = u64(path.low & 0x7fff) <<% 1
   spec choice = Choice {
     bits: (path.low >> 15) & 1023,
-    spike_above: spike_threshold(width, price),
+    spikes: spikes_worth(price, width),
     splits,
     trail: trail_of(splits, path.last_rows),
   }
