@@ -9,10 +9,9 @@ import ./block {
   word_of,
 }
 import ./meaning {
-  block_end, carries_pair, exponent_from, exponent_in, field_at, is_decoded, marks_end, field_start,
-  spikes_from,
+  block_end, carries_pair, exponent_from, exponent_in, field_at, is_decoded, marks_end, spikes_from,
 }
-import ./quantizer { Exponent, Width, fits, mantissa_of, restored }
+import ./quantizer { Exponent, Width, fits, mantissa_of }
 
 // A block, and how it's written.
 pub data Plan { samples: Block, layout: Layout, width: Width }

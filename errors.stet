@@ -21,27 +21,29 @@ pub const row_strips = block_pairs / 2
 // At the narrowest width, there are this many exponents.
 pub const max_rows = 15
 
-// Any run of a block's pairs has its least error at an exponent from `lowest` to `highest`, unless
-// all of them are zeros or spikes. A block that has only those is written with the exponent below
-// `lowest`, if it has `all_spikes` spikes. That's 0 for a block that keeps `lowest` even then.
+// Any run of a block's pairs has its least error at an exponent from `lowest` to `highest`.
+//
+// To save a row, `lowest` often skips an exponent that would clip even the quietest pair too far.
+// Then `nonzero_pairs` counts the block's pairs that aren't zero, and otherwise it's 0. That's for
+// `first_exponent` in layouts.stet, which says when the skipped one is used after all.
 pub data Ranges {
   lowest: [Exponent; group_blocks] = [0; group_blocks],
   highest: [Exponent; group_blocks] = [0; group_blocks],
-  all_spikes: [SpikeCount; group_blocks] = [0; group_blocks],
+  nonzero_pairs: [PairCount; group_blocks] = [0; group_blocks],
 }
 
-type SpikeCount = Int where 0 <= it < 32
+type PairCount = Int where 0 <= it < 32
 
 // One block's share of a group's ranges.
-pub spec data Range { lowest: Exponent, highest: Exponent, all_spikes: Int }
+pub spec data Range { lowest: Exponent, highest: Exponent, nonzero_pairs: Int }
 
 pub spec fn Ranges.in_lane(self, lane: Lane) -> Range {
-  Range { lowest: @lowest[lane], highest: @highest[lane], all_spikes: @all_spikes[lane] }
+  Range { lowest: @lowest[lane], highest: @highest[lane], nonzero_pairs: @nonzero_pairs[lane] }
 }
 
 pub spec fn Range.suits(self, samples: Block, width: Width) -> Bool {
   max(@lowest, @highest) <= top_exponent(width)
-    and (@all_spikes == 0 or @all_spikes == nonzero_before(samples, block_pairs))
+    and (@nonzero_pairs == 0 or @nonzero_pairs == nonzero_before(samples, block_pairs))
 }
 
 pub spec fn nonzero_before(samples: Block, end: Int) -> Int {
@@ -387,8 +389,8 @@ pub inline fn ranges_of(
     below = max(fitting_exponent(quiet, width) - 1, 0)
     is_useless = 2 * quiet >= ((1 << width) + 3) << below
     ranges.lowest[lane] = if is_useless { below + 1 } else { below }
-    spikes = (Int(nonzero[2 * lane]) + Int(nonzero[2 * lane + 1])) & 31
-    ranges.all_spikes[lane] = if is_useless { spikes } else { 0 }
+    count = (Int(nonzero[2 * lane]) + Int(nonzero[2 * lane + 1])) & 31
+    ranges.nonzero_pairs[lane] = if is_useless { count } else { 0 }
   }
 
   ranges

@@ -42,9 +42,7 @@ pub inline fn layouts_of(
   for lane in 0..group_blocks {
     invariant every k in 0..lane { layouts.in_lane(k).fits(blocks[k], width, choices.bits[k]) }
 
-    (splits, spikes) = (choices.splits[lane], ranges.all_spikes[lane])
-    is_spiked = (splits == 0) & (spikes != 0) & (choices.bits[lane] == spikes * spike_bits(width))
-    lowest = if is_spiked { max(ranges.lowest[lane] - 1, 0) } else { ranges.lowest[lane] }
+    (splits, lowest) = (choices.splits[lane], first_exponent(choices, ranges, lane, width))
     proof a_sound_choice_fits(
       choices.in_lane(lane),
       blocks[lane],
@@ -58,6 +56,18 @@ pub inline fn layouts_of(
   }
 
   layouts
+}
+
+// Returns the exponent that a block's first row stands for.
+//
+// If each pair that isn't zero is a spike, every exponent is as good, but the header still has one.
+// That tie goes to the lowest that could have suited the block, as it does in plain/. So if its
+// range skipped that exponent, it's put back here, and the skip changes no frame's bytes.
+inline fn first_exponent(choices: Choices, ranges: Ranges, lane: Lane, width: Width) -> Exponent {
+  pairs = ranges.nonzero_pairs[lane]
+  has_skipped = pairs != 0
+  has_only_spikes = (choices.splits[lane] == 0) & (choices.bits[lane] == pairs * spike_bits(width))
+  if has_skipped & has_only_spikes { max(ranges.lowest[lane] - 1, 0) } else { ranges.lowest[lane] }
 }
 
 inline fn opening_of(exponents: u64, splits: u64) -> u64 {

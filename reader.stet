@@ -9,8 +9,8 @@ import ./block {
   block_pairs, block_samples, exponent_bits, halves, has_pair, mark_bits, split_bits,
 }
 import ./meaning {
-  block_end, block_start, byte_at, exponent_from, exponent_in, field_at, holds_blocks, holds_pair,
-  is_decoded, marks_end, field_start, spikes_from,
+  block_end, block_start, exponent_from, exponent_in, field_at, field_start, holds_blocks,
+  holds_pair, is_decoded, marks_end, spikes_from,
 }
 import ./quantizer { Width, sample_bits, top_exponent }
 

@@ -3,14 +3,15 @@
 // A group is searched if any of its blocks bids, and over as many rows as any of them needs. So the
 // loud blocks, which bid early and need many rows, are best kept together.
 
-import ./errors { Ranges, Range }
+import ./errors { Range, Ranges }
 import ./lanes { Lane, group_blocks }
 
 // Blocks are only sorted among this many neighbors, which are a window.
 pub const window_blocks = 64
 
-// A ticket has all that's known about a block before it's in a group. From the top, it has the
-// block's priority, its highest and lowest exponents, its number in the window and `all_spikes`.
+// A ticket has all that's known about a block before it's in a group, so that its share of `Ranges`
+// goes with it through the sort. From the top, it has the block's priority, its highest and lowest
+// exponents, its number in the window and its `nonzero_pairs`.
 pub type Tickets = [u32; window_blocks]
 
 const number_shift = 10
@@ -32,7 +33,7 @@ pub inline fn ticket_of(ranges: Ranges, lane: Lane, number: Int) -> u32 {
       | (highest << highest_shift)
       | (lowest << lowest_shift)
       | ((window_blocks - 1 - number) << number_shift)
-      | ranges.all_spikes[lane]
+      | ranges.nonzero_pairs[lane]
   )
 }
 
@@ -42,7 +43,7 @@ pub spec fn range_on(ticket: u32) -> Range {
   Range {
     lowest: (Int(ticket) >> lowest_shift) & 15,
     highest: (Int(ticket) >> highest_shift) & 15,
-    all_spikes: Int(ticket) & 31,
+    nonzero_pairs: Int(ticket) & 31,
   }
 }
 
@@ -57,7 +58,7 @@ pub inline fn ranges_on(tickets: [u32]) -> Ranges {
     ticket = Int(tickets[lane])
     ranges.lowest[lane] = (ticket >> lowest_shift) & 15
     ranges.highest[lane] = (ticket >> highest_shift) & 15
-    ranges.all_spikes[lane] = ticket & 31
+    ranges.nonzero_pairs[lane] = ticket & 31
   }
 
   ranges

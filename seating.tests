@@ -14,7 +14,7 @@ test "a ticket keeps its block's number and ranges" {
   ranges = Ranges {
     lowest: [0, 0, 14, 3, 1, 2, 7, 5],
     highest: [0, 14, 14, 9, 1, 4, 8, 10],
-    all_spikes: [0, 0, 16, 1, 2, 0, 16, 15],
+    nonzero_pairs: [0, 0, 16, 1, 2, 0, 16, 15],
   }
 
   first = each(0, 8, 56)

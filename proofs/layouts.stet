@@ -122,8 +122,8 @@ proof fn a_sound_choice_fits(
   require lowest == range.lowest
     or (lowest < range.lowest
       and choice.splits == 0
-      and range.all_spikes != 0
-      and choice.bits == range.all_spikes * spike_bits(width))
+      and range.nonzero_pairs != 0
+      and choice.bits == range.nonzero_pairs * spike_bits(width))
 
   claim rows_on(choice.trail, choice.splits) + lowest * each_pair <= u64.max_value()
   claim choice.layout(lowest).fits(samples, width, choice.bits)
