@@ -18,7 +18,7 @@ import ./menu { Capped, Menu }
 import ./prices { Price, Saving }
 import ./quantizer { Width }
 import ./search
-import ./seating { Tickets, number_on, range_on, ticket_of, window_blocks }
+import ./seating { Seat, Tickets, number_on, range_on, ticket_of, window_blocks }
 
 // A block sits out a round unless its error is this many times what one split has to save. One
 // split seldom removes most of an error, so this skips many searches, and costs under 0.1 dB.
@@ -182,12 +182,12 @@ inline fn Planner.lay_out(edit self) {
 
 pub inline fn Planner.layout(self, block: Size) -> Layout {
   seat = @seat_of(block)
-  @groups[seat / group_blocks].layouts.in_lane(seat % group_blocks)
+  @groups[seat.group()].layouts.in_lane(seat.lane())
 }
 
-// A block's seat is its group and its lane, as one number.
-inline fn Planner.seat_of(self, block: Size) -> Size {
-  block - block % window_blocks + @seats[block / window_blocks][block % window_blocks]
+inline fn Planner.seat_of(self, block: Size) -> Seat {
+  (first, place) = (block - block % window_blocks, block % window_blocks)
+  Seat { number: first + @seats[block / window_blocks][place] }
 }
 
 // Puts the blocks in groups, and measures those.

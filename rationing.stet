@@ -15,7 +15,7 @@ inline fn finer_bits(price: Price) -> FinerBits {
   if price < 4 { 6 } else { 0 }
 }
 
-data Bid { seat: Size = 0, worth: Price = 0 }
+data Bid { seat: Seat = Seat {}, worth: Price = 0 }
 
 // Meets bids in order of worth, when there isn't room for all of them. Returns the bits sold.
 simd fn Planner.ration(edit self, spare: Int, price: Price) -> Int {
@@ -111,35 +111,47 @@ inline fn Planner.serve_best_first(edit self, spare: Int) -> Int {
 
     var equals = 0
     for group in @groups {
-      equals += (lanes_where(lane => group.worth[lane] == key >> 8) & group.waiting).count_ones()
+      ties = lanes_where(lane => group.worth[lane] == worth_in(key))
+      equals += (ties & group.waiting).count_ones()
     }
 
     if equals > 1 { return @serve_sorted(left) }
-    left -= @serve(key & 255, left)
+    left -= @serve(seat_in(key), left)
   }
 
   left
 }
 
+// A key is a bid's worth above its seat, so that one `max` finds the best bid and where it is. Keys
+// are only used when bids aren't sorted, so this many bits hold any seat's number.
+const seat_bits = (max_unsorted_groups * group_blocks - 1).bit_width()
+
+inline fn key_of(worth: Price, seat: Seat) -> Int { (worth << seat_bits) | seat.number }
+
+inline fn worth_in(key: Int) -> Int { key >> seat_bits }
+
+inline fn seat_in(key: Int) -> Seat { Seat { number: key & ((1 << seat_bits) - 1) } }
+
 // Turns away the bidders that have no use for `spare` bits, and returns the key of the best bid
-// that's still waiting, or else 0. A key is a bid's worth above its seat.
+// that's still waiting, or else 0.
 inline fn Planner.best_key(edit self, spare: Int) -> Int {
   proved require @is_rationed() and @groups.size <= max_unsorted_groups
 
   claim never panics
-  claim @has_sold(old self, 0) and (result == 0 or @is_waiting(result & 255))
+  claim @has_sold(old self, 0) and (result == 0 or @is_waiting(seat_in(result).number))
 
   var best = [0; group_blocks]
   for n in 0..@groups.size {
     invariant every k in 0..group_blocks {
-      best[k] == 0 or (best[k] & 255 < n * group_blocks and @is_waiting(best[k] & 255))
+      best[k] == 0
+        or (seat_in(best[k]).number < n * group_blocks and @is_waiting(seat_in(best[k]).number))
     }
 
     @groups[n].turn_away(@width, spare)
     group = @groups[n]
     for lane in 0..group_blocks {
-      key = (group.worth[lane] << 8) | (n * group_blocks + lane)
-      prove key & 255 == n * group_blocks + lane
+      key = key_of(group.worth[lane], Seat.at(n, lane))
+      prove seat_in(key).number == n * group_blocks + lane
       best[lane] = if has_lane(group.waiting, lane) { max(best[lane], key) } else { best[lane] }
     }
   }
@@ -159,9 +171,7 @@ simd fn Planner.serve_sorted(edit self, spare: Int) -> Int {
   var left = spare
   for n in 0..count {
     seat = @bids[n].seat
-    if has_lane(@groups[seat / group_blocks].waiting, seat % group_blocks) {
-      left -= @serve(seat, left)
-    }
+    if has_lane(@groups[seat.group()].waiting, seat.lane()) { left -= @serve(seat, left) }
   }
 
   left
@@ -173,14 +183,14 @@ inline fn Planner.sort_bids(edit self) -> Size {
 
   claim never panics
   claim result <= @bids.size and @bids.size == old @bids.size
-  claim every k in 0..result { @bids[k].seat / group_blocks < @groups.size }
+  claim every k in 0..result { @bids[k].seat.group() < @groups.size }
 
   var count = 0
   for block in 0..@bids.size {
     seat = @seat_of(block)
-    group = @groups[seat / group_blocks]
-    @bids[count] = Bid { seat, worth: group.worth[seat % group_blocks] }
-    count += Int(has_lane(group.bidders, seat % group_blocks))
+    group = @groups[seat.group()]
+    @bids[count] = Bid { seat, worth: group.worth[seat.lane()] }
+    count += Int(has_lane(group.bidders, seat.lane()))
   }
 
   sorted.sort_unstable(edit @bids[..count], (a, b) => a.worth > b.worth)
@@ -188,14 +198,14 @@ inline fn Planner.sort_bids(edit self) -> Size {
 }
 
 // Meets a bid, or as much of it as fits. Returns the bits sold.
-inline fn Planner.serve(edit self, seat: Size, spare: Int) -> Int {
-  proved require @is_waiting(seat)
+inline fn Planner.serve(edit self, seat: Seat, spare: Int) -> Int {
+  proved require @is_waiting(seat.number)
   proved require @is_rationed() and spare >= 0
 
   claim never panics
   claim 0 <= result <= spare and @has_sold(old self, result)
 
-  (n, lane) = (seat / group_blocks, seat % group_blocks)
+  (n, lane) = (seat.group(), seat.lane())
   is_slow = @groups[n].is_slow_to_haggle(lane, @width, spare)
   sold = @groups[n].serve(lane, @strips, @width, spare, may_haggle: @patience > 0 or not is_slow)
   if is_slow and sold == 0 and @patience > 0 { @patience -= 1 }

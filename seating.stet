@@ -9,6 +9,17 @@ import ./lanes { Lane, group_blocks }
 // Blocks are only sorted among this many neighbors, which are a window.
 pub const window_blocks = 64
 
+// Where a block was put. Seats are numbered through a frame's groups, a lane at a time.
+pub data Seat { number: Size = 0 }
+
+pub inline fn Seat.at(group: Size, lane: Lane) -> Seat {
+  Seat { number: group * group_blocks + lane }
+}
+
+pub inline fn Seat.group(self) -> Size { @number / group_blocks }
+
+pub inline fn Seat.lane(self) -> Lane { @number % group_blocks }
+
 // A ticket has all that's known about a block before it's in a group, so that its share of `Ranges`
 // goes with it through the sort. From the top, it has the block's priority, its highest and lowest
 // exponents, its number in the window and its `nonzero_pairs`.

@@ -9,10 +9,14 @@ part of planner
 
 // A trade takes about as long as an auction. So it's only looked into if its gain is guessed to be
 // over an eighth of the frame's error, and only goes on if that could be over a twelfth. The real
-// gain is seldom half of either. NOTES.md's bound is a seventeenth, or one unit if that's more.
+// gain is seldom half of either.
 const guessed_share = 8
 const possible_share = 12
-const allowed_share = 17
+
+// The bound on error lets a frame be over its least by a seventeenth, which is 0.25 dB, or by one
+// unit if that's more. The two meet at this error, so a frame that has less is judged as if it had
+// this much.
+const error_floor = 17
 
 // Rounds are far apart in price, so when many blocks bid, some are served out of turn. Each one
 // after the first few is guessed to waste this many bits.
@@ -46,8 +50,10 @@ inline fn Planner.is_in_doubt(self, ending: Ending) -> Bool {
   is_over_share(i128(ending.price) * bits, @total_error(), guessed_share)
 }
 
+// Whether a gain, in eighths, is more than one part in `share` of a frame's error. An error of one
+// unit is always within the bound.
 inline fn is_over_share(gain: Total, error: Total, share: u8) -> Bool {
-  error > 1 and gain * share > 8 * max(error, allowed_share)
+  error > 1 and gain * share > 8 * max(error, error_floor)
 }
 
 // Rounds down to what splits and spikes could add up to.
@@ -143,7 +149,7 @@ inline fn Planner.holding(self, block: Size) -> Holding {
   proved require @has_room() and @has_seats() and block < @bids.size
 
   seat = @seat_of(block)
-  @groups[seat / group_blocks].holding(seat % group_blocks)
+  @groups[seat.group()].holding(seat.lane())
 }
 
 // Returns the block with the most error.
@@ -237,7 +243,7 @@ inline fn Planner.make_offers<size>(
   claim listed.rows == @rows_of(block)
 
   seat = @seat_of(block)
-  (group, lane) = (@groups[seat / group_blocks], seat % group_blocks)
+  (group, lane) = (@groups[seat.group()], seat.lane())
   Members { ranges, start, end, .. } = group.members
   listed.fill(@strips[start..end], lane, ranges.rows_in(lane), terms.ceiling)
 
@@ -271,7 +277,7 @@ inline fn Planner.withdraw_swaps(edit self, terms: Terms, made: u16) {
     if not @can_swap(block, terms) { continue }
     seat = @seat_of(block)
     if later & 1 == 0 {
-      @groups[seat / group_blocks].want_held(seat % group_blocks, proof_only(@width))
+      @groups[seat.group()].want_held(seat.lane(), proof_only(@width))
     }
 
     later >>= 1
@@ -286,7 +292,7 @@ inline fn Planner.want<size>(edit self, block: Size, pick: Pick, listed: Menu<si
   claim @has_proposal(old self)
 
   seat = @seat_of(block)
-  (n, lane) = (seat / group_blocks, seat % group_blocks)
+  (n, lane) = (seat.group(), seat.lane())
   match pick {
     :held => @groups[n].want_held(lane, proof_only(@width))
     :wanted => {}
