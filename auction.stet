@@ -78,6 +78,20 @@ inline fn Planner.dismiss(edit self, spare: Int) {
   for edit group in @groups { group.dismiss(@width, spare) }
 }
 
+// Has the blocks that have no use for `spare` bits leave the auction.
+inline fn Group.dismiss(edit self, width: Width, spare: Int) {
+  claim identical(self, Group { ..old self, have_left: @have_left })
+  claim @bits_with(0) == (old self).bits_with(0)
+
+  @have_left |= ~@could_use(width, spare)
+}
+
+// Returns the blocks for which some larger choice would fit in `spare`.
+inline fn Group.could_use(self, width: Width, spare: Int) -> u8 {
+  if spare >= split_bits { return 0xff }  // No step is larger.
+  lanes_where(lane => least_step(@held.bits[lane], width) <= spare)
+}
+
 // Returns the most error that any block could still be rid of.
 inline fn Planner.highest_stake(self) -> Saving {
   claim never panics
@@ -126,6 +140,63 @@ inline fn Planner.hold_round(edit self, price: Price, spare: Int, must_meet_all:
   wanted
 }
 
+// Whether each bid is for a sound choice, and offers to pay for it.
+spec fn Group.has_bid(self, width: Width) -> Bool {
+  @is_sound(width) and every lane in 0..group_blocks {
+    if has_lane(@bidders, lane) {
+      @members.can_have(@wanted, lane, width)
+        and @wanted.bits[lane] <= @held.bits[lane] + @extra[lane]
+    }
+  }
+}
+
+// Has each block with more error than `least_stake` bid at this price. Returns the bits wanted.
+inline fn Group.bid(
+  edit self,
+  strips: [ErrorStrip],
+  width: Width,
+  price: Price,
+  least_stake: Int,
+) -> Int {
+  proved require @members.are_measured(strips, width) and @is_sound(width)
+
+  claim never panics
+  claim @has_bid(width) and identical(@members, old @members)
+  claim @bits_with(0) == (old self).bits_with(0) and @bits_with(@bidders) <= @bits_with(0) + result
+  claim 0 <= result <= 1024 * group_blocks
+
+  var bidders = lanes_where(lane => @held.error[lane] > least_stake) & ~@have_left
+  if @limits is some(limits) {
+    bidders &= lanes_where(lane => could_buy(limits, lane, width, price))
+  }
+
+  if bidders == 0 {
+    (@bidders, @extra) = (0, [0; group_blocks])
+    return 0
+  }
+
+  // After a trade, a block may hold more bits than it wants at this price. It keeps them.
+  @members.find_best(strips, width, price, bidders, edit @wanted)
+  for lane in 0..group_blocks {
+    more = max(@wanted.bits[lane] - @held.bits[lane], 0)
+    @extra[lane] = if has_lane(bidders, lane) { more } else { 0 }
+  }
+
+  @bidders = lanes_where(lane => @extra[lane] != 0)
+  lanes.total(lane => @extra[lane])
+}
+
+// Whether a block's best choice at this price could have a split.
+inline fn could_split(limits: Limits, lane: Lane, price: Price) -> Bool {
+  limits.splits[lane] > prices.saving_needed(split_bits, price)
+}
+
+// Whether it could have a split or a spike.
+inline fn could_buy(limits: Limits, lane: Lane, width: Width, price: Price) -> Bool {
+  could_split(limits, lane, price)
+    | (limits.splits[lane] + limits.spike[lane] > prices.saving_needed(spike_bits(width), price))
+}
+
 // Gives those blocks what they want.
 inline fn Planner.settle(edit self, buyers: Buyers) {
   proved require @is_open()
@@ -136,6 +207,19 @@ inline fn Planner.settle(edit self, buyers: Buyers) {
   claim @is_open() and @keeps_members(old self) and @bits_of(:holders) <= (old self).bits_of(buyers)
 
   for edit group in @groups { group.settle(group.mask_of(buyers), proof_only(@width)) }
+}
+
+// Meets the bids in `mask`. Any other bidder leaves the auction.
+inline fn Group.settle(edit self, mask: u8, width: ProofOnly<Width>) {
+  proved require @has_bid(width) and mask & ~@bidders == 0
+
+  claim @is_sound(width) and identical(@members, old @members)
+  claim @bits_with(0) <= (old self).bits_with(mask)
+
+  @held.adopt(@wanted, mask)
+  @have_left |= @bidders & ~mask
+
+  prove every n in 0..group_blocks + 1 { @bits_in(n, 0) <= (old self).bits_in(n, mask) }
 }
 
 // Returns the worth of the best bid that the last round, at this price, couldn't meet, or else 0.
@@ -151,4 +235,29 @@ inline fn Planner.best_unmet_bid(self, price: Price) -> Price {
   }
 
   (best + (1 << finer_bits(price)) - 1) >> finer_bits(price)
+}
+
+fn cheapest_bits(width: Width) -> Int { min(split_bits, spike_bits(width)) }
+
+// Returns the fewest bits more that any larger choice takes. That can be less than any split or
+// spike takes, since it may have fewer of one and more of the other: at a width of 6, two splits
+// take 20 bits and a spike 26.
+inline fn least_step(bits: Bits, width: Width) -> Int { least_steps[width][bits] }
+
+const least_steps = steps_by_width()
+
+fn steps_by_width() -> [[u8; max_bits + 1]; sample_bits + 1] {
+  var steps = [[u8(split_bits); max_bits + 1]; sample_bits + 1]
+  for width in min_width..=sample_bits {
+    for bits in 0..=max_bits {
+      for spikes in 0..=block_pairs {
+        // The next choice with this many spikes has no splits, or just enough to pass `bits`.
+        over = bits - spikes * spike_bits(width)
+        step = if over < 0 { -over } else { split_bits - over % split_bits }
+        steps[width][bits] = u8(min(Int(steps[width][bits]), step))
+      }
+    }
+  }
+
+  steps
 }

@@ -1,20 +1,11 @@
 // Eight blocks that are measured and searched together, and their bids in the planner's auction.
 
-import ./block { Block, block_pairs, spike_bits, split_bits }
-import ./choices { Choices, Layouts, MenuItem }
-import ./deal { Change }
-import ./errors {
-  ErrorStrip, Limits, Ranges, Strip, has_blocks, is_measured, max_rows, max_strips, row_strips,
-}
-import ./lanes { Lane, group_blocks, has_lane, lanes_where }
-import ./prices { Bits, Price, Saving, max_bits }
-import ./quantizer { Width, min_width, sample_bits, top_exponent }
-import ./search
+part of planner
 
 // What's settled about a group once it has been measured. Its rows of errors are the planner's
 // strips from `start` to `end`. Only proofs need its blocks' samples, and their numbers in the
 // frame.
-pub data Members {
+data Members {
   ranges: Ranges = Ranges {},
   start: Size = 0,
   end: Size = 0,
@@ -22,7 +13,7 @@ pub data Members {
   numbers: ProofOnly<List<Int>> = proof_only([]),
 }
 
-pub spec fn Members.are_measured(self, strips: [ErrorStrip], width: Width) -> Bool {
+spec fn Members.are_measured(self, strips: [ErrorStrip], width: Width) -> Bool {
   @ranges.rows_for_all() * row_strips <= @end - @start <= max_rows * row_strips
     and @start <= @end <= strips.size
     and every lane in 0..group_blocks {
@@ -31,7 +22,7 @@ pub spec fn Members.are_measured(self, strips: [ErrorStrip], width: Width) -> Bo
     }
 }
 
-pub spec fn Members.can_have(self, chosen: Choices, lane: Lane, width: Width) -> Bool {
+spec fn Members.can_have(self, chosen: Choices, lane: Lane, width: Width) -> Bool {
   chosen.in_lane(lane).is_sound(@blocks[lane], @ranges.lowest[lane], width)
 }
 
@@ -71,7 +62,7 @@ inline fn Members.find_best(
 // bidders that haven't been served, and `winners` is those that get what they want. A block leaves
 // the auction when the next thing that it wants doesn't fit. In a trade, `wanted` is what's
 // proposed for every block.
-pub data Group {
+data Group {
   held: Choices = Choices {},
   wanted: Choices = Choices {},
   extra: [Bits; group_blocks] = [0; group_blocks],
@@ -87,9 +78,9 @@ pub data Group {
 }
 
 // Whose bids are met. With `holders`, it's nobody's.
-pub type Buyers = holders | bidders | winners
+type Buyers = holders | bidders | winners
 
-pub inline fn Group.mask_of(self, buyers: Buyers) -> u8 {
+inline fn Group.mask_of(self, buyers: Buyers) -> u8 {
   match buyers {
     :holders => 0
     :bidders => @bidders
@@ -97,154 +88,26 @@ pub inline fn Group.mask_of(self, buyers: Buyers) -> u8 {
   }
 }
 
-pub spec fn Group.is_sound(self, width: Width) -> Bool {
+spec fn Group.is_sound(self, width: Width) -> Bool {
   every lane in 0..group_blocks { @members.can_have(@held, lane, width) }
 }
 
-// Whether each bid is for a sound choice, and offers to pay for it.
-pub spec fn Group.has_bid(self, width: Width) -> Bool {
-  @is_sound(width) and every lane in 0..group_blocks {
-    if has_lane(@bidders, lane) {
-      @members.can_have(@wanted, lane, width)
-        and @wanted.bits[lane] <= @held.bits[lane] + @extra[lane]
-    }
-  }
-}
-
-pub spec fn Group.is_rationed(self, width: Width) -> Bool {
+spec fn Group.is_rationed(self, width: Width) -> Bool {
   @has_bid(width) and (@waiting | @winners) & ~@bidders == 0
 }
 
 // The bits that the first `count` blocks would hold, if the bids in `mask` were met.
-pub spec fn Group.bits_in(self, count: Int, mask: u8) -> Int {
+spec fn Group.bits_in(self, count: Int, mask: u8) -> Int {
   if not (0 < count <= group_blocks) { return 0 }
   lane = count - 1
   @bits_in(lane, mask) + @held.bits[lane] + if has_lane(mask, lane) { @extra[lane] } else { 0 }
 }
 
-pub spec fn Group.bits_with(self, mask: u8) -> Int { @bits_in(group_blocks, mask) }
+spec fn Group.bits_with(self, mask: u8) -> Int { @bits_in(group_blocks, mask) }
 
-// Measures a group's blocks into the strips from `start` on, and gives each its plain choice.
-pub inline fn Group.measure(
-  edit self,
-  pairs: [Strip; row_strips],
-  ranges: Ranges,
-  width: Width,
-  edit strips: [ErrorStrip],
-  start: Size,
-  blocks: ProofOnly<[Block; group_blocks]>,
-  numbers: ProofOnly<List<Int>>,
-) {
-  proved require has_blocks(pairs, blocks) and start + max_strips(width) <= strips.size
-  proved require every lane in 0..group_blocks { ranges.in_lane(lane).suits(blocks[lane], width) }
+type FinerBits = Int where 0 <= it <= 6
 
-  claim never panics
-  claim @members.blocks == blocks and @members.numbers == numbers
-  claim start <= @members.end <= start + max_strips(width)
-    and strips[..start] == (old strips)[..start]
-  claim @members.are_measured(strips, width) and @is_sound(width) and @bits_with(0) == 0
-
-  measured = errors.measure(pairs, ranges, width, edit strips[start..], blocks)
-  @members = Members { ranges, start, end: start + measured.rows * row_strips, blocks, numbers }
-  @held = choices.plain(measured)
-  @plain_error = measured.shared_error
-  @limits = none
-  @have_left = 0
-  prove every lane in 0..group_blocks {
-    @members.can_have(@held, lane, width) and @held.bits[lane] == 0
-  } by {
-    choices.a_plain_choice_is_sound(
-      measured.shared_row[lane],
-      blocks[lane],
-      ranges.lowest[lane],
-      width,
-    )
-  }
-}
-
-const few_rows = 4
-
-// A block whose samples clip, or whose pulses hold a steady level, has a large error which no one
-// split or spike can do much about. Limits spare it the searches that would find that out. They
-// don't repay the work if nothing clips and there are few rows to search. The blocks must still
-// have their plain choices.
-pub inline fn Group.find_limits(edit self, strips: [ErrorStrip], width: Width) {
-  proved require @members.are_measured(strips, width)
-
-  claim never panics
-  claim identical(self, Group { ..old self, limits: @limits })
-  claim @bits_with(0) == (old self).bits_with(0)
-
-  // Rounding alone gives each of 32 samples about a twelfth of the square of its step.
-  clipping = lanes_where(lane => @held.error[lane] > 3 << (2 * top_exponent(width)))
-  if clipping != 0 or @members.end - @members.start > few_rows * row_strips {
-    @limits = errors.limits_of(strips[@members.start..@members.end], @held.error)
-  }
-}
-
-// Whether a block's best choice at this price could have a split.
-inline fn could_split(limits: Limits, lane: Lane, price: Price) -> Bool {
-  limits.splits[lane] > prices.saving_needed(split_bits, price)
-}
-
-// Whether it could have a split or a spike.
-inline fn could_buy(limits: Limits, lane: Lane, width: Width, price: Price) -> Bool {
-  could_split(limits, lane, price)
-    | (limits.splits[lane] + limits.spike[lane] > prices.saving_needed(spike_bits(width), price))
-}
-
-// Has each block with more error than `least_stake` bid at this price. Returns the bits wanted.
-pub inline fn Group.bid(
-  edit self,
-  strips: [ErrorStrip],
-  width: Width,
-  price: Price,
-  least_stake: Int,
-) -> Int {
-  proved require @members.are_measured(strips, width) and @is_sound(width)
-
-  claim never panics
-  claim @has_bid(width) and identical(@members, old @members)
-  claim @bits_with(0) == (old self).bits_with(0) and @bits_with(@bidders) <= @bits_with(0) + result
-  claim 0 <= result <= 1024 * group_blocks
-
-  var bidders = lanes_where(lane => @held.error[lane] > least_stake) & ~@have_left
-  if @limits is some(limits) {
-    bidders &= lanes_where(lane => could_buy(limits, lane, width, price))
-  }
-
-  if bidders == 0 {
-    (@bidders, @extra) = (0, [0; group_blocks])
-    return 0
-  }
-
-  // After a trade, a block may hold more bits than it wants at this price. It keeps them.
-  @members.find_best(strips, width, price, bidders, edit @wanted)
-  for lane in 0..group_blocks {
-    more = max(@wanted.bits[lane] - @held.bits[lane], 0)
-    @extra[lane] = if has_lane(bidders, lane) { more } else { 0 }
-  }
-
-  @bidders = lanes_where(lane => @extra[lane] != 0)
-  lanes.total(lane => @extra[lane])
-}
-
-// Meets the bids in `mask`. Any other bidder leaves the auction.
-pub inline fn Group.settle(edit self, mask: u8, width: ProofOnly<Width>) {
-  proved require @has_bid(width) and mask & ~@bidders == 0
-
-  claim @is_sound(width) and identical(@members, old @members)
-  claim @bits_with(0) <= (old self).bits_with(mask)
-
-  @held.adopt(@wanted, mask)
-  @have_left |= @bidders & ~mask
-
-  prove every n in 0..group_blocks + 1 { @bits_in(n, 0) <= (old self).bits_in(n, mask) }
-}
-
-pub type FinerBits = Int where 0 <= it <= 6
-
-pub inline fn Group.appraise(edit self, finer_bits: FinerBits) {
+inline fn Group.appraise(edit self, finer_bits: FinerBits) {
   claim identical(self, Group { ..old self, worth: @worth, waiting: @bidders, winners: 0 })
   claim @bits_with(0) == (old self).bits_with(0)
 
@@ -260,7 +123,7 @@ pub inline fn Group.appraise(edit self, finer_bits: FinerBits) {
 }
 
 // The bits that are wanted in the first `count` lanes, by bids that are worth `price` or more.
-pub spec fn Group.demand(self, count: Int, price: Int) -> Int {
+spec fn Group.demand(self, count: Int, price: Int) -> Int {
   claim 0 <= result <= 1024 * max(count, 0)
   claim if price > prices.prohibitive { result == 0 }
 
@@ -270,7 +133,7 @@ pub spec fn Group.demand(self, count: Int, price: Int) -> Int {
 
 // Makes winners of just the bids that have room, given the bits `ahead` of each. All of those are
 // worth at least `cutoff`. Returns the bits sold.
-pub inline fn Group.serve_safe_bids(
+inline fn Group.serve_safe_bids(
   edit self,
   ahead: lanes.Lanes,
   spare: Int,
@@ -296,22 +159,8 @@ pub inline fn Group.serve_safe_bids(
   sold
 }
 
-// Returns the blocks for which some larger choice would fit in `spare`.
-inline fn Group.could_use(self, width: Width, spare: Int) -> u8 {
-  if spare >= split_bits { return 0xff }  // No step is larger.
-  lanes_where(lane => least_step(@held.bits[lane], width) <= spare)
-}
-
-// Has the blocks that have no use for `spare` bits leave the auction.
-pub inline fn Group.dismiss(edit self, width: Width, spare: Int) {
-  claim identical(self, Group { ..old self, have_left: @have_left })
-  claim @bits_with(0) == (old self).bits_with(0)
-
-  @have_left |= ~@could_use(width, spare)
-}
-
 // Ignores the waiting bids of the blocks that have no use for `spare` bits.
-pub inline fn Group.turn_away(edit self, width: Width, spare: Int) {
+inline fn Group.turn_away(edit self, width: Width, spare: Int) {
   claim identical(self, Group { ..old self, waiting: @waiting }) and @waiting & ~old @waiting == 0
   claim @bits_with(@winners) == (old self).bits_with(@winners)
 
@@ -321,12 +170,12 @@ pub inline fn Group.turn_away(edit self, width: Width, spare: Int) {
 // A search takes time for each row, and a block of noise seldom has this many.
 const many_rows = 8
 
-pub inline fn Group.is_slow_to_haggle(self, lane: Lane, width: Width, spare: Int) -> Bool {
+inline fn Group.is_slow_to_haggle(self, lane: Lane, width: Width, spare: Int) -> Bool {
   @members.ranges.rows_in(lane) >= many_rows and least_step(@held.bits[lane], width) <= spare
 }
 
 // Meets a bid, or if it may haggle, as much of it as fits. Returns the bits sold.
-pub inline fn Group.serve(
+inline fn Group.serve(
   edit self,
   lane: Lane,
   strips: [ErrorStrip],
@@ -409,24 +258,24 @@ inline fn Group.haggle(
 }
 
 // Returns the blocks that hold any bits, or have enough error to want some at this price.
-pub inline fn Group.active_at(self, price: Price, width: Width) -> u8 {
+inline fn Group.active_at(self, price: Price, width: Width) -> u8 {
   least = prices.saving_needed(cheapest_bits(width), price)
   lanes_where(lane => (@held.bits[lane] > 0) | (@held.error[lane] > least))
 }
 
-pub spec fn Group.has_proposal(self, width: Width) -> Bool {
+spec fn Group.has_proposal(self, width: Width) -> Bool {
   every lane in 0..group_blocks { @members.can_have(@wanted, lane, width) }
 }
 
 // Whether it has a proposal, and nothing else has changed since `before`.
-pub spec fn Group.only_proposes(self, before: Group, width: Width) -> Bool {
+spec fn Group.only_proposes(self, before: Group, width: Width) -> Bool {
   @has_proposal(width)
     and identical(self, Group { ..before, wanted: @wanted })
     and @bits_with(0) == before.bits_with(0)
 }
 
 // Has every block want its best choice at this price, even if that has fewer bits than it holds.
-pub inline fn Group.reconsider(edit self, strips: [ErrorStrip], width: Width, price: Price) {
+inline fn Group.reconsider(edit self, strips: [ErrorStrip], width: Width, price: Price) {
   proved require @members.are_measured(strips, width) and @is_sound(width)
 
   claim never panics
@@ -441,9 +290,9 @@ pub inline fn Group.reconsider(edit self, strips: [ErrorStrip], width: Width, pr
 }
 
 // What a block holds, the error which that has saved, and the change to what it wants.
-pub data Holding { bits: Bits, error: errors.Error, saving: Saving, change: Change }
+data Holding { bits: Bits, error: errors.Error, saving: Saving, change: Change }
 
-pub inline fn Group.holding(self, lane: Lane) -> Holding {
+inline fn Group.holding(self, lane: Lane) -> Holding {
   (bits, error) = (@held.bits[lane], @held.error[lane])
   Holding {
     bits,
@@ -453,7 +302,7 @@ pub inline fn Group.holding(self, lane: Lane) -> Holding {
   }
 }
 
-pub inline fn Group.want_held(edit self, lane: Lane, width: ProofOnly<Width>) {
+inline fn Group.want_held(edit self, lane: Lane, width: ProofOnly<Width>) {
   proved require @is_sound(width) and @has_proposal(width)
 
   claim @only_proposes(old self, width)
@@ -461,7 +310,7 @@ pub inline fn Group.want_held(edit self, lane: Lane, width: ProofOnly<Width>) {
   @wanted.adopt(@held, u8(1) << lane)
 }
 
-pub inline fn Group.want_item(edit self, lane: Lane, item: MenuItem, width: Width) {
+inline fn Group.want_item(edit self, lane: Lane, item: MenuItem, width: Width) {
   proved require @has_proposal(width) and item.is_within(@members.ranges.rows_in(lane))
   proved require @members.ranges.in_lane(lane).suits(@members.blocks[lane], width)
 
@@ -477,10 +326,10 @@ pub inline fn Group.want_item(edit self, lane: Lane, item: MenuItem, width: Widt
   )
 }
 
-pub inline fn Group.proposed_bits(self) -> Int { lanes.total(lane => @wanted.bits[lane]) }
+inline fn Group.proposed_bits(self) -> Int { lanes.total(lane => @wanted.bits[lane]) }
 
 // Gives every block what it wants, and lets them all bid again.
-pub inline fn Group.take_wanted(edit self, width: ProofOnly<Width>) {
+inline fn Group.take_wanted(edit self, width: ProofOnly<Width>) {
   proved require @has_proposal(width)
 
   claim @is_sound(width) and identical(@members, old @members)
@@ -488,47 +337,4 @@ pub inline fn Group.take_wanted(edit self, width: ProofOnly<Width>) {
 
   @held = @wanted
   @have_left = 0
-}
-
-pub inline fn Group.lay_out(edit self, width: Width) {
-  proved require @is_sound(width)
-  proved require every lane in 0..group_blocks {
-    @members.ranges.in_lane(lane).suits(@members.blocks[lane], width)
-  }
-
-  claim @is_laid_out(width) and identical(self, Group { ..old self, layouts: @layouts })
-  claim @bits_with(0) == (old self).bits_with(0)
-
-  @layouts = choices.layouts_of(@held, @members.ranges, width, @members.blocks)
-}
-
-pub spec fn Group.is_laid_out(self, width: Width) -> Bool {
-  every lane in 0..group_blocks {
-    @layouts.in_lane(lane).fits(@members.blocks[lane], width, @held.bits[lane])
-  }
-}
-
-pub fn cheapest_bits(width: Width) -> Int { min(split_bits, spike_bits(width)) }
-
-// Returns the fewest bits more that any larger choice takes. That can be less than any split or
-// spike takes, since it may have fewer of one and more of the other: at a width of 6, two splits
-// take 20 bits and a spike 26.
-inline fn least_step(bits: Bits, width: Width) -> Int { least_steps[width][bits] }
-
-const least_steps = steps_by_width()
-
-fn steps_by_width() -> [[u8; max_bits + 1]; sample_bits + 1] {
-  var steps = [[u8(split_bits); max_bits + 1]; sample_bits + 1]
-  for width in min_width..=sample_bits {
-    for bits in 0..=max_bits {
-      for spikes in 0..=block_pairs {
-        // The next choice with this many spikes has no splits, or just enough to pass `bits`.
-        over = bits - spikes * spike_bits(width)
-        step = if over < 0 { -over } else { split_bits - over % split_bits }
-        steps[width][bits] = u8(min(Int(steps[width][bits]), step))
-      }
-    }
-  }
-
-  steps
 }

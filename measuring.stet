@@ -115,6 +115,44 @@ inline fn Planner.measure_group(
   @groups[n].members.end
 }
 
+// Measures a group's blocks into the strips from `start` on, and gives each its plain choice.
+inline fn Group.measure(
+  edit self,
+  pairs: [Strip; row_strips],
+  ranges: Ranges,
+  width: Width,
+  edit strips: [ErrorStrip],
+  start: Size,
+  blocks: ProofOnly<[Block; group_blocks]>,
+  numbers: ProofOnly<List<Int>>,
+) {
+  proved require has_blocks(pairs, blocks) and start + max_strips(width) <= strips.size
+  proved require every lane in 0..group_blocks { ranges.in_lane(lane).suits(blocks[lane], width) }
+
+  claim never panics
+  claim @members.blocks == blocks and @members.numbers == numbers
+  claim start <= @members.end <= start + max_strips(width)
+    and strips[..start] == (old strips)[..start]
+  claim @members.are_measured(strips, width) and @is_sound(width) and @bits_with(0) == 0
+
+  measured = errors.measure(pairs, ranges, width, edit strips[start..], blocks)
+  @members = Members { ranges, start, end: start + measured.rows * row_strips, blocks, numbers }
+  @held = choices.plain(measured)
+  @plain_error = measured.shared_error
+  @limits = none
+  @have_left = 0
+  prove every lane in 0..group_blocks {
+    @members.can_have(@held, lane, width) and @held.bits[lane] == 0
+  } by {
+    choices.a_plain_choice_is_sound(
+      measured.shared_row[lane],
+      blocks[lane],
+      ranges.lowest[lane],
+      width,
+    )
+  }
+}
+
 // Gives a ticket to `count` blocks, from `first` on, and leaves the last eight's pairs in `pairs`.
 inline fn issue_tickets(
   blocks: Blocks,
@@ -175,4 +213,24 @@ inline fn Planner.find_limits(edit self) {
     and @bits_of(:holders) == (old self).bits_of(:holders)
 
   for edit group in @groups { group.find_limits(@strips, @width) }
+}
+
+const few_rows = 4
+
+// A block whose samples clip, or whose pulses hold a steady level, has a large error which no one
+// split or spike can do much about. Limits spare it the searches that would find that out. They
+// don't repay the work if nothing clips and there are few rows to search. The blocks must still
+// have their plain choices.
+inline fn Group.find_limits(edit self, strips: [ErrorStrip], width: Width) {
+  proved require @members.are_measured(strips, width)
+
+  claim never panics
+  claim identical(self, Group { ..old self, limits: @limits })
+  claim @bits_with(0) == (old self).bits_with(0)
+
+  // Rounding alone gives each of 32 samples about a twelfth of the square of its step.
+  clipping = lanes_where(lane => @held.error[lane] > 3 << (2 * top_exponent(width)))
+  if clipping != 0 or @members.end - @members.start > few_rows * row_strips {
+    @limits = errors.limits_of(strips[@members.start..@members.end], @held.error)
+  }
 }

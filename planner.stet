@@ -4,18 +4,19 @@
 // the blocks then trade, and any bits that this frees are auctioned again. Last, it lays each block
 // out for the writer.
 
-part auction, measuring, proofs/planner, rationing, trading
+part auction, group, measuring, proofs/planner, rationing, trading
 
 import sorted
 import ./block { Block, Blocks, Layout, block_pairs, block_samples, spike_bits, split_bits }
-import ./choices
+import ./choices { Choices, Layouts, MenuItem }
 import ./deal { Change, Offer, Offers, Pick, Spare, Swaps }
-import ./errors { ErrorStrip, Strip, has_blocks, max_strips, row_strips }
-import ./group as grouping { Buyers, FinerBits, Group, Holding, Members, cheapest_bits }
+import ./errors {
+  ErrorStrip, Limits, Ranges, Strip, has_blocks, is_measured, max_rows, max_strips, row_strips,
+}
 import ./lanes { Lane, Lanes, group_blocks, has_lane, lanes_where, largest }
 import ./menu { Capped, Menu }
-import ./prices { Price, Saving }
-import ./quantizer { Width }
+import ./prices { Bits, Price, Saving, max_bits }
+import ./quantizer { Width, min_width, sample_bits, top_exponent }
 import ./search
 import ./seating { Seat, Tickets, number_on, range_on, ticket_of, window_blocks }
 
@@ -102,6 +103,24 @@ inline fn Planner.lay_out(edit self) {
   claim every group in @groups { group.is_laid_out(@width) }
 
   for edit group in @groups { group.lay_out(@width) }
+}
+
+inline fn Group.lay_out(edit self, width: Width) {
+  proved require @is_sound(width)
+  proved require every lane in 0..group_blocks {
+    @members.ranges.in_lane(lane).suits(@members.blocks[lane], width)
+  }
+
+  claim @is_laid_out(width) and identical(self, Group { ..old self, layouts: @layouts })
+  claim @bits_with(0) == (old self).bits_with(0)
+
+  @layouts = choices.layouts_of(@held, @members.ranges, width, @members.blocks)
+}
+
+spec fn Group.is_laid_out(self, width: Width) -> Bool {
+  every lane in 0..group_blocks {
+    @layouts.in_lane(lane).fits(@members.blocks[lane], width, @held.bits[lane])
+  }
 }
 
 pub inline fn Planner.layout(self, block: Size) -> Layout {
