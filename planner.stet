@@ -4,7 +4,7 @@
 // the blocks then trade, and any bits that this frees are auctioned again. Last, it lays each block
 // out for the writer.
 
-part auction, group, measuring, proofs/planner, rationing, trading
+part auction, group, haggling, measuring, proofs/planner, proposals, rationing, trading
 
 import sorted
 import ./block { Block, Blocks, Layout, block_pairs, block_samples, spike_bits, split_bits }

@@ -5,9 +5,7 @@ part of planner
 // Comparing every bid with every other is faster than sorting them, up to this many groups.
 const max_unsorted_groups = 16
 
-// When a frame's pulses are all alike, each block's haggle fails as the last one did, and those
-// would take most of the time. So only this many slow ones may.
-fn full_patience(blocks: Size) -> Size { max(blocks / 4, 4) }
+type FinerBits = Int where 0 <= it <= 6
 
 // When a frame is all but exact, most bids are worth under an eighth, and would tie. So in a round
 // at so low a price, their worths have this many more bits.
@@ -44,6 +42,26 @@ simd fn Planner.ration(edit self, spare: Int, price: Price) -> Int {
   spare - left
 }
 
+spec fn Group.is_rationed(self, width: Width) -> Bool {
+  @has_bid(width) and (@waiting | @winners) & ~@bidders == 0
+}
+
+// Works out what each bid is worth, and has them all wait.
+inline fn Group.appraise(edit self, finer_bits: FinerBits) {
+  claim identical(self, Group { ..old self, worth: @worth, waiting: @bidders, winners: 0 })
+  claim @bits_with(0) == (old self).bits_with(0)
+
+  // In a lane with no bid, `wanted` has no meaning, and with no extra bits the worth is 0.
+  var savings: [Saving; group_blocks] = [0; group_blocks]
+  for lane in 0..group_blocks {
+    savings[lane] = max(@held.error[lane] - @wanted.error[lane], 0) << finer_bits
+  }
+
+  for lane in 0..group_blocks { @worth[lane] = prices.price_of(savings[lane], @extra[lane]) }
+  @waiting = @bidders
+  @winners = 0
+}
+
 // Meets each bid that there's room for along with all that are worth as much or more, since the
 // order of those makes no difference. Returns the bits sold.
 inline fn Planner.serve_safe_bids(edit self, spare: Int) -> Int {
@@ -65,6 +83,43 @@ inline fn Planner.serve_safe_bids(edit self, spare: Int) -> Int {
   }
 
   sold
+}
+
+// Makes winners of just the bids that have room, given the bits `ahead` of each. All of those are
+// worth at least `cutoff`. Returns the bits sold.
+inline fn Group.serve_safe_bids(
+  edit self,
+  ahead: lanes.Lanes,
+  spare: Int,
+  cutoff: ProofOnly<Int>,
+) -> Int {
+  proved require every lane in 0..group_blocks { ahead[lane] > spare or @worth[lane] >= cutoff }
+
+  claim identical(self, Group { ..old self, winners: @winners, waiting: @waiting })
+  claim @winners & ~@bidders == 0 and @waiting & ~old @waiting == 0
+  claim 0 <= result <= (old self).demand(group_blocks, cutoff)
+  claim @bits_with(@winners) <= (old self).bits_with(old @winners) + result
+
+  @winners = lanes_where(lane => ahead[lane] <= spare) & @bidders
+  @waiting &= ~@winners
+  var sold = 0
+  for lane in 0..group_blocks {
+    invariant 0 <= sold <= (old self).demand(lane, cutoff)
+    invariant @bits_in(lane, @winners) <= (old self).bits_in(lane, old @winners) + sold
+
+    sold += if ahead[lane] <= spare { @extra[lane] } else { 0 }
+  }
+
+  sold
+}
+
+// The bits that are wanted in the first `count` lanes, by bids that are worth `price` or more.
+spec fn Group.demand(self, count: Int, price: Int) -> Int {
+  claim 0 <= result <= 1024 * max(count, 0)
+  claim if price > prices.prohibitive { result == 0 }
+
+  if not (0 < count <= group_blocks) { return 0 }
+  @demand(count - 1, price) + if @worth[count - 1] >= price { @extra[count - 1] } else { 0 }
 }
 
 // For each lane, returns the bits that are wanted by all bids that are worth as much or more.
@@ -159,6 +214,14 @@ inline fn Planner.best_key(edit self, spare: Int) -> Int {
   largest(lane => best[lane])
 }
 
+// Ignores the waiting bids of the blocks that have no use for `spare` bits.
+inline fn Group.turn_away(edit self, width: Width, spare: Int) {
+  claim identical(self, Group { ..old self, waiting: @waiting }) and @waiting & ~old @waiting == 0
+  claim @bits_with(@winners) == (old self).bits_with(@winners)
+
+  @waiting &= @could_use(width, spare)
+}
+
 // Serves the waiting bids in the order that sorting all bids gives, which is what settles a tie.
 // Returns the bits left.
 simd fn Planner.serve_sorted(edit self, spare: Int) -> Int {
@@ -195,19 +258,4 @@ inline fn Planner.sort_bids(edit self) -> Size {
 
   sorted.sort_unstable(edit @bids[..count], (a, b) => a.worth > b.worth)
   count
-}
-
-// Meets a bid, or as much of it as fits. Returns the bits sold.
-inline fn Planner.serve(edit self, seat: Seat, spare: Int) -> Int {
-  proved require @is_waiting(seat.number)
-  proved require @is_rationed() and spare >= 0
-
-  claim never panics
-  claim 0 <= result <= spare and @has_sold(old self, result)
-
-  (n, lane) = (seat.group(), seat.lane())
-  is_slow = @groups[n].is_slow_to_haggle(lane, @width, spare)
-  sold = @groups[n].serve(lane, @strips, @width, spare, may_haggle: @patience > 0 or not is_slow)
-  if is_slow and sold == 0 and @patience > 0 { @patience -= 1 }
-  sold
 }
