@@ -56,9 +56,9 @@ inline fn Swaps.best_within(self, bits: Int) -> Int {
   if at < 0 { impossible } else { @best[min(at, 2 * reach - 1)] }
 }
 
-// A block can keep what it holds, take what it wants at the going price, or take the item on its
+// A block can keep what it holds, take its best choice at the going price, or take the item on its
 // menu that has so many splits and spikes.
-pub type Pick = held | wanted | listed(u8, u8)
+pub type Pick = held | best_at_price | listed(u8, u8)
 pub data Offer { pick: Pick = :held, change: Change = Change {} }
 
 pub spec fn Pick.suits(self, menu_size: Int) -> Bool {

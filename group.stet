@@ -1,4 +1,5 @@
-// Eight blocks that are measured and searched together, and their bids in the planner's auction.
+// Eight blocks that are measured and searched together, and what each of the planner's stages keeps
+// about them.
 
 part of planner
 
@@ -57,24 +58,31 @@ inline fn Members.find_best(
   }
 }
 
-// Each block has `held`, and those in `bidders` would rather have `wanted`, which takes `extra`
-// bits more. `worth` is the price from which it wouldn't. While bits are rationed, `waiting` is the
-// bidders that haven't been served, and `winners` is those that get what they want. A block leaves
-// the auction when the next thing that it wants doesn't fit. In a trade, `wanted` is what's
-// proposed for every block.
 data Group {
-  held: Choices = Choices {},
-  wanted: Choices = Choices {},
-  extra: [Bits; group_blocks] = [0; group_blocks],
-  worth: [Price; group_blocks] = [0; group_blocks],
+  // Measuring sets these. The later stages change only `held`, which is each block's choice so far.
+  members: Members = Members {},
   plain_error: [errors.Error; group_blocks] = [0; group_blocks],
   limits: Limits? = none,
-  layouts: Layouts = Layouts {},
-  members: Members = Members {},
+  held: Choices = Choices {},
+
+  // In a round of the auction, the blocks in `bidders` would rather have `wanted`, which takes
+  // `extra` bits more. A block leaves the auction when the next thing that it wants doesn't fit.
+  wanted: Choices = Choices {},
+  extra: [Bits; group_blocks] = [0; group_blocks],
   bidders: u8 = 0,
+  have_left: u8 = 0,
+
+  // While bits are rationed, `worth` is the price from which a block wouldn't bid. `waiting` is the
+  // bidders that haven't been served, and `winners` is those that get what they want.
+  worth: [Price; group_blocks] = [0; group_blocks],
   waiting: u8 = 0,
   winners: u8 = 0,
-  have_left: u8 = 0,
+
+  // What each block would hold after a trade.
+  proposed: Choices = Choices {},
+
+  // The held choices, as the writer takes them.
+  layouts: Layouts = Layouts {},
 }
 
 // Whose bids are met. With `holders`, it's nobody's.

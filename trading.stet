@@ -3,7 +3,7 @@
 // An auction only sells a block its best choice at some price, so a large bid that doesn't fit may
 // get nothing. That matters when a few pulses have most of a frame's error. In a trade, the block
 // with the most error and the one that its bits have helped least may take anything on their menus.
-// The others may swap to what they'd want at the price where the bits ran out.
+// The others may swap to their best choice at the price where the bits ran out.
 
 part of planner
 
@@ -110,7 +110,7 @@ simd fn Planner.trade(edit self, ending: Ending, spare_bits: Spare) -> Spare? {
   if has_deal { @accept(spare_bits) } else { none }
 }
 
-// Has every block want its best choice at this price.
+// Proposes each block's best choice at this price.
 inline fn Planner.reconsider(edit self, price: Price) {
   proved require @is_open()
 
@@ -124,7 +124,7 @@ inline fn Planner.reconsider(edit self, price: Price) {
   }
 }
 
-// No choice costs less at a price than the wanted one, so no trade can gain more than this.
+// No choice costs less at a price than the best one there, so no trade can gain more than this.
 inline fn Planner.gap_at(self, price: Price, spare: Spare) -> Total {
   claim never panics
 
@@ -202,7 +202,7 @@ inline fn Planner.can_swap(self, block: Size, terms: Terms) -> Bool {
   @holding(block).change.bits != 0 and terms.buyer != block and terms.seller != block
 }
 
-// Looks for a deal, and has every block want its part of that. Returns whether there is one.
+// Looks for a deal, and proposes each block's part of that. Returns whether there is one.
 inline fn Planner.propose<size>(edit self, terms: Terms, spare_bits: Spare) -> Bool {
   proved require @has_proposal(self) and terms.is_for(@bids.size)
 
@@ -223,8 +223,8 @@ inline fn Planner.propose<size>(edit self, terms: Terms, spare_bits: Spare) -> B
 
   found = deal.best_deal<size>(buyer_offers, seller_offers, swaps, terms.spare) else return false
   @withdraw_swaps(terms, found.swaps)
-  @want<size>(terms.buyer, found.picks[0], buyer_menu)
-  if terms.seller is some(seller) { @want<size>(seller, found.picks[1], seller_menu) }
+  @propose_pick<size>(terms.buyer, found.picks[0], buyer_menu)
+  if terms.seller is some(seller) { @propose_pick<size>(seller, found.picks[1], seller_menu) }
   true
 }
 
@@ -248,7 +248,7 @@ inline fn Planner.make_offers<size>(
   listed.fill(@strips[start..end], lane, ranges.rows_in(lane), terms.ceiling)
 
   holding = group.holding(lane)
-  offers.add(Offer { pick: :wanted, change: holding.change })
+  offers.add(Offer { pick: :best_at_price, change: holding.change })
   too_costly = cost_of(holding.change, terms.price) + terms.gap
   for splits in 0..=menu.max_splits {
     for spikes in 0..size {
@@ -263,7 +263,8 @@ inline fn Planner.make_offers<size>(
   }
 }
 
-// Has each block that could swap want what it holds, unless its swap's bit is in `made`.
+// Proposes that each block which could swap keeps what it holds, unless its swap's bit is in
+// `made`.
 inline fn Planner.withdraw_swaps(edit self, terms: Terms, made: u16) {
   proved require @has_proposal(self)
 
@@ -277,14 +278,14 @@ inline fn Planner.withdraw_swaps(edit self, terms: Terms, made: u16) {
     if not @can_swap(block, terms) { continue }
     seat = @seat_of(block)
     if later & 1 == 0 {
-      @groups[seat.group()].want_held(seat.lane(), proof_only(@width))
+      @groups[seat.group()].propose_held(seat.lane(), proof_only(@width))
     }
 
     later >>= 1
   }
 }
 
-inline fn Planner.want<size>(edit self, block: Size, pick: Pick, listed: Menu<size>) {
+inline fn Planner.propose_pick<size>(edit self, block: Size, pick: Pick, listed: Menu<size>) {
   proved require @has_proposal(self) and block < @bids.size
   proved require pick.suits(size) and listed.rows == @rows_of(block)
 
@@ -294,14 +295,14 @@ inline fn Planner.want<size>(edit self, block: Size, pick: Pick, listed: Menu<si
   seat = @seat_of(block)
   (n, lane) = (seat.group(), seat.lane())
   match pick {
-    :held => @groups[n].want_held(lane, proof_only(@width))
-    :wanted => {}
-    :listed(splits, spikes) => @groups[n].want_item(lane, listed.item(splits, spikes), @width)
+    :held => @groups[n].propose_held(lane, proof_only(@width))
+    :best_at_price => {}
+    :listed(splits, spikes) => @groups[n].propose_item(lane, listed.item(splits, spikes), @width)
   }
 }
 
-// Gives every block what it wants, and returns the bits that are left. A deal's sums aren't proved,
-// so the bits are counted again here.
+// Gives each block what's proposed for it, and returns the bits that are left. A deal's sums aren't
+// proved, so the bits are counted again here.
 inline fn Planner.accept(edit self, spare_bits: Spare) -> Spare? {
   proved require @has_proposal(self)
 
@@ -321,6 +322,6 @@ inline fn Planner.accept(edit self, spare_bits: Spare) -> Spare? {
   }
 
   if bits > spare_bits { return none }
-  for edit group in @groups { group.take_wanted(proof_only(@width)) }
+  for edit group in @groups { group.accept_proposal(proof_only(@width)) }
   spare_bits - bits
 }

@@ -109,7 +109,7 @@ spec fn Planner.has_sold(self, before: Planner, bits: Int) -> Bool {
     and @bits_of(:winners) <= before.bits_of(:winners) + bits
 }
 
-// Whether every block wants a sound choice, and holds no more than it did `before`.
+// Whether a sound choice is proposed for every block, and they hold no more than `before`.
 spec fn Planner.has_proposal(self, before: Planner) -> Bool {
   @is_open()
     and @keeps_members(before)
