@@ -1,8 +1,14 @@
 // Shares a frame's spare bits among its blocks.
 //
-// It measures the blocks, and auctions the bits. If that may be far from the best for the frame,
-// the blocks then trade, and any bits that this frees are auctioned again. Last, it lays each block
-// out for the writer.
+// It works on the groups of group.stet, in these stages:
+//
+//   measuring.stet   Seats the blocks in groups, and measures their errors.
+//   auction.stet     Sells the bits in rounds, at a falling price.
+//   rationing.stet   Ends a round that's short of bits. haggling.stet serves its bids one by one.
+//   trading.stet     Lets blocks trade, if the auction may be far from the best for the frame.
+//                    proposals.stet has each group's share. Any bits freed are auctioned again.
+//
+// Last, it lays each block out for the writer.
 
 part auction, group, haggling, measuring, proofs/planner, proposals, rationing, trading
 
