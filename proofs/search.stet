@@ -280,6 +280,16 @@ proof fn the_best_path_adds_up(
   the_splits_add_up(grid)
   the_halves_add_up(grid, width)
   a_tally_reads_back(path, bits, splits_of(grid), if grid.is_apart() { 0 } else { front.last })
+
+  // The front half's rows can be read from the trail. This is found slowly without a step.
+  prove every k in 1..8 {
+    choice.row(k - 1)
+      == if has_pair(front.splits(8), k) { grid.front().best_row(k) } else { choice.row(k) }
+  } by {
+    prove has_pair(u16.wrap(choice.splits), k) == has_pair(front.splits(8), k)
+    prove nibble(trail, 8 - k) == grid.front().best_row(k)
+  }
+
   a_choice_follows(choice, front)
   a_choice_follows(choice, back)
   the_spikes_are_the_same(choice, front, 8)
