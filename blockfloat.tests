@@ -68,13 +68,16 @@ test "each frame has the configured size, and is packed and unpacked alone" (
 
 test "a stream of several batches is its frames, end to end" {
   format = Setup { pairs: each(7, 64, 80), width: 5, spare_bytes: 9 }.format()
-  samples = signal(:spiky, format.pairs * (2 * format.batch_frames(0) + 3), 1)
+  batch = min_batch_pairs.ceil_div(format.pairs)
+  expect format.batch_frames(2 * batch + 3) == batch
+
+  samples = signal(:spiky, format.pairs * (2 * batch + 3), 1)
   parts = samples.chunks(format.frame_samples()).map(part => format.pack(part))
   var frames = format.pack(samples)
   expect frames == parts.flat_map(frame => frame)
   expect format.unpack(frames) == parts.flat_map(frame => format.unpack(frame))
 
-  frames[each(0, format.batch_frames(0), parts.size - 1) * format.frame_bytes] |= 15
+  frames[each(0, batch, parts.size - 1) * format.frame_bytes] |= 15
   expect format.unpack(frames) fails :damaged
 }
 
