@@ -117,11 +117,7 @@ inline fn Planner.reconsider(edit self, price: Price) {
   claim never panics
   claim @has_proposal(old self)
 
-  for edit group in @groups {
-    invariant @is_open() and @keeps_members(old self)
-
-    group.reconsider(@strips, @width, price)
-  }
+  for edit group in @groups { group.reconsider(@strips, @width, price) }
 }
 
 // No choice costs less at a price than the best one there, so no trade can gain more than this.

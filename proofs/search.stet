@@ -287,7 +287,6 @@ proof fn the_best_path_adds_up(
       == if has_pair(front.splits(8), k) { grid.front().best_row(k) } else { choice.row(k) }
   } by {
     prove has_pair(u16.wrap(choice.splits), k) == has_pair(front.splits(8), k)
-    prove nibble(trail, 8 - k) == grid.front().best_row(k)
   }
 
   a_choice_follows(choice, front)
