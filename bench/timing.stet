@@ -7,10 +7,11 @@ import ./promised { link_format }
 // This is the smallest buffer for which a sender's rate is promised.
 const buffer_pairs = 100
 
+// Each call comes after the one that makes its frames.
 pub type Call = pack_frame | unpack_frame | pack | unpack | send | receive
 
-// A signal in one format, with all that the calls need to work on it. The sender is given `offset`,
-// and `receive` takes the frames that `send` last made.
+// A signal in one format, with all that the calls need to work on it. The sender is given `offset`.
+// A call that unpacks or receives takes the frames that were last packed or sent.
 pub type Workload {
   sent: List<i16>,
   offset: Offset,
@@ -23,7 +24,8 @@ pub type Workload {
 const no_offset = Offset { i: 0, q: 0 }
 
 pub fn Workload.new(format: Format, sent: [i16], offset: Offset = no_offset) -> Workload {
-  Workload { sent, offset, packer: Packer(format), frames: format.pack(sent), received: sent }
+  frames = List.filled(sent.size / format.frame_samples() * format.frame_bytes, u8(0))
+  Workload { sent, offset, packer: Packer(format), frames, received: sent }
 }
 
 // Puts the whole signal through a call.
